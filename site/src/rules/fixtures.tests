@@ -1,0 +1,27 @@
+// Small glaciers for the other tests.
+import shading { vec2 }
+import ./cracks { Section, Span }
+import ./grid { Cell }
+import ./ice { Ice }
+
+pub fn cell(column: Int, row: Int) -> Cell { grid.cell_at(column, row) else panic("off the grid") }
+
+// Ice with one straight crack, a cell wide, whose bridges all have the same thickness.
+pub fn ice_with_crack(column: Int, first_row: Int, last_row: Int, thickness: u16) -> Ice {
+  var glacier = Ice.new(List.filled_by(last_row - first_row + 1, k => span(column, first_row + k)))
+  for k in 0..glacier.spans.size {
+    glacier.thaw(k, ice.thickest)
+    glacier.add_snow(k, thickness - 1)
+  }
+
+  glacier
+}
+
+fn span(column: Int, row: Int) -> Span {
+  (west, east) = (cell(column, row), cell(column, row))
+  Span { west, east, top: section(column, row), bottom: section(column, row + 1) }
+}
+
+fn section(column: Int, row: Int) -> Section {
+  Section { middle: vec2(F32(column) + 0.5, F32(row)), half_width: 0.5 }
+}
