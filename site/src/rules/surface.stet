@@ -1,0 +1,107 @@
+// All that can be seen on the snow: tracks, flags, ladders and open holes. Climbers choose their
+// way by this alone.
+import ./grid { Cell }
+import ./valley { Camp }
+
+pub const ticks_per_second = 10
+
+// The wind erases a track, and drifts over a flag, in this many ticks.
+pub const track_life = 50 * ticks_per_second
+pub const flag_life = 170 * ticks_per_second
+
+pub const ladder_count = 6
+
+pub type Ground = snow | camp | rock
+
+// A wand marks what a probe found, and a warning marks a fall.
+pub type FlagKind = wand | warning
+
+// A flag is kept under the cell that it warns of, but it stands on the `lip` beside that.
+pub data Flag { kind: FlagKind, lip: Cell, planted_at: Int, buried_at: Int }
+
+// A ladder lies along a row.
+pub data Ladder { west: Cell, east: Cell }
+
+// Times are in ticks. Snowfall ages a track by moving its `trodden_at` back.
+pub type Surface {
+  pub readonly now: Int = 0,
+  pub readonly ground: List<Ground>,
+  trodden_at: List<Int>,
+  is_hole: List<Bool>,
+  pub readonly flags: Map<Cell, Flag> = Map(),
+  pub readonly ladders: List<Ladder> = [],
+}
+  claim @ladders.size <= ladder_count
+
+pub fn Surface.new() -> Surface {
+  Surface {
+    ground: List.filled_by(grid.cell_count, cell => ground_at(cell)),
+    trodden_at: List.filled(grid.cell_count, -track_life),
+    is_hole: List.filled(grid.cell_count, false),
+  }
+}
+
+fn ground_at(cell: Cell) -> Ground {
+  if valley.is_rock(cell) { return :rock }
+  is_in_camp = Camp.all.any(camp => camp.distance_to(grid.center(cell)) < valley.camp_radius)
+  if is_in_camp { :camp } else { :snow }
+}
+
+pub fn Surface.tick(edit self) {
+  @now += 1
+  now = @now
+  @flags.retain((_, flag) => flag.buried_at > now)
+}
+
+// Falling snow does to a cell what the wind would in this many ticks. A flag stands taller than a
+// footprint, but a whole fall of snow settles round it, so the two go at about the same time.
+pub fn Surface.bury(edit self, cell: Cell, ticks: Int) {
+  @trodden_at[cell] -= ticks
+  if edit @flags.get(cell) is some(flag) { flag.buried_at -= ticks * 2 }
+}
+
+// ## Tracks
+
+pub fn Surface.leave_track(edit self, cell: Cell) { @trodden_at[cell] = @now }
+
+pub fn Surface.track_age(self, cell: Cell) -> Int { @now - @trodden_at[cell] }
+
+// This is 100 for a track that has just been made, and 0 where there's none.
+pub fn Surface.freshness(self, cell: Cell) -> Int {
+  if @ground[cell] == :camp { return 100 }
+  max(track_life - @track_age(cell), 0) * 100 / track_life
+}
+
+// ## Flags
+
+pub fn Surface.plant(edit self, kind: FlagKind, danger: Cell, lip: Cell) {
+  claim @flags.has(danger)
+  claim if kind == :warning { @flags.get(danger)?.kind == :warning }
+
+  // Nobody takes down a warning to put up a wand.
+  if kind == :wand and @flags.has(danger) { return }
+  @flags[danger] = Flag { kind, lip, planted_at: @now, buried_at: @now + flag_life }
+}
+
+pub fn Surface.pull_flag(edit self, cell: Cell) { _ = @flags.swap_remove(cell) }
+
+// ## Holes and ladders
+
+pub fn Surface.show_hole(edit self, cell: Cell, is_open: Bool) { @is_hole[cell] = is_open }
+
+pub fn Surface.has_ladder(self, cell: Cell) -> Bool {
+  @ladders.any(ladder => ladder.west <= cell <= ladder.east)
+}
+
+// Whether it's plain to see that nobody could stand here.
+pub fn Surface.is_blocked(self, cell: Cell) -> Bool {
+  @ground[cell] == :rock or (@is_hole[cell] and not @has_ladder(cell))
+}
+
+// When all of the ladders are out, the one that has lain longest is moved.
+pub fn Surface.lay(edit self, ladder: Ladder) {
+  if @ladders.size == ladder_count { @ladders.remove(0) }
+  @ladders.push(ladder)
+}
+
+pub fn Surface.lift(edit self, ladder: Ladder) { @ladders.retain(other => other != ladder) }
