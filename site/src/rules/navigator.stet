@@ -1,0 +1,108 @@
+// How a party picks its next step. This is given the surface and a chart of it, and never the ice.
+import shading { Vec2, direction, noise, random, vec2 }
+import ./chart { Chart }
+import ./grid { Bearing, Cell }
+import ./surface { Surface }
+import ./valley { Camp }
+
+// A party follows a track without probing if its freshness is at least `trusts`.
+pub table Temperament | trusts: Int {
+  bold                | 1
+  steady              | 50
+  wary                | 90
+  scout               | 60
+}
+
+// A track that's younger than this many ticks still has a rope team on it.
+const crowded_ticks = 15
+
+// A party waits for the way to clear this many times, and then squeezes past.
+const patience = 4
+
+// A scout breaks its own trail straight for the camp. Each time that it's turned back, it follows
+// the chart for longer than the last, so that it can't go round in circles.
+pub type Navigator {
+  pub readonly temperament: Temperament,
+  pub readonly goal: Camp,
+  seed: u32,
+  choices: Int = 0,
+  heading: Vec2 = Vec2.zero(),
+  waits: Int = 0,
+  setbacks: Int = 0,
+  steps_by_chart: Int = 0,
+}
+
+pub fn Navigator.new(temperament: Temperament, goal: Camp, seed: u32) -> Navigator {
+  Navigator { temperament, goal, seed }
+}
+
+// Whether the signs on a cell are good enough to step there without probing.
+pub fn Navigator.trusts(self, seen: Surface, cell: Cell) -> Bool {
+  not seen.flags.has(cell) and seen.freshness(cell) >= @temperament.trusts
+}
+
+// Returns the neighboring cell to try next, or none to wait for a moment.
+pub fn Navigator.choose(edit self, at: Cell, seen: Surface, way: Chart) -> Cell? {
+  @choices += 1
+  next = try (@strike_out(at, seen, way) else @follow_chart(at, seen, way))
+  if is_crowded(seen, next) and @waits < patience {
+    @waits += 1
+    return none
+  }
+
+  @waits = 0
+  @steps_by_chart = max(@steps_by_chart - 1, 0)
+  @heading = (grid.center(next) - grid.center(at)).normalize_or_zero()
+  next
+}
+
+fn Navigator.strike_out(edit self, at: Cell, seen: Surface, way: Chart) -> Cell? {
+  if @temperament != :scout or @steps_by_chart > 0 { return none }
+  wander = noise(vec2(F32(@seed % 1000), F32(@choices) * 0.07)) - 0.5
+  course = (@goal.place() - grid.center(at)).normalize_or_zero().rotate(direction(wander * 1.8))
+  next = best_neighbor(at, (cell, bearing) => {
+    if seen.is_blocked(cell) or seen.flags.has(cell) { return none }
+    if way.remaining[cell] == chart.unreachable or unit(bearing).dot(course) < 0.4 { return none }
+    @whim(cell) * 0.2 - unit(bearing).dot(course)
+  })
+
+  if next is none {
+    @setbacks += 1
+    @steps_by_chart = @setbacks * 3
+  }
+
+  next
+}
+
+// Only steps that get nearer are considered, so a whim can't lead a party astray for long.
+fn Navigator.follow_chart(self, at: Cell, seen: Surface, way: Chart) -> Cell? {
+  best_neighbor(at, (cell, bearing) => {
+    if seen.is_blocked(cell) or way.remaining[cell] >= way.remaining[at] { return none }
+    effort = F32(way.remaining[cell] + way.costs[cell] * bearing.length / 10)
+    fear: F32 = if seen.flags.has(cell) and not seen.has_ladder(cell) { 100.0 } else { 0.0 }
+    crowd: F32 = if is_crowded(seen, cell) { 9.0 } else { 0.0 }
+    effort + fear + crowd + @whim(cell) * 5.0 - unit(bearing).dot(@heading) * 6.0
+  })
+}
+
+// The neighbor with the lowest score. One whose score is none is out of the question.
+fn best_neighbor(at: Cell, score: fn(Cell, Bearing) -> F32?) -> Cell? {
+  var best: Cell? = none, lowest = F32.infinity()
+  for bearing in grid.bearings {
+    cell = grid.neighbor(at, bearing) else continue
+    if score(cell, bearing) is some(scored) and scored < lowest { (best, lowest) = (cell, scored) }
+  }
+
+  best
+}
+
+fn is_crowded(seen: Surface, cell: Cell) -> Bool {
+  seen.ground[cell] == :snow and seen.track_age(cell) < crowded_ticks
+}
+
+// A number from 0 to 1 that differs for each party, choice and cell.
+fn Navigator.whim(self, cell: Cell) -> F32 { random(Int(@seed) + @choices * 7919 + cell) }
+
+fn unit(bearing: Bearing) -> Vec2 {
+  vec2(F32(bearing.east), F32(bearing.south)) * (10.0 / F32(bearing.length))
+}

@@ -1,0 +1,46 @@
+import ./fixtures { cell }
+
+const start = cell(150, 55)
+
+// The cells that a navigator goes through on its way to Dome Camp, if nothing changes.
+fn route(temperament: Temperament, seen: Surface, seed: u32) -> List<Cell> {
+  way = Chart.new(seen, :dome_camp)
+  var guide = Navigator.new(temperament, :dome_camp, seed), at = start, cells = List<Cell>()
+  for _ in 0..1000 {
+    at = guide.choose(at, seen, way) else continue
+    cells.push(at)
+    if at == Camp.dome_camp.cell() { return cells }
+  }
+
+  panic("it never arrived")
+}
+
+test "a party goes out of its way for a recent track, and a scout doesn't" {
+  var seen = Surface.new()
+  for column in 150..180 {
+    seen.leave_track(cell(column, 55 - min(15 - (column - 165).abs(), 8)))
+  }
+
+  for _ in 0..50 { seen.tick() }
+  expect route(:steady, seen, 1).count(at => seen.freshness(at) == 0) == 0
+  expect route(:scout, seen, 1).count(at => seen.freshness(at) == 0) > 10
+}
+
+test "everyone finds a way round a hole and a line of flags" (kind: Temperament, seed: u32) {
+  var seen = Surface.new()
+  for row in 45..56 { seen.show_hole(cell(160, row), true) }
+  for row in 56..60 { seen.plant(:wand, cell(160, row), cell(159, row)) }
+  expect not route(kind, seen, seed).any(at => seen.is_blocked(at) or seen.flags.has(at))
+}
+
+test "the bold trust an older track than the wary, and nobody trusts one that's flagged" {
+  var seen = Surface.new()
+  (bold, wary) = (Navigator.new(:bold, :dome_camp, 1), Navigator.new(:wary, :dome_camp, 1))
+  expect not bold.trusts(seen, start)
+  seen.leave_track(start)
+  expect wary.trusts(seen, start)
+  seen.bury(start, 200)
+  expect bold.trusts(seen, start) and not wary.trusts(seen, start)
+  seen.plant(:wand, start, start)
+  expect not bold.trusts(seen, start)
+}
