@@ -1,0 +1,172 @@
+// A rope team. Its navigator proposes each step, and the code here decides whether to probe it
+// first, takes it, and deals with what comes of that. The others walk in the leader's footprints,
+// so a party is only ever on one cell.
+import ./chart { Chart }
+import ./grid { Cell }
+import ./ice { Ice, Wear }
+import ./navigator { Navigator }
+import ./surface { Surface }
+
+pub const rope_size = 4
+pub const probing_ticks = 11
+pub const hauling_ticks = 90
+
+// Each climber can carry one pack.
+pub type Load = Int where 0 <= it <= rope_size
+
+pub type Task = resting | waiting | probing(Cell) | stepping(Cell) | hauling
+
+// `anchor` is the last firm ice that the party stood on, which is where the rope holds in a fall.
+// `doubts` are the cells that its own probe has found too weak. The task takes `duration` ticks in
+// all, and `ticks_left` more.
+pub type Party {
+  pub readonly at: Cell,
+  pub readonly anchor: Cell,
+  pub readonly doubts: Set<Cell> = Set(),
+  pub readonly load: Load = 0,
+  pub readonly navigator: Navigator,
+  pub readonly task: Task = :resting,
+  pub readonly duration: Size,
+  pub readonly ticks_left: Size,
+}
+  claim if @task == :hauling { @ticks_left < hauling_ticks }
+
+pub fn Party.new(at: Cell, navigator: Navigator, rest: Size) -> Party {
+  Party { at, anchor: at, navigator, duration: rest, ticks_left: rest }
+}
+
+// The party's rope is anchored in firm ice, and its probe has never cried wolf.
+pub spec fn Party.fits(self, glacier: Ice) -> Bool {
+  glacier.is_firm(@anchor) and every cell in @doubts { not glacier.is_firm(cell) }
+}
+
+pub fn Party.is_hauling(self) -> Bool { @task == :hauling }
+
+// The party never moves onto snow that its probe has found too weak. It may use a ladder there.
+pub spec fn heeds_its_probe(before: Party, after: Party, seen: Surface) -> Bool {
+  after.at == before.at or not before.doubts.has(after.at) or seen.has_ladder(after.at)
+}
+
+// A haul goes on at every tick, and ends with the party on firm ice.
+pub spec fn gets_hauled_out(before: Party, after: Party, glacier: Ice) -> Bool {
+  if before.is_hauling() {
+    if before.ticks_left > 0 {
+      after.is_hauling() and after.ticks_left == before.ticks_left - 1
+    } else {
+      not after.is_hauling() and glacier.is_firm(after.at)
+    }
+  }
+}
+
+pub fn Party.tick(edit self, edit glacier: Ice, edit seen: Surface, way: Chart) {
+  proved require @fits(glacier)
+  claim @fits(glacier) and identical(glacier.span_at, old glacier.span_at)
+  claim identical(seen.ladders, old seen.ladders)
+  claim @load == old @load
+  claim heeds_its_probe(old self, self, seen)
+  claim gets_hauled_out(old self, self, glacier)
+
+  // Nobody is left over a hole with no haul under way.
+  claim if glacier.is_open(@at) and not seen.has_ladder(@at) { @is_hauling() }
+
+  // A rescue leaves a warning.
+  claim if old @is_hauling() and not @is_hauling() { seen.flags.get(old @at)?.kind == :warning }
+
+  // What a probe finds weak is remembered, and the party stays where it is.
+  claim if old @task is :probing(cell)
+      and old @ticks_left == 0
+      and not (old glacier).is_sound(cell) {
+    @doubts.has(cell) and @at == old @at and seen.flags.has(cell)
+  }
+
+  // Only the party's own probe can lift a doubt, by finding that the bridge has grown sound since.
+  claim every cell in old @doubts {
+    @doubts.has(cell) or (old @task == :probing(cell) and glacier.is_sound(cell))
+  }
+
+  if @ticks_left > 0 {
+    @ticks_left -= 1
+  } else {
+    match @task {
+      :resting | :waiting => @decide(seen, way)
+      :probing(cell) => @read_probe(cell, glacier.is_sound(cell), edit seen)
+      :stepping(cell) => {
+        if @may_step(cell, seen) { @step(cell, edit glacier, edit seen) }
+        @decide(seen, way)
+      }
+      :hauling => @finish_haul(edit seen)
+    }
+  }
+
+  if glacier.is_open(@at) and not seen.has_ladder(@at) and not @is_hauling() {
+    @begin(:hauling, hauling_ticks)
+  }
+}
+
+fn Party.begin(edit self, task: Task, ticks: Size) {
+  proved require ticks > 0 and (task != :hauling or ticks <= hauling_ticks)
+
+  (@task, @duration, @ticks_left) = (task, ticks, ticks - 1)
+}
+
+// This is the choice between probing the snow and trusting the footprints on it.
+fn Party.decide(edit self, seen: Surface, way: Chart) {
+  next = @navigator.choose(@at, seen, way) else return @begin(:waiting, 3)
+  if seen.has_ladder(next) or (@navigator.trusts(seen, next) and not @doubts.has(next)) {
+    @begin_step(next)
+  } else {
+    @begin(:probing(next), probing_ticks)
+  }
+}
+
+fn Party.read_probe(edit self, cell: Cell, is_sound: Bool, edit seen: Surface) {
+  if is_sound {
+    _ = @doubts.swap_remove(cell)
+    seen.pull_flag(cell)
+    @begin_step(cell)
+  } else {
+    @doubts.add(cell)
+    seen.plant(:wand, cell, @at)
+    @begin(:waiting, 8)
+  }
+}
+
+fn Party.begin_step(edit self, cell: Cell) {
+  is_diagonal =
+    grid.row_of(cell) != grid.row_of(@at) and grid.column_of(cell) != grid.column_of(@at)
+  straight = if @load > 0 { 6 } else { 5 }
+  @begin(:stepping(cell), if is_diagonal { straight + 2 } else { straight })
+}
+
+// This is asked as the foot comes down, since a hole may have opened or a ladder been moved.
+fn Party.may_step(self, cell: Cell, seen: Surface) -> Bool {
+  not seen.is_blocked(cell) and (seen.has_ladder(cell) or not @doubts.has(cell))
+}
+
+fn Party.step(edit self, cell: Cell, edit glacier: Ice, edit seen: Surface) {
+  @at = cell
+  seen.leave_track(cell)
+  if glacier.is_firm(cell) { @anchor = cell }
+  if not seen.has_ladder(cell) { glacier.tread(cell, @wear()) }
+}
+
+fn Party.wear(self) -> Wear { 70 + @load * 15 }
+
+fn Party.finish_haul(edit self, edit seen: Surface) {
+  seen.plant(:warning, @at, @anchor)
+  @at = @anchor
+  @begin(:waiting, 15)
+}
+
+// ## In camp
+
+pub fn Party.has_arrived(self) -> Bool {
+  @navigator.goal.distance_to(grid.center(@at)) < 1.5 and not @is_hauling()
+}
+
+pub fn Party.prepare(edit self, load: Load, navigator: Navigator, rest: u16) {
+  proved require not @is_hauling()
+
+  (@load, @navigator) = (load, navigator)
+  @begin(:resting, Int(rest) + 1)
+}
