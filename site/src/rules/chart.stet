@@ -18,6 +18,7 @@ pub const unreachable = 1_000_000_000
 const blocked = 0
 
 pub type Chart { pub readonly costs: List<Int>, pub readonly remaining: List<Int> }
+  where costs.size == remaining.size == grid.cell_count
 
 // This is Dijkstra's search, outward from the camp. Costs are small whole numbers, so a ring with a
 // bucket for each total does the job of a heap.

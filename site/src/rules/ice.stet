@@ -30,6 +30,9 @@ pub type Ice {
   pub readonly bridges: List<Bridge>,
   pub readonly span_at: List<Size?>,
 } where bridges.size == spans.size and span_at.size == grid.cell_count
+  claim every found in @span_at {
+    if found is some(k) { k < @spans.size }
+  }
   // Firm ice stays firm.
   claim every method { identical(@span_at, old @span_at) }
 
@@ -65,8 +68,14 @@ pub fn Ice.thickness(self, cell: Cell) -> Thickness {
 
 pub fn Ice.is_open(self, cell: Cell) -> Bool { @thickness(cell) <= 0 }
 
-// What a probe finds.
 pub fn Ice.is_sound(self, cell: Cell) -> Bool { @thickness(cell) >= sound }
+
+// What a probe finds.
+pub type Footing = firm | sound | weak
+
+pub fn Ice.footing(self, cell: Cell) -> Footing {
+  if @is_firm(cell) { :firm } else if @is_sound(cell) { :sound } else { :weak }
+}
 
 // A party crosses a cell.
 pub fn Ice.tread(edit self, cell: Cell, wear: Wear) {

@@ -3,7 +3,7 @@
 // so a party is only ever on one cell.
 import ./chart { Chart }
 import ./grid { Cell }
-import ./ice { Ice, Wear }
+import ./ice { Footing, Ice, Wear }
 import ./navigator { Navigator }
 import ./surface { Surface }
 
@@ -84,23 +84,39 @@ pub fn Party.tick(edit self, edit glacier: Ice, edit seen: Surface, way: Chart) 
     @doubts.has(cell) or (old @task == :probing(cell) and glacier.is_sound(cell))
   }
 
-  if @ticks_left > 0 {
-    @ticks_left -= 1
-  } else {
-    match @task {
-      :resting | :waiting => @decide(seen, way)
-      :probing(cell) => @read_probe(cell, glacier.is_sound(cell), edit seen)
-      :stepping(cell) => {
-        if @may_step(cell, seen) { @step(cell, edit glacier, edit seen) }
-        @decide(seen, way)
-      }
-      :hauling => @finish_haul(edit seen)
-    }
-  }
-
+  footing = glacier.footing(@touched_cell())
+  if @act(footing, edit seen, way) is some(trodden) { glacier.tread(trodden, @wear()) }
   if glacier.is_open(@at) and not seen.has_ladder(@at) and not @is_hauling() {
     @begin(:hauling, hauling_ticks)
   }
+}
+
+// The cell that's under the leader's probe or foot.
+pub fn Party.touched_cell(self) -> Cell {
+  if @task is :probing(cell) | :stepping(cell) { cell } else { @at }
+}
+
+// The footing on that one cell is all that a party is told of the ice. Returns the cell that it
+// has put its weight on, if any.
+fn Party.act(edit self, footing: Footing, edit seen: Surface, way: Chart) -> Cell? {
+  if @ticks_left > 0 {
+    @ticks_left -= 1
+    return none
+  }
+
+  match @task {
+    :resting | :waiting => @decide(seen, way)
+    :probing(cell) => @read_probe(cell, footing, edit seen)
+    :stepping(cell) if @may_step(cell, seen) => {
+      @step(cell, footing, edit seen)
+      @decide(seen, way)
+      if not seen.has_ladder(cell) { return cell }
+    }
+    :stepping(_) => @decide(seen, way)
+    :hauling => @finish_haul(edit seen)
+  }
+
+  none
 }
 
 fn Party.begin(edit self, task: Task, ticks: Size) {
@@ -119,8 +135,8 @@ fn Party.decide(edit self, seen: Surface, way: Chart) {
   }
 }
 
-fn Party.read_probe(edit self, cell: Cell, is_sound: Bool, edit seen: Surface) {
-  if is_sound {
+fn Party.read_probe(edit self, cell: Cell, footing: Footing, edit seen: Surface) {
+  if footing != :weak {
     _ = @doubts.swap_remove(cell)
     seen.pull_flag(cell)
     @begin_step(cell)
@@ -143,11 +159,10 @@ fn Party.may_step(self, cell: Cell, seen: Surface) -> Bool {
   not seen.is_blocked(cell) and (seen.has_ladder(cell) or not @doubts.has(cell))
 }
 
-fn Party.step(edit self, cell: Cell, edit glacier: Ice, edit seen: Surface) {
+fn Party.step(edit self, cell: Cell, footing: Footing, edit seen: Surface) {
   @at = cell
   seen.leave_track(cell)
-  if glacier.is_firm(cell) { @anchor = cell }
-  if not seen.has_ladder(cell) { glacier.tread(cell, @wear()) }
+  if footing == :firm { @anchor = cell }
 }
 
 fn Party.wear(self) -> Wear { 70 + @load * 15 }

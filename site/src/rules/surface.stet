@@ -32,6 +32,7 @@ pub type Surface {
   pub readonly ladders: List<Ladder> = [],
 }
   claim @ladders.size <= ladder_count
+  claim @ground.size == @trodden_at.size == @is_hole.size == grid.cell_count
 
 pub fn Surface.new() -> Surface {
   Surface {
