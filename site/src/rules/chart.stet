@@ -1,5 +1,6 @@
 // How far it looks to a camp from everywhere else. A chart is drawn from the surface alone, so it
 // leads straight over any crack that nobody has flagged.
+import shading { sin }
 import ./grid { Cell }
 import ./surface { Surface }
 import ./valley { Camp }
@@ -9,6 +10,7 @@ const ladder_cost = 4
 const track_cost = 10
 const fresh_snow_cost = 24
 const near_flag_cost = 8
+const astray_cost = 12
 const flag_cost = 150
 const highest_cost = 300
 
@@ -17,17 +19,43 @@ pub const unreachable = 1_000_000_000
 // A cell that's blocked costs nothing, since it's never crossed.
 const blocked = 0
 
+// Guides disagree about the best line across the glacier, and each prefers to keep near its own.
+// The lines wind across each other, which is what braids the tracks.
+pub type Line = direct | northern | southern | winding
+
+pub data Route { goal: Camp, line: Line = :direct }
+
+pub const route_count = Camp.all.size * Line.all.size
+
+pub fn Route.number(self) -> Int { Int(@line) * Camp.all.size + Int(@goal) }
+
+pub fn Route.numbered(number: Int) -> Route {
+  Route { goal: Camp.all[number % Camp.all.size], line: Line.all[number / Camp.all.size] }
+}
+
+fn Line.row_at(self, column: Int) -> Int? {
+  x = F32(column)
+  row = match self {
+    :direct => return none
+    :northern => 25.0 + sin(x * 0.07) * 8.0
+    :southern => 84.0 + sin(x * 0.06 + 2.0) * 8.0
+    :winding => 55.0 + sin(x * 0.045 + 1.0) * 20.0
+  }
+
+  row.to_int_clamped()
+}
+
 pub type Chart { pub readonly costs: List<Int>, pub readonly remaining: List<Int> }
   where costs.size == remaining.size == grid.cell_count
 
 // This is Dijkstra's search, outward from the camp. Costs are small whole numbers, so a ring with a
 // bucket for each total does the job of a heap.
-pub fn Chart.new(seen: Surface, camp: Camp) -> Chart {
-  costs = costs_of(seen)
+pub fn Chart.new(seen: Surface, route: Route) -> Chart {
+  costs = costs_of(seen, route.line)
   var remaining = List.filled(grid.cell_count, unreachable)
   var buckets = List.filled(highest_cost * 2, List<Cell>()), queued = 1, total = 0
-  remaining[camp.cell()] = 0
-  buckets[0].push(camp.cell())
+  remaining[route.goal.cell()] = 0
+  buckets[0].push(route.goal.cell())
   while queued > 0 {
     cell = buckets[total % buckets.size].pop() else {
       total += 1
@@ -49,8 +77,15 @@ pub fn Chart.new(seen: Surface, camp: Camp) -> Chart {
   Chart { costs, remaining }
 }
 
-fn costs_of(seen: Surface) -> List<Int> {
-  var costs = List.filled_by(grid.cell_count, cell => plain_cost(seen, cell))
+fn costs_of(seen: Surface, line: Line) -> List<Int> {
+  line_rows = List.filled_by(grid.columns, column => line.row_at(column))
+  var costs = List.filled_by(grid.cell_count, cell => {
+    if seen.is_blocked(cell) { return blocked }
+    rows_astray =
+      (grid.row_of(cell) - (line_rows[grid.column_of(cell)] else grid.row_of(cell))).abs()
+    snow_cost(seen.freshness(cell)) + min(rows_astray / 3, astray_cost)
+  })
+
   for danger, _ in seen.flags {
     for cell in grid.around(danger, 1) {
       extra = if cell == danger { flag_cost } else { near_flag_cost }
@@ -67,7 +102,6 @@ fn costs_of(seen: Surface) -> List<Int> {
   costs
 }
 
-fn plain_cost(seen: Surface, cell: Cell) -> Int {
-  if seen.is_blocked(cell) { return blocked }
-  fresh_snow_cost - (fresh_snow_cost - track_cost) * min(seen.freshness(cell), 70) / 70
+fn snow_cost(freshness: Int) -> Int {
+  fresh_snow_cost - (fresh_snow_cost - track_cost) * min(freshness, 70) / 70
 }

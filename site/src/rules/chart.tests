@@ -4,7 +4,7 @@ import ./surface { Ladder }
 // This is on a level with Dome Camp, 32 cells to its west.
 const start = cell(150, 55)
 
-fn distance(seen: Surface) -> Int { Chart.new(seen, :dome_camp).remaining[start] }
+fn distance(seen: Surface) -> Int { Chart.new(seen, Route { goal: :dome_camp }).remaining[start] }
 
 fn open_wall(edit seen: Surface, column: Int) {
   for row in 0..grid.rows { seen.show_hole(cell(column, row), true) }
@@ -31,7 +31,7 @@ test "each cell's distance is the best that its neighbors offer" (tracks: [Cell]
   var seen = Surface.new()
   for track in tracks { seen.leave_track(track) }
   for flag in flags { seen.plant(:wand, flag, flag) }
-  drawn = Chart.new(seen, :col_camp)
+  drawn = Chart.new(seen, Route { goal: :col_camp, line: :winding })
   for here in 0..grid.cell_count {
     if seen.is_blocked(here) or here == Camp.col_camp.cell() { continue }
     var best = unreachable

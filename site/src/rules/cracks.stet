@@ -5,8 +5,8 @@ import shading { Vec2, noise, sin, vec2 }
 import ./grid { Cell }
 import ./valley { Camp }
 
-const attempts = 900
-const longest = 46
+const attempts = 1500
+const longest = 36
 const shortest = 9
 
 // Cracks keep this many cells of firm ice between them.
@@ -53,7 +53,7 @@ fn Crack.new(edit rng: Rng, length: Int) -> Crack {
   // Ice flows fastest down the middle of a valley, which bows all of its cracks the same way.
   bow = (middle.y / F32(grid.rows) - 0.5) * 0.8
   swirl = (noise(middle * 0.025) - 0.5) * 0.7
-  half_width = 0.45 + F32(length) * 0.018 + F32(rng.float()) * 0.35
+  half_width = 0.45 + F32(length) * 0.02 + F32(rng.float()) * 0.35
   Crack { middle, length, lean: bow + swirl, half_width }
 }
 

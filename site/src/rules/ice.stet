@@ -1,6 +1,6 @@
 // The truth under the snow: how thick each bridge is. A party learns about it one cell at a time,
 // by probing that cell or by standing on it.
-import shading { noise, saturate }
+import shading { noise }
 import ./cracks { Span }
 import ./grid { Cell }
 
@@ -12,7 +12,7 @@ pub const thickest = 12_000
 pub const deepest = -4500
 
 // A bridge that drops tears its neighbors down with it, as far as it has the force for.
-const tearing_force = 26_000
+const tearing_force = 24_000
 const longest_tear = 7
 
 // At zero or less, the crack is open.
@@ -52,10 +52,8 @@ pub fn Ice.new(take spans: List<Span>) -> Ice {
 
 // A wide crack has a thin bridge, and parts of the widest have none.
 fn natural_thickness(span: Span) -> Thickness {
-  luck = noise(span.middle() * 0.13)
-  (saturate(0.98 - span.half_width() * (1.25 - luck * 1.2)) * 13_000.0 - 1500.0).to_int_clamped(
-    deepest, thickest,
-  )
+  weakness = span.half_width() * (1.0 - noise(span.middle() * 0.11)).powi(2)
+  (11_000.0 - weakness * 17_000.0).to_int_clamped(deepest, thickest)
 }
 
 pub fn Ice.is_firm(self, cell: Cell) -> Bool { @span_at[cell] is none }

@@ -17,7 +17,7 @@ test "traffic wears a bridge until a probe finds it weak, and then until it drop
 }
 
 test "a tear runs further through thin bridges, and stops at the crack's end" {
-  var thick = ice_with_crack(50, 30, 60, 12_000), thin = ice_with_crack(50, 43, 60, 100)
+  var thick = ice_with_crack(50, 30, 60, 11_000), thin = ice_with_crack(50, 43, 60, 100)
   for _ in 0..6 { thick.tread(cell(50, 45), 2000) }
   thin.tread(cell(50, 45), 100)
   expect open_rows(thick) == [43, 44, 45, 46, 47]

@@ -1,9 +1,8 @@
 // How a party picks its next step. This is given the surface and a chart of it, and never the ice.
 import shading { Vec2, direction, noise, random, vec2 }
-import ./chart { Chart }
+import ./chart { Chart, Route }
 import ./grid { Bearing, Cell }
 import ./surface { Surface }
-import ./valley { Camp }
 
 // A party follows a track without probing if its freshness is at least `trusts`.
 pub table Temperament | trusts: Int {
@@ -23,7 +22,7 @@ const patience = 4
 // the chart for longer than the last, so that it can't go round in circles.
 pub type Navigator {
   pub readonly temperament: Temperament,
-  pub readonly goal: Camp,
+  pub readonly route: Route,
   seed: u32,
   choices: Int = 0,
   heading: Vec2 = Vec2.zero(),
@@ -32,8 +31,8 @@ pub type Navigator {
   steps_by_chart: Int = 0,
 }
 
-pub fn Navigator.new(temperament: Temperament, goal: Camp, seed: u32) -> Navigator {
-  Navigator { temperament, goal, seed }
+pub fn Navigator.new(temperament: Temperament, route: Route, seed: u32) -> Navigator {
+  Navigator { temperament, route, seed }
 }
 
 // Whether the signs on a cell are good enough to step there without probing.
@@ -59,7 +58,8 @@ pub fn Navigator.choose(edit self, at: Cell, seen: Surface, way: Chart) -> Cell?
 fn Navigator.strike_out(edit self, at: Cell, seen: Surface, way: Chart) -> Cell? {
   if @temperament != :scout or @steps_by_chart > 0 { return none }
   wander = noise(vec2(F32(@seed % 1000), F32(@choices) * 0.07)) - 0.5
-  course = (@goal.place() - grid.center(at)).normalize_or_zero().rotate(direction(wander * 1.8))
+  course =
+    (@route.goal.place() - grid.center(at)).normalize_or_zero().rotate(direction(wander * 1.8))
   next = best_neighbor(at, (cell, bearing) => {
     if seen.is_blocked(cell) or seen.flags.has(cell) { return none }
     if way.remaining[cell] == chart.unreachable or unit(bearing).dot(course) < 0.4 { return none }

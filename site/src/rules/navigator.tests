@@ -1,15 +1,16 @@
 import ./fixtures { cell }
 
+const to_dome = Route { goal: :dome_camp }
 const start = cell(150, 55)
 
 // The cells that a navigator goes through on its way to Dome Camp, if nothing changes.
 fn route(temperament: Temperament, seen: Surface, seed: u32) -> List<Cell> {
-  way = Chart.new(seen, :dome_camp)
-  var guide = Navigator.new(temperament, :dome_camp, seed), at = start, cells = List<Cell>()
+  way = Chart.new(seen, to_dome)
+  var guide = Navigator.new(temperament, to_dome, seed), at = start, cells = List<Cell>()
   for _ in 0..1000 {
     at = guide.choose(at, seen, way) else continue
     cells.push(at)
-    if at == Camp.dome_camp.cell() { return cells }
+    if at == to_dome.goal.cell() { return cells }
   }
 
   panic("it never arrived")
@@ -35,7 +36,7 @@ test "everyone finds a way round a hole and a line of flags" (kind: Temperament,
 
 test "the bold trust an older track than the wary, and nobody trusts one that's flagged" {
   var seen = Surface.new()
-  (bold, wary) = (Navigator.new(:bold, :dome_camp, 1), Navigator.new(:wary, :dome_camp, 1))
+  (bold, wary) = (Navigator.new(:bold, to_dome, 1), Navigator.new(:wary, to_dome, 1))
   expect not bold.trusts(seen, start)
   seen.leave_track(start)
   expect wary.trusts(seen, start)

@@ -8,7 +8,7 @@ import ./navigator { Navigator }
 import ./surface { Surface }
 
 pub const rope_size = 4
-pub const probing_ticks = 11
+pub const probing_ticks = 9
 pub const hauling_ticks = 90
 
 // Each climber can carry one pack.
@@ -45,6 +45,11 @@ pub fn Party.is_hauling(self) -> Bool { @task == :hauling }
 // The party never moves onto snow that its probe has found too weak. It may use a ladder there.
 pub spec fn heeds_its_probe(before: Party, after: Party, seen: Surface) -> Bool {
   after.at == before.at or not before.doubts.has(after.at) or seen.has_ladder(after.at)
+}
+
+// It remembers each such cell, for as long as it doesn't probe that one again.
+pub spec fn keeps_its_doubts(before: Party, after: Party) -> Bool {
+  every cell in before.doubts { after.doubts.has(cell) or before.task == :probing(cell) }
 }
 
 // A haul goes on at every tick, and ends with the party on firm ice.
@@ -150,7 +155,7 @@ fn Party.read_probe(edit self, cell: Cell, footing: Footing, edit seen: Surface)
 fn Party.begin_step(edit self, cell: Cell) {
   is_diagonal =
     grid.row_of(cell) != grid.row_of(@at) and grid.column_of(cell) != grid.column_of(@at)
-  straight = if @load > 0 { 6 } else { 5 }
+  straight = if @load > 0 { 5 } else { 4 }
   @begin(:stepping(cell), if is_diagonal { straight + 2 } else { straight })
 }
 
@@ -176,12 +181,12 @@ fn Party.finish_haul(edit self, edit seen: Surface) {
 // ## In camp
 
 pub fn Party.has_arrived(self) -> Bool {
-  @navigator.goal.distance_to(grid.center(@at)) < 1.5 and not @is_hauling()
+  @navigator.route.goal.distance_to(grid.center(@at)) < 1.5 and @task is not :hauling | :resting
 }
 
-pub fn Party.prepare(edit self, load: Load, navigator: Navigator, rest: u16) {
+pub fn Party.prepare(edit self, load: Load, navigator: Navigator, rest: Size) {
   proved require not @is_hauling()
 
   (@load, @navigator) = (load, navigator)
-  @begin(:resting, Int(rest) + 1)
+  @begin(:resting, max(rest, 1))
 }

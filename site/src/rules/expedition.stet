@@ -1,0 +1,141 @@
+// The whole expedition: the ice, what's seen of it, the parties and their packs.
+import random { Rng }
+import ./chart { Chart, Line, Route }
+import ./cracks
+import ./ice { Ice }
+import ./navigator { Navigator, Temperament }
+import ./party { Party }
+import ./stores { Stores }
+import ./surface { Surface, ticks_per_second }
+import ./valley { Camp }
+
+pub const party_count = 600
+pub const opening_stock = 1100
+
+// One chart is redrawn this often, so news of a flag takes a few seconds to reach everyone.
+const ticks_per_chart = 2
+
+const shortest_rest = 2 * ticks_per_second
+
+// How much the wind adds to a bridge in a second.
+const drift = 28
+
+// `falls` and `rescues` count the hauls that have begun and that have ended.
+pub type Expedition {
+  pub readonly glacier: Ice,
+  pub readonly seen: Surface,
+  pub readonly parties: List<Party>,
+  pub readonly books: Stores,
+  pub readonly falls: Size = 0,
+  pub readonly rescues: Size = 0,
+  charts: List<Chart>,
+  next_departures: List<Int>,
+  rng: Rng,
+}
+  // Every pack is waiting, carried or delivered.
+  claim @books.supplied == @books.waiting.sum() + @parties.sum(load_of) + @books.delivered.sum()
+  // No party is ever lost, and everyone who has fallen has been rescued or is being hauled out.
+  claim @parties.size == party_count
+  claim @falls == @rescues + @parties.count(Party.is_hauling)
+  claim every team in @parties { team.fits(@glacier) }
+
+pub fn load_of(team: Party) -> Int { team.load }
+
+pub fn Expedition.new(seed: Int) -> Expedition {
+  glacier = Ice.new(cracks.scatter(seed))
+  var seen = Surface.new(), books = Stores.new(), rng = random.new(seed)
+  show_holes(glacier, edit seen)
+  for camp in Camp.all {
+    if camp.is_depot { books.supply(camp, opening_stock) }
+  }
+
+  parties = muster(glacier, edit rng)
+  charts = List.filled_by(chart.route_count, k => Chart.new(seen, Route.numbered(k)))
+  next_departures = List.filled(Camp.all.size, 0)
+  Expedition { glacier, seen, parties, books, charts, next_departures, rng }
+}
+
+// Parties begin in their tents on both sides of the glacier, and set out a few at a time.
+fn muster(glacier: Ice, edit rng: Rng) -> List<Party> {
+  claim result.size == party_count
+  claim result.sum(load_of) == 0 and result.count(Party.is_hauling) == 0
+  claim every team in result { team.fits(glacier) }
+
+  var parties = List<Party>()
+  for k in 0..party_count {
+    home = pick_camp(edit rng, is_depot: k % 2 == 0)
+    if not glacier.is_firm(home.cell()) { panic("no crack is ever laid near a camp") }
+    guide = Navigator.new(temperament_of(k / 2), Route { goal: home }, u32.wrap(k))
+    parties.push(Party.new(home.cell(), guide, 1))
+  }
+
+  parties
+}
+
+table temperament_of_twelfth(twelfth: Int) -> Temperament {
+  0     => :scout
+  1..=2 => :wary
+  3..=7 => :steady
+  else  => :bold
+}
+
+fn temperament_of(number: Int) -> Temperament { temperament_of_twelfth(number % 12) }
+
+fn pick_camp(edit rng: Rng, is_depot: Bool) -> Camp {
+  rng.choice(Camp.all.filter(camp => camp.is_depot == is_depot)) else panic("each side has a camp")
+}
+
+// Moves everything on by a tenth of a second.
+pub fn Expedition.tick(edit self) {
+  claim every k in 0..party_count {
+    party.heeds_its_probe((old @parties)[k], @parties[k], @seen)
+      and party.keeps_its_doubts((old @parties)[k], @parties[k])
+      and party.gets_hauled_out((old @parties)[k], @parties[k], @glacier)
+  }
+
+  @seen.tick()
+  if @seen.now % ticks_per_second == 0 { @glacier.drift(drift) }
+  if @seen.now % ticks_per_chart == 0 {
+    k = @seen.now / ticks_per_chart % chart.route_count
+    @charts[k] = Chart.new(@seen, Route.numbered(k))
+  }
+
+  for k in 0..party_count { @move_party(k) }
+  show_holes(@glacier, edit @seen)
+}
+
+fn Expedition.move_party(edit self, k: Size) {
+  edit team = @parties[k]
+  was_hauling = team.is_hauling()
+  team.tick(edit @glacier, edit @seen, @charts[team.navigator.route.number()])
+  if team.is_hauling() and not was_hauling { @falls += 1 }
+  if was_hauling and not team.is_hauling() { @rescues += 1 }
+  if team.has_arrived() {
+    camp = team.navigator.route.goal
+    route = Route {
+      goal: pick_camp(edit @rng, is_depot: not camp.is_depot),
+      line: Line.all[@rng.below(Line.all.size)],
+    }
+
+    guide = Navigator.new(team.navigator.temperament, route, u32.wrap(@rng.below(1 << 30)))
+    rest = book_departure(edit @next_departures[Int(camp)], camp, @seen.now)
+    team.prepare(@books.exchange(camp, team.load), guide, rest)
+  }
+}
+
+// Camps send parties off at intervals, or those that had bunched up behind a trail breaker would
+// stay bunched for good. Returns how many ticks this party has to rest.
+fn book_departure(edit next_departure: Int, camp: Camp, now: Int) -> Size {
+  departure = max(next_departure, now + shortest_rest)
+  next_departure = departure + (if camp.is_depot { 9 } else { 13 })
+  departure - now
+}
+
+// An open hole is the one thing about the ice that can be seen.
+fn show_holes(glacier: Ice, edit seen: Surface) {
+  for k, span in glacier.spans {
+    for cell in span.west..=span.east { seen.show_hole(cell, glacier.bridges[k].thickness <= 0) }
+  }
+}
+
+pub fn Expedition.carried(self) -> Int { @parties.sum(load_of) }
