@@ -13,6 +13,7 @@ const near_flag_cost = 8
 const astray_cost = 12
 const flag_cost = 150
 const highest_cost = 300
+const ring_size = 512
 
 pub const unreachable = 1_000_000_000
 
@@ -45,50 +46,58 @@ fn Line.row_at(self, column: Int) -> Int? {
   row.to_int_clamped()
 }
 
-pub type Chart { pub readonly costs: List<Int>, pub readonly remaining: List<Int> }
+// The lists hold narrow numbers because JavaScript is much quicker with those.
+pub type Chart { pub readonly costs: List<i32>, pub readonly remaining: List<i32> }
   where costs.size == remaining.size == grid.cell_count
+
+// The rim of the grid is rock, so a step from any other cell can be taken without looking for it.
+const offsets: List<i32> = grid.bearings.map(way => i32(way.south * grid.columns + way.east))
 
 // This is Dijkstra's search, outward from the camp. Costs are small whole numbers, so a ring with a
 // bucket for each total does the job of a heap.
 pub fn Chart.new(seen: Surface, route: Route) -> Chart {
   costs = costs_of(seen, route.line)
-  var remaining = List.filled(grid.cell_count, unreachable)
-  var buckets = List.filled(highest_cost * 2, List<Cell>()), queued = 1, total = 0
+  var remaining = List<i32>.filled(grid.cell_count, unreachable)
+  var buckets = List.filled(ring_size, List<Int>()), queued = 1, total = 0
   remaining[route.goal.cell()] = 0
   buckets[0].push(route.goal.cell())
   while queued > 0 {
-    cell = buckets[total % buckets.size].pop() else {
-      total += 1
-      continue
+    due = replace(edit buckets[total % ring_size], [])
+    queued -= due.size
+    for cell in due {
+      if remaining[cell] < total { continue }
+      (straight, diagonal) = (total + costs[cell], total + costs[cell] * 14 / 10)
+      for k, offset in offsets {
+        next = cell + offset
+        through = if (k & 1) == 0 { straight } else { diagonal }
+        if through >= remaining[next] or costs[next] == blocked { continue }
+        remaining[next] = i32(through)
+        buckets[through % ring_size].push(next)
+        queued += 1
+      }
     }
 
-    queued -= 1
-    if remaining[cell] < total { continue }
-    for bearing in grid.bearings {
-      next = grid.neighbor(cell, bearing) else continue
-      through = total + costs[cell] * bearing.length / 10
-      if costs[next] == blocked or through >= remaining[next] { continue }
-      remaining[next] = through
-      buckets[through % buckets.size].push(next)
-      queued += 1
-    }
+    total += 1
   }
 
   Chart { costs, remaining }
 }
 
-fn costs_of(seen: Surface, line: Line) -> List<Int> {
-  line_rows = List.filled_by(grid.columns, column => line.row_at(column))
-  var costs = List.filled_by(grid.cell_count, cell => {
-    if seen.is_blocked(cell) { return blocked }
-    rows_astray =
-      (grid.row_of(cell) - (line_rows[grid.column_of(cell)] else grid.row_of(cell))).abs()
-    snow_cost(seen.freshness(cell)) + min(rows_astray / 3, astray_cost)
-  })
+fn costs_of(seen: Surface, line: Line) -> List<i32> {
+  var costs = List<i32>.filled(grid.cell_count, blocked)
+  for column in 0..grid.columns {
+    favorite = line.row_at(column)
+    for row in 0..grid.rows {
+      cell = row * grid.columns + column
+      if seen.is_blocked(cell) { continue }
+      rows_astray = (row - (favorite else row)).abs()
+      costs[cell] = i32(snow_cost(seen.freshness(cell)) + min(rows_astray / 3, astray_cost))
+    }
+  }
 
   for danger, _ in seen.flags {
     for cell in grid.around(danger, 1) {
-      extra = if cell == danger { flag_cost } else { near_flag_cost }
+      extra: i32 = if cell == danger { flag_cost } else { near_flag_cost }
       if costs[cell] != blocked { costs[cell] = min(costs[cell] + extra, highest_cost) }
     }
   }

@@ -71,7 +71,7 @@ fn Crack.spans(self) -> List<Span> {
   for offset in -(@length / 2)..@length / 2 {
     y = @middle.y + F32(offset)
     (top, bottom) = (@section(y), @section(y + 1.0))
-    reach = max(top.half_width - 0.4, 0.0)
+    reach = max(top.half_width - 0.2, 0.0)
     west = grid.nearest_cell(vec2(min(top.middle.x, bottom.middle.x) - reach, y))
     east = grid.nearest_cell(vec2(max(top.middle.x, bottom.middle.x) + reach, y))
     if valley.depth_in_rock(top.middle) < 0.5 { spans.push(Span { west, east, top, bottom }) }

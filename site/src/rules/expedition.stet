@@ -13,7 +13,7 @@ pub const party_count = 600
 pub const opening_stock = 1100
 
 // One chart is redrawn this often, so news of a flag takes a few seconds to reach everyone.
-const ticks_per_chart = 2
+const ticks_per_chart = 3
 
 const shortest_rest = 2 * ticks_per_second
 

@@ -10,6 +10,7 @@ pub type Cell = Int where 0 <= it < cell_count
 // A way to a neighboring cell. `length` is in tenths of a cell.
 pub data Bearing { east: Int, south: Int, length: Int }
 
+// Straight ways and diagonal ones alternate.
 pub const bearings: [Bearing; 8] = [
   Bearing { east: 1, south: 0, length: 10 },
   Bearing { east: 1, south: 1, length: 14 },
@@ -30,6 +31,10 @@ pub fn cell_at(column: Int, row: Int) -> Cell? {
 
 pub fn neighbor(cell: Cell, bearing: Bearing) -> Cell? {
   cell_at(column_of(cell) + bearing.east, row_of(cell) + bearing.south)
+}
+
+pub fn is_on_rim(cell: Cell) -> Bool {
+  not (0 < column_of(cell) < columns - 1 and 0 < row_of(cell) < rows - 1)
 }
 
 pub fn center(cell: Cell) -> Vec2 { vec2(F32(column_of(cell)) + 0.5, F32(row_of(cell)) + 0.5) }

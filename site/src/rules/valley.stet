@@ -34,7 +34,10 @@ pub fn depth_in_islands(place: Vec2) -> F32 {
 }
 
 // Climbers keep a little way clear of the rock, so that none is drawn on it.
-pub fn is_rock(cell: Cell) -> Bool { depth_in_rock(grid.center(cell)) > -0.8 }
+// The rim of the grid counts as rock too.
+pub fn is_rock(cell: Cell) -> Bool {
+  grid.is_on_rim(cell) or depth_in_rock(grid.center(cell)) > -0.8
+}
 
 test "every camp is on the snow" {
   for camp in Camp.all { expect not grid.around(camp.cell(), 5).any(is_rock) }

@@ -1,0 +1,115 @@
+// The blue openings, and the faint sag in the snow over a bridge that's thin.
+import shading { Quad, Rgb, Rgba, Vec2, abs, mix, noise, rgb, saturate, sin, smoothstep, vec2 }
+import ../rules/cracks { Section }
+import ../rules/ice { Bridge, Ice }
+import ./light { Light }
+
+const rim_ice = rgb(0.5, 0.86, 0.98)
+const wall_ice = rgb(0.03, 0.42, 0.85)
+const deep_ice = rgb(0.002, 0.025, 0.16)
+
+// `gapes` has how far open each span is drawn, from 0 to 1. It trails the rules, so that a bridge
+// is seen to fall in.
+pub type Crevasses { gapes: List<F32> }
+
+pub fn Crevasses.new(glacier: Ice) -> Crevasses {
+  Crevasses { gapes: glacier.bridges.map(gape_of) }
+}
+
+fn gape_of(bridge: Bridge) -> F32 {
+  if bridge.thickness > 0 { 0.0 } else { 0.35 + 0.65 * saturate(F32(bridge.thickness) / -2500.0) }
+}
+
+pub fn Crevasses.follow(edit self, glacier: Ice, seconds: F32) {
+  for k, bridge in glacier.bridges {
+    @gapes[k] = mix(@gapes[k], gape_of(bridge), saturate(seconds * 4.0))
+  }
+}
+
+// One row of a crack, as it's drawn. `strength` runs from 0 to 1.
+pub data Slice { top: Edge, bottom: Edge }
+pub data Edge { middle: Vec2, half_width: F32, gape: F32, strength: F32 }
+
+pub fn Crevasses.slices(self, glacier: Ice) -> List<Slice> {
+  List.filled_by(glacier.spans.size, k => Slice {
+    top: @edge(glacier, k - 1, glacier.spans[k].top),
+    bottom: @edge(glacier, k, glacier.spans[k].bottom),
+  })
+}
+
+// The edge between span `north` and the next. An opening narrows over its last two rows, and never
+// reaches into a row that can be walked on.
+fn Crevasses.edge(self, glacier: Ice, north: Int, section: Section) -> Edge {
+  (middle, half_width) = (section.middle, section.half_width * 0.85 + 0.2)
+  if not glacier.are_joined(north, north + 1) {
+    return Edge { middle, half_width, gape: 0.0, strength: 1.0 }
+  }
+
+  near = min(@gapes[north], @gapes[north + 1])
+  far = min(@gapes[max(north - 1, 0)], @gapes[min(north + 2, @gapes.size - 1)])
+  thickness =
+    max(glacier.bridges[north].thickness, 0) + max(glacier.bridges[north + 1].thickness, 0)
+  Edge {
+    middle,
+    half_width,
+    gape: near * (0.62 + 0.38 * far),
+    strength: F32(thickness) / F32(2 * ice.thickest),
+  }
+}
+
+pub fn Slice.quad(self) -> Quad {
+  Quad {
+    center: @top.middle.mix(@bottom.middle, 0.5),
+    across: vec2(max(@top.half_width, @bottom.half_width) + 1.2, 0.0),
+    down: (@bottom.middle - @top.middle) / 2.0,
+  }
+}
+
+fn Slice.edge_at(self, place: Vec2) -> Edge {
+  down = place.y - @top.middle.y
+  Edge {
+    middle: @top.middle.mix(@bottom.middle, down),
+    half_width: mix(@top.half_width, @bottom.half_width, down),
+    gape: mix(@top.gape, @bottom.gape, down),
+    strength: mix(@top.strength, @bottom.strength, down),
+  }
+}
+
+// How far the snow has sunk here.
+pub fn Slice.sag_at(self, place: Vec2) -> F32 {
+  edge = @edge_at(place)
+  trough = smoothstep(edge.half_width + 1.0, edge.half_width * 0.2, abs(place.x - edge.middle.x))
+  trough * saturate(1.0 - edge.strength).powi(2)
+}
+
+pub fn Slice.opening_at(self, place: Vec2, light: Light) -> Rgba? {
+  edge = @edge_at(place)
+  if edge.gape < 0.01 { return none }
+
+  // The two lips break differently, and the dark bottom is nearer to the one that's in shade.
+  offset = place.x - edge.middle.x
+  lip = vec2(place.y, edge.middle.x * 0.2 + shading.sign(offset) * 9.0)
+  broken = noise(lip * 0.9) * 0.4 + noise(lip * 3.1) * 0.16 + noise(lip * 9.0) * 0.05
+  reach = edge.half_width * edge.gape * (0.75 + broken)
+  bottom = light.toward_sun.x * 0.3 * edge.half_width * edge.gape * 0.7
+  depth = if offset > bottom {
+    (reach - offset) / (reach - bottom)
+  } else {
+    (reach + offset) / (reach + bottom)
+  }
+
+  is_sunlit = (offset - bottom) * light.toward_sun.x < 0.0
+  color = wall_color(place, saturate(depth) * saturate(0.35 + reach * 0.75), is_sunlit, light)
+  color.with_alpha(light.coverage(abs(offset) - reach) * saturate(edge.gape * 12.0))
+}
+
+// Ice is bluer the further light has gone through it. Its walls are fluted, and banded by the
+// years.
+fn wall_color(place: Vec2, depth: F32, is_sunlit: Bool, light: Light) -> Rgb {
+  flutes = noise(vec2(place.y * 4.5, depth * 1.5 + place.x * 0.3)) - 0.5
+  bands = sin(depth * 34.0 + flutes * 4.0) * 0.025 * light.resolves(0.12)
+  down = depth + flutes * 0.2 * light.resolves(0.25) + bands
+  color =
+    rim_ice.mix(wall_ice, smoothstep(-0.05, 0.42, down)).mix(deep_ice, smoothstep(0.3, 1.0, down))
+  color * (light.sky * 0.5 + light.on_level() * (if is_sunlit { 0.75 } else { 0.3 }))
+}

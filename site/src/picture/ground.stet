@@ -1,0 +1,55 @@
+// The color of the snow and the rock.
+import graphics { Texture }
+import shading { Camera2d, Rgb, Rgba, Vec2, noise, rgb, saturate, smoothstep, vec2 }
+import ./light { Light }
+import ./terrain { look_up, turned }
+
+const snow = rgb(0.93, 0.95, 0.98)
+const thin_snow = rgb(0.6, 0.8, 0.96)
+const dark_rock = rgb(0.06, 0.07, 0.1)
+const pale_rock = rgb(0.3, 0.26, 0.26)
+
+// `marks` covers the view. Its blue is how far the snow sags over a crack.
+pub fn color_at(
+  place: Vec2,
+  land: Texture,
+  sunshine: Texture,
+  marks: Texture,
+  view: Camera2d,
+  light: Light,
+) -> Rgb {
+  (ground, sun) = (look_up(land, place), look_up(sunshine, place).r)
+
+  // Small bumps are lit by comparing the height here with that a little way toward the sun.
+  step = max(light.pixel, 0.03)
+  sunward = place + light.toward_sun * step
+  here = marks.sample((place - view.top_left) / view.size)
+  there = marks.sample((sunward - view.top_left) / view.size)
+  climb = ripples(sunward, light) - dent(there) - ripples(place, light) + dent(here)
+  lit = light.on_slope(ground.rg() + light.toward_sun * (climb / step), sun)
+  color = snow.mix(thin_snow, here.b * 0.4) * lit
+  if ground.a < -1.5 { color } else { with_rock(color, place, ground, sun, light) }
+}
+
+fn dent(marks: Rgba) -> F32 { marks.b * 0.22 }
+
+// The height of the small ridges that the wind carves.
+fn ripples(place: Vec2, light: Light) -> F32 {
+  downwind = place.rotate(vec2(0.9, 0.44))
+  dunes = noise(downwind * vec2(0.16, 0.6))
+  ridges = noise(downwind * vec2(0.7, 2.6) + dunes * 2.5)
+  grit = noise(turned(place) * 9.0)
+  dunes * 0.13 + ridges * dunes * 0.05 * light.resolves(0.35) + grit * 0.004 * light.resolves(0.1)
+}
+
+// Snow lies on the ledges and in the gullies, and slides off the rest.
+fn with_rock(snowy: Rgb, place: Vec2, ground: Rgba, sun: F32, light: Light) -> Rgb {
+  grain = noise(turned(place) * 1.7) * 0.6 + noise(place * 5.3) * 0.4
+  steepness = ground.rg().length()
+    + (grain - 0.5) * 0.7
+    - saturate(ground.a / 25.0) * 0.3
+    + smoothstep(2.5, 0.5, ground.a) * 0.35
+  bare = smoothstep(-0.05, 0.05, min(ground.a + grain - 0.5, steepness - 0.62))
+  strata = noise(vec2(ground.b * 1.6, place.x * 0.06)) * 0.5 + grain * 0.5
+  snowy.mix(dark_rock.mix(pale_rock, strata) * light.on_slope(ground.rg(), sun), bare)
+}
