@@ -3,14 +3,15 @@ import browser
 import gpu
 import graphics
 import shading { vec2 }
-import ./camera { Camera }
+import extra/zoomable/buttons
+import ./camera
+import ./controls
 import ./picture/scene { Scene }
 import ./world { World }
 
 var screen: HTMLCanvasElement? = none
 var has_gpu: Bool? = none
 var gpus_lost = 0
-var lens = Camera.new()
 
 // A browser may take its GPU away, as after a long sleep, and then have none for a while.
 task find_gpu {
@@ -43,8 +44,8 @@ fn show_while_gpu_lasts(edit shown: World, canvas: HTMLCanvasElement) {
   var picture = Scene.new(shown), last_frame = await Window.next_frame()
   while @gpus_lost == lost_before {
     graphics.resize_to_display(canvas)
-    @lens.resize(vec2(F32(canvas.client_width), F32(canvas.client_height)))
-    picture.draw(canvas, shown, @lens.view())
+    controls.resize(vec2(F32(canvas.client_width), F32(canvas.client_height)))
+    picture.draw(canvas, shown, controls.lens.view())
 
     // A hidden tab gets no frames, so the gap is limited.
     now = await Window.next_frame()
@@ -61,7 +62,19 @@ view Page() {
       role="img"
       aria-label="A glacier seen from above, where roped parties ferry supplies between blue crevasses."
       on.mount={@screen = element}
+      tabindex="0"
+      on.keydown={controls.steer(event)}
+      on.pointerdown={controls.press(event)}
+      on.pointermove={controls.move(event)}
+      on.pointerup={controls.lift(event)}
+      on.pointercancel={controls.cancel(event)}
+      on.wheel={controls.turn_wheel(event)}
     ></canvas>
-    if @has_gpu == false { <p>"This page needs WebGPU."</p> }
+    <buttons.Buttons
+      can_zoom_in={controls.lens.zoom < camera.closest_zoom}
+      can_zoom_out={controls.lens.zoom > 1.0}
+      on.zoom={controls.zoom_by(value)}
+    />
+    if @has_gpu == false { <p class="notice">"This page needs WebGPU."</p> }
   </main>
 }

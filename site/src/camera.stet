@@ -10,6 +10,8 @@ pub const scenery = Camera2d {
   size: vec2(F32(grid.columns), F32(grid.rows + 2 * mountain_rows)),
 }
 
+pub const closest_zoom: F32 = 12.0
+
 // `window` is in CSS pixels. At a zoom of 1, the scenery just covers it.
 pub type Camera {
   center: Vec2 = scenery.top_left + scenery.size / 2.0,
@@ -28,4 +30,51 @@ pub fn Camera.view(self) -> Camera2d {
   Camera2d { top_left: @center - size / 2.0, size }
 }
 
-pub fn Camera.resize(edit self, window: Vec2) { @window = window.max(vec2(1.0, 1.0)) }
+// The place in the valley that's at this point of the window.
+pub fn Camera.place_under(self, point: Vec2) -> Vec2 {
+  @view().top_left + point / @pixels_per_cell()
+}
+
+pub fn Camera.point_over(self, place: Vec2) -> Vec2 {
+  (place - @view().top_left) * @pixels_per_cell()
+}
+
+pub fn Camera.resize(edit self, window: Vec2) {
+  @window = window.max(vec2(1.0, 1.0))
+  @look_at(@center)
+}
+
+// What was under `from` ends up under `to`, and `scale` times as large, as far as the edges allow.
+pub fn Camera.drag(edit self, from: Vec2, to: Vec2, scale: F32) {
+  held = @place_under(from)
+  @zoom = (@zoom * scale).clamp(1.0, closest_zoom)
+  @look_at(@center + held - @place_under(to))
+}
+
+pub fn Camera.zoom_by(edit self, scale: F32) { @drag(@window / 2.0, @window / 2.0, scale) }
+
+pub fn Camera.look_at(edit self, place: Vec2) {
+  half = @view().size / 2.0
+  @center = place.max(scenery.top_left + half).min(scenery.top_left + scenery.size - half)
+}
+
+test "zooming keeps the same place under the pointer" {
+  var lens = Camera.new()
+  point = vec2(900.0, 200.0)
+  place = lens.place_under(point)
+  lens.drag(point, point, 4.0)
+  expect lens.zoom == 4.0
+  expect (lens.point_over(place) - point).length() < 0.01
+}
+
+test "the view never leaves the scenery" (width: u16, height: u16, drags: [(i16, i16, u8)]) {
+  var lens = Camera.new()
+  lens.resize(vec2(F32(width), F32(height)))
+  for (x, y, tenths) in drags {
+    lens.drag(Vec2.zero(), vec2(F32(x), F32(y)), F32(tenths) / 10.0)
+  }
+
+  corner = lens.view().top_left - scenery.top_left
+  beyond = corner + lens.view().size - scenery.size
+  expect min(corner.x, corner.y) > -0.01 and max(beyond.x, beyond.y) < 0.01
+}
