@@ -7,6 +7,7 @@ import extra/zoomable/buttons
 import ./camera
 import ./controls
 import ./picture/scene { Scene }
+import ./toolbar
 import ./world { World }
 
 var screen: HTMLCanvasElement? = none
@@ -51,13 +52,13 @@ fn show_while_gpu_lasts(edit shown: World, canvas: HTMLCanvasElement) {
     now = await Window.next_frame()
     seconds = F32(min(now - last_frame, 250.0) / 1000.0)
     last_frame = now
-    shown.advance(seconds)
+    shown.advance(seconds * controls.pace.speed)
     picture.follow(shown, seconds)
   }
 }
 
 view Page() {
-  <main>
+  <main class="dark">
     <canvas
       role="img"
       aria-label="A glacier seen from above, where roped parties ferry supplies between blue crevasses."
@@ -70,6 +71,7 @@ view Page() {
       on.pointercancel={controls.cancel(event)}
       on.wheel={controls.turn_wheel(event)}
     ></canvas>
+    <toolbar.Toolbar/>
     <buttons.Buttons
       can_zoom_in={controls.lens.zoom < camera.closest_zoom}
       can_zoom_out={controls.lens.zoom > 1.0}

@@ -2,13 +2,16 @@
 // things should be from a twin of it, and then looks for them in the picture.
 import shading { Vec2 }
 import test_tabs { BrowserTab, css, open_blank_tab, wait }
+import ./camera { Camera }
 
 with test_tabs
 
+// For someone who prefers reduced motion the world begins paused, which keeps it like its twin.
 fn open_page() -> BrowserTab {
   tab = open_blank_tab()
   tab.add_gpu()
   tab.resize(960, 540)
+  tab.set_reduced_motion(true)
   tab.visit("/")
   wait(50ms)
   tab
@@ -22,13 +25,50 @@ fn twin() -> World {
 
 data Color { r: Int, g: Int, b: Int }
 
-// At first the window shows the whole grid, at five pixels to a cell.
-fn color_at(tab: BrowserTab, place: Vec2) -> Color {
-  seen = tab.color_at(css("canvas"), F64(place.x) * 5.0, F64(place.y) * 5.0)
+fn first_view() -> Camera {
+  var lens = Camera.new()
+  lens.resize(vec2(960.0, 540.0))
+  lens
+}
+
+fn color_at(tab: BrowserTab, place: Vec2, lens: Camera = first_view()) -> Color {
+  point = lens.point_over(place)
+  seen = tab.color_at(css("canvas"), F64(point.x), F64(point.y))
   Color { r: seen.r, g: seen.g, b: seen.b }
 }
 
-fn Color.is_snow(self) -> Bool { @r > 150 and @b > 200 and @b >= @r }
+// Drags a place to the middle of the window at eight times the size, and returns that view.
+fn zoom_in(tab: BrowserTab, place: Vec2) -> Camera {
+  var lens = first_view()
+  tab.set_gpu_drawing(false)
+  if tab.is_enabled("Show all") { tab.click("Show all") }
+  for _ in 0..3 { tab.click("Zoom in") }
+  lens.zoom_by(8.0)
+  middle = lens.window / 2.0
+  for _ in 0..24 {
+    pull = (middle - lens.point_over(place)).map(x => x.round().clamp(-200.0, 200.0))
+    if pull.length() < 50.0 { break }
+    drag(tab, middle, middle + pull)
+    lens.drag(middle, middle + pull, 1.0)
+  }
+
+  draw(tab)
+  lens
+}
+
+fn drag(tab: BrowserTab, from: Vec2, to: Vec2) {
+  tab.point_at(css("canvas"), F64(from.x), F64(from.y))
+  tab.pointer_down()
+  tab.point_at(css("canvas"), F64(to.x), F64(to.y))
+  tab.pointer_up()
+}
+
+fn draw(tab: BrowserTab) {
+  tab.set_gpu_drawing(true)
+  wait(50ms)
+}
+
+fn Color.is_snow(self) -> Bool { @r > 150 and @b > 200 and @b >= @g >= @r }
 fn Color.is_blue_ice(self) -> Bool { @r < 90 and @b > @r + 60 }
 
 test "the first screen has snow, rock, and blue ice just where a crack is open" {
@@ -59,4 +99,31 @@ test "a browser with no GPU is told so" {
   tab = test_tabs.open_tab("/")
   wait(100ms)
   expect tab.is_visible("This page needs WebGPU.")
+}
+
+fn Color.is_pack(self) -> Bool { @r > 200 and 90 < @g < 190 and @b < 110 }
+
+test "climbers are drawn where their parties are, with packs only if they carry some" {
+  set_time_limit(3m)
+
+  (tab, shown) = (open_page(), twin())
+  for has_packs in [true, false] {
+    k = lone_party(shown, has_packs)
+    (second, leader) = (shown.ropes[k].place(1, 0.0), shown.ropes[k].place(0, 0.0))
+    lens = zoom_in(tab, second)
+    back = second + (second - leader).normalize_or_zero() * 0.15
+    expect not color_at(tab, second, lens).is_snow()
+    expect color_at(tab, back, lens).is_pack() == has_packs
+  }
+}
+
+// A party that's standing still, with no other near it.
+fn lone_party(shown: World, has_packs: Bool) -> Int {
+  for k, team in shown.trip.parties {
+    place = shown.ropes[k].place(0, 0.0)
+    is_alone = shown.ropes.count(other => (other.place(0, 0.0) - place).length() < 5.0) == 1
+    if is_alone and shown.ropes[k].speed(1) < 0.08 and (team.load > 0) == has_packs { return k }
+  }
+
+  panic("there's no such party")
 }

@@ -53,6 +53,8 @@ pub fn Camera.drag(edit self, from: Vec2, to: Vec2, scale: F32) {
 
 pub fn Camera.zoom_by(edit self, scale: F32) { @drag(@window / 2.0, @window / 2.0, scale) }
 
+pub fn Camera.show_all(edit self) { self = Camera { window: @window } }
+
 pub fn Camera.look_at(edit self, place: Vec2) {
   half = @view().size / 2.0
   @center = place.max(scenery.top_left + half).min(scenery.top_left + scenery.size - half)

@@ -1,4 +1,5 @@
 // The expedition as it runs in time. Nothing here needs a GPU, so it outlives one that's lost.
+import ./rope { Rope }
 import ./rules/expedition { Expedition }
 import ./rules/surface { ticks_per_second }
 
@@ -6,9 +7,17 @@ import ./rules/surface { ticks_per_second }
 pub const head_start = 160
 
 // `unspent` is how far it is from the last tick to the next, from 0 to 1.
-pub type World { pub readonly trip: Expedition, pub readonly unspent: F32 = 0.0 }
+pub type World {
+  pub readonly trip: Expedition,
+  pub readonly ropes: List<Rope>,
+  pub readonly unspent: F32 = 0.0,
+}
 
-pub fn World.new(seed: Int) -> World { World { trip: Expedition.new(seed) } }
+pub fn World.new(seed: Int) -> World {
+  trip = Expedition.new(seed)
+  ropes = List.filled_by(trip.parties.size, k => Rope.new(k, trip.parties[k]))
+  World { trip, ropes }
+}
 
 pub fn World.advance(edit self, seconds: F32) {
   @unspent += seconds * F32(ticks_per_second)
@@ -18,6 +27,9 @@ pub fn World.advance(edit self, seconds: F32) {
   }
 }
 
-fn World.tick(edit self) { @trip.tick() }
+fn World.tick(edit self) {
+  @trip.tick()
+  for k, team in @trip.parties { @ropes[k].follow(team, @trip.glacier) }
+}
 
 pub fn World.seconds(self) -> F32 { (F32(@trip.seen.now) + @unspent) / F32(ticks_per_second) }

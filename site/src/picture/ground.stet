@@ -1,6 +1,6 @@
 // The color of the snow and the rock.
 import graphics { Texture }
-import shading { Camera2d, Rgb, Rgba, Vec2, noise, rgb, saturate, smoothstep, vec2 }
+import shading { Camera2d, Rgb, Rgba, Vec2, noise, rgb, rgba, saturate, smoothstep, vec2 }
 import ./light { Light }
 import ./terrain { look_up, turned }
 
@@ -9,7 +9,10 @@ const thin_snow = rgb(0.6, 0.8, 0.96)
 const dark_rock = rgb(0.06, 0.07, 0.1)
 const pale_rock = rgb(0.3, 0.26, 0.26)
 
-// `marks` covers the view. Its blue is how far the snow sags over a crack.
+// Whatever marks the snow is first added up in one texture, which has a channel for each kind.
+pub fn shadow(amount: F32) -> Rgba { rgba(0.0, amount, 0.0, 0.0) }
+pub fn sag(amount: F32) -> Rgba { rgba(0.0, 0.0, amount, 0.0) }
+
 pub fn color_at(
   place: Vec2,
   land: Texture,
@@ -26,7 +29,10 @@ pub fn color_at(
   here = marks.sample((place - view.top_left) / view.size)
   there = marks.sample((sunward - view.top_left) / view.size)
   climb = ripples(sunward, light) - dent(there) - ripples(place, light) + dent(here)
-  lit = light.on_slope(ground.rg() + light.toward_sun * (climb / step), sun)
+  lit = light.on_slope(
+    ground.rg() + light.toward_sun * (climb / step),
+    sun * saturate(1.0 - here.g),
+  )
   color = snow.mix(thin_snow, here.b * 0.4) * lit
   if ground.a < -1.5 { color } else { with_rock(color, place, ground, sun, light) }
 }

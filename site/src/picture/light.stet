@@ -28,6 +28,9 @@ pub fn Light.on_slope(self, slope: Vec2, sunshine: F32) -> Rgb {
 
 pub fn Light.on_level(self) -> Rgb { @sky + @sun }
 
+// From the foot of something this tall to the tip of its shadow.
+pub fn Light.shadow_of(self, height: F32) -> Vec2 { @toward_sun * (-height / @rise) }
+
 // How much of a pixel is covered by a shape whose edge is this far away. It's negative inside.
 pub fn Light.coverage(self, distance: F32) -> F32 { saturate(0.5 - distance / @pixel) }
 

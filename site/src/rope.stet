@@ -1,0 +1,110 @@
+// Where the four climbers of a party are. The rules move a party from cell to cell, and this rounds
+// that off into a walk. Nothing here feeds back into the rules.
+import math { tau }
+import shading { Vec2, direction, noise, random, smoothstep, vec2 }
+import ./rules/grid { Cell }
+import ./rules/ice { Ice }
+import ./rules/party { Party, rope_size }
+
+// This is the length of rope between two climbers, in cells.
+pub const spacing: F32 = 0.62
+
+// In cells a tick.
+const top_speed: F32 = 0.3
+
+// The leader drops a crumb after each `spacing` that it walks, and the others follow those.
+// `places` has the leader first, and `earlier` is where they all were a tick before.
+pub type Rope {
+  pub readonly number: Int,
+  pub readonly facing: Vec2 = vec2(1.0, 0.0),
+  places: [Vec2; rope_size],
+  earlier: [Vec2; rope_size],
+  crumbs: [Vec2; rope_size],
+}
+
+pub fn Rope.new(number: Int, team: Party) -> Rope {
+  places = [resting_place(number, team); rope_size]
+  Rope { number, places, earlier: places, crumbs: places }
+}
+
+// `blend` goes from 0 to 1 between one tick and the next.
+pub fn Rope.place(self, climber: Int, blend: F32) -> Vec2 {
+  @earlier[climber].mix(@places[climber], blend)
+}
+
+pub fn Rope.speed(self, climber: Int) -> F32 { (@places[climber] - @earlier[climber]).length() }
+
+// How far a party is through its task, from 0 to 1.
+pub fn progress(team: Party, blend: F32) -> F32 {
+  (F32(team.duration - team.ticks_left - 1) + blend) / F32(team.duration)
+}
+
+pub fn Rope.follow(edit self, team: Party, glacier: Ice) {
+  @earlier = @places
+  @walk(0, @leaders_goal(team, glacier), 0.32)
+  @turn(team)
+  if team.is_hauling() { @dig_in(team) } else { @drop_crumb() }
+
+  along = if team.is_hauling() { 0.0 } else { (@places[0] - @crumbs[0]).length() / spacing }
+  for k in 1..rope_size {
+    @walk(k, @crumbs[k].mix(@crumbs[k - 1], min(along, 1.0)), 0.8)
+  }
+}
+
+fn Rope.walk(edit self, climber: Int, goal: Vec2, eagerness: F32) {
+  step = (goal - @places[climber]) * eagerness
+  @places[climber] += step * (top_speed / max(step.length(), top_speed))
+}
+
+fn Rope.leaders_goal(self, team: Party, glacier: Ice) -> Vec2 {
+  here = @stance(team.at, team)
+  match team.task {
+    :resting => resting_place(@number, team)
+    :waiting | :probing(_) => here
+    :stepping(cell) => here.mix(@stance(cell, team), progress(team, 1.0))
+    :hauling => {
+      pit = glacier.spans[glacier.span_at[team.at] else panic("only a crack opens")].middle()
+      pit.mix(grid.center(team.anchor), smoothstep(0.55, 1.0, progress(team, 1.0)))
+    }
+  }
+}
+
+// Where in a cell the party stands. Everyone keeps to the right, so that two streams can pass.
+fn Rope.stance(self, cell: Cell, team: Party) -> Vec2 {
+  center = grid.center(cell)
+  meander = noise(center * 0.4) - 0.5
+  side: F32 = if team.navigator.route.goal.is_depot { -0.14 } else { 0.14 }
+  center + vec2(0.0, side + meander * 0.5 + (random(@number) - 0.5) * 0.14)
+}
+
+fn resting_place(number: Int, team: Party) -> Vec2 {
+  grid.center(team.at) + direction(random(number) * tau) * (0.8 + random(number + 7000) * 2.6)
+}
+
+fn Rope.turn(edit self, team: Party) {
+  wanted = if team.task is :probing(cell) {
+    grid.center(cell) - @places[0]
+  } else {
+    (@places[0] - @earlier[0]) * 6.0
+  }
+
+  @facing = (@facing + wanted).normalize() else @facing
+}
+
+fn Rope.drop_crumb(edit self) {
+  walked = @places[0] - @crumbs[0]
+  if walked.length() < spacing { return }
+  for k in reverse 1..rope_size { @crumbs[k] = @crumbs[k - 1] }
+  @crumbs[0] += walked.normalize_or_zero() * spacing
+}
+
+// The three who didn't fall line up behind the anchor, and heave.
+fn Rope.dig_in(edit self, team: Party) {
+  (anchor, fall) = (grid.center(team.anchor), grid.center(team.at))
+  away = ((anchor - fall) * vec2(2.0, 1.0)).normalize_or_zero()
+  done = progress(team, 1.0)
+  heave = smoothstep(0.25, 0.4, done) * (0.12 * (done * 50.0).sin() + done * 0.5)
+  for k in 0..rope_size {
+    @crumbs[k] = anchor + away * (F32(k) * spacing * 0.85 - 0.3 + heave)
+  }
+}
