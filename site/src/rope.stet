@@ -57,11 +57,11 @@ fn Rope.walk(edit self, climber: Int, goal: Vec2, eagerness: F32) {
 }
 
 fn Rope.leaders_goal(self, team: Party, glacier: Ice) -> Vec2 {
-  here = @stance(team.at, team)
+  here = @stance(team.at)
   match team.task {
     :resting => resting_place(@number, team)
     :waiting | :probing(_) => here
-    :stepping(cell) => here.mix(@stance(cell, team), progress(team, 1.0))
+    :stepping(cell) => here.mix(@stance(cell), progress(team, 1.0))
     :hauling => {
       pit = glacier.spans[glacier.span_at[team.at] else panic("only a crack opens")].middle()
       pit.mix(grid.center(team.anchor), smoothstep(0.55, 1.0, progress(team, 1.0)))
@@ -70,11 +70,10 @@ fn Rope.leaders_goal(self, team: Party, glacier: Ice) -> Vec2 {
 }
 
 // Where in a cell the party stands. Everyone keeps to the right, so that two streams can pass.
-fn Rope.stance(self, cell: Cell, team: Party) -> Vec2 {
+fn Rope.stance(self, cell: Cell) -> Vec2 {
   center = grid.center(cell)
   meander = noise(center * 0.4) - 0.5
-  side: F32 = if team.navigator.route.goal.is_depot { -0.14 } else { 0.14 }
-  center + vec2(0.0, side + meander * 0.5 + (random(@number) - 0.5) * 0.14)
+  center + vec2(0.0, meander * 0.5) + @facing.perpendicular() * (0.15 + random(@number) * 0.12)
 }
 
 fn resting_place(number: Int, team: Party) -> Vec2 {

@@ -4,7 +4,7 @@ import ./rules/expedition { Expedition }
 import ./rules/surface { ticks_per_second }
 
 // The page opens on an expedition that has been under way for this many seconds.
-pub const head_start = 160
+pub const head_start = 100
 
 // `unspent` is how far it is from the last tick to the next, from 0 to 1.
 pub type World {

@@ -2,14 +2,15 @@
 // leads straight over any crack that nobody has flagged.
 import shading { sin }
 import ./grid { Cell }
-import ./surface { Surface }
+import ./surface { Stream, Surface }
 import ./valley { Camp }
 
 // What it seems worth to cross a cell. Fresh snow is dear because it has to be probed.
 const ladder_cost = 4
 const track_cost = 10
-const fresh_snow_cost = 24
+const fresh_snow_cost = 30
 const near_flag_cost = 8
+const queue_cost = 3
 const astray_cost = 12
 const flag_cost = 150
 const highest_cost = 300
@@ -27,6 +28,10 @@ pub type Line = direct | northern | southern | winding
 pub data Route { goal: Camp, line: Line = :direct }
 
 pub const route_count = Camp.all.size * Line.all.size
+
+pub fn Route.stream(self) -> Stream {
+  if @goal.is_depot { :homeward } else { :outward }
+}
 
 pub fn Route.number(self) -> Int { Int(@line) * Camp.all.size + Int(@goal) }
 
@@ -56,7 +61,7 @@ const offsets: List<i32> = grid.bearings.map(way => i32(way.south * grid.columns
 // This is Dijkstra's search, outward from the camp. Costs are small whole numbers, so a ring with a
 // bucket for each total does the job of a heap.
 pub fn Chart.new(seen: Surface, route: Route) -> Chart {
-  costs = costs_of(seen, route.line)
+  costs = costs_of(seen, route)
   var remaining = List<i32>.filled(grid.cell_count, unreachable)
   var buckets = List.filled(ring_size, List<Int>()), queued = 1, total = 0
   remaining[route.goal.cell()] = 0
@@ -83,15 +88,17 @@ pub fn Chart.new(seen: Surface, route: Route) -> Chart {
   Chart { costs, remaining }
 }
 
-fn costs_of(seen: Surface, line: Line) -> List<i32> {
+fn costs_of(seen: Surface, route: Route) -> List<i32> {
   var costs = List<i32>.filled(grid.cell_count, blocked)
+  stream = route.stream()
   for column in 0..grid.columns {
-    favorite = line.row_at(column)
+    favorite = route.line.row_at(column)
     for row in 0..grid.rows {
       cell = row * grid.columns + column
       if seen.is_blocked(cell) { continue }
       rows_astray = (row - (favorite else row)).abs()
-      costs[cell] = i32(snow_cost(seen.freshness(cell)) + min(rows_astray / 3, astray_cost))
+      queue = if seen.is_crowded(cell, stream) { queue_cost } else { 0 }
+      costs[cell] = i32(snow_cost(seen.freshness(cell)) + queue + min(rows_astray / 3, astray_cost))
     }
   }
 

@@ -1,7 +1,9 @@
 // The whole expedition: the ice, what's seen of it, the parties and their packs.
 import random { Rng }
+import shading { vec2 }
 import ./chart { Chart, Line, Route }
 import ./cracks
+import ./grid { Cell }
 import ./ice { Ice }
 import ./navigator { Navigator, Temperament }
 import ./party { Party }
@@ -10,7 +12,7 @@ import ./surface { Surface, ticks_per_second }
 import ./valley { Camp }
 
 pub const party_count = 600
-pub const opening_stock = 1100
+pub const opening_stock = 1500
 
 // One chart is redrawn this often, so news of a flag takes a few seconds to reach everyone.
 const ticks_per_chart = 3
@@ -49,27 +51,45 @@ pub fn Expedition.new(seed: Int) -> Expedition {
     if camp.is_depot { books.supply(camp, opening_stock) }
   }
 
-  parties = muster(glacier, edit rng)
+  parties = muster(glacier, seen, edit books, edit rng)
   charts = List.filled_by(chart.route_count, k => Chart.new(seen, Route.numbered(k)))
   next_departures = List.filled(Camp.all.size, 0)
   Expedition { glacier, seen, parties, books, charts, next_departures, rng }
 }
 
-// Parties begin in their tents on both sides of the glacier, and set out a few at a time.
-fn muster(glacier: Ice, edit rng: Rng) -> List<Party> {
-  claim result.size == party_count
-  claim result.sum(load_of) == 0 and result.count(Party.is_hauling) == 0
+// Parties begin strung out across the glacier, half of them loaded and half going back for more.
+fn muster(glacier: Ice, seen: Surface, edit books: Stores, edit rng: Rng) -> List<Party> {
+  claim result.size == party_count and result.count(Party.is_hauling) == 0
+  claim result.sum(load_of) == books.signed_out() - old books.signed_out()
   claim every team in result { team.fits(glacier) }
 
   var parties = List<Party>()
   for k in 0..party_count {
     home = pick_camp(edit rng, is_depot: k % 2 == 0)
-    if not glacier.is_firm(home.cell()) { panic("no crack is ever laid near a camp") }
-    guide = Navigator.new(temperament_of(k / 2), Route { goal: home }, u32.wrap(k))
-    parties.push(Party.new(home.cell(), guide, 1))
+    guide = set_out(temperament_of(k / 2), home, edit rng)
+    start = firm_spot_between(home, guide.route.goal, glacier, seen, edit rng)
+    parties.push(Party.new(start, books.exchange(home, 0), guide))
   }
 
   parties
+}
+
+fn firm_spot_between(from: Camp, to: Camp, glacier: Ice, seen: Surface, edit rng: Rng) -> Cell {
+  claim glacier.is_firm(result)
+
+  loop {
+    along = F32(rng.float())
+    aside = vec2(0.0, F32(rng.float() - 0.5) * 160.0 * along * (1.0 - along))
+    cell = grid.nearest_cell(from.place().mix(to.place(), along) + aside)
+    is_clear = not grid.around(cell, 1).any(near => seen.is_blocked(near))
+    if is_clear and glacier.is_firm(cell) { return cell }
+  }
+}
+
+fn set_out(temperament: Temperament, from: Camp, edit rng: Rng) -> Navigator {
+  goal = pick_camp(edit rng, is_depot: not from.is_depot)
+  line = Line.all[rng.below(Line.all.size)]
+  Navigator.new(temperament, Route { goal, line }, u32.wrap(rng.below(1 << 30)))
 }
 
 table temperament_of_twelfth(twelfth: Int) -> Temperament {
@@ -112,12 +132,7 @@ fn Expedition.move_party(edit self, k: Size) {
   if was_hauling and not team.is_hauling() { @rescues += 1 }
   if team.has_arrived() {
     camp = team.navigator.route.goal
-    route = Route {
-      goal: pick_camp(edit @rng, is_depot: not camp.is_depot),
-      line: Line.all[@rng.below(Line.all.size)],
-    }
-
-    guide = Navigator.new(team.navigator.temperament, route, u32.wrap(@rng.below(1 << 30)))
+    guide = set_out(team.navigator.temperament, camp, edit @rng)
     rest = book_departure(edit @next_departures[Int(camp)], camp, @seen.now)
     team.prepare(@books.exchange(camp, team.load), guide, rest)
   }
@@ -127,7 +142,7 @@ fn Expedition.move_party(edit self, k: Size) {
 // stay bunched for good. Returns how many ticks this party has to rest.
 fn book_departure(edit next_departure: Int, camp: Camp, now: Int) -> Size {
   departure = max(next_departure, now + shortest_rest)
-  next_departure = departure + (if camp.is_depot { 9 } else { 13 })
+  next_departure = departure + (if camp.is_depot { 8 } else { 12 })
   departure - now
 }
 

@@ -2,7 +2,7 @@
 import shading { Vec2, direction, noise, random, vec2 }
 import ./chart { Chart, Route }
 import ./grid { Bearing, Cell }
-import ./surface { Surface }
+import ./surface { Stream, Surface }
 
 // A party follows a track without probing if its freshness is at least `trusts`.
 pub table Temperament | trusts: Int {
@@ -12,11 +12,8 @@ pub table Temperament | trusts: Int {
   scout               | 60
 }
 
-// A track that's younger than this many ticks still has a rope team on it.
-const crowded_ticks = 15
-
 // A party waits for the way to clear this many times, and then squeezes past.
-const patience = 4
+const patience = 14
 
 // A scout breaks its own trail straight for the camp. Each time that it's turned back, it follows
 // the chart for longer than the last, so that it can't go round in circles.
@@ -35,6 +32,8 @@ pub fn Navigator.new(temperament: Temperament, route: Route, seed: u32) -> Navig
   Navigator { temperament, route, seed }
 }
 
+pub fn Navigator.stream(self) -> Stream { @route.stream() }
+
 // Whether the signs on a cell are good enough to step there without probing.
 pub fn Navigator.trusts(self, seen: Surface, cell: Cell) -> Bool {
   not seen.flags.has(cell) and seen.freshness(cell) >= @temperament.trusts
@@ -44,7 +43,7 @@ pub fn Navigator.trusts(self, seen: Surface, cell: Cell) -> Bool {
 pub fn Navigator.choose(edit self, at: Cell, seen: Surface, way: Chart) -> Cell? {
   @choices += 1
   next = try (@strike_out(at, seen, way) else @follow_chart(at, seen, way))
-  if is_crowded(seen, next) and @waits < patience {
+  if seen.is_crowded(next, @stream()) and @waits < patience {
     @waits += 1
     return none
   }
@@ -80,7 +79,7 @@ fn Navigator.follow_chart(self, at: Cell, seen: Surface, way: Chart) -> Cell? {
     if seen.is_blocked(cell) or way.remaining[cell] >= way.remaining[at] { return none }
     effort = F32(way.remaining[cell] + way.costs[cell] * bearing.length / 10)
     fear: F32 = if seen.flags.has(cell) and not seen.has_ladder(cell) { 100.0 } else { 0.0 }
-    crowd: F32 = if is_crowded(seen, cell) { 9.0 } else { 0.0 }
+    crowd: F32 = if seen.is_crowded(cell, @stream()) { 12.0 } else { 0.0 }
     effort + fear + crowd + @whim(cell) * 5.0 - unit(bearing).dot(@heading) * 6.0
   })
 }
@@ -94,10 +93,6 @@ fn best_neighbor(at: Cell, score: fn(Cell, Bearing) -> F32?) -> Cell? {
   }
 
   best
-}
-
-fn is_crowded(seen: Surface, cell: Cell) -> Bool {
-  seen.ground[cell] == :snow and seen.track_age(cell) < crowded_ticks
 }
 
 // A number from 0 to 1 that differs for each party, choice and cell.

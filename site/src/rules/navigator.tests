@@ -45,3 +45,14 @@ test "the bold trust an older track than the wary, and nobody trusts one that's 
   seen.plant(:wand, start, start)
   expect not bold.trusts(seen, start)
 }
+
+test "a party queues behind one that's going its way, but not for ever" {
+  var seen = Surface.new()
+  way = Chart.new(seen, to_dome)
+  for near in grid.around(start, 1) { seen.stand(near, :homeward) }
+  var guide = Navigator.new(:bold, to_dome, 1)
+  expect guide.choose(start, seen, way) is not none
+  for near in grid.around(start, 1) { seen.stand(near, :outward) }
+  for _ in 0..patience { expect guide.choose(start, seen, way) is none }
+  expect guide.choose(start, seen, way) is not none
+}

@@ -23,16 +23,16 @@ pub type Party {
   pub readonly at: Cell,
   pub readonly anchor: Cell,
   pub readonly doubts: Set<Cell> = Set(),
-  pub readonly load: Load = 0,
+  pub readonly load: Load,
   pub readonly navigator: Navigator,
-  pub readonly task: Task = :resting,
-  pub readonly duration: Size,
-  pub readonly ticks_left: Size,
+  pub readonly task: Task = :waiting,
+  pub readonly duration: Size = 1,
+  pub readonly ticks_left: Size = 0,
 }
   claim if @task == :hauling { @ticks_left < hauling_ticks }
 
-pub fn Party.new(at: Cell, navigator: Navigator, rest: Size) -> Party {
-  Party { at, anchor: at, navigator, duration: rest, ticks_left: rest }
+pub fn Party.new(at: Cell, load: Load, navigator: Navigator) -> Party {
+  Party { at, anchor: at, load, navigator }
 }
 
 // The party's rope is anchored in firm ice, and its probe has never cried wolf.
@@ -104,20 +104,21 @@ pub fn Party.touched_cell(self) -> Cell {
 // The footing on that one cell is all that a party is told of the ice. Returns the cell that it
 // has put its weight on, if any.
 fn Party.act(edit self, footing: Footing, edit seen: Surface, way: Chart) -> Cell? {
+  seen.stand(@at, @navigator.stream())
   if @ticks_left > 0 {
     @ticks_left -= 1
     return none
   }
 
   match @task {
-    :resting | :waiting => @decide(seen, way)
+    :resting | :waiting => @decide(edit seen, way)
     :probing(cell) => @read_probe(cell, footing, edit seen)
     :stepping(cell) if @may_step(cell, seen) => {
       @step(cell, footing, edit seen)
-      @decide(seen, way)
+      @decide(edit seen, way)
       if not seen.has_ladder(cell) { return cell }
     }
-    :stepping(_) => @decide(seen, way)
+    :stepping(_) => @decide(edit seen, way)
     :hauling => @finish_haul(edit seen)
   }
 
@@ -131,8 +132,9 @@ fn Party.begin(edit self, task: Task, ticks: Size) {
 }
 
 // This is the choice between probing the snow and trusting the footprints on it.
-fn Party.decide(edit self, seen: Surface, way: Chart) {
+fn Party.decide(edit self, edit seen: Surface, way: Chart) {
   next = @navigator.choose(@at, seen, way) else return @begin(:waiting, 3)
+  seen.stand(next, @navigator.stream())
   if seen.has_ladder(next) or (@navigator.trusts(seen, next) and not @doubts.has(next)) {
     @begin_step(next)
   } else {

@@ -19,7 +19,7 @@ fn Scene.new(temperament: Temperament, thickness: u16, has_track: Bool) -> Scene
   }
 
   Scene {
-    team: Party.new(cell(157, 55), Navigator.new(temperament, to_dome, 1), 20),
+    team: Party.new(cell(157, 55), 0, Navigator.new(temperament, to_dome, 1)),
     glacier: ice_with_crack(160, 50, 60, thickness),
     way: Chart.new(seen, to_dome),
     seen,
@@ -41,8 +41,8 @@ fn is_across(team: Party) -> Bool { team.at == crossing + 1 }
 
 test "fresh snow is probed at every step, and a recent track isn't" {
   var fresh = Scene.new(:steady, 9000, false), tracked = Scene.new(:steady, 9000, true)
-  expect tracked.run_until(is_across) == 21 + 4 * 4
-  expect fresh.run_until(is_across) == 21 + 4 * (4 + probing_ticks)
+  expect tracked.run_until(is_across) == 1 + 4 * 4
+  expect fresh.run_until(is_across) == 1 + 4 * (4 + probing_ticks)
   expect tracked.glacier.thickness(crossing) == 9000 - 70
 }
 

@@ -1,5 +1,5 @@
-// All that can be seen on the snow: tracks, flags, ladders and open holes. Climbers choose their
-// way by this alone.
+// All that can be seen on the snow: tracks, flags, ladders, open holes and other parties. Climbers
+// choose their way by this alone.
 import ./grid { Cell }
 import ./valley { Camp }
 
@@ -10,6 +10,12 @@ pub const track_life = 50 * ticks_per_second
 pub const flag_life = 170 * ticks_per_second
 
 pub const ladder_count = 6
+
+// The rest of a rope team takes this long to clear a cell that its leader has left.
+const passing_ticks = 9
+
+// Parties that are going opposite ways pass on their right, so only those in the same stream queue.
+pub type Stream = outward | homeward
 
 pub type Ground = snow | camp | rock
 
@@ -28,6 +34,7 @@ pub type Surface {
   pub readonly ground: List<Ground>,
   trodden_at: List<Int>,
   is_hole: List<Bool>,
+  occupied_at: List<Int>,
   pub readonly flags: Map<Cell, Flag> = Map(),
   pub readonly ladders: List<Ladder> = [],
 }
@@ -39,6 +46,7 @@ pub fn Surface.new() -> Surface {
     ground: List.filled_by(grid.cell_count, cell => ground_at(cell)),
     trodden_at: List.filled(grid.cell_count, -track_life),
     is_hole: List.filled(grid.cell_count, false),
+    occupied_at: List.filled(grid.cell_count * 2, -passing_ticks),
   }
 }
 
@@ -71,6 +79,17 @@ pub fn Surface.track_age(self, cell: Cell) -> Int { @now - @trodden_at[cell] }
 pub fn Surface.freshness(self, cell: Cell) -> Int {
   if @ground[cell] == :camp { return 100 }
   max(track_life - @track_age(cell), 0) * 100 / track_life
+}
+
+// ## Other parties
+
+// A party is on a cell, or about to be.
+pub fn Surface.stand(edit self, cell: Cell, stream: Stream) {
+  @occupied_at[cell * 2 + Int(stream)] = @now
+}
+
+pub fn Surface.is_crowded(self, cell: Cell, stream: Stream) -> Bool {
+  @now - @occupied_at[cell * 2 + Int(stream)] < passing_ticks and @ground[cell] == :snow
 }
 
 // ## Flags
