@@ -42,10 +42,11 @@ task play {
 
 fn show_while_gpu_lasts(edit shown: World, canvas: HTMLCanvasElement) {
   lost_before = @gpus_lost
-  var picture = Scene.new(shown), last_frame = await Window.next_frame()
+  var picture = Scene.new(shown), last_frame = await Window.next_frame(), seconds: F32 = 0.0
   while @gpus_lost == lost_before {
     graphics.resize_to_display(canvas)
     controls.resize(vec2(F32(canvas.client_width), F32(canvas.client_height)))
+    picture.follow(shown, seconds)
     picture.draw(canvas, shown, controls.lens.view())
 
     // A hidden tab gets no frames, so the gap is limited.
@@ -53,7 +54,6 @@ fn show_while_gpu_lasts(edit shown: World, canvas: HTMLCanvasElement) {
     seconds = F32(min(now - last_frame, 250.0) / 1000.0)
     last_frame = now
     shown.advance(seconds * controls.pace.speed)
-    picture.follow(shown, seconds)
   }
 }
 

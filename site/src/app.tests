@@ -3,6 +3,7 @@
 import shading { Vec2 }
 import test_tabs { BrowserTab, css, open_blank_tab, wait }
 import ./camera { Camera }
+import ./rules/grid
 
 with test_tabs
 
@@ -13,7 +14,7 @@ fn open_page() -> BrowserTab {
   tab.resize(960, 540)
   tab.set_reduced_motion(true)
   tab.visit("/")
-  wait(50ms)
+  wait(35ms)
   tab
 }
 
@@ -65,7 +66,7 @@ fn drag(tab: BrowserTab, from: Vec2, to: Vec2) {
 
 fn draw(tab: BrowserTab) {
   tab.set_gpu_drawing(true)
-  wait(50ms)
+  wait(35ms)
 }
 
 fn Color.is_snow(self) -> Bool { @r > 150 and @b > 200 and @b >= @g >= @r }
@@ -126,4 +127,21 @@ fn lone_party(shown: World, has_packs: Bool) -> Int {
   }
 
   panic("there's no such party")
+}
+
+test "footprints darken the snow where parties have walked, and nowhere else" {
+  set_time_limit(4m)
+
+  (tab, shown) = (open_page(), twin())
+  seen = shown.trip.seen
+  var tracked = List<Int>(), clean = List<Int>()
+  for cell in 30 * grid.columns..80 * grid.columns by 11 {
+    (place, near) = (grid.center(cell), grid.around(cell, 2))
+    if near.any(other => seen.is_blocked(other) or seen.track_age(other) < 25) { continue }
+    if seen.freshness(cell) > 85 { tracked.push(color_at(tab, place).r) }
+    if near.all(other => seen.freshness(other) == 0) { clean.push(color_at(tab, place).r) }
+  }
+
+  expect tracked.size > 10 and clean.size > 10
+  expect tracked.sum() / tracked.size < clean.sum() / clean.size - 12
 }

@@ -39,16 +39,21 @@ pub fn progress(team: Party, blend: F32) -> F32 {
   (F32(team.duration - team.ticks_left - 1) + blend) / F32(team.duration)
 }
 
-pub fn Rope.follow(edit self, team: Party, glacier: Ice) {
+// Returns both ends of a stride, if the leader has just finished one.
+pub fn Rope.follow(edit self, team: Party, glacier: Ice) -> (Vec2, Vec2)? {
   @earlier = @places
   @walk(0, @leaders_goal(team, glacier), 0.32)
   @turn(team)
-  if team.is_hauling() { @dig_in(team) } else { @drop_crumb() }
+  if team.is_hauling() { @dig_in(team) }
+  has_strode = not team.is_hauling() and (@places[0] - @crumbs[0]).length() >= spacing
+  if has_strode { @drop_crumb() }
 
   along = if team.is_hauling() { 0.0 } else { (@places[0] - @crumbs[0]).length() / spacing }
   for k in 1..rope_size {
     @walk(k, @crumbs[k].mix(@crumbs[k - 1], min(along, 1.0)), 0.8)
   }
+
+  if has_strode { (@crumbs[1], @crumbs[0]) } else { none }
 }
 
 fn Rope.walk(edit self, climber: Int, goal: Vec2, eagerness: F32) {
@@ -92,7 +97,6 @@ fn Rope.turn(edit self, team: Party) {
 
 fn Rope.drop_crumb(edit self) {
   walked = @places[0] - @crumbs[0]
-  if walked.length() < spacing { return }
   for k in reverse 1..rope_size { @crumbs[k] = @crumbs[k - 1] }
   @crumbs[0] += walked.normalize_or_zero() * spacing
 }

@@ -2,6 +2,7 @@
 import ./rope { Rope }
 import ./rules/expedition { Expedition }
 import ./rules/surface { ticks_per_second }
+import ./trail { Stride, Trail }
 
 // The page opens on an expedition that has been under way for this many seconds.
 pub const head_start = 100
@@ -10,6 +11,7 @@ pub const head_start = 100
 pub type World {
   pub readonly trip: Expedition,
   pub readonly ropes: List<Rope>,
+  pub readonly strides: Trail = Trail.new(),
   pub readonly unspent: F32 = 0.0,
 }
 
@@ -29,7 +31,11 @@ pub fn World.advance(edit self, seconds: F32) {
 
 fn World.tick(edit self) {
   @trip.tick()
-  for k, team in @trip.parties { @ropes[k].follow(team, @trip.glacier) }
+  @strides.tick(@trip.seen.now)
+  for k, team in @trip.parties {
+    (from, to) = @ropes[k].follow(team, @trip.glacier) else continue
+    @strides.add(Stride { from, to, made_at: F32(@trip.seen.now) })
+  }
 }
 
 pub fn World.seconds(self) -> F32 { (F32(@trip.seen.now) + @unspent) / F32(ticks_per_second) }

@@ -6,10 +6,12 @@ import ./terrain { look_up, turned }
 
 const snow = rgb(0.93, 0.95, 0.98)
 const thin_snow = rgb(0.6, 0.8, 0.96)
+const packed_snow = rgb(0.3, 0.45, 0.74)
 const dark_rock = rgb(0.06, 0.07, 0.1)
 const pale_rock = rgb(0.3, 0.26, 0.26)
 
 // Whatever marks the snow is first added up in one texture, which has a channel for each kind.
+pub fn tread(amount: F32) -> Rgba { rgba(amount, 0.0, 0.0, 0.0) }
 pub fn shadow(amount: F32) -> Rgba { rgba(0.0, amount, 0.0, 0.0) }
 pub fn sag(amount: F32) -> Rgba { rgba(0.0, 0.0, amount, 0.0) }
 
@@ -33,11 +35,14 @@ pub fn color_at(
     ground.rg() + light.toward_sun * (climb / step),
     sun * saturate(1.0 - here.g),
   )
-  color = snow.mix(thin_snow, here.b * 0.4) * lit
+  color = snow.mix(thin_snow, here.b * 0.4).mix(packed_snow, trodden(here)) * lit
   if ground.a < -1.5 { color } else { with_rock(color, place, ground, sun, light) }
 }
 
-fn dent(marks: Rgba) -> F32 { marks.b * 0.22 }
+// However many parties use a track, it only gets so deep.
+fn trodden(marks: Rgba) -> F32 { marks.r / (marks.r + 0.8) }
+
+fn dent(marks: Rgba) -> F32 { marks.b * 0.22 + trodden(marks) * 0.09 }
 
 // The height of the small ridges that the wind carves.
 fn ripples(place: Vec2, light: Light) -> F32 {

@@ -6,12 +6,13 @@ import shading { Camera2d }
 import ../world { World }
 import ./climbers { Climber }
 import ./crevasses { Crevasses, Slice }
+import ./footprints { Footprints }
 import ./ground
 import ./light { Light }
 import ./terrain
 
 // What's kept from one frame to the next. It's made again if the GPU is lost.
-pub type Scene { land: Texture, cracks: Crevasses }
+pub type Scene { land: Texture, cracks: Crevasses, prints: Footprints = Footprints.new() }
 
 pub fn Scene.new(shown: World) -> Scene {
   Scene { land: terrain.survey(), cracks: Crevasses.new(shown.trip.glacier) }
@@ -19,6 +20,7 @@ pub fn Scene.new(shown: World) -> Scene {
 
 pub fn Scene.follow(edit self, shown: World, seconds: F32) {
   @cracks.follow(shown.trip.glacier, seconds)
+  @prints.follow(shown.strides)
 }
 
 // What's sent to the GPU for one frame.
@@ -40,6 +42,7 @@ pub fn Scene.draw(self, canvas: HTMLCanvasElement, shown: World, view: Camera2d)
   sunshine = terrain.sunshine(edit frame, land, light)
   marks = frame.render_to_texture(frame.width, frame.height, shading.transparent, (edit pass) => {
     pass.camera = view
+    @tread_snow(edit pass, light)
     cast.mark_snow(edit pass, light)
   })
 
@@ -48,6 +51,17 @@ pub fn Scene.draw(self, canvas: HTMLCanvasElement, shown: World, view: Camera2d)
     pass.fill(pixel => ground.color_at(pixel.position_2d(), land, sunshine, marks, view, light))
     cast.draw_on_snow(edit pass, light)
   })
+}
+
+fn Scene.tread_snow(self, edit pass: RenderPass, light: Light) {
+  for _, strides in @prints.batches {
+    pass.draw_quads(
+      strides,
+      :sum,
+      it => footprints.quad(it, light),
+      (pixel, it) => ground.tread(footprints.depth_at(it, pixel.uv, light)),
+    )
+  }
 }
 
 // Draws what dents or shades the snow, for the ground's shader to light.
