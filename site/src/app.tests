@@ -13,8 +13,10 @@ fn open_page() -> BrowserTab {
   tab.add_gpu()
   tab.resize(960, 540)
   tab.set_reduced_motion(true)
+  tab.set_gpu_drawing(false)
   tab.visit("/")
-  wait(35ms)
+  wait(50ms)
+  draw(tab)
   tab
 }
 
@@ -41,7 +43,6 @@ fn color_at(tab: BrowserTab, place: Vec2, lens: Camera = first_view()) -> Color 
 // Drags a place to the middle of the window at eight times the size, and returns that view.
 fn zoom_in(tab: BrowserTab, place: Vec2) -> Camera {
   var lens = first_view()
-  tab.set_gpu_drawing(false)
   if tab.is_enabled("Show all") { tab.click("Show all") }
   for _ in 0..3 { tab.click("Zoom in") }
   lens.zoom_by(8.0)
@@ -64,9 +65,11 @@ fn drag(tab: BrowserTab, from: Vec2, to: Vec2) {
   tab.pointer_up()
 }
 
+// Drawing in software is slow, so it's only turned on for the frames that are looked at.
 fn draw(tab: BrowserTab) {
   tab.set_gpu_drawing(true)
-  wait(35ms)
+  wait(17ms)
+  tab.set_gpu_drawing(false)
 }
 
 fn Color.is_snow(self) -> Bool { @r > 150 and @b > 200 and @b >= @g >= @r }

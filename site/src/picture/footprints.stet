@@ -1,8 +1,10 @@
 // The furrow that a rope team leaves, and the boot prints in it.
 import gpu
-import shading { Quad, Vec2, abs, fract, mix, saturate, smoothstep, vec2 }
+import graphics { RenderPass }
+import shading { Camera2d, Vec2, Vec4, abs, fract, mix, saturate, smoothstep, vec2 }
 import ../rules/surface
 import ../trail { Stride, Trail }
+import ./ground
 import ./light { Light }
 
 const half_width: F32 = 0.24
@@ -21,19 +23,43 @@ pub fn Footprints.follow(edit self, log: Trail) {
   @settled = log.latest
 }
 
-// Each stride fades into the next, over a quarter of its length at each end.
-pub fn quad(stride: Stride, light: Light) -> Quad {
-  half = (stride.to - stride.from) / 2.0
-  Quad {
-    center: stride.from + half,
-    across: half * 1.5,
-    down: half.perpendicular().normalize_or_zero() * (half_width + light.pixel),
+// The strides are drawn as one long list of triangles. There are some 80,000, and a GPU is slow at
+// that many instances of one quad.
+pub fn Footprints.draw(self, edit pass: RenderPass, light: Light) {
+  view = pass.camera
+  for _, strides in @batches {
+    pass.draw(
+      :triangles,
+      strides.size * 6,
+      1,
+      :sum,
+      (number, _) => corner(strides.items()[number / 6], quad_corners[number % 6], view, light),
+      (_, point, _) => ground.tread(depth_at(point, light)),
+    )
   }
 }
 
-// How deeply the snow is trodden, at a point of that quad.
-pub fn depth_at(stride: Stride, uv: Vec2, light: Light) -> F32 {
-  (along, across) = (uv.x * 1.5 - 0.25, (uv.y * 2.0 - 1.0) * (half_width + light.pixel))
+const quad_corners: [Vec2; 6] = [
+  vec2(0, -1), vec2(1, -1), vec2(0, 1), vec2(0, 1), vec2(1, -1), vec2(1, 1),
+]
+
+// `along` runs from 0 to 1 over a stride, and `across` is in cells from its middle.
+data Point { along: F32, across: F32, freshness: F32 }
+
+// Each stride fades into the next, so it's drawn a quarter longer at each end.
+fn corner(stride: Stride, which: Vec2, view: Camera2d, light: Light) -> (Vec4, Point) {
+  (along, across) = (which.x * 1.5 - 0.25, which.y * (half_width + light.pixel))
+  sideways = (stride.to - stride.from).perpendicular().normalize_or_zero()
+  age = light.time * F32(surface.ticks_per_second) - stride.made_at
+  freshness = saturate(1.0 - age / F32(surface.track_life))
+  (
+    view.project(stride.from.mix(stride.to, along) + sideways * across),
+    Point { along, across, freshness },
+  )
+}
+
+fn depth_at(point: Point, light: Light) -> F32 {
+  Point { along, across, freshness } = point
   furrow = smoothstep(
     half_width + light.pixel * 0.7,
     half_width * 0.3 - light.pixel * 0.7,
@@ -44,8 +70,6 @@ pub fn depth_at(stride: Stride, uv: Vec2, light: Light) -> F32 {
   print =
     smoothstep(0.065, 0.035, (boot * vec2(0.6, 1.0)).length()) * shading.step(abs(along - 0.5), 0.5)
 
-  age = light.time * F32(surface.ticks_per_second) - stride.made_at
-  freshness = saturate(1.0 - age / F32(surface.track_life))
   sharpness = light.resolves(0.08) * freshness
   (furrow * mix(0.42, 0.22, sharpness) + print * 0.75 * sharpness) * freshness
 }

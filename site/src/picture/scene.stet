@@ -42,7 +42,7 @@ pub fn Scene.draw(self, canvas: HTMLCanvasElement, shown: World, view: Camera2d)
   sunshine = terrain.sunshine(edit frame, land, light)
   marks = frame.render_to_texture(frame.width, frame.height, shading.transparent, (edit pass) => {
     pass.camera = view
-    @tread_snow(edit pass, light)
+    @prints.draw(edit pass, light)
     cast.mark_snow(edit pass, light)
   })
 
@@ -51,17 +51,6 @@ pub fn Scene.draw(self, canvas: HTMLCanvasElement, shown: World, view: Camera2d)
     pass.fill(pixel => ground.color_at(pixel.position_2d(), land, sunshine, marks, view, light))
     cast.draw_on_snow(edit pass, light)
   })
-}
-
-fn Scene.tread_snow(self, edit pass: RenderPass, light: Light) {
-  for _, strides in @prints.batches {
-    pass.draw_quads(
-      strides,
-      :sum,
-      it => footprints.quad(it, light),
-      (pixel, it) => ground.tread(footprints.depth_at(it, pixel.uv, light)),
-    )
-  }
 }
 
 // Draws what dents or shades the snow, for the ground's shader to light.

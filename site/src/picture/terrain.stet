@@ -1,23 +1,22 @@
 // The shape of the snowfield and the mountains round it, and the shadows that they cast.
-import graphics { Frame, Sampler, Texture }
+import graphics { Frame, Texture }
 import shading { Rgba, Vec2, abs, gray, noise, rgba, saturate, smoothstep, vec2 }
 import ../camera { scenery }
 import ../rules/valley
 import ./light { Light }
 
+// The survey has this many pixels to a cell.
+const detail: F32 = 6.0
+
 // Each pixel has the ground's slope in red and green, its height in blue, and its depth in the rock
 // in alpha. The slope is kept because heights in 16 bits are too coarse to give it.
 pub fn survey() -> Texture {
-  graphics.create_texture_by_drawing(
-    1152,
-    1008,
-    shading.transparent,
-    (edit pass) => {
-      pass.camera = scenery
-      pass.fill_with_alpha(:replace, pixel => survey_at(pixel.position_2d()))
-    },
-    sampler: Sampler { repeats: false, mipmaps: false },
+  map = graphics.create_writable_texture(
+    (scenery.size.x * detail).to_int_clamped(1, 4096),
+    (scenery.size.y * detail).to_int_clamped(1, 4096),
   )
+  map.fill((x, y) => survey_at(scenery.top_left + vec2(F32(x) + 0.5, F32(y) + 0.5) / detail))
+  map
 }
 
 fn survey_at(place: Vec2) -> Rgba {
