@@ -3,7 +3,10 @@
 import shading { Vec2 }
 import test_tabs { BrowserTab, css, open_blank_tab, wait }
 import ./camera { Camera }
+import ./picture/falls
+import ./picture/flags { Pennant }
 import ./rules/grid
+import ./rules/surface { FlagKind }
 
 with test_tabs
 
@@ -75,19 +78,28 @@ fn draw(tab: BrowserTab) {
 fn Color.is_snow(self) -> Bool { @r > 150 and @b > 200 and @b >= @g >= @r }
 fn Color.is_blue_ice(self) -> Bool { @r < 90 and @b > @r + 60 }
 
+// Whether a flag, a climber or the rings round a fall might be drawn over a place.
+fn is_busy(shown: World, place: Vec2) -> Bool {
+  shown.trip.seen.flags.any((_, flag) => (grid.center(flag.lip) - place).length() < 3.0)
+    or shown.trip.parties.any(
+      team => (grid.center(team.at) - place).length() < (if team.is_hauling() { 6.0 } else { 2.5 })
+    )
+}
+
 test "the first screen has snow, rock, and blue ice just where a crack is open" {
   set_time_limit(3m)
 
-  (tab, glacier) = (open_page(), twin().trip.glacier)
+  (tab, shown) = (open_page(), twin())
+  glacier = shown.trip.glacier
   expect color_at(tab, vec2(4.0, 55.0)).is_snow()
   expect List
       .filled_by(20, k => color_at(tab, vec2(F32(k) * 9.0 + 5.0, 105.0)))
       .count(seen => seen.b < 140)
     > 6
   var open = 0, covered = 0
-  for k in 2..glacier.spans.size - 2 by 7 {
+  for k in 2..glacier.spans.size - 2 by 5 {
     (span, near) = (glacier.spans[k], glacier.bridges[k - 2..k + 3])
-    if span.half_width() < 0.8 { continue }
+    if span.half_width() < 0.8 or is_busy(shown, span.middle()) { continue }
     if near.all(bridge => bridge.thickness < -1500) {
       expect color_at(tab, span.middle()).is_blue_ice()
       open += 1
@@ -147,4 +159,42 @@ test "footprints darken the snow where parties have walked, and nowhere else" {
 
   expect tracked.size > 10 and clean.size > 10
   expect tracked.sum() / tracked.size < clean.sum() / clean.size - 12
+}
+
+fn Color.is_red(self) -> Bool { @r > 190 and @g < 90 and @b < 100 }
+fn Color.is_yellow(self) -> Bool { @r > 190 and @g > 170 and @b < 90 }
+
+test "a warning is a red flag, and a wand is a yellow one" {
+  set_time_limit(4m)
+
+  (tab, seen) = (open_page(), twin().trip.seen)
+  for kind in [FlagKind.warning, :wand] {
+    // The flag that's furthest east of its kind has no other's cloth over it.
+    danger = seen.flags.keys()
+        .filter(cell => seen.flags.get(cell)?.kind == kind)
+        .max_by(grid.column_of)
+      else panic("there's no such flag")
+    flag = Pennant.of(danger, seen.flags[danger], seen.now)
+    cloth = flag.foot + vec2(0.2, -0.75) * flag.height
+    color = color_at(tab, cloth, zoom_in(tab, cloth))
+    expect if kind == :warning { color.is_red() } else { color.is_yellow() }
+  }
+}
+
+test "a fallen climber hangs in the crevasse, inside a red ring" {
+  set_time_limit(4m)
+
+  (tab, shown) = (open_page(), twin())
+  fall = falls.gather(shown).first_where(it => 0.25 < it.done < 0.55) else panic("nobody is down")
+  lens = zoom_in(tab, fall.at)
+  expect not color_at(tab, fall.at, lens).is_snow()
+  expect grid.bearings.count(
+    way => color_at(tab, fall.at + vec2(F32(way.east), F32(way.south)) * 0.35, lens).is_blue_ice()
+  ) >= 4
+  radius = 0.6 + shading.fract(fall.done * 4.0) * 3.5
+  (on, beside) = (
+    color_at(tab, fall.at + vec2(0.0, radius), lens),
+    color_at(tab, fall.at + vec2(0.0, radius + 0.1), lens),
+  )
+  expect on.r - on.g > beside.r - beside.g + 10
 }

@@ -1,8 +1,12 @@
 // The climbers, seen from above, with their ropes, probes and shadows.
+import gpu
+import graphics { RenderPass }
 import shading { Quad, Rgb, Rgba, Vec2, abs, rgb, saturate, sin, smoothstep, vec2 }
 import ../rope { Rope }
 import ../rules/navigator { Temperament }
 import ../rules/party { Party, rope_size }
+import ../world { World }
+import ./ground
 import ./light { Light }
 import ./shapes { box, circle, over, segment }
 
@@ -31,11 +35,11 @@ pub data Climber {
   is_leader: Bool = false,
 }
 
-pub fn gather(ropes: [Rope], parties: [Party], blend: F32, time: F32) -> List<Climber> {
+pub fn gather(shown: World) -> List<Climber> {
   var climbers = List<Climber>()
-  for k, team in parties {
+  for k, team in shown.trip.parties {
     for position in reverse 0..rope_size {
-      climbers.push(pose(ropes[k], team, position, blend, time))
+      climbers.push(pose(shown.ropes[k], team, position, shown.unspent, shown.seconds()))
     }
   }
 
@@ -72,17 +76,37 @@ fn pose(line: Rope, team: Party, position: Int, blend: F32, time: F32) -> Climbe
   }
 }
 
+pub fn shade(edit pass: RenderPass, climbers: gpu.Buffer<Climber>, light: Light) {
+  pass.draw_quads(
+    climbers,
+    :sum,
+    climber => Quad.stroke(climber.at, climber.shadow_tip(light), 0.22 + light.pixel),
+    (pixel, climber) => ground.shadow(climber.shadow_at(pixel.position_2d(), light)),
+  )
+}
+
+pub fn draw(edit pass: RenderPass, climbers: gpu.Buffer<Climber>, light: Light) {
+  pass.draw_quads(
+    climbers,
+    :alpha,
+    climber => Quad.stroke(climber.at, climber.line_to, 0.03 + light.pixel),
+    (pixel, climber) => climber.line_at(pixel.position_2d(), light),
+  )
+  pass.draw_quads(
+    climbers,
+    :premultiplied,
+    climber => Quad.square(climber.at, climber.radius(light) * 1.6 + light.pixel),
+    (pixel, climber) => climber.color_at(pixel.position_2d(), light),
+  )
+}
+
 // From far above, climbers are drawn a little larger than life, so that they stay more than a
 // pixel.
 fn Climber.radius(self, light: Light) -> F32 {
   (0.2 + min(light.pixel, 0.2) * 0.5) * (1.0 - @sunk * 0.35)
 }
 
-pub fn Climber.quad(self, light: Light) -> Quad {
-  Quad.square(@at, @radius(light) * 1.6 + light.pixel)
-}
-
-pub fn Climber.color_at(self, place: Vec2, light: Light) -> Rgba {
+fn Climber.color_at(self, place: Vec2, light: Light) -> Rgba {
   // x runs forward and y to the climber's right, in units of its radius.
   radius = @radius(light)
   local = vec2((place - @at).dot(@facing), @facing.cross(place - @at)) / radius
@@ -105,11 +129,7 @@ pub fn Climber.color_at(self, place: Vec2, light: Light) -> Rgba {
   lit.mix(depths * light.on_level() * color.a, @sunk * 0.45).with_alpha(color.a)
 }
 
-pub fn Climber.line_quad(self, light: Light) -> Quad {
-  Quad.stroke(@at, @line_to, 0.03 + light.pixel)
-}
-
-pub fn Climber.line_at(self, place: Vec2, light: Light) -> Rgba {
+fn Climber.line_at(self, place: Vec2, light: Light) -> Rgba {
   half_width = max(0.016, light.pixel * 0.3)
   color = if @is_leader { dark_gear } else { rope_color }
   (color * light.on_level()).with_alpha(
@@ -119,11 +139,7 @@ pub fn Climber.line_at(self, place: Vec2, light: Light) -> Rgba {
 
 fn Climber.shadow_tip(self, light: Light) -> Vec2 { @at + light.shadow_of(0.42 * (1.0 - @sunk)) }
 
-pub fn Climber.shadow_quad(self, light: Light) -> Quad {
-  Quad.stroke(@at, @shadow_tip(light), 0.22 + light.pixel)
-}
-
-pub fn Climber.shadow_at(self, place: Vec2, light: Light) -> F32 {
+fn Climber.shadow_at(self, place: Vec2, light: Light) -> F32 {
   tip = @shadow_tip(light)
   outline = min(segment(place, @at, @at.mix(tip, 0.78), 0.115), circle(place, tip, 0.085))
   smoothstep(0.04 + light.pixel * 0.5, -0.02 - light.pixel * 0.5, outline)

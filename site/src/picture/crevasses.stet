@@ -1,7 +1,10 @@
 // The blue openings, and the faint sag in the snow over a bridge that's thin.
+import gpu
+import graphics { RenderPass }
 import shading { Quad, Rgb, Rgba, Vec2, abs, mix, noise, rgb, saturate, sin, smoothstep, vec2 }
 import ../rules/cracks { Section }
 import ../rules/ice { Bridge, Ice }
+import ./ground
 import ./light { Light }
 
 const rim_ice = rgb(0.5, 0.86, 0.98)
@@ -57,7 +60,25 @@ fn Crevasses.edge(self, glacier: Ice, north: Int, section: Section) -> Edge {
   }
 }
 
-pub fn Slice.quad(self) -> Quad {
+pub fn dent(edit pass: RenderPass, slices: gpu.Buffer<Slice>) {
+  pass.draw_quads(
+    slices,
+    :sum,
+    slice => slice.quad(),
+    (pixel, slice) => ground.sag(slice.sag_at(pixel.position_2d())),
+  )
+}
+
+pub fn draw(edit pass: RenderPass, slices: gpu.Buffer<Slice>, light: Light) {
+  pass.draw_quads(
+    slices,
+    :alpha,
+    slice => slice.quad(),
+    (pixel, slice) => slice.opening_at(pixel.position_2d(), light),
+  )
+}
+
+fn Slice.quad(self) -> Quad {
   Quad {
     center: @top.middle.mix(@bottom.middle, 0.5),
     across: vec2(max(@top.half_width, @bottom.half_width) + 1.2, 0.0),
@@ -76,13 +97,13 @@ fn Slice.edge_at(self, place: Vec2) -> Edge {
 }
 
 // How far the snow has sunk here.
-pub fn Slice.sag_at(self, place: Vec2) -> F32 {
+fn Slice.sag_at(self, place: Vec2) -> F32 {
   edge = @edge_at(place)
   trough = smoothstep(edge.half_width + 1.0, edge.half_width * 0.2, abs(place.x - edge.middle.x))
   trough * saturate(1.0 - edge.strength).powi(2)
 }
 
-pub fn Slice.opening_at(self, place: Vec2, light: Light) -> Rgba? {
+fn Slice.opening_at(self, place: Vec2, light: Light) -> Rgba? {
   edge = @edge_at(place)
   if edge.gape < 0.01 { return none }
 
