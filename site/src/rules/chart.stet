@@ -8,9 +8,10 @@ import ./valley { Camp }
 // What it seems worth to cross a cell. Fresh snow is dear because it has to be probed.
 const ladder_cost = 4
 const track_cost = 10
-const fresh_snow_cost = 30
+const fresh_snow_cost = 20
+const drift_cost = 22
 const near_flag_cost = 8
-const queue_cost = 3
+const queue_cost = 7
 const astray_cost = 12
 const flag_cost = 150
 const highest_cost = 300
@@ -98,7 +99,7 @@ fn costs_of(seen: Surface, route: Route) -> List<i32> {
       if seen.is_blocked(cell) { continue }
       rows_astray = (row - (favorite else row)).abs()
       queue = if seen.is_crowded(cell, stream) { queue_cost } else { 0 }
-      costs[cell] = i32(snow_cost(seen.freshness(cell)) + queue + min(rows_astray / 3, astray_cost))
+      costs[cell] = i32(snow_cost(seen, cell) + queue + min(rows_astray / 3, astray_cost))
     }
   }
 
@@ -118,6 +119,7 @@ fn costs_of(seen: Surface, route: Route) -> List<i32> {
   costs
 }
 
-fn snow_cost(freshness: Int) -> Int {
-  fresh_snow_cost - (fresh_snow_cost - track_cost) * min(freshness, 70) / 70
+fn snow_cost(seen: Surface, cell: Cell) -> Int {
+  untrodden = fresh_snow_cost + drift_cost * seen.softness[cell] / 100
+  untrodden - (untrodden - track_cost) * min(seen.freshness(cell), 70) / 70
 }

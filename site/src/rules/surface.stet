@@ -32,6 +32,7 @@ pub data Ladder { west: Cell, east: Cell }
 pub type Surface {
   pub readonly now: Int = 0,
   pub readonly ground: List<Ground>,
+  pub readonly softness: List<Int>,
   trodden_at: List<Int>,
   is_hole: List<Bool>,
   occupied_at: List<Int>,
@@ -44,6 +45,7 @@ pub type Surface {
 pub fn Surface.new() -> Surface {
   Surface {
     ground: List.filled_by(grid.cell_count, cell => ground_at(cell)),
+    softness: List.filled_by(grid.cell_count, cell => valley.softness(cell)),
     trodden_at: List.filled(grid.cell_count, -track_life),
     is_hole: List.filled(grid.cell_count, false),
     occupied_at: List.filled(grid.cell_count * 2, -passing_ticks),

@@ -1,5 +1,5 @@
 // What never changes: the walls of the valley, its islands of rock, and the camps.
-import shading { Vec2, noise, sin, vec2 }
+import shading { Vec2, noise, sin, smoothstep, vec2 }
 import ./grid { Cell }
 
 // Packs wait at the depots in the west, and are delivered to the high camps in the east.
@@ -37,6 +37,11 @@ pub fn depth_in_islands(place: Vec2) -> F32 {
 // The rim of the grid counts as rock too.
 pub fn is_rock(cell: Cell) -> Bool {
   grid.is_on_rim(cell) or depth_in_rock(grid.center(cell)) > -0.8
+}
+
+// How deep and soft the snow lies, from 0 to 100. Trails wind between the drifts.
+pub fn softness(cell: Cell) -> Int {
+  (smoothstep(0.3, 0.75, noise(grid.center(cell) * 0.14)) * 100.0).to_int_clamped(0, 100)
 }
 
 test "every camp is on the snow" {
