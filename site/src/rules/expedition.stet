@@ -10,6 +10,7 @@ import ./party { Party }
 import ./stores { Stores }
 import ./surface { Surface, ticks_per_second }
 import ./valley { Camp }
+import ./weather { Weather }
 
 pub const party_count = 600
 pub const opening_stock = 1500
@@ -28,6 +29,7 @@ pub type Expedition {
   pub readonly seen: Surface,
   pub readonly parties: List<Party>,
   pub readonly books: Stores,
+  pub sky: Weather = Weather.new(),
   pub readonly falls: Size = 0,
   pub readonly rescues: Size = 0,
   charts: List<Chart>,
@@ -114,6 +116,7 @@ pub fn Expedition.tick(edit self) {
   }
 
   @seen.tick()
+  @sky.tick(edit @glacier, edit @seen)
   if @seen.now % ticks_per_second == 0 { @glacier.drift(drift) }
   if @seen.now % ticks_per_chart == 0 {
     k = @seen.now / ticks_per_chart % chart.route_count

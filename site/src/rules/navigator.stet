@@ -73,13 +73,14 @@ fn Navigator.strike_out(edit self, at: Cell, seen: Surface, way: Chart) -> Cell?
   next
 }
 
-// Only steps that get nearer are considered, so a whim can't lead a party astray for long.
+// Only steps that get nearer are considered, so a whim can't lead a party astray for long. The
+// longer it has queued, the more willing it is to break a trail round.
 fn Navigator.follow_chart(self, at: Cell, seen: Surface, way: Chart) -> Cell? {
   best_neighbor(at, (cell, bearing) => {
     if seen.is_blocked(cell) or way.remaining[cell] >= way.remaining[at] { return none }
     effort = F32(way.remaining[cell] + way.costs[cell] * bearing.length / 10)
     fear: F32 = if seen.flags.has(cell) and not seen.has_ladder(cell) { 100.0 } else { 0.0 }
-    crowd: F32 = if seen.is_crowded(cell, @stream()) { 12.0 } else { 0.0 }
+    crowd: F32 = if seen.is_crowded(cell, @stream()) { 11.0 + F32(@waits) * 5.0 } else { 0.0 }
     effort + fear + crowd + @whim(cell) * 5.0 - unit(bearing).dot(@heading) * 6.0
   })
 }
