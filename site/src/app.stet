@@ -6,7 +6,9 @@ import shading { vec2 }
 import extra/zoomable/buttons
 import ./camera
 import ./controls
+import ./picture/air { Ring }
 import ./picture/scene { Scene }
+import ./rules/weather
 import ./toolbar
 import ./world { World }
 
@@ -32,12 +34,18 @@ task play {
   run while @screen is some(canvas)
 
   while @has_gpu != true { _ = await Window.next_frame() }
-  var shown = World.new(1)
-  shown.advance(F32(world.head_start))
+  var shown = World.new(number_in_address("glacier", 1_000_000) else 1)
+  shown.advance(F32(number_in_address("second", 900) else world.head_start))
   loop {
     await show_while_gpu_lasts(edit shown, canvas)
     while @has_gpu != true { _ = await Window.next_frame() }
   }
+}
+
+// An address such as ?glacier=7&second=30 chooses the cracks, and how long ago the parties set out.
+fn number_in_address(name: Str, highest: Int) -> Int? {
+  number = try (try URLSearchParams(window.location.search).get(name)).to_int()
+  number.clamp(0, highest)
 }
 
 fn show_while_gpu_lasts(edit shown: World, canvas: HTMLCanvasElement) {
@@ -47,13 +55,22 @@ fn show_while_gpu_lasts(edit shown: World, canvas: HTMLCanvasElement) {
     graphics.resize_to_display(canvas)
     controls.resize(vec2(F32(canvas.client_width), F32(canvas.client_height)))
     picture.follow(shown, seconds)
-    picture.draw(canvas, shown, controls.lens.view())
+    picture.draw(canvas, shown, controls.lens.view(), brush_ring())
 
     // A hidden tab gets no frames, so the gap is limited.
     now = await Window.next_frame()
     seconds = F32(min(now - last_frame, 250.0) / 1000.0)
     last_frame = now
+    controls.apply(edit shown, seconds)
     shown.advance(seconds * controls.pace.speed)
+  }
+}
+
+fn brush_ring() -> Ring? {
+  if controls.tool is not :warm | :snow { return none }
+  Ring {
+    center: controls.lens.place_under(try controls.pointer),
+    radius: weather.brush_radius * 0.8,
   }
 }
 
@@ -63,12 +80,14 @@ view Page() {
       role="img"
       aria-label="A glacier seen from above, where roped parties ferry supplies between blue crevasses."
       on.mount={@screen = element}
+      class="tool-{controls.tool.name}"
       tabindex="0"
       on.keydown={controls.steer(event)}
       on.pointerdown={controls.press(event)}
       on.pointermove={controls.move(event)}
       on.pointerup={controls.lift(event)}
       on.pointercancel={controls.cancel(event)}
+      on.pointerleave={controls.leave()}
       on.wheel={controls.turn_wheel(event)}
     ></canvas>
     <toolbar.Toolbar/>

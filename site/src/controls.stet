@@ -1,8 +1,15 @@
-// What the viewer does with the pointer, and the camera that it moves.
+// What the viewer has chosen, and what the pointer is doing with it.
 import browser
 import shading { Vec2, vec2 }
 import extra/gestures { Motion }
 import ./camera { Camera }
+import ./world { World }
+
+pub table Tool | label: Str | hint: Str {
+  look         | "Look"     | "Drag to move about, and scroll or pinch to zoom."
+  warm         | "Warm"     | "Hold over a busy track. The hidden bridges thin, and the next party finds out."
+  snow         | "Snow"     | "Hold to bring snow. It mends bridges, but buries the tracks and flags."
+}
 
 pub table Pace | label: Str | speed: F32 {
   paused       | "Pause"    | 0.0
@@ -10,16 +17,74 @@ pub table Pace | label: Str | speed: F32 {
   hurried      | "Fast"     | 4.0
 }
 
-pub var pace = if window.match_media("(prefers-reduced-motion: reduce)").matches {
-  Pace.paused
-} else {
-  :walking
-}
-
+pub var tool = Tool.warm
+pub var pace = if prefers_stillness() { Pace.paused } else { :walking }
 pub var lens = Camera.new()
+
+// Where the pointer is in the window, unless it has left or was a finger that has lifted.
+pub var pointer: Vec2? = none
+
 var pointers = gestures.Pointers.new()
 
+// Whether the tool is being held down. A second finger, or another button, moves the view instead.
+var is_using_tool = false
+
+// The places that have been tapped since the last frame.
+var taps: List<Vec2> = []
+
+fn prefers_stillness() -> Bool {
+  window.match_media("(prefers-reduced-motion: reduce)").matches
+}
+
+pub fn set_tool(chosen: Tool) { @tool = chosen }
 pub fn set_pace(chosen: Pace) { @pace = chosen }
+
+// Uses the tool on the world, for one frame of this many seconds.
+pub fn apply(edit shown: World, seconds: F32) {
+  if @is_using_tool and @pointer is some(point) {
+    brush(edit shown, @lens.place_under(point), seconds * 2.0)
+  }
+
+  while @taps.pop() is some(place) { brush(edit shown, place, 0.8) }
+}
+
+fn brush(edit shown: World, place: Vec2, amount: F32) {
+  match @tool {
+    :warm => shown.warm(place, amount)
+    :snow => shown.snow(place, amount)
+    :look => {}
+  }
+}
+
+// ## The pointer
+
+fn point_of(event: PointerEvent) -> Vec2 { vec2(F32(event.x), F32(event.y)) }
+
+pub fn press(event: PointerEvent) {
+  @pointers.press(event)
+  @pointer = point_of(event)
+  @is_using_tool = @tool != :look and event.button == 0 and @pointers.count() == 1
+}
+
+pub fn move(event: PointerEvent) {
+  @pointer = point_of(event)
+  if @pointers.move(event) is some(motion) and not @is_using_tool { move_view(motion) }
+}
+
+pub fn lift(event: PointerEvent) {
+  if @pointers.lift(event) and event.button == 0 { @taps.push(@lens.place_under(point_of(event))) }
+  @is_using_tool = false
+  if event.touch { @pointer = none }
+}
+
+pub fn cancel(event: PointerEvent) {
+  @pointers.cancel(event)
+  (@is_using_tool, @pointer) = (false, none)
+}
+
+pub fn leave() { @pointer = none }
+
+// ## The view
 
 pub fn resize(size: Vec2) {
   if size != @lens.window { @lens.resize(size) }
@@ -30,20 +95,6 @@ pub fn zoom_by(scale: F64) {
   if scale == 0.0 { @lens.show_all() } else { @lens.zoom_by(F32(scale)) }
 }
 
-pub fn move_view(motion: Motion) {
-  to = vec2(F32(motion.x), F32(motion.y))
-  @lens.drag(to - vec2(F32(motion.dx), F32(motion.dy)), to, F32(motion.scale))
-}
-
-pub fn press(event: PointerEvent) { @pointers.press(event) }
-
-pub fn move(event: PointerEvent) {
-  if @pointers.move(event) is some(motion) { move_view(motion) }
-}
-
-pub fn lift(event: PointerEvent) { @pointers.lift(event) }
-pub fn cancel(event: PointerEvent) { @pointers.cancel(event) }
-
 pub fn turn_wheel(event: PointerEvent) {
   event.prevent_default()
   move_view(gestures.wheel(event, always_zooms: true))
@@ -51,4 +102,9 @@ pub fn turn_wheel(event: PointerEvent) {
 
 pub fn steer(event: KeyEvent) {
   move_view(gestures.key(event, F64(@lens.window.x), F64(@lens.window.y)) else return)
+}
+
+fn move_view(motion: Motion) {
+  to = vec2(F32(motion.x), F32(motion.y))
+  @lens.drag(to - vec2(F32(motion.dx), F32(motion.dy)), to, F32(motion.scale))
 }

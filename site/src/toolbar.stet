@@ -1,26 +1,51 @@
 // The buttons along the bottom of the window.
 import icons { Icon }
-import ./controls { Pace }
+import ./controls { Pace, Tool }
 
 pub view Toolbar() {
-  <div class="toolbar panel">
-    <div class="segmented" role="group" aria-label="Pace">
-      for pace in Pace.all {
-        <button
-          class="icon"
-          aria-label={pace.label}
-          aria-pressed={controls.pace == pace}
-          on.click={controls.set_pace(pace)}
-        >
-          <Icon
-            name={match pace {
-              :paused => icons.pause
-              :walking => icons.play
-              :hurried => icons.fast_forward
-            }}
-          />
-        </button>
-      }
+  <div class="dock">
+    <p class="hint panel">{controls.tool.hint}</p>
+    <div class="toolbar panel">
+      <div class="segmented" role="group" aria-label="Tool">
+        for tool in Tool.all { <ToolButton tool={tool}/> }
+      </div>
+      <div class="segmented" role="group" aria-label="Pace">
+        for pace in Pace.all { <PaceButton pace={pace}/> }
+      </div>
     </div>
   </div>
+}
+
+view ToolButton(tool: Tool) {
+  icon = match tool {
+    :look => icons.hand
+    :warm => icons.sun
+    :snow => icons.cloud_snow
+  }
+
+  <button
+    aria-label={tool.label}
+    aria-pressed={controls.tool == tool}
+    on.click={controls.set_tool(tool)}
+  >
+    <Icon name={icon}/>
+    <span class="wide-only">{tool.label}</span>
+  </button>
+}
+
+view PaceButton(pace: Pace) {
+  icon = match pace {
+    :paused => icons.pause
+    :walking => icons.play
+    :hurried => icons.fast_forward
+  }
+
+  <button
+    class="icon"
+    aria-label={pace.label}
+    aria-pressed={controls.pace == pace}
+    on.click={controls.set_pace(pace)}
+  >
+    <Icon name={icon}/>
+  </button>
 }

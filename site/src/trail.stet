@@ -5,7 +5,8 @@ import ./rules/surface
 
 const ticks_per_batch = 15
 
-// `made_at` is in ticks.
+// `made_at` is the tick, plus all that snow had buried there by then. So the same sum for the
+// present, less this, is the stride's age.
 pub data Stride { from: Vec2, to: Vec2, made_at: F32 }
 
 // The batches are numbered in the order that they were begun, and the last is still growing.

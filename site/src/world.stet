@@ -1,4 +1,5 @@
 // The expedition as it runs in time. Nothing here needs a GPU, so it outlives one that's lost.
+import shading { Vec2 }
 import ./rope { Rope }
 import ./rules/expedition { Expedition }
 import ./rules/surface { ticks_per_second }
@@ -34,8 +35,11 @@ fn World.tick(edit self) {
   @strides.tick(@trip.seen.now)
   for k, team in @trip.parties {
     (from, to) = @ropes[k].follow(team, @trip.glacier) else continue
-    @strides.add(Stride { from, to, made_at: F32(@trip.seen.now) })
+    @strides.add(Stride { from, to, made_at: F32(@trip.seen.now) + @trip.sky.at(from).buried })
   }
 }
+
+pub fn World.warm(edit self, place: Vec2, amount: F32) { @trip.sky.warm(place, amount) }
+pub fn World.snow(edit self, place: Vec2, amount: F32) { @trip.sky.snow(place, amount) }
 
 pub fn World.seconds(self) -> F32 { (F32(@trip.seen.now) + @unspent) / F32(ticks_per_second) }

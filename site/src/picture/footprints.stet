@@ -1,8 +1,9 @@
 // The furrow that a rope team leaves, and the boot prints in it.
 import gpu
-import graphics { RenderPass }
+import graphics { Grid, RenderPass }
 import shading { Camera2d, Vec2, Vec4, abs, fract, mix, saturate, smoothstep, vec2 }
 import ../rules/surface
+import ../rules/weather { Tile }
 import ../trail { Stride, Trail }
 import ./ground
 import ./light { Light }
@@ -25,7 +26,7 @@ pub fn Footprints.follow(edit self, log: Trail) {
 
 // The strides are drawn as one long list of triangles. There are some 80,000, and a GPU is slow at
 // that many instances of one quad.
-pub fn Footprints.draw(self, edit pass: RenderPass, light: Light) {
+pub fn Footprints.draw(self, edit pass: RenderPass, tiles: Grid<Tile>, light: Light) {
   view = pass.camera
   for _, strides in @batches {
     pass.draw(
@@ -33,7 +34,13 @@ pub fn Footprints.draw(self, edit pass: RenderPass, light: Light) {
       strides.size * 6,
       1,
       :sum,
-      (number, _) => corner(strides.items()[number / 6], quad_corners[number % 6], view, light),
+      (number, _) => corner(
+        strides.items()[number / 6],
+        quad_corners[number % 6],
+        tiles,
+        view,
+        light,
+      ),
       (_, point, _) => ground.tread(depth_at(point, light)),
     )
   }
@@ -47,10 +54,18 @@ const quad_corners: [Vec2; 6] = [
 data Point { along: F32, across: F32, freshness: F32 }
 
 // Each stride fades into the next, so it's drawn a quarter longer at each end.
-fn corner(stride: Stride, which: Vec2, view: Camera2d, light: Light) -> (Vec4, Point) {
+fn corner(
+  stride: Stride,
+  which: Vec2,
+  tiles: Grid<Tile>,
+  view: Camera2d,
+  light: Light,
+) -> (Vec4, Point) {
   (along, across) = (which.x * 1.5 - 0.25, which.y * (half_width + light.pixel))
   sideways = (stride.to - stride.from).perpendicular().normalize_or_zero()
-  age = light.time * F32(surface.ticks_per_second) - stride.made_at
+  tile = stride.from / F32(weather.tile_size)
+  buried = tiles.at(tile.x.to_int_clamped(0, 1000), tile.y.to_int_clamped(0, 1000)).buried
+  age = light.time * F32(surface.ticks_per_second) + buried - stride.made_at
   freshness = saturate(1.0 - age / F32(surface.track_life))
   (
     view.project(stride.from.mix(stride.to, along) + sideways * across),

@@ -5,7 +5,8 @@ import ./light { Light }
 import ./terrain { look_up, turned }
 
 const snow = rgb(0.93, 0.95, 0.98)
-const thin_snow = rgb(0.6, 0.8, 0.96)
+const wet_snow = rgb(1.2, 0.84, 0.66)
+const thin_snow = rgb(0.45, 0.74, 0.96)
 const packed_snow = rgb(0.3, 0.45, 0.74)
 const dark_rock = rgb(0.06, 0.07, 0.1)
 const pale_rock = rgb(0.3, 0.26, 0.26)
@@ -23,7 +24,8 @@ pub fn color_at(
   view: Camera2d,
   light: Light,
 ) -> Rgb {
-  (ground, sun) = (look_up(land, place), look_up(sunshine, place).r)
+  (ground, sky) = (look_up(land, place), look_up(sunshine, place))
+  (sun, warmth) = (sky.r, sky.g)
 
   // Small bumps are lit by comparing the height here with that a little way toward the sun.
   step = max(light.pixel, 0.03)
@@ -35,7 +37,11 @@ pub fn color_at(
     ground.rg() + light.toward_sun * (climb / step),
     sun * saturate(1.0 - here.g),
   )
-  color = snow.mix(thin_snow, here.b * 0.4).mix(packed_snow, trodden(here)) * lit
+  color = snow
+      .mix(wet_snow, warmth)
+      .mix(thin_snow, here.b * (0.45 + warmth * 0.5))
+      .mix(packed_snow, trodden(here))
+    * lit
   if ground.a < -1.5 { color } else { with_rock(color, place, ground, sun, light) }
 }
 

@@ -1,9 +1,11 @@
 // Draws the world, from the ground up.
 import browser
 import gpu { Buffer }
-import graphics { Frame, Texture }
+import graphics { Frame, Grid, Texture }
 import shading { Camera2d }
+import ../rules/weather { Tile }
 import ../world { World }
+import ./air
 import ./climbers
 import ./crevasses { Crevasses }
 import ./falls
@@ -14,30 +16,40 @@ import ./light { Light }
 import ./terrain
 
 // What's kept from one frame to the next. It's made again if the GPU is lost.
-pub type Scene { land: Texture, cracks: Crevasses, prints: Footprints = Footprints.new() }
+pub type Scene {
+  land: Texture,
+  cracks: Crevasses,
+  tiles: Grid<Tile>,
+  prints: Footprints = Footprints.new(),
+}
 
 pub fn Scene.new(shown: World) -> Scene {
-  Scene { land: terrain.survey(), cracks: Crevasses.new(shown.trip.glacier) }
+  Scene {
+    land: terrain.survey(),
+    cracks: Crevasses.new(shown.trip.glacier),
+    tiles: Grid.filled(weather.columns, weather.rows, Tile {}),
+  }
 }
 
 pub fn Scene.follow(edit self, shown: World, seconds: F32) {
   @cracks.follow(shown.trip.glacier, seconds)
+  @tiles.cells = Buffer.of(shown.trip.sky.tiles)
   @prints.follow(shown.strides)
 }
 
-pub fn Scene.draw(self, canvas: HTMLCanvasElement, shown: World, view: Camera2d) {
+pub fn Scene.draw(self, canvas: HTMLCanvasElement, shown: World, view: Camera2d, brush: air.Ring?) {
   var frame = Frame.new(canvas)
   light = Light.new(shown.seconds(), view.size.x / F32(frame.width))
   slices = Buffer.of(@cracks.slices(shown.trip.glacier))
   people = Buffer.of(climbers.gather(shown))
   pennants = Buffer.of(flags.gather(shown.trip.seen))
-  (land, sunshine) = (@land, terrain.sunshine(edit frame, @land, light))
+  (land, sunshine) = (@land, terrain.sunshine(edit frame, @land, @tiles, light))
 
   // Whatever dents or shades the snow is drawn first, for the ground's shader to light.
   marks = frame.render_to_texture(frame.width, frame.height, shading.transparent, (edit pass) => {
     pass.camera = view
     crevasses.dent(edit pass, slices)
-    @prints.draw(edit pass, light)
+    @prints.draw(edit pass, @tiles, light)
     climbers.shade(edit pass, people, light)
     flags.shade(edit pass, pennants, light)
   })
@@ -49,5 +61,7 @@ pub fn Scene.draw(self, canvas: HTMLCanvasElement, shown: World, view: Camera2d)
     climbers.draw(edit pass, people, light)
     flags.draw(edit pass, pennants, light)
     falls.draw(edit pass, Buffer.of(falls.gather(shown)), light)
+    air.draw(edit pass, @tiles, light)
+    if brush is some(ring) { air.draw_ring(edit pass, ring, light) }
   })
 }

@@ -1,8 +1,10 @@
 // The shape of the snowfield and the mountains round it, and the shadows that they cast.
-import graphics { Frame, Texture }
-import shading { Rgba, Vec2, abs, gray, noise, rgba, saturate, smoothstep, vec2 }
+import graphics { Frame, Grid, Texture }
+import shading { Rgba, Vec2, abs, noise, rgb, rgba, saturate, smoothstep, vec2 }
 import ../camera { scenery }
 import ../rules/valley
+import ../rules/weather { Tile }
+import ./air
 import ./light { Light }
 
 // The survey has this many pixels to a cell.
@@ -50,11 +52,15 @@ pub fn look_up(map: Texture, place: Vec2) -> Rgba {
   map.sample((place - scenery.top_left) / scenery.size)
 }
 
-// A map of how much sun gets past the mountains and the clouds, in red.
-pub fn sunshine(edit frame: Frame, land: Texture, light: Light) -> Texture {
+// A map of how much sun gets past the mountains and the clouds, in red, and of the warmth in green.
+pub fn sunshine(edit frame: Frame, land: Texture, tiles: Grid<Tile>, light: Light) -> Texture {
   frame.render_to_texture(384, 336, shading.transparent, (edit pass) => {
     pass.camera = scenery
-    pass.fill(pixel => gray(sunshine_at(pixel.position_2d(), land, light)))
+    pass.fill(pixel => {
+      here = air.weather_at(tiles, pixel.position_2d())
+      sun = shading.mix(sunshine_at(pixel.position_2d(), land, light), 1.0, here.warmth)
+      rgb(sun * (1.0 - here.snowfall.sqrt() * 0.85), here.warmth, 0.0)
+    })
   })
 }
 

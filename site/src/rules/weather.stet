@@ -9,7 +9,7 @@ pub const tile_size = 3
 pub const columns = grid.columns / tile_size
 pub const rows = grid.rows / tile_size
 
-pub const brush_radius: F32 = 12.0
+pub const brush_radius: F32 = 15.0
 
 // What one tick does, at the fullest warmth or in the thickest snowfall.
 const thawing: F32 = 120.0
@@ -23,6 +23,7 @@ const squall_ticks = 40 * ticks_per_second
 // `warmth` and `snowfall` run from 0 to 1. `buried` is how many ticks snow has added, in all, to
 // the age of the tracks here.
 pub data Tile { warmth: F32 = 0.0, snowfall: F32 = 0.0, buried: F32 = 0.0 }
+pub Tile is vector
 
 pub type Weather { pub readonly tiles: List<Tile> = List.filled(columns * rows, Tile {}) }
 
@@ -65,7 +66,7 @@ fn Weather.brush(edit self, place: Vec2, radius: F32, paint: fn(edit Tile, F32))
 pub fn Weather.tick(edit self, edit glacier: Ice, edit seen: Surface) {
   claim identical(glacier.span_at, old glacier.span_at)
 
-  if squall_at(seen.now) is some(place) { @snow(place, 0.04, radius: 20.0) }
+  if squall_at(seen.now) is some(place) { @snow(place, 0.04, radius: 24.0) }
   for k in 0..glacier.spans.size {
     tile = @at(glacier.spans[k].middle())
     glacier.thaw(k, whole(tile.warmth * thawing))
@@ -95,5 +96,5 @@ fn squall_at(now: Int) -> Vec2? {
   ticks_in = now % squall_period - (squall_period - squall_ticks)
   if ticks_in < 0 { return none }
   (done, number) = (F32(ticks_in) / F32(squall_ticks), now / squall_period)
-  vec2(30.0 + random(number) * 100.0 + done * 35.0, mix(-20.0, F32(grid.rows) + 20.0, done))
+  vec2(30.0 + random(number) * 100.0 + done * 35.0, mix(-24.0, F32(grid.rows) + 24.0, done))
 }

@@ -1,0 +1,101 @@
+// Helpers for the tests that look at the picture. The world is the same on every run, so a test
+// works out where things should be from a twin of it, and then looks for them on the page.
+import shading { Vec2, vec2 }
+import test_tabs { BrowserTab, css, open_blank_tab, wait }
+import ./camera { Camera }
+import ./world { World }
+
+pub fn twin(second: Int) -> World {
+  var shown = World.new(1)
+  shown.advance(F32(second))
+  shown
+}
+
+// The twin at the first whole second, from `earliest` on, at which it has what a test needs.
+pub fn twin_when(earliest: Int, is_ready: fn(World) -> Bool) -> World {
+  var shown = twin(earliest)
+  for _ in 0..200 {
+    if is_ready(shown) { return shown }
+    shown.advance(1.0)
+  }
+
+  panic("it never happened")
+}
+
+// An open page, and a twin of its camera.
+pub type Viewer { pub readonly tab: BrowserTab, lens: Camera }
+
+pub fn open_at(shown: World) -> Viewer { open("/?second={shown.seconds().to_int_clamped()}") }
+
+// For someone who prefers reduced motion the world begins paused, which keeps it like its twin.
+pub fn open(address: Str) -> Viewer {
+  tab = open_blank_tab()
+  tab.add_gpu()
+  tab.resize(960, 540)
+  tab.set_reduced_motion(true)
+  tab.set_gpu_drawing(false)
+  tab.visit(address)
+  wait(100ms)
+  var lens = Camera.new()
+  lens.resize(vec2(960.0, 540.0))
+  Viewer { tab, lens }
+}
+
+// Drawing in software is slow, so it's only turned on for the frames that are looked at.
+pub fn Viewer.draw(self) {
+  @tab.set_gpu_drawing(true)
+  wait(17ms)
+  @tab.set_gpu_drawing(false)
+}
+
+// Brings a place near to the middle of the window, at eight times the size.
+pub fn Viewer.zoom_in(edit self, place: Vec2) {
+  if @tab.is_enabled("Show all") { @tab.click("Show all") }
+  @tab.click("Look")
+  for _ in 0..3 { @tab.click("Zoom in") }
+  @lens.show_all()
+  @lens.zoom_by(8.0)
+  middle = @lens.window / 2.0
+  for _ in 0..24 {
+    pull = (middle - @lens.point_over(place)).map(x => x.round().clamp(-200.0, 200.0))
+    if pull.length() < 50.0 { break }
+    @point_at(middle)
+    @tab.pointer_down()
+    @point_at(middle + pull)
+    @tab.pointer_up()
+    @lens.drag(middle, middle + pull, 1.0)
+  }
+}
+
+pub fn Viewer.touch(self, tool: Str, place: Vec2, time: Duration = 20ms) {
+  @tab.click(tool)
+  @point_at(@lens.point_over(place))
+  @tab.pointer_down()
+  wait(time)
+  @tab.pointer_up()
+  wait(40ms)
+}
+
+fn Viewer.point_at(self, point: Vec2) { @tab.point_at(css("canvas"), F64(point.x), F64(point.y)) }
+
+pub data Color { r: Int, g: Int, b: Int }
+
+pub fn Viewer.color_at(self, place: Vec2) -> Color {
+  point = @lens.point_over(place)
+  seen = @tab.color_at(css("canvas"), F64(point.x), F64(point.y))
+  Color { r: seen.r, g: seen.g, b: seen.b }
+}
+
+// A hundred colors from the square of this width round a place.
+pub fn Viewer.colors_round(self, place: Vec2, width: F32) -> List<Color> {
+  List.filled_by(
+    100,
+    k => @color_at(place + (vec2(F32(k % 10), F32(k / 10)) - 4.5) * (width / 10.0)),
+  )
+}
+
+pub fn Color.is_snow(self) -> Bool { @r > 150 and @b > 200 and @b >= @g >= @r }
+pub fn Color.is_blue_ice(self) -> Bool { @r < 90 and @b > @r + 60 }
+pub fn Color.is_pack(self) -> Bool { @r > 200 and 90 < @g < 190 and @b < 110 }
+pub fn Color.is_red(self) -> Bool { @r > 190 and @g < 90 and @b < 100 }
+pub fn Color.is_yellow(self) -> Bool { @r > 190 and @g > 170 and @b < 90 }
