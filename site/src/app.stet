@@ -6,9 +6,7 @@ import shading { vec2 }
 import extra/zoomable/buttons
 import ./camera
 import ./controls
-import ./picture/air { Ring }
 import ./picture/scene { Scene }
-import ./rules/weather
 import ./toolbar
 import ./world { World }
 
@@ -55,7 +53,7 @@ fn show_while_gpu_lasts(edit shown: World, canvas: HTMLCanvasElement) {
     graphics.resize_to_display(canvas)
     controls.resize(vec2(F32(canvas.client_width), F32(canvas.client_height)))
     picture.follow(shown, seconds)
-    picture.draw(canvas, shown, controls.lens.view(), brush_ring())
+    picture.draw(canvas, shown, controls.lens.view(), controls.preview(shown))
 
     // A hidden tab gets no frames, so the gap is limited.
     now = await Window.next_frame()
@@ -63,14 +61,6 @@ fn show_while_gpu_lasts(edit shown: World, canvas: HTMLCanvasElement) {
     last_frame = now
     controls.apply(edit shown, seconds)
     shown.advance(seconds * controls.pace.speed)
-  }
-}
-
-fn brush_ring() -> Ring? {
-  if controls.tool is not :warm | :snow { return none }
-  Ring {
-    center: controls.lens.place_under(try controls.pointer),
-    radius: weather.brush_radius * 0.8,
   }
 }
 

@@ -4,7 +4,9 @@ import test_tabs { open_tab, wait }
 import ./looking { open, open_at, twin, twin_when }
 import ./picture/falls { Fall }
 import ./picture/flags { Pennant }
+import ./picture/ladders as planks { Plank }
 import ./rules/grid
+import ./rules/ladders
 import ./rules/surface { FlagKind }
 
 with test_tabs
@@ -155,4 +157,32 @@ test "warmth glows where it's held, and snow falls from a shadow" {
   expect page.colors_round(warmed, 8.0).all(color => color.r > color.b + 15)
   expect page.colors_round(snowy, 8.0).count(color => color.r < 190) > 40
   expect page.colors_round(snowy, 8.0).any(color => color.r > 250)
+}
+
+test "a tap lays a ladder over a crevasse, and another lifts it" {
+  set_time_limit(10m)
+
+  shown = twin(0)
+  (glacier, seen) = (shown.trip.glacier, shown.trip.seen)
+  hole = glacier.spans.first_where(
+    span => glacier.thickness(span.west) < -2500
+      and not is_busy(shown, span.middle())
+      and span.middle().y > 20.0
+  ) else panic("none is open")
+  site = ladders.site_near(hole.middle(), glacier, seen) else panic("it has no footing")
+  rung = Plank.of(site, 1.0).center
+  var page = open_at(shown)
+  page.zoom_in(rung)
+  page.touch("Ladder", hole.middle())
+  page.draw()
+  expect page.color_at(rung).r > page.color_at(rung).b + 60
+  expect page.color_at(rung + vec2(0.21, 0.0)).is_blue_ice()
+  page.touch("Ladder", hole.middle())
+
+  // While the pointer is there, a faint one shows where the next would go.
+  page.draw()
+  expect page.color_at(rung).r > 120
+  page.tab.click("Look")
+  page.draw()
+  expect page.color_at(rung).is_blue_ice()
 }

@@ -3,12 +3,17 @@ import browser
 import shading { Vec2, vec2 }
 import extra/gestures { Motion }
 import ./camera { Camera }
+import ./picture/air { Ring }
+import ./picture/scene { Preview }
+import ./rules/ladders
+import ./rules/weather
 import ./world { World }
 
 pub table Tool | label: Str | hint: Str {
   look         | "Look"     | "Drag to move about, and scroll or pinch to zoom."
   warm         | "Warm"     | "Hold over a busy track. The hidden bridges thin, and the next party finds out."
   snow         | "Snow"     | "Hold to bring snow. It mends bridges, but buries the tracks and flags."
+  ladder | "Ladder" | "Tap by a crack to lay a ladder, or on one to lift it. There are six."
 }
 
 pub table Pace | label: Str | speed: F32 {
@@ -45,14 +50,29 @@ pub fn apply(edit shown: World, seconds: F32) {
     brush(edit shown, @lens.place_under(point), seconds * 2.0)
   }
 
-  while @taps.pop() is some(place) { brush(edit shown, place, 0.8) }
+  while @taps.pop() is some(place) {
+    if @tool == :ladder { shown.move_ladder(place) } else { brush(edit shown, place, 0.8) }
+  }
 }
 
 fn brush(edit shown: World, place: Vec2, amount: F32) {
   match @tool {
     :warm => shown.warm(place, amount)
     :snow => shown.snow(place, amount)
-    :look => {}
+    :look | :ladder => {}
+  }
+}
+
+// What a touch would do at the pointer.
+pub fn preview(shown: World) -> Preview {
+  place = @lens.place_under(@pointer else return :nothing)
+  match @tool {
+    :look => :nothing
+    :warm | :snow => :ring(Ring { center: place, radius: weather.brush_radius * 0.8 })
+    :ladder => {
+      if ladders.laid_near(place, shown.trip.seen) is not none { return :ring(Ring { center: place, radius: 1.0 }) }
+      :ladder(ladders.site_near(place, shown.trip.glacier, shown.trip.seen) else return :nothing)
+    }
   }
 }
 
@@ -63,7 +83,7 @@ fn point_of(event: PointerEvent) -> Vec2 { vec2(F32(event.x), F32(event.y)) }
 pub fn press(event: PointerEvent) {
   @pointers.press(event)
   @pointer = point_of(event)
-  @is_using_tool = @tool != :look and event.button == 0 and @pointers.count() == 1
+  @is_using_tool = @tool is :warm | :snow and event.button == 0 and @pointers.count() == 1
 }
 
 pub fn move(event: PointerEvent) {

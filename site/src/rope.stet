@@ -2,8 +2,8 @@
 // that off into a walk. Nothing here feeds back into the rules.
 import math { tau }
 import shading { Vec2, direction, noise, random, smoothstep, vec2 }
+import ./rules/expedition { Expedition }
 import ./rules/grid { Cell }
-import ./rules/ice { Ice }
 import ./rules/party { Party, rope_size }
 
 // This is the length of rope between two climbers, in cells.
@@ -40,9 +40,9 @@ pub fn progress(team: Party, blend: F32) -> F32 {
 }
 
 // Returns both ends of a stride, if the leader has just finished one.
-pub fn Rope.follow(edit self, team: Party, glacier: Ice) -> (Vec2, Vec2)? {
+pub fn Rope.follow(edit self, team: Party, trip: Expedition) -> (Vec2, Vec2)? {
   @earlier = @places
-  @walk(0, @leaders_goal(team, glacier), 0.32)
+  @walk(0, @leaders_goal(team, trip), 0.32)
   @turn(team)
   if team.is_hauling() { @dig_in(team) }
   has_strode = not team.is_hauling() and (@places[0] - @crumbs[0]).length() >= spacing
@@ -61,22 +61,24 @@ fn Rope.walk(edit self, climber: Int, goal: Vec2, eagerness: F32) {
   @places[climber] += step * (top_speed / max(step.length(), top_speed))
 }
 
-fn Rope.leaders_goal(self, team: Party, glacier: Ice) -> Vec2 {
-  here = @stance(team.at)
+fn Rope.leaders_goal(self, team: Party, trip: Expedition) -> Vec2 {
+  here = @stance(team.at, trip)
   match team.task {
     :resting => resting_place(@number, team)
     :waiting | :probing(_) => here
-    :stepping(cell) => here.mix(@stance(cell), progress(team, 1.0))
+    :stepping(cell) => here.mix(@stance(cell, trip), progress(team, 1.0))
     :hauling => {
-      pit = glacier.spans[glacier.span_at[team.at] else panic("only a crack opens")].middle()
+      span = trip.glacier.span_at[team.at] else panic("only a crack opens")
+      pit = trip.glacier.spans[span].middle()
       pit.mix(grid.center(team.anchor), smoothstep(0.55, 1.0, progress(team, 1.0)))
     }
   }
 }
 
 // Where in a cell the party stands. Everyone keeps to the right, so that two streams can pass.
-fn Rope.stance(self, cell: Cell) -> Vec2 {
+fn Rope.stance(self, cell: Cell, trip: Expedition) -> Vec2 {
   center = grid.center(cell)
+  if trip.seen.has_ladder(cell) { return center + @facing.perpendicular() * 0.12 }
   meander = noise(center * 0.4) - 0.5
   center + vec2(0.0, meander * 0.5) + @facing.perpendicular() * (0.15 + random(@number) * 0.12)
 }

@@ -21,6 +21,7 @@ view ToolButton(tool: Tool) {
     :look => icons.hand
     :warm => icons.sun
     :snow => icons.cloud_snow
+    :ladder => icons.waves_ladder
   }
 
   <button

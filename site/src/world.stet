@@ -34,11 +34,12 @@ fn World.tick(edit self) {
   @trip.tick()
   @strides.tick(@trip.seen.now)
   for k, team in @trip.parties {
-    (from, to) = @ropes[k].follow(team, @trip.glacier) else continue
+    (from, to) = @ropes[k].follow(team, @trip) else continue
     @strides.add(Stride { from, to, made_at: F32(@trip.seen.now) + @trip.sky.at(from).buried })
   }
 }
 
+pub fn World.move_ladder(edit self, place: Vec2) { @trip.move_ladder(place) }
 pub fn World.warm(edit self, place: Vec2, amount: F32) { @trip.sky.warm(place, amount) }
 pub fn World.snow(edit self, place: Vec2, amount: F32) { @trip.sky.snow(place, amount) }
 

@@ -3,6 +3,7 @@ import browser
 import gpu { Buffer }
 import graphics { Frame, Grid, Texture }
 import shading { Camera2d }
+import ../rules/surface { Ladder }
 import ../rules/weather { Tile }
 import ../world { World }
 import ./air
@@ -12,8 +13,12 @@ import ./falls
 import ./flags
 import ./footprints { Footprints }
 import ./ground
+import ./ladders { Plank }
 import ./light { Light }
 import ./terrain
+
+// What's shown at the pointer.
+pub type Preview = nothing | ring(air.Ring) | ladder(Ladder)
 
 // What's kept from one frame to the next. It's made again if the GPU is lost.
 pub type Scene {
@@ -37,7 +42,7 @@ pub fn Scene.follow(edit self, shown: World, seconds: F32) {
   @prints.follow(shown.strides)
 }
 
-pub fn Scene.draw(self, canvas: HTMLCanvasElement, shown: World, view: Camera2d, brush: air.Ring?) {
+pub fn Scene.draw(self, canvas: HTMLCanvasElement, shown: World, view: Camera2d, preview: Preview) {
   var frame = Frame.new(canvas)
   light = Light.new(shown.seconds(), view.size.x / F32(frame.width))
   slices = Buffer.of(@cracks.slices(shown.trip.glacier))
@@ -58,10 +63,17 @@ pub fn Scene.draw(self, canvas: HTMLCanvasElement, shown: World, view: Camera2d,
     pass.camera = view
     pass.fill(pixel => ground.color_at(pixel.position_2d(), land, sunshine, marks, view, light))
     crevasses.draw(edit pass, slices, light)
+    ladders.draw(edit pass, planks(shown, preview), light)
     climbers.draw(edit pass, people, light)
     flags.draw(edit pass, pennants, light)
     falls.draw(edit pass, Buffer.of(falls.gather(shown)), light)
     air.draw(edit pass, @tiles, light)
-    if brush is some(ring) { air.draw_ring(edit pass, ring, light) }
+    if preview is :ring(ring) { air.draw_ring(edit pass, ring, light) }
   })
+}
+
+fn planks(shown: World, preview: Preview) -> List<Plank> {
+  var all = shown.trip.seen.ladders.map(ladder => Plank.of(ladder, 1.0))
+  if preview is :ladder(site) { all.push(Plank.of(site, 0.5)) }
+  all
 }

@@ -90,6 +90,13 @@ pub fn Chart.new(seen: Surface, route: Route) -> Chart {
 }
 
 fn costs_of(seen: Surface, route: Route) -> List<i32> {
+  var costs = snow_costs(seen, route)
+  avoid_flags(edit costs, seen)
+  favor_ladders(edit costs, seen)
+  costs
+}
+
+fn snow_costs(seen: Surface, route: Route) -> List<i32> {
   var costs = List<i32>.filled(grid.cell_count, blocked)
   stream = route.stream()
   for column in 0..grid.columns {
@@ -103,20 +110,29 @@ fn costs_of(seen: Surface, route: Route) -> List<i32> {
     }
   }
 
+  costs
+}
+
+fn avoid_flags(edit costs: [i32], seen: Surface) {
   for danger, _ in seen.flags {
     for cell in grid.around(danger, 1) {
       extra: i32 = if cell == danger { flag_cost } else { near_flag_cost }
       if costs[cell] != blocked { costs[cell] = min(costs[cell] + extra, highest_cost) }
     }
   }
+}
 
+fn favor_ladders(edit costs: [i32], seen: Surface) {
   for ladder in seen.ladders {
+    // A sure crossing is worth breaking a trail to.
+    for cell in grid.around(ladder.west, 3) + grid.around(ladder.east, 3) {
+      if not seen.flags.has(cell) { costs[cell] = min(costs[cell], track_cost) }
+    }
+
     for cell in ladder.west..=ladder.east {
       if costs[cell] != blocked { costs[cell] = ladder_cost }
     }
   }
-
-  costs
 }
 
 fn snow_cost(seen: Surface, cell: Cell) -> Int {

@@ -1,10 +1,11 @@
 // The whole expedition: the ice, what's seen of it, the parties and their packs.
 import random { Rng }
-import shading { vec2 }
+import shading { Vec2, vec2 }
 import ./chart { Chart, Line, Route }
 import ./cracks
 import ./grid { Cell }
 import ./ice { Ice }
+import ./ladders
 import ./navigator { Navigator, Temperament }
 import ./party { Party }
 import ./stores { Stores }
@@ -153,6 +154,15 @@ fn book_departure(edit next_departure: Int, camp: Camp, now: Int) -> Size {
 fn show_holes(glacier: Ice, edit seen: Surface) {
   for k, span in glacier.spans {
     for cell in span.west..=span.east { seen.show_hole(cell, glacier.bridges[k].thickness <= 0) }
+  }
+}
+
+// Lifts the ladder that's at a place, or else lays one across the nearest crack.
+pub fn Expedition.move_ladder(edit self, place: Vec2) {
+  if ladders.laid_near(place, @seen) is some(laid) {
+    @seen.lift(laid)
+  } else if ladders.site_near(place, @glacier, @seen) is some(site) {
+    @seen.lay(site)
   }
 }
 

@@ -48,3 +48,47 @@ test "the tracks form several strands, and most parties are following one" {
   probing = trip.parties.count(team => team.task is :probing(_))
   expect 10 < probing < trip.parties.count(team => team.task is :stepping(_)) / 2
 }
+
+test "the route bends to a ladder over a long hole, and whoever's on it when it's lifted is saved" {
+  set_time_limit(3m)
+
+  var trip = Expedition.new(1)
+  trip.run(60)
+  place = middle_of_longest_hole(trip.glacier)
+  trip.move_ladder(place)
+  var crossers = Set<Int>(), on_ladder: Int? = none
+  while crossers.size < 15 or on_ladder is none {
+    expect trip.seen.now < 150 * ticks_per_second
+    trip.tick()
+    on_ladder = trip.parties.find_where(
+      team => trip.glacier.is_open(team.at) and trip.seen.has_ladder(team.at)
+    )
+    if on_ladder is some(k) { crossers.add(k) }
+  }
+
+  unlucky = on_ladder else panic("the loop waits for one")
+  load = trip.parties[unlucky].load
+  trip.move_ladder(place)
+  trip.run(1)
+  expect trip.parties[unlucky].is_hauling()
+  trip.run(9)
+  expect not trip.parties[unlucky].is_hauling() and trip.parties[unlucky].load == load
+}
+
+fn middle_of_longest_hole(glacier: Ice) -> Vec2 {
+  var longest = 0, length = 0, middle = Vec2.zero()
+  for k, bridge in glacier.bridges {
+    is_central = 30.0 < glacier.spans[k].middle().y < 80.0
+    length = if bridge.thickness <= 0 and is_central and glacier.are_joined(k - 1, k) {
+      length + 1
+    } else {
+      0
+    }
+
+    if length > longest {
+      (longest, middle) = (length, glacier.spans[k - length / 2].middle())
+    }
+  }
+
+  middle
+}

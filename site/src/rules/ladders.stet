@@ -1,0 +1,34 @@
+// Where a ladder goes when the viewer points near a crack.
+import shading { Vec2 }
+import ./grid
+import ./ice { Ice }
+import ./surface { Ladder, Surface }
+
+// A ladder is laid across the nearest crack within this many cells, whether it's open or covered.
+const reach: F32 = 7.0
+
+// A touch this near to the middle of a ladder means that one.
+const grasp: F32 = 1.6
+
+pub fn laid_near(place: Vec2, seen: Surface) -> Ladder? {
+  seen.ladders.first_where(ladder => {
+    away = (grid.center(ladder.west).mix(grid.center(ladder.east), 0.5) - place).abs()
+    away.y < grasp and away.x < grasp * 2.0
+  })
+}
+
+// Both ends of it rest on firm ice.
+pub fn site_near(place: Vec2, glacier: Ice, seen: Surface) -> Ladder? {
+  claim if result is some(ladder) {
+    glacier.is_firm(ladder.west) and glacier.is_firm(ladder.east)
+  }
+
+  span = try glacier.spans.min_by(span => (span.middle() - place).length().ordered_bits())
+  (west, east) = (try grid.Cell.of(span.west - 1), try grid.Cell.of(span.east + 1))
+  has_footing = [west, east].all(end => glacier.is_firm(end) and not seen.is_blocked(end))
+  if has_footing and (span.middle() - place).length() < reach {
+    Ladder { west, east }
+  } else {
+    none
+  }
+}
