@@ -3,7 +3,7 @@
 @palette { color: #1673c7; gray: cool }
 
 html, body { margin: 0; height: 100%; overflow: hidden; background: #dfe7f5; }
-main { position: fixed; inset: 0; user-select: none; -webkit-user-select: none; }
+main { position: fixed; inset: 0; overflow: clip; user-select: none; -webkit-user-select: none; }
 canvas { position: absolute; inset: 0; width: 100%; height: 100%; touch-action: none; outline-offset: -2px; }
 
 canvas { cursor: crosshair; }
@@ -24,3 +24,31 @@ canvas.tool-look { cursor: grab; }
 .toolbar { display: flex; gap: 8px; padding: 5px; pointer-events: auto; }
 .toolbar .segmented { background: none; }
 .toolbar [aria-pressed=true] { color: #0c182c; background: #e4eefb; }
+
+.ledger { position: absolute; inset: 8px 8px auto; display: flex; gap: 6px; align-items: start; pointer-events: none; }
+.ledger h1 { margin: 0 auto 0 0; padding: 8px 14px; font: italic 500 19px/1.3 Georgia, "Times New Roman", serif; letter-spacing: 0.01em; }
+.ledger section { padding: 5px 12px 7px; }
+.ledger dl { display: flex; gap: 14px; margin: 0; }
+.ledger dl > div { display: block; min-width: 3.4em; }
+.ledger dt { font-size: 11px; line-height: 1.3; color: #a9bcd6; white-space: nowrap; }
+.ledger dd { margin: 0; font-size: 16px; font-weight: 600; line-height: 1.2; font-variant-numeric: tabular-nums; }
+.alarm div:first-child dd { color: #ff8080; }
+
+.shares { display: flex; gap: 2px; height: 3px; margin-top: 3px; }
+.shares span { border-radius: 2px; background: #8ea4c4; }
+.shares span:nth-child(2) { background: #ff9b2f; }
+.shares span:nth-child(3) { background: #58c8f5; }
+
+.camp {
+  position: absolute;
+  translate: -50%;
+  margin: 0;
+  padding: 0 7px;
+  border-radius: 9px;
+  font-size: 11px;
+  line-height: 18px;
+  white-space: nowrap;
+  color: #14284a;
+  background: rgb(255 255 255 / 0.7);
+  pointer-events: none;
+}

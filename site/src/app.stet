@@ -6,13 +6,16 @@ import shading { vec2 }
 import extra/zoomable/buttons
 import ./camera
 import ./controls
+import ./ledger
 import ./picture/scene { Scene }
+import ./tally { Tally }
 import ./toolbar
 import ./world { World }
 
 var screen: HTMLCanvasElement? = none
 var has_gpu: Bool? = none
 var gpus_lost = 0
+var counts: Tally? = none
 
 // A browser may take its GPU away, as after a long sleep, and then have none for a while.
 task find_gpu {
@@ -52,6 +55,7 @@ fn show_while_gpu_lasts(edit shown: World, canvas: HTMLCanvasElement) {
   while @gpus_lost == lost_before {
     graphics.resize_to_display(canvas)
     controls.resize(vec2(F32(canvas.client_width), F32(canvas.client_height)))
+    @counts = Tally.of(shown.trip)
     picture.follow(shown, seconds)
     picture.draw(canvas, shown, controls.lens.view(), controls.preview(shown))
 
@@ -80,6 +84,12 @@ view Page() {
       on.pointerleave={controls.leave()}
       on.wheel={controls.turn_wheel(event)}
     ></canvas>
+    if @counts is some(counts) {
+      <ledger.CampLabels counts={counts}/>
+      <ledger.Ledger counts={counts}/>
+    } else if @has_gpu != false {
+      <p class="notice">"Roping up…"</p>
+    }
     <toolbar.Toolbar/>
     <buttons.Buttons
       can_zoom_in={controls.lens.zoom < camera.closest_zoom}

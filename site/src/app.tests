@@ -1,13 +1,15 @@
 // These open the page on a GPU, and look in the picture for each thing that the viewer watches.
 import shading { Vec2, fract }
-import test_tabs { open_tab, wait }
+import test_tabs { css, open_tab, wait }
 import ./looking { open, open_at, twin, twin_when }
+import ./picture/camps
 import ./picture/falls { Fall }
 import ./picture/flags { Pennant }
 import ./picture/ladders as planks { Plank }
 import ./rules/grid
 import ./rules/ladders
 import ./rules/surface { FlagKind }
+import ./rules/valley { Camp }
 
 with test_tabs
 
@@ -185,4 +187,33 @@ test "a tap lays a ladder over a crevasse, and another lifts it" {
   page.tab.click("Look")
   page.draw()
   expect page.color_at(rung).is_blue_ice()
+}
+
+test "the ledger and the camps' labels give the expedition's own counts" {
+  set_time_limit(10m)
+
+  shown = twin_when(0, it => it.trip.rescues > 1 and it.trip.falls > it.trip.rescues)
+  (page, trip) = (open_at(shown), shown.trip)
+  carried = trip.parties.sum(team => team.load)
+  waiting = trip.books.stock(:north_depot) + trip.books.stock(:south_depot)
+  down = trip.parties.count(team => team.task == :hauling)
+  figures = [waiting, carried, trip.books.supplied - waiting - carried, down, trip.rescues]
+  expect page.tab.texts(css(".ledger dt"))
+    == ["Packs waiting", "Carried", "Delivered", "Hauling out", "Rescued"]
+  expect page.tab.texts(css(".ledger dd")) == figures.map(figure => figure.with_commas())
+  expect page.tab.texts(css(".camp"))
+    == Camp.all.map(camp => "{camp.title} {trip.books.stock(camp).with_commas()}")
+}
+
+test "a camp has tents, and a crate for every forty packs" {
+  set_time_limit(10m)
+
+  shown = twin(0)
+  crates = shown.trip.books.stock(:north_depot).ceil_div(40)
+  var page = open_at(shown)
+  page.zoom_in(Camp.north_depot.place() - vec2(3.0, 0.0))
+  page.draw()
+  expect page.color_at(camps.crate(:north_depot, crates - 1).at).is_pack()
+  expect page.color_at(camps.crate(:north_depot, crates).at).b > 180
+  expect page.colors_round(camps.tent(:north_depot, 0).at, 0.8).all(color => color.b < 180)
 }

@@ -13,7 +13,7 @@ pub table Tool | label: Str | hint: Str {
   look         | "Look"     | "Drag to move about, and scroll or pinch to zoom."
   warm         | "Warm"     | "Hold over a busy track. The hidden bridges thin, and the next party finds out."
   snow         | "Snow"     | "Hold to bring snow. It mends bridges, but buries the tracks and flags."
-  ladder | "Ladder" | "Tap by a crack to lay a ladder, or on one to lift it. There are six."
+  ladder       | "Ladder"   | "Tap by a crack to lay a ladder, or on one to lift it. There are six."
 }
 
 pub table Pace | label: Str | speed: F32 {
@@ -70,7 +70,10 @@ pub fn preview(shown: World) -> Preview {
     :look => :nothing
     :warm | :snow => :ring(Ring { center: place, radius: weather.brush_radius * 0.8 })
     :ladder => {
-      if ladders.laid_near(place, shown.trip.seen) is not none { return :ring(Ring { center: place, radius: 1.0 }) }
+      if ladders.laid_near(place, shown.trip.seen) is not none {
+        return :ring(Ring { center: place, radius: 1.0 })
+      }
+
       :ladder(ladders.site_near(place, shown.trip.glacier, shown.trip.seen) else return :nothing)
     }
   }

@@ -39,7 +39,10 @@ fn Plank.color_at(self, local: Vec2, light: Light) -> Rgba {
   // The hand lines bow in between their stakes.
   stake = vec2(@half_length + 0.3, 0.85)
   bow = stake.y - 0.2 * (1.0 - (folded.x / stake.x).powi(2))
-  lines = min(max(abs(folded.y - bow) - 0.02 - bold, folded.x - stake.x), circle(folded, stake, 0.1 + bold))
+  lines = min(
+    max(abs(folded.y - bow) - 0.02 - bold, folded.x - stake.x),
+    circle(folded, stake, 0.1 + bold),
+  )
 
   var color = over(shading.transparent, rung_color * light.on_level(), light.coverage(rungs))
   color = over(color, rail_color * light.on_level(), light.coverage(rails))

@@ -7,6 +7,7 @@ import ../rules/surface { Ladder }
 import ../rules/weather { Tile }
 import ../world { World }
 import ./air
+import ./camps
 import ./climbers
 import ./crevasses { Crevasses }
 import ./falls
@@ -48,6 +49,7 @@ pub fn Scene.draw(self, canvas: HTMLCanvasElement, shown: World, view: Camera2d,
   slices = Buffer.of(@cracks.slices(shown.trip.glacier))
   people = Buffer.of(climbers.gather(shown))
   pennants = Buffer.of(flags.gather(shown.trip.seen))
+  props = Buffer.of(camps.gather(shown.trip.books))
   (land, sunshine) = (@land, terrain.sunshine(edit frame, @land, @tiles, light))
 
   // Whatever dents or shades the snow is drawn first, for the ground's shader to light.
@@ -56,6 +58,7 @@ pub fn Scene.draw(self, canvas: HTMLCanvasElement, shown: World, view: Camera2d,
     crevasses.dent(edit pass, slices)
     @prints.draw(edit pass, @tiles, light)
     climbers.shade(edit pass, people, light)
+    camps.shade(edit pass, props, light)
     flags.shade(edit pass, pennants, light)
   })
 
@@ -65,6 +68,7 @@ pub fn Scene.draw(self, canvas: HTMLCanvasElement, shown: World, view: Camera2d,
     crevasses.draw(edit pass, slices, light)
     ladders.draw(edit pass, planks(shown, preview), light)
     climbers.draw(edit pass, people, light)
+    camps.draw(edit pass, props, light)
     flags.draw(edit pass, pennants, light)
     falls.draw(edit pass, Buffer.of(falls.gather(shown)), light)
     air.draw(edit pass, @tiles, light)

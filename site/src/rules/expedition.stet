@@ -1,6 +1,7 @@
 // The whole expedition: the ice, what's seen of it, the parties and their packs.
 import random { Rng }
 import shading { Vec2, vec2 }
+import ./airlift { Airlift }
 import ./chart { Chart, Line, Route }
 import ./cracks
 import ./grid { Cell }
@@ -14,7 +15,7 @@ import ./valley { Camp }
 import ./weather { Weather }
 
 pub const party_count = 600
-pub const opening_stock = 1500
+pub const opening_stock = 1560
 
 // One chart is redrawn this often, so news of a flag takes a few seconds to reach everyone.
 const ticks_per_chart = 3
@@ -30,6 +31,7 @@ pub type Expedition {
   pub readonly seen: Surface,
   pub readonly parties: List<Party>,
   pub readonly books: Stores,
+  pub readonly helicopter: Airlift = :idle,
   pub sky: Weather = Weather.new(),
   pub readonly falls: Size = 0,
   pub readonly rescues: Size = 0,
@@ -117,6 +119,7 @@ pub fn Expedition.tick(edit self) {
   }
 
   @seen.tick()
+  @helicopter.tick(edit @books)
   @sky.tick(edit @glacier, edit @seen)
   if @seen.now % ticks_per_second == 0 { @glacier.drift(drift) }
   if @seen.now % ticks_per_chart == 0 {

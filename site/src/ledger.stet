@@ -1,0 +1,42 @@
+// The title and the counts along the top of the window, and a label on each camp.
+import shading { vec2 }
+import ./controls
+import ./rules/valley { Camp }
+import ./tally { Tally }
+
+pub view Ledger(counts: Tally) {
+  <header class="ledger">
+    <h1 class="panel">"Footprints Over Blue Ice"</h1>
+    <section class="panel" aria-label="Packs">
+      <dl>
+        <Figure label="Packs waiting" count={counts.waiting}/>
+        <Figure label="Carried" count={counts.carried}/>
+        <Figure label="Delivered" count={counts.delivered}/>
+      </dl>
+      <div class="shares" aria-hidden="true">
+        <span style.flex-grow={counts.waiting}></span>
+        <span style.flex-grow={counts.carried}></span>
+        <span style.flex-grow={counts.delivered}></span>
+      </div>
+    </section>
+    <section class="panel" class.alarm={counts.on_the_rope > 0} aria-label="Falls">
+      <dl>
+        <Figure label="Hauling out" count={counts.on_the_rope}/>
+        <Figure label="Rescued" count={counts.rescued}/>
+      </dl>
+    </section>
+  </header>
+}
+
+view Figure(label: Str, count: Int) {
+  <div><dt>{label}</dt><dd>{count.with_commas()}</dd></div>
+}
+
+pub view CampLabels(counts: Tally) {
+  for camp in Camp.all {
+    point = controls.lens.point_over(camp.place() + vec2(0.0, 9.0))
+    <p class="camp" style.left="{point.x}px" style.top="{point.y}px">
+      "{camp.title} "<b>{counts.stocks[Int(camp)].with_commas()}</b>
+    </p>
+  }
+}

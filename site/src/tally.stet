@@ -1,0 +1,30 @@
+// The figures that the page shows.
+import ./rules/expedition { Expedition }
+import ./rules/valley { Camp }
+
+// `stocks` has the packs in each camp.
+pub data Tally {
+  waiting: Int,
+  carried: Int,
+  delivered: Int,
+  supplied: Int,
+  on_the_rope: Int,
+  rescued: Int,
+  stocks: List<Int>,
+}
+
+pub fn Tally.of(trip: Expedition) -> Tally {
+  // The three counts that the viewer reads add up to all the packs that there are.
+  claim result.waiting + result.carried + result.delivered == result.supplied
+  claim result.on_the_rope + result.rescued == trip.falls
+
+  Tally {
+    waiting: trip.books.waiting.sum(),
+    carried: trip.carried(),
+    delivered: trip.books.delivered.sum(),
+    supplied: trip.books.supplied,
+    on_the_rope: trip.falls - trip.rescues,
+    rescued: trip.rescues,
+    stocks: Camp.all.map(camp => Int(trip.books.stock(camp))),
+  }
+}
