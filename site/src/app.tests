@@ -217,3 +217,15 @@ test "a camp has tents, and a crate for every forty packs" {
   expect page.color_at(camps.crate(:north_depot, crates).at).b > 180
   expect page.colors_round(camps.tent(:north_depot, 0).at, 0.8).all(color => color.b < 180)
 }
+
+test "at night the snow is dark blue, and headlamps light it ahead of the climbers" {
+  set_time_limit(10m)
+
+  shown = twin(250)
+  page = open_at(shown)
+  page.draw()
+  expect page.colors_round(vec2(14.0, 92.0), 4.0)
+    .all(color => color.r < 80 and color.b > color.r + 30)
+  ahead = shown.ropes[..60].map(line => page.color_at(line.place(0, 0.0) + line.facing * 0.7))
+  expect ahead.count(color => color.r > 120) > 45
+}

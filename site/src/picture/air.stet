@@ -48,7 +48,8 @@ fn with_snow(below: Rgba, place: Vec2, flake_scale: F32, snowfall: F32, light: L
   for layer in 1..4 {
     depth = F32(layer)
     at = place * flake_scale * (0.5 + depth * 0.6) - vec2(2.2 + sin(depth * 5.0), 1.4) * light.time
-    color = over(color, light.on_level() * 1.3, flake(at + depth * 17.0, snowfall))
+    color =
+      over(color, light.on_level() * 1.3 + light.night * 0.3, flake(at + depth * 17.0, snowfall))
   }
 
   color

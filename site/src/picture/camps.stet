@@ -6,7 +6,7 @@ import ../rules/stores { Stores }
 import ../rules/valley { Camp }
 import ./climbers { pack_color }
 import ./ground
-import ./light { Light }
+import ./light { Light, lamplight }
 import ./shapes { box, segment }
 
 pub const packs_per_crate = 40
@@ -15,7 +15,7 @@ const most_crates = 49
 const tents_per_camp = 14
 
 const tent_colors: [Rgb; 4] = [
-  rgb(1.0, 0.62, 0.02), rgb(0.8, 0.05, 0.03), rgb(1.0, 0.62, 0.02), rgb(0.02, 0.4, 0.42),
+  rgb(1.0, 0.56, 0.02), rgb(0.8, 0.05, 0.03), rgb(1.0, 0.3, 0.01), rgb(0.02, 0.4, 0.42),
 ]
 
 // A tent, or else a crate.
@@ -53,7 +53,7 @@ pub fn tent(camp: Camp, k: Int) -> Prop {
     at: camp.place() + away * (radius + random(seed + 1) * 0.5),
     facing: away.rotate(direction(random(seed + 2) - 0.5)),
     size: 0.72 + random(seed + 2) * 0.22,
-    color: tent_colors[(seed * 7 / 5) % 4],
+    color: tent_colors[(random(seed + 500) * 4.0).to_int_clamped(0, 3)],
     is_tent: true,
   }
 }
@@ -87,6 +87,18 @@ pub fn shade(edit pass: RenderPass, props: gpu.Buffer<Prop>, light: Light) {
   )
 }
 
+// At night a tent glows, and lights the snow round it.
+pub fn glow(edit pass: RenderPass, props: gpu.Buffer<Prop>, light: Light) {
+  pass.draw_quads(
+    props,
+    :sum,
+    prop => Quad.square(prop.at, if prop.is_tent { 3.5 } else { 0.0 }),
+    (pixel, _) => ground.lamp(
+      smoothstep(0.5, 0.0, (pixel.uv - 0.5).length()).powi(2) * 0.3 * light.night
+    ),
+  )
+}
+
 fn Prop.shadow_tip(self, light: Light) -> Vec2 { @at + light.shadow_of(@size * 0.6) }
 
 pub fn draw(edit pass: RenderPass, props: gpu.Buffer<Prop>, light: Light) {
@@ -110,12 +122,15 @@ fn Prop.tent_at(self, offset: Vec2, light: Light) -> Rgba {
   seam = light.coverage((abs(abs(local.x) * 0.85 - abs(local.y)) - 0.035) * @size)
   door = light.coverage((abs(local.y) * 1.6 + local.x + 0.55) * @size)
   cloth = @color * (1.0 - max(seam * 0.45, door * 0.75))
-  (cloth * light.on_slope(offset * -0.75, 1.0)).with_alpha(light.coverage(outline * @size))
+  lantern = lamplight * (light.night * max(1.9 - offset.length() * 1.2, 0.0))
+  (cloth * (light.on_slope(offset * -0.75, 1.0) + lantern)).with_alpha(
+    light.coverage(outline * @size)
+  )
 }
 
 fn Prop.crate_at(self, offset: Vec2, light: Light) -> Rgba {
   local = @turned(offset)
   strap = light.coverage((abs(abs(local.x) - 0.45) - 0.09) * @size)
   outline = box(local, Vec2.zero(), vec2(0.85, 0.85)) - 0.15
-  (@color * (1.0 - strap * 0.6) * light.on_level()).with_alpha(light.coverage(outline * @size))
+  (@color * (1.0 - strap * 0.6) * light.on_gear()).with_alpha(light.coverage(outline * @size))
 }

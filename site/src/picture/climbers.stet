@@ -7,7 +7,7 @@ import ../rules/navigator { Temperament }
 import ../rules/party { Party, rope_size }
 import ../world { World }
 import ./ground
-import ./light { Light }
+import ./light { Light, lamplight }
 import ./shapes { box, circle, over, segment }
 
 table jacket_of(temperament: Temperament) -> Rgb {
@@ -85,6 +85,30 @@ pub fn shade(edit pass: RenderPass, climbers: gpu.Buffer<Climber>, light: Light)
   )
 }
 
+// Each headlamp throws a pool of light on the snow ahead.
+pub fn light_the_way(edit pass: RenderPass, climbers: gpu.Buffer<Climber>, light: Light) {
+  pass.draw_quads(
+    climbers,
+    :sum,
+    climber => Quad {
+      center: climber.at + climber.facing * 0.8,
+      across: climber.facing * 1.8,
+      down: climber.facing.perpendicular() * 1.3,
+    },
+    (pixel, _) => ground.lamp(
+      beam((pixel.uv - 0.5) * vec2(3.6, 2.6) + vec2(0.8, 0.0)) * light.night
+    ),
+  )
+}
+
+// `point` is in cells ahead of the climber, and to one side.
+fn beam(point: Vec2) -> F32 {
+  cone = smoothstep(0.25 + abs(point.x) * 0.35, 0.0, abs(point.y)) * smoothstep(0.0, 0.35, point.x)
+    * smoothstep(2.6, 0.2, point.x)
+  spill = smoothstep(1.3, 0.0, (point - vec2(0.4, 0.0)).length())
+  cone * 0.3 + spill * 0.08
+}
+
 pub fn draw(edit pass: RenderPass, climbers: gpu.Buffer<Climber>, light: Light) {
   pass.draw_quads(
     climbers,
@@ -125,14 +149,16 @@ fn Climber.color_at(self, place: Vec2, light: Light) -> Rgba {
     @jacket.mix(shading.white, 0.22),
     light.coverage(helmet * radius) * light.resolves(radius * 0.7),
   )
-  lit = color.rgb() * light.on_slope((@at - place) / radius * 0.35, 1.0) * 1.1
-  lit.mix(depths * light.on_level() * color.a, @sunk * 0.45).with_alpha(color.a)
+  lit = color.rgb() * (light.on_slope((@at - place) / radius * 0.35, 1.0) * 1.1 + light.glow())
+  shown = lit.mix(depths * light.on_level() * color.a, @sunk * 0.45).with_alpha(color.a)
+  lamp = light.coverage(circle(local, vec2(0.55, 0.0), 0.2 + min(light.pixel * 2.0, 0.3)) * radius) * light.night
+  over(shown, lamplight * 4.0, lamp)
 }
 
 fn Climber.line_at(self, place: Vec2, light: Light) -> Rgba {
   half_width = max(0.016, light.pixel * 0.3)
   color = if @is_leader { dark_gear } else { rope_color }
-  (color * light.on_level()).with_alpha(
+  (color * light.on_gear()).with_alpha(
     light.coverage(segment(place, @at, @line_to, half_width)) * 0.9
   )
 }

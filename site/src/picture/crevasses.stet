@@ -11,6 +11,9 @@ const rim_ice = rgb(0.5, 0.86, 0.98)
 const wall_ice = rgb(0.03, 0.42, 0.85)
 const deep_ice = rgb(0.002, 0.025, 0.16)
 
+// The ice keeps a little light of its own after dark, so that the openings can still be seen.
+const night_glow = rgb(0.1, 0.3, 0.36)
+
 // `gapes` has how far open each span is drawn, from 0 to 1. It trails the rules, so that a bridge
 // is seen to fall in.
 pub type Crevasses { gapes: List<F32> }
@@ -132,5 +135,8 @@ fn wall_color(place: Vec2, depth: F32, is_sunlit: Bool, light: Light) -> Rgb {
   down = depth + flutes * 0.2 * light.resolves(0.25) + bands
   color =
     rim_ice.mix(wall_ice, smoothstep(-0.05, 0.42, down)).mix(deep_ice, smoothstep(0.3, 1.0, down))
-  color * (light.sky * 0.5 + light.on_level() * (if is_sunlit { 0.75 } else { 0.3 }))
+  color * (
+    night_glow * light.night + light.sky * 0.5
+      + light.on_level() * (if is_sunlit { 0.75 } else { 0.3 })
+  )
 }

@@ -67,7 +67,7 @@ fn Pennant.color_at(self, place: Vec2, light: Light) -> Rgba {
   color = (if @is_warning { warning_color } else { wand_color }) * (0.9 + ripple * 0.15)
   over(
     pole_color.opaque() * light.coverage(pole * @height),
-    color * light.on_level(),
+    color * light.on_gear(),
     light.coverage(cloth * @height),
   )
 }

@@ -1,7 +1,7 @@
 // The color of the snow and the rock.
 import graphics { Texture }
 import shading { Camera2d, Rgb, Rgba, Vec2, noise, rgb, rgba, saturate, smoothstep, vec2 }
-import ./light { Light }
+import ./light { Light, lamplight }
 import ./terrain { look_up, turned }
 
 const snow = rgb(0.93, 0.95, 0.98)
@@ -14,6 +14,7 @@ const pale_rock = rgb(0.3, 0.26, 0.26)
 // Whatever marks the snow is first added up in one texture, which has a channel for each kind.
 pub fn tread(amount: F32) -> Rgba { rgba(amount, 0.0, 0.0, 0.0) }
 pub fn shadow(amount: F32) -> Rgba { rgba(0.0, amount, 0.0, 0.0) }
+pub fn lamp(amount: F32) -> Rgba { rgba(0.0, 0.0, 0.0, amount) }
 pub fn sag(amount: F32) -> Rgba { rgba(0.0, 0.0, amount, 0.0) }
 
 pub fn color_at(
@@ -37,6 +38,9 @@ pub fn color_at(
     ground.rg() + light.toward_sun * (climb / step),
     sun * saturate(1.0 - here.g),
   )
+    + lamplight * (
+      here.a / (here.a + 1.0) * 1.7 * saturate(1.0 + climb / step) + warmth * light.night * 0.25
+    )
   color = snow
       .mix(wet_snow, warmth)
       .mix(thin_snow, here.b * (0.45 + warmth * 0.5))

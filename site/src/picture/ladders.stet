@@ -44,7 +44,7 @@ fn Plank.color_at(self, local: Vec2, light: Light) -> Rgba {
     circle(folded, stake, 0.1 + bold),
   )
 
-  var color = over(shading.transparent, rung_color * light.on_level(), light.coverage(rungs))
-  color = over(color, rail_color * light.on_level(), light.coverage(rails))
-  over(color, line_color * light.on_level(), light.coverage(lines))
+  var color = over(shading.transparent, rung_color * light.on_gear(), light.coverage(rungs))
+  color = over(color, rail_color * light.on_gear(), light.coverage(rails))
+  over(color, line_color * light.on_gear(), light.coverage(lines))
 }

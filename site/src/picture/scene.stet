@@ -52,7 +52,7 @@ pub fn Scene.draw(self, canvas: HTMLCanvasElement, shown: World, view: Camera2d,
   props = Buffer.of(camps.gather(shown.trip.books))
   (land, sunshine) = (@land, terrain.sunshine(edit frame, @land, @tiles, light))
 
-  // Whatever dents or shades the snow is drawn first, for the ground's shader to light.
+  // Whatever dents, shades or lights the snow is drawn first, for the ground's shader to read.
   marks = frame.render_to_texture(frame.width, frame.height, shading.transparent, (edit pass) => {
     pass.camera = view
     crevasses.dent(edit pass, slices)
@@ -60,6 +60,10 @@ pub fn Scene.draw(self, canvas: HTMLCanvasElement, shown: World, view: Camera2d,
     climbers.shade(edit pass, people, light)
     camps.shade(edit pass, props, light)
     flags.shade(edit pass, pennants, light)
+    if light.night > 0.0 {
+      climbers.light_the_way(edit pass, people, light)
+      camps.glow(edit pass, props, light)
+    }
   })
 
   frame.render_to_screen(shading.black, (edit pass) => {
