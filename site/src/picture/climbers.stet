@@ -151,7 +151,8 @@ fn Climber.color_at(self, place: Vec2, light: Light) -> Rgba {
   )
   lit = color.rgb() * (light.on_slope((@at - place) / radius * 0.35, 1.0) * 1.1 + light.glow())
   shown = lit.mix(depths * light.on_level() * color.a, @sunk * 0.45).with_alpha(color.a)
-  lamp = light.coverage(circle(local, vec2(0.55, 0.0), 0.2 + min(light.pixel * 2.0, 0.3)) * radius) * light.night
+  lamp = light.coverage(circle(local, vec2(0.55, 0.0), 0.2 + min(light.pixel * 2.0, 0.3)) * radius)
+    * light.night
   over(shown, lamplight * 4.0, lamp)
 }
 

@@ -103,7 +103,7 @@ fn Slice.edge_at(self, place: Vec2) -> Edge {
 fn Slice.sag_at(self, place: Vec2) -> F32 {
   edge = @edge_at(place)
   trough = smoothstep(edge.half_width + 1.0, edge.half_width * 0.2, abs(place.x - edge.middle.x))
-  trough * saturate(1.0 - edge.strength).powi(2)
+  trough * saturate(1.0 - edge.strength).powi(2) * smoothstep(0.2, 0.7, edge.half_width)
 }
 
 fn Slice.opening_at(self, place: Vec2, light: Light) -> Rgba? {

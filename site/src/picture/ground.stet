@@ -1,6 +1,6 @@
 // The color of the snow and the rock.
 import graphics { Texture }
-import shading { Camera2d, Rgb, Rgba, Vec2, noise, rgb, rgba, saturate, smoothstep, vec2 }
+import shading { Camera2d, Rgb, Rgba, Vec2, abs, noise, rgb, rgba, saturate, smoothstep, vec2 }
 import ./light { Light, lamplight }
 import ./terrain { look_up, turned }
 
@@ -8,8 +8,8 @@ const snow = rgb(0.93, 0.95, 0.98)
 const wet_snow = rgb(1.2, 0.84, 0.66)
 const thin_snow = rgb(0.45, 0.74, 0.96)
 const packed_snow = rgb(0.3, 0.45, 0.74)
-const dark_rock = rgb(0.06, 0.07, 0.1)
-const pale_rock = rgb(0.3, 0.26, 0.26)
+const dark_rock = rgb(0.035, 0.045, 0.075)
+const pale_rock = rgb(0.25, 0.23, 0.25)
 
 // Whatever marks the snow is first added up in one texture, which has a channel for each kind.
 pub fn tread(amount: F32) -> Rgba { rgba(amount, 0.0, 0.0, 0.0) }
@@ -46,7 +46,7 @@ pub fn color_at(
       .mix(thin_snow, here.b * (0.45 + warmth * 0.5))
       .mix(packed_snow, trodden(here))
     * lit
-  if ground.a < -1.5 { color } else { with_rock(color, place, ground, sun, light) }
+  if ground.a < -5.5 { color } else { with_rock(color, place, ground, sun, light) }
 }
 
 // However many parties use a track, it only gets so deep.
@@ -63,14 +63,23 @@ fn ripples(place: Vec2, light: Light) -> F32 {
   dunes * 0.13 + ridges * dunes * 0.05 * light.resolves(0.35) + grit * 0.004 * light.resolves(0.1)
 }
 
-// Snow lies on the ledges and in the gullies, and slides off the rest.
+// Snow lies on the ledges and in the gullies, and slides off the rest. Stones lie along the foot.
 fn with_rock(snowy: Rgb, place: Vec2, ground: Rgba, sun: F32, light: Light) -> Rgb {
-  grain = noise(turned(place) * 1.7) * 0.6 + noise(place * 5.3) * 0.4
-  steepness = ground.rg().length()
-    + (grain - 0.5) * 0.7
-    - saturate(ground.a / 25.0) * 0.3
-    + smoothstep(2.5, 0.5, ground.a) * 0.35
-  bare = smoothstep(-0.05, 0.05, min(ground.a + grain - 0.5, steepness - 0.62))
-  strata = noise(vec2(ground.b * 1.6, place.x * 0.06)) * 0.5 + grain * 0.5
-  snowy.mix(dark_rock.mix(pale_rock, strata) * light.on_slope(ground.rg(), sun), bare)
+  rough = roughness(place, light)
+  steepness = ground.rg().length() + (rough - 0.5) * 0.8 + smoothstep(4.0, 0.0, ground.a) * 0.4
+  cliff = min(ground.a * 0.4 + rough - 0.55, steepness - 0.85)
+  stones = noise(turned(place) * 2.4) * noise(place * 0.5) - 0.68 + min(ground.a, 0.0) * 0.06
+  bare = light.coverage(-max(cliff, stones) * 0.6)
+  facets = (roughness(place + light.toward_sun * 0.06, light) - rough) * 14.0
+  strata = noise(vec2(ground.b * 1.3, place.x * 0.06)) * 0.4 + rough * 0.6
+  rock = dark_rock.mix(pale_rock, strata)
+    * light.on_slope(ground.rg() * 0.6 + light.toward_sun * facets, sun)
+  snowy.mix(rock, bare)
+}
+
+fn roughness(place: Vec2, light: Light) -> F32 {
+  coarse = abs(noise(turned(place) * 0.7) * 2.0 - 1.0)
+  medium = abs(noise(place * 1.9 + coarse) * 2.0 - 1.0)
+  fine = (noise(turned(place) * 6.0) - 0.5) * light.resolves(0.15)
+  0.8 - coarse * 0.5 - medium * 0.22 + fine * 0.07
 }

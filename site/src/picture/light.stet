@@ -18,19 +18,19 @@ pub data Light {
 pub const lamplight = rgb(1.0, 0.58, 0.16)
 
 // The light passes from each row to the next, and round again.
-table Hour       | rise: F32 | night: F32 | sun: Rgb               | sky: Rgb {
-  morning        | 0.45      | 0.0        | rgb(0.56, 0.44, 0.27)  | rgb(0.26, 0.4, 0.65)
-  forenoon       | 0.55      | 0.0        | rgb(0.55, 0.46, 0.29)  | rgb(0.27, 0.41, 0.66)
-  noon           | 0.6       | 0.0        | rgb(0.54, 0.46, 0.3)   | rgb(0.27, 0.42, 0.67)
-  afternoon      | 0.42      | 0.0        | rgb(0.59, 0.46, 0.26)  | rgb(0.25, 0.39, 0.65)
-  late_afternoon | 0.34      | 0.0        | rgb(0.66, 0.46, 0.22)  | rgb(0.24, 0.36, 0.62)
-  golden_hour    | 0.26      | 0.0        | rgb(0.76, 0.42, 0.12)  | rgb(0.22, 0.3, 0.55)
+table Hour       | rise: F32 | night: F32 | sun: Rgb                | sky: Rgb {
+  morning        | 0.45      | 0.0        | rgb(0.56, 0.44, 0.27)   | rgb(0.26, 0.4, 0.65)
+  forenoon       | 0.55      | 0.0        | rgb(0.55, 0.46, 0.29)   | rgb(0.27, 0.41, 0.66)
+  noon           | 0.6       | 0.0        | rgb(0.54, 0.46, 0.3)    | rgb(0.27, 0.42, 0.67)
+  afternoon      | 0.42      | 0.0        | rgb(0.59, 0.46, 0.26)   | rgb(0.25, 0.39, 0.65)
+  late_afternoon | 0.34      | 0.0        | rgb(0.66, 0.46, 0.22)   | rgb(0.24, 0.36, 0.62)
+  golden_hour    | 0.26      | 0.0        | rgb(0.76, 0.42, 0.12)   | rgb(0.22, 0.3, 0.55)
   sunset         | 0.19      | 0.15       | rgb(0.74, 0.3, 0.05)    | rgb(0.16, 0.22, 0.44)
-  dusk           | 0.25      | 0.9        | rgb(0.05, 0.04, 0.08)  | rgb(0.04, 0.06, 0.2)
+  dusk           | 0.25      | 0.9        | rgb(0.05, 0.04, 0.08)   | rgb(0.04, 0.06, 0.2)
   moonrise       | 0.4       | 1.0        | rgb(0.016, 0.036, 0.07) | rgb(0.006, 0.016, 0.065)
   moonset        | 0.3       | 1.0        | rgb(0.016, 0.036, 0.07) | rgb(0.008, 0.02, 0.08)
-  dawn           | 0.2       | 0.3        | rgb(0.46, 0.19, 0.17)  | rgb(0.14, 0.19, 0.42)
-  sunrise        | 0.3       | 0.0        | rgb(0.68, 0.42, 0.22)  | rgb(0.23, 0.34, 0.59)
+  dawn           | 0.2       | 0.3        | rgb(0.46, 0.19, 0.17)   | rgb(0.14, 0.19, 0.42)
+  sunrise        | 0.3       | 0.0        | rgb(0.68, 0.42, 0.22)   | rgb(0.23, 0.34, 0.59)
 }
 
 const seconds_per_hour: F32 = 30.0
@@ -57,7 +57,8 @@ pub fn Light.on_slope(self, slope: Vec2, sunshine: F32) -> Rgb {
   facing = max(1.0 - slope.dot(@toward_sun) / max(@rise, 0.3), 0.0) * upright
 
   // Slopes that face the sun are held back, or they'd all be the same white.
-  @sky * ((0.55 + 0.45 * upright) * (0.85 + 0.15 * min(facing, 2.0))) + @sun * (min(facing, 0.6 + facing * 0.4) * sunshine)
+  @sky * ((0.55 + 0.45 * upright) * (0.85 + 0.15 * min(facing, 2.0)))
+    + @sun * (min(facing, 0.6 + facing * 0.4) * sunshine)
 }
 
 pub fn Light.on_level(self) -> Rgb { @sky + @sun }

@@ -32,14 +32,16 @@ fn height(place: Vec2) -> F32 {
   swells = noise(place * vec2(0.035, 0.022)) * 5.5 + noise(turned(place) * 0.085) * 1.5
   depth = valley.depth_in_rock(place)
   bank = smoothstep(-9.0, 3.0, depth).powi(2) * 1.6
-  swells + bank + max(depth, 0.0) * 0.2 + crags(place) * smoothstep(-2.0, 7.0, depth)
+  swells + bank + max(depth, 0.0) * 0.22 + crags(place) * smoothstep(-2.0, 8.0, depth)
 }
 
+// Sharp ridges, with smaller ones along their crests and smooth gullies between them.
 fn crags(place: Vec2) -> F32 {
-  var sum: F32 = 0.0, size: F32 = 4.6, at = place * vec2(0.13, 0.07)
+  var sum: F32 = 0.0, size: F32 = 6.5, at = turned(place) * 0.085 + noise(place * 0.09) * 0.7
   for _ in 0..5 {
-    sum += (1.0 - abs(noise(at) * 2.0 - 1.0)).powi(2) * size
-    (size, at) = (size * 0.4, turned(at) * 2.1)
+    ridge = (1.0 - abs(noise(at) * 2.0 - 1.0)).powi(2)
+    sum += ridge * size
+    (size, at) = (size * (0.2 + ridge * 0.26), turned(at) * 2.2)
   }
 
   sum

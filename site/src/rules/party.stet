@@ -149,7 +149,7 @@ fn Party.read_probe(edit self, cell: Cell, footing: Footing, edit seen: Surface)
     @begin_step(cell)
   } else {
     @doubts.add(cell)
-    seen.plant(:wand, cell, @at)
+    seen.plant(:wand, cell, @anchor)
     @begin(:waiting, 8)
   }
 }

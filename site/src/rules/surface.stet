@@ -22,7 +22,7 @@ pub type Ground = snow | camp | rock
 // A wand marks what a probe found, and a warning marks a fall.
 pub type FlagKind = wand | warning
 
-// A flag is kept under the cell that it warns of, but it stands on the `lip` beside that.
+// A flag is kept under the cell that it warns of, but it stands on firm ice at the `lip`.
 pub data Flag { kind: FlagKind, lip: Cell, planted_at: Int, buried_at: Int }
 
 // A ladder lies along a row.
