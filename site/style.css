@@ -52,3 +52,9 @@ canvas.tool-look { cursor: grab; }
   background: rgb(255 255 255 / 0.7);
   pointer-events: none;
 }
+
+.key b { margin-left: 6px; font-weight: 400; }
+.key b::before { content: ""; display: inline-block; width: 9px; height: 9px; margin-right: 5px; border-radius: 50%; background: var(--dot); }
+.strong { --dot: #00ada1; }
+.worn { --dot: #f9c400; }
+.weak { --dot: #ee2a4e; }

@@ -57,7 +57,7 @@ fn show_while_gpu_lasts(edit shown: World, canvas: HTMLCanvasElement) {
     controls.resize(vec2(F32(canvas.client_width), F32(canvas.client_height)))
     @counts = Tally.of(shown.trip)
     picture.follow(shown, seconds)
-    picture.draw(canvas, shown, controls.lens.view(), controls.preview(shown))
+    picture.draw(canvas, shown, controls.sight(shown))
 
     // A hidden tab gets no frames, so the gap is limited.
     now = await Window.next_frame()

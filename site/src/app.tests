@@ -229,3 +229,27 @@ test "at night the snow is dark blue, and headlamps light it ahead of the climbe
   ahead = shown.ropes[..60].map(line => page.color_at(line.place(0, 0.0) + line.facing * 0.7))
   expect ahead.count(color => color.r > 120) > 45
 }
+
+test "the viewer can see the hidden bridges, in green if they're strong and red if they're weak" {
+  set_time_limit(10m)
+
+  shown = twin(0)
+  page = open_at(shown)
+  page.tab.click("Hidden bridges")
+  page.draw()
+  expect page.tab.texts(css(".key")) == ["Only you can see these: strong worn too weak"]
+  var strong = 0, weak = 0
+  for k, span in shown.trip.glacier.spans {
+    if span.half_width() < 0.6 or is_busy(shown, span.middle()) { continue }
+    near = shown.trip.glacier.bridges[max(k - 1, 0)..][..2]
+    if near.all(bridge => bridge.thickness > 9000) and strong < 20 {
+      expect page.color_at(span.middle()).g > page.color_at(span.middle()).r + 20
+      strong += 1
+    } else if near.all(bridge => 300 < bridge.thickness < 1600) {
+      expect page.color_at(span.middle()).r > page.color_at(span.middle()).g + 40
+      weak += 1
+    }
+  }
+
+  expect strong == 20 and weak > 3
+}

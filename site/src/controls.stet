@@ -4,7 +4,7 @@ import shading { Vec2, vec2 }
 import extra/gestures { Motion }
 import ./camera { Camera }
 import ./picture/air { Ring }
-import ./picture/scene { Preview }
+import ./picture/scene { Preview, Sight }
 import ./rules/ladders
 import ./rules/weather
 import ./world { World }
@@ -24,6 +24,7 @@ pub table Pace | label: Str | speed: F32 {
 
 pub var tool = Tool.warm
 pub var pace = if prefers_stillness() { Pace.paused } else { :walking }
+pub var shows_bridges = false
 pub var lens = Camera.new()
 
 // Where the pointer is in the window, unless it has left or was a finger that has lifted.
@@ -42,6 +43,7 @@ fn prefers_stillness() -> Bool {
 }
 
 pub fn set_tool(chosen: Tool) { @tool = chosen }
+pub fn toggle_bridges() { @shows_bridges = not @shows_bridges }
 pub fn set_pace(chosen: Pace) { @pace = chosen }
 
 // Uses the tool on the world, for one frame of this many seconds.
@@ -63,8 +65,12 @@ fn brush(edit shown: World, place: Vec2, amount: F32) {
   }
 }
 
+pub fn sight(shown: World) -> Sight {
+  Sight { view: @lens.view(), preview: preview(shown), shows_bridges: @shows_bridges }
+}
+
 // What a touch would do at the pointer.
-pub fn preview(shown: World) -> Preview {
+fn preview(shown: World) -> Preview {
   place = @lens.place_under(@pointer else return :nothing)
   match @tool {
     :look => :nothing

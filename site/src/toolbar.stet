@@ -4,11 +4,21 @@ import ./controls { Pace, Tool }
 
 pub view Toolbar() {
   <div class="dock">
+    if controls.shows_bridges {
+      <p class="hint panel key">
+        "Only you can see these: "
+        <b class="strong">"strong"</b>" "<b class="worn">"worn"</b>" "<b class="weak">"too weak"</b>
+      </p>
+    }
     <p class="hint panel">{controls.tool.hint}</p>
     <div class="toolbar panel">
       <div class="segmented" role="group" aria-label="Tool">
         for tool in Tool.all { <ToolButton tool={tool}/> }
       </div>
+      <button class="ghost" aria-label="Hidden bridges" aria-pressed={controls.shows_bridges} on.click={controls.toggle_bridges()}>
+        <Icon name={icons.scan_eye}/>
+        <span class="wide-only">"Hidden bridges"</span>
+      </button>
       <div class="segmented" role="group" aria-label="Pace">
         for pace in Pace.all { <PaceButton pace={pace}/> }
       </div>

@@ -11,6 +11,10 @@ const rim_ice = rgb(0.5, 0.86, 0.98)
 const wall_ice = rgb(0.03, 0.42, 0.85)
 const deep_ice = rgb(0.002, 0.025, 0.16)
 
+const strong_color = rgb(0.0, 0.42, 0.36)
+const worn_color = rgb(0.95, 0.55, 0.0)
+const weak_color = rgb(0.85, 0.0, 0.06)
+
 // The ice keeps a little light of its own after dark, so that the openings can still be seen.
 const night_glow = rgb(0.1, 0.3, 0.36)
 
@@ -79,6 +83,21 @@ pub fn draw(edit pass: RenderPass, slices: gpu.Buffer<Slice>, light: Light) {
     slice => slice.quad(),
     (pixel, slice) => slice.opening_at(pixel.position_2d(), light),
   )
+}
+
+// Shows the viewer what no climber can see: each covered crack, colored by how much its bridge has left.
+pub fn reveal_bridges(edit pass: RenderPass, slices: gpu.Buffer<Slice>, light: Light) {
+  pass.draw_quads(slices, :alpha, slice => slice.quad(), (pixel, slice) => slice.bridge_at(pixel.position_2d(), light))
+}
+
+fn Slice.bridge_at(self, place: Vec2, light: Light) -> Rgba {
+  edge = @edge_at(place)
+  weak = F32(ice.sound) / F32(ice.thickest)
+  worn = worn_color.mix(strong_color, smoothstep(0.35, 0.7, edge.strength))
+  color = weak_color.mix(worn, smoothstep(weak - 0.03, weak + 0.08, edge.strength))
+  outside = abs(place.x - edge.middle.x) - edge.half_width
+  opacity = mix(0.55, 0.95, smoothstep(-light.pixel * 2.5, -light.pixel, outside))
+  color.with_alpha(light.coverage(outside) * opacity * saturate(1.0 - edge.gape * 2.5))
 }
 
 fn Slice.quad(self) -> Quad {

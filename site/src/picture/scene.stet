@@ -21,6 +21,9 @@ import ./terrain
 // What's shown at the pointer.
 pub type Preview = nothing | ring(air.Ring) | ladder(Ladder)
 
+// How the viewer is looking at the world.
+pub data Sight { view: Camera2d, preview: Preview, shows_bridges: Bool }
+
 // What's kept from one frame to the next. It's made again if the GPU is lost.
 pub type Scene {
   land: Texture,
@@ -43,7 +46,8 @@ pub fn Scene.follow(edit self, shown: World, seconds: F32) {
   @prints.follow(shown.strides)
 }
 
-pub fn Scene.draw(self, canvas: HTMLCanvasElement, shown: World, view: Camera2d, preview: Preview) {
+pub fn Scene.draw(self, canvas: HTMLCanvasElement, shown: World, sight: Sight) {
+  Sight { view, preview, shows_bridges } = sight
   var frame = Frame.new(canvas)
   light = Light.new(shown.seconds(), view.size.x / F32(frame.width))
   slices = Buffer.of(@cracks.slices(shown.trip.glacier))
@@ -69,6 +73,7 @@ pub fn Scene.draw(self, canvas: HTMLCanvasElement, shown: World, view: Camera2d,
   frame.render_to_screen(shading.black, (edit pass) => {
     pass.camera = view
     pass.fill(pixel => ground.color_at(pixel.position_2d(), land, sunshine, marks, view, light))
+    if shows_bridges { crevasses.reveal_bridges(edit pass, slices, light) }
     crevasses.draw(edit pass, slices, light)
     ladders.draw(edit pass, planks(shown, preview), light)
     climbers.draw(edit pass, people, light)
