@@ -253,3 +253,15 @@ test "the viewer can see the hidden bridges, in green if they're strong and red 
 
   expect strong == 20 and weak > 3
 }
+
+test "a red helicopter hovers over the depot that it restocks" {
+  set_time_limit(10m)
+
+  shown = twin_when(0, it => it.trip.helicopter is :flying(_, ticks) and ticks > 115)
+  :flying(depot, _) = shown.trip.helicopter else panic("it isn't flying")
+  cabin = depot.place() - vec2(5.5, 0.0)
+  var page = open_at(shown)
+  page.zoom_in(cabin)
+  page.draw()
+  expect page.colors_round(cabin, 0.8).count(color => color.r > 140 and color.g < 80) > 70
+}

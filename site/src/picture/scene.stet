@@ -14,6 +14,7 @@ import ./falls
 import ./flags
 import ./footprints { Footprints }
 import ./ground
+import ./helicopter
 import ./ladders { Plank }
 import ./light { Light }
 import ./terrain
@@ -54,6 +55,7 @@ pub fn Scene.draw(self, canvas: HTMLCanvasElement, shown: World, sight: Sight) {
   people = Buffer.of(climbers.gather(shown))
   pennants = Buffer.of(flags.gather(shown.trip.seen))
   props = Buffer.of(camps.gather(shown.trip.books))
+  flying = Buffer.of(helicopter.gather(shown.trip.helicopter, shown.unspent))
   (land, sunshine) = (@land, terrain.sunshine(edit frame, @land, @tiles, light))
 
   // Whatever dents, shades or lights the snow is drawn first, for the ground's shader to read.
@@ -63,6 +65,7 @@ pub fn Scene.draw(self, canvas: HTMLCanvasElement, shown: World, sight: Sight) {
     @prints.draw(edit pass, @tiles, light)
     climbers.shade(edit pass, people, light)
     camps.shade(edit pass, props, light)
+    helicopter.shade(edit pass, flying, light)
     flags.shade(edit pass, pennants, light)
     if light.night > 0.0 {
       climbers.light_the_way(edit pass, people, light)
@@ -80,6 +83,7 @@ pub fn Scene.draw(self, canvas: HTMLCanvasElement, shown: World, sight: Sight) {
     camps.draw(edit pass, props, light)
     flags.draw(edit pass, pennants, light)
     falls.draw(edit pass, Buffer.of(falls.gather(shown)), light)
+    helicopter.draw(edit pass, flying, light)
     air.draw(edit pass, @tiles, light)
     if preview is :ring(ring) { air.draw_ring(edit pass, ring, light) }
   })
