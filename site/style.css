@@ -58,3 +58,6 @@ canvas.tool-look { cursor: grab; }
 .strong { --dot: #00ada1; }
 .worn { --dot: #f9c400; }
 .weak { --dot: #ee2a4e; }
+
+.falls { display: flex; gap: 4px; align-items: center; }
+.falls button { margin-right: -7px; pointer-events: auto; }

@@ -10,6 +10,7 @@ import ./ledger
 import ./picture/scene { Scene }
 import ./tally { Tally }
 import ./toolbar
+import ./viewpoint
 import ./world { World }
 
 var screen: HTMLCanvasElement? = none
@@ -54,8 +55,9 @@ fn show_while_gpu_lasts(edit shown: World, canvas: HTMLCanvasElement) {
   var picture = Scene.new(shown), last_frame = await Window.next_frame(), seconds: F32 = 0.0
   while @gpus_lost == lost_before {
     graphics.resize_to_display(canvas)
-    controls.resize(vec2(F32(canvas.client_width), F32(canvas.client_height)))
+    viewpoint.resize(vec2(F32(canvas.client_width), F32(canvas.client_height)))
     @counts = Tally.of(shown.trip)
+    viewpoint.keep_up(shown, seconds)
     picture.follow(shown, seconds)
     picture.draw(canvas, shown, controls.sight(shown))
 
@@ -76,13 +78,13 @@ view Page() {
       on.mount={@screen = element}
       class="tool-{controls.tool.name}"
       tabindex="0"
-      on.keydown={controls.steer(event)}
+      on.keydown={viewpoint.steer(event)}
       on.pointerdown={controls.press(event)}
       on.pointermove={controls.move(event)}
       on.pointerup={controls.lift(event)}
       on.pointercancel={controls.cancel(event)}
       on.pointerleave={controls.leave()}
-      on.wheel={controls.turn_wheel(event)}
+      on.wheel={viewpoint.turn_wheel(event)}
     ></canvas>
     if @counts is some(counts) {
       <ledger.CampLabels counts={counts}/>
@@ -92,9 +94,9 @@ view Page() {
     }
     <toolbar.Toolbar/>
     <buttons.Buttons
-      can_zoom_in={controls.lens.zoom < camera.closest_zoom}
-      can_zoom_out={controls.lens.zoom > 1.0}
-      on.zoom={controls.zoom_by(value)}
+      can_zoom_in={viewpoint.lens.zoom < camera.closest_zoom}
+      can_zoom_out={viewpoint.lens.zoom > 1.0}
+      on.zoom={viewpoint.zoom_by(value)}
     />
     if @has_gpu == false { <p class="notice">"This page needs WebGPU."</p> }
   </main>

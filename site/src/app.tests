@@ -10,6 +10,7 @@ import ./rules/grid
 import ./rules/ladders
 import ./rules/surface { FlagKind }
 import ./rules/valley { Camp }
+import ./story
 
 with test_tabs
 
@@ -264,4 +265,25 @@ test "a red helicopter hovers over the depot that it restocks" {
   page.zoom_in(cabin)
   page.draw()
   expect page.colors_round(cabin, 0.8).count(color => color.r > 140 and color.g < 80) > 70
+}
+
+test "the camera follows a party that's tapped, or a rescue, and says what it's doing" {
+  set_time_limit(10m)
+
+  shown = twin_when(5, it => it.trip.falls > it.trip.rescues)
+  (page, k) = (open_at(shown), lone_party(shown, true))
+  page.touch("Look", shown.ropes[k].place(1, 0.0))
+  wait(3s)
+  expect page.tab.texts(css(".hint")) == [story.tell(shown.trip.parties[k], shown.trip.seen)]
+  page.draw()
+
+  // The second climber is now in the middle of the window, and large enough to show its pack.
+  middle = vec2(96.0, 54.0)
+  expect page.colors_round(middle, 4.0).count(color => color.is_pack()) > 2
+  page.tab.click("Watch a rescue")
+  wait(100ms)
+  expect page.tab.has_text(css(".hint"), "is hauling its leader out.")
+  page.tab.click("Show all")
+  wait(100ms)
+  expect page.tab.texts(css(".hint")) == [controls.Tool.look.hint]
 }

@@ -14,7 +14,7 @@ pub const closest_zoom: F32 = 12.0
 
 // `window` is in CSS pixels. At a zoom of 1, the scenery just covers it.
 pub type Camera {
-  center: Vec2 = scenery.top_left + scenery.size / 2.0,
+  pub readonly center: Vec2 = scenery.top_left + scenery.size / 2.0,
   pub readonly zoom: F32 = 1.0,
   pub readonly window: Vec2 = vec2(1280.0, 720.0),
 }

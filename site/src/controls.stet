@@ -1,16 +1,16 @@
 // What the viewer has chosen, and what the pointer is doing with it.
 import browser
 import shading { Vec2, vec2 }
-import extra/gestures { Motion }
-import ./camera { Camera }
+import extra/gestures
 import ./picture/air { Ring }
 import ./picture/scene { Preview, Sight }
 import ./rules/ladders
 import ./rules/weather
+import ./viewpoint
 import ./world { World }
 
 pub table Tool | label: Str | hint: Str {
-  look         | "Look"     | "Drag to move about, and scroll or pinch to zoom."
+  look         | "Look"     | "Tap a party to follow it. Drag to move about, and scroll or pinch to zoom."
   warm         | "Warm"     | "Hold over a busy track. The hidden bridges thin, and the next party finds out."
   snow         | "Snow"     | "Hold to bring snow. It mends bridges, but buries the tracks and flags."
   ladder       | "Ladder"   | "Tap by a crack to lay a ladder, or on one to lift it. There are six."
@@ -25,7 +25,6 @@ pub table Pace | label: Str | speed: F32 {
 pub var tool = Tool.warm
 pub var pace = if prefers_stillness() { Pace.paused } else { :walking }
 pub var shows_bridges = false
-pub var lens = Camera.new()
 
 // Where the pointer is in the window, unless it has left or was a finger that has lifted.
 pub var pointer: Vec2? = none
@@ -49,11 +48,15 @@ pub fn set_pace(chosen: Pace) { @pace = chosen }
 // Uses the tool on the world, for one frame of this many seconds.
 pub fn apply(edit shown: World, seconds: F32) {
   if @is_using_tool and @pointer is some(point) {
-    brush(edit shown, @lens.place_under(point), seconds * 2.0)
+    brush(edit shown, viewpoint.lens.place_under(point), seconds * 2.0)
   }
 
   while @taps.pop() is some(place) {
-    if @tool == :ladder { shown.move_ladder(place) } else { brush(edit shown, place, 0.8) }
+    match @tool {
+      :look => viewpoint.follow(shown.party_near(place))
+      :warm | :snow => brush(edit shown, place, 0.8)
+      :ladder => shown.move_ladder(place)
+    }
   }
 }
 
@@ -66,12 +69,12 @@ fn brush(edit shown: World, place: Vec2, amount: F32) {
 }
 
 pub fn sight(shown: World) -> Sight {
-  Sight { view: @lens.view(), preview: preview(shown), shows_bridges: @shows_bridges }
+  Sight { view: viewpoint.lens.view(), preview: preview(shown), followed: viewpoint.followed, shows_bridges: @shows_bridges }
 }
 
 // What a touch would do at the pointer.
 fn preview(shown: World) -> Preview {
-  place = @lens.place_under(@pointer else return :nothing)
+  place = viewpoint.lens.place_under(@pointer else return :nothing)
   match @tool {
     :look => :nothing
     :warm | :snow => :ring(Ring { center: place, radius: weather.brush_radius * 0.8 })
@@ -97,11 +100,11 @@ pub fn press(event: PointerEvent) {
 
 pub fn move(event: PointerEvent) {
   @pointer = point_of(event)
-  if @pointers.move(event) is some(motion) and not @is_using_tool { move_view(motion) }
+  if @pointers.move(event) is some(motion) and not @is_using_tool { viewpoint.move(motion) }
 }
 
 pub fn lift(event: PointerEvent) {
-  if @pointers.lift(event) and event.button == 0 { @taps.push(@lens.place_under(point_of(event))) }
+  if @pointers.lift(event) and event.button == 0 { @taps.push(viewpoint.lens.place_under(point_of(event))) }
   @is_using_tool = false
   if event.touch { @pointer = none }
 }
@@ -112,28 +115,3 @@ pub fn cancel(event: PointerEvent) {
 }
 
 pub fn leave() { @pointer = none }
-
-// ## The view
-
-pub fn resize(size: Vec2) {
-  if size != @lens.window { @lens.resize(size) }
-}
-
-// A scale of 0 asks for the whole glacier.
-pub fn zoom_by(scale: F64) {
-  if scale == 0.0 { @lens.show_all() } else { @lens.zoom_by(F32(scale)) }
-}
-
-pub fn turn_wheel(event: PointerEvent) {
-  event.prevent_default()
-  move_view(gestures.wheel(event, always_zooms: true))
-}
-
-pub fn steer(event: KeyEvent) {
-  move_view(gestures.key(event, F64(@lens.window.x), F64(@lens.window.y)) else return)
-}
-
-fn move_view(motion: Motion) {
-  to = vec2(F32(motion.x), F32(motion.y))
-  @lens.drag(to - vec2(F32(motion.dx), F32(motion.dy)), to, F32(motion.scale))
-}

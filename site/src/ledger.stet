@@ -1,8 +1,9 @@
 // The title and the counts along the top of the window, and a label on each camp.
 import shading { vec2 }
-import ./controls
+import icons { Icon }
 import ./rules/valley { Camp }
 import ./tally { Tally }
+import ./viewpoint
 
 pub view Ledger(counts: Tally) {
   <header class="ledger">
@@ -19,11 +20,14 @@ pub view Ledger(counts: Tally) {
         <span style.flex-grow={counts.delivered}></span>
       </div>
     </section>
-    <section class="panel" class.alarm={counts.on_the_rope > 0} aria-label="Falls">
+    <section class="panel falls" class.alarm={counts.on_the_rope > 0} aria-label="Falls">
       <dl>
         <Figure label="Hauling out" count={counts.on_the_rope}/>
         <Figure label="Rescued" count={counts.rescued}/>
       </dl>
+      <button class="icon ghost" aria-label="Watch a rescue" disabled={counts.on_the_rope == 0} on.click={viewpoint.watch_rescue()}>
+        <Icon name={icons.binoculars}/>
+      </button>
     </section>
   </header>
 }
@@ -34,7 +38,7 @@ view Figure(label: Str, count: Int) {
 
 pub view CampLabels(counts: Tally) {
   for camp in Camp.all {
-    point = controls.lens.point_over(camp.place() + vec2(0.0, 9.0))
+    point = viewpoint.lens.point_over(camp.place() + vec2(0.0, 9.0))
     <p class="camp" style.left="{point.x}px" style.top="{point.y}px">
       "{camp.title} "<b>{counts.stocks[Int(camp)].with_commas()}</b>
     </p>

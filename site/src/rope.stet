@@ -32,6 +32,8 @@ pub fn Rope.place(self, climber: Int, blend: F32) -> Vec2 {
   @earlier[climber].mix(@places[climber], blend)
 }
 
+pub fn Rope.distance_to(self, place: Vec2) -> F32 { (@places[1] - place).length() }
+
 pub fn Rope.speed(self, climber: Int) -> F32 { (@places[climber] - @earlier[climber]).length() }
 
 // How far a party is through its task, from 0 to 1.

@@ -1,6 +1,7 @@
 // The buttons along the bottom of the window.
 import icons { Icon }
 import ./controls { Pace, Tool }
+import ./viewpoint
 
 pub view Toolbar() {
   <div class="dock">
@@ -10,12 +11,17 @@ pub view Toolbar() {
         <b class="strong">"strong"</b>" "<b class="worn">"worn"</b>" "<b class="weak">"too weak"</b>
       </p>
     }
-    <p class="hint panel">{controls.tool.hint}</p>
+    <p class="hint panel">{viewpoint.caption else controls.tool.hint}</p>
     <div class="toolbar panel">
       <div class="segmented" role="group" aria-label="Tool">
         for tool in Tool.all { <ToolButton tool={tool}/> }
       </div>
-      <button class="ghost" aria-label="Hidden bridges" aria-pressed={controls.shows_bridges} on.click={controls.toggle_bridges()}>
+      <button
+        class="ghost"
+        aria-label="Hidden bridges"
+        aria-pressed={controls.shows_bridges}
+        on.click={controls.toggle_bridges()}
+      >
         <Icon name={icons.scan_eye}/>
         <span class="wide-only">"Hidden bridges"</span>
       </button>

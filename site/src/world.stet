@@ -44,3 +44,15 @@ pub fn World.warm(edit self, place: Vec2, amount: F32) { @trip.sky.warm(place, a
 pub fn World.snow(edit self, place: Vec2, amount: F32) { @trip.sky.snow(place, amount) }
 
 pub fn World.seconds(self) -> F32 { (F32(@trip.seen.now) + @unspent) / F32(ticks_per_second) }
+
+// The party that's nearest to a place, if any is within a few cells.
+pub fn World.party_near(self, place: Vec2) -> Int? {
+  nearest = try @ropes.min_by(line => line.distance_to(place).ordered_bits())
+  if nearest.distance_to(place) < 5.0 { nearest.number } else { none }
+}
+
+// Of the parties that are hauling, the one that has longest to go.
+pub fn World.latest_fall(self) -> Int? {
+  hauling = @ropes.map(line => line.number).filter(k => @trip.parties[k].is_hauling())
+  hauling.max_by(k => @trip.parties[k].ticks_left)
+}

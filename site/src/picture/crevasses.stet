@@ -85,9 +85,15 @@ pub fn draw(edit pass: RenderPass, slices: gpu.Buffer<Slice>, light: Light) {
   )
 }
 
-// Shows the viewer what no climber can see: each covered crack, colored by how much its bridge has left.
+// Shows the viewer what no climber can see: each covered crack, colored by how much its bridge has
+// left.
 pub fn reveal_bridges(edit pass: RenderPass, slices: gpu.Buffer<Slice>, light: Light) {
-  pass.draw_quads(slices, :alpha, slice => slice.quad(), (pixel, slice) => slice.bridge_at(pixel.position_2d(), light))
+  pass.draw_quads(
+    slices,
+    :alpha,
+    slice => slice.quad(),
+    (pixel, slice) => slice.bridge_at(pixel.position_2d(), light),
+  )
 }
 
 fn Slice.bridge_at(self, place: Vec2, light: Light) -> Rgba {

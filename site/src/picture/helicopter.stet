@@ -21,7 +21,9 @@ pub fn gather(flight: Airlift, blend: F32) -> List<Helicopter> {
   done = (F32(ticks) + blend) / F32(airlift.flight_ticks)
   (coming, going) = (smoothstep(0.44, 0.0, done), smoothstep(0.58, 1.0, done))
   pad = depot.place() - vec2(5.5, 0.0)
-  at = pad + vec2(-16.0 * coming * coming, 40.0 * coming) + vec2(-16.0 * going * going, -40.0 * going)
+  at = pad
+    + vec2(-16.0 * coming * coming, 40.0 * coming)
+    + vec2(-16.0 * going * going, -40.0 * going)
   facing = direction(-1.57 + coming * 0.7 - going * 0.7)
   [Helicopter { at, facing, altitude: 1.0 + (coming + going) * 4.0, has_load: done < 0.5 }]
 }
@@ -33,17 +35,27 @@ pub fn shade(edit pass: RenderPass, flying: gpu.Buffer<Helicopter>, light: Light
     it => Quad.square(it.at + light.shadow_of(it.altitude), 4.5),
     (pixel, it) => {
       local = it.local(pixel.position_2d() - light.shadow_of(it.altitude))
-      ground.shadow(smoothstep(0.2, -0.2, hull(local)) * 0.9 + smoothstep(0.2, -0.2, local.length() - rotor_radius) * 0.15)
+      ground.shadow(
+        smoothstep(0.2, -0.2, hull(local)) * 0.9
+          + smoothstep(0.2, -0.2, local.length() - rotor_radius) * 0.15
+      )
     },
   )
 }
 
 pub fn draw(edit pass: RenderPass, flying: gpu.Buffer<Helicopter>, light: Light) {
-  pass.draw_quads(flying, :premultiplied, it => Quad.square(it.at, 4.5), (pixel, it) => it.color_at(pixel.position_2d(), light))
+  pass.draw_quads(
+    flying,
+    :premultiplied,
+    it => Quad.square(it.at, 4.5),
+    (pixel, it) => it.color_at(pixel.position_2d(), light),
+  )
 }
 
 // x runs forward from the mast.
-fn Helicopter.local(self, place: Vec2) -> Vec2 { vec2((place - @at).dot(@facing), @facing.cross(place - @at)) }
+fn Helicopter.local(self, place: Vec2) -> Vec2 {
+  vec2((place - @at).dot(@facing), @facing.cross(place - @at))
+}
 
 fn hull(local: Vec2) -> F32 {
   cabin = segment(local, vec2(-0.5, 0.0), vec2(0.7, 0.0), 0.58)

@@ -23,7 +23,7 @@ import ./terrain
 pub type Preview = nothing | ring(air.Ring) | ladder(Ladder)
 
 // How the viewer is looking at the world.
-pub data Sight { view: Camera2d, preview: Preview, shows_bridges: Bool }
+pub data Sight { view: Camera2d, preview: Preview, followed: Int?, shows_bridges: Bool }
 
 // What's kept from one frame to the next. It's made again if the GPU is lost.
 pub type Scene {
@@ -48,7 +48,7 @@ pub fn Scene.follow(edit self, shown: World, seconds: F32) {
 }
 
 pub fn Scene.draw(self, canvas: HTMLCanvasElement, shown: World, sight: Sight) {
-  Sight { view, preview, shows_bridges } = sight
+  Sight { view, preview, followed, shows_bridges } = sight
   var frame = Frame.new(canvas)
   light = Light.new(shown.seconds(), view.size.x / F32(frame.width))
   slices = Buffer.of(@cracks.slices(shown.trip.glacier))
@@ -85,6 +85,7 @@ pub fn Scene.draw(self, canvas: HTMLCanvasElement, shown: World, sight: Sight) {
     falls.draw(edit pass, Buffer.of(falls.gather(shown)), light)
     helicopter.draw(edit pass, flying, light)
     air.draw(edit pass, @tiles, light)
+    if followed is some(k) { air.draw_ring(edit pass, ring_round(shown, k), light) }
     if preview is :ring(ring) { air.draw_ring(edit pass, ring, light) }
   })
 }
@@ -93,4 +94,9 @@ fn planks(shown: World, preview: Preview) -> List<Plank> {
   var all = shown.trip.seen.ladders.map(ladder => Plank.of(ladder, 1.0))
   if preview is :ladder(site) { all.push(Plank.of(site, 0.5)) }
   all
+}
+
+fn ring_round(shown: World, party: Int) -> air.Ring {
+  line = shown.ropes[party]
+  air.Ring { center: line.place(0, shown.unspent).mix(line.place(3, shown.unspent), 0.5), radius: 1.8 }
 }

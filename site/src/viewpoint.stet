@@ -1,0 +1,66 @@
+// The page's camera, and the party that it's following, if any.
+import extra/gestures { Motion }
+import shading { Vec2, exp, vec2 }
+import ./camera { Camera }
+import ./story
+import ./world { World }
+
+const following_zoom: F32 = 6.0
+
+pub var lens = Camera.new()
+pub var followed: Int? = none
+
+// What the party that's followed is doing.
+pub var caption: Text? = none
+
+// The camera closes in on a party that's picked, until it's near or the viewer zooms for themselves.
+var is_closing_in = false
+var wants_rescue = false
+
+pub fn follow(party: Int?) { (@followed, @is_closing_in) = (party, true) }
+pub fn watch_rescue() { @wants_rescue = true }
+
+// Moves the camera on by one frame of this many seconds.
+pub fn keep_up(shown: World, seconds: F32) {
+  if @wants_rescue {
+    @wants_rescue = false
+    follow(shown.latest_fall())
+  }
+
+  @caption = @followed.map(k => story.tell(shown.trip.parties[k], shown.trip.seen))
+  k = @followed else return
+  ease = 1.0 - exp(-4.0 * seconds)
+  if @is_closing_in and @lens.zoom < following_zoom { @lens.zoom_by((following_zoom / @lens.zoom).pow(ease * 0.6)) }
+  @lens.look_at(@lens.center.mix(shown.ropes[k].place(1, shown.unspent), ease))
+}
+
+pub fn resize(size: Vec2) {
+  if size != @lens.window { @lens.resize(size) }
+}
+
+// A scale of 0 asks for the whole glacier.
+pub fn zoom_by(scale: F64) {
+  @is_closing_in = false
+  if scale == 0.0 {
+    @followed = none
+    @lens.show_all()
+  } else {
+    @lens.zoom_by(F32(scale))
+  }
+}
+
+pub fn move(motion: Motion) {
+  @is_closing_in = false
+  if motion.dx != 0.0 or motion.dy != 0.0 { @followed = none }
+  to = vec2(F32(motion.x), F32(motion.y))
+  @lens.drag(to - vec2(F32(motion.dx), F32(motion.dy)), to, F32(motion.scale))
+}
+
+pub fn turn_wheel(event: PointerEvent) {
+  event.prevent_default()
+  move(gestures.wheel(event, always_zooms: true))
+}
+
+pub fn steer(event: KeyEvent) {
+  move(gestures.key(event, F64(@lens.window.x), F64(@lens.window.y)) else return)
+}
