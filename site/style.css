@@ -61,3 +61,28 @@ canvas.tool-look { cursor: grab; }
 
 .falls { display: flex; gap: 4px; align-items: center; }
 .falls button { margin-right: -7px; pointer-events: auto; }
+
+.bold { --dot: #d0303a; }
+.steady { --dot: #3c5490; }
+.wary { --dot: #109478; }
+.scout { --dot: #a040c8; }
+
+.help { width: 34rem; font-size: 14px; }
+.help ul { margin: 1rem 0; padding: 0; list-style: none; }
+.help li b { margin: 0; font-weight: 600; }
+.help .shortcuts { display: block; columns: 9rem; column-gap: 1.5rem; }
+
+/* On a phone the title takes a line of its own. */
+@media (max-width: 680px) {
+  .ledger { flex-wrap: wrap; justify-content: space-between; gap: 4px; }
+  .ledger h1 { flex-basis: 100%; padding: 3px; font-size: 16px; text-align: center; }
+  .ledger section { padding-inline: 8px; }
+  .ledger dl { gap: 9px; }
+  .ledger dt { font-size: 10px; }
+  .ledger dl > div { min-width: 0; }
+  .toolbar { gap: 0; padding: 3px; }
+  .toolbar button { min-width: 0; width: 35px; padding: 0; }
+}
+
+.zoom { position: absolute; right: 0; bottom: 0; }
+@media (max-width: 960px) { .zoom { bottom: 130px; } }

@@ -4,8 +4,10 @@ import gpu
 import graphics
 import shading { vec2 }
 import extra/zoomable/buttons
+import widgets/tooltips
 import ./camera
 import ./controls
+import ./help
 import ./ledger
 import ./picture/scene { Scene }
 import ./tally { Tally }
@@ -15,6 +17,7 @@ import ./world { World }
 
 var screen: HTMLCanvasElement? = none
 var has_gpu: Bool? = none
+var seed = number_in_address("glacier", 1_000_000) else 1
 var gpus_lost = 0
 var counts: Tally? = none
 
@@ -36,7 +39,7 @@ task play {
   run while @screen is some(canvas)
 
   while @has_gpu != true { _ = await Window.next_frame() }
-  var shown = World.new(number_in_address("glacier", 1_000_000) else 1)
+  var shown = World.new(@seed)
   shown.advance(F32(number_in_address("second", 900) else world.head_start))
   loop {
     await show_while_gpu_lasts(edit shown, canvas)
@@ -71,7 +74,7 @@ fn show_while_gpu_lasts(edit shown: World, canvas: HTMLCanvasElement) {
 }
 
 view Page() {
-  <main class="dark">
+  <main class="dark" on.keydown={help.press(event)}>
     <canvas
       role="img"
       aria-label="A glacier seen from above, where roped parties ferry supplies between blue crevasses."
@@ -93,11 +96,15 @@ view Page() {
       <p class="notice">"Roping up…"</p>
     }
     <toolbar.Toolbar/>
-    <buttons.Buttons
-      can_zoom_in={viewpoint.lens.zoom < camera.closest_zoom}
-      can_zoom_out={viewpoint.lens.zoom > 1.0}
-      on.zoom={viewpoint.zoom_by(value)}
-    />
+    <div class="zoom">
+      <buttons.Buttons
+        can_zoom_in={viewpoint.lens.zoom < camera.closest_zoom}
+        can_zoom_out={viewpoint.lens.zoom > 1.0}
+        on.zoom={viewpoint.zoom_by(value)}
+      />
+    </div>
     if @has_gpu == false { <p class="notice">"This page needs WebGPU."</p> }
+    <help.Help glacier={@seed}/>
+    <tooltips.Tooltips/>
   </main>
 }

@@ -1,6 +1,7 @@
 // The buttons along the bottom of the window.
 import icons { Icon }
 import ./controls { Pace, Tool }
+import ./help
 import ./viewpoint
 
 pub view Toolbar() {
@@ -28,6 +29,9 @@ pub view Toolbar() {
       <div class="segmented" role="group" aria-label="Pace">
         for pace in Pace.all { <PaceButton pace={pace}/> }
       </div>
+      <button class="icon ghost" aria-label="Help" data-tip="Help" on.click={help.open()}>
+        <Icon name={icons.circle_question_mark}/>
+      </button>
     </div>
   </div>
 }
@@ -59,7 +63,7 @@ view PaceButton(pace: Pace) {
 
   <button
     class="icon"
-    aria-label={pace.label}
+    aria-label={pace.label} data-tip={pace.label}
     aria-pressed={controls.pace == pace}
     on.click={controls.set_pace(pace)}
   >

@@ -1,0 +1,65 @@
+// The key to the picture, and the keyboard's shortcuts.
+import widgets/dialog
+import widgets/shortcuts { Command }
+import ./controls { Pace, Tool }
+import ./viewpoint
+
+type Order = use_tool(Tool) | toggle_pace(Pace) | toggle_bridges | watch_rescue | explain
+
+const commands: List<Command<Order>> = [
+  Command { id: :use_tool(:look), label: "Look", keys: "l" },
+  Command { id: :use_tool(:warm), label: "Warm", keys: "w" },
+  Command { id: :use_tool(:snow), label: "Snow", keys: "s" },
+  Command { id: :use_tool(:ladder), label: "Ladder", keys: "d" },
+  Command { id: :toggle_bridges, label: "Hidden bridges", keys: "b" },
+  Command { id: :watch_rescue, label: "Watch a rescue", keys: "r" },
+  Command { id: :toggle_pace(:paused), label: "Pause", keys: "p" },
+  Command { id: :toggle_pace(:hurried), label: "Fast", keys: "f" },
+  Command { id: :explain, label: "Help", keys: "?" },
+]
+
+var listener = shortcuts.Listener()
+var is_open = false
+
+pub fn open() { @is_open = true }
+
+pub fn press(key: KeyEvent) {
+  order = @listener.press(key, commands) else return
+  match order {
+    :use_tool(tool) => controls.set_tool(tool)
+    :toggle_pace(pace) => controls.set_pace(if controls.pace == pace { :walking } else { pace })
+    :toggle_bridges => controls.toggle_bridges()
+    :watch_rescue => viewpoint.watch_rescue()
+    :explain => open()
+  }
+}
+
+pub view Help(glacier: Int) {
+  if @is_open {
+    <dialog.Dialog class="help" aria-label="Help" on.close={@is_open = false}>
+      <h2>"Footprints Over Blue Ice"</h2>
+      <p>
+        "Roped parties ferry packs from the depots in the west to the high camps in the east. "
+        "Probing fresh snow is slow, so they prefer a recent track. But every crossing wears the "
+        "hidden bridge beneath it, and they know nothing of a crack until someone finds it."
+      </p>
+      <Legend/>
+      <shortcuts.Sheet commands={commands}/>
+      <footer>
+        <a class="button" href="?glacier={glacier + 1}">"Another glacier"</a>
+        <button class="primary" on.click={@is_open = false}>"Close"</button>
+      </footer>
+    </dialog.Dialog>
+  }
+}
+
+view Legend() {
+  <ul class="key">
+    <li><b class="bold">"Bold parties"</b>" trust any track that they can see."</li>
+    <li><b class="steady">"Steady parties"</b>" probe a track once it's half faded."</li>
+    <li><b class="wary">"Wary parties"</b>" probe all but the very freshest."</li>
+    <li><b class="scout">"Scouts"</b>" break new trails of their own."</li>
+    <li><b class="worn">"A yellow wand"</b>" marks snow that a probe found too weak."</li>
+    <li><b class="weak">"A red flag"</b>" marks a fall."</li>
+  </ul>
+}

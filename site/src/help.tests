@@ -1,0 +1,34 @@
+import test_tabs { css, open_tab }
+
+with test_tabs
+
+fn pressed(tab: test_tabs.BrowserTab) -> List<Text> {
+  labels: List<Text> = ["Look", "Warm", "Snow", "Ladder", "Hidden bridges", "Pause", "Play", "Fast"]
+  labels.filter(label => tab.attribute(label, "aria-pressed") == "true")
+}
+
+test "keys choose the tool and the pace" {
+  tab = open_tab("/")
+  expect pressed(tab) == ["Warm", "Play"]
+  for key in ["s", "b", "p"] { tab.press(key) }
+  expect pressed(tab) == ["Snow", "Hidden bridges", "Pause"]
+  for key in ["d", "b", "p"] { tab.press(key) }
+  expect pressed(tab) == ["Ladder", "Play"]
+}
+
+test "the help explains the picture, and links to the next glacier" {
+  tab = open_tab("/?glacier=7")
+  tab.click("Help")
+  expect tab.has_text(css("dialog"), "A red flag marks a fall.")
+  expect tab.attribute("Another glacier", "href") == "?glacier=8"
+  tab.click("Close")
+  expect tab.count(css("dialog")) == 0
+}
+
+test "the controls fit on a phone" {
+  tab = open_tab("/")
+  tab.resize(360, 640)
+  bar = tab.bounding_box(css(".toolbar"))
+  expect bar.x >= 0.0 and bar.x + bar.width <= 360.0
+  expect not tab.bounding_box("Show all").overlaps(tab.bounding_box(css(".dock")))
+}
