@@ -270,7 +270,7 @@ test "a red helicopter hovers over the depot that it restocks" {
 test "the camera follows a party that's tapped, or a rescue, and says what it's doing" {
   set_time_limit(10m)
 
-  shown = twin_when(5, it => it.trip.falls > it.trip.rescues)
+  shown = twin_when(5, it => it.recent_fall() is not none)
   (page, k) = (open_at(shown), lone_party(shown, true))
   page.touch("Look", shown.ropes[k].place(1, 0.0))
   wait(3s)
@@ -286,4 +286,29 @@ test "the camera follows a party that's tapped, or a rescue, and says what it's 
   page.tab.click("Show all")
   wait(100ms)
   expect page.tab.texts(css(".hint")) == [controls.Tool.look.hint]
+}
+
+test "the world runs at its pace, and carries on after the GPU has been lost" {
+  set_time_limit(10m)
+
+  page = open("/?second=0")
+  page.tab.set_frame_rate(10)
+  page.tab.click("Fast")
+  wait(5s)
+  page.tab.click("Pause")
+  wait(200ms)
+  figures = page.tab.texts(css(".ledger dd"))
+  delivered = figures[2].to_int() else panic("it isn't a number")
+  expect twin(19).trip.books.delivered.sum() <= delivered <= twin(21).trip.books.delivered.sum()
+
+  page.tab.set_frame_rate(60)
+  wait(200ms)
+  page.draw()
+  before = page.colors_round(vec2(96.0, 54.0), 100.0)
+  page.tab.lose_gpu(missing_for: 1s)
+  wait(5s)
+  page.draw()
+  after = page.colors_round(vec2(96.0, 54.0), 100.0)
+  expect page.tab.texts(css(".ledger dd")) == figures
+  expect List.filled_by(100, k => before[k] == after[k]).count(is_same => is_same) > 95
 }

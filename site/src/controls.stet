@@ -69,7 +69,12 @@ fn brush(edit shown: World, place: Vec2, amount: F32) {
 }
 
 pub fn sight(shown: World) -> Sight {
-  Sight { view: viewpoint.lens.view(), preview: preview(shown), followed: viewpoint.followed, shows_bridges: @shows_bridges }
+  Sight {
+    view: viewpoint.lens.view(),
+    preview: preview(shown),
+    followed: viewpoint.followed,
+    shows_bridges: @shows_bridges,
+  }
 }
 
 // What a touch would do at the pointer.
@@ -104,7 +109,10 @@ pub fn move(event: PointerEvent) {
 }
 
 pub fn lift(event: PointerEvent) {
-  if @pointers.lift(event) and event.button == 0 { @taps.push(viewpoint.lens.place_under(point_of(event))) }
+  if @pointers.lift(event) and event.button == 0 {
+    @taps.push(viewpoint.lens.place_under(point_of(event)))
+  }
+
   @is_using_tool = false
   if event.touch { @pointer = none }
 }

@@ -1,6 +1,6 @@
 // The title and the counts along the top of the window, and a label on each camp.
-import shading { vec2 }
 import icons { Icon }
+import shading { vec2 }
 import ./rules/valley { Camp }
 import ./tally { Tally }
 import ./viewpoint
@@ -25,7 +25,12 @@ pub view Ledger(counts: Tally) {
         <Figure label="Hauling out" count={counts.on_the_rope}/>
         <Figure label="Rescued" count={counts.rescued}/>
       </dl>
-      <button class="icon ghost" aria-label="Watch a rescue" data-tip="Watch a rescue" disabled={counts.on_the_rope == 0} on.click={viewpoint.watch_rescue()}>
+      <button
+        class="icon ghost"
+        aria-label="Watch a rescue"
+        data-tip="Watch a rescue"
+        on.click={viewpoint.watch_rescue()}
+      >
         <Icon name={icons.binoculars}/>
       </button>
     </section>

@@ -66,8 +66,9 @@ fn Rope.walk(edit self, climber: Int, goal: Vec2, eagerness: F32) {
 fn Rope.leaders_goal(self, team: Party, trip: Expedition) -> Vec2 {
   here = @stance(team.at, trip)
   match team.task {
-    :resting => resting_place(@number, team)
-    :waiting | :probing(_) => here
+    // It comes back from its resting place in time to set out.
+    :resting if team.ticks_left > 12 => resting_place(@number, team)
+    :resting | :waiting | :probing(_) => here
     :stepping(cell) => here.mix(@stance(cell, trip), progress(team, 1.0))
     :hauling => {
       span = trip.glacier.span_at[team.at] else panic("only a crack opens")
@@ -86,7 +87,7 @@ fn Rope.stance(self, cell: Cell, trip: Expedition) -> Vec2 {
 }
 
 fn resting_place(number: Int, team: Party) -> Vec2 {
-  grid.center(team.at) + direction(random(number) * tau) * (0.8 + random(number + 7000) * 2.6)
+  grid.center(team.at) + direction(random(number) * tau) * (random(number + 7000).sqrt() * 3.6)
 }
 
 fn Rope.turn(edit self, team: Party) {

@@ -12,7 +12,12 @@ table name_of(temperament: Temperament) -> Str {
 
 pub fn tell(team: Party, seen: Surface) -> Text {
   goal = team.navigator.route.goal.title
-  errand = if team.load > 0 { "taking {team.load.with_noun("pack", "packs")} to {goal}" } else { "bound for {goal}" }
+  errand = if team.load > 0 {
+    "taking {team.load.with_noun("pack", "packs")} to {goal}"
+  } else {
+    "bound for {goal}"
+  }
+
   "{name_of(team.navigator.temperament)}, {errand}, {activity(team, seen)}."
 }
 

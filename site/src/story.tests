@@ -17,7 +17,7 @@ fn first_words(load: party.Load, track_age: Int) -> Text {
 }
 
 test first_words {
-  4, 0 => "A wary party, taking 4 packs to Dome Camp, is trusting the footprints ahead."
+  4, 0   => "A wary party, taking 4 packs to Dome Camp, is trusting the footprints ahead."
   1, 100 => "A wary party, taking 1 pack to Dome Camp, is probing a track that it doesn't trust."
   0, 900 => "A wary party, bound for Dome Camp, is probing its way, a step at a time."
 }

@@ -63,7 +63,8 @@ view PaceButton(pace: Pace) {
 
   <button
     class="icon"
-    aria-label={pace.label} data-tip={pace.label}
+    aria-label={pace.label}
+    data-tip={pace.label}
     aria-pressed={controls.pace == pace}
     on.click={controls.set_pace(pace)}
   >

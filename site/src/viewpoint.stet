@@ -1,6 +1,6 @@
 // The page's camera, and the party that it's following, if any.
-import extra/gestures { Motion }
 import shading { Vec2, exp, vec2 }
+import extra/gestures { Motion }
 import ./camera { Camera }
 import ./story
 import ./world { World }
@@ -13,24 +13,32 @@ pub var followed: Int? = none
 // What the party that's followed is doing.
 pub var caption: Text? = none
 
-// The camera closes in on a party that's picked, until it's near or the viewer zooms for themselves.
+// The camera closes in on a party that's picked, until it's near or the viewer zooms for
+// themselves.
 var is_closing_in = false
 var wants_rescue = false
 
-pub fn follow(party: Int?) { (@followed, @is_closing_in) = (party, true) }
+pub fn follow(party: Int?) {
+  (@followed, @is_closing_in, @wants_rescue) = (party, true, false)
+}
+
 pub fn watch_rescue() { @wants_rescue = true }
 
 // Moves the camera on by one frame of this many seconds.
 pub fn keep_up(shown: World, seconds: F32) {
-  if @wants_rescue {
-    @wants_rescue = false
-    follow(shown.latest_fall())
+  if @wants_rescue and shown.recent_fall() is some(fallen) { follow(fallen) }
+  @caption = if @wants_rescue {
+    "Waiting for the next fall. A warm slope will bring one sooner."
+  } else {
+    @followed.map(k => story.tell(shown.trip.parties[k], shown.trip.seen))
   }
 
-  @caption = @followed.map(k => story.tell(shown.trip.parties[k], shown.trip.seen))
   k = @followed else return
   ease = 1.0 - exp(-4.0 * seconds)
-  if @is_closing_in and @lens.zoom < following_zoom { @lens.zoom_by((following_zoom / @lens.zoom).pow(ease * 0.6)) }
+  if @is_closing_in and @lens.zoom < following_zoom {
+    @lens.zoom_by((following_zoom / @lens.zoom).pow(ease * 0.6))
+  }
+
   @lens.look_at(@lens.center.mix(shown.ropes[k].place(1, shown.unspent), ease))
 }
 
@@ -42,7 +50,7 @@ pub fn resize(size: Vec2) {
 pub fn zoom_by(scale: F64) {
   @is_closing_in = false
   if scale == 0.0 {
-    @followed = none
+    follow(none)
     @lens.show_all()
   } else {
     @lens.zoom_by(F32(scale))
@@ -51,7 +59,7 @@ pub fn zoom_by(scale: F64) {
 
 pub fn move(motion: Motion) {
   @is_closing_in = false
-  if motion.dx != 0.0 or motion.dy != 0.0 { @followed = none }
+  if motion.dx != 0.0 or motion.dy != 0.0 { follow(none) }
   to = vec2(F32(motion.x), F32(motion.y))
   @lens.drag(to - vec2(F32(motion.dx), F32(motion.dy)), to, F32(motion.scale))
 }

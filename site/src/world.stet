@@ -51,8 +51,7 @@ pub fn World.party_near(self, place: Vec2) -> Int? {
   if nearest.distance_to(place) < 5.0 { nearest.number } else { none }
 }
 
-// Of the parties that are hauling, the one that has longest to go.
-pub fn World.latest_fall(self) -> Int? {
-  hauling = @ropes.map(line => line.number).filter(k => @trip.parties[k].is_hauling())
-  hauling.max_by(k => @trip.parties[k].ticks_left)
+// A party whose leader has only just gone in, so that there's time to go and watch the rescue.
+pub fn World.recent_fall(self) -> Int? {
+  @trip.parties.find_where(team => team.is_hauling() and rope.progress(team, 0.0) < 0.25)
 }

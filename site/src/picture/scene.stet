@@ -98,5 +98,8 @@ fn planks(shown: World, preview: Preview) -> List<Plank> {
 
 fn ring_round(shown: World, party: Int) -> air.Ring {
   line = shown.ropes[party]
-  air.Ring { center: line.place(0, shown.unspent).mix(line.place(3, shown.unspent), 0.5), radius: 1.8 }
+  air.Ring {
+    center: line.place(0, shown.unspent).mix(line.place(3, shown.unspent), 0.5),
+    radius: 1.8,
+  }
 }

@@ -149,7 +149,7 @@ fn Expedition.move_party(edit self, k: Size) {
 // stay bunched for good. Returns how many ticks this party has to rest.
 fn book_departure(edit next_departure: Int, camp: Camp, now: Int) -> Size {
   departure = max(next_departure, now + shortest_rest)
-  next_departure = departure + (if camp.is_depot { 8 } else { 12 })
+  next_departure = departure + (if camp.is_depot { 7 } else { 11 })
   departure - now
 }
 
