@@ -23,7 +23,7 @@ pub type Rope {
 }
 
 pub fn Rope.new(number: Int, team: Party) -> Rope {
-  places = [resting_place(number, team); rope_size]
+  places = [grid.center(team.at); rope_size]
   Rope { number, places, earlier: places, crumbs: places }
 }
 
