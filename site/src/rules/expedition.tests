@@ -92,3 +92,59 @@ fn middle_of_longest_hole(glacier: Ice) -> Vec2 {
 
   middle
 }
+
+type Meddling = warm | snow | ladder
+data Move { kind: Meddling, at: grid.Cell }
+type Moves = List<Move> where it.size <= 6
+
+fn Expedition.meddle(edit self, kind: Meddling, place: Vec2) {
+  match kind {
+    :warm => @sky.warm(place, 1.0)
+    :snow => @sky.snow(place, 1.0)
+    :ladder => @move_ladder(place)
+  }
+}
+
+test "whatever the viewer does, every fall is over in nine seconds and nobody is on rock" (
+  seed: u16,
+  moves: Moves,
+) {
+  var trip = Expedition.new(seed)
+  for move in moves {
+    falls = trip.falls
+    trip.meddle(move.kind, grid.center(move.at))
+    trip.run(9)
+    expect trip.rescues >= falls
+    expect not trip.parties.any(team => trip.seen.ground[team.at] == :rock)
+  }
+}
+
+test "a thaw of the whole glacier brings many falls, and the packs still get through" {
+  set_time_limit(5m)
+
+  var calm = Expedition.new(1)
+  calm.run(40)
+  var thawed = copy calm
+  for _ in 0..12 {
+    for cell in 0..grid.cell_count by 97 { thawed.meddle(:warm, grid.center(cell)) }
+    thawed.run(1)
+    calm.run(1)
+  }
+
+  expect thawed.falls > calm.falls + 30
+  delivered = thawed.books.delivered.sum()
+  expect thawed.run(480) < 470
+  expect thawed.books.delivered.sum() > delivered + 2000
+}
+
+test "snow on a busy route sends parties back to probing" {
+  var trip = Expedition.new(1)
+  trip.run(40)
+  before = trip.parties.count(team => team.task is :probing(_))
+  for _ in 0..6 {
+    for row in 20..90 by 10 { trip.meddle(:snow, vec2(96.0, F32(row))) }
+    trip.run(1)
+  }
+
+  expect trip.parties.count(team => team.task is :probing(_)) > before + 15
+}
