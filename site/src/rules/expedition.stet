@@ -110,12 +110,17 @@ fn pick_camp(edit rng: Rng, is_depot: Bool) -> Camp {
   rng.choice(Camp.all.filter(camp => camp.is_depot == is_depot)) else panic("each side has a camp")
 }
 
+// What a party has to keep to, from one tick to the next.
+spec fn keeps_the_rules(before: Party, after: Party, seen: Surface, glacier: Ice) -> Bool {
+  party.heeds_its_probe(before, after, seen)
+    and party.keeps_its_doubts(before, after)
+    and party.gets_hauled_out(before, after, glacier)
+}
+
 // Moves everything on by a tenth of a second.
 pub fn Expedition.tick(edit self) {
   claim every k in 0..party_count {
-    party.heeds_its_probe((old @parties)[k], @parties[k], @seen)
-      and party.keeps_its_doubts((old @parties)[k], @parties[k])
-      and party.gets_hauled_out((old @parties)[k], @parties[k], @glacier)
+    keeps_the_rules((old @parties)[k], @parties[k], @seen, @glacier)
   }
 
   @seen.tick()
@@ -127,11 +132,28 @@ pub fn Expedition.tick(edit self) {
     @charts[k] = Chart.new(@seen, Route.numbered(k))
   }
 
-  for k in 0..party_count { @move_party(k) }
+  for k in 0..party_count {
+    invariant every moved in 0..k {
+      keeps_the_rules((old @parties)[moved], @parties[moved], @seen, @glacier)
+    }
+
+    invariant every later in k..party_count { identical(@parties[later], (old @parties)[later]) }
+
+    @move_party(k)
+  }
+
   show_holes(@glacier, edit @seen)
 }
 
 fn Expedition.move_party(edit self, k: Size) {
+  claim keeps_the_rules((old @parties)[k], @parties[k], @seen, @glacier)
+  claim every other in 0..party_count {
+    other == k or identical(@parties[other], (old @parties)[other])
+  }
+
+  claim identical(@seen.ladders, old @seen.ladders)
+    and identical(@glacier.span_at, old @glacier.span_at)
+
   edit team = @parties[k]
   was_hauling = team.is_hauling()
   team.tick(edit @glacier, edit @seen, @charts[team.navigator.route.number()])

@@ -35,7 +35,7 @@ pub fn Party.new(at: Cell, load: Load, navigator: Navigator) -> Party {
   Party { at, anchor: at, load, navigator }
 }
 
-// The party's rope is anchored in firm ice, and its probe has never cried wolf.
+// The party's rope is anchored in firm ice, and it has doubts only about cracks.
 pub spec fn Party.fits(self, glacier: Ice) -> Bool {
   glacier.is_firm(@anchor) and every cell in @doubts { not glacier.is_firm(cell) }
 }
@@ -73,6 +73,11 @@ pub fn Party.tick(edit self, edit glacier: Ice, edit seen: Surface, way: Chart) 
 
   // Nobody is left over a hole with no haul under way.
   claim if glacier.is_open(@at) and not seen.has_ladder(@at) { @is_hauling() }
+
+  // Every step onto a bridge wears it or drops it, unless there's a ladder.
+  claim if @at != old @at and not glacier.is_firm(@at) and not seen.has_ladder(@at) {
+    glacier.is_open(@at) or glacier.thickness(@at) < (old glacier).thickness(@at)
+  }
 
   // A rescue leaves a warning.
   claim if old @is_hauling() and not @is_hauling() { seen.flags.get(old @at)?.kind == :warning }
