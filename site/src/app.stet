@@ -77,11 +77,12 @@ view Page() {
   <main class="dark" on.keydown={help.press(event)}>
     <canvas
       role="img"
-      aria-label="A glacier seen from above, where roped parties ferry supplies between blue crevasses."
+      aria-label="A glacier seen from above, where roped parties ferry supplies between blue crevasses. The arrow keys move the view, and Enter uses the tool in the middle of it."
       on.mount={@screen = element}
       class="tool-{controls.tool.name}"
       tabindex="0"
-      on.keydown={viewpoint.steer(event)}
+      on.keydown={if event.key == "Enter" { controls.tap_middle() } else { viewpoint.steer(event) }}
+      on.contextmenu={event.prevent_default()}
       on.pointerdown={controls.press(event)}
       on.pointermove={controls.move(event)}
       on.pointerup={controls.lift(event)}

@@ -160,6 +160,15 @@ test "warmth glows where it's held, and snow falls from a shadow" {
   expect page.colors_round(warmed, 8.0).all(color => color.r > color.b + 15)
   expect page.colors_round(snowy, 8.0).count(color => color.r < 190) > 40
   expect page.colors_round(snowy, 8.0).any(color => color.r > 250)
+
+  // From the keyboard, the tool is used in the middle of the view.
+  middle = vec2(96.0, 54.0)
+  expect page.colors_round(middle, 8.0).count(color => color.r > color.b + 15) < 20
+  page.tab.press("w")
+  page.tab.press_in(css("canvas"), "enter")
+  wait(40ms)
+  page.draw()
+  expect page.colors_round(middle, 8.0).count(color => color.r > color.b + 15) > 70
 }
 
 test "a tap lays a ladder over a crevasse, and another lifts it" {

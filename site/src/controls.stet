@@ -93,6 +93,9 @@ fn preview(shown: World) -> Preview {
   }
 }
 
+// Someone with only a keyboard steers the view, and uses the tool in the middle of it.
+pub fn tap_middle() { @taps.push(viewpoint.lens.center) }
+
 // ## The pointer
 
 fn point_of(event: PointerEvent) -> Vec2 { vec2(F32(event.x), F32(event.y)) }
