@@ -199,6 +199,25 @@ test "a tap lays a ladder over a crevasse, and another lifts it" {
   expect page.color_at(rung).is_blue_ice()
 }
 
+test "where a tap would take a ladder back, the pointer has a ring and no faint ladder" {
+  set_time_limit(10m)
+
+  var page = open("/?second=0")
+  spot = vec2(102.5, 52.5)
+  rung = vec2(106.0, 52.5)
+  on_ring = [spot + vec2(0.0, 1.0), spot - vec2(0.0, 1.0), spot - vec2(1.0, 0.0)]
+  page.zoom_in(spot)
+  page.touch("Ladder", spot)
+  page.draw()
+  expect on_ring.all(place => page.color_at(place).r < 170)
+  expect page.color_at(rung).r > page.color_at(rung).b + 60
+  pointed_at = page.colors_round(rung, 3.0)
+  page.tab.click("Look")
+  page.draw()
+  expect on_ring.all(place => page.color_at(place).is_snow())
+  expect page.colors_round(rung, 3.0) == pointed_at
+}
+
 test "the ledger and the camps' labels give the expedition's own counts" {
   set_time_limit(10m)
 
