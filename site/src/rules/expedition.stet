@@ -184,6 +184,9 @@ fn show_holes(glacier: Ice, edit seen: Surface) {
 
 // Lifts the ladder that's at a place, or else lays one across the nearest crack.
 pub fn Expedition.move_ladder(edit self, place: Vec2) {
+  // A tap lifts one ladder at most.
+  claim @seen.ladders.size >= old @seen.ladders.size - 1
+
   if ladders.laid_near(place, @seen) is some(laid) {
     @seen.lift(laid)
   } else if ladders.site_near(place, @glacier, @seen) is some(site) {

@@ -61,3 +61,25 @@ test "ladders lie side by side, and each is lifted alone" {
   expect after_taps([spot, below, vec2(106.0, 52.5)]) == [lower]
   expect after_taps([spot, below, vec2(106.0, 54.05)]) == [upper]
 }
+
+type Offset = Int where -16 <= it <= 16
+type Offsets = List<(Offset, Offset)> where it.size <= 12
+
+// The taps are all within four cells of one bridge, so that the ladders get in each other's way.
+test "wherever a tap lays a ladder, the next one there takes back just that ladder" (
+  seed: u8,
+  bridge: u16,
+  offsets: Offsets,
+) {
+  var trip = Expedition.new(seed)
+  middle = trip.glacier.spans[bridge % trip.glacier.spans.size].middle()
+  for (east, south) in offsets {
+    (place, before) = (middle + vec2(F32(east), F32(south)) / 4.0, copy trip.seen.ladders)
+    trip.move_ladder(place)
+    expect before.count(ladder => not trip.seen.ladders.has(ladder)) <= 1
+    if trip.seen.ladders.size < before.size or trip.seen.ladders == before { continue }
+    var undone = copy trip
+    undone.move_ladder(place)
+    expect undone.seen.ladders == trip.seen.ladders[..trip.seen.ladders.size - 1]
+  }
+}

@@ -26,7 +26,9 @@ pub type FlagKind = wand | warning
 pub data Flag { kind: FlagKind, lip: Cell, planted_at: Int, buried_at: Int }
 
 // A ladder lies along a row.
-pub data Ladder { west: Cell, east: Cell }
+pub data Ladder { west: Cell, east: Cell } where west <= east
+
+pub fn Ladder.covers(self, cell: Cell) -> Bool { @west <= cell <= @east }
 
 // Times are in ticks. Snowfall ages a track by moving its `trodden_at` back.
 pub type Surface {
@@ -40,6 +42,12 @@ pub type Surface {
   pub readonly ladders: List<Ladder> = [],
 }
   claim @ladders.size <= ladder_count
+  // No two ladders share a cell.
+  claim every later in 0..@ladders.size {
+    every earlier in 0..later {
+      every cell: Cell { not (@ladders[earlier].covers(cell) and @ladders[later].covers(cell)) }
+    }
+  }
   claim @ground.size == @trodden_at.size == @is_hole.size == grid.cell_count
 
 pub fn Surface.new() -> Surface {
@@ -112,7 +120,7 @@ pub fn Surface.pull_flag(edit self, cell: Cell) { _ = @flags.swap_remove(cell) }
 pub fn Surface.show_hole(edit self, cell: Cell, is_open: Bool) { @is_hole[cell] = is_open }
 
 pub fn Surface.has_ladder(self, cell: Cell) -> Bool {
-  @ladders.any(ladder => ladder.west <= cell <= ladder.east)
+  @ladders.any(ladder => ladder.covers(cell))
 }
 
 // Whether it's plain to see that nobody could stand here.
