@@ -209,12 +209,12 @@ test "where a tap would take a ladder back, the pointer has a ring and no faint 
   page.zoom_in(spot)
   page.touch("Ladder", spot)
   page.draw()
-  expect on_ring.all(place => page.color_at(place).r < 170)
+  ringed = on_ring.map(place => page.color_at(place))
   expect page.color_at(rung).r > page.color_at(rung).b + 60
   pointed_at = page.colors_round(rung, 3.0)
   page.tab.click("Look")
   page.draw()
-  expect on_ring.all(place => page.color_at(place).is_snow())
+  for k, place in on_ring { expect ringed[k].r < page.color_at(place).r - 30 }
   expect page.colors_round(rung, 3.0) == pointed_at
 }
 

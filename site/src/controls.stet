@@ -83,12 +83,10 @@ fn preview(shown: World) -> Preview {
   match @tool {
     :look => :nothing
     :warm | :snow => :ring(Ring { center: place, radius: weather.brush_radius * 0.8 })
-    :ladder => {
-      if ladders.laid_near(place, shown.trip.seen) is not none {
-        return :ring(Ring { center: place, radius: 1.0 })
-      }
-
-      :ladder(ladders.site_near(place, shown.trip.glacier, shown.trip.seen) else return :nothing)
+    :ladder => match ladders.effect_at(place, shown.trip.glacier, shown.trip.seen) {
+      :lift(_) => :ring(Ring { center: place, radius: 1.0 })
+      :lay(site) => :ladder(site)
+      :nothing => :nothing
     }
   }
 }

@@ -182,15 +182,24 @@ fn show_holes(glacier: Ice, edit seen: Surface) {
   }
 }
 
-// Lifts the ladder that's at a place, or else lays one across the nearest crack.
+// Lays a ladder across the crack that's nearest to a place, or lifts one that's already there.
 pub fn Expedition.move_ladder(edit self, place: Vec2) {
   // A tap lifts one ladder at most.
   claim @seen.ladders.size >= old @seen.ladders.size - 1
 
-  if ladders.laid_near(place, @seen) is some(laid) {
-    @seen.lift(laid)
-  } else if ladders.site_near(place, @glacier, @seen) is some(site) {
-    @seen.lay(site)
+  // Once a tap has laid a ladder, another at the same place lifts that one.
+  claim if ladders.effect_at(place, @glacier, old @seen) is :lay(site) {
+    @seen.ladders.last() == site and ladders.effect_at(place, @glacier, @seen) == :lift(site)
+  }
+
+  claim if ladders.effect_at(place, @glacier, old @seen) is :lift(laid) {
+    not @seen.ladders.has(laid)
+  }
+
+  match ladders.effect_at(place, @glacier, @seen) {
+    :lift(laid) => @seen.lift(laid)
+    :lay(site) => @seen.lay(site)
+    :nothing => {}
   }
 }
 

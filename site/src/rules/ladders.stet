@@ -10,11 +10,29 @@ const reach: F32 = 7.0
 // A touch this near to the middle of a ladder means that one.
 const grasp: F32 = 1.6
 
-pub fn laid_near(place: Vec2, seen: Surface) -> Ladder? {
-  seen.ladders.first_where(ladder => {
-    away = (grid.center(ladder.west).mix(grid.center(ladder.east), 0.5) - place).abs()
-    away.y < grasp and away.x < grasp * 2.0
-  })
+pub type Effect = nothing | lay(Ladder) | lift(Ladder)
+
+// What a tap would do. It lifts the ladder that it's right on, or else one that lies where its own
+// would go, or else one that it's near. Only if there's none of those does it lay one.
+pub fn effect_at(place: Vec2, glacier: Ice, seen: Surface) -> Effect {
+  (under, site) = (grid.nearest_cell(place), site_near(place, glacier, seen))
+  if seen.ladder_on(under, under) is some(laid) { return :lift(laid) }
+  if site is some(wanted) and seen.ladder_on(wanted.west, wanted.east) is some(laid) {
+    return :lift(laid)
+  }
+
+  if laid_near(place, seen) is some(laid) { return :lift(laid) }
+  :lay(site else return :nothing)
+}
+
+fn laid_near(place: Vec2, seen: Surface) -> Ladder? {
+  seen.ladders
+    .filter(ladder => offset(ladder, place).y < grasp and offset(ladder, place).x < grasp * 2.0)
+    .min_by(ladder => offset(ladder, place).y.ordered_bits())
+}
+
+fn offset(ladder: Ladder, place: Vec2) -> Vec2 {
+  (grid.center(ladder.west).mix(grid.center(ladder.east), 0.5) - place).abs()
 }
 
 // Both ends of it rest on firm ice.

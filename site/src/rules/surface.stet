@@ -123,6 +123,11 @@ pub fn Surface.has_ladder(self, cell: Cell) -> Bool {
   @ladders.any(ladder => ladder.covers(cell))
 }
 
+// A ladder that's on any of the cells from `west` to `east`.
+pub fn Surface.ladder_on(self, west: Cell, east: Cell) -> Ladder? {
+  @ladders.first_where(ladder => ladder.west <= east and west <= ladder.east)
+}
+
 // Whether it's plain to see that nobody could stand here.
 pub fn Surface.is_blocked(self, cell: Cell) -> Bool {
   @ground[cell] == :rock or (@is_hole[cell] and not @has_ladder(cell))
@@ -130,8 +135,12 @@ pub fn Surface.is_blocked(self, cell: Cell) -> Bool {
 
 // When all of the ladders are out, the one that has lain longest is moved.
 pub fn Surface.lay(edit self, ladder: Ladder) {
+  proved require @ladder_on(ladder.west, ladder.east) is none
+
   if @ladders.size == ladder_count { @ladders.remove(0) }
   @ladders.push(ladder)
 }
 
-pub fn Surface.lift(edit self, ladder: Ladder) { @ladders.retain(other => other != ladder) }
+pub fn Surface.lift(edit self, ladder: Ladder) {
+  if @ladders.find(ladder) is some(k) { @ladders.remove(k) }
+}
