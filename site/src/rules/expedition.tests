@@ -1,4 +1,5 @@
 import ./grid
+import ./watching { Watch }
 
 // Returns the longest that any party went without reaching a camp, in seconds.
 fn Expedition.run(edit self, seconds: Int) -> ignorable Int {
@@ -29,6 +30,25 @@ test "parties keep crossing, falling and being rescued, and none gets stuck" {
     if trip.seen.ground[cell] == :rock { continue }
     expect trip.seen.is_blocked(cell) == trip.glacier.is_open(cell)
   }
+}
+
+test "in twenty minutes no party is held up for one, or away from the camps for ten" {
+  set_time_limit(10m)
+
+  var trip = Expedition.new(each(0..8))
+  var watches = trip.parties.map(Watch.new)
+  for _ in 0..20 * 60 * ticks_per_second {
+    trip.tick()
+    for k, team in trip.parties {
+      edit watch = watches[k]
+      watch.follow(team, trip.seen)
+      expect watch.ticks_here < 60 * ticks_per_second
+      expect watch.ticks_away < 10 * 60 * ticks_per_second
+    }
+  }
+
+  expect watches.all(watch => watch.repeats == 0)
+  expect trip.books.delivered.sum() >= 9000
 }
 
 test "the tracks form several strands, and most parties are following one" {

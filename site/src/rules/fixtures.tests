@@ -8,7 +8,15 @@ pub fn cell(column: Int, row: Int) -> Cell { grid.cell_at(column, row) else pani
 
 // Ice with one straight crack, a cell wide, whose bridges all have the same thickness.
 pub fn ice_with_crack(column: Int, first_row: Int, last_row: Int, thickness: u16) -> Ice {
-  var glacier = Ice.new(List.filled_by(last_row - first_row + 1, k => span(column, first_row + k)))
+  ice_with_bridges(
+    List.filled_by(last_row - first_row + 1, k => cell(column, first_row + k)),
+    thickness,
+  )
+}
+
+// Ice that's firm but for these cells, each of which has a bridge of this thickness.
+pub fn ice_with_bridges(cells: [Cell], thickness: u16) -> Ice {
+  var glacier = Ice.new(cells.map(it => span(grid.column_of(it), grid.row_of(it))))
   for k in 0..glacier.spans.size {
     glacier.thaw(k, ice.thickest)
     glacier.add_snow(k, thickness - 1)

@@ -1,6 +1,7 @@
-import ./fixtures { cell, ice_with_crack }
+import ./fixtures { cell, ice_with_bridges, ice_with_crack }
 import ./navigator { Temperament }
 import ./surface { Ladder }
+import ./watching { Watch }
 
 // One party, bound east along row 55. A crack lies across its way, at `crossing`.
 type Scene { team: Party, glacier: Ice, seen: Surface, way: Chart }
@@ -83,4 +84,45 @@ test "a party that trusts a track over a worn bridge falls, is hauled out, and p
   expect scene.run_until(team => not team.is_hauling()) == hauling_ticks
   expect scene.team.at == crossing - 1
   expect scene.seen.flags.get(crossing)?.kind == :warning
+}
+
+// ## Turning back
+
+// Ridge Camp lies to the south-east of this.
+const stand = cell(160, 62)
+const to_ridge = chart.Route { goal: :ridge_camp }
+
+fn Scene.among(weak: [Cell], holes: [Cell], temperament: Temperament, seed: u32) -> Scene {
+  var seen = Surface.new()
+  for hole in holes { seen.show_hole(hole, true) }
+  Scene {
+    team: Party.new(stand, 0, Navigator.new(temperament, to_ridge, seed)),
+    glacier: ice_with_bridges(weak, 500),
+    way: Chart.new(seen, to_ridge),
+    seen,
+  }
+}
+
+// Returns whether the party reached its camp within five minutes. Only a party that's closed in may
+// repeat a probe, or stay put for a minute.
+fn Scene.travel(edit self, redraws_chart: Bool) -> Bool {
+  var watch = Watch.new(@team)
+  for ticks in 1..3000 {
+    @seen.tick()
+    if redraws_chart and ticks % 60 == 0 { @way = Chart.new(@seen, to_ridge) }
+    @team.tick(edit @glacier, edit @seen, @way)
+    watch.follow(@team, @seen)
+    expect watch.repeats == 0 and watch.ticks_here < 600
+    expect @glacier.is_firm(@team.at) and not @seen.is_blocked(@team.at)
+    if @team.has_arrived() { return true }
+  }
+
+  false
+}
+
+test "a party whose every way forward is weak or open goes back and round" {
+  weak = [cell(159, 63), cell(160, 63), cell(161, 63)]
+  holes = List.filled_by(each(1, 12), k => cell(161, 62 - k))
+  var scene = Scene.among(weak, holes, Temperament.all[each(0..4)], 1)
+  expect scene.travel(each(false, true))
 }

@@ -45,7 +45,9 @@ pub type Surface {
   // No two ladders share a cell.
   claim every later in 0..@ladders.size {
     every earlier in 0..later {
-      every cell: Cell { not (@ladders[earlier].covers(cell) and @ladders[later].covers(cell)) }
+      every cell: Cell {
+        not (@ladders[earlier].covers(cell) and @ladders[later].covers(cell))
+      }
     }
   }
   claim @ground.size == @trodden_at.size == @is_hole.size == grid.cell_count
@@ -119,9 +121,7 @@ pub fn Surface.pull_flag(edit self, cell: Cell) { _ = @flags.swap_remove(cell) }
 
 pub fn Surface.show_hole(edit self, cell: Cell, is_open: Bool) { @is_hole[cell] = is_open }
 
-pub fn Surface.has_ladder(self, cell: Cell) -> Bool {
-  @ladders.any(ladder => ladder.covers(cell))
-}
+pub fn Surface.has_ladder(self, cell: Cell) -> Bool { @ladders.any(ladder => ladder.covers(cell)) }
 
 // A ladder that's on any of the cells from `west` to `east`.
 pub fn Surface.ladder_on(self, west: Cell, east: Cell) -> Ladder? {
