@@ -17,12 +17,13 @@ pub type Load = Int where 0 <= it <= rope_size
 pub type Task = resting | waiting | probing(Cell) | stepping(Cell) | hauling
 
 // `anchor` is the last firm ice that the party stood on, which is where the rope holds in a fall.
-// `doubts` are the cells that its own probe has found too weak. The task takes `duration` ticks in
-// all, and `ticks_left` more.
+// `doubts` are the cells that its own probe has found too weak, and `tried` are those of them that
+// it has probed since it last moved. The task takes `duration` ticks in all, and `ticks_left` more.
 pub type Party {
   pub readonly at: Cell,
   pub readonly anchor: Cell,
   pub readonly doubts: Set<Cell> = Set(),
+  pub readonly tried: Set<Cell> = Set(),
   pub readonly load: Load,
   pub readonly navigator: Navigator,
   pub readonly task: Task = :waiting,
@@ -42,6 +43,15 @@ pub spec fn Party.fits(self, glacier: Ice) -> Bool {
 
 pub fn Party.is_hauling(self) -> Bool { @task == :hauling }
 
+// Each cell round it is rock, or is an open hole or snow that it has found too weak, with no
+// ladder.
+pub fn Party.is_closed_in(self, seen: Surface) -> Bool {
+  grid.bearings.all(bearing => {
+    near = grid.neighbor(@at, bearing) else return true
+    seen.is_blocked(near) or (@doubts.has(near) and not seen.has_ladder(near))
+  })
+}
+
 // The party never moves onto snow that its probe has found too weak. It may use a ladder there.
 pub spec fn heeds_its_probe(before: Party, after: Party, seen: Surface) -> Bool {
   after.at == before.at or not before.doubts.has(after.at) or seen.has_ladder(after.at)
@@ -50,6 +60,19 @@ pub spec fn heeds_its_probe(before: Party, after: Party, seen: Surface) -> Bool 
 // It remembers each such cell, for as long as it doesn't probe that one again.
 pub spec fn keeps_its_doubts(before: Party, after: Party) -> Bool {
   every cell in before.doubts { after.doubts.has(cell) or before.task == :probing(cell) }
+}
+
+// Unless it's closed in, it isn't probing a cell that it has tried from where it stands.
+pub spec fn wastes_no_probe(team: Party, seen: Surface) -> Bool {
+  if team.task is :probing(cell) and team.tried.has(cell) { team.is_closed_in(seen) }
+}
+
+// A cell counts as tried from when a probe finds it weak, until the party moves or finds it sound.
+pub spec fn knows_what_it_tried(before: Party, after: Party) -> Bool {
+  after.at != before.at or every cell in after.doubts {
+    was_probed = before.task == :probing(cell) and before.ticks_left == 0
+    if was_probed or before.tried.has(cell) { after.tried.has(cell) }
+  }
 }
 
 // A haul goes on at every tick, and ends with the party on firm ice.
@@ -69,6 +92,7 @@ pub fn Party.tick(edit self, edit glacier: Ice, edit seen: Surface, way: Chart) 
   claim identical(seen.ladders, old seen.ladders)
   claim @load == old @load
   claim heeds_its_probe(old self, self, seen)
+  claim wastes_no_probe(self, seen) and knows_what_it_tried(old self, self)
   claim gets_hauled_out(old self, self, glacier)
 
   // Nobody is left over a hole with no haul under way.
@@ -150,10 +174,12 @@ fn Party.decide(edit self, edit seen: Surface, way: Chart) {
 fn Party.read_probe(edit self, cell: Cell, footing: Footing, edit seen: Surface) {
   if footing != :weak {
     _ = @doubts.swap_remove(cell)
+    _ = @tried.swap_remove(cell)
     seen.pull_flag(cell)
     @begin_step(cell)
   } else {
     @doubts.add(cell)
+    @tried.add(cell)
     seen.plant(:wand, cell, @anchor)
     @begin(:waiting, 8)
   }
@@ -172,16 +198,21 @@ fn Party.may_step(self, cell: Cell, seen: Surface) -> Bool {
 }
 
 fn Party.step(edit self, cell: Cell, footing: Footing, edit seen: Surface) {
-  @at = cell
+  @move_to(cell)
   seen.leave_track(cell)
   if footing == :firm { @anchor = cell }
+}
+
+fn Party.move_to(edit self, cell: Cell) {
+  if cell != @at { @tried.clear() }
+  @at = cell
 }
 
 fn Party.wear(self) -> Wear { 70 + @load * 15 }
 
 fn Party.finish_haul(edit self, edit seen: Surface) {
   seen.plant(:warning, @at, @anchor)
-  @at = @anchor
+  @move_to(@anchor)
   @begin(:waiting, 15)
 }
 

@@ -1,3 +1,4 @@
+import random
 import ./fixtures { cell, ice_with_bridges, ice_with_crack }
 import ./navigator { Temperament }
 import ./surface { Ladder }
@@ -125,4 +126,44 @@ test "a party whose every way forward is weak or open goes back and round" {
   holes = List.filled_by(each(1, 12), k => cell(161, 62 - k))
   var scene = Scene.among(weak, holes, Temperament.all[each(0..4)], 1)
   expect scene.travel(each(false, true))
+}
+
+type Hazard = firm | weak | open
+type Patch = [Hazard; 49]
+
+// Whether firm ice leads from the middle of a patch to its edge.
+fn has_firm_way_out(patch: Patch) -> Bool {
+  var reached: List<Int> = [24], done = 0
+  while done < reached.size {
+    (column, row) = (reached[done] % 7, reached[done] / 7)
+    if column is 0 | 6 or row is 0 | 6 { return true }
+    for bearing in grid.bearings {
+      next = (row + bearing.south) * 7 + column + bearing.east
+      if patch[next] == :firm and not reached.has(next) { reached.push(next) }
+    }
+
+    done += 1
+  }
+
+  false
+}
+
+test "whatever lies round a party, it reaches its camp just if firm ice leads there" (
+  layout: u32,
+  temperament: Temperament,
+  redraws_chart: Bool,
+) {
+  set_time_limit(5m)
+
+  var rng = random.new(layout), patch: Patch = [:firm; 49]
+  var weak = List<Cell>(), holes = List<Cell>()
+  for k, near in grid.around(stand, 3) {
+    if near == stand { continue }
+    patch[k] = Hazard.all[[0, 0, 1, 1, 1, 2, 2][rng.below(7)]]
+    if patch[k] == :weak { weak.push(near) }
+    if patch[k] == :open { holes.push(near) }
+  }
+
+  var scene = Scene.among(weak, holes, temperament, layout)
+  expect scene.travel(redraws_chart) == has_firm_way_out(patch)
 }
