@@ -1,6 +1,7 @@
 // How a party picks its next step. This is given the surface and a chart of it, and never the ice.
 import shading { Vec2, direction, noise, random, vec2 }
 import ./chart { Chart, Route }
+import ./detour
 import ./grid { Bearing, Cell }
 import ./surface { Stream, Surface }
 
@@ -16,7 +17,8 @@ pub table Temperament | trusts: Int {
 const patience = 14
 
 // A scout breaks its own trail straight for the camp. Each time that it's turned back, it follows
-// the chart for longer than the last, so that it can't go round in circles.
+// the chart for longer than the last, so that it can't go round in circles. Anyone who finds no way
+// ahead makes a detour, which lasts until they're nearer to camp than where they turned back.
 pub type Navigator {
   pub readonly temperament: Temperament,
   pub readonly route: Route,
@@ -26,6 +28,7 @@ pub type Navigator {
   waits: Int = 0,
   setbacks: Int = 0,
   steps_by_chart: Int = 0,
+  turned_back_at: Cell? = none,
 }
 
 pub fn Navigator.new(temperament: Temperament, route: Route, seed: u32) -> Navigator {
@@ -39,10 +42,18 @@ pub fn Navigator.trusts(self, seen: Surface, cell: Cell) -> Bool {
   not seen.flags.has(cell) and seen.freshness(cell) >= @temperament.trusts
 }
 
-// Returns the neighboring cell to try next, or none to wait for a moment.
-pub fn Navigator.choose(edit self, at: Cell, seen: Surface, way: Chart) -> Cell? {
+// Returns the neighboring cell to try next, or none to wait for a moment. A detour keeps off all of
+// the party's `doubts`, and no choice is one of those that are `ruled_out`.
+pub fn Navigator.choose(
+  edit self,
+  at: Cell,
+  seen: Surface,
+  way: Chart,
+  doubts: Set<Cell> = Set(),
+  ruled_out: Set<Cell> = Set(),
+) -> Cell? {
   @choices += 1
-  next = try (@strike_out(at, seen, way) else @follow_chart(at, seen, way))
+  next = try (@go_ahead(at, seen, way, ruled_out) else @go_round(at, seen, way, doubts, ruled_out))
   if seen.is_crowded(next, @stream()) and @waits < patience {
     @waits += 1
     return none
@@ -54,13 +65,53 @@ pub fn Navigator.choose(edit self, at: Cell, seen: Surface, way: Chart) -> Cell?
   next
 }
 
-fn Navigator.strike_out(edit self, at: Cell, seen: Surface, way: Chart) -> Cell? {
+fn Navigator.go_ahead(
+  edit self,
+  at: Cell,
+  seen: Surface,
+  way: Chart,
+  ruled_out: Set<Cell>,
+) -> Cell? {
+  if @turned_back_at is some(obstacle) and way.remaining[at] >= way.remaining[obstacle] {
+    return none
+  }
+
+  @turned_back_at = none
+  @strike_out(at, seen, way, ruled_out) else @follow_chart(at, seen, way, ruled_out)
+}
+
+fn Navigator.go_round(
+  edit self,
+  at: Cell,
+  seen: Surface,
+  way: Chart,
+  doubts: Set<Cell>,
+  ruled_out: Set<Cell>,
+) -> Cell? {
+  obstacle = @turned_back_at else at
+  if detour.first_step(at, obstacle, way, cell => seen.bars(cell, doubts)) is some(next) {
+    @turned_back_at = obstacle
+    return next
+  }
+
+  // With no way round, it casts about. Once it has moved, it may probe the weak snow again.
+  @turned_back_at = none
+  best_neighbor(at, (cell, _) => if seen.bars(cell, ruled_out) { none } else { @whim(cell) })
+}
+
+fn Navigator.strike_out(
+  edit self,
+  at: Cell,
+  seen: Surface,
+  way: Chart,
+  ruled_out: Set<Cell>,
+) -> Cell? {
   if @temperament != :scout or @steps_by_chart > 0 { return none }
   wander = noise(vec2(F32(@seed % 1000), F32(@choices) * 0.07)) - 0.5
   course =
     (@route.goal.place() - grid.center(at)).normalize_or_zero().rotate(direction(wander * 1.8))
   next = best_neighbor(at, (cell, bearing) => {
-    if seen.is_blocked(cell) or seen.flags.has(cell) { return none }
+    if seen.bars(cell, ruled_out) or seen.flags.has(cell) { return none }
     if way.remaining[cell] == chart.unreachable or unit(bearing).dot(course) < 0.4 { return none }
     @whim(cell) * 0.2 - unit(bearing).dot(course)
   })
@@ -75,9 +126,15 @@ fn Navigator.strike_out(edit self, at: Cell, seen: Surface, way: Chart) -> Cell?
 
 // Only steps that get nearer are considered, so a whim can't lead a party astray for long. The
 // longer it has queued, the more willing it is to break a trail round.
-fn Navigator.follow_chart(self, at: Cell, seen: Surface, way: Chart) -> Cell? {
+fn Navigator.follow_chart(
+  self,
+  at: Cell,
+  seen: Surface,
+  way: Chart,
+  ruled_out: Set<Cell>,
+) -> Cell? {
   best_neighbor(at, (cell, bearing) => {
-    if seen.is_blocked(cell) or way.remaining[cell] >= way.remaining[at] { return none }
+    if way.remaining[cell] >= way.remaining[at] or seen.bars(cell, ruled_out) { return none }
     effort = F32(way.remaining[cell] + way.costs[cell] * bearing.length / 10)
     fear: F32 = if seen.flags.has(cell) and not seen.has_ladder(cell) { 100.0 } else { 0.0 }
     crowd: F32 = if seen.is_crowded(cell, @stream()) { 11.0 + F32(@waits) * 5.0 } else { 0.0 }

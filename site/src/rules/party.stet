@@ -48,7 +48,7 @@ pub fn Party.is_hauling(self) -> Bool { @task == :hauling }
 pub fn Party.is_closed_in(self, seen: Surface) -> Bool {
   grid.bearings.all(bearing => {
     near = grid.neighbor(@at, bearing) else return true
-    seen.is_blocked(near) or (@doubts.has(near) and not seen.has_ladder(near))
+    seen.bars(near, @doubts)
   })
 }
 
@@ -136,6 +136,9 @@ fn Party.act(edit self, footing: Footing, edit seen: Surface, way: Chart) -> Cel
   seen.stand(@at, @navigator.stream())
   if @ticks_left > 0 {
     @ticks_left -= 1
+
+    // A party that was closed in gives up its probe as soon as a way opens.
+    if @task is :probing(cell) and not @may_probe(cell, seen) { @decide(edit seen, way) }
     return none
   }
 
@@ -162,13 +165,21 @@ fn Party.begin(edit self, task: Task, ticks: Size) {
 
 // This is the choice between probing the snow and trusting the footprints on it.
 fn Party.decide(edit self, edit seen: Surface, way: Chart) {
-  next = @navigator.choose(@at, seen, way) else return @begin(:waiting, 3)
+  ruled_out = @tried.filter(cell => not @may_probe(cell, seen))
+  next = @navigator.choose(@at, seen, way, doubts: @doubts, ruled_out: ruled_out)
+    else return @begin(:waiting, 3)
   seen.stand(next, @navigator.stream())
   if seen.has_ladder(next) or (@navigator.trusts(seen, next) and not @doubts.has(next)) {
     @begin_step(next)
-  } else {
+  } else if @may_probe(next, seen) {
     @begin(:probing(next), probing_ticks)
+  } else {
+    @begin(:waiting, 3)
   }
+}
+
+fn Party.may_probe(self, cell: Cell, seen: Surface) -> Bool {
+  not @tried.has(cell) or @is_closed_in(seen)
 }
 
 fn Party.read_probe(edit self, cell: Cell, footing: Footing, edit seen: Surface) {
@@ -193,9 +204,7 @@ fn Party.begin_step(edit self, cell: Cell) {
 }
 
 // This is asked as the foot comes down, since a hole may have opened or a ladder been moved.
-fn Party.may_step(self, cell: Cell, seen: Surface) -> Bool {
-  not seen.is_blocked(cell) and (seen.has_ladder(cell) or not @doubts.has(cell))
-}
+fn Party.may_step(self, cell: Cell, seen: Surface) -> Bool { not seen.bars(cell, @doubts) }
 
 fn Party.step(edit self, cell: Cell, footing: Footing, edit seen: Surface) {
   @move_to(cell)

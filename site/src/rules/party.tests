@@ -39,6 +39,14 @@ fn Scene.run_until(edit self, is_done: fn(Party) -> Bool) -> ignorable Int? {
   none
 }
 
+// The party finds the crossing too weak, and then a hole opens behind it.
+fn Scene.closed_in() -> Scene {
+  var scene = Scene.new(:bold, 500, false)
+  scene.run_until(team => team.doubts.has(crossing))
+  scene.seen.show_hole(crossing - 2, true)
+  scene
+}
+
 fn is_across(team: Party) -> Bool { team.at == crossing + 1 }
 
 test "fresh snow is probed at every step, and a recent track isn't" {
@@ -56,8 +64,7 @@ test "a party that probes a weak bridge flags it, and stays off it" {
 }
 
 test "a party believes its own probe over another's footprints, until new snow proves sound" {
-  var scene = Scene.new(:bold, 500, false)
-  scene.run_until(team => team.doubts.has(crossing))
+  var scene = Scene.closed_in()
   scene.seen.pull_flag(crossing)
   scene.seen.leave_track(crossing)
   expect scene.run_until(team => team.at == crossing) is none
@@ -66,9 +73,8 @@ test "a party believes its own probe over another's footprints, until new snow p
 }
 
 test "a ladder takes a party over a weak bridge, unless it's lifted in mid stride" {
-  var scene = Scene.new(:bold, 500, false)
+  var scene = Scene.closed_in()
   ladder = Ladder { west: crossing - 1, east: crossing + 1 }
-  scene.run_until(team => team.doubts.has(crossing))
   scene.seen.lay(ladder)
   expect scene.run_until(team => team.task == :stepping(crossing)) is not none
   scene.seen.lift(ladder)
@@ -88,6 +94,27 @@ test "a party that trusts a track over a worn bridge falls, is hauled out, and p
 }
 
 // ## Turning back
+
+test "a party that's closed in waits and probes again, but only until a way opens" {
+  var scene = Scene.closed_in()
+  for _ in 0..3 {
+    expect scene.run_until(team => team.task == :waiting) is not none
+    expect scene.run_until(team => team.task == :probing(crossing)) == 8
+  }
+
+  scene.seen.show_hole(crossing - 2, false)
+  expect scene.run_until(team => team.task != :probing(crossing)) == 1
+  expect scene.run_until(team => team.at == crossing - 2) is not none
+}
+
+test "a party with room to move but no way out keeps trying, and crosses once the snow is sound" {
+  var scene = Scene.new(Temperament.all[each(0..4)], 500, false)
+  scene.seen.show_hole(crossing - 4, true)
+  expect scene.run_until(team => team.at == crossing) is none
+  expect scene.team.doubts.has(crossing)
+  scene.glacier.add_snow(5, 5000)
+  expect scene.run_until(is_across) is not none
+}
 
 // Ridge Camp lies to the south-east of this.
 const stand = cell(160, 62)
@@ -125,6 +152,12 @@ test "a party whose every way forward is weak or open goes back and round" {
   weak = [cell(159, 63), cell(160, 63), cell(161, 63)]
   holes = List.filled_by(each(1, 12), k => cell(161, 62 - k))
   var scene = Scene.among(weak, holes, Temperament.all[each(0..4)], 1)
+  expect scene.travel(each(false, true))
+}
+
+test "a party goes round the end of a long weak crack" {
+  weak = List.filled_by(41, k => cell(161, 50 + k))
+  var scene = Scene.among(weak, [], Temperament.all[each(0..4)], 1)
   expect scene.travel(each(false, true))
 }
 

@@ -133,6 +133,11 @@ pub fn Surface.is_blocked(self, cell: Cell) -> Bool {
   @ground[cell] == :rock or (@is_hole[cell] and not @has_ladder(cell))
 }
 
+// Whether a cell is no way to go, for someone who knows these ones to be too weak.
+pub fn Surface.bars(self, cell: Cell, weak: Set<Cell>) -> Bool {
+  @is_blocked(cell) or (weak.has(cell) and not @has_ladder(cell))
+}
+
 // When all of the ladders are out, the one that has lain longest is moved.
 pub fn Surface.lay(edit self, ladder: Ladder) {
   proved require @ladder_on(ladder.west, ladder.east) is none
