@@ -114,6 +114,7 @@ fn pick_camp(edit rng: Rng, is_depot: Bool) -> Camp {
 spec fn keeps_the_rules(before: Party, after: Party, seen: Surface, glacier: Ice) -> Bool {
   party.heeds_its_probe(before, after, seen)
     and party.keeps_its_doubts(before, after)
+    and party.knows_what_it_tried(before, after)
     and party.gets_hauled_out(before, after, glacier)
 }
 
@@ -147,6 +148,7 @@ pub fn Expedition.tick(edit self) {
 
 fn Expedition.move_party(edit self, k: Size) {
   claim keeps_the_rules((old @parties)[k], @parties[k], @seen, @glacier)
+  claim party.wastes_no_probe(@parties[k], @seen)
   claim every other in 0..party_count {
     other == k or identical(@parties[other], (old @parties)[other])
   }

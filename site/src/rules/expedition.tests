@@ -157,6 +157,26 @@ test "a thaw of the whole glacier brings many falls, and the packs still get thr
   expect thawed.books.delivered.sum() > delivered + 2000
 }
 
+test "no party is held up or repeats a probe while the viewer thaws the glacier and moves ladders" {
+  set_time_limit(5m)
+
+  var trip = Expedition.new(each(3, 5))
+  var watches = trip.parties.map(Watch.new)
+  for second in 0..240 {
+    if 40 <= second < 60 {
+      for cell in 0..grid.cell_count by 97 { trip.meddle(:warm, grid.center(cell)) }
+    }
+
+    trip.meddle(:ladder, grid.center(trip.parties[second].at))
+    for _ in 0..ticks_per_second {
+      trip.tick()
+      for k, team in trip.parties { watches[k].follow(team, trip.seen) }
+    }
+
+    expect watches.all(watch => watch.repeats == 0 and watch.ticks_here < 60 * ticks_per_second)
+  }
+}
+
 test "snow on a busy route sends parties back to probing" {
   var trip = Expedition.new(1)
   trip.run(40)
