@@ -23,7 +23,7 @@ pub fn twin_when(earliest: Int, is_ready: fn(World) -> Bool) -> World {
 }
 
 // An open page, and a twin of its camera.
-pub type Viewer { pub readonly tab: BrowserTab, lens: Camera }
+pub type Viewer { pub readonly tab: BrowserTab, pub readonly lens: Camera }
 
 pub fn open_at(shown: World) -> Viewer { open("/?second={shown.seconds().to_int_clamped()}") }
 
@@ -46,6 +46,18 @@ pub fn Viewer.draw(self) {
   @tab.set_gpu_drawing(true)
   wait(17ms)
   @tab.set_gpu_drawing(false)
+}
+
+pub fn Viewer.resize(edit self, width: Int, height: Int) {
+  @tab.resize(width, height)
+  @lens.resize(vec2(F32(width), F32(height)))
+  wait(40ms)
+}
+
+pub fn Viewer.show_all(edit self) {
+  if @tab.is_enabled("Show all") { @tab.click("Show all") }
+  @lens.show_all()
+  wait(40ms)
 }
 
 // Brings a place near to the middle of the window, at eight times the size.

@@ -11,8 +11,8 @@ import ./shapes { box, segment }
 
 pub const packs_per_crate = 40
 const crates_per_row = 7
-const most_crates = 49
-const tents_per_camp = 14
+pub const most_crates = 49
+pub const tents_per_camp = 14
 
 const tent_colors: [Rgb; 4] = [
   rgb(1.0, 0.56, 0.02), rgb(0.8, 0.05, 0.03), rgb(1.0, 0.3, 0.01), rgb(0.02, 0.4, 0.42),
