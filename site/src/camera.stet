@@ -1,6 +1,7 @@
 // Which part of the valley the window shows.
 import shading { Camera2d, Vec2, vec2 }
 import ./rules/grid
+import ./rules/valley { Camp }
 
 // The picture goes on into the mountains, beyond the rows that the rules use.
 const mountain_rows = 30
@@ -79,4 +80,22 @@ test "the view never leaves the scenery" (width: u16, height: u16, drags: [(i16,
   corner = lens.view().top_left - scenery.top_left
   beyond = corner + lens.view().size - scenery.size
   expect min(corner.x, corner.y) > -0.01 and max(beyond.x, beyond.y) < 0.01
+}
+
+test "in any window, and wherever the view was, Show all brings every camp into it" (
+  width: u16,
+  height: u16,
+  drags: [(i16, i16, u8)],
+) {
+  var lens = Camera.new()
+  lens.resize(vec2(F32(width), F32(height)))
+  for (x, y, tenths) in drags {
+    lens.drag(Vec2.zero(), vec2(F32(x), F32(y)), F32(tenths) / 10.0)
+  }
+
+  lens.show_all()
+  for camp in Camp.all {
+    middle = lens.point_over(camp.place())
+    expect 0.0 < middle.x < lens.window.x and 0.0 < middle.y < lens.window.y
+  }
 }

@@ -1,5 +1,4 @@
 // Whether the camps can be seen, in windows of different shapes.
-import shading { Vec2, vec2 }
 import test_tabs { BoundingBox, css }
 import ./looking { Viewer, open }
 import ./picture/camps { Prop }
@@ -55,5 +54,37 @@ test "on a phone, Show all brings every camp into the picture" {
     middle = page.lens.point_over(camp.place())
     expect 0.0 < middle.x < 390.0 and 0.0 < middle.y < 780.0
     expect page.color_at(camps.tent(camp, 0).at).b < 180
+  }
+}
+
+test "in a window of any shape, the zoom buttons are clear of the camps and the toolbar" {
+  set_time_limit(10m)
+
+  var page = open("/?second=0")
+  for width in [320, 390, 479, 480, 600, 681, 769, 844, 899, 900, 1024, 1366, 1920, 2560] {
+    for height in [280, 390, 480, 579, 580, 650, 780, 1080] {
+      page.resize(width, height)
+      page.show_all()
+      dock = page.tab.bounding_boxes(css(".dock > *"))
+      covered = under_zoom_buttons(page, parts_of_camps(page) + dock)
+      expect (width, height, covered.size) == (width, height, 0)
+      for label in page.tab.bounding_boxes(css(".camp")) {
+        expect 0.0 <= label.x <= F64(width) - label.width
+        expect 0.0 <= label.y <= F64(height) - label.height
+      }
+    }
+  }
+}
+
+test "Show all can be pressed whenever the view has been moved, even with no zoom" {
+  set_time_limit(10m)
+
+  page = open("/?second=0")
+  for button in ["Show all", "Zoom out"] {
+    expect page.tab.is_disabled(button)
+    for _ in 0..5 { page.tab.press_in(css("canvas"), "up") }
+    expect page.tab.bounding_boxes(css(".camp")).any(label => label.y > 540.0)
+    page.tab.click(button)
+    expect page.tab.bounding_boxes(css(".camp")).all(label => label.y < 500.0)
   }
 }
