@@ -84,5 +84,9 @@ canvas.tool-look { cursor: grab; }
   .toolbar button { min-width: 0; width: 35px; padding: 0; }
 }
 
+/* The zoom buttons keep to the corner, which camera.stet leaves clear of the camps, and the toolbar
+   makes room for them. On a phone they go above it, and between the camps if they can't go below. */
 .zoom { position: absolute; right: 0; bottom: 0; }
-@media (max-width: 960px) { .zoom { bottom: 130px; } }
+@media (480px <= width < 900px) { .toolbar { margin-right: 112px; } }
+@media (width < 480px) { .zoom { bottom: 130px; } .camp { padding: 0 5px; font-size: 10px; } }
+@media (width < 480px) and (height < 580px) { .zoom { right: calc(50% - 60px); } }

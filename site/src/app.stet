@@ -100,7 +100,7 @@ view Page() {
     <div class="zoom">
       <buttons.Buttons
         can_zoom_in={viewpoint.lens.zoom < camera.closest_zoom}
-        can_zoom_out={viewpoint.lens.zoom > 1.0}
+        can_zoom_out={not viewpoint.lens.is_showing_all()}
         on.zoom={viewpoint.zoom_by(value)}
       />
     </div>

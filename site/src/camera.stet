@@ -11,19 +11,39 @@ pub const scenery = Camera2d {
   size: vec2(F32(grid.columns), F32(grid.rows + 2 * mountain_rows)),
 }
 
+const middle = scenery.top_left + scenery.size / 2.0
+
 pub const closest_zoom: F32 = 12.0
 
-// `window` is in CSS pixels. At a zoom of 1, the scenery just covers it.
+// The camps, down to the top of the last label, are within this many rows about the middle.
+const camp_rows: F32 = 75.0
+
+// The counts above the camps take this many pixels, and so do a label and the zoom buttons below.
+const margin: F32 = 64.0
+
+// `window` is in CSS pixels. At a zoom of 1, the scenery just covers it. A tall window or a very
+// wide one needs less than that to show all of the camps.
 pub type Camera {
-  pub readonly center: Vec2 = scenery.top_left + scenery.size / 2.0,
+  pub readonly center: Vec2 = middle,
   pub readonly zoom: F32 = 1.0,
   pub readonly window: Vec2 = vec2(1280.0, 720.0),
 }
 
 pub fn Camera.new() -> Camera { Camera {} }
 
-pub fn Camera.pixels_per_cell(self) -> F32 {
-  max(@window.x / scenery.size.x, @window.y / scenery.size.y) * @zoom
+fn Camera.covering_scale(self) -> F32 {
+  max(@window.x / scenery.size.x, @window.y / scenery.size.y)
+}
+
+pub fn Camera.pixels_per_cell(self) -> F32 { @covering_scale() * @zoom }
+
+pub fn Camera.widest_zoom(self) -> F32 {
+  clear_height = max(@window.y - 2.0 * margin, @window.y / 2.0)
+  min(@window.x / scenery.size.x, clear_height / camp_rows) / @covering_scale()
+}
+
+pub fn Camera.is_showing_all(self) -> Bool {
+  @zoom == @widest_zoom() and (@center - middle).length() * @pixels_per_cell() < 0.5
 }
 
 pub fn Camera.view(self) -> Camera2d {
@@ -40,24 +60,28 @@ pub fn Camera.point_over(self, place: Vec2) -> Vec2 {
   (place - @view().top_left) * @pixels_per_cell()
 }
 
+// A view that has backed away to show all of the camps goes on showing them.
 pub fn Camera.resize(edit self, window: Vec2) {
+  has_backed_away = @zoom < 1.0 and @is_showing_all()
   @window = window.max(vec2(1.0, 1.0))
+  @zoom = if has_backed_away { @widest_zoom() } else { max(@zoom, @widest_zoom()) }
   @look_at(@center)
 }
 
 // What was under `from` ends up under `to`, and `scale` times as large, as far as the edges allow.
 pub fn Camera.drag(edit self, from: Vec2, to: Vec2, scale: F32) {
   held = @place_under(from)
-  @zoom = (@zoom * scale).clamp(1.0, closest_zoom)
+  @zoom = (@zoom * scale).clamp(@widest_zoom(), closest_zoom)
   @look_at(@center + held - @place_under(to))
 }
 
 pub fn Camera.zoom_by(edit self, scale: F32) { @drag(@window / 2.0, @window / 2.0, scale) }
 
-pub fn Camera.show_all(edit self) { self = Camera { window: @window } }
+pub fn Camera.show_all(edit self) { (@center, @zoom) = (middle, @widest_zoom()) }
 
+// If the view is wider or taller than the scenery, the scenery stays in the middle of it.
 pub fn Camera.look_at(edit self, place: Vec2) {
-  half = @view().size / 2.0
+  half = @view().size.min(scenery.size) / 2.0
   @center = place.max(scenery.top_left + half).min(scenery.top_left + scenery.size - half)
 }
 
@@ -70,7 +94,11 @@ test "zooming keeps the same place under the pointer" {
   expect (lens.point_over(place) - point).length() < 0.01
 }
 
-test "the view never leaves the scenery" (width: u16, height: u16, drags: [(i16, i16, u8)]) {
+test "the view never leaves the scenery, unless it has backed away and holds it in the middle" (
+  width: u16,
+  height: u16,
+  drags: [(i16, i16, u8)],
+) {
   var lens = Camera.new()
   lens.resize(vec2(F32(width), F32(height)))
   for (x, y, tenths) in drags {
@@ -79,7 +107,8 @@ test "the view never leaves the scenery" (width: u16, height: u16, drags: [(i16,
 
   corner = lens.view().top_left - scenery.top_left
   beyond = corner + lens.view().size - scenery.size
-  expect min(corner.x, corner.y) > -0.01 and max(beyond.x, beyond.y) < 0.01
+  expect (corner.x > -0.01 and beyond.x < 0.01) or (lens.zoom < 1.0 and lens.center.x == middle.x)
+  expect (corner.y > -0.01 and beyond.y < 0.01) or (lens.zoom < 1.0 and lens.center.y == middle.y)
 }
 
 test "in any window, and wherever the view was, Show all brings every camp into it" (
@@ -95,7 +124,18 @@ test "in any window, and wherever the view was, Show all brings every camp into 
 
   lens.show_all()
   for camp in Camp.all {
-    middle = lens.point_over(camp.place())
-    expect 0.0 < middle.x < lens.window.x and 0.0 < middle.y < lens.window.y
+    point = lens.point_over(camp.place())
+    expect 0.0 < point.x < lens.window.x and 0.0 < point.y < lens.window.y
+  }
+}
+
+test "a phone that's showing all of the camps still does when it's turned" {
+  var lens = Camera.new()
+  lens.resize(vec2(390.0, 780.0))
+  expect lens.zoom == 1.0 and not lens.is_showing_all()
+  lens.show_all()
+  for window in [vec2(780.0, 390.0), vec2(390.0, 780.0)] {
+    lens.resize(window)
+    expect lens.is_showing_all()
   }
 }

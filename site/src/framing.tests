@@ -1,4 +1,5 @@
 // Whether the camps can be seen, in windows of different shapes.
+import shading { vec2 }
 import test_tabs { BoundingBox, css }
 import ./looking { Viewer, open }
 import ./picture/camps { Prop }
@@ -54,6 +55,11 @@ test "on a phone, Show all brings every camp into the picture" {
     middle = page.lens.point_over(camp.place())
     expect 0.0 < middle.x < 390.0 and 0.0 < middle.y < 780.0
     expect page.color_at(camps.tent(camp, 0).at).b < 180
+  }
+
+  // Beyond the mountains there's only cloud.
+  for place in [vec2(96.0, -90.0), vec2(96.0, 200.0)] {
+    expect page.colors_round(place, 60.0).all(color => color.is_snow())
   }
 }
 

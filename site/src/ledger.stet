@@ -1,9 +1,13 @@
 // The title and the counts along the top of the window, and a label on each camp.
 import icons { Icon }
 import shading { vec2 }
+import ./rules/grid
 import ./rules/valley { Camp }
 import ./tally { Tally }
 import ./viewpoint
+
+// In pixels.
+const half_label_width: F32 = 56.0
 
 pub view Ledger(counts: Tally) {
   <header class="ledger">
@@ -41,10 +45,14 @@ view Figure(label: Str, count: Int) {
   <div><dt>{label}</dt><dd>{count.with_commas()}</dd></div>
 }
 
+// When the glacier is drawn small, a label moves in from its edge so as not to be cut off.
 pub view CampLabels(counts: Tally) {
+  west = viewpoint.lens.point_over(vec2(0.0, 0.0)).x
+  east = viewpoint.lens.point_over(vec2(F32(grid.columns), 0.0)).x
   for camp in Camp.all {
     point = viewpoint.lens.point_over(camp.place() + vec2(0.0, 9.0))
-    <p class="camp" style.left="{point.x}px" style.top="{point.y}px">
+    left = min(max(point.x, west + half_label_width), east - half_label_width)
+    <p class="camp" style.left="{left}px" style.top="{point.y}px">
       "{camp.title} "<b>{counts.stocks[Int(camp)].with_commas()}</b>
     </p>
   }

@@ -46,10 +46,10 @@ pub fn resize(size: Vec2) {
   if size != @lens.window { @lens.resize(size) }
 }
 
-// A scale of 0 asks for the whole glacier.
+// A scale of 0 asks for the whole glacier, and so does zooming out from as far as the view goes.
 pub fn zoom_by(scale: F64) {
   @is_closing_in = false
-  if scale == 0.0 {
+  if scale == 0.0 or (scale < 1.0 and @lens.zoom == @lens.widest_zoom()) {
     follow(none)
     @lens.show_all()
   } else {

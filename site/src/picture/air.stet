@@ -1,12 +1,14 @@
-// What's drawn over everything else: falling snow, the haze of a warmed slope, and the brush's
-// ring.
+// What's drawn over everything else: falling snow, the haze of a warmed slope, the cloud round the
+// scenery, and the brush's ring.
 import gpu
 import graphics { Grid, RenderPass }
 import shading { Rgba, Vec2, abs, floor, noise, random, rgb, saturate, sin, smoothstep, vec2 }
+import ../camera { scenery }
 import ../rules/grid
 import ../rules/weather { Tile }
 import ./light { Light }
 import ./shapes { over }
+import ./terrain
 
 const warm_haze = rgb(1.1, 0.5, 0.25)
 const ring_color = rgb(0.02, 0.06, 0.16)
@@ -63,6 +65,20 @@ fn flake(at: Vec2, snowfall: F32) -> F32 {
   center = square + 0.2 + vec2(random(seed), random(seed + 1)) * 0.6
   smoothstep(0.13, 0.05, (at - center).length())
     * saturate((snowfall * 1.3 - random(seed + 2)) * 6.0)
+}
+
+// Only a view that has backed away beyond the scenery has any of this in it.
+pub fn draw_cloud(edit pass: RenderPass, light: Light) {
+  spare = pass.camera.size - scenery.size
+  if max(spare.x, spare.y) < 0.01 { return }
+  pass.fill_with_alpha(:premultiplied, pixel => {
+    place = pixel.position_2d()
+    beyond = (place - terrain.reflected(place)).length() / 2.0
+    drifted = terrain.turned(place) * 0.03 - vec2(0.011, 0.004) * light.time
+    billows = noise(drifted) * 0.55 + noise(drifted * 2.3) * 0.3 + noise(drifted * 5.9) * 0.15
+    (light.sky + light.sun * (0.25 + billows * 0.85)).opaque()
+      * smoothstep(0.0, 26.0 - billows * 20.0, beyond)
+  })
 }
 
 pub fn draw_ring(edit pass: RenderPass, ring: Ring, light: Light) {

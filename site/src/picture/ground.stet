@@ -2,7 +2,7 @@
 import graphics { Texture }
 import shading { Camera2d, Rgb, Rgba, Vec2, abs, noise, rgb, rgba, saturate, smoothstep, vec2 }
 import ./light { Light, lamplight }
-import ./terrain { look_up, turned }
+import ./terrain { look_up, reflected, turned }
 
 const snow = rgb(0.93, 0.95, 0.98)
 const wet_snow = rgb(1.2, 0.84, 0.66)
@@ -25,7 +25,7 @@ pub fn color_at(
   view: Camera2d,
   light: Light,
 ) -> Rgb {
-  (ground, sky) = (look_up(land, place), look_up(sunshine, place))
+  (ground, sky) = (look_up(land, reflected(place)), look_up(sunshine, reflected(place)))
   (sun, warmth) = (sky.r, sky.g)
 
   // Small bumps are lit by comparing the height here with that a little way toward the sun.

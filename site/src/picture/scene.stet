@@ -85,6 +85,7 @@ pub fn Scene.draw(self, canvas: HTMLCanvasElement, shown: World, sight: Sight) {
     falls.draw(edit pass, Buffer.of(falls.gather(shown)), light)
     helicopter.draw(edit pass, flying, light)
     air.draw(edit pass, @tiles, light)
+    air.draw_cloud(edit pass, light)
     if followed is some(k) { air.draw_ring(edit pass, ring_round(shown, k), light) }
     if preview is :ring(ring) { air.draw_ring(edit pass, ring, light) }
   })

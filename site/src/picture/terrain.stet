@@ -54,6 +54,11 @@ pub fn look_up(map: Texture, place: Vec2) -> Rgba {
   map.sample((place - scenery.top_left) / scenery.size)
 }
 
+// The survey ends with the scenery. What's beyond is its reflection, which is soon lost in cloud.
+pub fn reflected(place: Vec2) -> Vec2 {
+  place.max(scenery.top_left).min(scenery.top_left + scenery.size) * 2.0 - place
+}
+
 // A map of how much sun gets past the mountains and the clouds, in red, and of the warmth in green.
 pub fn sunshine(edit frame: Frame, land: Texture, tiles: Grid<Tile>, light: Light) -> Texture {
   frame.render_to_texture(384, 336, shading.transparent, (edit pass) => {
