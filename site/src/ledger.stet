@@ -49,6 +49,7 @@ view Figure(label: Str, count: Int) {
 pub view CampLabels(counts: Tally) {
   west = viewpoint.lens.point_over(vec2(0.0, 0.0)).x
   east = viewpoint.lens.point_over(vec2(F32(grid.columns), 0.0)).x
+
   for camp in Camp.all {
     point = viewpoint.lens.point_over(camp.place() + vec2(0.0, 9.0))
     left = min(max(point.x, west + half_label_width), east - half_label_width)

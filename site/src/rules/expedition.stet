@@ -188,6 +188,11 @@ fn show_holes(glacier: Ice, edit seen: Surface) {
 pub fn Expedition.move_ladder(edit self, place: Vec2) {
   // A tap lifts one ladder at most.
   claim @seen.ladders.size >= old @seen.ladders.size - 1
+  claim every one in old @seen.ladders {
+    every other in old @seen.ladders {
+      one == other or @seen.ladders.has(one) or @seen.ladders.has(other)
+    }
+  }
 
   // Once a tap has laid a ladder, another at the same place lifts that one.
   claim if ladders.effect_at(place, @glacier, old @seen) is :lay(site) {

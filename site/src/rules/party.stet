@@ -46,10 +46,22 @@ pub fn Party.is_hauling(self) -> Bool { @task == :hauling }
 // Each cell round it is rock, or is an open hole or snow that it has found too weak, with no
 // ladder.
 pub fn Party.is_closed_in(self, seen: Surface) -> Bool {
+  claim result == every near: Cell {
+    if are_adjacent(near, @at) {
+      seen.is_blocked(near) or (@doubts.has(near) and not seen.has_ladder(near))
+    }
+  }
+
   grid.bearings.all(bearing => {
     near = grid.neighbor(@at, bearing) else return true
     seen.bars(near, @doubts)
   })
+}
+
+spec fn are_adjacent(one: Cell, other: Cell) -> Bool {
+  one != other
+    and -1 <= grid.column_of(one) - grid.column_of(other) <= 1
+    and -1 <= grid.row_of(one) - grid.row_of(other) <= 1
 }
 
 // The party never moves onto snow that its probe has found too weak. It may use a ladder there.
