@@ -143,6 +143,7 @@ pub fn Expedition.tick(edit self) {
     @move_party(k)
   }
 
+  @catch_falls()
   show_holes(@glacier, edit @seen)
 }
 
@@ -166,6 +167,15 @@ fn Expedition.move_party(edit self, k: Size) {
     guide = set_out(team.navigator.temperament, camp, edit @rng)
     rest = book_departure(edit @next_departures[Int(camp)], camp, @seen.now)
     team.prepare(@books.exchange(camp, team.load), guide, rest)
+  }
+}
+
+// A drop can tear down the bridge under a party that has already had its turn.
+fn Expedition.catch_falls(edit self) {
+  for edit team in @parties {
+    if team.is_hauling() { continue }
+    team.fall_if_over_hole(@glacier, @seen)
+    if team.is_hauling() { @falls += 1 }
   }
 }
 

@@ -188,3 +188,21 @@ test "snow on a busy route sends parties back to probing" {
 
   expect trip.parties.count(team => team.task is :probing(_)) > before + 15
 }
+
+// ## Tears
+
+test "a party whose bridge is torn down by another's fall goes in at once" {
+  set_time_limit(5m)
+
+  var trip = Expedition.new(5), bystanders = 0
+  for _ in 0..10 * 60 * ticks_per_second {
+    before = trip.parties.map(team => (team.at, team.is_hauling()))
+    trip.tick()
+    for k, team in trip.parties {
+      expect team.is_hauling() or not trip.glacier.is_open(team.at)
+      if team.is_hauling() and before[k] == (team.at, false) { bystanders += 1 }
+    }
+  }
+
+  expect bystanders > 50
+}

@@ -132,6 +132,10 @@ pub fn Party.tick(edit self, edit glacier: Ice, edit seen: Surface, way: Chart) 
 
   footing = glacier.footing(@touched_cell())
   if @act(footing, edit seen, way) is some(trodden) { glacier.tread(trodden, @wear()) }
+  @fall_if_over_hole(glacier, seen)
+}
+
+pub fn Party.fall_if_over_hole(edit self, glacier: Ice, seen: Surface) {
   if glacier.is_open(@at) and not seen.has_ladder(@at) and not @is_hauling() {
     @begin(:hauling, hauling_ticks)
   }
