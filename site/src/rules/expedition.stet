@@ -128,6 +128,7 @@ pub fn Expedition.tick(edit self) {
   @helicopter.tick(edit @books)
   @sky.tick(edit @glacier, edit @seen)
   if @seen.now % ticks_per_second == 0 { @glacier.drift(drift) }
+  show_holes(@glacier, edit @seen)
   if @seen.now % ticks_per_chart == 0 {
     k = @seen.now / ticks_per_chart % chart.route_count
     @charts[k] = Chart.new(@seen, Route.numbered(k))
@@ -144,7 +145,6 @@ pub fn Expedition.tick(edit self) {
   }
 
   @catch_falls()
-  show_holes(@glacier, edit @seen)
 }
 
 fn Expedition.move_party(edit self, k: Size) {
@@ -160,7 +160,13 @@ fn Expedition.move_party(edit self, k: Size) {
   edit team = @parties[k]
   was_hauling = team.is_hauling()
   team.tick(edit @glacier, edit @seen, @charts[team.navigator.route.number()])
-  if team.is_hauling() and not was_hauling { @falls += 1 }
+  if team.is_hauling() and not was_hauling {
+    @falls += 1
+
+    // Those whose turn is still to come mustn't step into what this fall has opened.
+    show_holes(@glacier, edit @seen)
+  }
+
   if was_hauling and not team.is_hauling() { @rescues += 1 }
   if team.has_arrived() {
     camp = team.navigator.route.goal

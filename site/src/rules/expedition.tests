@@ -1,3 +1,4 @@
+import ./fixtures { cell, ice_with_crack }
 import ./grid
 import ./watching { Watch }
 
@@ -205,4 +206,40 @@ test "a party whose bridge is torn down by another's fall goes in at once" {
   }
 
   expect bystanders > 50
+}
+
+// An expedition on other ice, with these parties out and the rest asleep at a depot.
+fn Expedition.staged(take glacier: Ice, take parties: List<Party>) -> Expedition {
+  var sleeper = bound_for_dome(Camp.north_depot.cell(), :bold)
+  sleeper.prepare(0, copy sleeper.navigator, 100_000)
+  parties.grow_by(party_count - parties.size, sleeper)
+  seen = Surface.new()
+  charts = List.filled_by(chart.route_count, k => Chart.new(seen, Route.numbered(k)))
+  Expedition { ..Expedition.new(0), glacier, seen, parties, charts, books: Stores.new() }
+}
+
+fn bound_for_dome(at: Cell, temperament: Temperament) -> Party {
+  Party.new(at, 0, Navigator.new(temperament, Route { goal: :dome_camp }, 1))
+}
+
+// One party probes a bridge, finds it sound, and begins to step onto it. Three rows away, another
+// follows a track onto one that's as thin as paper. Both feet come down in the same tick.
+test "a sound bridge that's torn down takes whoever is on it, but nobody steps in after" {
+  (prober, follower) = each((0, 1), (1, 0))
+  var pair = List.filled(2, bound_for_dome(cell(159, 55), :wary))
+  pair[follower] = bound_for_dome(cell(159, 52), :bold)
+  pair[follower].prepare(0, copy pair[follower].navigator, party.probing_ticks + 1)
+  var glacier = ice_with_crack(160, 45, 65, 3000)
+  glacier.thaw(52 - 45, 3000)
+  var trip = Expedition.staged(glacier, pair)
+  for column in 160..170 { trip.seen.leave_track(cell(column, 52)) }
+  trip.charts.fill(Chart.new(trip.seen, Route { goal: :dome_camp }))
+  for _ in 0..party.probing_ticks + 4 { trip.tick() }
+  expect trip.parties[prober].task == :stepping(cell(160, 55))
+  expect trip.parties[..2].all(team => team.ticks_left == 0) and trip.falls == 0
+
+  trip.tick()
+  expect trip.parties[follower].is_hauling() and trip.glacier.is_open(cell(160, 55))
+  expect (trip.parties[prober].at, trip.parties[prober].is_hauling())
+    == if prober < follower { (cell(160, 55), true) } else { (cell(159, 55), false) }
 }
