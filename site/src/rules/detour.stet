@@ -12,9 +12,15 @@ fn is_better(one: Lead, other: Lead) -> Bool { one.estimate < other.estimate }
 // The first step of the best way to any cell that's nearer to camp than `obstacle` is, if there's
 // such a way. This is the A* search.
 pub fn first_step(start: Cell, obstacle: Cell, way: Chart, is_barred: fn(Cell) -> Bool) -> Cell? {
+  claim if result is some(cell) { grid.are_adjacent(cell, start) }
+
   var leads = Heap<Lead>(), explored = Set<Cell>()
   leads.push(Lead { first: start, end: start, effort: 0, estimate: 0 }, is_better)
   while leads.pop(is_better) is some(lead) {
+    invariant every queued in leads.items() {
+      queued.end == start or grid.are_adjacent(queued.first, start)
+    }
+
     if not explored.add(lead.end) { continue }
     if lead.end != start and way.remaining[lead.end] < way.remaining[obstacle] { return lead.first }
     for bearing in grid.bearings {

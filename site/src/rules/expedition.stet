@@ -112,7 +112,8 @@ fn pick_camp(edit rng: Rng, is_depot: Bool) -> Camp {
 
 // What a party has to keep to, from one tick to the next.
 spec fn keeps_the_rules(before: Party, after: Party, seen: Surface, glacier: Ice) -> Bool {
-  party.heeds_its_probe(before, after, seen)
+  party.goes_step_by_step(before, after, glacier)
+    and party.heeds_its_probe(before, after, seen)
     and party.keeps_its_doubts(before, after)
     and party.knows_what_it_tried(before, after)
     and party.gets_hauled_out(before, after, glacier)

@@ -33,6 +33,13 @@ pub fn neighbor(cell: Cell, bearing: Bearing) -> Cell? {
   cell_at(column_of(cell) + bearing.east, row_of(cell) + bearing.south)
 }
 
+// They share a side or a corner.
+pub spec fn are_adjacent(one: Cell, other: Cell) -> Bool {
+  one != other
+    and -1 <= column_of(one) - column_of(other) <= 1
+    and -1 <= row_of(one) - row_of(other) <= 1
+}
+
 pub fn is_on_rim(cell: Cell) -> Bool {
   not (0 < column_of(cell) < columns - 1 and 0 < row_of(cell) < rows - 1)
 }

@@ -52,6 +52,8 @@ pub fn Navigator.choose(
   doubts: Set<Cell> = Set(),
   ruled_out: Set<Cell> = Set(),
 ) -> Cell? {
+  claim if result is some(cell) { grid.are_adjacent(cell, at) }
+
   @choices += 1
   next = try (@go_ahead(at, seen, way, ruled_out) else @go_round(at, seen, way, doubts, ruled_out))
   if seen.is_crowded(next, @stream()) and @waits < patience {
@@ -144,6 +146,8 @@ fn Navigator.follow_chart(
 
 // The neighbor with the lowest score. One whose score is none is out of the question.
 fn best_neighbor(at: Cell, score: fn(Cell, Bearing) -> F32?) -> Cell? {
+  claim if result is some(cell) { grid.are_adjacent(cell, at) }
+
   var best: Cell? = none, lowest = F32.infinity()
   for bearing in grid.bearings {
     cell = grid.neighbor(at, bearing) else continue

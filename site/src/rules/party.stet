@@ -2,7 +2,7 @@
 // first, takes it, and deals with what comes of that. The others walk in the leader's footprints,
 // so a party is only ever on one cell.
 import ./chart { Chart }
-import ./grid { Cell }
+import ./grid { Cell, are_adjacent }
 import ./ice { Footing, Ice, Wear }
 import ./navigator { Navigator }
 import ./surface { Surface }
@@ -31,6 +31,8 @@ pub type Party {
   pub readonly ticks_left: Size = 0,
 }
   claim if @task == :hauling { @ticks_left < hauling_ticks }
+  // It probes or steps only on a cell beside its own.
+  claim if @task is :probing(cell) | :stepping(cell) { are_adjacent(cell, @at) }
 
 pub fn Party.new(at: Cell, load: Load, navigator: Navigator) -> Party {
   Party { at, anchor: at, load, navigator }
@@ -42,6 +44,9 @@ pub spec fn Party.fits(self, glacier: Ice) -> Bool {
 }
 
 pub fn Party.is_hauling(self) -> Bool { @task == :hauling }
+
+// Its next turn is the last of this task.
+pub spec fn Party.finishes(self, task: Task) -> Bool { @task == task and @ticks_left == 0 }
 
 // Each cell round it is rock, or is an open hole or snow that it has found too weak, with no
 // ladder.
@@ -58,10 +63,14 @@ pub fn Party.is_closed_in(self, seen: Surface) -> Bool {
   })
 }
 
-spec fn are_adjacent(one: Cell, other: Cell) -> Bool {
-  one != other
-    and -1 <= grid.column_of(one) - grid.column_of(other) <= 1
-    and -1 <= grid.row_of(one) - grid.row_of(other) <= 1
+// It moves only by finishing a step to a cell beside its own, or by being hauled to its anchor.
+// That is the last firm ice that it stood on.
+pub spec fn goes_step_by_step(before: Party, after: Party, glacier: Ice) -> Bool {
+  has_stepped = before.finishes(:stepping(after.at)) and are_adjacent(after.at, before.at)
+  was_hauled = before.finishes(:hauling) and after.at == before.anchor
+  (after.at == before.at or has_stepped or was_hauled)
+    and after.anchor
+      == if has_stepped and glacier.is_firm(after.at) { after.at } else { before.anchor }
 }
 
 // The party never moves onto snow that its probe has found too weak. It may use a ladder there.
@@ -82,7 +91,7 @@ pub spec fn wastes_no_probe(team: Party, seen: Surface) -> Bool {
 // A cell counts as tried from when a probe finds it weak, until the party moves or finds it sound.
 pub spec fn knows_what_it_tried(before: Party, after: Party) -> Bool {
   after.at != before.at or every cell in after.doubts {
-    was_probed = before.task == :probing(cell) and before.ticks_left == 0
+    was_probed = before.finishes(:probing(cell))
     if was_probed or before.tried.has(cell) { after.tried.has(cell) }
   }
 }
@@ -103,6 +112,7 @@ pub fn Party.tick(edit self, edit glacier: Ice, edit seen: Surface, way: Chart) 
   claim @fits(glacier) and identical(glacier.span_at, old glacier.span_at)
   claim identical(seen.ladders, old seen.ladders)
   claim @load == old @load
+  claim goes_step_by_step(old self, self, glacier)
   claim heeds_its_probe(old self, self, seen)
   claim wastes_no_probe(self, seen) and knows_what_it_tried(old self, self)
   claim gets_hauled_out(old self, self, glacier)
@@ -175,6 +185,7 @@ fn Party.act(edit self, footing: Footing, edit seen: Surface, way: Chart) -> Cel
 
 fn Party.begin(edit self, task: Task, ticks: Size) {
   proved require ticks > 0 and (task != :hauling or ticks <= hauling_ticks)
+  proved require if task is :probing(cell) | :stepping(cell) { are_adjacent(cell, @at) }
 
   (@task, @duration, @ticks_left) = (task, ticks, ticks - 1)
 }
@@ -199,6 +210,8 @@ fn Party.may_probe(self, cell: Cell, seen: Surface) -> Bool {
 }
 
 fn Party.read_probe(edit self, cell: Cell, footing: Footing, edit seen: Surface) {
+  proved require are_adjacent(cell, @at)
+
   if footing != :weak {
     _ = @doubts.swap_remove(cell)
     _ = @tried.swap_remove(cell)
@@ -213,6 +226,8 @@ fn Party.read_probe(edit self, cell: Cell, footing: Footing, edit seen: Surface)
 }
 
 fn Party.begin_step(edit self, cell: Cell) {
+  proved require are_adjacent(cell, @at)
+
   is_diagonal =
     grid.row_of(cell) != grid.row_of(@at) and grid.column_of(cell) != grid.column_of(@at)
   straight = if @load > 0 { 5 } else { 4 }
@@ -230,7 +245,7 @@ fn Party.step(edit self, cell: Cell, footing: Footing, edit seen: Surface) {
 
 fn Party.move_to(edit self, cell: Cell) {
   if cell != @at { @tried.clear() }
-  @at = cell
+  (@at, @task) = (cell, :waiting)
 }
 
 fn Party.wear(self) -> Wear { 70 + @load * 15 }
