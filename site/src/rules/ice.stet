@@ -33,8 +33,10 @@ pub type Ice {
   claim every found in @span_at {
     if found is some(k) { k < @spans.size }
   }
-  // Firm ice stays firm.
-  claim every method { identical(@span_at, old @span_at) }
+  // Firm ice stays firm, and the cracks stay where they are.
+  claim every method {
+    identical(@span_at, old @span_at) and identical(@spans, old @spans)
+  }
 
 pub fn Ice.new(take spans: List<Span>) -> Ice {
   var span_at = List<Size?>.filled(grid.cell_count, none)
@@ -75,6 +77,27 @@ pub fn Ice.footing(self, cell: Cell) -> Footing {
   if @is_firm(cell) { :firm } else if @is_sound(cell) { :sound } else { :weak }
 }
 
+// Whether a drop at one cell could tear down the bridge at another.
+pub spec fn Ice.can_tear(self, from: Cell, to: Cell) -> Bool {
+  @span_at[from] is some(one) and @span_at[to] is some(other) and is_in_reach(@spans, one, other)
+}
+
+// Two spans are on the same crack, and at most seven rows apart.
+spec fn is_in_reach(spans: [Span], one: Int, other: Int) -> Bool {
+  (first, last) = (min(one, other), max(one, other))
+  0 <= first
+    and last < spans.size
+    and last - first <= 7
+    and every k in first..last { spans[k].leads_to(spans[k + 1]) }
+}
+
+spec fn is_torn_only_near(dropped: Int, before: Ice, after: Ice) -> Bool {
+  after.bridges.size == before.bridges.size and every k in 0..after.bridges.size {
+    (was, now) = (before.bridges[k].thickness, after.bridges[k].thickness)
+    now == was or (now < was and is_in_reach(before.spans, dropped, k))
+  }
+}
+
 // A party crosses a cell.
 pub fn Ice.tread(edit self, cell: Cell, wear: Wear) {
   // Every crossing wears a bridge down, or drops it.
@@ -82,8 +105,14 @@ pub fn Ice.tread(edit self, cell: Cell, wear: Wear) {
     @is_open(cell) or @thickness(cell) == old @thickness(cell) - wear
   }
 
-  // A probe can be trusted: what it would call sound bears the next crossing.
+  // What a probe would call sound bears the next crossing, though a tear may take it first.
   claim if old @is_sound(cell) { not @is_open(cell) }
+
+  // A crossing mends nothing. It opens other cells only by a drop, and only within a tear's reach.
+  claim every other: Cell { @thickness(other) <= old @thickness(other) }
+  claim every other: Cell {
+    if @is_open(other) and not old @is_open(other) { @is_open(cell) and @can_tear(cell, other) }
+  }
 
   k = @span_at[cell] else return
   if @bridges[k].thickness > wear {
@@ -98,8 +127,16 @@ pub fn Ice.tread(edit self, cell: Cell, wear: Wear) {
 // Runs along the crack from a dropped bridge. The hole is shallower toward its ends, so it fills
 // from there.
 fn Ice.tear(edit self, dropped: Size, direction: Int) {
+  proved require direction is 1 | -1
+  claim is_torn_only_near(dropped, old self, self)
+
   var force = tearing_force
   for distance in 1..=longest_tear {
+    spec reached = dropped + (distance - 1) * direction
+
+    invariant distance == 1 or is_in_reach(@spans, dropped, reached)
+    invariant is_torn_only_near(dropped, old self, self)
+
     (last, next) = (dropped + (distance - 1) * direction, dropped + distance * direction)
     if not @are_joined(min(last, next), max(last, next)) { return }
     edit bridge = @bridges[next]
@@ -115,6 +152,8 @@ pub fn Ice.are_joined(self, north: Int, south: Int) -> Bool {
 
 // Wind and frost slowly mend every bridge.
 pub fn Ice.drift(edit self, amount: u16) {
+  claim every cell: Cell { @thickness(cell) >= old @thickness(cell) }
+
   for edit bridge in @bridges {
     if bridge.thickness < bridge.natural {
       bridge.thickness = min(bridge.thickness + amount, bridge.natural)

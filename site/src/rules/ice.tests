@@ -1,4 +1,4 @@
-import ./fixtures { cell, ice_with_crack }
+import ./fixtures { cell, ice_with_bridges, ice_with_crack }
 
 fn open_rows(glacier: Ice) -> List<Int> {
   List.filled_by(grid.rows, row => row).filter(row => glacier.is_open(cell(50, row)))
@@ -22,6 +22,15 @@ test "a tear runs further through thin bridges, and stops at the crack's end" {
   thin.tread(cell(50, 45), 100)
   expect open_rows(thick) == [43, 44, 45, 46, 47]
   expect open_rows(thin) == [43, 44, 45, 46, 47, 48, 49, 50, 51, 52]
+}
+
+test "a tear takes sound bridges too, but never crosses to another crack" {
+  var glacier = ice_with_bridges([cell(50, 44), cell(50, 45), cell(54, 46), cell(54, 47)], sound)
+  glacier.tread(cell(50, 45), sound - 1)
+  expect glacier.is_sound(cell(50, 44))
+  glacier.tread(cell(50, 45), 1)
+  expect open_rows(glacier) == [44, 45]
+  expect glacier.thickness(cell(54, 46)) == sound
 }
 
 test "drift fills a hole from its ends, and leaves a bridge that's too weak to cross" {

@@ -1,6 +1,6 @@
 // Warmth and snowfall. The viewer brings most of both, and now and then a squall blows through.
 import shading { Vec2, mix, random, smoothstep, vec2 }
-import ./grid
+import ./grid { Cell }
 import ./ice { Ice }
 import ./surface { Surface, ticks_per_second }
 
@@ -65,6 +65,11 @@ fn Weather.brush(edit self, place: Vec2, radius: F32, paint: fn(edit Tile, F32))
 
 pub fn Weather.tick(edit self, edit glacier: Ice, edit seen: Surface) {
   claim identical(glacier.span_at, old glacier.span_at)
+
+  // No weather opens a bridge.
+  claim every cell: Cell {
+    if glacier.is_open(cell) { (old glacier).is_open(cell) }
+  }
 
   if squall_at(seen.now) is some(place) { @snow(place, 0.04, radius: 24.0) }
   for k in 0..glacier.spans.size {
