@@ -45,6 +45,12 @@ pub type Expedition {
   claim @parties.size == party_count
   claim @falls == @rescues + @parties.count(Party.is_hauling)
   claim every team in @parties { team.fits(@glacier) }
+  claim shows_the_holes(@seen, @glacier)
+
+// The holes that climbers see are just the ones that are open.
+spec fn shows_the_holes(seen: Surface, glacier: Ice) -> Bool {
+  every cell: Cell { seen.is_hole[cell] == glacier.is_open(cell) }
+}
 
 pub fn load_of(team: Party) -> Int { team.load }
 
@@ -196,8 +202,23 @@ fn book_departure(edit next_departure: Int, camp: Camp, now: Int) -> Size {
 
 // An open hole is the one thing about the ice that can be seen.
 fn show_holes(glacier: Ice, edit seen: Surface) {
+  proved require every cell: Cell { not (seen.is_hole[cell] and glacier.is_firm(cell)) }
+  claim shows_the_holes(seen, glacier)
+
   for k, span in glacier.spans {
-    for cell in span.west..=span.east { seen.show_hole(cell, glacier.bridges[k].thickness <= 0) }
+    invariant every done: Cell {
+      if (glacier.span_at[done] else -1) < k { seen.is_hole[done] == glacier.is_open(done) }
+    }
+
+    for cell in span.west..span.east + 1 {
+      invariant every done: Cell {
+        if (glacier.span_at[done] else -1) < k or span.west <= done < cell {
+          seen.is_hole[done] == glacier.is_open(done)
+        }
+      }
+
+      seen.show_hole(cell, glacier.is_open(cell))
+    }
   }
 }
 

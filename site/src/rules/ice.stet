@@ -33,6 +33,9 @@ pub type Ice {
   claim every found in @span_at {
     if found is some(k) { k < @spans.size }
   }
+  claim every cell: Cell {
+    if @span_at[cell] is some(k) { @spans[k].west <= cell <= @spans[k].east }
+  }
   // Firm ice stays firm, and the cracks stay where they are.
   claim every method {
     identical(@span_at, old @span_at) and identical(@spans, old @spans)

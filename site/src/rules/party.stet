@@ -110,7 +110,7 @@ pub spec fn gets_hauled_out(before: Party, after: Party, glacier: Ice) -> Bool {
 pub fn Party.tick(edit self, edit glacier: Ice, edit seen: Surface, way: Chart) {
   proved require @fits(glacier)
   claim @fits(glacier) and identical(glacier.span_at, old glacier.span_at)
-  claim identical(seen.ladders, old seen.ladders)
+  claim identical(seen.ladders, old seen.ladders) and identical(seen.is_hole, old seen.is_hole)
   claim @load == old @load
   claim goes_step_by_step(old self, self, glacier)
   claim heeds_its_probe(old self, self, seen)
@@ -123,6 +123,13 @@ pub fn Party.tick(edit self, edit glacier: Ice, edit seen: Surface, way: Chart) 
   // Every step onto a bridge wears it or drops it, unless there's a ladder.
   claim if @at != old @at and not glacier.is_firm(@at) and not seen.has_ladder(@at) {
     glacier.is_open(@at) or glacier.thickness(@at) < (old glacier).thickness(@at)
+  }
+
+  // Its turn opens a bridge only if it falls itself.
+  claim every cell: Cell {
+    if glacier.is_open(cell) != (old glacier).is_open(cell) {
+      @is_hauling() and not old @is_hauling()
+    }
   }
 
   // A rescue leaves a warning.

@@ -36,7 +36,7 @@ pub type Surface {
   pub readonly ground: List<Ground>,
   pub readonly softness: List<Int>,
   trodden_at: List<Int>,
-  is_hole: List<Bool>,
+  pub readonly is_hole: List<Bool>,
   occupied_at: List<Int>,
   pub readonly flags: Map<Cell, Flag> = Map(),
   pub readonly ladders: List<Ladder> = [],
