@@ -3,6 +3,7 @@ import random { Rng }
 import shading { Vec2, vec2 }
 import ./airlift { Airlift }
 import ./chart { Chart, Line, Route }
+import ./conduct
 import ./cracks
 import ./grid { Cell }
 import ./ice { Ice }
@@ -13,6 +14,8 @@ import ./stores { Stores }
 import ./surface { Surface, ticks_per_second }
 import ./valley { Camp }
 import ./weather { Weather }
+
+part turns
 
 pub const party_count = 600
 pub const opening_stock = 1560
@@ -116,20 +119,80 @@ fn pick_camp(edit rng: Rng, is_depot: Bool) -> Camp {
   rng.choice(Camp.all.filter(camp => camp.is_depot == is_depot)) else panic("each side has a camp")
 }
 
-// What a party has to keep to, from one tick to the next.
-spec fn keeps_the_rules(before: Party, after: Party, seen: Surface, glacier: Ice) -> Bool {
-  party.goes_step_by_step(before, after, glacier)
-    and party.heeds_its_probe(before, after, seen)
-    and party.keeps_its_doubts(before, after)
-    and party.knows_what_it_tried(before, after)
-    and party.gets_hauled_out(before, after, glacier)
-}
-
 // Moves everything on by a tenth of a second.
 pub fn Expedition.tick(edit self) {
-  claim every k in 0..party_count {
-    keeps_the_rules((old @parties)[k], @parties[k], @seen, @glacier)
+  claim identical(self, (old self).at_turn(party_count).after_falls())
+  claim every k in 0..party_count { has_kept_the_rules(old self, self, k) }
+  claim every k in 0..party_count { has_left_a_warning(old self, self, k) }
+  claim every team in @parties { conduct.is_never_left_hanging(team, @glacier, @seen) }
+  claim opens_only_by_falls(old self, self, party_count)
+
+  @pass_time()
+  for k in 0..party_count {
+    invariant identical(self, (old self).at_turn(k))
+    invariant every later in k..party_count { identical(@parties[later], (old @parties)[later]) }
+    invariant every moved in 0..k {
+      @glacier.is_no_thicker_than((old self).at_turn(moved).glacier)
+    }
+
+    invariant every moved in 0..k { has_kept_the_rules(old self, self, moved) }
+    invariant every moved in 0..k { has_left_a_warning(old self, self, moved) }
+    invariant opens_only_by_falls(old self, self, k)
+
+    spec earlier = self
+    @move_party(k)
+    prove every moved in 0..k { has_kept_the_rules(old self, self, moved) } by {
+      outlasts_a_turn(old self, earlier, self, moved, k)
+    }
   }
+
+  spec moved_on = self
+  @catch_falls()
+  prove every k in 0..party_count { has_kept_the_rules(old self, self, k) } by {
+    outlasts_a_fall(old self, moved_on, self, k)
+  }
+}
+
+// Party k has kept the rules since a tick began, and the turns after its own have undone nothing.
+spec fn has_kept_the_rules(start: Expedition, now: Expedition, k: Size) -> Bool {
+  require k < party_count
+
+  conduct.keeps_the_rules(
+    start.parties[k],
+    now.parties[k],
+    start.at_turn(k).glacier,
+    now.glacier,
+    now.seen,
+  )
+}
+
+// A new warning still stands, unless snow has already mended the bridge and a probe has found that.
+spec fn has_left_a_warning(start: Expedition, now: Expedition, k: Size) -> Bool {
+  require k < party_count
+
+  hole = start.parties[k].at
+  conduct.warns_of_its_fall(start.parties[k], now.seen)
+    or (start.at_turn(k).glacier.is_sound(hole)
+      and any other in start.parties { other.finishes(:probing(hole)) })
+}
+
+// Each hole that's new since a tick began was dropped by one of the parties that have had their
+// turns.
+spec fn opens_only_by_falls(start: Expedition, now: Expedition, turns: Size) -> Bool {
+  require turns <= party_count
+
+  every cell: Cell {
+    if now.glacier.is_open(cell) and not start.glacier.is_open(cell) {
+      any k in 0..turns {
+        conduct.has_dropped(start.parties[k], now.parties[k], start.at_turn(k).glacier, cell)
+      }
+    }
+  }
+}
+
+fn Expedition.pass_time(edit self) {
+  claim identical(@parties, old @parties)
+  claim every cell: Cell { not @glacier.is_open(cell) or (old @glacier).is_open(cell) }
 
   @seen.tick()
   @helicopter.tick(edit @books)
@@ -140,29 +203,25 @@ pub fn Expedition.tick(edit self) {
     k = @seen.now / ticks_per_chart % chart.route_count
     @charts[k] = Chart.new(@seen, Route.numbered(k))
   }
+}
 
-  for k in 0..party_count {
-    invariant every moved in 0..k {
-      keeps_the_rules((old @parties)[moved], @parties[moved], @seen, @glacier)
-    }
-
-    invariant every later in k..party_count { identical(@parties[later], (old @parties)[later]) }
-
-    @move_party(k)
-  }
-
-  @catch_falls()
+spec fn has_the_same_terrain(one: Expedition, other: Expedition) -> Bool {
+  identical(one.seen.ladders, other.seen.ladders)
+    and identical(one.seen.ground, other.seen.ground)
+    and identical(one.glacier.span_at, other.glacier.span_at)
 }
 
 fn Expedition.move_party(edit self, k: Size) {
-  claim keeps_the_rules((old @parties)[k], @parties[k], @seen, @glacier)
-  claim party.wastes_no_probe(@parties[k], @seen)
+  claim @glacier.is_no_thicker_than(old @glacier)
+  claim conduct.warns_of_its_fall((old @parties)[k], @seen)
+  claim conduct.opens_only_by_falling((old @parties)[k], @parties[k], old @glacier, @glacier)
+  claim conduct.keeps_the_rules((old @parties)[k], @parties[k], old @glacier, @glacier, @seen)
+  claim conduct.leaves_flags_standing((old @parties)[k], old @glacier, old @seen, @seen)
   claim every other in 0..party_count {
     other == k or identical(@parties[other], (old @parties)[other])
   }
 
-  claim identical(@seen.ladders, old @seen.ladders)
-    and identical(@glacier.span_at, old @glacier.span_at)
+  claim has_the_same_terrain(old self, self)
 
   edit team = @parties[k]
   was_hauling = team.is_hauling()
@@ -185,6 +244,12 @@ fn Expedition.move_party(edit self, k: Size) {
 
 // A drop can tear down the bridge under a party that has already had its turn.
 fn Expedition.catch_falls(edit self) {
+  claim identical(@glacier, old @glacier) and identical(@seen, old @seen)
+  claim every team in @parties { conduct.is_never_left_hanging(team, @glacier, @seen) }
+  claim every k in 0..party_count {
+    conduct.has_at_most_fallen((old @parties)[k], @parties[k], @glacier)
+  }
+
   for edit team in @parties {
     if team.is_hauling() { continue }
     team.fall_if_over_hole(@glacier, @seen)

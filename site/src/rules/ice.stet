@@ -73,6 +73,10 @@ pub fn Ice.is_open(self, cell: Cell) -> Bool { @thickness(cell) <= 0 }
 
 pub fn Ice.is_sound(self, cell: Cell) -> Bool { @thickness(cell) >= sound }
 
+pub spec fn Ice.is_no_thicker_than(self, other: Ice) -> Bool {
+  every cell: Cell { @thickness(cell) <= other.thickness(cell) }
+}
+
 // What a probe finds.
 pub type Footing = firm | sound | weak
 
@@ -112,7 +116,7 @@ pub fn Ice.tread(edit self, cell: Cell, wear: Wear) {
   claim if old @is_sound(cell) { not @is_open(cell) }
 
   // A crossing mends nothing. It opens other cells only by a drop, and only within a tear's reach.
-  claim every other: Cell { @thickness(other) <= old @thickness(other) }
+  claim @is_no_thicker_than(old self)
   claim every other: Cell {
     if @is_open(other) and not old @is_open(other) { @is_open(cell) and @can_tear(cell, other) }
   }
@@ -155,7 +159,7 @@ pub fn Ice.are_joined(self, north: Int, south: Int) -> Bool {
 
 // Wind and frost slowly mend every bridge.
 pub fn Ice.drift(edit self, amount: u16) {
-  claim every cell: Cell { @thickness(cell) >= old @thickness(cell) }
+  claim (old self).is_no_thicker_than(self)
 
   for edit bridge in @bridges {
     if bridge.thickness < bridge.natural {

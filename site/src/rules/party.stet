@@ -2,6 +2,7 @@
 // first, takes it, and deals with what comes of that. The others walk in the leader's footprints,
 // so a party is only ever on one cell.
 import ./chart { Chart }
+import ./conduct
 import ./grid { Cell, are_adjacent }
 import ./ice { Footing, Ice, Wear }
 import ./navigator { Navigator }
@@ -63,89 +64,23 @@ pub fn Party.is_closed_in(self, seen: Surface) -> Bool {
   })
 }
 
-// It moves only by finishing a step to a cell beside its own, or by being hauled to its anchor.
-// That is the last firm ice that it stood on.
-pub spec fn goes_step_by_step(before: Party, after: Party, glacier: Ice) -> Bool {
-  has_stepped = before.finishes(:stepping(after.at)) and are_adjacent(after.at, before.at)
-  was_hauled = before.finishes(:hauling) and after.at == before.anchor
-  (after.at == before.at or has_stepped or was_hauled)
-    and after.anchor
-      == if has_stepped and glacier.is_firm(after.at) { after.at } else { before.anchor }
-}
-
-// The party never moves onto snow that its probe has found too weak. It may use a ladder there.
-pub spec fn heeds_its_probe(before: Party, after: Party, seen: Surface) -> Bool {
-  after.at == before.at or not before.doubts.has(after.at) or seen.has_ladder(after.at)
-}
-
-// It remembers each such cell, for as long as it doesn't probe that one again.
-pub spec fn keeps_its_doubts(before: Party, after: Party) -> Bool {
-  every cell in before.doubts { after.doubts.has(cell) or before.task == :probing(cell) }
-}
-
-// Unless it's closed in, it isn't probing a cell that it has tried from where it stands.
-pub spec fn wastes_no_probe(team: Party, seen: Surface) -> Bool {
-  if team.task is :probing(cell) and team.tried.has(cell) { team.is_closed_in(seen) }
-}
-
-// A cell counts as tried from when a probe finds it weak, until the party moves or finds it sound.
-pub spec fn knows_what_it_tried(before: Party, after: Party) -> Bool {
-  after.at != before.at or every cell in after.doubts {
-    was_probed = before.finishes(:probing(cell))
-    if was_probed or before.tried.has(cell) { after.tried.has(cell) }
-  }
-}
-
-// A haul goes on at every tick, and ends with the party on firm ice.
-pub spec fn gets_hauled_out(before: Party, after: Party, glacier: Ice) -> Bool {
-  if before.is_hauling() {
-    if before.ticks_left > 0 {
-      after.is_hauling() and after.ticks_left == before.ticks_left - 1
-    } else {
-      not after.is_hauling() and glacier.is_firm(after.at)
-    }
-  }
-}
-
 pub fn Party.tick(edit self, edit glacier: Ice, edit seen: Surface, way: Chart) {
   proved require @fits(glacier)
   claim @fits(glacier) and identical(glacier.span_at, old glacier.span_at)
   claim identical(seen.ladders, old seen.ladders) and identical(seen.is_hole, old seen.is_hole)
   claim @load == old @load
-  claim goes_step_by_step(old self, self, glacier)
-  claim heeds_its_probe(old self, self, seen)
-  claim wastes_no_probe(self, seen) and knows_what_it_tried(old self, self)
-  claim gets_hauled_out(old self, self, glacier)
-
-  // Nobody is left over a hole with no haul under way.
-  claim if glacier.is_open(@at) and not seen.has_ladder(@at) { @is_hauling() }
-
-  // Every step onto a bridge wears it or drops it, unless there's a ladder.
-  claim if @at != old @at and not glacier.is_firm(@at) and not seen.has_ladder(@at) {
-    glacier.is_open(@at) or glacier.thickness(@at) < (old glacier).thickness(@at)
-  }
-
-  // Its turn opens a bridge only if it falls itself.
-  claim every cell: Cell {
-    if glacier.is_open(cell) != (old glacier).is_open(cell) {
-      @is_hauling() and not old @is_hauling()
-    }
-  }
-
-  // A rescue leaves a warning.
-  claim if old @is_hauling() and not @is_hauling() { seen.flags.get(old @at)?.kind == :warning }
-
-  // What a probe finds weak is remembered, and the party stays where it is.
-  claim if old @task is :probing(cell)
-      and old @ticks_left == 0
-      and not (old glacier).is_sound(cell) {
-    @doubts.has(cell) and @at == old @at and seen.flags.has(cell)
-  }
-
-  // Only the party's own probe can lift a doubt, by finding that the bridge has grown sound since.
-  claim every cell in old @doubts {
-    @doubts.has(cell) or (old @task == :probing(cell) and glacier.is_sound(cell))
-  }
+  claim conduct.goes_step_by_step(old self, self, glacier)
+  claim conduct.heeds_its_probe(old self, self, seen)
+  claim conduct.remembers_its_probes(old self, self, old glacier)
+  claim conduct.flags_weak_snow(old self, old glacier, seen)
+  claim conduct.wastes_no_probe(self, seen) and conduct.knows_what_it_tried(old self, self)
+  claim conduct.gets_hauled_out(old self, self, glacier)
+    and conduct.warns_of_its_fall(old self, seen)
+  claim conduct.is_never_left_hanging(self, glacier, seen)
+  claim conduct.wears_its_bridge(old self, self, old glacier, glacier, seen)
+  claim glacier.is_no_thicker_than(old glacier)
+  claim conduct.opens_only_by_falling(old self, self, old glacier, glacier)
+  claim conduct.leaves_flags_standing(old self, old glacier, old seen, seen)
 
   footing = glacier.footing(@touched_cell())
   if @act(footing, edit seen, way) is some(trodden) { glacier.tread(trodden, @wear()) }

@@ -1,0 +1,151 @@
+// What a party has to keep to. These are claimed of its own turn, and again of the expedition's
+// whole tick. `found` is the ice as its turn begins, and `glacier` is the ice afterward.
+import ./grid { Cell, are_adjacent }
+import ./ice { Ice }
+import ./party { Party }
+import ./surface { Surface }
+
+// These stay true through the turns of other parties.
+pub spec fn keeps_the_rules(
+  before: Party,
+  after: Party,
+  found: Ice,
+  glacier: Ice,
+  seen: Surface,
+) -> Bool {
+  goes_step_by_step(before, after, glacier)
+    and watches_its_step(before, after, found, seen)
+    and heeds_its_probe(before, after, seen)
+    and remembers_its_probes(before, after, found)
+    and flags_weak_snow(before, found, seen)
+    and knows_what_it_tried(before, after)
+    and wastes_no_probe(after, seen)
+    and wears_its_bridge(before, after, found, glacier, seen)
+    and gets_hauled_out(before, after, glacier)
+}
+
+// It moves only by finishing a step to a cell beside its own, or by being hauled to its anchor.
+// That is the last firm ice that it stood on.
+pub spec fn goes_step_by_step(before: Party, after: Party, glacier: Ice) -> Bool {
+  has_stepped = before.finishes(:stepping(after.at)) and are_adjacent(after.at, before.at)
+  was_hauled = before.finishes(:hauling) and after.at == before.anchor
+  (after.at == before.at or has_stepped or was_hauled)
+    and after.anchor
+      == if has_stepped and glacier.is_firm(after.at) { after.at } else { before.anchor }
+}
+
+// The party never moves onto snow that its probe has found too weak. It may use a ladder there.
+pub spec fn heeds_its_probe(before: Party, after: Party, seen: Surface) -> Bool {
+  after.at == before.at or not before.doubts.has(after.at) or seen.has_ladder(after.at)
+}
+
+// It remembers each such cell, until its own probe finds that one sound.
+pub spec fn remembers_its_probes(before: Party, after: Party, found: Ice) -> Bool {
+  every cell: Cell {
+    after.doubts.has(cell)
+      == if before.finishes(:probing(cell)) {
+        not found.is_sound(cell)
+      } else {
+        before.doubts.has(cell)
+      }
+  }
+}
+
+// A probe that finds weak snow leaves a flag there.
+pub spec fn flags_weak_snow(before: Party, found: Ice, seen: Surface) -> Bool {
+  if before.task is :probing(cell) and before.ticks_left == 0 and not found.is_sound(cell) {
+    seen.flags.has(cell)
+  }
+}
+
+// Unless it's closed in, it isn't probing a cell that it has tried from where it stands.
+pub spec fn wastes_no_probe(team: Party, seen: Surface) -> Bool {
+  if team.task is :probing(cell) and team.tried.has(cell) { team.is_closed_in(seen) }
+}
+
+// A cell counts as tried from when a probe finds it weak, until the party moves or finds it sound.
+pub spec fn knows_what_it_tried(before: Party, after: Party) -> Bool {
+  after.at != before.at or every cell in after.doubts {
+    was_probed = before.finishes(:probing(cell))
+    if was_probed or before.tried.has(cell) { after.tried.has(cell) }
+  }
+}
+
+// A haul goes on at every tick, and ends with the party on firm ice.
+pub spec fn gets_hauled_out(before: Party, after: Party, glacier: Ice) -> Bool {
+  if before.is_hauling() {
+    if before.ticks_left > 0 {
+      after.is_hauling() and after.ticks_left == before.ticks_left - 1
+    } else {
+      not after.is_hauling() and glacier.is_firm(after.at)
+    }
+  }
+}
+
+// A rescue leaves a warning.
+pub spec fn warns_of_its_fall(before: Party, seen: Surface) -> Bool {
+  if before.finishes(:hauling) { seen.flags.get(before.at)?.kind == :warning }
+}
+
+// Nobody is left over a hole with no haul under way.
+pub spec fn is_never_left_hanging(team: Party, glacier: Ice, seen: Surface) -> Bool {
+  not glacier.is_open(team.at) or seen.has_ladder(team.at) or team.is_hauling()
+}
+
+// Nothing has happened to it, except perhaps that it has fallen into a hole where it stands.
+pub spec fn has_at_most_fallen(before: Party, after: Party, glacier: Ice) -> Bool {
+  (identical(after, before)
+      or (after.is_hauling() and not before.is_hauling() and glacier.is_open(before.at)))
+    and (after.at, after.anchor, after.load) == (before.at, before.anchor, before.load)
+    and identical(after.doubts, before.doubts)
+    and identical(after.tried, before.tried)
+}
+
+// It never steps onto rock, or into a hole that's already open and has no ladder.
+pub spec fn watches_its_step(before: Party, after: Party, found: Ice, seen: Surface) -> Bool {
+  if after.at != before.at and not before.is_hauling() {
+    seen.ground[after.at] != :rock and (not found.is_open(after.at) or seen.has_ladder(after.at))
+  }
+}
+
+// Every step onto a bridge wears it or drops it, unless there's a ladder.
+pub spec fn wears_its_bridge(
+  before: Party,
+  after: Party,
+  found: Ice,
+  glacier: Ice,
+  seen: Surface,
+) -> Bool {
+  if after.at != before.at and not found.is_firm(after.at) and not seen.has_ladder(after.at) {
+    glacier.is_open(after.at) or glacier.thickness(after.at) < found.thickness(after.at)
+  }
+}
+
+// It has stepped onto a weak bridge and fallen, near enough to have opened this cell.
+pub spec fn has_dropped(before: Party, after: Party, found: Ice, cell: Cell) -> Bool {
+  after.at != before.at
+    and after.is_hauling()
+    and not found.is_sound(after.at)
+    and found.can_tear(after.at, cell)
+}
+
+pub spec fn opens_only_by_falling(before: Party, after: Party, found: Ice, glacier: Ice) -> Bool {
+  every cell: Cell {
+    if glacier.is_open(cell) and not found.is_open(cell) { has_dropped(before, after, found, cell) }
+  }
+}
+
+// It takes down no flag, and no warning becomes a wand, unless its probe finds that cell sound.
+pub spec fn leaves_flags_standing(
+  team: Party,
+  found: Ice,
+  before: Surface,
+  after: Surface,
+) -> Bool {
+  every cell: Cell {
+    if before.flags.get(cell) is some(flag)
+        and not (team.finishes(:probing(cell)) and found.is_sound(cell)) {
+      after.flags.get(cell) is some(kept) and (kept.kind == flag.kind or kept.kind == :warning)
+    }
+  }
+}

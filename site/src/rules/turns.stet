@@ -1,0 +1,59 @@
+// Names for the moments within a tick, for claims to use. The page never runs this.
+part of expedition
+
+// The expedition as the next tick reaches party k's turn.
+pub spec fn Expedition.at_turn(self, k: Size) -> Expedition {
+  if k == 0 { @after_weather() } else { @at_turn(k - 1).after_turn(k - 1) }
+}
+
+pub fn Expedition.after_weather(take self) -> Expedition {
+  @pass_time()
+  self
+}
+
+pub fn Expedition.after_turn(take self, k: Size) -> Expedition {
+  @move_party(k)
+  self
+}
+
+pub fn Expedition.after_falls(take self) -> Expedition {
+  @catch_falls()
+  self
+}
+
+// The rules that party k has kept are still kept once another has had its turn.
+proof fn outlasts_a_turn(
+  start: Expedition,
+  earlier: Expedition,
+  now: Expedition,
+  k: Size,
+  other: Size,
+) {
+  require k < party_count and other < party_count
+  require has_kept_the_rules(start, earlier, k)
+  require identical(now.parties[k], earlier.parties[k]) and has_the_same_terrain(earlier, now)
+  require now.glacier.is_no_thicker_than(earlier.glacier)
+  require earlier.glacier.is_no_thicker_than(start.at_turn(k).glacier)
+  require conduct.leaves_flags_standing(
+    earlier.parties[other],
+    earlier.glacier,
+    earlier.seen,
+    now.seen,
+  )
+  claim has_kept_the_rules(start, now, k)
+
+  // A party that was closed in still is.
+  prove every cell: Cell {
+    if earlier.seen.is_hole[cell] { now.seen.is_hole[cell] }
+  }
+
+  prove conduct.wastes_no_probe(now.parties[k], now.seen)
+}
+
+proof fn outlasts_a_fall(start: Expedition, earlier: Expedition, now: Expedition, k: Size) {
+  require k < party_count
+  require has_kept_the_rules(start, earlier, k)
+  require identical(now.glacier, earlier.glacier) and identical(now.seen, earlier.seen)
+  require conduct.has_at_most_fallen(earlier.parties[k], now.parties[k], now.glacier)
+  claim has_kept_the_rules(start, now, k)
+}
