@@ -8,10 +8,23 @@ pub const cargo = 480
 // It lets its cargo go halfway through a flight.
 pub const flight_ticks = 260
 
-pub type Airlift = idle | flying(depot: Camp, ticks: Int)
+pub type Depot = Camp where it.is_depot
+pub type Airlift = idle | flying(depot: Depot, ticks: Int)
+
+// How many packs its next tick brings to a camp.
+pub spec fn Airlift.packs_due(self, camp: Camp) -> Int {
+  if self is :flying(depot, ticks) and depot == camp and ticks == flight_ticks / 2 {
+    cargo
+  } else {
+    0
+  }
+}
 
 pub fn Airlift.tick(edit self, edit books: Stores) {
   claim books.signed_out() == old books.signed_out()
+  claim every camp: Camp {
+    books.stock(camp) == old books.stock(camp) + (old self).packs_due(camp)
+  }
 
   match self {
     :idle => {

@@ -22,6 +22,7 @@ pub spec fn keeps_the_rules(
     and wastes_no_probe(after, seen)
     and wears_its_bridge(before, after, found, glacier, seen)
     and gets_hauled_out(before, after, glacier)
+    and carries_its_packs_to_camp(before, after)
 }
 
 // It moves only by finishing a step to a cell beside its own, or by being hauled to its anchor.
@@ -97,6 +98,7 @@ pub spec fn has_at_most_fallen(before: Party, after: Party, glacier: Ice) -> Boo
   (identical(after, before)
       or (after.is_hauling() and not before.is_hauling() and glacier.is_open(before.at)))
     and (after.at, after.anchor, after.load) == (before.at, before.anchor, before.load)
+    and identical(after.navigator, before.navigator)
     and identical(after.doubts, before.doubts)
     and identical(after.tried, before.tried)
 }
@@ -147,5 +149,16 @@ pub spec fn leaves_flags_standing(
         and not (team.finishes(:probing(cell)) and found.is_sound(cell)) {
       after.flags.get(cell) is some(kept) and (kept.kind == flag.kind or kept.kind == :warning)
     }
+  }
+}
+
+// It keeps its packs and its goal until it's on that camp's middle cell, or one beside it. It only
+// takes packs at a depot, and hands them all in at a high camp.
+pub spec fn carries_its_packs_to_camp(before: Party, after: Party) -> Bool {
+  goal = before.navigator.route.goal
+  if after.load != before.load or after.navigator.route.goal != goal {
+    -1 <= grid.column_of(after.at) - goal.column <= 1
+      and -1 <= grid.row_of(after.at) - goal.row <= 1
+      and (if goal.is_depot { after.load >= before.load } else { after.load == 0 })
   }
 }

@@ -49,6 +49,10 @@ pub type Expedition {
   claim @falls == @rescues + @parties.count(Party.is_hauling)
   claim every team in @parties { team.fits(@glacier) }
   claim shows_the_holes(@seen, @glacier)
+  // Only a tick changes these, so what it claims of them holds whatever the viewer does in between.
+  claim every pub method except [tick] {
+    identical((@parties, @books, @glacier, @charts), old (@parties, @books, @glacier, @charts))
+  }
 
 // The holes that climbers see are just the ones that are open.
 spec fn shows_the_holes(seen: Surface, glacier: Ice) -> Bool {
@@ -126,6 +130,7 @@ pub fn Expedition.tick(edit self) {
   claim every k in 0..party_count { has_left_a_warning(old self, self, k) }
   claim every team in @parties { conduct.is_never_left_hanging(team, @glacier, @seen) }
   claim opens_only_by_falls(old self, self, party_count)
+  claim every camp: Camp { has_counted_its_packs(old self, self, camp, party_count) }
 
   @pass_time()
   for k in 0..party_count {
@@ -138,12 +143,15 @@ pub fn Expedition.tick(edit self) {
     invariant every moved in 0..k { has_kept_the_rules(old self, self, moved) }
     invariant every moved in 0..k { has_left_a_warning(old self, self, moved) }
     invariant opens_only_by_falls(old self, self, k)
+    invariant every camp: Camp { has_counted_its_packs(old self, self, camp, k) }
 
     spec earlier = self
     @move_party(k)
     prove every moved in 0..k { has_kept_the_rules(old self, self, moved) } by {
       outlasts_a_turn(old self, earlier, self, moved, k)
     }
+
+    proof same_loads_same_count(old @parties, earlier.parties, @parties, k)
   }
 
   spec moved_on = self
@@ -151,6 +159,8 @@ pub fn Expedition.tick(edit self) {
   prove every k in 0..party_count { has_kept_the_rules(old self, self, k) } by {
     outlasts_a_fall(old self, moved_on, self, k)
   }
+
+  proof same_loads_same_count(old @parties, moved_on.parties, @parties, party_count)
 }
 
 // Party k has kept the rules since a tick began, and the turns after its own have undone nothing.
@@ -190,7 +200,32 @@ spec fn opens_only_by_falls(start: Expedition, now: Expedition, turns: Size) -> 
   }
 }
 
+// A camp's stock has changed only by what the helicopter has brought, and by what the parties that
+// were bound there have handed in or taken.
+spec fn has_counted_its_packs(start: Expedition, now: Expedition, camp: Camp, turns: Size) -> Bool {
+  require turns <= party_count
+
+  handed_in = all_handed_in(start.parties, now.parties, camp, turns)
+  now.books.stock(camp) == start.books.stock(camp) + start.helicopter.packs_due(camp) + handed_in
+}
+
+spec fn all_handed_in(before: [Party], after: [Party], camp: Camp, turns: Size) -> Int {
+  require turns <= before.size and turns <= after.size
+
+  if turns == 0 { return 0 }
+  last = turns - 1
+  all_handed_in(before, after, camp, last) + packs_handed_in(before[last], after[last], camp)
+}
+
+spec fn packs_handed_in(before: Party, after: Party, camp: Camp) -> Int {
+  if before.navigator.route.goal == camp { before.load - after.load } else { 0 }
+}
+
 fn Expedition.pass_time(edit self) {
+  claim every camp: Camp {
+    @books.stock(camp) == (old @books).stock(camp) + (old @helicopter).packs_due(camp)
+  }
+
   claim identical(@parties, old @parties)
   claim every cell: Cell { not @glacier.is_open(cell) or (old @glacier).is_open(cell) }
 
@@ -219,6 +254,11 @@ fn Expedition.move_party(edit self, k: Size) {
   claim conduct.leaves_flags_standing((old @parties)[k], old @glacier, old @seen, @seen)
   claim every other in 0..party_count {
     other == k or identical(@parties[other], (old @parties)[other])
+  }
+
+  claim every camp: Camp {
+    @books.stock(camp)
+      == (old @books).stock(camp) + packs_handed_in((old @parties)[k], @parties[k], camp)
   }
 
   claim has_the_same_terrain(old self, self)

@@ -201,7 +201,7 @@ fn Party.finish_haul(edit self, edit seen: Surface) {
 // ## In camp
 
 pub fn Party.has_arrived(self) -> Bool {
-  @navigator.route.goal.distance_to(grid.center(@at)) < 1.5 and @task is not :hauling | :resting
+  @navigator.route.goal.is_reached_at(@at) and @task is not :hauling | :resting
 }
 
 pub fn Party.prepare(edit self, load: Load, navigator: Navigator, rest: Size) {

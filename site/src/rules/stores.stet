@@ -8,6 +8,11 @@ pub type Stores {
   pub readonly delivered: List<Size>,
   pub readonly supplied: Size = 0,
 }
+  claim @waiting.size == @delivered.size == Camp.all.size
+  // Packs wait only at depots, and count as delivered only at high camps.
+  claim every camp: Camp {
+    if camp.is_depot { @delivered[Int(camp)] == 0 } else { @waiting[Int(camp)] == 0 }
+  }
 
 pub fn Stores.new() -> Stores {
   Stores { waiting: List.filled(Camp.all.size, 0), delivered: List.filled(Camp.all.size, 0) }
@@ -21,6 +26,7 @@ pub fn Stores.stock(self, camp: Camp) -> Size {
 }
 
 pub fn Stores.supply(edit self, depot: Camp, packs: u16) {
+  proved require depot.is_depot
   claim @signed_out() == old @signed_out()
 
   @waiting[Int(depot)] += packs
@@ -32,6 +38,10 @@ pub fn Stores.supply(edit self, depot: Camp, packs: u16) {
 pub fn Stores.exchange(edit self, camp: Camp, brought: Load) -> Load {
   claim @signed_out() == old @signed_out() - brought + result
   claim @supplied == old @supplied
+  claim every other: Camp {
+    @stock(other) == old @stock(other) + (if other == camp { brought - result } else { 0 })
+  }
+
   claim @delivered.sum() == old @delivered.sum() + (if camp.is_depot { 0 } else { brought })
   claim result == if camp.is_depot { min(old @stock(camp) + brought, party.rope_size) } else { 0 }
 

@@ -57,3 +57,13 @@ proof fn outlasts_a_fall(start: Expedition, earlier: Expedition, now: Expedition
   require conduct.has_at_most_fallen(earlier.parties[k], now.parties[k], now.glacier)
   claim has_kept_the_rules(start, now, k)
 }
+
+proof fn same_loads_same_count(before: [Party], one: [Party], other: [Party], turns: Size) {
+  require turns <= before.size and turns <= one.size and turns <= other.size
+  require every k in 0..turns { one[k].load == other[k].load }
+  claim every camp: Camp {
+    all_handed_in(before, one, camp, turns) == all_handed_in(before, other, camp, turns)
+  }
+
+  if turns > 0 { same_loads_same_count(before, one, other, turns - 1) }
+}

@@ -18,6 +18,11 @@ pub fn Camp.place(self) -> Vec2 { vec2(F32(@column) + 0.5, F32(@row) + 0.5) }
 pub fn Camp.cell(self) -> Cell { grid.nearest_cell(@place()) }
 pub fn Camp.distance_to(self, place: Vec2) -> F32 { (place - @place()).length() }
 
+// Whether a party on this cell is near enough to the camp's middle to hand packs in or take them.
+pub fn Camp.is_reached_at(self, cell: Cell) -> Bool {
+  (grid.column_of(cell) - @column).abs() <= 1 and (grid.row_of(cell) - @row).abs() <= 1
+}
+
 // Roughly how far inside the rock a place is. It's negative on the snow. The shaders call this too,
 // so the rock that's drawn is the rock that climbers avoid.
 pub fn depth_in_rock(place: Vec2) -> F32 {
@@ -42,6 +47,13 @@ pub fn is_rock(cell: Cell) -> Bool {
 // How deep and soft the snow lies, from 0 to 100. Trails wind between the drifts.
 pub fn softness(cell: Cell) -> Int {
   (smoothstep(0.3, 0.75, noise(grid.center(cell) * 0.14)) * 100.0).to_int_clamped(0, 100)
+}
+
+test "a camp is reached within a cell and a half of where it's drawn" {
+  camp = Camp.all[each(0..Camp.all.size)]
+  for cell in 0..grid.cell_count {
+    expect camp.is_reached_at(cell) == (camp.distance_to(grid.center(cell)) < 1.5)
+  }
 }
 
 test "every camp is on the snow" {
