@@ -1,13 +1,14 @@
 // These open the page on a GPU, and look in the picture for each thing that the viewer watches.
 import shading { Vec2, fract }
 import test_tabs { css, open_tab, wait }
-import ./looking { open, open_at, twin, twin_when }
+import ./looking { Color, open, open_at, twin, twin_when }
 import ./picture/camps
 import ./picture/falls { Fall }
 import ./picture/flags { Pennant }
 import ./picture/ladders as planks { Plank }
 import ./rules/grid
 import ./rules/ladders
+import ./rules/party { Party }
 import ./rules/surface { FlagKind }
 import ./rules/valley { Camp }
 import ./story
@@ -55,10 +56,14 @@ test "the first screen has snow, rock, and blue ice just where a crack is open" 
 }
 
 fn lone_party(shown: World, has_packs: Bool) -> Int {
+  lone_party_where(shown, team => (team.load > 0) == has_packs)
+}
+
+fn lone_party_where(shown: World, is_wanted: fn(Party) -> Bool) -> Int {
   for k, team in shown.trip.parties {
     place = shown.ropes[k].place(0, 0.0)
     is_alone = shown.ropes.count(other => (other.place(0, 0.0) - place).length() < 5.0) == 1
-    if is_alone and (team.load > 0) == has_packs { return k }
+    if is_alone and is_wanted(team) { return k }
   }
 
   panic("there's no such party")
@@ -79,6 +84,49 @@ test "climbers are drawn where their parties are, with packs only if they carry 
       expect page.color_at(climber + (climber - ahead).normalize_or_zero() * 0.15).is_pack()
         == has_packs
     }
+  }
+}
+
+test "a thin rope joins each climber to the one ahead, and ends at the last" {
+  set_time_limit(10m)
+
+  shown = twin(8)
+
+  // A bold party's red jackets could pass for a rope.
+  line = shown.ropes[lone_party_where(shown, team => team.navigator.temperament == :steady)]
+  var page = open_at(shown)
+  page.zoom_in(line.place(1, 0.0))
+  page.draw()
+  for k in 1..4 {
+    (climber, ahead) = (line.place(k, 0.0), line.place(k - 1, 0.0))
+    (between, along) = (climber.mix(ahead, 0.5), ahead - climber)
+    expect page.colors_across(between, along).any(Color.is_rope)
+    expect not page.colors_across(between + along.perpendicular() * 0.2, along).any(Color.is_rope)
+    if k == 3 {
+      expect not page.colors_across(climber - along * 0.6, along).any(Color.is_rope)
+    }
+  }
+}
+
+test "a leader who is probing holds a probe out toward that cell, and one who is walking has none" {
+  set_time_limit(10m)
+
+  shown = twin(8)
+  prober = lone_party_where(shown, team => team.task is :probing(_) and team.ticks_left < 4)
+  walker = lone_party_where(shown, team => team.task is :stepping(_))
+  var page = open_at(shown)
+  for k in [prober, walker] {
+    (leader, target) = (shown.ropes[k].place(0, 0.0), shown.trip.parties[k].touched_cell())
+    ahead = if k == prober {
+      (grid.center(target) - leader).normalize_or_zero()
+    } else {
+      shown.ropes[k].facing
+    }
+
+    page.zoom_in(leader)
+    page.draw()
+    expect page.colors_across(leader + ahead * 0.42, ahead).any(Color.is_probe) == (k == prober)
+    expect not page.colors_across(leader + ahead * 0.95, ahead).any(Color.is_probe)
   }
 }
 

@@ -106,6 +106,14 @@ pub fn Viewer.colors_round(self, place: Vec2, width: F32) -> List<Color> {
   )
 }
 
+// The colors of a few pixels to each side of a place, across a thin line that runs `along`.
+pub fn Viewer.colors_across(self, place: Vec2, along: Vec2) -> List<Color> {
+  half_pixel = along.normalize_or_zero().perpendicular() * (0.5 / @lens.pixels_per_cell())
+  List.filled_by(7, k => @color_at(place + half_pixel * F32(k - 3)))
+}
+
+pub fn Color.is_rope(self) -> Bool { 120 < @r < 200 and @g < @r - 30 and @b < @r - 20 }
+pub fn Color.is_probe(self) -> Bool { max(@r, @b) < 150 and (@r - @b).abs() < 30 }
 pub fn Color.is_snow(self) -> Bool { @r > 150 and @b > 200 and @b >= @g >= @r }
 pub fn Color.is_blue_ice(self) -> Bool { @r < 90 and @b > @r + 60 }
 pub fn Color.is_pack(self) -> Bool { @r > 200 and 90 < @g < 190 and @b < 110 }

@@ -290,11 +290,19 @@ fn Expedition.catch_falls(edit self) {
     conduct.has_at_most_fallen((old @parties)[k], @parties[k], @glacier)
   }
 
-  for edit team in @parties {
-    if team.is_hauling() { continue }
-    team.fall_if_over_hole(@glacier, @seen)
-    if team.is_hauling() { @falls += 1 }
+  @falls += drop_into_holes(edit @parties, @seen)
+}
+
+// Returns how many fell.
+fn drop_into_holes(edit parties: List<Party>, seen: Surface) -> Size {
+  var fallen = 0
+  for edit team in parties {
+    if team.is_hauling() or not seen.is_hole[team.at] { continue }
+    team.lose_footing(seen)
+    if team.is_hauling() { fallen += 1 }
   }
+
+  fallen
 }
 
 // Camps send parties off at intervals, or those that had bunched up behind a trail breaker would
@@ -308,7 +316,7 @@ fn book_departure(edit next_departure: Int, camp: Camp, now: Int) -> Size {
 // An open hole is the one thing about the ice that can be seen.
 fn show_holes(glacier: Ice, edit seen: Surface) {
   proved require every cell: Cell { not (seen.is_hole[cell] and glacier.is_firm(cell)) }
-  claim shows_the_holes(seen, glacier)
+  claim shows_the_holes(seen, glacier) and seen.differs_only_in_holes(old seen)
 
   for k, span in glacier.spans {
     invariant every done: Cell {

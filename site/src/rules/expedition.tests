@@ -190,6 +190,21 @@ test "snow on a busy route sends parties back to probing" {
   expect trip.parties.count(team => team.task is :probing(_)) > before + 15
 }
 
+// The proof in ignorance.stet has conditions. This shows two different glaciers that meet them.
+test "a party goes the same way whether or not a crack lies ahead, until its probe finds it" {
+  team = bound_for_dome(cell(150, 55), Temperament.all[each(0..4)])
+  var plain = Expedition.staged(Ice.new([]), [team])
+  var cracked = Expedition.staged(ice_with_crack(160, 20, 90, 500), [team])
+  while cracked.parties[0].doubts.is_empty() {
+    expect plain.parties == cracked.parties and plain.seen == cracked.seen
+    expect plain.charts == cracked.charts and plain.seen.now < 60 * ticks_per_second
+    plain.tick()
+    cracked.tick()
+  }
+
+  expect grid.column_of(cracked.parties[0].at) == 159 and plain.seen != cracked.seen
+}
+
 // ## Tears
 
 test "a party whose bridge is torn down by another's fall goes in at once" {

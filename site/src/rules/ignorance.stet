@@ -1,5 +1,6 @@
 // The proof that climbers know nothing of untested cracks. The page never runs this.
 import ./chart { Chart }
+import ./expedition { Expedition, party_count }
 import ./grid { Cell }
 import ./ice { Ice }
 import ./party { Party }
@@ -29,4 +30,93 @@ fn after_tick(take trial: Trial, take glacier: Ice, way: Chart) -> Trial {
 
   trial.team.tick(edit glacier, edit trial.seen, way)
   trial
+}
+
+// ## The whole expedition
+
+// Take two expeditions that differ only in their ice. If each party finds the same under its feet
+// and its probe in both, and the same holes are open, then after a tick they still differ only in
+// their ice. So nothing else about it gets into the surface, a chart, or any party's next route.
+pub proof fn a_tick_tells_nothing(one: Expedition, other: Expedition) {
+  require survives_its_tick(one) and survives_its_tick(other)
+  require one.looks_like(other) and reveal_the_same(one, other, party_count)
+  claim one.after_tick().looks_like(other.after_tick())
+
+  turns_tell_nothing(one, other, party_count)
+  falls_tell_nothing(one.at_turn(party_count), other.at_turn(party_count))
+}
+
+// No part of its next tick panics.
+spec fn survives_its_tick(trip: Expedition) -> Bool {
+  survives_turns(trip, party_count)
+    and (trip.at_turn(party_count).after_falls() returns _)
+    and (trip.after_tick() returns _)
+}
+
+spec fn survives_turns(trip: Expedition, turns: Size) -> Bool {
+  (trip.after_weather() returns _)
+    and every k in 0..turns { trip.at_turn(k).after_turn(k) returns _ }
+}
+
+spec fn reveal_the_same(one: Expedition, other: Expedition, turns: Size) -> Bool {
+  require turns <= party_count
+
+  (every k in 0..turns { feel_the_same(one.at_turn(k), other.at_turn(k), k) })
+    and every k in 0..=turns { have_the_same_holes(one.at_turn(k), other.at_turn(k)) }
+}
+
+spec fn feel_the_same(one: Expedition, other: Expedition, k: Size) -> Bool {
+  require k < party_count
+
+  are_alike(one.glacier, other.glacier, one.parties[k].at)
+    and are_alike(one.glacier, other.glacier, one.parties[k].touched_cell())
+}
+
+spec fn have_the_same_holes(one: Expedition, other: Expedition) -> Bool {
+  every cell: Cell { one.glacier.is_open(cell) == other.glacier.is_open(cell) }
+}
+
+proof fn turns_tell_nothing(one: Expedition, other: Expedition, turns: Size) {
+  require turns <= party_count
+  require survives_turns(one, turns) and survives_turns(other, turns)
+  require one.looks_like(other) and reveal_the_same(one, other, turns)
+  claim one.at_turn(turns).looks_like(other.at_turn(turns))
+
+  if turns == 0 {
+    weather_tells_nothing(one, other)
+  } else {
+    turns_tell_nothing(one, other, turns - 1)
+    a_turn_tells_nothing(one.at_turn(turns - 1), other.at_turn(turns - 1), turns - 1)
+  }
+}
+
+proof fn weather_tells_nothing(one: Expedition, other: Expedition) {
+  require one.looks_like(other)
+  require one.after_weather() returns _, other.after_weather() returns _
+  require have_the_same_holes(one.after_weather(), other.after_weather())
+  claim one.after_weather().looks_like(other.after_weather())
+
+  same_holes_are_seen(one.after_weather(), other.after_weather())
+}
+
+proof fn a_turn_tells_nothing(one: Expedition, other: Expedition, k: Size) {
+  require k < party_count
+  require one.looks_like(other) and feel_the_same(one, other, k)
+  require one.after_turn(k) returns _, other.after_turn(k) returns _
+  require have_the_same_holes(one.after_turn(k), other.after_turn(k))
+  claim one.after_turn(k).looks_like(other.after_turn(k))
+
+  same_holes_are_seen(one.after_turn(k), other.after_turn(k))
+  prove identical(one.after_turn(k).parties, other.after_turn(k).parties)
+  prove identical(one.after_turn(k).seen, other.after_turn(k).seen)
+}
+
+proof fn falls_tell_nothing(one: Expedition, other: Expedition) {
+  require one.looks_like(other)
+  require one.after_falls() returns _, other.after_falls() returns _
+  claim one.after_falls().looks_like(other.after_falls())
+}
+
+proof fn same_holes_are_seen(one: Expedition, other: Expedition) {
+  claim if have_the_same_holes(one, other) { identical(one.seen.is_hole, other.seen.is_hole) }
 }

@@ -84,13 +84,12 @@ pub fn Party.tick(edit self, edit glacier: Ice, edit seen: Surface, way: Chart) 
 
   footing = glacier.footing(@touched_cell())
   if @act(footing, edit seen, way) is some(trodden) { glacier.tread(trodden, @wear()) }
-  @fall_if_over_hole(glacier, seen)
+  if glacier.is_open(@at) { @lose_footing(seen) }
 }
 
-pub fn Party.fall_if_over_hole(edit self, glacier: Ice, seen: Surface) {
-  if glacier.is_open(@at) and not seen.has_ladder(@at) and not @is_hauling() {
-    @begin(:hauling, hauling_ticks)
-  }
+// There's a hole under the party, and it falls in unless it's on a ladder.
+pub fn Party.lose_footing(edit self, seen: Surface) {
+  if not seen.has_ladder(@at) and not @is_hauling() { @begin(:hauling, hauling_ticks) }
 }
 
 // The cell that's under the leader's probe or foot.

@@ -121,6 +121,10 @@ pub fn Surface.pull_flag(edit self, cell: Cell) { _ = @flags.swap_remove(cell) }
 
 pub fn Surface.show_hole(edit self, cell: Cell, is_open: Bool) { @is_hole[cell] = is_open }
 
+pub spec fn Surface.differs_only_in_holes(self, other: Surface) -> Bool {
+  identical(self, Surface { ..other, is_hole: @is_hole })
+}
+
 pub fn Surface.has_ladder(self, cell: Cell) -> Bool { @ladders.any(ladder => ladder.covers(cell)) }
 
 // A ladder that's on any of the cells from `west` to `east`.

@@ -21,6 +21,26 @@ pub fn Expedition.after_falls(take self) -> Expedition {
   self
 }
 
+pub fn Expedition.after_tick(take self) -> Expedition {
+  @tick()
+  self
+}
+
+// They're the same in everything but their ice.
+pub spec fn Expedition.looks_like(self, other: Expedition) -> Bool {
+  identical(@seen, other.seen)
+    and identical(@charts, other.charts)
+    and identical(@parties, other.parties)
+    and identical(@rng, other.rng)
+    and identical(@next_departures, other.next_departures)
+    and identical(@books, other.books)
+    and identical(@helicopter, other.helicopter)
+    and identical(@sky, other.sky)
+    and (@falls, @rescues) == (other.falls, other.rescues)
+}
+
+// ## Lemmas for Expedition.tick
+
 // The rules that party k has kept are still kept once another has had its turn.
 proof fn outlasts_a_turn(
   start: Expedition,

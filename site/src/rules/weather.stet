@@ -72,12 +72,19 @@ pub fn Weather.tick(edit self, edit glacier: Ice, edit seen: Surface) {
   }
 
   if squall_at(seen.now) is some(place) { @snow(place, 0.04, radius: 24.0) }
+  @work_on_bridges(edit glacier)
+  @work_on_surface(edit seen)
+}
+
+fn Weather.work_on_bridges(self, edit glacier: Ice) {
   for k in 0..glacier.spans.size {
     tile = @at(glacier.spans[k].middle())
     glacier.thaw(k, whole(tile.warmth * thawing))
     glacier.add_snow(k, whole(tile.snowfall * thickening))
   }
+}
 
+fn Weather.work_on_surface(edit self, edit seen: Surface) {
   for k in 0..@tiles.size {
     edit tile = @tiles[k]
     if tile.snowfall > 0.0 { bury(k, edit tile, edit seen) }
