@@ -52,6 +52,8 @@ pub type Expedition {
   // Only a tick changes these, so what it claims of them holds whatever the viewer does in between.
   claim every pub method except [tick] {
     identical((@parties, @books, @glacier, @charts), old (@parties, @books, @glacier, @charts))
+      and identical((@rng, @next_departures), old (@rng, @next_departures))
+      and @seen.differs_only_in_ladders(old @seen)
   }
 
 // The holes that climbers see are just the ones that are open.
@@ -62,6 +64,12 @@ spec fn shows_the_holes(seen: Surface, glacier: Ice) -> Bool {
 pub fn load_of(team: Party) -> Int { team.load }
 
 pub fn Expedition.new(seed: Int) -> Expedition {
+  // The first surface shows nothing of the ice but its holes, and the first charts are of that.
+  claim result.seen.differs_only_in_holes(Surface.new())
+  claim every k in 0..chart.route_count {
+    identical(result.charts[k], Chart.new(result.seen, Route.numbered(k)))
+  }
+
   glacier = Ice.new(cracks.scatter(seed))
   var seen = Surface.new(), books = Stores.new(), rng = random.new(seed)
   show_holes(glacier, edit seen)

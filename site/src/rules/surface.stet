@@ -125,6 +125,10 @@ pub spec fn Surface.differs_only_in_holes(self, other: Surface) -> Bool {
   identical(self, Surface { ..other, is_hole: @is_hole })
 }
 
+pub spec fn Surface.differs_only_in_ladders(self, other: Surface) -> Bool {
+  identical(self, Surface { ..other, ladders: @ladders })
+}
+
 pub fn Surface.has_ladder(self, cell: Cell) -> Bool { @ladders.any(ladder => ladder.covers(cell)) }
 
 // A ladder that's on any of the cells from `west` to `east`.
