@@ -331,15 +331,7 @@ fn show_holes(glacier: Ice, edit seen: Surface) {
       if (glacier.span_at[done] else -1) < k { seen.is_hole[done] == glacier.is_open(done) }
     }
 
-    for cell in span.west..span.east + 1 {
-      invariant every done: Cell {
-        if (glacier.span_at[done] else -1) < k or span.west <= done < cell {
-          seen.is_hole[done] == glacier.is_open(done)
-        }
-      }
-
-      seen.show_hole(cell, glacier.is_open(cell))
-    }
+    for cell in span.west..span.east + 1 { seen.show_hole(cell, glacier.is_open(cell)) }
   }
 }
 

@@ -142,7 +142,6 @@ fn Ice.tear(edit self, dropped: Size, direction: Int) {
     spec reached = dropped + (distance - 1) * direction
 
     invariant distance == 1 or is_in_reach(@spans, dropped, reached)
-    invariant is_torn_only_near(dropped, old self, self)
 
     (last, next) = (dropped + (distance - 1) * direction, dropped + distance * direction)
     if not @are_joined(min(last, next), max(last, next)) { return }

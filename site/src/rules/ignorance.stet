@@ -83,6 +83,7 @@ proof fn turns_tell_nothing(one: Expedition, other: Expedition, turns: Size) {
   claim one.at_turn(turns).looks_like(other.at_turn(turns))
 
   if turns == 0 {
+    // Before the first turn, the weather works on the snow, and a chart may be redrawn.
     weather_tells_nothing(one, other)
   } else {
     turns_tell_nothing(one, other, turns - 1)
