@@ -161,6 +161,17 @@ test "a party goes round the end of a long weak crack" {
   expect scene.travel(each(false, true))
 }
 
+test "a party whose track gives out in the middle of a wide, weak bridge is rescued" {
+  weak = List.filled_by(3 * 21, k => cell(161 + k % 3, 52 + k / 3))
+  var scene = Scene.among(weak, [], :bold, 1)
+  for k in 1..=2 { scene.seen.leave_track(stand + k) }
+  scene.way = Chart.new(scene.seen, to_ridge)
+  expect scene.run_until(team => team.at == stand + 2) is not none
+  scene.seen.bury(stand + 1, surface.track_life)
+  expect scene.run_until(team => team.doubts.size == 8) is not none
+  expect scene.run_until(team => team.at == stand) is not none
+}
+
 type Hazard = firm | weak | open
 type Patch = [Hazard; 49]
 
