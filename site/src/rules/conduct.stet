@@ -22,6 +22,7 @@ pub spec fn keeps_the_rules(
     and wastes_no_probe(after, seen)
     and wears_its_bridge(before, after, found, glacier, seen)
     and gets_hauled_out(before, after, glacier)
+    and is_never_left_stranded(after, found, seen)
     and carries_its_packs_to_camp(before, after)
 }
 
@@ -91,6 +92,17 @@ pub spec fn warns_of_its_fall(before: Party, seen: Surface) -> Bool {
 // Nobody is left over a hole with no haul under way.
 pub spec fn is_never_left_hanging(team: Party, glacier: Ice, seen: Surface) -> Bool {
   not glacier.is_open(team.at) or seen.has_ladder(team.at) or team.is_hauling()
+}
+
+// Nobody is left on a bridge with no haul under way, and no step that they could take off it.
+pub spec fn is_never_left_stranded(team: Party, found: Ice, seen: Surface) -> Bool {
+  has_no_step = every near: Cell {
+    if are_adjacent(near, team.at) and seen.ground[near] != :rock {
+      (found.is_open(near) or team.doubts.has(near)) and not seen.has_ladder(near)
+    }
+  }
+
+  not has_no_step or found.is_firm(team.at) or team.is_hauling()
 }
 
 // Nothing has happened to it, except perhaps that it has fallen into a hole where it stands.

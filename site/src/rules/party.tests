@@ -211,3 +211,32 @@ test "whatever lies round a party, it reaches its camp just if firm ice leads th
   var scene = Scene.among(weak, holes, temperament, layout)
   expect scene.travel(redraws_chart) == has_firm_way_out(patch)
 }
+
+type Bridging = sound | weak | open
+type Width = Int where 1 <= it <= 5
+
+// The crack is east of `stand`, and its seven rows each have one bridge, as real ones do.
+test "wherever a party stands on a crack, it's on firm ice within two minutes" (
+  rows: [Bridging; 7],
+  width: Width,
+  column: u8,
+  has_tracks: Bool,
+  temperament: Temperament,
+  seed: u32,
+) {
+  cells = List.filled_by(7 * width, k => cell(161 + k % width, 59 + k / width))
+  var scene = Scene.among(cells, [], temperament, seed)
+  for k, near in cells {
+    if has_tracks { scene.seen.leave_track(near) }
+    if rows[k / width] == :sound { scene.glacier.add_snow(k, 5000) }
+    if rows[k / width] == :open {
+      scene.glacier.tread(near, 500)
+      scene.seen.show_hole(near, true)
+    }
+  }
+
+  scene.way = Chart.new(scene.seen, to_ridge)
+  scene.team.at = stand + 1 + column % width
+  for _ in 0..2 { scene.run_until(team => team.at == team.anchor) }
+  expect scene.glacier.is_firm(scene.team.at)
+}
