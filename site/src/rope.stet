@@ -71,7 +71,7 @@ fn Rope.leaders_goal(self, team: Party, trip: Expedition) -> Vec2 {
     :resting | :waiting | :probing(_) => here
     :stepping(cell) => here.mix(@stance(cell, trip), progress(team, 1.0))
     :hauling => {
-      span = trip.glacier.span_at[team.at] else panic("only a crack opens")
+      span = trip.glacier.span_at[team.at] else panic("a haul is always from a crack")
       pit = trip.glacier.spans[span].middle()
       pit.mix(grid.center(team.anchor), smoothstep(0.55, 1.0, progress(team, 1.0)))
     }

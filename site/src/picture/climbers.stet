@@ -39,14 +39,15 @@ pub fn gather(shown: World) -> List<Climber> {
   var climbers = List<Climber>()
   for k, team in shown.trip.parties {
     for position in reverse 0..rope_size {
-      climbers.push(pose(shown.ropes[k], team, position, shown.unspent, shown.seconds()))
+      climbers.push(pose(shown.ropes[k], team, position, shown))
     }
   }
 
   climbers
 }
 
-fn pose(line: Rope, team: Party, position: Int, blend: F32, time: F32) -> Climber {
+fn pose(line: Rope, team: Party, position: Int, shown: World) -> Climber {
+  (blend, time) = (shown.unspent, shown.seconds())
   (at, jacket) = (line.place(position, blend), jacket_of(team.navigator.temperament))
   swing = sin(time * 11.0 + F32(line.number + position * 2)) * saturate(line.speed(position) * 9.0)
   has_pack = position < team.load
@@ -58,7 +59,7 @@ fn pose(line: Rope, team: Party, position: Int, blend: F32, time: F32) -> Climbe
 
   done = rope.progress(team, blend)
   reach = if team.task is :probing(_) { 0.5 + 0.3 * abs(sin(done * 6.283)) } else { 0.0 }
-  sunk = if team.is_hauling() {
+  sunk = if team.is_hauling() and shown.trip.glacier.is_open(team.at) {
     smoothstep(0.02, 0.09, done) * smoothstep(0.85, 0.4, done)
   } else {
     0.0

@@ -86,6 +86,12 @@ pub fn Party.tick(edit self, edit glacier: Ice, edit seen: Surface, way: Chart) 
   footing = glacier.footing(@touched_cell())
   if @act(footing, edit seen, way) is some(trodden) { glacier.tread(trodden, @wear()) }
   if glacier.is_open(@at) { @lose_footing(seen) }
+  if @is_stranded(seen) { @begin(:hauling, hauling_ticks) }
+}
+
+// It's closed in on a bridge. The snow round it may never mend, so only the rope can get it off.
+fn Party.is_stranded(self, seen: Surface) -> Bool {
+  @at != @anchor and not @is_hauling() and @is_closed_in(seen)
 }
 
 // There's a hole under the party, and it falls in unless it's on a ladder.

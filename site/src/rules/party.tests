@@ -169,7 +169,8 @@ test "a party whose track gives out in the middle of a wide, weak bridge is resc
   expect scene.run_until(team => team.at == stand + 2) is not none
   scene.seen.bury(stand + 1, surface.track_life)
   expect scene.run_until(team => team.doubts.size == 8) is not none
-  expect scene.run_until(team => team.at == stand) is not none
+  expect scene.run_until(team => team.at == stand) == hauling_ticks
+  expect scene.seen.flags.get(stand + 2)?.kind == :warning
 }
 
 type Hazard = firm | weak | open
