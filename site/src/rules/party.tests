@@ -63,6 +63,16 @@ test "a party that probes a weak bridge flags it, and stays off it" {
   expect scene.seen.flags.get(crossing)?.kind == :wand
 }
 
+test "weak snow stays flagged after a probe, though an old flag there was all but buried" {
+  var scene = Scene.new(:bold, 500, false)
+  kind = each(surface.FlagKind.all)
+  scene.seen.plant(kind, crossing, crossing - 1)
+  scene.seen.bury(crossing, 800)
+  scene.run_until(team => team.doubts.has(crossing))
+  for _ in 1..surface.flag_life { scene.seen.tick() }
+  expect scene.seen.flags.get(crossing)?.kind == kind
+}
+
 test "a party believes its own probe over another's footprints, until new snow proves sound" {
   var scene = Scene.closed_in()
   scene.seen.pull_flag(crossing)
