@@ -56,7 +56,7 @@ pub spec fn remembers_its_probes(before: Party, after: Party, found: Ice) -> Boo
 // A probe that finds weak snow leaves a flag there.
 pub spec fn flags_weak_snow(before: Party, found: Ice, seen: Surface) -> Bool {
   if before.task is :probing(cell) and before.ticks_left == 0 and not found.is_sound(cell) {
-    seen.flags.has(cell)
+    seen.is_newly_flagged(cell)
   }
 }
 
@@ -86,7 +86,9 @@ pub spec fn gets_hauled_out(before: Party, after: Party, glacier: Ice) -> Bool {
 
 // A rescue leaves a warning.
 pub spec fn warns_of_its_fall(before: Party, seen: Surface) -> Bool {
-  if before.finishes(:hauling) { seen.flags.get(before.at)?.kind == :warning }
+  if before.finishes(:hauling) {
+    seen.flags.get(before.at)?.kind == :warning and seen.is_newly_flagged(before.at)
+  }
 }
 
 // Nobody is left over a hole with no haul under way.
@@ -149,7 +151,8 @@ pub spec fn opens_only_by_falling(before: Party, after: Party, found: Ice, glaci
   }
 }
 
-// It takes down no flag, and no warning becomes a wand, unless its probe finds that cell sound.
+// It takes down no flag, leaves no new one any older, and makes no warning a wand, unless
+// its probe finds that cell sound.
 pub spec fn leaves_flags_standing(
   team: Party,
   found: Ice,
@@ -159,7 +162,9 @@ pub spec fn leaves_flags_standing(
   every cell: Cell {
     if before.flags.get(cell) is some(flag)
         and not (team.finishes(:probing(cell)) and found.is_sound(cell)) {
-      after.flags.get(cell) is some(kept) and (kept.kind == flag.kind or kept.kind == :warning)
+      after.flags.get(cell) is some(kept)
+        and (kept.kind == flag.kind or kept.kind == :warning)
+        and (after.is_newly_flagged(cell) or not before.is_newly_flagged(cell))
     }
   }
 }

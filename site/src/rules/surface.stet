@@ -106,8 +106,13 @@ pub fn Surface.is_crowded(self, cell: Cell, stream: Stream) -> Bool {
 
 // ## Flags
 
+// There's a flag for this cell, which the wind will take 170 seconds to drift over.
+pub spec fn Surface.is_newly_flagged(self, cell: Cell) -> Bool {
+  @flags.get(cell) is some(flag) and flag.buried_at - @now == 170 * ticks_per_second
+}
+
 pub fn Surface.plant(edit self, kind: FlagKind, danger: Cell, lip: Cell) {
-  claim @flags.has(danger)
+  claim @is_newly_flagged(danger)
   claim if kind == :warning { @flags.get(danger)?.kind == :warning }
 
   // Nobody takes down a warning to put up a wand.

@@ -26,7 +26,9 @@ pub fn Watch.follow(edit self, team: Party, seen: Surface) {
   probe: Cell? = if team.task is :probing(cell) { cell } else { none }
   if probe == @probe { return }
   if @probe is some(done) and team.doubts.has(done) { @weak_from_here.push(done) }
-  if probe is some(begun) and @weak_from_here.has(begun) and not is_shut_in_on_firm_ice(team, seen) {
+  if probe is some(begun)
+      and @weak_from_here.has(begun)
+      and not is_shut_in_on_firm_ice(team, seen) {
     @repeats += 1
   }
 
