@@ -115,9 +115,13 @@ pub fn Surface.plant(edit self, kind: FlagKind, danger: Cell, lip: Cell) {
   claim @is_newly_flagged(danger)
   claim if kind == :warning { @flags.get(danger)?.kind == :warning }
 
-  // Nobody takes down a warning to put up a wand.
-  if kind == :wand and @flags.has(danger) { return }
-  @flags[danger] = Flag { kind, lip, planted_at: @now, buried_at: @now + flag_life }
+  // Nobody takes down a flag to put up a wand. They dig out the one that's there.
+  buried_at = @now + flag_life
+  if kind == :wand and edit @flags.get(danger) is some(standing) {
+    standing.buried_at = buried_at
+  } else {
+    @flags[danger] = Flag { kind, lip, planted_at: @now, buried_at }
+  }
 }
 
 pub fn Surface.pull_flag(edit self, cell: Cell) { _ = @flags.swap_remove(cell) }
