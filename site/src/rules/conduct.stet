@@ -15,6 +15,7 @@ pub spec fn keeps_the_rules(
 ) -> Bool {
   goes_step_by_step(before, after, glacier)
     and watches_its_step(before, after, found, seen)
+    and puts_its_foot_down(before, after, found, seen)
     and heeds_its_probe(before, after, seen)
     and remembers_its_probes(before, after, found)
     and flags_weak_snow(before, found, seen)
@@ -99,9 +100,7 @@ pub spec fn is_never_left_hanging(team: Party, glacier: Ice, seen: Surface) -> B
 // Nobody is left on a bridge with no haul under way, and no step that they could take off it.
 pub spec fn is_never_left_stranded(team: Party, found: Ice, seen: Surface) -> Bool {
   has_no_step = every near: Cell {
-    if are_adjacent(near, team.at) and seen.ground[near] != :rock {
-      (found.is_open(near) or team.doubts.has(near)) and not seen.has_ladder(near)
-    }
+    if are_adjacent(near, team.at) { is_barred(near, team, found, seen) }
   }
 
   not has_no_step or found.is_firm(team.at) or team.is_hauling()
@@ -122,6 +121,19 @@ pub spec fn watches_its_step(before: Party, after: Party, found: Ice, seen: Surf
   if after.at != before.at and not before.is_hauling() {
     seen.ground[after.at] != :rock and (not found.is_open(after.at) or seen.has_ladder(after.at))
   }
+}
+
+// Only what it can see, or what its probe has found, keeps it from finishing a step.
+pub spec fn puts_its_foot_down(before: Party, after: Party, found: Ice, seen: Surface) -> Bool {
+  if before.task is :stepping(cell) and before.ticks_left == 0 {
+    after.at == cell or is_barred(cell, before, found, seen)
+  }
+}
+
+// It's rock, or it's an open hole or snow that the party has found too weak, with no ladder.
+spec fn is_barred(cell: Cell, team: Party, found: Ice, seen: Surface) -> Bool {
+  seen.ground[cell] == :rock
+    or ((found.is_open(cell) or team.doubts.has(cell)) and not seen.has_ladder(cell))
 }
 
 // Every step onto a bridge wears it or drops it, unless there's a ladder.

@@ -34,8 +34,8 @@ fn after_tick(take trial: Trial, take glacier: Ice, way: Chart) -> Trial {
 
 // ## The whole expedition
 
-// Take two expeditions that differ only in their ice. If each party finds the same under its feet
-// and its probe in both, and the same holes are open, then after a tick they still differ only in
+// Take two expeditions that differ only in their ice. If each party that finishes a probe or a step
+// feels the same in both, and the same holes are open, then after a tick they still differ only in
 // their ice. So nothing else about it gets into the surface, a chart, or any party's next route.
 pub proof fn a_tick_tells_nothing(one: Expedition, other: Expedition) {
   require survives_its_tick(one) and survives_its_tick(other)
@@ -65,11 +65,16 @@ spec fn reveal_the_same(one: Expedition, other: Expedition, turns: Size) -> Bool
     and every k in 0..=turns { have_the_same_holes(one.at_turn(k), other.at_turn(k)) }
 }
 
+// A finished probe tells whether the snow is sound. A finished step tells whether the party is on
+// firm ice, and not how thin a bridge is. Until then, neither tells anything.
 spec fn feel_the_same(one: Expedition, other: Expedition, k: Size) -> Bool {
   require k < party_count
 
-  are_alike(one.glacier, other.glacier, one.parties[k].at)
-    and are_alike(one.glacier, other.glacier, one.parties[k].touched_cell())
+  one.parties[k].ticks_left > 0 or match one.parties[k].task {
+    :probing(cell) => one.glacier.is_sound(cell) == other.glacier.is_sound(cell)
+    :stepping(cell) => one.glacier.is_firm(cell) == other.glacier.is_firm(cell)
+    else => true
+  }
 }
 
 spec fn have_the_same_holes(one: Expedition, other: Expedition) -> Bool {
