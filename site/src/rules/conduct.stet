@@ -3,7 +3,7 @@
 import ./grid { Cell, are_adjacent }
 import ./ice { Ice }
 import ./party { Party }
-import ./surface { Surface }
+import ./surface { Surface, ticks_per_second }
 
 // These stay true through the turns of other parties.
 pub spec fn keeps_the_rules(
@@ -35,6 +35,17 @@ pub spec fn goes_step_by_step(before: Party, after: Party, glacier: Ice) -> Bool
   (after.at == before.at or has_stepped or was_hauled)
     and after.anchor
       == if has_stepped and glacier.is_firm(after.at) { after.at } else { before.anchor }
+}
+
+// It begins a step only onto a ladder, trodden snow with no flag, or snow that its probe has just
+// found sound. `signs` is the surface as its turn begins.
+pub spec fn probes_or_follows(before: Party, after: Party, found: Ice, signs: Surface) -> Bool {
+  if after.task is :stepping(cell) and not (before.task == after.task and before.ticks_left > 0) {
+    is_trodden = signs.ground[cell] == :camp or signs.track_age(cell) < 50 * ticks_per_second
+    signs.has_ladder(cell)
+      or (is_trodden and not signs.flags.has(cell))
+      or (before.finishes(:probing(cell)) and found.is_sound(cell))
+  }
 }
 
 // The party never moves onto snow that its probe has found too weak. It may use a ladder there.

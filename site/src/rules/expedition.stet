@@ -135,6 +135,7 @@ fn pick_camp(edit rng: Rng, is_depot: Bool) -> Camp {
 pub fn Expedition.tick(edit self) {
   claim identical(self, (old self).at_turn(party_count).after_falls())
   claim every k in 0..party_count { has_kept_the_rules(old self, self, k) }
+  claim every k in 0..party_count { has_probed_or_followed(old self, self, k) }
   claim every k in 0..party_count { has_left_a_warning(old self, self, k) }
   claim every team in @parties { conduct.is_never_left_hanging(team, @glacier, @seen) }
   claim opens_only_by_falls(old self, self, party_count)
@@ -149,6 +150,7 @@ pub fn Expedition.tick(edit self) {
     }
 
     invariant every moved in 0..k { has_kept_the_rules(old self, self, moved) }
+    invariant every moved in 0..k { has_probed_or_followed(old self, self, moved) }
     invariant every moved in 0..k { has_left_a_warning(old self, self, moved) }
     invariant opens_only_by_falls(old self, self, k)
     invariant every camp: Camp { has_counted_its_packs(old self, self, camp, k) }
@@ -157,6 +159,11 @@ pub fn Expedition.tick(edit self) {
     @move_party(k)
     prove every moved in 0..k { has_kept_the_rules(old self, self, moved) } by {
       outlasts_a_turn(old self, earlier, self, moved, k)
+    }
+
+    proof judged_by_its_turn(old self, earlier, self, k)
+    prove every moved in 0..k { has_probed_or_followed(old self, self, moved) } by {
+      same_party_same_step(old self, earlier, self, moved)
     }
 
     proof same_loads_same_count(old @parties, earlier.parties, @parties, k)
@@ -182,6 +189,14 @@ spec fn has_kept_the_rules(start: Expedition, now: Expedition, k: Size) -> Bool 
     now.glacier,
     now.seen,
   )
+}
+
+// Party k is judged by the tracks and flags that its own turn found, since later turns add to them.
+spec fn has_probed_or_followed(start: Expedition, now: Expedition, k: Size) -> Bool {
+  require k < party_count
+
+  found = start.at_turn(k)
+  conduct.probes_or_follows(start.parties[k], now.parties[k], found.glacier, found.seen)
 }
 
 // A new warning still stands, unless snow has already mended the bridge and a probe has found that.
@@ -259,6 +274,7 @@ fn Expedition.move_party(edit self, k: Size) {
   claim conduct.warns_of_its_fall((old @parties)[k], @seen)
   claim conduct.opens_only_by_falling((old @parties)[k], @parties[k], old @glacier, @glacier)
   claim conduct.keeps_the_rules((old @parties)[k], @parties[k], old @glacier, @glacier, @seen)
+  claim conduct.probes_or_follows((old @parties)[k], @parties[k], old @glacier, old @seen)
   claim conduct.leaves_flags_standing((old @parties)[k], old @glacier, old @seen, @seen)
   claim every other in 0..party_count {
     other == k or identical(@parties[other], (old @parties)[other])

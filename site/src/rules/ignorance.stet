@@ -113,6 +113,7 @@ proof fn a_turn_tells_nothing(one: Expedition, other: Expedition, k: Size) {
   claim one.after_turn(k).looks_like(other.after_turn(k))
 
   same_holes_are_seen(one.after_turn(k), other.after_turn(k))
+  prove identical(one.after_turn(k).parties[k], other.after_turn(k).parties[k])
   prove identical(one.after_turn(k).parties, other.after_turn(k).parties)
   prove identical(one.after_turn(k).seen, other.after_turn(k).seen)
 }
