@@ -1,14 +1,12 @@
-import ../rules/fixtures { ice_with_crack }
+import ../rules/fixtures { cell, ice_with_crack }
 
 const noon = Light.new(60.0, 0.02)
 
 // The slices of a crack that has one row for each of these bridges.
 fn slices_of(thicknesses: [ice.Thickness]) -> List<Slice> {
   var glacier = ice_with_crack(50, 30, 29 + thicknesses.size, 1)
-  for k, thickness in thicknesses {
-    if thickness > 0 { glacier.add_snow(k, u16(thickness - 1)) }
-  }
-
+  for k in 0..thicknesses.size { glacier.tread(cell(50, 30 + k), 1) }
+  for k, thickness in thicknesses { glacier.add_snow(k, u16(thickness - ice.deepest)) }
   Crevasses.new(glacier).slices(glacier)
 }
 
@@ -19,4 +17,17 @@ fn Slice.is_shown_too_weak(self) -> Bool { @bridge_at(@middle(), noon).rgb() == 
 test "a bridge that one track has worn through is shown as too weak, between strong ones" {
   expect slices_of([11_000, 11_000, 1, 11_000, 11_000]).map(Slice.is_shown_too_weak)
     == [false, false, true, false, false]
+}
+
+type Crack = List<ice.Thickness> where 1 <= it.size <= 12
+
+test "a bridge's color tells of that bridge alone, and is red just if a probe would find it weak" (
+  crack: Crack,
+) {
+  for k, slice in slices_of(crack) {
+    if crack[k] <= 0 { continue }
+    expect slice.is_shown_too_weak() == (crack[k] < ice.sound)
+    alike = slices_of([crack[k]; 3])[1]
+    expect slice.bridge_at(slice.middle(), noon) == alike.bridge_at(alike.middle(), noon)
+  }
 }
