@@ -36,15 +36,22 @@ pub fn Crevasses.follow(edit self, glacier: Ice, seconds: F32) {
   }
 }
 
-// One row of a crack, as it's drawn. `strength` runs from 0 to 1.
-pub data Slice { top: Edge, bottom: Edge }
+// One row of a crack, as it's drawn. `color` tells of its own bridge, while an edge is shared with
+// the next row. `strength` runs from 0 to 1.
+pub data Slice { top: Edge, bottom: Edge, color: Rgb }
 pub data Edge { middle: Vec2, half_width: F32, gape: F32, strength: F32 }
 
 pub fn Crevasses.slices(self, glacier: Ice) -> List<Slice> {
   List.filled_by(glacier.spans.size, k => Slice {
     top: @edge(glacier, k - 1, glacier.spans[k].top),
     bottom: @edge(glacier, k, glacier.spans[k].bottom),
+    color: color_of(glacier.bridges[k]),
   })
+}
+
+fn color_of(bridge: Bridge) -> Rgb {
+  if bridge.thickness < ice.sound { return weak_color }
+  worn_color.mix(strong_color, smoothstep(0.35, 0.7, F32(bridge.thickness) / F32(ice.thickest)))
 }
 
 // The edge between span `north` and the next. An opening narrows over its last two rows, and never
@@ -98,12 +105,9 @@ pub fn reveal_bridges(edit pass: RenderPass, slices: gpu.Buffer<Slice>, light: L
 
 fn Slice.bridge_at(self, place: Vec2, light: Light) -> Rgba {
   edge = @edge_at(place)
-  weak = F32(ice.sound) / F32(ice.thickest)
-  worn = worn_color.mix(strong_color, smoothstep(0.35, 0.7, edge.strength))
-  color = weak_color.mix(worn, smoothstep(weak - 0.03, weak + 0.08, edge.strength))
   outside = abs(place.x - edge.middle.x) - edge.half_width
   opacity = mix(0.55, 0.95, smoothstep(-light.pixel * 2.5, -light.pixel, outside))
-  color.with_alpha(light.coverage(outside) * opacity * saturate(1.0 - edge.gape * 2.5))
+  @color.with_alpha(light.coverage(outside) * opacity * saturate(1.0 - edge.gape * 2.5))
 }
 
 fn Slice.quad(self) -> Quad {
