@@ -31,3 +31,10 @@ test "a bridge's color tells of that bridge alone, and is red just if a probe wo
     expect slice.bridge_at(slice.middle(), noon) == alike.bridge_at(alike.middle(), noon)
   }
 }
+
+fn Slice.is_shown_open(self) -> Bool { (@opening_at(@middle(), noon)?.a else 0.0) > 0.9 }
+
+test "a hole that has filled in, all but one row, can still be seen" {
+  expect slices_of([900, 400, -50, 400, 900]).map(Slice.is_shown_open)
+    == [false, false, true, false, false]
+}
