@@ -38,3 +38,7 @@ test "a hole that has filled in, all but one row, can still be seen" {
   expect slices_of([900, 400, -50, 400, 900]).map(Slice.is_shown_open)
     == [false, false, true, false, false]
 }
+
+test "a row of a crack is drawn open just if it is" (crack: Crack) {
+  expect slices_of(crack).map(Slice.is_shown_open) == crack.map(thickness => thickness <= 0)
+}
