@@ -36,9 +36,9 @@ pub fn Crevasses.follow(edit self, glacier: Ice, seconds: F32) {
   }
 }
 
-// One row of a crack, as it's drawn. `color` tells of its own bridge, while an edge is shared with
-// the next row. `strength` runs from 0 to 1.
-pub data Slice { top: Edge, bottom: Edge, color: Rgb }
+// One row of a crack, as it's drawn. `color` and `gape` tell of its own bridge, while an edge is
+// shared with the next row. `strength` runs from 0 to 1.
+pub data Slice { top: Edge, bottom: Edge, color: Rgb, gape: F32 }
 pub data Edge { middle: Vec2, half_width: F32, gape: F32, strength: F32 }
 
 pub fn Crevasses.slices(self, glacier: Ice) -> List<Slice> {
@@ -46,6 +46,7 @@ pub fn Crevasses.slices(self, glacier: Ice) -> List<Slice> {
     top: @edge(glacier, k - 1, glacier.spans[k].top),
     bottom: @edge(glacier, k, glacier.spans[k].bottom),
     color: color_of(glacier.bridges[k]),
+    gape: @gapes[k],
   })
 }
 
@@ -120,10 +121,13 @@ fn Slice.quad(self) -> Quad {
 
 fn Slice.edge_at(self, place: Vec2) -> Edge {
   down = place.y - @top.middle.y
+
+  // An open row has a slit of its own, even if both of its edges are shut.
+  slit = @gape * 1.4 * down * (1.0 - down)
   Edge {
     middle: @top.middle.mix(@bottom.middle, down),
     half_width: mix(@top.half_width, @bottom.half_width, down),
-    gape: mix(@top.gape, @bottom.gape, down),
+    gape: max(mix(@top.gape, @bottom.gape, down), slit),
     strength: mix(@top.strength, @bottom.strength, down),
   }
 }
