@@ -7,15 +7,17 @@ import ../camera { scenery }
 import ../rules/grid
 import ../rules/weather { Tile }
 import ./light { Light }
-import ./shapes { over }
+import ./shapes { box, over }
 import ./terrain
 
 const warm_haze = rgb(1.1, 0.5, 0.25)
 const ring_color = rgb(0.02, 0.06, 0.16)
 
-// The weather at a place, blended between tiles.
+// The weather at a place, blended between tiles. They end with the valley, so it fades beyond that.
 pub fn weather_at(tiles: Grid<Tile>, place: Vec2) -> Tile {
-  tiles.sample(place / vec2(F32(grid.columns), F32(grid.rows)), (a, b, t) => a + (b - a) * t)
+  size = vec2(F32(grid.columns), F32(grid.rows))
+  beyond = box(place, size / 2.0, size / 2.0)
+  tiles.sample(place / size, (a, b, t) => a + (b - a) * t) * smoothstep(5.0, 0.0, beyond)
 }
 
 // The outline of what a touch would reach.
