@@ -34,8 +34,10 @@ var pointers = gestures.Pointers.new()
 // Whether the tool is being held down. A second finger, or another button, moves the view instead.
 var is_using_tool = false
 
-// The places that have been tapped since the last frame.
-var taps: List<Vec2> = []
+data Tap { tool: Tool, place: Vec2 }
+
+// The taps since the last frame. That may be a while ago, if the page is waiting for a GPU.
+var taps: List<Tap> = []
 
 fn prefers_stillness() -> Bool {
   window.match_media("(prefers-reduced-motion: reduce)").matches
@@ -48,20 +50,20 @@ pub fn set_pace(chosen: Pace) { @pace = chosen }
 // Uses the tool on the world, for one frame of this many seconds.
 pub fn apply(edit shown: World, seconds: F32) {
   if @is_using_tool and @pointer is some(point) {
-    brush(edit shown, viewpoint.lens.place_under(point), seconds * 2.0)
+    brush(edit shown, @tool, viewpoint.lens.place_under(point), seconds * 2.0)
   }
 
-  while @taps.pop() is some(place) {
-    match @tool {
-      :look => viewpoint.follow(shown.party_near(place))
-      :warm | :snow => brush(edit shown, place, 0.8)
-      :ladder => shown.move_ladder(place)
+  for tap in replace(edit @taps, []) {
+    match tap.tool {
+      :look => viewpoint.follow(shown.party_near(tap.place))
+      :warm | :snow => brush(edit shown, tap.tool, tap.place, 0.8)
+      :ladder => shown.move_ladder(tap.place)
     }
   }
 }
 
-fn brush(edit shown: World, place: Vec2, amount: F32) {
-  match @tool {
+fn brush(edit shown: World, used: Tool, place: Vec2, amount: F32) {
+  match used {
     :warm => shown.warm(place, amount)
     :snow => shown.snow(place, amount)
     :look | :ladder => {}
@@ -92,7 +94,9 @@ fn preview(shown: World) -> Preview {
 }
 
 // Someone with only a keyboard steers the view, and uses the tool in the middle of it.
-pub fn tap_middle() { @taps.push(viewpoint.lens.center) }
+pub fn tap_middle() {
+  @taps.push(Tap { tool: @tool, place: viewpoint.lens.center })
+}
 
 // ## The pointer
 
@@ -111,7 +115,7 @@ pub fn move(event: PointerEvent) {
 
 pub fn lift(event: PointerEvent) {
   if @pointers.lift(event) and event.button == 0 {
-    @taps.push(viewpoint.lens.place_under(point_of(event)))
+    @taps.push(Tap { tool: @tool, place: viewpoint.lens.place_under(point_of(event)) })
   }
 
   @is_using_tool = false
