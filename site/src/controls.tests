@@ -1,6 +1,6 @@
 import random
-import test_tabs { wait }
-import ./looking { Color, open }
+import test_tabs { css, wait }
+import ./looking { Color, Viewer, open }
 
 with test_tabs
 
@@ -41,4 +41,56 @@ test "taps do just the same whether or not they have to wait for a frame" {
   set_time_limit(10m)
 
   expect after_taps(must_wait: true) == after_taps(must_wait: false)
+}
+
+// ## The keyboard
+
+// A ladder that's laid from the middle of the first view has a rung at `middle_rung`.
+const middle = vec2(96.0, 54.0)
+const middle_rung = vec2(97.0, 54.5)
+
+// The page zoomed in on its middle, with the Ladder tool chosen.
+fn open_with_ladder() -> Viewer {
+  var page = open("/?second=0")
+  page.zoom_in(middle)
+  page.tab.press("d")
+  page
+}
+
+fn tab_to_glacier(page: Viewer) {
+  while not page.tab.is_focused(css("canvas")) { page.tab.press("shift+tab") }
+}
+
+fn hold_enter(page: Viewer) {
+  page.tab.key_down("enter")
+  for _ in 0..3 { page.tab.key_repeat("enter") }
+  page.tab.key_up("enter")
+  wait(40ms)
+}
+
+fn look_at_rung(page: Viewer) -> Color {
+  page.draw()
+  page.color_at(middle_rung)
+}
+
+test "the keyboard shows where a ladder would go, before it's laid" {
+  set_time_limit(10m)
+
+  page = open_with_ladder()
+  bare = look_at_rung(page)
+  tab_to_glacier(page)
+  expect look_at_rung(page).b < bare.b - 20
+  page.tab.press("tab")
+  expect look_at_rung(page) == bare
+}
+
+test "holding Enter lays a ladder once" {
+  set_time_limit(10m)
+
+  page = open_with_ladder()
+  tab_to_glacier(page)
+  hold_enter(page)
+  page.tab.press("l")
+  seen = look_at_rung(page)
+  expect seen.r > seen.b + 60
 }

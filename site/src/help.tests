@@ -25,6 +25,12 @@ test "the help explains the picture, and links to the next glacier" {
   expect tab.count(css("dialog")) == 0
 }
 
+test "the help says how to use a tool from the keyboard" {
+  tab = open_tab("/")
+  tab.press("?")
+  expect tab.has_text(css("dialog"), "Enter uses the tool")
+}
+
 test "the controls fit on a phone" {
   tab = open_tab("/")
   tab.resize(360, 640)
