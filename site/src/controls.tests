@@ -94,3 +94,29 @@ test "holding Enter lays a ladder once" {
   seen = look_at_rung(page)
   expect seen.r > seen.b + 60
 }
+
+// What's seen at the middle, and where a ladder or a brush's ring would be.
+fn look_round_middle(page: Viewer) -> List<Color> {
+  page.draw()
+  page.colors_across(middle_rung, vec2(1.0, 0.0))
+    + page.colors_across(middle + vec2(12.0, 0.0), vec2(0.0, 1.0))
+}
+
+// What's seen as a tool is aimed at the middle, and then after it has been held down there.
+fn aim_and_hold(key: Str, has_mouse: Bool) -> List<List<Color>> {
+  page = open("/?second=0")
+  page.tab.press(key)
+  if has_mouse { page.tab.point_at(css("canvas"), 480.0, 270.0) } else { tab_to_glacier(page) }
+  aimed = look_round_middle(page)
+  if has_mouse { page.touch_here(1s) } else { hold_enter(page) }
+  [aimed, look_round_middle(page)]
+}
+
+test "each tool shows and does the same from the keyboard as it does from a mouse" {
+  set_time_limit(10m)
+
+  key = each("w", "s", "d")
+  with_mouse = aim_and_hold(key, has_mouse: true)
+  expect with_mouse[0] != with_mouse[1]
+  expect aim_and_hold(key, has_mouse: false) == with_mouse
+}

@@ -82,6 +82,10 @@ pub fn Viewer.zoom_in(edit self, place: Vec2) {
 pub fn Viewer.touch(self, tool: Str, place: Vec2, time: Duration = 20ms) {
   @tab.click(tool)
   @point_at(@lens.point_over(place))
+  @touch_here(time)
+}
+
+pub fn Viewer.touch_here(self, time: Duration) {
   @tab.pointer_down()
   wait(time)
   @tab.pointer_up()
