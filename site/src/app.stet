@@ -81,7 +81,9 @@ view Page() {
       on.mount={@screen = element}
       class="tool-{controls.tool.name}"
       tabindex="0"
-      on.keydown={if event.key == "Enter" { controls.tap_middle() } else { viewpoint.steer(event) }}
+      on.keydown={controls.press_key(event)}
+      on.keyup={controls.lift_key(event)}
+      on.blur={controls.lose_focus()}
       on.contextmenu={event.prevent_default()}
       on.pointerdown={controls.press(event)}
       on.pointermove={controls.move(event)}

@@ -29,6 +29,9 @@ pub var shows_bridges = false
 // Where the pointer is in the window, unless it has left or was a finger that has lifted.
 pub var pointer: Vec2? = none
 
+// Someone with only a keyboard steers the view, and uses the tool in the middle of it.
+var is_aiming_by_keys = false
+
 var pointers = gestures.Pointers.new()
 
 // Whether the tool is being held down. A second finger, or another button, moves the view instead.
@@ -79,9 +82,13 @@ pub fn sight(shown: World) -> Sight {
   }
 }
 
-// What a touch would do at the pointer.
+fn aim() -> Vec2? {
+  if @is_aiming_by_keys { viewpoint.lens.center } else { viewpoint.lens.place_under(try @pointer) }
+}
+
+// What the tool would do where it's aimed.
 fn preview(shown: World) -> Preview {
-  place = viewpoint.lens.place_under(@pointer else return :nothing)
+  place = aim() else return :nothing
   match @tool {
     :look => :nothing
     :warm | :snow => :ring(Ring { center: place, radius: weather.brush_radius * 0.8 })
@@ -93,10 +100,24 @@ fn preview(shown: World) -> Preview {
   }
 }
 
-// Someone with only a keyboard steers the view, and uses the tool in the middle of it.
-pub fn tap_middle() {
-  @taps.push(Tap { tool: @tool, place: viewpoint.lens.center })
+// ## The keyboard
+
+pub fn press_key(event: KeyEvent) {
+  if event.key != "Enter" and not viewpoint.steer(event) { return }
+  @is_aiming_by_keys = true
+
+  // Holding the key goes on brushing, as holding the pointer does, but is only one tap.
+  if event.key == "Enter" and (not event.repeat or @tool is :warm | :snow) {
+    @taps.push(Tap { tool: @tool, place: viewpoint.lens.center })
+  }
 }
+
+// This is how the picture hears that it has been tabbed to, and not clicked on.
+pub fn lift_key(event: KeyEvent) {
+  if event.key == "Tab" { @is_aiming_by_keys = true }
+}
+
+pub fn lose_focus() { @is_aiming_by_keys = false }
 
 // ## The pointer
 
@@ -104,12 +125,12 @@ fn point_of(event: PointerEvent) -> Vec2 { vec2(F32(event.x), F32(event.y)) }
 
 pub fn press(event: PointerEvent) {
   @pointers.press(event)
-  @pointer = point_of(event)
+  (@pointer, @is_aiming_by_keys) = (point_of(event), false)
   @is_using_tool = @tool is :warm | :snow and event.button == 0 and @pointers.count() == 1
 }
 
 pub fn move(event: PointerEvent) {
-  @pointer = point_of(event)
+  (@pointer, @is_aiming_by_keys) = (point_of(event), false)
   if @pointers.move(event) is some(motion) and not @is_using_tool { viewpoint.move(motion) }
 }
 

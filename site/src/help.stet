@@ -45,6 +45,10 @@ pub view Help(glacier: Int) {
       </p>
       <Legend/>
       <shortcuts.Sheet commands={commands}/>
+      <p>
+        "Tab to the glacier, and the arrows move the view, + and - zoom, and Enter uses the tool in "
+        "the middle."
+      </p>
       <footer>
         <a class="button" href="?glacier={glacier + 1}">"Another glacier"</a>
         <button class="primary" on.click={@is_open = false}>"Close"</button>

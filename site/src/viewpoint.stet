@@ -69,6 +69,8 @@ pub fn turn_wheel(event: PointerEvent) {
   move(gestures.wheel(event, always_zooms: true))
 }
 
-pub fn steer(event: KeyEvent) {
-  move(gestures.key(event, F64(@lens.window.x), F64(@lens.window.y)) else return)
+// Returns whether it's a key that moves the view.
+pub fn steer(event: KeyEvent) -> Bool {
+  move(gestures.key(event, F64(@lens.window.x), F64(@lens.window.y)) else return false)
+  true
 }

@@ -19,7 +19,7 @@ import ./ladders { Plank }
 import ./light { Light }
 import ./terrain
 
-// What's shown at the pointer.
+// What's shown where the tool is aimed.
 pub type Preview = nothing | ring(air.Ring) | ladder(Ladder)
 
 // How the viewer is looking at the world.
