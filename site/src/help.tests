@@ -25,6 +25,21 @@ test "the help explains the picture, and links to the next glacier" {
   expect tab.count(css("dialog")) == 0
 }
 
+// Where Another glacier leads from an address, and where it then leads from there.
+fn next_two_glaciers(number: Int) -> (Text?, Text?) {
+  tab = open_tab("/?glacier={number}")
+  tab.click("Help")
+  next = tab.attribute("Another glacier", "href")
+  tab.visit("/{next else panic("it has no link")}")
+  tab.click("Help")
+  (next, tab.attribute("Another glacier", "href"))
+}
+
+test "Another glacier leads on from one that's numbered by a date" {
+  (next, after) = next_two_glaciers(20270109)
+  expect next != after
+}
+
 test "the help says how to use a tool from the keyboard" {
   tab = open_tab("/")
   tab.press("?")
