@@ -40,6 +40,11 @@ test "Another glacier leads on from one that's numbered by a date" {
   expect next != after
 }
 
+test "Another glacier leads on from any number" (number: Int) {
+  (next, after) = next_two_glaciers(number)
+  expect next != after
+}
+
 test "the help says how to use a tool from the keyboard" {
   tab = open_tab("/")
   tab.press("?")
