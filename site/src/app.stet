@@ -15,9 +15,11 @@ import ./toolbar
 import ./viewpoint
 import ./world { World }
 
+const last_glacier = 1_000_000
+
 var screen: HTMLCanvasElement? = none
 var has_gpu: Bool? = none
-var seed = number_in_address("glacier", 1_000_000) else 1
+var seed = number_in_address("glacier", last_glacier) else 1
 var gpus_lost = 0
 var counts: Tally? = none
 
@@ -107,7 +109,7 @@ view Page() {
       />
     </div>
     if @has_gpu == false { <p class="notice">"This page needs WebGPU."</p> }
-    <help.Help glacier={@seed}/>
+    <help.Help next_glacier={@seed % last_glacier + 1}/>
     <tooltips.Tooltips/>
   </main>
 }

@@ -34,7 +34,7 @@ pub fn press(key: KeyEvent) {
   }
 }
 
-pub view Help(glacier: Int) {
+pub view Help(next_glacier: Int) {
   if @is_open {
     <dialog.Dialog class="help" aria-label="Help" on.close={@is_open = false}>
       <h2>"Footprints Over Blue Ice"</h2>
@@ -50,7 +50,7 @@ pub view Help(glacier: Int) {
         "the middle."
       </p>
       <footer>
-        <a class="button" href="?glacier={glacier + 1}">"Another glacier"</a>
+        <a class="button" href="?glacier={next_glacier}">"Another glacier"</a>
         <button class="primary" on.click={@is_open = false}>"Close"</button>
       </footer>
     </dialog.Dialog>
