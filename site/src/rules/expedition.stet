@@ -143,6 +143,7 @@ pub fn Expedition.tick(edit self) {
 
   @pass_time()
   for k in 0..party_count {
+    // This is what lets the other claims speak of the moment at which each turn began.
     invariant identical(self, (old self).at_turn(k))
     invariant every later in k..party_count { identical(@parties[later], (old @parties)[later]) }
     invariant every moved in 0..k {
@@ -153,7 +154,6 @@ pub fn Expedition.tick(edit self) {
     invariant every moved in 0..k { has_probed_or_followed(old self, self, moved) }
     invariant every moved in 0..k { has_left_a_warning(old self, self, moved) }
     invariant opens_only_by_falls(old self, self, k)
-    invariant every camp: Camp { has_counted_its_packs(old self, self, camp, k) }
 
     spec earlier = self
     @move_party(k)

@@ -102,6 +102,7 @@ proof fn weather_tells_nothing(one: Expedition, other: Expedition) {
   require have_the_same_holes(one.after_weather(), other.after_weather())
   claim one.after_weather().looks_like(other.after_weather())
 
+  // The holes are the only way that the ice could get into a redrawn chart.
   same_holes_are_seen(one.after_weather(), other.after_weather())
 }
 
