@@ -1,4 +1,5 @@
 import ../rules/fixtures { cell, ice_with_crack }
+import ../rules/grid
 
 const noon = Light.new(60.0, 0.02)
 
@@ -41,4 +42,22 @@ test "a hole that has filled in, all but one row, can still be seen" {
 
 test "a row of a crack is drawn open just if it is" (crack: Crack) {
   expect slices_of(crack).map(Slice.is_shown_open) == crack.map(thickness => thickness <= 0)
+}
+
+// For other tests: where the shader paints an open hole, once its bridge has finished falling in.
+pub type Blue { rows: List<List<Slice>> }
+
+pub fn Blue.of(glacier: Ice) -> Blue {
+  var rows = List.filled(grid.rows, List<Slice>())
+  for k, slice in Crevasses.new(glacier).slices(glacier) {
+    if slice.gape > 0.0 { rows[grid.row_of(glacier.spans[k].west)].push(slice) }
+  }
+
+  Blue { rows }
+}
+
+pub fn Blue.covers(self, place: Vec2) -> Bool {
+  @rows[grid.row_of(grid.nearest_cell(place))].any(slice => {
+    abs(place.x - slice.middle().x) < 4.0 and (slice.opening_at(place, noon)?.a else 0.0) > 0.0
+  })
 }
