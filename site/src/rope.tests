@@ -1,3 +1,4 @@
+import random
 import ./looking { twin }
 import ./picture/crevasses { Blue }
 import ./picture/ladders as planks { Plank }
@@ -37,6 +38,10 @@ fn is_between_rails(ladder: Ladder, place: Vec2) -> Bool {
   offset.x < plank.half_length and offset.y < 0.4
 }
 
+fn World.is_bare(self, place: Vec2, blue: Blue) -> Bool {
+  blue.covers(place) and not @trip.seen.ladders.any(ladder => is_between_rails(ladder, place))
+}
+
 // The party and position of each climber who is drawn over the blue with no ladder, and hasn't
 // fallen.
 fn World.on_air(self) -> List<(Int, Int)> {
@@ -44,11 +49,8 @@ fn World.on_air(self) -> List<(Int, Int)> {
   var found = List<(Int, Int)>()
   for k in 0..@ropes.size {
     for climber in 0..rope_size {
-      place = @place_of(k, climber)
-      if not blue.covers(place) or (climber == 0 and @has_fallen(k)) { continue }
-      if not @trip.seen.ladders.any(ladder => is_between_rails(ladder, place)) {
-        found.push((k, climber))
-      }
+      if climber == 0 and @has_fallen(k) { continue }
+      if @is_bare(@place_of(k, climber), blue) { found.push((k, climber)) }
     }
   }
 
@@ -162,4 +164,92 @@ test "a leader whose ladder is lifted falls, and is hauled out by followers who 
 
   expect shown.trip.parties[k].at == over_wide_hole.west
   expect shown.trip.seen.flags.get(over_wide_hole.east - 1)?.kind == :warning
+}
+
+// The party and position of each follower who has blue between it and the one ahead, unless that's
+// a leader who is being hauled out.
+fn World.cut_off(self) -> List<(Int, Int)> {
+  blue = Blue.of(@trip.glacier)
+  var found = List<(Int, Int)>()
+  for k, team in @trip.parties {
+    for climber in 1..rope_size {
+      if climber == 1 and team.is_hauling() { continue }
+      if @is_bare(@place_of(k, climber).mix(@place_of(k, climber - 1), 0.5), blue) {
+        found.push((k, climber))
+      }
+    }
+  }
+
+  found
+}
+
+// How many ticks in a row each of some climbers has been seen in a plight.
+type Spells { ticks: Map<(Int, Int), Int> = Map() }
+
+// Returns those whose spell has reached the limit.
+fn Spells.count(edit self, climbers: [(Int, Int)], limit: Int) -> List<(Int, Int)> {
+  @ticks = Map.of(climbers, who => (who, (@ticks.get(who) else 0) + 1))
+  @ticks.filter((_, spell) => spell >= limit).keys()
+}
+
+type Watch { shown: World, on_air: Spells = Spells {}, cut_off: Spells = Spells {} }
+
+// Four ticks' worth of sightings can't span half a second. Nobody jumps, either: in a tick, which
+// is six frames, nobody covers more than the width of a cell and a half.
+fn Watch.run(edit self, ticks: Int) {
+  for _ in 0..ticks {
+    @shown.advance(0.1)
+    expect @on_air.count(@shown.on_air(), 5) == []
+    expect @cut_off.count(@shown.cut_off(), 10) == []
+    for line in @shown.ropes {
+      for climber in 0..rope_size { expect line.speed(climber) < 1.5 }
+    }
+  }
+}
+
+test "in ten minutes left alone nobody is on air for half a second, and there are 279 falls" {
+  set_time_limit(10m)
+
+  var watch = Watch { shown: World.new(1) }
+  watch.run(6000)
+  expect watch.shown.trip.falls == 279
+}
+
+// The viewer goes for whoever is over a crack, since that's where a tool does the most.
+fn meddle(edit shown: World, edit rng: random.Rng) {
+  crossing = shown.trip.parties.filter(team => not shown.trip.glacier.is_firm(team.at))
+  if rng.choice(crossing) is some(team) {
+    place = grid.center(team.at)
+    match rng.below(8) {
+      0 => shown.snow(place, 1.0)
+      1..=3 => shown.warm(place, 1.0)
+      else => shown.move_ladder(place)
+    }
+  }
+
+  // Now and then a ladder goes over a hole, where parties will make for it.
+  open = shown.trip.glacier.spans.filter(span => shown.trip.glacier.is_open(span.west))
+  if rng.below(4) == 0 and rng.choice(open) is some(hole) { shown.move_ladder(hole.middle()) }
+}
+
+test "on any glacier, and whatever the viewer does, nobody is on air for half a second" (
+  seed: u16,
+) {
+  set_time_limit(10m)
+
+  var watch = Watch { shown: World.new(seed) }, rng = random.new(seed)
+  for _ in 0..60 {
+    meddle(edit watch.shown, edit rng)
+    watch.run(10)
+  }
+}
+
+test "in ten minutes of warming slopes and moving ladders, nobody is on air for half a second" {
+  set_time_limit(10m)
+
+  var watch = Watch { shown: World.new(1) }, rng = random.new(1)
+  for _ in 0..600 {
+    meddle(edit watch.shown, edit rng)
+    watch.run(10)
+  }
 }
