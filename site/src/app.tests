@@ -170,6 +170,25 @@ test "a fallen climber hangs in the crevasse, inside a red ring" {
   expect on.r - on.g > beside.r - beside.g + 10
 }
 
+test "followers whose bridge has dropped are drawn on its edge, and not over the blue" {
+  set_time_limit(10m)
+
+  shown = twin(263)
+  var page = open_at(shown)
+  page.zoom_in(vec2(97.5, 64.5))
+  page.draw()
+
+  // It's night, so a pack is dim, but it's still the only thing here that's more red than blue.
+  expect page.colors_round(vec2(97.2, 64.65), 1.1).all(color => color.b > color.r + 20)
+  for k in 1..4 {
+    (climber, ahead) = (shown.ropes[318].place(k, 0.0), shown.ropes[318].place(k - 1, 0.0))
+    pack = page.color_at(climber + (climber - ahead).normalize_or_zero() * 0.15)
+    expect climber.x > 97.5 and pack.r > pack.b + 20
+  }
+
+  expect page.tab.texts(css(".ledger dd")) == ["1,336", "1,360", "2,344", "4", "112"]
+}
+
 // The flag that's furthest east of its kind has no other's cloth over it.
 fn furthest_east(shown: World, kind: FlagKind) -> Pennant? {
   flags.gather(shown.trip.seen)

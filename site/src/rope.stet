@@ -2,8 +2,10 @@
 // that off into a walk. Nothing here feeds back into the rules.
 import math { tau }
 import shading { Vec2, direction, noise, random, smoothstep, vec2 }
+import ./holes { Holes }
 import ./rules/expedition { Expedition }
 import ./rules/grid { Cell }
+import ./rules/ice { Ice }
 import ./rules/party { Party, rope_size }
 
 // This is the length of rope between two climbers, in cells.
@@ -11,6 +13,20 @@ pub const spacing: F32 = 0.62
 
 // In cells a tick.
 const top_speed: F32 = 0.3
+
+// Each tick, a climber walks this much of the way to its goal.
+const leaders_eagerness: F32 = 0.32
+const followers_eagerness: F32 = 0.8
+
+// A climber goes as fast as it must to be off a hole in this many ticks. The picture is a tick
+// behind, which makes half a second.
+const scramble_ticks = 4
+
+// A follower who has to leave the trail tries each of these ways.
+const compass: List<Vec2> = List.filled_by(36, k => direction(F32(k) * tau / 36.0))
+
+// A dash over a hole.
+data Scramble { footing: Vec2, ticks_left: Int = scramble_ticks }
 
 // The leader drops a crumb after each `spacing` that it walks, and the others follow those.
 // `places` has the leader first, and `earlier` is where they all were a tick before.
@@ -20,6 +36,7 @@ pub type Rope {
   places: [Vec2; rope_size],
   earlier: [Vec2; rope_size],
   crumbs: [Vec2; rope_size],
+  scrambles: [Scramble?; rope_size] = [none; rope_size],
 }
 
 pub fn Rope.new(number: Int, team: Party) -> Rope {
@@ -41,27 +58,47 @@ pub fn progress(team: Party, blend: F32) -> F32 {
   (F32(team.duration - team.ticks_left - 1) + blend) / F32(team.duration)
 }
 
+// A party that's closed in on a bridge hauls too, but its leader is still on its feet.
+pub fn has_fallen(team: Party, glacier: Ice) -> Bool {
+  team.is_hauling() and glacier.is_open(team.at)
+}
+
 // Returns both ends of a stride, if the leader has just finished one.
 pub fn Rope.follow(edit self, team: Party, trip: Expedition) -> (Vec2, Vec2)? {
   @earlier = @places
-  @walk(0, @leaders_goal(team, trip), 0.32)
+  nearby = Holes.near(@earlier, top_speed, trip)
+  var goal = @leaders_goal(team, trip)
+  if nearby is some(open) and not has_fallen(team, trip.glacier) {
+    goal = @pick_way(0, @clear_of(open, goal, team, trip), leaders_eagerness, team, open)
+  } else {
+    @walk(0, goal, leaders_eagerness)
+  }
+
   @turn(team)
   if team.is_hauling() { @dig_in(team) }
   has_strode = not team.is_hauling() and (@places[0] - @crumbs[0]).length() >= spacing
   if has_strode { @drop_crumb() }
 
   along = if team.is_hauling() { 0.0 } else { (@places[0] - @crumbs[0]).length() / spacing }
-  for k in 1..rope_size {
-    @walk(k, @crumbs[k].mix(@crumbs[k - 1], min(along, 1.0)), 0.8)
+  if nearby is some(open) {
+    @follow_past(open, goal, along, team)
+  } else {
+    for k in 1..rope_size { @walk(k, @trail(k, along), followers_eagerness) }
   }
 
   if has_strode { (@crumbs[1], @crumbs[0]) } else { none }
 }
 
-fn Rope.walk(edit self, climber: Int, goal: Vec2, eagerness: F32) {
-  step = (goal - @places[climber]) * eagerness
-  @places[climber] += step * (top_speed / max(step.length(), top_speed))
+fn Rope.trail(self, climber: Int, along: F32) -> Vec2 {
+  @crumbs[climber].mix(@crumbs[climber - 1], min(along, 1.0))
 }
+
+fn Rope.walk(edit self, climber: Int, goal: Vec2, eagerness: F32, speed: F32 = top_speed) {
+  @places[climber] += at_most((goal - @places[climber]) * eagerness, speed)
+  @scrambles[climber] = none
+}
+
+fn at_most(step: Vec2, length: F32) -> Vec2 { step * (length / max(step.length(), length)) }
 
 fn Rope.leaders_goal(self, team: Party, trip: Expedition) -> Vec2 {
   here = @stance(team.at, trip)
@@ -69,6 +106,7 @@ fn Rope.leaders_goal(self, team: Party, trip: Expedition) -> Vec2 {
     // It comes back from its resting place in time to set out.
     :resting if team.ticks_left > 12 => resting_place(@number, team)
     :resting | :waiting | :probing(_) => here
+    :stepping(cell) if trip.seen.is_blocked(cell) => here
     :stepping(cell) => here.mix(@stance(cell, trip), progress(team, 1.0))
     :hauling => {
       span = trip.glacier.span_at[team.at] else panic("a haul is always from a crack")
@@ -115,4 +153,81 @@ fn Rope.dig_in(edit self, team: Party) {
   for k in 0..rope_size {
     @crumbs[k] = anchor + away * (F32(k) * spacing * 0.85 - 0.3 + heave)
   }
+}
+
+// ## Beside a hole
+
+// A leader whose goal is over the blue hurries on over the corner, or else keeps to the edge.
+fn Rope.clear_of(self, open: Holes, goal: Vec2, team: Party, trip: Expedition) -> Vec2 {
+  if open.under(goal) is none { return goal }
+  match team.task {
+    :stepping(cell) if not trip.seen.is_blocked(cell) => open.off(@stance(cell, trip), cell)
+    :hauling => open.off(goal, team.anchor)
+    else => open.off(goal, team.at)
+  }
+}
+
+// The followers line up behind the leader's `footing`, or behind the anchor in a haul.
+fn Rope.follow_past(edit self, open: Holes, footing: Vec2, along: F32, team: Party) {
+  first = if team.is_hauling() { open.off(@crumbs[0], team.anchor) } else { footing }
+  var goals = [first; rope_size]
+  for k in 1..rope_size {
+    goals[k] = foothold(@places[k], @trail(k, along), goals[..k], open)
+    @pick_way(k, goals[k], followers_eagerness, team, open)
+  }
+}
+
+// A follower keeps to the trail, unless a hole is in the way. Then it stands along the edge, behind
+// the goals of those `ahead`. It crosses a hole only if there's no other way to stay roped.
+fn foothold(place: Vec2, trail: Vec2, ahead: [Vec2], open: Holes) -> Vec2 {
+  (last, others) = (ahead[ahead.size - 1], ahead[..ahead.size - 1])
+  is_in_reach = (trail - last).length() < spacing * 1.1 and open.is_clear(last, trail)
+  if is_in_reach and open.is_clear(place, trail) { return trail }
+
+  spots = compass.map(bearing => last + bearing * spacing).filter(spot => {
+    others.all(other => (spot - other).length() > spacing * 1.3) and open.is_clear(last, spot)
+  })
+
+  // It favors the way that it has already gone, or it would dither.
+  favored = trail.mix(place, 0.5)
+  spots.min_by(spot => (not open.is_clear(place, spot), (spot - favored).length().ordered_bits()))
+    else last
+}
+
+// A climber walks toward its goal, or scrambles if there's a hole between. Returns where it now
+// stands, or else the footing that it's scrambling for.
+fn Rope.pick_way(
+  edit self,
+  climber: Int,
+  goal: Vec2,
+  eagerness: F32,
+  team: Party,
+  open: Holes,
+) -> ignorable Vec2 {
+  // The rope pulls a follower along behind one who scrambles.
+  speed = if climber > 0 { max(@speed(climber - 1), top_speed) } else { top_speed }
+  place = @places[climber]
+  span = open.between(place, goal) else {
+    @walk(climber, goal, eagerness, speed: speed)
+    return @places[climber]
+  }
+
+  // An anchor may be a long way down the crack, so those who haul go by its edge.
+  edge = open.ashore(place + at_most(goal - place, top_speed), span, team.anchor)
+  @scramble(climber, if team.is_hauling() { edge } else { goal }, speed, open)
+}
+
+fn Rope.scramble(edit self, climber: Int, wanted: Vec2, least_speed: F32, open: Holes) -> Vec2 {
+  place = @places[climber]
+  var dash = @scrambles[climber] else Scramble { footing: wanted }
+
+  // Partway over, there's no time to turn for somewhere that's much further off.
+  is_too_far = (wanted - place).length() > (dash.footing - place).length() + spacing
+  if not is_too_far or open.under(dash.footing) is not none { dash.footing = wanted }
+  distance = (dash.footing - place).length()
+  speed = max(distance / F32(dash.ticks_left), least_speed)
+  @places[climber] += at_most(dash.footing - place, speed)
+  dash.ticks_left -= 1
+  @scrambles[climber] = if speed < distance { dash } else { none }
+  dash.footing
 }

@@ -61,6 +61,14 @@ fn World.on_air_near(self, place: Vec2) -> List<(Int, Int)> {
   @on_air().filter(((k, climber)) => (@place_of(k, climber) - place).length() < 8.0)
 }
 
+// Whether a climber is east of the crack that runs through `hole`, in the climber's own row.
+fn World.is_east_of_crack(self, party: Int, climber: Int, hole: Vec2) -> Bool {
+  place = @place_of(party, climber)
+  span =
+    @trip.glacier.spans.min_by(it => (it.middle() - vec2(hole.x, place.y)).length().ordered_bits())
+  place.x > (span else panic("there are no cracks")).middle().x
+}
+
 fn World.counts(self) -> [Int; 5] {
   counts = Tally.of(@trip)
   [counts.waiting, counts.carried, counts.delivered, counts.on_the_rope, counts.rescued]
@@ -88,7 +96,7 @@ test "followers whose bridge has dropped stand on their leader's edge, and stay 
   expect shown.trip.parties[k].at == cell(98, 64) and shown.trip.glacier.is_open(cell(97, 64))
   for _ in 0..20 {
     expect shown.on_air_near(hole) == [] and shown.is_in_file(k)
-    for climber in 1..rope_size { expect shown.place_of(k, climber).x > 97.8 }
+    for climber in 1..rope_size { expect shown.is_east_of_crack(k, climber, hole) }
     expect not shown.trip.parties[k].is_hauling()
     shown.advance(0.1)
   }
@@ -136,7 +144,7 @@ test "followers whose ladder is lifted join their leader in half a second, and t
   for _ in 0..10 {
     expect not shown.on_air().any(((party, _)) => party == k)
     for climber in 0..rope_size {
-      expect (shown.place_of(k, climber) - wide_hole).x * onward > 1.0
+      expect shown.is_east_of_crack(k, climber, wide_hole) == (onward > 0.0)
     }
 
     expect not shown.trip.parties[k].is_hauling()

@@ -59,7 +59,7 @@ fn pose(line: Rope, team: Party, position: Int, shown: World) -> Climber {
 
   done = rope.progress(team, blend)
   reach = if team.task is :probing(_) { 0.5 + 0.3 * abs(sin(done * 6.283)) } else { 0.0 }
-  sunk = if team.is_hauling() and shown.trip.glacier.is_open(team.at) {
+  sunk = if rope.has_fallen(team, shown.trip.glacier) {
     smoothstep(0.02, 0.09, done) * smoothstep(0.85, 0.4, done)
   } else {
     0.0

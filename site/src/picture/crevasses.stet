@@ -2,7 +2,7 @@
 import gpu
 import graphics { RenderPass }
 import shading { Quad, Rgb, Rgba, Vec2, abs, mix, noise, rgb, saturate, sin, smoothstep, vec2 }
-import ../rules/cracks { Section }
+import ../rules/cracks { Section, Span }
 import ../rules/ice { Bridge, Ice }
 import ./ground
 import ./light { Light }
@@ -17,6 +17,9 @@ const weak_color = rgb(0.85, 0.0, 0.06)
 
 // The ice keeps a little light of its own after dark, so that the openings can still be seen.
 const night_glow = rgb(0.1, 0.3, 0.36)
+
+// Edge.reach is never more than this many half widths.
+const farthest_reach: F32 = 1.36
 
 // `gapes` has how far open each span is drawn, from 0 to 1. It trails the rules, so that a bridge
 // is seen to fall in.
@@ -42,13 +45,38 @@ pub data Slice { top: Edge, bottom: Edge, color: Rgb, gape: F32 }
 pub data Edge { middle: Vec2, half_width: F32, gape: F32, strength: F32 }
 
 pub fn Crevasses.slices(self, glacier: Ice) -> List<Slice> {
-  List.filled_by(glacier.spans.size, k => Slice {
-    top: @edge(glacier, k - 1, glacier.spans[k].top),
-    bottom: @edge(glacier, k, glacier.spans[k].bottom),
-    color: color_of(glacier.bridges[k]),
-    gape: @gapes[k],
-  })
+  List.filled_by(glacier.spans.size, span => slice_of(glacier, span, k => @gapes[k]))
 }
+
+fn slice_of(glacier: Ice, span: Int, gape: fn(Int) -> F32) -> Slice {
+  Slice {
+    top: edge_of(glacier, span - 1, glacier.spans[span].top, gape),
+    bottom: edge_of(glacier, span, glacier.spans[span].bottom, gape),
+    color: color_of(glacier.bridges[span]),
+    gape: gape(span),
+  }
+}
+
+// The x of a span's west lip, whose `side` is -1, or of its east one, as it's drawn once the bridge
+// has finished falling in.
+pub fn lip(glacier: Ice, span: Int, y: F32, side: F32) -> F32 {
+  edge = slice_of(glacier, span, k => gape_of(glacier.bridges[k])).edge_at(vec2(0.0, y))
+  edge.middle.x + side * edge.reach(y, side)
+}
+
+// Whether a place in a span's row is between its lips, or less than `margin` beyond one.
+pub fn is_within(glacier: Ice, span: Int, place: Vec2, margin: F32) -> Bool {
+  Span { top, bottom, .. } = glacier.spans[span]
+  offset = place.x - mix(top.middle.x, bottom.middle.x, place.y - top.middle.y)
+
+  // Most places are out of reach however the lip has broken, which is much quicker to tell.
+  widest = max(drawn_half_width(top), drawn_half_width(bottom)) * farthest_reach
+  if abs(offset) > widest + margin { return false }
+  side = shading.sign(offset)
+  (place.x - lip(glacier, span, place.y, side)) * side < margin
+}
+
+fn drawn_half_width(section: Section) -> F32 { section.half_width * 0.85 + 0.2 }
 
 fn color_of(bridge: Bridge) -> Rgb {
   if bridge.thickness < ice.sound { return weak_color }
@@ -57,14 +85,14 @@ fn color_of(bridge: Bridge) -> Rgb {
 
 // The edge between span `north` and the next. An opening narrows over its last two rows, and never
 // reaches into a row that can be walked on.
-fn Crevasses.edge(self, glacier: Ice, north: Int, section: Section) -> Edge {
-  (middle, half_width) = (section.middle, section.half_width * 0.85 + 0.2)
+fn edge_of(glacier: Ice, north: Int, section: Section, gape: fn(Int) -> F32) -> Edge {
+  (middle, half_width) = (section.middle, drawn_half_width(section))
   if not glacier.are_joined(north, north + 1) {
     return Edge { middle, half_width, gape: 0.0, strength: 1.0 }
   }
 
-  near = min(@gapes[north], @gapes[north + 1])
-  far = min(@gapes[max(north - 1, 0)], @gapes[min(north + 2, @gapes.size - 1)])
+  near = min(gape(north), gape(north + 1))
+  far = min(gape(max(north - 1, 0)), gape(min(north + 2, glacier.spans.size - 1)))
   thickness =
     max(glacier.bridges[north].thickness, 0) + max(glacier.bridges[north + 1].thickness, 0)
   Edge {
@@ -139,15 +167,21 @@ fn Slice.sag_at(self, place: Vec2) -> F32 {
   trough * saturate(1.0 - edge.strength).powi(2) * smoothstep(0.2, 0.7, edge.half_width)
 }
 
+// How far it is from the middle to the west lip, whose `side` is -1, or to the east one. The two
+// break differently.
+fn Edge.reach(self, y: F32, side: F32) -> F32 {
+  along = vec2(y, @middle.x * 0.2 + side * 9.0)
+  broken = noise(along * 0.9) * 0.4 + noise(along * 3.1) * 0.16 + noise(along * 9.0) * 0.05
+  @half_width * @gape * (0.75 + broken)
+}
+
 fn Slice.opening_at(self, place: Vec2, light: Light) -> Rgba? {
   edge = @edge_at(place)
   if edge.gape < 0.01 { return none }
 
-  // The two lips break differently, and the dark bottom is nearer to the one that's in shade.
+  // The dark bottom is nearer to the lip that's in shade.
   offset = place.x - edge.middle.x
-  lip = vec2(place.y, edge.middle.x * 0.2 + shading.sign(offset) * 9.0)
-  broken = noise(lip * 0.9) * 0.4 + noise(lip * 3.1) * 0.16 + noise(lip * 9.0) * 0.05
-  reach = edge.half_width * edge.gape * (0.75 + broken)
+  reach = edge.reach(place.y, shading.sign(offset))
   bottom = light.toward_sun.x * 0.3 * edge.half_width * edge.gape * 0.7
   depth = if offset > bottom {
     (reach - offset) / (reach - bottom)

@@ -1,6 +1,6 @@
 // A rope team. Its navigator proposes each step, and the code here decides whether to probe it
-// first, takes it, and deals with what comes of that. The others walk in the leader's footprints,
-// so a party is only ever on one cell.
+// first, takes it, and deals with what comes of that. A party is only ever on one cell, which is
+// its leader's. The others are drawn behind it, and never fall.
 import ./chart { Chart }
 import ./conduct
 import ./grid { Cell, are_adjacent }
