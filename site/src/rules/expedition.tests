@@ -96,6 +96,24 @@ test "the route bends to a ladder over a long hole, and whoever's on it when it'
   expect not trip.parties[unlucky].is_hauling() and trip.parties[unlucky].load == load
 }
 
+test "a track under a ladder goes on ageing while parties cross on it" {
+  set_time_limit(3m)
+
+  var trip = Expedition.new(1), crossers = Set<Int>()
+  trip.run(62)
+  bridge = cell(90, 27)
+  expect not trip.glacier.is_firm(bridge) and trip.seen.track_age(bridge) == 10 * ticks_per_second
+  trip.move_ladder(grid.center(bridge))
+  for _ in 0..20 * ticks_per_second {
+    trip.tick()
+    if trip.parties.find_where(team => team.at == bridge) is some(k) { crossers.add(k) }
+  }
+
+  trip.move_ladder(grid.center(bridge))
+  expect trip.seen.ladders == [] and crossers.size > 10
+  expect trip.seen.track_age(bridge) == 30 * ticks_per_second
+}
+
 fn middle_of_longest_hole(glacier: Ice) -> Vec2 {
   var longest = 0, length = 0, middle = Vec2.zero()
   for k, bridge in glacier.bridges {

@@ -1,0 +1,82 @@
+import shading { vec2 }
+import ./looking { twin }
+import ./rules/fixtures { cell }
+import ./rules/grid { Cell }
+import ./rules/surface { Ladder }
+import ./world { World }
+
+// Whether a stride, which is drawn a quarter longer at each end, runs over a cell. One along the
+// next row may stray a little way in, so the cell's northern and southern fringes don't count.
+fn Stride.runs_over(self, spot: Cell) -> Bool {
+  List
+    .filled_by(13, k => (@from.mix(@to, F32(k - 2) / 8.0) - grid.center(spot)).abs())
+    .any(offset => offset.x < 0.5 and offset.y < 0.4)
+}
+
+fn Trail.count_over(self, spot: Cell) -> Int {
+  @batches.values().sum(batch => batch.count(stride => stride.runs_over(spot)))
+}
+
+// At second 340 of glacier 1, there's a weak bridge here, two cells wide, that has no track.
+const weak_spot = vec2(146.5, 92.5)
+const weak_bridge = [cell(145, 92), cell(146, 92)]
+const over_weak_bridge = Ladder { west: cell(144, 92), east: cell(147, 92) }
+
+fn with_ladder_laid() -> World {
+  var shown = twin(340)
+  shown.move_ladder(weak_spot)
+  expect shown.trip.seen.ladders == [over_weak_bridge]
+  shown
+}
+
+fn World.party_touching(self, spots: [Cell]) -> Int? {
+  @trip.parties.find_where(team => spots.has(team.at) or spots.has(team.touched_cell()))
+}
+
+test "a lifted ladder leaves no track or footprints on its bridge, and the next party probes it" {
+  set_time_limit(3m)
+
+  var shown = with_ladder_laid(), crossers = Set<Int>()
+  (west, east) = (over_weak_bridge.west, over_weak_bridge.east)
+  while shown.seconds() < 370.0 or shown.party_touching(weak_bridge + [west, east]) is not none {
+    shown.advance(0.1)
+    for k, team in shown.trip.parties {
+      if weak_bridge.has(team.at) { crossers.add(k) }
+      if team.task is :probing(probed) { expect not over_weak_bridge.covers(probed) }
+    }
+  }
+
+  shown.move_ladder(weak_spot)
+  expect shown.trip.seen.ladders == [] and crossers.size >= 20
+  for spot in weak_bridge {
+    expect shown.trip.seen.freshness(spot) == 0
+    expect shown.strides.count_over(spot) == 0
+  }
+
+  for end in [west, east] {
+    expect shown.trip.seen.freshness(end) > 90 and shown.strides.count_over(end) >= crossers.size
+  }
+
+  while shown.party_touching(weak_bridge) is none { shown.advance(0.1) }
+  next = shown.party_touching(weak_bridge) else panic("the loop waits for one")
+  expect shown.trip.parties[next].task is :probing(_)
+}
+
+// The leader is drawn a little behind the rules, so its last stride on the ladder isn't finished.
+test "a ladder that's lifted just as a leader has stepped off it leaves no footprints either" {
+  set_time_limit(3m)
+
+  var shown = with_ladder_laid(), lifts = 0
+  for _ in 0..150 {
+    was_in_use = shown.party_touching(weak_bridge) is not none
+    shown.advance(0.1)
+    if not was_in_use or shown.party_touching(weak_bridge) is not none { continue }
+    var lifted = copy shown
+    lifted.move_ladder(weak_spot)
+    lifted.advance(2.0)
+    for spot in weak_bridge { expect lifted.strides.count_over(spot) == 0 }
+    lifts += 1
+  }
+
+  expect lifts >= 5
+}
