@@ -1,3 +1,4 @@
+import random
 import shading { vec2 }
 import ./looking { twin }
 import ./rules/fixtures { cell }
@@ -79,4 +80,27 @@ test "a ladder that's lifted just as a leader has stepped off it leaves no footp
   }
 
   expect lifts >= 5
+}
+
+// The ladders go where parties are crossing, and over holes, and stay for half a minute.
+test "wherever ladders lie, no footprints are added beneath them" (seed: u8) {
+  set_time_limit(3m)
+
+  var shown = World.new(seed), rng = random.new(seed)
+  shown.advance(10.0)
+  glacier = copy shown.trip.glacier
+  busy = glacier.spans.filter(span => shown.trip.seen.freshness(span.west) > 0)
+  open = glacier.spans.filter(span => glacier.is_open(span.west))
+  for spans in [busy, busy, busy, busy, open, open] {
+    if rng.choice(spans) is some(span) { shown.move_ladder(span.middle()) }
+  }
+
+  // Whoever was on the snow as a ladder came down has finished that stride by now.
+  shown.advance(5.0)
+  beneath = shown.trip.seen.ladders.flat_map(
+    ladder => List.filled_by(ladder.east - ladder.west - 1, k => Cell(ladder.west + 1 + k))
+  )
+  before = beneath.map(spot => shown.strides.count_over(spot))
+  shown.advance(25.0)
+  expect beneath.map(spot => shown.strides.count_over(spot)) == before
 }

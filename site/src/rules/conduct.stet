@@ -160,6 +160,27 @@ pub spec fn wears_its_bridge(
   }
 }
 
+// It has finished a step onto this cell's own snow. A ladder's ends lie on firm ice, which counts.
+pub spec fn has_trodden(before: Party, after: Party, found: Ice, seen: Surface, cell: Cell) -> Bool {
+  before.finishes(:stepping(cell))
+    and after.at == cell
+    and (found.is_firm(cell) or not seen.has_ladder(cell))
+}
+
+// It leaves a new track where it has trodden, and every other track as it was.
+pub spec fn tracks_what_it_treads(
+  before: Party,
+  after: Party,
+  found: Ice,
+  signs: Surface,
+  seen: Surface,
+) -> Bool {
+  every cell: Cell {
+    seen.track_age(cell)
+      == if has_trodden(before, after, found, signs, cell) { 0 } else { signs.track_age(cell) }
+  }
+}
+
 // It has stepped onto a weak bridge and fallen, near enough to have opened this cell.
 pub spec fn has_dropped(before: Party, after: Party, found: Ice, cell: Cell) -> Bool {
   after.at != before.at

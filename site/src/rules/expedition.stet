@@ -139,6 +139,7 @@ pub fn Expedition.tick(edit self) {
   claim every k in 0..party_count { has_left_a_warning(old self, self, k) }
   claim every team in @parties { conduct.is_never_left_hanging(team, @glacier, @seen) }
   claim opens_only_by_falls(old self, self, party_count)
+  claim is_tracked_only_by_boots(old self, self, party_count)
   claim every camp: Camp { has_counted_its_packs(old self, self, camp, party_count) }
 
   @pass_time()
@@ -154,6 +155,7 @@ pub fn Expedition.tick(edit self) {
     invariant every moved in 0..k { has_probed_or_followed(old self, self, moved) }
     invariant every moved in 0..k { has_left_a_warning(old self, self, moved) }
     invariant opens_only_by_falls(old self, self, k)
+    invariant is_tracked_only_by_boots(old self, self, k)
 
     spec earlier = self
     @move_party(k)
@@ -223,6 +225,18 @@ spec fn opens_only_by_falls(start: Expedition, now: Expedition, turns: Size) -> 
   }
 }
 
+// Every track has aged since a tick began, unless one of the parties that have had their turns has
+// stepped on the snow there.
+spec fn is_tracked_only_by_boots(start: Expedition, now: Expedition, turns: Size) -> Bool {
+  require turns <= party_count
+
+  every cell: Cell {
+    now.seen.track_age(cell) > start.seen.track_age(cell) or any k in 0..turns {
+      conduct.has_trodden(start.parties[k], now.parties[k], start.glacier, start.seen, cell)
+    }
+  }
+}
+
 // A camp's stock has changed only by what the helicopter has brought, and by what the parties that
 // were bound there have handed in or taken.
 spec fn has_counted_its_packs(start: Expedition, now: Expedition, camp: Camp, turns: Size) -> Bool {
@@ -250,6 +264,7 @@ fn Expedition.pass_time(edit self) {
   }
 
   claim identical(@parties, old @parties)
+  claim every cell: Cell { @seen.track_age(cell) > (old @seen).track_age(cell) }
   claim every cell: Cell { not @glacier.is_open(cell) or (old @glacier).is_open(cell) }
 
   @seen.tick()
@@ -276,6 +291,7 @@ fn Expedition.move_party(edit self, k: Size) {
   claim conduct.keeps_the_rules((old @parties)[k], @parties[k], old @glacier, @glacier, @seen)
   claim conduct.probes_or_follows((old @parties)[k], @parties[k], old @glacier, old @seen)
   claim conduct.leaves_flags_standing((old @parties)[k], old @glacier, old @seen, @seen)
+  claim conduct.tracks_what_it_treads((old @parties)[k], @parties[k], old @glacier, old @seen, @seen)
   claim every other in 0..party_count {
     other == k or identical(@parties[other], (old @parties)[other])
   }

@@ -81,6 +81,7 @@ pub fn Party.tick(edit self, edit glacier: Ice, edit seen: Surface, way: Chart) 
   claim if @is_closed_in(seen) { glacier.is_firm(@at) or @is_hauling() }
   claim if @is_hauling() and not old @is_hauling() { glacier.is_open(@at) or @is_closed_in(seen) }
   claim conduct.wears_its_bridge(old self, self, old glacier, glacier, seen)
+  claim conduct.tracks_what_it_treads(old self, self, old glacier, old seen, seen)
   claim glacier.is_no_thicker_than(old glacier)
   claim conduct.opens_only_by_falling(old self, self, old glacier, glacier)
   claim conduct.leaves_flags_standing(old self, old glacier, old seen, seen)
