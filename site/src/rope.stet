@@ -7,6 +7,8 @@ import ./rules/expedition { Expedition }
 import ./rules/grid { Cell }
 import ./rules/ice { Ice }
 import ./rules/party { Party, rope_size }
+import ./rules/surface { Ladder, Surface }
+import ./trail
 
 // This is the length of rope between two climbers, in cells.
 pub const spacing: F32 = 0.62
@@ -29,7 +31,8 @@ const compass: List<Vec2> = List.filled_by(36, k => direction(F32(k) * tau / 36.
 data Scramble { footing: Vec2, ticks_left: Int = scramble_ticks }
 
 // The leader drops a crumb after each `spacing` that it walks, and the others follow those.
-// `places` has the leader first, and `earlier` is where they all were a tick before.
+// `places` has the leader first, and `earlier` is where they all were a tick before. `ladder` is
+// the one that the leader is using, or has just left.
 pub type Rope {
   pub readonly number: Int,
   pub readonly facing: Vec2 = vec2(1.0, 0.0),
@@ -37,6 +40,7 @@ pub type Rope {
   earlier: [Vec2; rope_size],
   crumbs: [Vec2; rope_size],
   scrambles: [Scramble?; rope_size] = [none; rope_size],
+  ladder: Ladder? = none,
 }
 
 pub fn Rope.new(number: Int, team: Party) -> Rope {
@@ -63,7 +67,7 @@ pub fn has_fallen(team: Party, glacier: Ice) -> Bool {
   team.is_hauling() and glacier.is_open(team.at)
 }
 
-// Returns both ends of a stride, if the leader has just finished one.
+// Returns both ends of a stride, if the leader has just finished one on the snow.
 pub fn Rope.follow(edit self, team: Party, trip: Expedition) -> (Vec2, Vec2)? {
   @earlier = @places
   nearby = Holes.near(@earlier, top_speed, trip)
@@ -75,6 +79,7 @@ pub fn Rope.follow(edit self, team: Party, trip: Expedition) -> (Vec2, Vec2)? {
   }
 
   @turn(team)
+  @mind_ladder(team, trip.seen)
   if team.is_hauling() { @dig_in(team) }
   has_strode = not team.is_hauling() and (@places[0] - @crumbs[0]).length() >= spacing
   if has_strode { @drop_crumb() }
@@ -83,13 +88,27 @@ pub fn Rope.follow(edit self, team: Party, trip: Expedition) -> (Vec2, Vec2)? {
   if nearby is some(open) {
     @follow_past(open, goal, along, team)
   } else {
-    for k in 1..rope_size { @walk(k, @trail(k, along), followers_eagerness) }
+    for k in 1..rope_size { @walk(k, @on_trail(k, along), followers_eagerness) }
   }
 
-  if has_strode { (@crumbs[1], @crumbs[0]) } else { none }
+  if not has_strode { return none }
+  used = @ladder else return (@crumbs[1], @crumbs[0])
+  trail.on_snow(@crumbs[1], @crumbs[0], trip.seen.ladders + [used])
 }
 
-fn Rope.trail(self, climber: Int, along: F32) -> Vec2 {
+// A stride is finished well after the rules have moved on, and by then its ladder may have gone.
+fn Rope.mind_ladder(edit self, team: Party, seen: Surface) {
+  foot = team.touched_cell()
+  if (seen.ladder_on(foot, foot) else seen.ladder_on(team.at, team.at)) is some(laid) {
+    @ladder = laid
+  } else if @ladder is some(last) {
+    is_on_bare_bridge = last.west < foot < last.east
+    is_past = not trail.is_spanned(@crumbs[0], last) and not trail.is_spanned(@places[0], last)
+    if is_on_bare_bridge or is_past { @ladder = none }
+  }
+}
+
+fn Rope.on_trail(self, climber: Int, along: F32) -> Vec2 {
   @crumbs[climber].mix(@crumbs[climber - 1], min(along, 1.0))
 }
 
@@ -172,24 +191,24 @@ fn Rope.follow_past(edit self, open: Holes, footing: Vec2, along: F32, team: Par
   first = if team.is_hauling() { open.off(@crumbs[0], team.anchor) } else { footing }
   var goals = [first; rope_size]
   for k in 1..rope_size {
-    goals[k] = foothold(@places[k], @trail(k, along), goals[..k], open)
+    goals[k] = foothold(@places[k], @on_trail(k, along), goals[..k], open)
     @pick_way(k, goals[k], followers_eagerness, team, open)
   }
 }
 
 // A follower keeps to the trail, unless a hole is in the way. Then it stands along the edge, behind
 // the goals of those `ahead`. It crosses a hole only if there's no other way to stay roped.
-fn foothold(place: Vec2, trail: Vec2, ahead: [Vec2], open: Holes) -> Vec2 {
+fn foothold(place: Vec2, wanted: Vec2, ahead: [Vec2], open: Holes) -> Vec2 {
   (last, others) = (ahead[ahead.size - 1], ahead[..ahead.size - 1])
-  is_in_reach = (trail - last).length() < spacing * 1.1 and open.is_clear(last, trail)
-  if is_in_reach and open.is_clear(place, trail) { return trail }
+  is_in_reach = (wanted - last).length() < spacing * 1.1 and open.is_clear(last, wanted)
+  if is_in_reach and open.is_clear(place, wanted) { return wanted }
 
   spots = compass.map(bearing => last + bearing * spacing).filter(spot => {
     others.all(other => (spot - other).length() > spacing * 1.3) and open.is_clear(last, spot)
   })
 
   // It favors the way that it has already gone, or it would dither.
-  favored = trail.mix(place, 0.5)
+  favored = wanted.mix(place, 0.5)
   spots.min_by(spot => (not open.is_clear(place, spot), (spot - favored).length().ordered_bits()))
     else last
 }

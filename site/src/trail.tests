@@ -14,11 +14,18 @@ fn Stride.runs_over(self, spot: Cell) -> Bool {
     .any(offset => offset.x < 0.5 and offset.y < 0.4)
 }
 
-fn Trail.count_over(self, spot: Cell) -> Int {
-  @batches.values().sum(batch => batch.count(stride => stride.runs_over(spot)))
+// How many strides that weren't in an `earlier` trail run over a cell.
+fn Trail.added_over(self, spot: Cell, earlier: Trail) -> Int {
+  before = earlier.over(spot)
+  @over(spot).count(stride => not before.has(stride))
 }
 
-// At second 340 of glacier 1, there's a weak bridge here, two cells wide, that has no track.
+fn Trail.over(self, spot: Cell) -> List<Stride> {
+  @batches.values().flat_map(batch => batch.filter(stride => stride.runs_over(spot)))
+}
+
+// At second 340 of glacier 1, there's a weak bridge here, two cells wide, that has no track. Some
+// old footprints cut its south-west corner, on the way from the next row.
 const weak_spot = vec2(146.5, 92.5)
 const weak_bridge = [cell(145, 92), cell(146, 92)]
 const over_weak_bridge = Ladder { west: cell(144, 92), east: cell(147, 92) }
@@ -39,7 +46,8 @@ test "a lifted ladder leaves no track or footprints on its bridge, and the next 
 
   var shown = with_ladder_laid(), crossers = Set<Int>()
   (west, east) = (over_weak_bridge.west, over_weak_bridge.east)
-  while shown.seconds() < 370.0 or shown.party_touching(weak_bridge + [west, east]) is not none {
+  earlier = copy shown.strides
+  while shown.seconds() < 370.0 or shown.party_touching(weak_bridge) is not none {
     shown.advance(0.1)
     for k, team in shown.trip.parties {
       if weak_bridge.has(team.at) { crossers.add(k) }
@@ -48,14 +56,15 @@ test "a lifted ladder leaves no track or footprints on its bridge, and the next 
   }
 
   shown.move_ladder(weak_spot)
-  expect shown.trip.seen.ladders == [] and crossers.size >= 20
+  expect shown.trip.seen.ladders == [] and crossers.size >= 20 and shown.seconds() < 371.0
   for spot in weak_bridge {
     expect shown.trip.seen.freshness(spot) == 0
-    expect shown.strides.count_over(spot) == 0
+    expect shown.strides.added_over(spot, earlier) == 0
   }
 
   for end in [west, east] {
-    expect shown.trip.seen.freshness(end) > 90 and shown.strides.count_over(end) >= crossers.size
+    expect shown.trip.seen.freshness(end) > 90
+      and shown.strides.added_over(end, earlier) >= crossers.size
   }
 
   while shown.party_touching(weak_bridge) is none { shown.advance(0.1) }
@@ -68,14 +77,19 @@ test "a ladder that's lifted just as a leader has stepped off it leaves no footp
   set_time_limit(3m)
 
   var shown = with_ladder_laid(), lifts = 0
-  for _ in 0..150 {
-    was_in_use = shown.party_touching(weak_bridge) is not none
+  for _ in 0..300 {
+    crosser = shown.party_touching(weak_bridge)
     shown.advance(0.1)
-    if not was_in_use or shown.party_touching(weak_bridge) is not none { continue }
-    var lifted = copy shown
+    k = crosser else continue
+    if shown.party_touching(weak_bridge) is not none { continue }
+    var lifted = copy shown, line = copy shown.ropes[k]
     lifted.move_ladder(weak_spot)
-    lifted.advance(2.0)
-    for spot in weak_bridge { expect lifted.strides.count_over(spot) == 0 }
+    for _ in 0..20 {
+      lifted.advance(0.1)
+      (from, to) = line.follow(lifted.trip.parties[k], lifted.trip) else continue
+      expect not weak_bridge.any(spot => Stride { from, to, made_at: 0.0 }.runs_over(spot))
+    }
+
     lifts += 1
   }
 
@@ -100,7 +114,7 @@ test "wherever ladders lie, no footprints are added beneath them" (seed: u8) {
   beneath = shown.trip.seen.ladders.flat_map(
     ladder => List.filled_by(ladder.east - ladder.west - 1, k => Cell(ladder.west + 1 + k))
   )
-  before = beneath.map(spot => shown.strides.count_over(spot))
+  earlier = copy shown.strides
   shown.advance(25.0)
-  expect beneath.map(spot => shown.strides.count_over(spot)) == before
+  for spot in beneath { expect shown.strides.added_over(spot, earlier) == 0 }
 }

@@ -161,7 +161,13 @@ pub spec fn wears_its_bridge(
 }
 
 // It has finished a step onto this cell's own snow. A ladder's ends lie on firm ice, which counts.
-pub spec fn has_trodden(before: Party, after: Party, found: Ice, seen: Surface, cell: Cell) -> Bool {
+pub spec fn has_trodden(
+  before: Party,
+  after: Party,
+  found: Ice,
+  seen: Surface,
+  cell: Cell,
+) -> Bool {
   before.finishes(:stepping(cell))
     and after.at == cell
     and (found.is_firm(cell) or not seen.has_ladder(cell))
@@ -176,8 +182,12 @@ pub spec fn tracks_what_it_treads(
   seen: Surface,
 ) -> Bool {
   every cell: Cell {
-    seen.track_age(cell)
-      == if has_trodden(before, after, found, signs, cell) { 0 } else { signs.track_age(cell) }
+    seen.trodden_at[cell]
+      == if has_trodden(before, after, found, signs, cell) {
+        seen.now
+      } else {
+        signs.trodden_at[cell]
+      }
   }
 }
 

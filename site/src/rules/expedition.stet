@@ -155,6 +155,7 @@ pub fn Expedition.tick(edit self) {
     invariant every moved in 0..k { has_probed_or_followed(old self, self, moved) }
     invariant every moved in 0..k { has_left_a_warning(old self, self, moved) }
     invariant opens_only_by_falls(old self, self, k)
+    invariant has_the_same_terrain(old self, self)
     invariant is_tracked_only_by_boots(old self, self, k)
 
     spec earlier = self
@@ -169,6 +170,7 @@ pub fn Expedition.tick(edit self) {
     }
 
     proof same_loads_same_count(old @parties, earlier.parties, @parties, k)
+    proof tracks_outlast_a_turn(old self, earlier, self, k)
   }
 
   spec moved_on = self
@@ -225,13 +227,13 @@ spec fn opens_only_by_falls(start: Expedition, now: Expedition, turns: Size) -> 
   }
 }
 
-// Every track has aged since a tick began, unless one of the parties that have had their turns has
-// stepped on the snow there.
+// No track has been made or freshened since a tick began, except where one of the parties that have
+// had their turns has stepped on the snow.
 spec fn is_tracked_only_by_boots(start: Expedition, now: Expedition, turns: Size) -> Bool {
   require turns <= party_count
 
   every cell: Cell {
-    now.seen.track_age(cell) > start.seen.track_age(cell) or any k in 0..turns {
+    now.seen.trodden_at[cell] <= start.seen.trodden_at[cell] or any k in 0..turns {
       conduct.has_trodden(start.parties[k], now.parties[k], start.glacier, start.seen, cell)
     }
   }
@@ -263,8 +265,8 @@ fn Expedition.pass_time(edit self) {
     @books.stock(camp) == (old @books).stock(camp) + (old @helicopter).packs_due(camp)
   }
 
-  claim identical(@parties, old @parties)
-  claim every cell: Cell { @seen.track_age(cell) > (old @seen).track_age(cell) }
+  claim identical(@parties, old @parties) and has_the_same_terrain(old self, self)
+  claim every cell: Cell { @seen.trodden_at[cell] <= (old @seen).trodden_at[cell] }
   claim every cell: Cell { not @glacier.is_open(cell) or (old @glacier).is_open(cell) }
 
   @seen.tick()
@@ -291,7 +293,13 @@ fn Expedition.move_party(edit self, k: Size) {
   claim conduct.keeps_the_rules((old @parties)[k], @parties[k], old @glacier, @glacier, @seen)
   claim conduct.probes_or_follows((old @parties)[k], @parties[k], old @glacier, old @seen)
   claim conduct.leaves_flags_standing((old @parties)[k], old @glacier, old @seen, @seen)
-  claim conduct.tracks_what_it_treads((old @parties)[k], @parties[k], old @glacier, old @seen, @seen)
+  claim conduct.tracks_what_it_treads(
+    (old @parties)[k],
+    @parties[k],
+    old @glacier,
+    old @seen,
+    @seen,
+  )
   claim every other in 0..party_count {
     other == k or identical(@parties[other], (old @parties)[other])
   }

@@ -190,7 +190,7 @@ fn Party.may_step(self, cell: Cell, seen: Surface) -> Bool { not seen.bars(cell,
 
 fn Party.step(edit self, cell: Cell, footing: Footing, edit seen: Surface) {
   @move_to(cell)
-  seen.leave_track(cell)
+  if footing == :firm or not seen.has_ladder(cell) { seen.leave_track(cell) }
   if footing == :firm { @anchor = cell }
 }
 

@@ -35,7 +35,7 @@ pub type Surface {
   pub readonly now: Int = 0,
   pub readonly ground: List<Ground>,
   pub readonly softness: List<Int>,
-  trodden_at: List<Int>,
+  pub readonly trodden_at: List<Int>,
   pub readonly is_hole: List<Bool>,
   occupied_at: List<Int>,
   pub readonly flags: Map<Cell, Flag> = Map(),

@@ -92,6 +92,21 @@ proof fn same_party_same_step(start: Expedition, earlier: Expedition, now: Exped
   claim has_probed_or_followed(start, now, k)
 }
 
+proof fn tracks_outlast_a_turn(start: Expedition, earlier: Expedition, now: Expedition, k: Size) {
+  require k < party_count
+  require is_tracked_only_by_boots(start, earlier, k) and has_the_same_terrain(start, earlier)
+  require identical(earlier.parties[k], start.parties[k])
+  require every moved in 0..k { identical(now.parties[moved], earlier.parties[moved]) }
+  require conduct.tracks_what_it_treads(
+    earlier.parties[k],
+    now.parties[k],
+    earlier.glacier,
+    earlier.seen,
+    now.seen,
+  )
+  claim is_tracked_only_by_boots(start, now, k + 1)
+}
+
 proof fn same_loads_same_count(before: [Party], one: [Party], other: [Party], turns: Size) {
   require turns <= before.size and turns <= one.size and turns <= other.size
   require every k in 0..turns { one[k].load == other[k].load }
