@@ -157,6 +157,7 @@ pub fn Expedition.tick(edit self) {
     invariant opens_only_by_falls(old self, self, k)
     invariant has_the_same_terrain(old self, self)
     invariant is_tracked_only_by_boots(old self, self, k)
+    invariant every camp: Camp { has_counted_its_packs(old self, self, camp, k) }
 
     spec earlier = self
     @move_party(k)
