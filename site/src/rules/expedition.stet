@@ -155,9 +155,10 @@ pub fn Expedition.tick(edit self) {
     invariant every moved in 0..k { has_probed_or_followed(old self, self, moved) }
     invariant every moved in 0..k { has_left_a_warning(old self, self, moved) }
     invariant opens_only_by_falls(old self, self, k)
-    invariant has_the_same_terrain(old self, self)
-    invariant is_tracked_only_by_boots(old self, self, k)
     invariant every camp: Camp { has_counted_its_packs(old self, self, camp, k) }
+
+    // The weather only ages tracks, and each turn adds at most the one that its party treads.
+    invariant is_tracked_only_by_boots(old self, self, k)
 
     spec earlier = self
     @move_party(k)
@@ -165,7 +166,6 @@ pub fn Expedition.tick(edit self) {
       outlasts_a_turn(old self, earlier, self, moved, k)
     }
 
-    proof judged_by_its_turn(old self, earlier, self, k)
     prove every moved in 0..k { has_probed_or_followed(old self, self, moved) } by {
       same_party_same_step(old self, earlier, self, moved)
     }

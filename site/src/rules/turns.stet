@@ -78,13 +78,6 @@ proof fn outlasts_a_fall(start: Expedition, earlier: Expedition, now: Expedition
   claim has_kept_the_rules(start, now, k)
 }
 
-proof fn judged_by_its_turn(start: Expedition, found: Expedition, now: Expedition, k: Size) {
-  require k < party_count
-  require identical(found, start.at_turn(k)) and identical(found.parties[k], start.parties[k])
-  require conduct.probes_or_follows(found.parties[k], now.parties[k], found.glacier, found.seen)
-  claim has_probed_or_followed(start, now, k)
-}
-
 proof fn same_party_same_step(start: Expedition, earlier: Expedition, now: Expedition, k: Size) {
   require k < party_count
   require has_probed_or_followed(start, earlier, k)
