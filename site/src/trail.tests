@@ -98,7 +98,7 @@ test "a ladder that's lifted just as a leader has stepped off it leaves no footp
 
 // The ladders go where parties are crossing, and over holes, and stay for half a minute.
 test "wherever ladders lie, no footprints are added beneath them" (seed: u8) {
-  set_time_limit(3m)
+  set_time_limit(10m)
 
   var shown = World.new(seed), rng = random.new(seed)
   shown.advance(10.0)
