@@ -240,24 +240,57 @@ fn meddle(edit shown: World, edit rng: random.Rng) {
   if rng.below(4) == 0 and rng.choice(open) is some(hole) { shown.move_ladder(hole.middle()) }
 }
 
-test "on any glacier, and whatever the viewer does, nobody is on air for half a second" (
-  seed: u16,
-) {
-  set_time_limit(10m)
-
+fn watch_meddling(seed: Int, seconds: Int) {
   var watch = Watch { shown: World.new(seed) }, rng = random.new(seed)
-  for _ in 0..60 {
+  for _ in 0..seconds {
     meddle(edit watch.shown, edit rng)
     watch.run(10)
   }
 }
 
+test "on any glacier, and whatever the viewer does, nobody is on air for half a second" (
+  seed: u16,
+) {
+  set_time_limit(10m)
+
+  watch_meddling(seed, 60)
+}
+
 test "in ten minutes of warming slopes and moving ladders, nobody is on air for half a second" {
   set_time_limit(10m)
 
-  var watch = Watch { shown: World.new(1) }, rng = random.new(1)
-  for _ in 0..600 {
-    meddle(edit watch.shown, edit rng)
-    watch.run(10)
+  watch_meddling(1, 600)
+}
+
+// That happens to party 211 in the 24th second.
+test "a leader whose ladder goes just as it lands on it, over a corner of the hole, gets back" {
+  watch_meddling(93, 30)
+}
+
+// Someone who has just cut a corner of the blue has the least time to spare.
+test "whichever tick ladders over holes are lifted at, nobody is on air for half a second" {
+  set_time_limit(10m)
+
+  var watch = Watch { shown: World.new(each(0..8)) }
+  watch.shown.advance(40.0)
+  trip = copy watch.shown.trip
+  open = trip.glacier.spans.filter(span => trip.glacier.is_open(span.west))
+  by_traffic =
+    open.sorted_by(span => -grid.around(span.west, 5).sum(near => trip.seen.freshness(near)))
+  for span in by_traffic {
+    laid = watch.shown.trip.seen.ladders
+    is_apart = laid.all(ladder => (grid.center(ladder.west) - span.middle()).length() > 8.0)
+    if laid.size < 6 and is_apart { watch.shown.move_ladder(span.middle()) }
+  }
+
+  for _ in 0..400 {
+    watch.run(1)
+    if watch.on_air.ticks.is_empty() { continue }
+    var lifted = copy watch
+    for ladder in watch.shown.trip.seen.ladders {
+      lifted.shown.move_ladder(grid.center(ladder.west))
+    }
+
+    lifted.run(10)
   }
 }
