@@ -66,6 +66,12 @@ pub fn Holes.between(self, from: Vec2, to: Vec2) -> Size? {
 
 pub fn Holes.is_clear(self, from: Vec2, to: Vec2) -> Bool { @between(from, to) is none }
 
+// The first footing on the way to some that's further off.
+pub fn Holes.way_out(self, from: Vec2, to: Vec2) -> Vec2 {
+  List.filled_by(8, k => from.mix(to, F32(k) / 8.0)).first_where(place => @under(place) is none)
+    else to
+}
+
 // A place that's over a hole is moved to the edge, on the same side as `home`.
 pub fn Holes.off(self, place: Vec2, home: Cell) -> Vec2 {
   if @under(place) is some(span) { @ashore(place, span, home) } else { place }
@@ -92,10 +98,6 @@ fn Holes.abreast(self, span: Size, y: F32) -> Size {
 // Whether a span has neither a bridge nor a ladder to stand on, this far south.
 fn Holes.gapes_at(self, span: Size, y: F32) -> Bool {
   (cell, down) = (@glacier.spans[span].west, y - @glacier.spans[span].top.middle.y)
-  if not (0.0 <= down < 1.0 and @seen.is_hole[cell]) { return false }
-  if not @seen.has_ladder(cell) { return true }
-
-  // Outside its rails, a ladder's row is only as good as the next one.
-  beside = @abreast(span, y + (if down < 0.5 { -rail_inset } else { rail_inset }))
-  @seen.is_blocked(@glacier.spans[beside].west)
+  is_on_ladder = rail_inset <= down <= 1.0 - rail_inset and @seen.has_ladder(cell)
+  0.0 <= down < 1.0 and @seen.is_hole[cell] and not is_on_ladder
 }

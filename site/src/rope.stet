@@ -24,6 +24,9 @@ const followers_eagerness: F32 = 0.8
 // behind, which makes half a second.
 const scramble_ticks = 4
 
+// In cells. Only a haul leaves anyone further than this from where they should be.
+const longest_dash: F32 = 4.0
+
 // A follower who has to leave the trail tries each of these ways.
 const compass: List<Vec2> = List.filled_by(36, k => direction(F32(k) * tau / 36.0))
 
@@ -176,14 +179,17 @@ fn Rope.dig_in(edit self, team: Party) {
 
 // ## Beside a hole
 
-// A leader whose goal is over the blue hurries on over the corner, or else keeps to the edge.
+// A leader whose goal is over the blue keeps to the edge. So it goes round the corner between firm
+// ice and a ladder or a bridge.
 fn Rope.clear_of(self, open: Holes, goal: Vec2, team: Party, trip: Expedition) -> Vec2 {
-  if open.under(goal) is none { return goal }
-  match team.task {
-    :stepping(cell) if not trip.seen.is_blocked(cell) => open.off(@stance(cell, trip), cell)
-    :hauling => open.off(goal, team.anchor)
-    else => open.off(goal, team.at)
-  }
+  if team.is_hauling() { return open.off(goal, team.anchor) }
+  next = team.touched_cell()
+  is_going = team.task is :stepping(_) and not trip.seen.is_blocked(next)
+  if not is_going or trip.glacier.is_firm(team.at) { return open.off(goal, team.at) }
+  if trip.glacier.is_firm(next) or open.under(goal) is none { return open.off(goal, next) }
+
+  // Between two ladders or bridges, there's no edge to keep to.
+  open.off(@stance(next, trip), next)
 }
 
 // The followers line up behind the leader's `footing`, or behind the anchor in a haul.
@@ -231,22 +237,31 @@ fn Rope.pick_way(
     return @places[climber]
   }
 
-  // An anchor may be a long way down the crack, so those who haul go by its edge.
+  // An anchor may be a long way down the crack, so whoever is bound for it goes by the edge.
+  is_bound_for_anchor = team.is_hauling() or (goal - place).length() > longest_dash
   edge = open.ashore(place + at_most(goal - place, top_speed), span, team.anchor)
-  @scramble(climber, if team.is_hauling() { edge } else { goal }, speed, open)
+  @scramble(climber, if is_bound_for_anchor { edge } else { goal }, speed, open)
 }
 
 fn Rope.scramble(edit self, climber: Int, wanted: Vec2, least_speed: F32, open: Holes) -> Vec2 {
   place = @places[climber]
   var dash = @scrambles[climber] else Scramble { footing: wanted }
 
+  // The picture is a tick behind, so a landing only counts if its footing is still there.
+  has_landed = (dash.footing - place).length() < 0.01 and open.under(place) is none
+  if has_landed { dash = Scramble { footing: wanted } }
+
   // Partway over, there's no time to turn for somewhere that's much further off.
-  is_too_far = (wanted - place).length() > (dash.footing - place).length() + spacing
-  if not is_too_far or open.under(dash.footing) is not none { dash.footing = wanted }
+  if open.under(dash.footing) is not none {
+    dash.footing = open.way_out(place, wanted)
+  } else if (wanted - place).length() < (dash.footing - place).length() + spacing {
+    dash.footing = wanted
+  }
+
   distance = (dash.footing - place).length()
   speed = max(distance / F32(dash.ticks_left), least_speed)
   @places[climber] += at_most(dash.footing - place, speed)
-  dash.ticks_left -= 1
-  @scrambles[climber] = if speed < distance { dash } else { none }
+  dash.ticks_left = max(dash.ticks_left - 1, 1)
+  @scrambles[climber] = dash
   dash.footing
 }

@@ -203,7 +203,9 @@ fn Spells.count(edit self, climbers: [(Int, Int)], limit: Int) -> List<(Int, Int
 type Watch { shown: World, on_air: Spells = Spells {}, cut_off: Spells = Spells {} }
 
 // Four ticks' worth of sightings can't span half a second. Nobody jumps, either: in a tick, which
-// is six frames, nobody covers more than the width of a cell and a half.
+// is six frames, nobody covers a cell and a half. Both are a little stricter than README.md, for a
+// climber whose footing gives way twice within four ticks. A long search finds that every few hours
+// of meddling.
 fn Watch.run(edit self, ticks: Int) {
   for _ in 0..ticks {
     @shown.advance(0.1)
@@ -265,6 +267,13 @@ test "in ten minutes of warming slopes and moving ladders, nobody is on air for 
 // That happens to party 211 in the 24th second.
 test "a leader whose ladder goes just as it lands on it, over a corner of the hole, gets back" {
   watch_meddling(93, 30)
+}
+
+// Party 260's anchor is 18 rows away, and its haul ends in the 58th second.
+test "a leader who is still far down the crack as its haul ends walks the rest, along the edge" {
+  set_time_limit(3m)
+
+  watch_meddling(117, 62)
 }
 
 // Someone who has just cut a corner of the blue has the least time to spare.
