@@ -30,6 +30,14 @@ pub fn World.advance(edit self, seconds: F32) {
   }
 }
 
+// The logbook takes the ticks one at a time, and says how far it then is to the next.
+pub fn World.next_tick(edit self) {
+  @unspent = 0.0
+  @tick()
+}
+
+pub fn World.set_unspent(edit self, unspent: F32) { @unspent = unspent }
+
 fn World.tick(edit self) {
   @trip.tick()
   @strides.tick(@trip.seen.now)

@@ -276,3 +276,12 @@ test "a sound bridge that's torn down takes whoever is on it, but nobody steps i
   expect (trip.parties[prober].at, trip.parties[prober].is_hauling())
     == if prober < follower { (cell(160, 55), true) } else { (cell(159, 55), false) }
 }
+
+// For other tests. An Rng has no `==`, so its next number stands for it.
+pub fn are_equal(one: Expedition, other: Expedition) -> Bool {
+  var dice = copy one.rng, other_dice = copy other.rng
+  (one.glacier, one.seen, one.parties) == (other.glacier, other.seen, other.parties)
+    and (one.books, one.helicopter, one.sky) == (other.books, other.helicopter, other.sky)
+    and (one.falls, one.rescues, one.charts) == (other.falls, other.rescues, other.charts)
+    and (one.next_departures, dice.float()) == (other.next_departures, other_dice.float())
+}

@@ -1,0 +1,175 @@
+import random
+import shading { Vec2, vec2 }
+import ./looking { twin }
+import ./rules/expedition
+import ./rules/grid
+import ./tally { Tally }
+
+pub fn opened_at(second: Int) -> Logbook {
+  var book = Logbook.new(1)
+  book.advance(F32(second))
+  book
+}
+
+fn Logbook.counts(self) -> [Int; 5] {
+  tally = Tally.of(@shown.trip)
+  [tally.waiting, tally.carried, tally.delivered, tally.on_the_rope, tally.rescued]
+}
+
+fn are_same(one: World, other: World) -> Bool {
+  expedition.are_equal(one.trip, other.trip)
+    and (one.ropes, one.strides, one.unspent) == (other.ropes, other.strides, other.unspent)
+}
+
+// A ladder here saves twenty falls, and there's no crack in reach of `bare_snow`.
+pub const good_site = vec2(146.5, 73.5)
+const bare_snow = vec2(11.5, 36.5)
+
+test "going back shows the world as a page that's opened at that second does" {
+  set_time_limit(5m)
+
+  var book = opened_at(280)
+  expect (book.oldest(), book.furthest) == (100, 280) and not book.is_past()
+  book.go_to(160)
+  expect book.is_past() and book.counts() == [1264, 1360, 1456, 15, 49]
+  expect are_same(book.shown, twin(160))
+  book.go_to(95)
+  expect book.second() == 100 and are_same(book.shown, twin(100))
+  book.use_tool(:ladder(bare_snow))
+  expect book.is_past()
+  book.go_to_present()
+  expect book.counts() == [1188, 1340, 2512, 1, 119] and not book.is_past()
+}
+
+test "a second begins before its tools, and Now comes back to just where it was left" {
+  var book = opened_at(3)
+  book.use_tool(:ladder(good_site))
+  book.go_to(3)
+  book.advance(0.0)
+  expect book.is_past() and are_same(book.shown, twin(3))
+  book.advance(0.25)
+  expect not book.is_past() and book.shown.trip.seen.ladders.size == 1
+  book.use_tool(:snow(good_site, 0.8))
+  left = copy book.shown
+  book.go_to(1)
+  book.advance(0.33)
+  book.go_to_present()
+  expect are_same(book.shown, left) and not book.is_past()
+}
+
+test "a use comes again at its own moment, even between two ticks" {
+  var book = opened_at(1)
+  book.advance(0.05)
+  book.use_tool(:ladder(good_site))
+  book.advance(1.0)
+  book.go_to(1)
+  book.advance(0.04)
+  expect book.shown.trip.seen.ladders == []
+  book.advance(0.02)
+  expect book.shown.trip.seen.ladders.size == 1 and book.is_past()
+}
+
+test "an earlier ladder is laid again by itself, unless the viewer tries again first" {
+  set_time_limit(5m)
+
+  var book = opened_at(220)
+  book.go_to(120)
+  book.use_tool(:ladder(good_site))
+  expect book.oldest() == 40 and not book.is_past()
+  book.advance(100.0)
+  expect book.counts() == [1668, 1488, 1884, 3, 80]
+
+  book.go_to(110)
+  book.advance(10.0)
+  expect book.shown.trip.seen.ladders == []
+  book.advance(0.0625)
+  expect book.shown.trip.seen.ladders.size == 1
+  book.advance(99.9375)
+  expect book.counts() == [1668, 1488, 1884, 3, 80] and not book.is_past()
+
+  book.go_to(120)
+  book.try_again()
+  book.advance(100.0)
+  expect book.counts() == [1668, 1476, 1896, 5, 98] and are_same(book.shown, twin(220))
+}
+
+// ## A busy viewer
+
+fn on_the_tick(take shown: World) -> World {
+  shown.set_unspent(0.0)
+  shown
+}
+
+// Plays frames of uneven length, and drags Warm through the first five seconds of them. Then it
+// brings snow with no time passing, lays seven ladders, and lifts one that's in use.
+fn meddle(edit book: Logbook, after_frame: fn(Logbook)) {
+  var rng = random.new(1)
+  start = book.shown.seconds()
+  while book.shown.seconds() < start + 5.0 {
+    seconds = F32(rng.between(4, 90)) / 1000.0
+    along = (book.shown.seconds() - start) * 12.0
+    book.use_tool(:warm(vec2(60.0 + along, 76.0), seconds * 2.0))
+    book.advance(seconds)
+    after_frame(book)
+  }
+
+  for k in 0..200 { book.use_tool(:snow(vec2(40.0 + F32(k) * 0.2, 30.0), 0.03)) }
+  var laid = 0, has_lifted = false
+  while book.shown.seconds() < start + 70.0 {
+    (glacier, seen) = (book.shown.trip.glacier, book.shown.trip.seen)
+    crossing = book.shown.trip.parties.filter(team => not glacier.is_firm(team.at))
+    if laid < 7 and rng.choice(crossing) is some(team) {
+      if ladders.effect_at(grid.center(team.at), glacier, seen) is :lay(_) {
+        book.use_tool(:ladder(grid.center(team.at)))
+        laid += 1
+      }
+    } else if not has_lifted and crossing.first_where(it => seen.has_ladder(it.at)) is some(team) {
+      book.use_tool(:ladder(grid.center(team.at)))
+      has_lifted = true
+    }
+
+    book.advance(F32(rng.between(4, 90)) / 1000.0)
+    after_frame(book)
+  }
+
+  expect has_lifted and book.shown.trip.seen.ladders.size == 5
+}
+
+test "all that a busy viewer did comes again, at another pace" {
+  set_time_limit(5m)
+
+  // No frame is as long as a tick, so each second is seen before any tool is used in it.
+  var book = opened_at(20), first_time = Map<Int, World>()
+  meddle(edit book, now => {
+    if not first_time.has(now.second()) { first_time[now.second()] = on_the_tick(now.shown) }
+  })
+
+  book.go_to(15)
+  book.advance(5.0)
+  for second in 21..=90 {
+    for _ in 0..4 { book.advance(0.25) }
+    expect book.is_past() and are_same(book.shown, first_time[second])
+  }
+
+  for second in [89, 22, 26, 47] {
+    book.go_to(second)
+    expect are_same(book.shown, first_time[second])
+  }
+}
+
+test "trying again in the middle of a drag keeps the warmth until then, and brings no more" {
+  set_time_limit(5m)
+
+  var book = opened_at(20), halfway: World? = none
+  meddle(edit book, now => {
+    if halfway is none and now.second() == 23 { halfway = on_the_tick(now.shown) }
+  })
+
+  var let_go = halfway else panic("it was played")
+  book.go_to(23)
+  book.try_again()
+  expect book.shown.trip.sky.at(vec2(90.0, 76.0)).warmth > 0.5
+  book.advance(20.0)
+  let_go.advance(20.0)
+  expect are_same(book.shown, let_go)
+}
