@@ -1,6 +1,6 @@
 // The world, and the last three minutes of it. To go back, it takes a copy that it saved a few
 // seconds earlier, and plays the diary on that.
-import ./diary { Deed, Diary, Use }
+import ./diary { Deed, Diary }
 import ./rules/ladders
 import ./rules/surface { ticks_per_second }
 import ./world { World }
@@ -112,7 +112,7 @@ pub fn Logbook.use_tool(edit self, deed: Deed) {
   if is_idle { return }
   @try_again()
   deed.act_on(edit @shown)
-  @current.add_use(Use { moment: @shown.unspent, deed })
+  @current.add_use(deed, @shown)
   @uses_done = @current.entry(@tick).uses.size
 }
 

@@ -93,6 +93,28 @@ test "an earlier ladder is laid again by itself, unless the viewer tries again f
   expect book.counts() == [1668, 1476, 1896, 5, 98] and are_same(book.shown, twin(220))
 }
 
+test "a viewer who has paused can use tools for ever, and the diary stays short" {
+  set_time_limit(2m)
+
+  var book = opened_at(2), plain = twin(2)
+  for k in 0..3000 {
+    place = vec2(F32(k * 7 % 192), F32(k * 13 % 108))
+    book.use_tool(:warm(place, 0.1))
+    book.use_tool(:snow(place + 9.0, 0.1))
+    book.use_tool(:ladder(place))
+    plain.warm(place, 0.1)
+    plain.snow(place + 9.0, 0.1)
+    plain.move_ladder(place)
+  }
+
+  expect book.current.entry(20).uses.size == 64
+  book.advance(1.0)
+  book.go_to(1)
+  book.advance(4.0)
+  plain.advance(3.0)
+  expect plain.trip.seen.ladders.size > 4 and are_same(book.shown, plain)
+}
+
 // ## A busy viewer
 
 fn on_the_tick(take shown: World) -> World {

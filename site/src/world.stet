@@ -1,7 +1,7 @@
 // The expedition as it runs in time. Nothing here needs a GPU, so it outlives one that's lost.
 import shading { Vec2 }
 import ./rope { Rope }
-import ./rules/expedition { Expedition }
+import ./rules/expedition { Conditions, Expedition }
 import ./rules/surface { ticks_per_second }
 import ./trail { Stride, Trail }
 
@@ -50,6 +50,7 @@ fn World.tick(edit self) {
 pub fn World.move_ladder(edit self, place: Vec2) { @trip.move_ladder(place) }
 pub fn World.warm(edit self, place: Vec2, amount: F32) { @trip.sky.warm(place, amount) }
 pub fn World.snow(edit self, place: Vec2, amount: F32) { @trip.sky.snow(place, amount) }
+pub fn World.restore(edit self, conditions: Conditions) { @trip.restore(conditions) }
 
 pub fn World.seconds(self) -> F32 { (F32(@trip.seen.now) + @unspent) / F32(ticks_per_second) }
 

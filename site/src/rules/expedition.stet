@@ -11,7 +11,7 @@ import ./ladders
 import ./navigator { Navigator, Temperament }
 import ./party { Party }
 import ./stores { Stores }
-import ./surface { Surface, ticks_per_second }
+import ./surface { Layout, Surface, ticks_per_second }
 import ./valley { Camp }
 import ./weather { Weather }
 
@@ -400,6 +400,18 @@ pub fn Expedition.move_ladder(edit self, place: Vec2) {
     :lay(site) => @seen.lay(site)
     :nothing => {}
   }
+}
+
+// All that the viewer's tools can change.
+pub type Conditions { sky: Weather, ladders: Layout }
+
+pub fn Expedition.conditions(self) -> Conditions {
+  Conditions { sky: @sky, ladders: @seen.layout() }
+}
+
+pub fn Expedition.restore(edit self, conditions: Conditions) {
+  @sky = conditions.sky
+  @seen.lay_out(conditions.ladders)
 }
 
 pub fn Expedition.carried(self) -> Int { @parties.sum(load_of) }

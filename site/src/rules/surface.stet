@@ -42,15 +42,19 @@ pub type Surface {
   pub readonly ladders: List<Ladder> = [],
 }
   claim @ladders.size <= ladder_count
-  // No two ladders share a cell.
-  claim every later in 0..@ladders.size {
+  claim are_apart(@ladders)
+  claim @ground.size == @trodden_at.size == @is_hole.size == grid.cell_count
+
+// No two ladders share a cell.
+spec fn are_apart(ladders: [Ladder]) -> Bool {
+  every later in 0..ladders.size {
     every earlier in 0..later {
       every cell: Cell {
-        not (@ladders[earlier].covers(cell) and @ladders[later].covers(cell))
+        not (ladders[earlier].covers(cell) and ladders[later].covers(cell))
       }
     }
   }
-  claim @ground.size == @trodden_at.size == @is_hole.size == grid.cell_count
+}
 
 pub fn Surface.new() -> Surface {
   Surface {
@@ -166,3 +170,11 @@ pub fn Surface.lay(edit self, ladder: Ladder) {
 pub fn Surface.lift(edit self, ladder: Ladder) {
   if @ladders.find(ladder) is some(k) { @ladders.remove(k) }
 }
+
+// Where the ladders once lay.
+pub type Layout { ladders: List<Ladder> }
+  claim @ladders.size <= ladder_count and are_apart(@ladders)
+
+pub fn Surface.layout(self) -> Layout { Layout { ladders: @ladders } }
+
+pub fn Surface.lay_out(edit self, layout: Layout) { @ladders = layout.ladders }
