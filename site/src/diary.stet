@@ -38,8 +38,16 @@ pub fn Deed.has(self, kind: Kind) -> Bool {
 // `moment` is how far it was from one tick to the next, from 0 to 1.
 pub data Use { moment: F32, deed: Deed }
 
-// `uses` are those that were made after this tick, and before the next.
-pub type Entry { pub readonly uses: List<Use> = [] }
+// The totals that a tick left, and the uses that were made after it and before the next.
+pub type Entry {
+  pub readonly delivered: Int,
+  pub readonly falls: Int,
+  pub readonly uses: List<Use> = [],
+}
+
+fn Entry.of(shown: World) -> Entry {
+  Entry { delivered: shown.trip.books.delivered.sum(), falls: shown.trip.falls }
+}
 
 fn Entry.add(edit self, deed: Deed, after: World) {
   if @uses.size < most_uses { return @uses.push(Use { moment: after.unspent, deed }) }
@@ -51,13 +59,13 @@ fn Entry.add(edit self, deed: Deed, after: World) {
 // `entries[0]` is for the tick `first`.
 pub type Diary { pub readonly first: Size = 0, entries: List<Entry> }
 
-pub fn Diary.new() -> Diary { Diary { entries: [Entry {}] } }
+pub fn Diary.new(shown: World) -> Diary { Diary { entries: [Entry.of(shown)] } }
 
 pub fn Diary.last(self) -> Size { @first + @entries.size - 1 }
 pub fn Diary.last_second(self) -> Size { @last() / ticks_per_second }
 pub fn Diary.entry(self, tick: Size) -> read Entry { @entries[tick - @first] }
 
-pub fn Diary.add_tick(edit self) { @entries.push(Entry {}) }
+pub fn Diary.add_tick(edit self, shown: World) { @entries.push(Entry.of(shown)) }
 
 // `after` is the world as the deed has left it.
 pub fn Diary.add_use(edit self, deed: Deed, after: World) { @entries[@entries.size - 1].add(deed, after) }

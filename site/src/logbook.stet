@@ -18,6 +18,7 @@ pub type Logbook {
   pub readonly tick: Size = 0,
   uses_done: Size = 0,
   pub readonly current: Diary,
+  pub readonly abandoned: Diary? = none,
   present_moment: F32 = 0.0,
   copies: List<Frozen<World>>,
   pub readonly furthest: Size = 0,
@@ -25,7 +26,7 @@ pub type Logbook {
 
 pub fn Logbook.new(seed: Int) -> Logbook {
   shown = World.new(seed)
-  Logbook { shown, current: Diary.new(), copies: [Frozen.of(copy shown)] }
+  Logbook { shown, current: Diary.new(shown), copies: [Frozen.of(copy shown)] }
 }
 
 pub fn Logbook.oldest(self) -> Size { max(@furthest - seconds_kept, 0) }
@@ -74,11 +75,17 @@ fn Logbook.repeat_tick(edit self) {
 fn Logbook.live_tick(edit self) {
   @repeat_uses()
   @shown.next_tick()
-  @current.add_tick()
+  @current.add_tick(@shown)
   (@tick, @uses_done, @present_moment) = (@tick + 1, 0, 0.0)
   if @tick % ticks_per_copy == 0 { @copies.push(Frozen.of(copy @shown)) }
   @furthest = max(@furthest, @tick / ticks_per_second)
-  if @current.first + ticks_per_copy <= max(@furthest - seconds_kept, 0) * ticks_per_second {
+  @forget_old()
+}
+
+fn Logbook.forget_old(edit self) {
+  oldest = @oldest()
+  if @abandoned is some(earlier) and earlier.last_second() < oldest { @abandoned = none }
+  if @current.first + ticks_per_copy <= oldest * ticks_per_second {
     @current.forget(ticks_per_copy)
     _ = @copies.remove(0)
   }
@@ -119,7 +126,22 @@ pub fn Logbook.use_tool(edit self, deed: Deed) {
 // The moment that's shown becomes the present.
 pub fn Logbook.try_again(edit self) {
   if not @is_past() { return }
+  @abandoned = @current
   @current.cut_after(@tick, @uses_done)
   @copies.truncate((@tick - @current.first) / ticks_per_copy + 1)
   @present_moment = @shown.unspent
+}
+
+// How many more there had been in this try than in the abandoned one, as `second` began.
+pub data Comparison { second: Size, delivered: Int, falls: Int }
+
+pub fn Logbook.comparison(self) -> Comparison? {
+  some(earlier) = @abandoned else return none
+  second = min(@second(), earlier.last_second())
+  tick = second * ticks_per_second
+  Comparison {
+    second,
+    delivered: @current.entry(tick).delivered - earlier.entry(tick).delivered,
+    falls: @current.entry(tick).falls - earlier.entry(tick).falls,
+  }
 }

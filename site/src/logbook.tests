@@ -30,13 +30,14 @@ test "going back shows the world as a page that's opened at that second does" {
 
   var book = opened_at(280)
   expect (book.oldest(), book.furthest) == (100, 280) and not book.is_past()
+  expect book.comparison() is none
   book.go_to(160)
   expect book.is_past() and book.counts() == [1264, 1360, 1456, 15, 49]
   expect are_same(book.shown, twin(160))
   book.go_to(95)
   expect book.second() == 100 and are_same(book.shown, twin(100))
   book.use_tool(:ladder(bare_snow))
-  expect book.is_past()
+  expect book.is_past() and book.comparison() is none
   book.go_to_present()
   expect book.counts() == [1188, 1340, 2512, 1, 119] and not book.is_past()
 }
@@ -86,11 +87,36 @@ test "an earlier ladder is laid again by itself, unless the viewer tries again f
   expect book.shown.trip.seen.ladders.size == 1
   book.advance(99.9375)
   expect book.counts() == [1668, 1488, 1884, 3, 80] and not book.is_past()
+  expect book.comparison() == Comparison { second: 220, delivered: -12, falls: -20 }
 
   book.go_to(120)
   book.try_again()
   book.advance(100.0)
   expect book.counts() == [1668, 1476, 1896, 5, 98] and are_same(book.shown, twin(220))
+  expect book.comparison() == Comparison { second: 220, delivered: 12, falls: 20 }
+}
+
+test "a try is compared with the abandoned one, until that one's last second has left the strip" {
+  set_time_limit(5m)
+
+  var book = opened_at(220)
+  book.go_to(120)
+  book.use_tool(:ladder(good_site))
+  expect book.comparison() == Comparison { second: 120, delivered: 0, falls: 0 }
+  book.advance(40.0)
+  expect book.comparison() == Comparison { second: 160, delivered: 0, falls: -9 }
+  book.advance(10.5)
+  expect book.comparison() == Comparison { second: 170, delivered: 16, falls: -10 }
+  book.go_to(160)
+  expect book.comparison() == Comparison { second: 160, delivered: 0, falls: -9 }
+  for seconds in [60, 30, 150] {
+    book.advance(F32(seconds))
+    expect book.comparison() == Comparison { second: 220, delivered: -12, falls: -20 }
+  }
+
+  book.advance(1.0)
+  expect book.second() == 401 and book.comparison() is none
+  expect (book.current.first, book.copies.size) == (2200, 19)
 }
 
 test "a viewer who has paused can use tools for ever, and the diary stays short" {
@@ -194,4 +220,113 @@ test "trying again in the middle of a drag keeps the warmth until then, and brin
   book.advance(20.0)
   let_go.advance(20.0)
   expect are_same(book.shown, let_go)
+}
+
+// ## A plain model
+
+// Its time is in beats, which add up exactly in an F32.
+const beats_per_second = 32
+
+// A try is its uses, each with its beat, and the beat that it has reached.
+data Script { uses: List<(Int, Deed)> = [], end: Int }
+
+// A fresh world, run to a beat with this many of the uses.
+fn Script.run(self, beat: Int, uses: Int) -> World {
+  var shown = World.new(1), now = 0
+  for (at, deed) in @uses[..uses] {
+    shown.advance(F32(at - now) / F32(beats_per_second))
+    now = at
+    match deed {
+      :warm(place, amount) => shown.warm(place, amount)
+      :snow(place, amount) => shown.snow(place, amount)
+      :ladder(place) => shown.move_ladder(place)
+      :several(_, _) => panic("no viewer does that")
+    }
+  }
+
+  shown.advance(F32(beat - now) / F32(beats_per_second))
+  shown
+}
+
+fn Script.uses_before(self, beat: Int) -> Int { @uses.count(((at, _)) => at < beat) }
+
+fn Script.tally_at(self, second: Int) -> Tally {
+  Tally.of(@run(second * beats_per_second, @uses_before(second * beats_per_second)).trip)
+}
+
+type Model { script: Script, abandoned: Script? = none, now: Int, uses: Int = 0 }
+
+fn Model.is_past(self) -> Bool { @now < @script.end or @uses < @script.uses.size }
+
+fn Model.try_again(edit self) {
+  if @is_past() { @abandoned = @script }
+  @script.uses.truncate(@uses)
+  @script.end = @now
+}
+
+type Step = play(u8) | back(u8) | now | try_again | warm(u8) | snow(u8) | ladder(u8) | idle_tap
+type Steps = List<Step> where it.size <= 14
+
+fn Model.take_step(edit self, step: Step, edit book: Logbook) {
+  // A bridge that somebody is about to step on, where a tool soon makes a difference.
+  trip = book.shown.trip
+  ahead =
+    trip.parties.map(team => team.touched_cell()).filter(cell => not trip.glacier.is_firm(cell))
+  places = ahead.map(cell => grid.center(cell)).filter(place => {
+    ladders.effect_at(place, trip.glacier, trip.seen) != :nothing
+  }) + [good_site]
+
+  match step {
+    :play(beats) => {
+      book.advance(F32(beats % 100) / F32(beats_per_second))
+      @now += beats % 100
+      (@uses, @script.end) = (max(@uses, @script.uses_before(@now)), max(@script.end, @now))
+    }
+    :back(seconds) => {
+      book.go_to(book.second() - seconds % 4)
+      @now = max(@now / beats_per_second - seconds % 4, 0) * beats_per_second
+      @uses = @script.uses_before(@now)
+    }
+    :now => {
+      book.go_to_present()
+      (@now, @uses) = (@script.end, @script.uses.size)
+    }
+    :try_again => {
+      book.try_again()
+      @try_again()
+    }
+    :warm(k) => @use_tool(:warm(places[k % places.size], 0.8), edit book)
+    :snow(k) => @use_tool(:snow(places[k % places.size], 0.8), edit book)
+    :ladder(k) => @use_tool(:ladder(places[k % places.size]), edit book)
+    :idle_tap => book.use_tool(:ladder(bare_snow))
+  }
+}
+
+fn Model.use_tool(edit self, deed: Deed, edit book: Logbook) {
+  book.use_tool(deed)
+  @try_again()
+  @script.uses.push((@now, deed))
+  @uses += 1
+}
+
+test "whatever the viewer does, the world is that of a fresh run with this try's uses" (
+  steps: Steps,
+) {
+  set_time_limit(5m)
+
+  // It begins just before a copy of the world is saved.
+  start = 9 * beats_per_second
+  var book = opened_at(9), model = Model { script: Script { end: start }, now: start }
+  for step in steps {
+    model.take_step(step, edit book)
+    expect book.is_past() == model.is_past()
+  }
+
+  expect are_same(book.shown, model.script.run(model.now, model.uses))
+  expect book.comparison() == model.abandoned.map(earlier => {
+    second = min(model.now, earlier.end) / beats_per_second
+    (this, that) = (model.script.tally_at(second), earlier.tally_at(second))
+    falls = this.on_the_rope + this.rescued - that.on_the_rope - that.rescued
+    Comparison { second, delivered: this.delivered - that.delivered, falls }
+  })
 }
