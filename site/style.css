@@ -25,7 +25,7 @@ canvas.tool-look { cursor: grab; }
 .toolbar .segmented { background: none; }
 .toolbar [aria-pressed=true] { color: #0c182c; background: #e4eefb; }
 
-.ledger { position: absolute; inset: 8px 8px auto; display: flex; gap: 6px; align-items: start; pointer-events: none; }
+.ledger { position: absolute; inset: 8px 8px auto; display: flex; flex-wrap: wrap; gap: 6px; align-items: start; pointer-events: none; }
 .ledger h1 { margin: 0 auto 0 0; padding: 8px 14px; font: italic 500 19px/1.3 Georgia, "Times New Roman", serif; letter-spacing: 0.01em; }
 .ledger section { padding: 5px 12px 7px; }
 .ledger dl { display: flex; gap: 14px; margin: 0; }
@@ -74,19 +74,44 @@ canvas.tool-look { cursor: grab; }
 
 /* On a phone the title takes a line of its own. */
 @media (max-width: 680px) {
-  .ledger { flex-wrap: wrap; justify-content: space-between; gap: 4px; }
+  .ledger { justify-content: space-between; gap: 4px; }
   .ledger h1 { flex-basis: 100%; padding: 3px; font-size: 16px; text-align: center; }
   .ledger section { padding-inline: 8px; }
   .ledger dl { gap: 9px; }
   .ledger dt { font-size: 10px; }
   .ledger dl > div { min-width: 0; }
   .toolbar { gap: 0; padding: 3px; }
-  .toolbar button { min-width: 0; width: 35px; padding: 0; }
+  .toolbar button { min-width: 0; width: min(32px, 8.5vw); padding: 0; }
 }
 
 /* The zoom buttons keep to the corner, which camera.stet leaves clear of the camps, and the toolbar
    makes room for them. On a phone they go above it, and between the camps if they can't go below. */
 .zoom { position: absolute; right: 0; bottom: 0; }
-@media (480px <= width < 900px) { .toolbar { margin-right: 112px; } }
+@media (480px <= width < 900px) { .toolbar { margin-right: 112px; gap: 0; } }
 @media (width < 480px) { .zoom { bottom: 130px; } .camp { padding: 0 5px; font-size: 10px; } }
 @media (width < 480px) and (height < 580px) { .zoom { right: calc(50% - 60px); } }
+
+/* The logbook hangs below the counts. */
+.logbook { order: 1; flex-basis: 100%; display: grid; grid-template-columns: 236px 1fr; gap: 4px 16px; padding: 6px 14px 4px 10px; font-size: 12px; pointer-events: auto; }
+.logbook p { margin: 0; }
+.logbook .where { display: flex; gap: 8px; align-items: center; justify-content: space-between; font-size: 13px; font-variant-numeric: tabular-nums; }
+.chart { position: relative; height: 58px; }
+.chart > * { position: absolute; }
+.timeline { inset: 0; border-radius: 3px; background: rgb(255 255 255 / 0.05); cursor: ew-resize; touch-action: none; }
+.unreached { inset: 0 0 0 auto; background: repeating-linear-gradient(135deg, rgb(255 255 255 / 0.1) 0 1px, transparent 1px 6px); pointer-events: none; }
+.playhead { inset-block: -3px 0; width: 2px; translate: -50%; background: #fff; box-shadow: 0 0 0 1px #0c182c; pointer-events: none; }
+.axis { display: flex; gap: 8px; justify-content: space-between; font-size: 11px; line-height: 16px; color: #a9bcd6; white-space: nowrap; }
+
+.past { order: 2; flex-basis: 100%; display: flex; gap: 6px; align-items: center; padding: 5px 8px 5px 12px; border-color: #f9c400; pointer-events: auto; }
+.past p { flex: 1; margin: 0; font-size: 12px; line-height: 1.35; }
+.past strong { display: block; font-size: 13px; color: #ffd84d; font-variant-numeric: tabular-nums; }
+
+/* Where there's room, the notice takes the title's place, which leaves more of a low window clear. */
+@media (width >= 820px) {
+  .ledger:has(.past) h1 { position: absolute; opacity: 0; }
+  .past { order: -1; flex: 1 1 0; align-self: stretch; max-width: 440px; margin-right: auto; }
+}
+
+@media (max-width: 680px) {
+  .logbook { grid-template-columns: 1fr; padding-inline: 10px; }
+}

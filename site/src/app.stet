@@ -9,11 +9,14 @@ import ./camera
 import ./controls
 import ./help
 import ./ledger
+import ./logbook { Logbook }
 import ./picture/scene { Scene }
+import ./rewind
+import ./strip
 import ./tally { Tally }
 import ./toolbar
 import ./viewpoint
-import ./world { World }
+import ./world
 
 const last_glacier = 1_000_000
 
@@ -41,10 +44,10 @@ task play {
   run while @screen is some(canvas)
 
   while @has_gpu != true { _ = await Window.next_frame() }
-  var shown = World.new(@seed)
-  shown.advance(F32(number_in_address("second", 900) else world.head_start))
+  var book = Logbook.new(@seed)
+  book.advance(F32(number_in_address("second", 900) else world.head_start))
   loop {
-    await show_while_gpu_lasts(edit shown, canvas)
+    await show_while_gpu_lasts(edit book, canvas)
     while @has_gpu != true { _ = await Window.next_frame() }
   }
 }
@@ -55,23 +58,25 @@ fn number_in_address(name: Str, highest: Int) -> Int? {
   number.clamp(0, highest)
 }
 
-fn show_while_gpu_lasts(edit shown: World, canvas: HTMLCanvasElement) {
+fn show_while_gpu_lasts(edit book: Logbook, canvas: HTMLCanvasElement) {
   lost_before = @gpus_lost
-  var picture = Scene.new(shown), last_frame = await Window.next_frame(), seconds: F32 = 0.0
+  var picture = Scene.new(book.shown), last_frame = await Window.next_frame(), seconds: F32 = 0.0
   while @gpus_lost == lost_before {
     graphics.resize_to_display(canvas)
     viewpoint.resize(vec2(F32(canvas.client_width), F32(canvas.client_height)))
-    @counts = Tally.of(shown.trip)
-    viewpoint.keep_up(shown, seconds)
-    picture.follow(shown, seconds)
-    picture.draw(canvas, shown, controls.sight(shown))
+    @counts = Tally.of(book.shown.trip)
+    rewind.keep_up(book)
+    viewpoint.keep_up(book.shown, seconds)
+    picture.follow(book.shown, seconds)
+    picture.draw(canvas, book.shown, controls.sight(book.shown))
 
     // A hidden tab gets no frames, so the gap is limited.
     now = await Window.next_frame()
     seconds = F32(min(now - last_frame, 250.0) / 1000.0)
     last_frame = now
-    controls.apply(edit shown, seconds)
-    shown.advance(seconds * controls.pace.speed)
+    has_jumped = controls.apply(edit book, seconds)
+    if has_jumped { picture.jump(book.shown) }
+    book.advance(seconds * controls.pace.speed)
   }
 }
 
@@ -96,7 +101,7 @@ view Page() {
     ></canvas>
     if @counts is some(counts) {
       <ledger.CampLabels counts={counts}/>
-      <ledger.Ledger counts={counts}/>
+      <ledger.Ledger counts={counts}><strip.Strip/><strip.PastNotice/></ledger.Ledger>
     } else if @has_gpu != false {
       <p class="notice">"Roping up…"</p>
     }

@@ -12,6 +12,7 @@ import ./rules/party { Party }
 import ./rules/surface { FlagKind }
 import ./rules/valley { Camp }
 import ./story
+import ./world { World }
 
 with test_tabs
 

@@ -2,6 +2,7 @@
 import browser
 import shading { Vec2, vec2 }
 import extra/gestures
+import ./logbook { Logbook }
 import ./picture/air { Ring }
 import ./picture/scene { Preview, Sight }
 import ./rules/ladders
@@ -37,10 +38,11 @@ var pointers = gestures.Pointers.new()
 // Whether the tool is being held down. A second finger, or another button, moves the view instead.
 var is_using_tool = false
 
-data Tap { tool: Tool, place: Vec2 }
+type Request = tap(tool: Tool, place: Vec2) | go_to(second: Int) | go_to_present | try_again
 
-// The taps since the last frame. That may be a while ago, if the page is waiting for a GPU.
-var taps: List<Tap> = []
+// What's been asked since the last frame. That may be a while ago, if the page is waiting for a
+// GPU.
+var requests: List<Request> = []
 
 fn prefers_stillness() -> Bool {
   window.match_media("(prefers-reduced-motion: reduce)").matches
@@ -50,25 +52,46 @@ pub fn set_tool(chosen: Tool) { @tool = chosen }
 pub fn toggle_bridges() { @shows_bridges = not @shows_bridges }
 pub fn set_pace(chosen: Pace) { @pace = chosen }
 
-// Uses the tool on the world, for one frame of this many seconds.
-pub fn apply(edit shown: World, seconds: F32) {
-  if @is_using_tool and @pointer is some(point) {
-    brush(edit shown, @tool, viewpoint.lens.place_under(point), seconds * 2.0)
-  }
+pub fn go_to(second: Int) { travel(:go_to(second)) }
+pub fn go_to_present() { travel(:go_to_present) }
+pub fn try_again() { @requests.push(:try_again) }
 
-  for tap in replace(edit @taps, []) {
-    match tap.tool {
-      :look => viewpoint.follow(shown.party_near(tap.place))
-      :warm | :snow => brush(edit shown, tap.tool, tap.place, 0.8)
-      :ladder => shown.move_ladder(tap.place)
-    }
-  }
+fn travel(request: Request) {
+  // Each journey takes a moment, so of several in a row only the last is made.
+  if @requests.last() is some(:go_to(_) | :go_to_present) { _ = @requests.pop() }
+  @requests.push(request)
+  @pace = :paused
+
+  // A tool that was still held down would begin a new try at once.
+  (@is_using_tool, @pointers) = (false, gestures.Pointers.new())
 }
 
-fn brush(edit shown: World, used: Tool, place: Vec2, amount: F32) {
+// Does what the viewer has asked, for one frame of this many seconds. Returns whether the world
+// has gone to another time.
+pub fn apply(edit book: Logbook, seconds: F32) -> Bool {
+  if @is_using_tool and @pointer is some(point) {
+    brush(edit book, @tool, viewpoint.lens.place_under(point), seconds * 2.0)
+  }
+
+  asked = replace(edit @requests, [])
+  for request in asked {
+    match request {
+      :tap(:look, place) => viewpoint.follow(book.shown.party_near(place))
+      :tap(:ladder, place) => book.use_tool(:ladder(place))
+      :tap(used, place) => brush(edit book, used, place, 0.8)
+      :go_to(second) => book.go_to(second)
+      :go_to_present => book.go_to_present()
+      :try_again => book.try_again()
+    }
+  }
+
+  asked.any(request => request is :go_to(_) | :go_to_present)
+}
+
+fn brush(edit book: Logbook, used: Tool, place: Vec2, amount: F32) {
   match used {
-    :warm => shown.warm(place, amount)
-    :snow => shown.snow(place, amount)
+    :warm => book.use_tool(:warm(place, amount))
+    :snow => book.use_tool(:snow(place, amount))
     :look | :ladder => {}
   }
 }
@@ -108,7 +131,7 @@ pub fn press_key(event: KeyEvent) {
 
   // Holding the key goes on brushing, as holding the pointer does, but is only one tap.
   if event.key == "Enter" and (not event.repeat or @tool is :warm | :snow) {
-    @taps.push(Tap { tool: @tool, place: viewpoint.lens.center })
+    @requests.push(:tap(@tool, viewpoint.lens.center))
   }
 }
 
@@ -136,7 +159,7 @@ pub fn move(event: PointerEvent) {
 
 pub fn lift(event: PointerEvent) {
   if @pointers.lift(event) and event.button == 0 {
-    @taps.push(Tap { tool: @tool, place: viewpoint.lens.place_under(point_of(event)) })
+    @requests.push(:tap(@tool, viewpoint.lens.place_under(point_of(event))))
   }
 
   @is_using_tool = false

@@ -68,7 +68,9 @@ pub fn Diary.entry(self, tick: Size) -> read Entry { @entries[tick - @first] }
 pub fn Diary.add_tick(edit self, shown: World) { @entries.push(Entry.of(shown)) }
 
 // `after` is the world as the deed has left it.
-pub fn Diary.add_use(edit self, deed: Deed, after: World) { @entries[@entries.size - 1].add(deed, after) }
+pub fn Diary.add_use(edit self, deed: Deed, after: World) {
+  @entries[@entries.size - 1].add(deed, after)
+}
 
 // Drops all that came after this many of a tick's uses.
 pub fn Diary.cut_after(edit self, tick: Size, uses: Size) {

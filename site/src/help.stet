@@ -2,9 +2,16 @@
 import widgets/dialog
 import widgets/shortcuts { Command }
 import ./controls { Pace, Tool }
+import ./rewind
 import ./viewpoint
 
-type Order = use_tool(Tool) | toggle_pace(Pace) | toggle_bridges | watch_rescue | explain
+type Order =
+  | use_tool(Tool)
+  | toggle_pace(Pace)
+  | toggle_bridges
+  | watch_rescue
+  | toggle_logbook
+  | explain
 
 const commands: List<Command<Order>> = [
   Command { id: :use_tool(:look), label: "Look", keys: "l" },
@@ -15,6 +22,7 @@ const commands: List<Command<Order>> = [
   Command { id: :watch_rescue, label: "Watch a rescue", keys: "r" },
   Command { id: :toggle_pace(:paused), label: "Pause", keys: "p" },
   Command { id: :toggle_pace(:hurried), label: "Fast", keys: "f" },
+  Command { id: :toggle_logbook, label: "Logbook", keys: "o" },
   Command { id: :explain, label: "Help", keys: "?" },
 ]
 
@@ -30,6 +38,7 @@ pub fn press(key: KeyEvent) {
     :toggle_pace(pace) => controls.set_pace(if controls.pace == pace { :walking } else { pace })
     :toggle_bridges => controls.toggle_bridges()
     :watch_rescue => viewpoint.watch_rescue()
+    :toggle_logbook => rewind.toggle()
     :explain => open()
   }
 }

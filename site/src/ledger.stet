@@ -1,4 +1,5 @@
-// The title and the counts along the top of the window, and a label on each camp.
+// The title and the counts along the top of the window, with the logbook below them, and a label on
+// each camp.
 import icons { Icon }
 import shading { vec2 }
 import ./rules/grid
@@ -9,7 +10,7 @@ import ./viewpoint
 // In pixels.
 const half_label_width: F32 = 56.0
 
-pub view Ledger(counts: Tally) {
+pub view Ledger(counts: Tally, children: view()) {
   <header class="ledger">
     <h1 class="panel">"Footprints Over Blue Ice"</h1>
     <section class="panel" aria-label="Packs">
@@ -38,6 +39,7 @@ pub view Ledger(counts: Tally) {
         <Icon name={icons.binoculars}/>
       </button>
     </section>
+    children()
   </header>
 }
 

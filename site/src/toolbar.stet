@@ -2,6 +2,7 @@
 import icons { Icon }
 import ./controls { Pace, Tool }
 import ./help
+import ./rewind
 import ./viewpoint
 
 pub view Toolbar() {
@@ -29,6 +30,16 @@ pub view Toolbar() {
       <div class="segmented" role="group" aria-label="Pace">
         for pace in Pace.all { <PaceButton pace={pace}/> }
       </div>
+      <button
+        class="icon ghost"
+        aria-label="Logbook"
+        data-tip="Logbook"
+        data-tip-keys="O"
+        aria-pressed={rewind.is_open}
+        on.click={rewind.toggle()}
+      >
+        <Icon name={icons.notebook_text}/>
+      </button>
       <button class="icon ghost" aria-label="Help" data-tip="Help" on.click={help.open()}>
         <Icon name={icons.circle_question_mark}/>
       </button>

@@ -41,6 +41,11 @@ pub fn Scene.new(shown: World) -> Scene {
   }
 }
 
+// The world has gone to another time, so nothing may linger from the last frame.
+pub fn Scene.jump(edit self, shown: World) {
+  (@cracks, @prints) = (Crevasses.new(shown.trip.glacier), Footprints.new())
+}
+
 pub fn Scene.follow(edit self, shown: World, seconds: F32) {
   @cracks.follow(shown.trip.glacier, seconds)
   @tiles.cells = Buffer.of(shown.trip.sky.tiles)

@@ -1,0 +1,145 @@
+// Going back, as a viewer does it on the page.
+import shading { Vec2, vec2 }
+import test_tabs { css, wait }
+import ./looking { Color, Viewer, open }
+
+with test_tabs
+
+pub const in_the_past = "You're in the past. Using a tool will begin a new try."
+
+pub fn counts(page: Viewer) -> List<Text> { page.tab.texts(css(".ledger dd")) }
+pub fn ends(page: Viewer) -> List<Text> { page.tab.texts(css(".axis > span")) }
+pub fn notice(page: Viewer) -> List<Text> { page.tab.texts(css(".past p")) }
+
+pub fn shown_second(page: Viewer) -> Int {
+  page.tab.attribute("Second", "aria-valuenow")?.to_int() else panic("it has no second")
+}
+
+pub fn press(page: Viewer, button: Str) {
+  page.tab.click(button)
+  wait(40ms)
+}
+
+// How far a second is from the left of the strip, in pixels.
+pub fn x_of(page: Viewer, second: Int) -> F64 {
+  seconds = ends(page).map(end => end.replace(" s", "").to_int() else panic("it isn't a second"))
+  page.tab.bounding_box("Second").width * F64(second - seconds[0]) / F64(seconds[1] - seconds[0])
+}
+
+pub fn click_on(page: Viewer, second: Int) {
+  page.tab.point_at("Second", x_of(page, second), 10.0)
+  page.touch_here(0ms)
+}
+
+// Colors from all over the glacier that's in view.
+fn picture(page: Viewer) -> List<Color> {
+  page.draw()
+  List
+    .filled_by(6, k => vec2(F32(k % 3) * 50.0 + 46.0, F32(k / 3) * 40.0 + 34.0))
+    .flat_map(place => page.colors_round(place, 44.0))
+}
+
+test "going back shows what a page opened at that second does, and Now returns" {
+  set_time_limit(10m)
+
+  opened_then = picture(open("/?second=160"))
+  page = open("/?second=280")
+  left = picture(page)
+  expect page.tab.count(css(".logbook")) == 0
+  press(page, "Logbook")
+  expect ends(page) == ["100 s", "280 s"] and notice(page) == []
+  click_on(page, 160)
+  expect counts(page) == ["1,264", "1,360", "1,456", "15", "49"] and notice(page) == [in_the_past]
+  expect picture(page) == opened_then
+
+  click_on(page, 105)
+  press(page, "Back 10 seconds")
+  expect shown_second(page) == 100
+  press(page, "Play")
+  press(page, "Now")
+  expect counts(page) == ["1,188", "1,340", "2,512", "1", "119"] and notice(page) == []
+  expect page.tab.attribute("Pause", "aria-pressed") == "true" and picture(page) == left
+}
+
+test "the strip has nothing before second 0" {
+  set_time_limit(10m)
+
+  second = each(0, 40)
+  page = open("/?second={second}")
+  page.tab.press("o")
+  expect ends(page) == ["0 s", "{second} s"]
+  for _ in 0..5 { page.tab.click("Back 10 seconds") }
+  wait(40ms)
+  expect shown_second(page) == 0 and page.tab.is_visible("Now") == (second > 0)
+  page.tab.press("o")
+  expect page.tab.count(css(".logbook")) == 0
+}
+
+test "looking about begins no new try, and nor does a ladder tap that does nothing" {
+  set_time_limit(10m)
+
+  var page = open("/?second=280")
+  press(page, "Logbook")
+  click_on(page, 160)
+  page.zoom_in(vec2(11.5, 36.5))
+  page.touch("Ladder", vec2(11.5, 36.5))
+  page.show_all()
+  page.touch(
+    "Look",
+    looking.twin(160).ropes.map(line => line.place(1, 0.0)).first_where(is_mid)
+      else panic("nobody is there"),
+  )
+  press(page, "Hidden bridges")
+  press(page, "Logbook")
+  expect notice(page) == [in_the_past] and page.tab.has_text(css(".hint"), " party, ")
+
+  press(page, "Now")
+  expect counts(page) == ["1,188", "1,340", "2,512", "1", "119"]
+  expect page.tab.has_text(css(".hint"), " party, ")
+  for kept in ["Look", "Hidden bridges"] {
+    expect page.tab.attribute(kept, "aria-pressed") == "true"
+  }
+}
+
+fn is_mid(place: Vec2) -> Bool { (place - vec2(96.0, 54.0)).length() < 10.0 }
+
+test "each tool begins a new try in the past, and so does Try again" {
+  set_time_limit(10m)
+
+  (page, way) = (open("/?second=12"), each("Warm", "Snow", "Ladder", "Try again"))
+  press(page, "Logbook")
+  press(page, "Back 10 seconds")
+  expect page.tab.is_visible("Now")
+  if way == "Try again" { press(page, way) } else { page.touch(way, vec2(146.5, 73.5)) }
+  expect not page.tab.is_visible("Now") and ends(page) == ["0 s", "12 s"]
+  click_on(page, 8)
+  expect shown_second(page) == 2
+}
+
+test "playing on from the past carries on live" {
+  set_time_limit(10m)
+
+  page = open("/?second=12")
+  press(page, "Logbook")
+  press(page, "Back 10 seconds")
+  page.tab.click("Fast")
+  wait(2s)
+  expect notice(page) == [in_the_past] and shown_second(page) >= 9
+  wait(1200ms)
+  expect notice(page) == [] and ends(page) == ["0 s", "14 s"]
+}
+
+test "a tool that's still held down as the viewer goes back begins no new try" {
+  set_time_limit(10m)
+
+  page = open("/?second=12")
+  press(page, "Logbook")
+  page.tab.point_at(css("canvas"), 480.0, 300.0)
+  page.tab.pointer_down()
+  wait(100ms)
+  page.tab.press_in("Second", "home")
+  wait(500ms)
+  page.tab.pointer_up()
+  wait(40ms)
+  expect notice(page) == [in_the_past]
+}

@@ -1,0 +1,34 @@
+// Where in time the page is, and the ways in which the viewer can change that.
+import ./controls
+import ./logbook { Logbook }
+
+pub const seconds_back = 10
+
+pub var is_open = false
+pub var is_past = false
+
+// These are whole seconds. One that's picked counts as shown at once, though the world only goes
+// there at the next frame, so that quick presses add up.
+pub var second = 0
+pub var oldest = 0
+pub var present = 0
+pub var furthest = 0
+
+pub fn toggle() { @is_open = not @is_open }
+
+pub fn keep_up(book: Logbook) {
+  (@is_past, @second) = (book.is_past(), book.second())
+  (@oldest, @present, @furthest) = (book.oldest(), book.current.last_second(), book.furthest)
+}
+
+pub fn pick(wanted: Int) {
+  @second = wanted.clamp(@oldest, @present)
+  controls.go_to(@second)
+}
+
+pub fn go_back() { pick(@second - seconds_back) }
+
+pub fn go_to_present() {
+  @second = @present
+  controls.go_to_present()
+}

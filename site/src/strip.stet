@@ -1,0 +1,100 @@
+// The logbook's strip, and the notice that shows in the past.
+import icons { Icon }
+import ./controls
+import ./rewind
+
+// How many seconds wide the strip is.
+live span = max(rewind.furthest - rewind.oldest, 1)
+
+// How far across the strip a second is, in percent.
+fn across(second: F64) -> F64 {
+  ((second - F64(rewind.oldest)) * 100.0 / F64(@span)).clamp(0.0, 100.0)
+}
+
+pub view Strip() {
+  if rewind.is_open {
+    <div class="logbook panel" role="region" aria-label="Logbook strip">
+      <div>
+        <div class="where">
+          <b>"Second {rewind.second.with_commas()}"</b>
+          <button class="small" on.click={rewind.go_back()}>
+            <Icon name={icons.rotate_ccw}/>"Back {rewind.seconds_back} seconds"
+          </button>
+        </div>
+      </div>
+      <div>
+        <div class="chart">
+          <Timeline/>
+          <div class="unreached" style.left="{across(F64(rewind.present))}%"></div>
+          <div class="playhead" style.left="{across(F64(rewind.second))}%"></div>
+        </div>
+        <p class="axis">
+          <span>"{rewind.oldest.with_commas()} s"</span>
+          <span>"{rewind.furthest.with_commas()} s"</span>
+        </p>
+      </div>
+    </div>
+  }
+}
+
+// The browser's own slider ignores a press on its thumb, which here would cover several seconds.
+view Timeline() {
+  var is_dragging = false
+
+  fn press(event: PointerEvent) {
+    @is_dragging = event.button == 0
+    if @is_dragging { rewind.pick(second_under(event)) }
+  }
+
+  fn drag(event: PointerEvent) {
+    if @is_dragging and second_under(event) != rewind.second { rewind.pick(second_under(event)) }
+  }
+
+  <div
+    class="timeline"
+    role="slider"
+    aria-label="Second"
+    aria-valuemin={rewind.oldest}
+    aria-valuemax={rewind.present}
+    aria-valuenow={rewind.second}
+    tabindex="0"
+    autofocus
+    on.keydown={steer(event)}
+    on.pointerdown={press(event)}
+    on.pointermove={drag(event)}
+    on.pointerup={@is_dragging = false}
+    on.pointercancel={@is_dragging = false}
+  ></div>
+}
+
+fn second_under(event: PointerEvent) -> Int {
+  seconds_in = (event.x / event.width * F64(@span)).round()
+  rewind.oldest + seconds_in.to_int_clamped(0, rewind.present - rewind.oldest)
+}
+
+fn steer(event: KeyEvent) {
+  if event.alt or event.ctrl or event.meta { return }
+  rewind.pick(match event.key {
+    "ArrowLeft" | "ArrowDown" => rewind.second - 1
+    "ArrowRight" | "ArrowUp" => rewind.second + 1
+    "PageDown" => rewind.second - rewind.seconds_back
+    "PageUp" => rewind.second + rewind.seconds_back
+    "Home" => rewind.oldest
+    "End" => rewind.present
+    else => return
+  })
+
+  event.prevent_default()
+}
+
+pub view PastNotice() {
+  if rewind.is_past {
+    <div class="past panel">
+      <p role="status">
+        <strong>"You're in the past."</strong>" Using a tool will begin a new try."
+      </p>
+      <button class="small" on.click={controls.try_again()}>"Try again"</button>
+      <button class="small primary" on.click={rewind.go_to_present()}>"Now"</button>
+    </div>
+  }
+}
