@@ -95,12 +95,39 @@ canvas.tool-look { cursor: grab; }
 .logbook { order: 1; flex-basis: 100%; display: grid; grid-template-columns: 236px 1fr; gap: 4px 16px; padding: 6px 14px 4px 10px; font-size: 12px; pointer-events: auto; }
 .logbook p { margin: 0; }
 .logbook .where { display: flex; gap: 8px; align-items: center; justify-content: space-between; font-size: 13px; font-variant-numeric: tabular-nums; }
-.chart { position: relative; height: 58px; }
+.advice { color: #a9bcd6; }
+.logbook :is(.advice, .comparison) { margin-top: 3px; line-height: 1.25; }
+.chart { position: relative; height: calc(var(--bars) + var(--falls) + 15px); --bars: 30px; --falls: 16px; }
 .chart > * { position: absolute; }
 .timeline { inset: 0; border-radius: 3px; background: rgb(255 255 255 / 0.05); cursor: ew-resize; touch-action: none; }
 .unreached { inset: 0 0 0 auto; background: repeating-linear-gradient(135deg, rgb(255 255 255 / 0.1) 0 1px, transparent 1px 6px); pointer-events: none; }
 .playhead { inset-block: -3px 0; width: 2px; translate: -50%; background: #fff; box-shadow: 0 0 0 1px #0c182c; pointer-events: none; }
 .axis { display: flex; gap: 8px; justify-content: space-between; font-size: 11px; line-height: 16px; color: #a9bcd6; white-space: nowrap; }
+
+/* The bars are on top, the falls below them, and then a line for each tool. */
+.plot { inset: 0; pointer-events: none; }
+.plot.abandoned { opacity: 0.38; }
+.plot span { position: absolute; }
+.bar { top: 0; height: var(--bars); container-type: inline-size; }
+.bar .packs { inset: auto 1px 0; background: var(--ink); }
+.bar b { position: absolute; inset: auto 0 1px; font-size: 10px; font-weight: 500; line-height: 1; text-align: center; }
+.abandoned .packs { --ink: #c5d6ee; }
+.abandoned b { display: none; }
+.plot:not(:empty) + .current .packs { inset-inline: 12%; }
+@container (width < 16px) { .bar b { display: none; } }
+.mark { width: 5px; height: 4px; translate: -50%; border-radius: 1px; background: var(--ink); }
+.mark.fall { top: calc(var(--bars) + 3px); width: min(0.42%, 3px); height: calc(var(--falls) - 6px); }
+.mark.with-warm { bottom: 11px; }
+.mark.with-snow { bottom: 6px; }
+.mark.with-ladder { bottom: 1px; }
+.packs { --ink: #1a74b8; }
+.fall { --ink: #ff4d63; }
+.with-warm { --ink: #ffb02f; }
+.with-snow { --ink: #fff; }
+.with-ladder { --ink: #4fe0a0; }
+.legend { display: flex; gap: 8px; font-size: inherit; color: inherit; }
+.legend b { font-weight: 400; }
+.legend b::before { content: ""; display: inline-block; width: 7px; height: 7px; margin-right: 3px; border-radius: 1px; background: var(--ink); }
 
 .past { order: 2; flex-basis: 100%; display: flex; gap: 6px; align-items: center; padding: 5px 8px 5px 12px; border-color: #f9c400; pointer-events: auto; }
 .past p { flex: 1; margin: 0; font-size: 12px; line-height: 1.35; }
@@ -114,4 +141,7 @@ canvas.tool-look { cursor: grab; }
 
 @media (max-width: 680px) {
   .logbook { grid-template-columns: 1fr; padding-inline: 10px; }
+  .logbook :is(.advice, .comparison) { min-height: 2.5em; }
+  .chart { --bars: 38px; --falls: 26px; }
+  .legend { gap: 6px; }
 }

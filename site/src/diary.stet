@@ -9,7 +9,11 @@ import ./world { World }
 // diary keeps only what they came to.
 const most_uses = 64
 
-pub type Kind = warm | snow | ladder
+pub table Kind | label: Str {
+  warm         | "Warm"
+  snow         | "Snow"
+  ladder       | "Ladder"
+}
 
 pub type Deed =
   | warm(place: Vec2, amount: F32)
@@ -38,15 +42,23 @@ pub fn Deed.has(self, kind: Kind) -> Bool {
 // `moment` is how far it was from one tick to the next, from 0 to 1.
 pub data Use { moment: F32, deed: Deed }
 
-// The totals that a tick left, and the uses that were made after it and before the next.
+// The totals that a tick left, a party that fell in it, and the uses that were made after it and
+// before the next.
 pub type Entry {
   pub readonly delivered: Int,
   pub readonly falls: Int,
+  pub readonly faller: Int?,
   pub readonly uses: List<Use> = [],
 }
 
 fn Entry.of(shown: World) -> Entry {
-  Entry { delivered: shown.trip.books.delivered.sum(), falls: shown.trip.falls }
+  Entry {
+    delivered: shown.trip.books.delivered.sum(),
+    falls: shown.trip.falls,
+    faller: shown.trip.parties.find_where(
+      team => team.is_hauling() and team.ticks_left == team.duration - 1
+    ),
+  }
 }
 
 fn Entry.add(edit self, deed: Deed, after: World) {

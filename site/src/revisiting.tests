@@ -1,6 +1,7 @@
 // Going back, as a viewer does it on the page.
 import shading { Vec2, vec2 }
 import test_tabs { css, wait }
+import ./logbook
 import ./looking { Color, Viewer, open }
 
 with test_tabs
@@ -10,6 +11,7 @@ pub const in_the_past = "You're in the past. Using a tool will begin a new try."
 pub fn counts(page: Viewer) -> List<Text> { page.tab.texts(css(".ledger dd")) }
 pub fn ends(page: Viewer) -> List<Text> { page.tab.texts(css(".axis > span")) }
 pub fn notice(page: Viewer) -> List<Text> { page.tab.texts(css(".past p")) }
+fn comparison(page: Viewer) -> List<Text> { page.tab.texts(css(".comparison")) }
 
 pub fn shown_second(page: Viewer) -> Int {
   page.tab.attribute("Second", "aria-valuenow")?.to_int() else panic("it has no second")
@@ -48,6 +50,7 @@ test "going back shows what a page opened at that second does, and Now returns" 
   expect page.tab.count(css(".logbook")) == 0
   press(page, "Logbook")
   expect ends(page) == ["100 s", "280 s"] and notice(page) == []
+  expect page.tab.texts(css(".current .bar"))[..2] == ["72", "96"] and comparison(page) == []
   click_on(page, 160)
   expect counts(page) == ["1,264", "1,360", "1,456", "15", "49"] and notice(page) == [in_the_past]
   expect picture(page) == opened_then
@@ -112,6 +115,9 @@ test "each tool begins a new try in the past, and so does Try again" {
   expect page.tab.is_visible("Now")
   if way == "Try again" { press(page, way) } else { page.touch(way, vec2(146.5, 73.5)) }
   expect not page.tab.is_visible("Now") and ends(page) == ["0 s", "12 s"]
+  expect page.tab.count(css(".current [aria-label='{way} used at second 2']"))
+    == page.tab.count(css(".current .mark:not(.fall)"))
+    == (if way == "Try again" { 0 } else { 1 })
   click_on(page, 8)
   expect shown_second(page) == 2
 }
@@ -142,4 +148,52 @@ test "a tool that's still held down as the viewer goes back begins no new try" {
   page.tab.pointer_up()
   wait(40ms)
   expect notice(page) == [in_the_past]
+}
+
+// Plays at Fast, and pauses within the given second.
+fn play_until(page: Viewer, second: Int) {
+  page.tab.set_frame_rate(5)
+  page.tab.click("Fast")
+  while shown_second(page) < second { wait(200ms) }
+  page.tab.click("Pause")
+  page.tab.set_frame_rate(60)
+  wait(250ms)
+}
+
+test "a ladder in the past is compared with the try that had none, and can be undone" {
+  set_time_limit(10m)
+
+  page = open("/?second=220")
+  press(page, "Logbook")
+  (bars, falls) =
+    (page.tab.bounding_boxes(css(".current .bar")), page.tab.bounding_boxes(css(".current .fall")))
+  click_on(page, 120)
+  page.touch("Ladder", logbook.good_site)
+  expect ends(page) == ["40 s", "220 s"] and not page.tab.is_visible("Now")
+  expect page.tab.bounding_boxes(css(".abandoned .bar")) == bars
+    and page.tab.count(css(".current .bar")) == 8
+  expect page.tab.bounding_boxes(css(".abandoned .fall")) == falls
+  play_until(page, 170)
+  expect comparison(page)
+    == ["At second 170: 16 more packs delivered and 10 fewer falls, compared with the last try."]
+  play_until(page, 222)
+  with_ladder =
+    "At second 220: 12 fewer packs delivered and 20 fewer falls, compared with the last try."
+  expect comparison(page) == [with_ladder]
+
+  click_on(page, 110)
+  play_until(page, 220)
+  expect comparison(page) == [with_ladder]
+  click_on(page, 220)
+  expect counts(page) == ["1,668", "1,488", "1,884", "3", "80"]
+
+  click_on(page, 120)
+  press(page, "Try again")
+  play_until(page, 220)
+  click_on(page, 220)
+  expect counts(page) == ["1,668", "1,476", "1,896", "5", "98"]
+  expect comparison(page)
+    == ["At second 220: 12 more packs delivered and 20 more falls, compared with the last try."]
+  expect page.tab.count(css(".abandoned .mark.with-ladder")) == 1
+  expect page.tab.count(css(".current .mark.with-ladder")) == 0
 }

@@ -1,6 +1,7 @@
 // Where in time the page is, and the ways in which the viewer can change that.
 import ./controls
-import ./logbook { Logbook }
+import ./logbook { Comparison, Logbook }
+import ./plot { Plot }
 
 pub const seconds_back = 10
 
@@ -14,11 +15,24 @@ pub var oldest = 0
 pub var present = 0
 pub var furthest = 0
 
+// These are only kept up while the strip is open.
+pub var current = Plot {}
+pub var abandoned = Plot {}
+pub var comparison: Comparison? = none
+
 pub fn toggle() { @is_open = not @is_open }
 
 pub fn keep_up(book: Logbook) {
   (@is_past, @second) = (book.is_past(), book.second())
   (@oldest, @present, @furthest) = (book.oldest(), book.current.last_second(), book.furthest)
+  if not @is_open { return }
+
+  // They change about once a second, and the strip is only drawn again when they do.
+  this_try = Plot.of(book.current, book.oldest())
+  last_try = if book.abandoned is some(record) { Plot.of(record, book.oldest()) } else { Plot {} }
+  if this_try != @current { @current = this_try }
+  if last_try != @abandoned { @abandoned = last_try }
+  if book.comparison() != @comparison { @comparison = book.comparison() }
 }
 
 pub fn pick(wanted: Int) {

@@ -1,10 +1,16 @@
 // The logbook's strip, and the notice that shows in the past.
 import icons { Icon }
 import ./controls
+import ./diary { Kind }
+import ./plot { Plot }
 import ./rewind
 
 // How many seconds wide the strip is.
 live span = max(rewind.furthest - rewind.oldest, 1)
+
+// Both tries are drawn to this scale.
+live most_packs =
+  max((rewind.current.bars + rewind.abandoned.bars).map(bar => bar.packs).max() else 0, 1)
 
 // How far across the strip a second is, in percent.
 fn across(second: F64) -> F64 {
@@ -21,19 +27,57 @@ pub view Strip() {
             <Icon name={icons.rotate_ccw}/>"Back {rewind.seconds_back} seconds"
           </button>
         </div>
+        if rewind.comparison is some(difference) {
+          <p class="comparison">{plot.describe(difference)}</p>
+        } else {
+          <p class="advice">"Pick a second to go back to, or a red mark to watch that fall."</p>
+        }
       </div>
       <div>
         <div class="chart">
           <Timeline/>
           <div class="unreached" style.left="{across(F64(rewind.present))}%"></div>
+          <div class="plot abandoned" aria-hidden="true"><Try drawn={rewind.abandoned}/></div>
+          <div class="plot current"><Try drawn={rewind.current}/></div>
           <div class="playhead" style.left="{across(F64(rewind.second))}%"></div>
         </div>
         <p class="axis">
           <span>"{rewind.oldest.with_commas()} s"</span>
+          <small class="legend">
+            <b class="packs">"Delivered"</b>
+            <b class="fall">"Fall"</b>
+            for kind in Kind.all { <b class="with-{kind.name}">{kind.label}</b> }
+          </small>
           <span>"{rewind.furthest.with_commas()} s"</span>
         </p>
       </div>
     </div>
+  }
+}
+
+view Try(drawn: Plot) {
+  for bar in drawn.bars {
+    <span
+      class="bar"
+      role="img"
+      aria-label="{bar.packs} packs delivered from second {bar.from} to {bar.to}"
+      style.left="{across(F64(bar.from))}%"
+      style.right="{100.0 - across(F64(bar.to))}%"
+    >
+      <span class="packs" style.height="{F64(bar.packs) * 100.0 / F64(@most_packs)}%"></span>
+      <b>{bar.packs}</b>
+    </span>
+  }
+  for fall in drawn.falls {
+    <span class="mark fall" style.left="{across(F64(fall.second))}%"></span>
+  }
+  for mark in drawn.marks key (mark.second, mark.kind) {
+    <span
+      class="mark with-{mark.kind.name}"
+      role="img"
+      aria-label="{mark.kind.label} used at second {mark.second}"
+      style.left="{across(F64(mark.second))}%"
+    ></span>
   }
 }
 
