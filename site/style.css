@@ -68,6 +68,7 @@ canvas.tool-look { cursor: grab; }
 .scout { --dot: #a040c8; }
 
 .help { width: 34rem; font-size: 14px; }
+.help h2 { outline: none; }
 .help ul { margin: 1rem 0; padding: 0; list-style: none; }
 .help li b { margin: 0; font-weight: 600; }
 .help .shortcuts { display: block; columns: 9rem; column-gap: 1.5rem; }
@@ -92,7 +93,7 @@ canvas.tool-look { cursor: grab; }
 @media (width < 480px) and (height < 580px) { .zoom { right: calc(50% - 60px); } }
 
 /* The logbook hangs below the counts. */
-.logbook { order: 1; flex-basis: 100%; display: grid; grid-template-columns: 236px 1fr; gap: 4px 16px; padding: 6px 14px 4px 10px; font-size: 12px; pointer-events: auto; }
+.logbook { order: 1; flex-basis: 100%; display: grid; grid-template-columns: 236px 1fr; gap: 4px 16px; padding: 6px 14px 4px 10px; font-size: 12px; background: rgb(12 24 44 / 0.96); pointer-events: auto; }
 .logbook p { margin: 0; }
 .logbook .where { display: flex; gap: 8px; align-items: center; justify-content: space-between; font-size: 13px; font-variant-numeric: tabular-nums; }
 .advice { color: #a9bcd6; }
@@ -120,6 +121,9 @@ canvas.tool-look { cursor: grab; }
 .mark.with-warm { bottom: 11px; }
 .mark.with-snow { bottom: 6px; }
 .mark.with-ladder { bottom: 1px; }
+.fall-buttons { inset: var(--bars) 0 auto; height: var(--falls); pointer-events: none; }
+.fall-buttons button { position: absolute; inset-block: 0; width: auto; min-width: 0; min-height: 0; padding: 0; border-radius: 2px; cursor: pointer; pointer-events: auto; }
+.fall-buttons button:hover { background: rgb(255 255 255 / 0.25); }
 .packs { --ink: #1a74b8; }
 .fall { --ink: #ff4d63; }
 .with-warm { --ink: #ffb02f; }
@@ -138,6 +142,8 @@ canvas.tool-look { cursor: grab; }
   .ledger:has(.past) h1 { position: absolute; opacity: 0; }
   .past { order: -1; flex: 1 1 0; align-self: stretch; max-width: 440px; margin-right: auto; }
 }
+
+@media (height < 480px) { .chart { --bars: 24px; --falls: 14px; } }
 
 @media (max-width: 680px) {
   .logbook { grid-template-columns: 1fr; padding-inline: 10px; }

@@ -46,7 +46,8 @@ pub fn press(key: KeyEvent) {
 pub view Help(next_glacier: Int) {
   if @is_open {
     <dialog.Dialog class="help" aria-label="Help" on.close={@is_open = false}>
-      <h2>"Footprints Over Blue Ice"</h2>
+      // Otherwise the focus goes to the footer, and a low window opens scrolled to the end.
+      <h2 tabindex="-1" autofocus>"Footprints Over Blue Ice"</h2>
       <p>
         "Roped parties ferry packs from the depots in the west to the high camps in the east. "
         "Probing fresh snow is slow, so they prefer a recent track. But every crossing wears the "
@@ -58,6 +59,7 @@ pub view Help(next_glacier: Int) {
         "Tab to the glacier, and the arrows move the view, + and - zoom, and Enter uses the tool in "
         "the middle."
       </p>
+      <LogbookGuide/>
       <footer>
         <a class="button" href="?glacier={next_glacier}">"Another glacier"</a>
         <button class="primary" on.click={@is_open = false}>"Close"</button>
@@ -75,4 +77,22 @@ view Legend() {
     <li><b class="worn">"A yellow wand"</b>" marks snow that a probe found too weak."</li>
     <li><b class="weak">"A red flag"</b>" marks a fall."</li>
   </ul>
+}
+
+view LogbookGuide() {
+  <h3>"The logbook"</h3>
+  <p>
+    "It has the last three minutes: a bar for the packs delivered in each ten seconds, a red mark "
+    "for each second with a fall, and a mark wherever you used Warm, Snow or Ladder. Pick a second "
+    "to go back to it, or a red mark to watch that fall. Play repeats what happened, and Now "
+    "returns to the present."
+  </p>
+  <p>
+    "Using a tool in the past, or pressing Try again, begins a new try from that moment. The try "
+    "that you left stays as faint bars and marks, and the strip says what has changed."
+  </p>
+  <p>
+    "In the strip, the arrows move by a second, Page Up and Page Down by ten, and Home and End go "
+    "to its ends. Tab goes on to the red marks, where the arrows choose one and Enter picks it."
+  </p>
 }

@@ -51,6 +51,24 @@ test "the help says how to use a tool from the keyboard" {
   expect tab.has_text(css("dialog"), "Enter uses the tool")
 }
 
+test "the help explains the logbook, and gives its key" {
+  tab = open_tab("/")
+  tab.click("Help")
+  expect tab.has_text(
+    css("dialog"),
+    "Using a tool in the past, or pressing Try again, begins a new",
+  )
+  row = tab.texts(css(".shortcuts dt")).find("Logbook") else panic("it isn't listed")
+  expect tab.texts(css(".shortcuts dd"))[row] == "O"
+}
+
+test "in a low window, the help opens at its beginning" {
+  tab = open_tab("/")
+  tab.resize(844, 390)
+  tab.click("Help")
+  expect tab.bounding_box(css("dialog h2")).y > 0.0
+}
+
 test "the controls fit on a phone" {
   tab = open_tab("/")
   tab.resize(360, 640)

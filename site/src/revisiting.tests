@@ -1,8 +1,9 @@
 // Going back, as a viewer does it on the page.
 import shading { Vec2, vec2 }
-import test_tabs { css, wait }
+import test_tabs { BoundingBox, css, wait }
 import ./logbook
 import ./looking { Color, Viewer, open }
+import ./plot
 
 with test_tabs
 
@@ -196,4 +197,105 @@ test "a ladder in the past is compared with the try that had none, and can be un
     == ["At second 220: 12 more packs delivered and 20 more falls, compared with the last try."]
   expect page.tab.count(css(".abandoned .mark.with-ladder")) == 1
   expect page.tab.count(css(".current .mark.with-ladder")) == 0
+}
+
+test "a red mark goes to three seconds before its fall, and follows the party" {
+  set_time_limit(10m)
+
+  page = open("/?second=280")
+  press(page, "Logbook")
+  press(page, "Fall at second 166")
+  expect shown_second(page) == 163 and counts(page)[2] == "1,492"
+  expect page.tab.attribute("Pause", "aria-pressed") == "true"
+  page.tab.click("Play")
+  wait(2900ms)
+  expect page.tab.has_text(css(".hint"), " party, ")
+    and not page.tab.has_text(css(".hint"), "hauling")
+  wait(1200ms)
+  expect page.tab.has_text(css(".hint"), "is hauling its leader out.")
+  play_until(page, 177)
+  expect page.tab.has_text(css(".hint"), " party, ")
+    and not page.tab.has_text(css(".hint"), "hauling")
+}
+
+fn tab_to(page: Viewer, target: Str) {
+  for _ in 0..30 {
+    if page.tab.is_focused(target) { return }
+    page.tab.press("tab")
+  }
+
+  panic("Tab never reaches {target}")
+}
+
+fn press_keys(page: Viewer, keys: [Str]) {
+  for key in keys { page.tab.press(key) }
+  wait(40ms)
+}
+
+test "with only a keyboard, a viewer can reach any second or red mark, Try again and Now" {
+  set_time_limit(10m)
+
+  page = open("/?second=80")
+  press_keys(page, ["o"])
+  press_keys(page, ["pagedown", "left", "left", "left", "right"])
+  expect shown_second(page) == 68
+  press_keys(page, ["home", "left", "pageup"])
+  expect shown_second(page) == 10
+
+  falls = plot.Plot.of(logbook.opened_at(80).current, 0).falls
+  expect falls.size > 3
+  press_keys(page, ["tab", "home"])
+  for fall in falls {
+    press_keys(page, ["enter", "right"])
+    expect shown_second(page) == max(fall.second - 3, 0)
+  }
+
+  tab_to(page, "Now")
+  press_keys(page, ["enter"])
+  expect shown_second(page) == 80 and notice(page) == []
+  press_keys(page, ["o", "o", "left"])
+  tab_to(page, "Try again")
+  press_keys(page, ["enter"])
+  expect shown_second(page) == 79 and notice(page) == [] and comparison(page).size == 1
+}
+
+test "a finger can drag along the strip, and tap a red mark" {
+  set_time_limit(10m)
+
+  var page = open("/?second=40")
+  page.resize(390, 844)
+  page.tab.tap("Logbook")
+  wait(40ms)
+  page.tab.finger_down("Second", x_of(page, 30), 10.0)
+  page.tab.finger_move("Second", x_of(page, 17), 30.0)
+  page.tab.finger_up()
+  wait(40ms)
+  expect shown_second(page) == 17 and notice(page) == [in_the_past]
+  fall = plot.Plot.of(logbook.opened_at(40).current, 0).falls.last() else panic("nobody fell")
+  page.tab.tap("Fall at second {fall.second}")
+  wait(40ms)
+  expect shown_second(page) == fall.second - 3
+}
+
+test "the open strip covers no counts or buttons, and leaves the middle of the window clear" {
+  set_time_limit(10m)
+
+  var page = open("/?second=200")
+  press(page, "Logbook")
+  click_on(page, 190)
+  press(page, "Try again")
+  press(page, "Back 10 seconds")
+  for (width, height) in [(960, 540), (390, 844), (844, 390)] {
+    page.resize(width, height)
+    (w, h) = (F64(width), F64(height))
+    middle = BoundingBox { x: w * 0.4, y: h * 0.4, width: w * 0.2, height: h * 0.2 }
+    others = page.tab.bounding_boxes(css(".ledger section, .dock > *, .zoom button")) + [middle]
+    for box in page.tab.bounding_boxes(css(".logbook, .past")) {
+      expect box.x >= 0.0 and box.y >= 0.0 and box.x + box.width <= w
+      expect (width, others.filter(other => other.overlaps(box))) == (width, [])
+    }
+
+    expect not page.tab.overflows_horizontally(css(".logbook, .past, .axis"))
+    expect page.tab.texts(css(".current .bar b")).size == 17
+  }
 }

@@ -1,9 +1,11 @@
 // Where in time the page is, and the ways in which the viewer can change that.
 import ./controls
 import ./logbook { Comparison, Logbook }
-import ./plot { Plot }
+import ./plot { Fall, Plot }
+import ./viewpoint
 
 pub const seconds_back = 10
+const seconds_before_fall = 3
 
 pub var is_open = false
 pub var is_past = false
@@ -41,6 +43,11 @@ pub fn pick(wanted: Int) {
 }
 
 pub fn go_back() { pick(@second - seconds_back) }
+
+pub fn watch(fall: Fall) {
+  pick(fall.second - seconds_before_fall)
+  viewpoint.follow(fall.party)
+}
 
 pub fn go_to_present() {
   @second = @present

@@ -1,9 +1,13 @@
 // The logbook's strip, and the notice that shows in the past.
 import icons { Icon }
+import widgets/list_keys
 import ./controls
 import ./diary { Kind }
-import ./plot { Plot }
+import ./plot { Fall, Plot }
 import ./rewind
+
+// A red mark is too thin to aim at, so it can be pressed from this many seconds away.
+const mark_reach = 3.0
 
 // How many seconds wide the strip is.
 live span = max(rewind.furthest - rewind.oldest, 1)
@@ -39,6 +43,7 @@ pub view Strip() {
           <div class="unreached" style.left="{across(F64(rewind.present))}%"></div>
           <div class="plot abandoned" aria-hidden="true"><Try drawn={rewind.abandoned}/></div>
           <div class="plot current"><Try drawn={rewind.current}/></div>
+          <FallButtons/>
           <div class="playhead" style.left="{across(F64(rewind.second))}%"></div>
         </div>
         <p class="axis">
@@ -129,6 +134,44 @@ fn steer(event: KeyEvent) {
   })
 
   event.prevent_default()
+}
+
+// The red marks are one stop for Tab, and the arrows move among them.
+view FallButtons() {
+  var last_focused = 0
+  live falls = rewind.current.falls
+  live stop = @falls.find_where(fall => fall.second == @last_focused) else @falls.size - 1
+
+  fn move_focus(event: KeyEvent, from: Size) {
+    move = list_keys.move_for(event.key, :row) else return
+    to = list_keys.item_after(move, from, @falls.size, :stop, _ => true) else return
+    Window.focus("fall-{@falls[to].second}")
+    event.prevent_default()
+  }
+
+  <div class="fall-buttons" role="toolbar" aria-label="Falls to watch">
+    for k, fall in @falls {
+      <button
+        id="fall-{fall.second}"
+        class="plain"
+        aria-label="Fall at second {fall.second}"
+        data-tip="Fall at second {fall.second}"
+        data-tip-side="bottom"
+        tabindex={if k == @stop { 0 } else { -1 }}
+        style.left="{across(button_edge(@falls, k, -1))}%"
+        style.right="{100.0 - across(button_edge(@falls, k, 1))}%"
+        on.focus={@last_focused = fall.second}
+        on.keydown={move_focus(event, k)}
+        on.click={rewind.watch(fall)}
+      ></button>
+    }
+  </div>
+}
+
+// A mark's button goes no more than halfway to the next mark on that side, which is -1 or 1.
+fn button_edge(falls: [Fall], k: Int, side: Int) -> F64 {
+  halfway = falls.get(k + side).map(next => F64((next.second - falls[k].second).abs()) / 2.0)
+  F64(falls[k].second) + F64(side) * min(halfway else mark_reach, mark_reach)
 }
 
 pub view PastNotice() {
