@@ -38,6 +38,11 @@ var pointers = gestures.Pointers.new()
 // Whether the tool is being held down. A second finger, or another button, moves the view instead.
 var is_using_tool = false
 
+// A pinch begins with one finger. In the past, a finger waits this many seconds for another before
+// it uses its tool, or zooming would begin a new try.
+const pinch_time: F32 = 0.25
+var pinch_time_left: F32 = 0.0
+
 type Request = tap(tool: Tool, place: Vec2) | go_to(second: Int) | go_to_present | try_again
 
 // What's been asked since the last frame. That may be a while ago, if the page is waiting for a
@@ -69,7 +74,9 @@ fn travel(request: Request) {
 // Does what the viewer has asked, for one frame of this many seconds. Returns whether the world
 // has gone to another time.
 pub fn apply(edit book: Logbook, seconds: F32) -> Bool {
-  if @is_using_tool and @pointer is some(point) {
+  if @pinch_time_left > 0.0 and book.is_past() {
+    @pinch_time_left -= seconds
+  } else if @is_using_tool and @pointer is some(point) {
     brush(edit book, @tool, viewpoint.lens.place_under(point), seconds * 2.0)
   }
 
@@ -150,6 +157,7 @@ pub fn press(event: PointerEvent) {
   @pointers.press(event)
   (@pointer, @is_aiming_by_keys) = (point_of(event), false)
   @is_using_tool = @tool is :warm | :snow and event.button == 0 and @pointers.count() == 1
+  @pinch_time_left = if event.touch { pinch_time } else { 0.0 }
 }
 
 pub fn move(event: PointerEvent) {

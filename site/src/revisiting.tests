@@ -277,6 +277,29 @@ test "a finger can drag along the strip, and tap a red mark" {
   expect shown_second(page) == fall.second - 3
 }
 
+test "in the past a pinch begins no new try, though a finger that's held or tapped does" {
+  set_time_limit(10m)
+
+  (page, glacier) = (open("/?second=12"), css("canvas"))
+  press(page, "Logbook")
+  press(page, "Back 10 seconds")
+  page.tab.finger_down(glacier, 400.0, 300.0)
+  wait(120ms)
+  page.tab.finger_down(glacier, 500.0, 300.0, finger: 2)
+  page.tab.finger_move(glacier, 700.0, 300.0, finger: 2)
+  wait(400ms)
+  page.tab.finger_up(finger: 2)
+  wait(100ms)
+  page.tab.finger_up()
+  wait(40ms)
+  expect notice(page) == [in_the_past] and page.tab.is_enabled("Show all")
+
+  page.tab.finger_down(glacier, 400.0, 300.0)
+  if each(true, false) { wait(400ms) } else { page.tab.finger_up() }
+  wait(40ms)
+  expect notice(page) == [] and comparison(page).size == 1
+}
+
 test "the open strip covers no counts or buttons, and leaves the middle of the window clear" {
   set_time_limit(10m)
 
