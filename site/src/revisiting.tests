@@ -322,3 +322,23 @@ test "the open strip covers no counts or buttons, and leaves the middle of the w
     expect page.tab.texts(css(".current .bar b")).size == 17
   }
 }
+
+test "the page's memory doesn't grow, however long it plays and however many tries there are" {
+  set_time_limit(10m)
+
+  page = open("/?second=280")
+  press(page, "Logbook")
+  var sizes = List<Int>()
+  for second in [380, 480, 580, 680] {
+    for _ in 0..3 {
+      press(page, "Back 10 seconds")
+      page.touch("Warm", vec2(96.0, 54.0))
+    }
+
+    play_until(page, second)
+    sizes.push(page.tab.memory())
+  }
+
+  // One more copy of the world would be 6 MB.
+  expect sizes.all(size => size < sizes[0] + 4_000_000)
+}
