@@ -98,7 +98,7 @@ canvas.tool-look { cursor: grab; }
 .logbook .where { display: flex; gap: 8px; align-items: center; justify-content: space-between; font-size: 13px; font-variant-numeric: tabular-nums; }
 .advice { color: #a9bcd6; }
 .logbook :is(.advice, .comparison) { margin-top: 3px; line-height: 1.25; }
-.chart { position: relative; height: calc(var(--bars) + var(--falls) + 15px); --bars: 30px; --falls: 16px; }
+.chart { position: relative; contain: layout size; height: calc(var(--bars) + var(--falls) + 15px); --bars: 30px; --falls: 16px; }
 .chart > * { position: absolute; }
 .timeline { inset: 0; border-radius: 3px; background: rgb(255 255 255 / 0.05); cursor: ew-resize; touch-action: none; }
 .unreached { inset: 0 0 0 auto; background: repeating-linear-gradient(135deg, rgb(255 255 255 / 0.1) 0 1px, transparent 1px 6px); pointer-events: none; }
@@ -106,23 +106,22 @@ canvas.tool-look { cursor: grab; }
 .axis { display: flex; gap: 8px; justify-content: space-between; font-size: 11px; line-height: 16px; color: #a9bcd6; white-space: nowrap; }
 
 /* The bars are on top, the falls below them, and then a line for each tool. */
-.plot { inset: 0; pointer-events: none; }
+.slot { inset: 0; overflow: clip; overflow-clip-margin: 4px; pointer-events: none; }
+.slot div { position: absolute; top: 0; width: 100%; height: 100%; }
 .plot.abandoned { opacity: 0.38; }
 .plot span { position: absolute; }
-.bar { top: 0; height: var(--bars); container-type: inline-size; }
+.bar { top: 0; height: var(--bars); }
 .bar .packs { inset: auto 1px 0; background: var(--ink); }
 .bar b { position: absolute; inset: auto 0 1px; font-size: 10px; font-weight: 500; line-height: 1; text-align: center; }
 .abandoned .packs { --ink: #c5d6ee; }
-.abandoned b { display: none; }
 .plot:not(:empty) + .current .packs { inset-inline: 12%; }
-@container (width < 16px) { .bar b { display: none; } }
 .mark { width: 5px; height: 4px; translate: -50%; border-radius: 1px; background: var(--ink); }
 .mark.fall { top: calc(var(--bars) + 3px); width: min(0.42%, 3px); height: calc(var(--falls) - 6px); }
 .mark.with-warm { bottom: 11px; }
 .mark.with-snow { bottom: 6px; }
 .mark.with-ladder { bottom: 1px; }
-.fall-buttons { inset: var(--bars) 0 auto; height: var(--falls); pointer-events: none; }
-.fall-buttons button { position: absolute; inset-block: 0; width: auto; min-width: 0; min-height: 0; padding: 0; border-radius: 2px; cursor: pointer; pointer-events: auto; }
+.slot .fall-buttons { top: var(--bars); height: var(--falls); }
+.fall-buttons button { position: absolute; inset-block: 0; min-width: 0; min-height: 0; padding: 0; border-radius: 2px; cursor: pointer; pointer-events: auto; }
 .fall-buttons button:hover { background: rgb(255 255 255 / 0.25); }
 .packs { --ink: #1a74b8; }
 .fall { --ink: #ff4d63; }

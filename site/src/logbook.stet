@@ -12,7 +12,8 @@ const ticks_per_copy = 10 * ticks_per_second
 
 // `shown` has reached `tick`, and `uses_done` of that tick's uses. The present is the end of the
 // diary, and `present_moment` of the way to the next tick. `copies[0]` is of the diary's first
-// tick. `furthest` is the furthest whole second that any try has reached.
+// tick. `furthest` is the furthest whole second that any try has reached. `edits` counts the
+// viewer's changes to the diary.
 pub type Logbook {
   pub readonly shown: World,
   pub readonly tick: Size = 0,
@@ -22,6 +23,7 @@ pub type Logbook {
   present_moment: F32 = 0.0,
   copies: List<Frozen<World>>,
   pub readonly furthest: Size = 0,
+  pub readonly edits: Size = 0,
 }
 
 pub fn Logbook.new(seed: Int) -> Logbook {
@@ -121,6 +123,7 @@ pub fn Logbook.use_tool(edit self, deed: Deed) {
   deed.act_on(edit @shown)
   @current.add_use(deed, @shown)
   @uses_done = @current.entry(@tick).uses.size
+  @edits += 1
 }
 
 // The moment that's shown becomes the present.
@@ -130,6 +133,7 @@ pub fn Logbook.try_again(edit self) {
   @current.cut_after(@tick, @uses_done)
   @copies.truncate((@tick - @current.first) / ticks_per_copy + 1)
   @present_moment = @shown.unspent
+  @edits += 1
 }
 
 // How many more there had been in this try than in the abandoned one, as `second` began.

@@ -21,6 +21,7 @@ pub var furthest = 0
 pub var current = Plot {}
 pub var abandoned = Plot {}
 pub var comparison: Comparison? = none
+var plotted: (Int, Int, Int)? = none
 
 pub fn toggle() { @is_open = not @is_open }
 
@@ -28,13 +29,14 @@ pub fn keep_up(book: Logbook) {
   (@is_past, @second) = (book.is_past(), book.second())
   (@oldest, @present, @furthest) = (book.oldest(), book.current.last_second(), book.furthest)
   if not @is_open { return }
-
-  // They change about once a second, and the strip is only drawn again when they do.
-  this_try = Plot.of(book.current, book.oldest())
-  last_try = if book.abandoned is some(record) { Plot.of(record, book.oldest()) } else { Plot {} }
-  if this_try != @current { @current = this_try }
-  if last_try != @abandoned { @abandoned = last_try }
   if book.comparison() != @comparison { @comparison = book.comparison() }
+
+  // Drawing the plots at every frame would slow the page.
+  news = (@present, book.current.entry(book.current.last()).falls, book.edits)
+  if @plotted == news { return }
+  @plotted = news
+  @current = Plot.of(book.current, @oldest)
+  @abandoned = if book.abandoned is some(record) { Plot.of(record, @oldest) } else { Plot {} }
 }
 
 pub fn pick(wanted: Int) {

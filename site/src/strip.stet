@@ -9,6 +9,9 @@ import ./rewind
 // A red mark is too thin to aim at, so it can be pressed from this many seconds away.
 const mark_reach = 3.0
 
+// On a phone, a bar's figure needs this much of the strip's width, in percent.
+const narrowest_figure = 4.5
+
 // How many seconds wide the strip is.
 live span = max(rewind.furthest - rewind.oldest, 1)
 
@@ -16,10 +19,9 @@ live span = max(rewind.furthest - rewind.oldest, 1)
 live most_packs =
   max((rewind.current.bars + rewind.abandoned.bars).map(bar => bar.packs).max() else 0, 1)
 
-// How far across the strip a second is, in percent.
-fn across(second: F64) -> F64 {
-  ((second - F64(rewind.oldest)) * 100.0 / F64(@span)).clamp(0.0, 100.0)
-}
+// In percent of the strip's width.
+fn length(seconds: F64) -> F64 { seconds * 100.0 / F64(@span) }
+fn across(second: Int) -> F64 { length(F64(second - rewind.oldest)) }
 
 pub view Strip() {
   if rewind.is_open {
@@ -40,11 +42,16 @@ pub view Strip() {
       <div>
         <div class="chart">
           <Timeline/>
-          <div class="unreached" style.left="{across(F64(rewind.present))}%"></div>
-          <div class="plot abandoned" aria-hidden="true"><Try drawn={rewind.abandoned}/></div>
-          <div class="plot current"><Try drawn={rewind.current}/></div>
-          <FallButtons/>
-          <div class="playhead" style.left="{across(F64(rewind.second))}%"></div>
+          <div class="unreached" style.left="{across(rewind.present)}%"></div>
+          // The bars and marks are placed from second 0, so only this has to move as time goes by.
+          <div class="slot">
+            <div style.left="{across(0)}%">
+              <div class="plot abandoned" aria-hidden="true"><Try drawn={rewind.abandoned}/></div>
+              <div class="plot current"><Try drawn={rewind.current} has_figures={true}/></div>
+              <FallButtons/>
+            </div>
+          </div>
+          <div class="playhead" style.left="{across(rewind.second)}%"></div>
         </div>
         <p class="axis">
           <span>"{rewind.oldest.with_commas()} s"</span>
@@ -60,28 +67,30 @@ pub view Strip() {
   }
 }
 
-view Try(drawn: Plot) {
+view Try(drawn: Plot, has_figures: Bool = false) {
   for bar in drawn.bars {
+    from = max(bar.from, rewind.oldest)
+    width = length(F64(bar.to - from))
     <span
       class="bar"
       role="img"
       aria-label="{bar.packs} packs delivered from second {bar.from} to {bar.to}"
-      style.left="{across(F64(bar.from))}%"
-      style.right="{100.0 - across(F64(bar.to))}%"
+      style.left="{length(F64(from))}%"
+      style.width="{width}%"
     >
       <span class="packs" style.height="{F64(bar.packs) * 100.0 / F64(@most_packs)}%"></span>
-      <b>{bar.packs}</b>
+      if has_figures and width > narrowest_figure { <b>{bar.packs}</b> }
     </span>
   }
   for fall in drawn.falls {
-    <span class="mark fall" style.left="{across(F64(fall.second))}%"></span>
+    <span class="mark fall" style.left="{length(F64(fall.second))}%"></span>
   }
   for mark in drawn.marks key (mark.second, mark.kind) {
     <span
       class="mark with-{mark.kind.name}"
       role="img"
       aria-label="{mark.kind.label} used at second {mark.second}"
-      style.left="{across(F64(mark.second))}%"
+      style.left="{length(F64(mark.second))}%"
     ></span>
   }
 }
@@ -151,6 +160,7 @@ view FallButtons() {
 
   <div class="fall-buttons" role="toolbar" aria-label="Falls to watch">
     for k, fall in @falls {
+      (left, right) = (button_edge(@falls, k, -1), button_edge(@falls, k, 1))
       <button
         id="fall-{fall.second}"
         class="plain"
@@ -158,8 +168,8 @@ view FallButtons() {
         data-tip="Fall at second {fall.second}"
         data-tip-side="bottom"
         tabindex={if k == @stop { 0 } else { -1 }}
-        style.left="{across(button_edge(@falls, k, -1))}%"
-        style.right="{100.0 - across(button_edge(@falls, k, 1))}%"
+        style.left="{length(left)}%"
+        style.width="{length(right - left)}%"
         on.focus={@last_focused = fall.second}
         on.keydown={move_focus(event, k)}
         on.click={rewind.watch(fall)}
