@@ -21,13 +21,21 @@ pub type Deed =
   | ladder(place: Vec2)
   | several(kinds: List<Kind>, outcome: Frozen<Conditions>)
 
-pub fn Deed.act_on(self, edit shown: World) {
+pub fn Deed.done_to(self, take shown: World) -> World {
+  claim result.differs_only_in_conditions(old shown)
+
   match self {
     :warm(place, amount) => shown.warm(place, amount)
     :snow(place, amount) => shown.snow(place, amount)
     :ladder(place) => shown.move_ladder(place)
     :several(_, outcome) => shown.restore(outcome.value)
   }
+
+  shown
+}
+
+spec fn Deed.turns(self, before: World, after: World) -> Bool {
+  @done_to(before) returns _ and identical(@done_to(before), after)
 }
 
 pub fn Deed.has(self, kind: Kind) -> Bool {
@@ -39,16 +47,36 @@ pub fn Deed.has(self, kind: Kind) -> Bool {
   }
 }
 
-// `moment` is how far it was from one tick to the next, from 0 to 1.
-pub data Use { moment: F32, deed: Deed }
+// `moment` is how far it was from one tick to the next, from 0 to 1. Only proofs have `left`, which
+// is the world as this use left it when it was first made.
+pub data Use { moment: F32, deed: Deed, left: ProofOnly<World> }
 
 // The totals that a tick left, a party that fell in it, and the uses that were made after it and
-// before the next.
+// before the next. Only proofs have `began`, which is the world as the tick first left it.
 pub type Entry {
   pub readonly delivered: Int,
   pub readonly falls: Int,
   pub readonly faller: Int?,
   pub readonly uses: List<Use> = [],
+  pub readonly began: ProofOnly<World>,
+}
+  claim @delivered == @began.trip.books.delivered.sum() and @falls == @began.trip.falls
+  claim identical(@began, @began.on_the_tick()) and @uses.size <= most_uses
+  claim every k in 0..@uses.size {
+    @uses[k].deed.turns(if k == 0 { @began } else { @uses[k - 1].left }, @uses[k].left)
+  }
+
+// The world as it first was, after this many of the uses.
+pub spec fn Entry.world_after(self, uses: Size) -> World {
+  require uses <= @uses.size
+
+  if uses == 0 { @began } else { @uses[uses - 1].left }
+}
+
+pub spec fn Entry.ended(self) -> World { @world_after(@uses.size) }
+
+spec fn Entry.leads_to(self, next: World) -> Bool {
+  @ended().after_tick() returns _ and identical(@ended().after_tick(), next)
 }
 
 fn Entry.of(shown: World) -> Entry {
@@ -58,39 +86,90 @@ fn Entry.of(shown: World) -> Entry {
     faller: shown.trip.parties.find_where(
       team => team.is_hauling() and team.ticks_left == team.duration - 1
     ),
+    began: proof_only(shown.on_the_tick()),
   }
 }
 
+// Takes a world that has had `uses_done` of the uses on to the next tick.
+pub fn Entry.finish(self, edit shown: World, uses_done: Size) {
+  proved require uses_done <= @uses.size and identical(shown.on_the_tick(), @world_after(uses_done))
+  claim @leads_to(shown)
+
+  shown.set_unspent(0.0)
+  for k in uses_done..@uses.size {
+    invariant identical(shown, @world_after(k))
+
+    shown = @uses[k].deed.done_to(shown)
+  }
+
+  shown = shown.after_tick()
+}
+
 fn Entry.add(edit self, deed: Deed, after: World) {
-  if @uses.size < most_uses { return @uses.push(Use { moment: after.unspent, deed }) }
+  proved require deed.turns(@ended(), after.on_the_tick())
+  claim identical(@ended(), after.on_the_tick()) and identical(@began, old @began)
+
+  var use = Use { moment: after.unspent, deed, left: proof_only(after.on_the_tick()) }
+  if @uses.size < most_uses { return @uses.push(use) }
   kinds = Kind.all.filter(kind => deed.has(kind) or @uses[most_uses - 1].deed.has(kind))
-  outcome = Frozen.of(after.trip.conditions())
-  @uses[most_uses - 1] = Use { moment: after.unspent, deed: :several(kinds, outcome) }
+  use.deed = :several(kinds, Frozen.of(after.trip.conditions()))
+  prove after.on_the_tick().differs_only_in_conditions(@ended())
+  prove @ended().differs_only_in_conditions(@world_after(most_uses - 1))
+  prove identical(after.on_the_tick(), use.deed.done_to(@world_after(most_uses - 1)))
+  @uses[most_uses - 1] = use
 }
 
 // `entries[0]` is for the tick `first`.
 pub type Diary { pub readonly first: Size = 0, entries: List<Entry> }
+  claim @entries.size > 0
+  // A try is one unbroken run. Each tick follows from the last, and from this try's uses alone.
+  claim every k in 1..@entries.size { @entries[k - 1].leads_to(@entries[k].began) }
 
 pub fn Diary.new(shown: World) -> Diary { Diary { entries: [Entry.of(shown)] } }
 
-pub fn Diary.last(self) -> Size { @first + @entries.size - 1 }
-pub fn Diary.last_second(self) -> Size { @last() / ticks_per_second }
-pub fn Diary.entry(self, tick: Size) -> read Entry { @entries[tick - @first] }
+pub fn Diary.last(self) -> Int { @first + @entries.size - 1 }
+pub fn Diary.last_second(self) -> Int { @last() / ticks_per_second }
+pub fn Diary.entry(self, tick: Int) -> read Entry { @entries[tick - @first] }
 
-pub fn Diary.add_tick(edit self, shown: World) { @entries.push(Entry.of(shown)) }
+pub fn Diary.add_tick(edit self, shown: World) {
+  proved require @entry(@last()).leads_to(shown)
+  claim @first == old @first and @last() == old @last() + 1 and @carries_on(old self)
+
+  @entries.push(Entry.of(shown))
+}
 
 // `after` is the world as the deed has left it.
 pub fn Diary.add_use(edit self, deed: Deed, after: World) {
+  proved require deed.turns(@entry(@last()).ended(), after.on_the_tick())
+
   @entries[@entries.size - 1].add(deed, after)
 }
 
 // Drops all that came after this many of a tick's uses.
-pub fn Diary.cut_after(edit self, tick: Size, uses: Size) {
+pub fn Diary.cut_after(edit self, tick: Int, uses: Size) {
+  proved require @first <= tick <= @last()
+
   @entries.truncate(tick - @first + 1)
   @entries[tick - @first].uses.truncate(uses)
 }
 
 pub fn Diary.forget(edit self, ticks: Size) {
+  proved require @first + ticks <= @last()
+
   @entries.remove_range(0, ticks)
   @first += ticks
+}
+
+// As far back as it still goes, this has all that an `earlier` diary had.
+pub spec fn Diary.carries_on(self, earlier: Diary) -> Bool {
+  earlier.first <= @first
+    and earlier.last() <= @last()
+    and every tick in @first..earlier.last() + 1 { identical(@entry(tick), earlier.entry(tick)) }
+}
+
+// The two are the same, up to the uses that came after this tick.
+pub spec fn Diary.shares_with(self, other: Diary, tick: Int) -> Bool {
+  other.first == @first <= tick <= min(@last(), other.last())
+    and identical(@entry(tick).began, other.entry(tick).began)
+    and every earlier in @first..tick { identical(@entry(earlier), other.entry(earlier)) }
 }

@@ -143,11 +143,6 @@ test "a viewer who has paused can use tools for ever, and the diary stays short"
 
 // ## A busy viewer
 
-fn on_the_tick(take shown: World) -> World {
-  shown.set_unspent(0.0)
-  shown
-}
-
 // Plays frames of uneven length, and drags Warm through the first five seconds of them. Then it
 // brings snow with no time passing, lays seven ladders, and lifts one that's in use.
 fn meddle(edit book: Logbook, after_frame: fn(Logbook)) {
@@ -189,7 +184,7 @@ test "all that a busy viewer did comes again, at another pace" {
   // No frame is as long as a tick, so each second is seen before any tool is used in it.
   var book = opened_at(20), first_time = Map<Int, World>()
   meddle(edit book, now => {
-    if not first_time.has(now.second()) { first_time[now.second()] = on_the_tick(now.shown) }
+    if not first_time.has(now.second()) { first_time[now.second()] = now.shown.on_the_tick() }
   })
 
   book.go_to(15)
@@ -210,7 +205,7 @@ test "trying again in the middle of a drag keeps the warmth until then, and brin
 
   var book = opened_at(20), halfway: World? = none
   meddle(edit book, now => {
-    if halfway is none and now.second() == 23 { halfway = on_the_tick(now.shown) }
+    if halfway is none and now.second() == 23 { halfway = now.shown.on_the_tick() }
   })
 
   var let_go = halfway else panic("it was played")

@@ -31,12 +31,18 @@ pub fn World.advance(edit self, seconds: F32) {
 }
 
 // The logbook takes the ticks one at a time, and says how far it then is to the next.
-pub fn World.next_tick(edit self) {
-  @unspent = 0.0
+pub fn World.after_tick(take self) -> World {
   @tick()
+  @on_the_tick()
 }
 
 pub fn World.set_unspent(edit self, unspent: F32) { @unspent = unspent }
+
+// The same world, with no time gone by since its last tick.
+pub fn World.on_the_tick(take self) -> World {
+  @unspent = 0.0
+  self
+}
 
 fn World.tick(edit self) {
   @trip.tick()
@@ -51,6 +57,10 @@ pub fn World.move_ladder(edit self, place: Vec2) { @trip.move_ladder(place) }
 pub fn World.warm(edit self, place: Vec2, amount: F32) { @trip.sky.warm(place, amount) }
 pub fn World.snow(edit self, place: Vec2, amount: F32) { @trip.sky.snow(place, amount) }
 pub fn World.restore(edit self, conditions: Conditions) { @trip.restore(conditions) }
+
+pub spec fn World.differs_only_in_conditions(self, other: World) -> Bool {
+  identical(self, World { ..other, trip: @trip }) and @trip.differs_only_in_conditions(other.trip)
+}
 
 pub fn World.seconds(self) -> F32 { (F32(@trip.seen.now) + @unspent) / F32(ticks_per_second) }
 

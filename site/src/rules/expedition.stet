@@ -414,4 +414,9 @@ pub fn Expedition.restore(edit self, conditions: Conditions) {
   @seen.lay_out(conditions.ladders)
 }
 
+pub spec fn Expedition.differs_only_in_conditions(self, other: Expedition) -> Bool {
+  identical(self, Expedition { ..other, sky: @sky, seen: @seen })
+    and @seen.differs_only_in_ladders(other.seen)
+}
+
 pub fn Expedition.carried(self) -> Int { @parties.sum(load_of) }
