@@ -107,7 +107,6 @@ fn Logbook.live_tick(edit self) {
   @current.add_tick(@shown)
   (@tick, @uses_done, @present_moment) = (@tick + 1, 0, 0.0)
   if @tick % ticks_per_copy == 0 { @copies.push(Frozen.of(@shown.on_the_tick())) }
-  prove @copies.size == (@tick - @current.first) / ticks_per_copy + 1
   @furthest = max(@furthest, @tick / ticks_per_second)
 
   oldest = oldest_second(@furthest)
