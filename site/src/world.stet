@@ -22,6 +22,7 @@ pub fn World.new(seed: Int) -> World {
   World { trip, ropes }
 }
 
+// This keeps no record. The page plays through a logbook, which tests compare with this.
 pub fn World.advance(edit self, seconds: F32) {
   @unspent += seconds * F32(ticks_per_second)
   while @unspent >= 1.0 {
