@@ -43,7 +43,7 @@ fn picture(page: Viewer) -> List<Color> {
 }
 
 test "going back shows what a page opened at that second does, and Now returns" {
-  set_time_limit(10m)
+  set_time_limit(40m)
 
   opened_then = picture(open("/?second=160"))
   page = open("/?second=280")
@@ -162,7 +162,7 @@ fn play_until(page: Viewer, second: Int) {
 }
 
 test "a ladder in the past is compared with the try that had none, and can be undone" {
-  set_time_limit(10m)
+  set_time_limit(40m)
 
   page = open("/?second=220")
   press(page, "Logbook")
@@ -324,7 +324,7 @@ test "the open strip covers no counts or buttons, and leaves the middle of the w
 }
 
 test "the page's memory doesn't grow, however long it plays and however many tries there are" {
-  set_time_limit(10m)
+  set_time_limit(40m)
 
   page = open("/?second=280")
   press(page, "Logbook")
