@@ -28,7 +28,7 @@ fn activity(team: Party, seen: Surface) -> Str {
     :waiting => "is waiting for a way ahead"
     :probing(cell) if seen.freshness(cell) > 0 => "is probing a track that it doesn't trust"
     :stepping(cell) if seen.has_ladder(cell) => "is crossing a ladder"
-    :stepping(cell) if team.navigator.trusts(seen, cell) => "is trusting the footprints ahead"
+    :stepping(_) if team.is_trusting => "is trusting the footprints ahead"
     :probing(_) | :stepping(_) => "is probing its way, a step at a time"
   }
 }

@@ -1,23 +1,50 @@
 import ./rules/chart { Chart, Route }
 import ./rules/fixtures { cell, ice_with_crack }
+import ./rules/ice { Ice }
 import ./rules/navigator { Navigator }
 
-// What's said of a wary party, just after it has chosen its first step.
-fn first_words(load: party.Load, track_age: Int) -> Text {
-  var seen = Surface.new(), glacier = ice_with_crack(160, 50, 60, 9000)
+type Scene { team: Party, glacier: Ice, seen: Surface, way: Chart }
+
+// A party that's about to choose its first step, along a track of this many ticks' age.
+fn Scene.new(temperament: Temperament, load: party.Load, track_age: Int) -> Scene {
+  var seen = Surface.new()
   for column in 140..180 {
     seen.leave_track(cell(column, 55))
     seen.bury(cell(column, 55), track_age)
   }
 
   route = Route { goal: :dome_camp }
-  var team = Party.new(cell(150, 55), load, Navigator.new(:wary, route, 1))
-  team.tick(edit glacier, edit seen, Chart.new(seen, route))
-  tell(team, seen)
+  team = Party.new(cell(150, 55), load, Navigator.new(temperament, route, 1))
+  Scene { team, glacier: ice_with_crack(160, 50, 60, 9000), way: Chart.new(seen, route), seen }
+}
+
+// What's said of the party after its next turn.
+fn Scene.next_words(edit self) -> ignorable Text {
+  @team.tick(edit @glacier, edit @seen, @way)
+  tell(@team, @seen)
+}
+
+fn first_words(load: party.Load, track_age: Int) -> Text {
+  var scene = Scene.new(:wary, load, track_age)
+  scene.next_words()
 }
 
 test first_words {
   4, 0   => "A wary party, taking 4 packs to Dome Camp, is trusting the footprints ahead."
   1, 100 => "A wary party, taking 1 pack to Dome Camp, is probing a track that it doesn't trust."
   0, 900 => "A wary party, bound for Dome Camp, is probing its way, a step at a time."
+}
+
+test "a step that was begun on trust is told so, though its track grows too old on the way" {
+  var scene = Scene.new(:wary, 0, 50)
+  scene.next_words()
+  scene.seen.tick()
+  expect scene.next_words().ends_with("is trusting the footprints ahead.")
+}
+
+test "a step that follows a probe is told so, though another party has freshened the track" {
+  var scene = Scene.new(:wary, 0, 100)
+  while scene.team.task is not :stepping(_) { scene.next_words() }
+  scene.seen.leave_track(scene.team.touched_cell())
+  expect scene.next_words().ends_with("is probing its way, a step at a time.")
 }

@@ -20,6 +20,7 @@ pub type Task = resting | waiting | probing(Cell) | stepping(Cell) | hauling
 // `anchor` is the last firm ice that the party stood on, which is where the rope holds in a fall.
 // `doubts` are the cells that its own probe has found too weak, and `tried` are those of them that
 // it has probed since it last moved. The task takes `duration` ticks in all, and `ticks_left` more.
+// `is_trusting` is whether it trusted the snow ahead when it last chose a step.
 pub type Party {
   pub readonly at: Cell,
   pub readonly anchor: Cell,
@@ -30,6 +31,7 @@ pub type Party {
   pub readonly task: Task = :waiting,
   pub readonly duration: Size = 1,
   pub readonly ticks_left: Size = 0,
+  pub readonly is_trusting: Bool = false,
 }
   claim if @task == :hauling { @ticks_left < 9 * surface.ticks_per_second }
   // It probes or steps only on a cell beside its own.
@@ -147,7 +149,8 @@ fn Party.decide(edit self, edit seen: Surface, way: Chart) {
   next = @navigator.choose(@at, seen, way, doubts: @doubts, ruled_out: ruled_out)
     else return @begin(:waiting, 3)
   seen.stand(next, @navigator.stream())
-  if seen.has_ladder(next) or (@navigator.trusts(seen, next) and not @doubts.has(next)) {
+  @is_trusting = @navigator.trusts(seen, next) and not @doubts.has(next)
+  if seen.has_ladder(next) or @is_trusting {
     @begin_step(next)
   } else if @may_probe(next, seen) {
     @begin(:probing(next), probing_ticks)
