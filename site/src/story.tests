@@ -1,7 +1,7 @@
 import ./rules/chart { Chart, Route }
 import ./rules/fixtures { cell, ice_with_crack }
 import ./rules/ice { Ice }
-import ./rules/navigator { Navigator }
+import ./rules/navigator { Navigator, Order }
 
 type Scene { team: Party, glacier: Ice, seen: Surface, way: Chart }
 
@@ -19,8 +19,8 @@ fn Scene.new(temperament: Temperament, load: party.Load, track_age: Int) -> Scen
 }
 
 // What's said of the party after its next turn.
-fn Scene.next_words(edit self) -> ignorable Text {
-  @team.tick(edit @glacier, edit @seen, @way)
+fn Scene.next_words(edit self, order: Order = :usual) -> ignorable Text {
+  @team.tick(edit @glacier, edit @seen, @way, order)
   tell(@team, @seen)
 }
 
@@ -47,4 +47,22 @@ test "a step that follows a probe is told so, though another party has freshened
   while scene.team.task is not :stepping(_) { scene.next_words() }
   scene.seen.leave_track(scene.team.touched_cell())
   expect scene.next_words().ends_with("is probing its way, a step at a time.")
+}
+
+test "a party keeps its name under an order, and is told as probing or trusting by that order" {
+  var bold = Scene.new(:bold, 0, 100), wary = Scene.new(:wary, 0, 100)
+  expect bold.next_words(order: :careful)
+    == "A bold party, bound for Dome Camp, is probing a track that it doesn't trust."
+  expect wary.next_words(order: :hurry)
+    == "A wary party, bound for Dome Camp, is trusting the footprints ahead."
+}
+
+test "a new order changes nothing that's said of the step that's under way" {
+  (first, then) = (each(Order.all), each(Order.all))
+  var kept = Scene.new(each(Temperament.all), 0, 100)
+  kept.next_words(order: first)
+  var changed = copy kept
+  while kept.team.task is not :stepping(_) or kept.team.ticks_left > 0 {
+    expect changed.next_words(order: then) == kept.next_words(order: first)
+  }
 }

@@ -2,6 +2,7 @@
 import shading { Vec2 }
 import ./rope { Rope }
 import ./rules/expedition { Conditions, Expedition }
+import ./rules/navigator { Order }
 import ./rules/surface { ticks_per_second }
 import ./trail { Stride, Trail }
 
@@ -57,6 +58,7 @@ fn World.tick(edit self) {
 pub fn World.move_ladder(edit self, place: Vec2) { @trip.move_ladder(place) }
 pub fn World.warm(edit self, place: Vec2, amount: F32) { @trip.sky.warm(place, amount) }
 pub fn World.snow(edit self, place: Vec2, amount: F32) { @trip.sky.snow(place, amount) }
+pub fn World.give_order(edit self, order: Order) { @trip.order = order }
 pub fn World.restore(edit self, conditions: Conditions) { @trip.restore(conditions) }
 
 pub spec fn World.differs_only_in_conditions(self, other: World) -> Bool {

@@ -8,7 +8,7 @@ import ./cracks
 import ./grid { Cell }
 import ./ice { Ice }
 import ./ladders
-import ./navigator { Navigator, Temperament }
+import ./navigator { Navigator, Order, Temperament }
 import ./party { Party }
 import ./stores { Stores }
 import ./surface { Layout, Surface, ticks_per_second }
@@ -36,6 +36,7 @@ pub type Expedition {
   pub readonly books: Stores,
   pub readonly helicopter: Airlift = :idle,
   pub sky: Weather = Weather.new(),
+  pub order: Order = :usual,
   pub readonly falls: Size = 0,
   pub readonly rescues: Size = 0,
   charts: List<Chart>,
@@ -314,7 +315,7 @@ fn Expedition.move_party(edit self, k: Size) {
 
   edit team = @parties[k]
   was_hauling = team.is_hauling()
-  team.tick(edit @glacier, edit @seen, @charts[team.navigator.route.number()])
+  team.tick(edit @glacier, edit @seen, @charts[team.navigator.route.number()], @order)
   if team.is_hauling() and not was_hauling {
     @falls += 1
 

@@ -223,6 +223,66 @@ test "a party goes the same way whether or not a crack lies ahead, until its pro
   expect grid.column_of(cracked.parties[0].at) == 159 and plain.seen != cracked.seen
 }
 
+// ## Orders
+
+// Waiting, carried, delivered, hauling out and rescued, once it has run on to this second.
+fn Expedition.counts_at(edit self, second: Int) -> [Int; 5] {
+  while @seen.now < second * ticks_per_second { @tick() }
+  [@books.waiting.sum(), @carried(), @books.delivered.sum(), @falls - @rescues, @rescues]
+}
+
+fn ordered_at_100(seed: Int, order: Order) -> Expedition {
+  var trip = Expedition.new(seed)
+  trip.run(100)
+  trip.order = order
+  trip
+}
+
+test "Careful brings fewer falls and fewer packs" {
+  set_time_limit(3m)
+
+  var trip = ordered_at_100(1, :careful), other = ordered_at_100(5, :careful)
+  expect trip.counts_at(160) == [1460, 1336, 1284, 0, 36]
+  expect trip.counts_at(280) == [1680, 1356, 2004, 0, 54]
+  expect other.counts_at(160) == [1432, 1404, 1244, 0, 41]
+}
+
+test "Hurry brings more packs and more falls" {
+  set_time_limit(3m)
+
+  var trip = ordered_at_100(1, :hurry)
+  expect trip.counts_at(160) == [1192, 1404, 1484, 15, 61]
+  expect trip.counts_at(220) == [1636, 1476, 1928, 3, 112]
+}
+
+test "each order stands until the next" {
+  set_time_limit(3m)
+
+  var trip = ordered_at_100(1, :careful)
+  expect trip.counts_at(130) == [1652, 1364, 1064, 0, 36]
+  trip.order = :usual
+  expect trip.counts_at(160) == [1368, 1352, 1360, 6, 38]
+  trip.order = :hurry
+  expect trip.counts_at(190) == [1488, 1456, 1616, 17, 62]
+}
+
+// The checksums are of every party at every tick, from the program as it was before it had orders.
+test "with no order, five minutes go just as they did before there were any" {
+  set_time_limit(3m)
+
+  (seed, before) = each((1, 738_065), (5, 335_306), (7, 747_156))
+  var trip = Expedition.new(seed), checksum = 0
+  for _ in 0..300 * ticks_per_second {
+    trip.tick()
+    for team in trip.parties {
+      state = team.at + team.touched_cell() * 7 + team.ticks_left + team.load
+      checksum = (checksum * 31 + state) % 1_000_003
+    }
+  }
+
+  expect checksum == before
+}
+
 // ## Tears
 
 test "a party whose bridge is torn down by another's fall goes in at once" {
@@ -282,6 +342,7 @@ pub fn are_equal(one: Expedition, other: Expedition) -> Bool {
   var dice = copy one.rng, other_dice = copy other.rng
   (one.glacier, one.seen, one.parties) == (other.glacier, other.seen, other.parties)
     and (one.books, one.helicopter, one.sky) == (other.books, other.helicopter, other.sky)
+    and one.order == other.order
     and (one.falls, one.rescues, one.charts) == (other.falls, other.rescues, other.charts)
     and (one.next_departures, dice.float()) == (other.next_departures, other_dice.float())
 }

@@ -3,10 +3,11 @@ import ./chart { Chart }
 import ./expedition { Expedition, party_count }
 import ./grid { Cell }
 import ./ice { Ice }
+import ./navigator { Order }
 import ./party { Party }
 import ./surface { Surface }
 
-pub data Trial { team: Party, seen: Surface }
+pub data Trial { team: Party, seen: Surface, order: Order }
 
 // Put the same party on two glaciers that look the same, and that are alike under its feet and
 // under its probe. However their other cracks differ, it does just the same on both, and leaves the
@@ -28,7 +29,7 @@ spec fn are_alike(one: Ice, other: Ice, cell: Cell) -> Bool {
 fn after_tick(take trial: Trial, take glacier: Ice, way: Chart) -> Trial {
   proved require trial.team.fits(glacier)
 
-  trial.team.tick(edit glacier, edit trial.seen, way)
+  trial.team.tick(edit glacier, edit trial.seen, way, trial.order)
   trial
 }
 

@@ -13,6 +13,13 @@ pub table Temperament | trusts: Int {
   scout               | 60
 }
 
+// What the viewer has told all of the parties.
+pub table Order | label: Str {
+  usual         | "Usual"
+  careful       | "Careful"
+  hurry         | "Hurry"
+}
+
 // A party waits for the way to clear this many times, and then squeezes past.
 const patience = 14
 
@@ -38,8 +45,14 @@ pub fn Navigator.new(temperament: Temperament, route: Route, seed: u32) -> Navig
 pub fn Navigator.stream(self) -> Stream { @route.stream() }
 
 // Whether the signs on a cell are good enough to step there without probing.
-pub fn Navigator.trusts(self, seen: Surface, cell: Cell) -> Bool {
-  not seen.flags.has(cell) and seen.freshness(cell) >= @temperament.trusts
+pub fn Navigator.trusts(self, seen: Surface, cell: Cell, order: Order) -> Bool {
+  temper: Temperament = match order {
+    :usual => @temperament
+    :careful => :wary
+    :hurry => :bold
+  }
+
+  not seen.flags.has(cell) and seen.freshness(cell) >= temper.trusts
 }
 
 // Returns the neighboring cell to try next, or none to wait for a moment. A detour keeps off all of

@@ -37,13 +37,13 @@ test "everyone finds a way round a hole and a line of flags" (kind: Temperament,
 test "the bold trust an older track than the wary, and nobody trusts one that's flagged" {
   var seen = Surface.new()
   (bold, wary) = (Navigator.new(:bold, to_dome, 1), Navigator.new(:wary, to_dome, 1))
-  expect not bold.trusts(seen, start)
+  expect not bold.trusts(seen, start, :usual)
   seen.leave_track(start)
-  expect wary.trusts(seen, start)
+  expect wary.trusts(seen, start, :usual)
   seen.bury(start, 200)
-  expect bold.trusts(seen, start) and not wary.trusts(seen, start)
+  expect bold.trusts(seen, start, :usual) and not wary.trusts(seen, start, :usual)
   seen.plant(:wand, start, start)
-  expect not bold.trusts(seen, start)
+  expect not bold.trusts(seen, start, :usual)
 }
 
 test "a party queues behind one that's going its way, but not for ever" {

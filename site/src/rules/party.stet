@@ -5,7 +5,7 @@ import ./chart { Chart }
 import ./conduct
 import ./grid { Cell, are_adjacent }
 import ./ice { Footing, Ice, Wear }
-import ./navigator { Navigator }
+import ./navigator { Navigator, Order }
 import ./surface { Surface }
 
 pub const rope_size = 4
@@ -66,7 +66,7 @@ pub fn Party.is_closed_in(self, seen: Surface) -> Bool {
   })
 }
 
-pub fn Party.tick(edit self, edit glacier: Ice, edit seen: Surface, way: Chart) {
+pub fn Party.tick(edit self, edit glacier: Ice, edit seen: Surface, way: Chart, order: Order) {
   proved require @fits(glacier)
   claim @fits(glacier) and identical(glacier.span_at, old glacier.span_at)
   claim identical(seen.ladders, old seen.ladders) and identical(seen.is_hole, old seen.is_hole)
@@ -89,7 +89,7 @@ pub fn Party.tick(edit self, edit glacier: Ice, edit seen: Surface, way: Chart) 
   claim conduct.leaves_flags_standing(old self, old glacier, old seen, seen)
 
   footing = glacier.footing(@touched_cell())
-  if @act(footing, edit seen, way) is some(trodden) { glacier.tread(trodden, @wear()) }
+  if @act(footing, edit seen, way, order) is some(trodden) { glacier.tread(trodden, @wear()) }
   if glacier.is_open(@at) { @lose_footing(seen) }
   if @is_stranded(seen) { @begin(:hauling, hauling_ticks) }
 }
@@ -111,25 +111,25 @@ pub fn Party.touched_cell(self) -> Cell {
 
 // The footing on that one cell is all that a party is told of the ice. Returns the cell that it
 // has put its weight on, if any.
-fn Party.act(edit self, footing: Footing, edit seen: Surface, way: Chart) -> Cell? {
+fn Party.act(edit self, footing: Footing, edit seen: Surface, way: Chart, order: Order) -> Cell? {
   seen.stand(@at, @navigator.stream())
   if @ticks_left > 0 {
     @ticks_left -= 1
 
     // A party that was closed in gives up its probe as soon as a way opens.
-    if @task is :probing(cell) and not @may_probe(cell, seen) { @decide(edit seen, way) }
+    if @task is :probing(cell) and not @may_probe(cell, seen) { @decide(edit seen, way, order) }
     return none
   }
 
   match @task {
-    :resting | :waiting => @decide(edit seen, way)
+    :resting | :waiting => @decide(edit seen, way, order)
     :probing(cell) => @read_probe(cell, footing, edit seen)
     :stepping(cell) if @may_step(cell, seen) => {
       @step(cell, footing, edit seen)
-      @decide(edit seen, way)
+      @decide(edit seen, way, order)
       if not seen.has_ladder(cell) { return cell }
     }
-    :stepping(_) => @decide(edit seen, way)
+    :stepping(_) => @decide(edit seen, way, order)
     :hauling => @finish_haul(edit seen)
   }
 
@@ -144,12 +144,12 @@ fn Party.begin(edit self, task: Task, ticks: Size) {
 }
 
 // This is the choice between probing the snow and trusting the footprints on it.
-fn Party.decide(edit self, edit seen: Surface, way: Chart) {
+fn Party.decide(edit self, edit seen: Surface, way: Chart, order: Order) {
   ruled_out = @tried.filter(cell => not @may_probe(cell, seen))
   next = @navigator.choose(@at, seen, way, doubts: @doubts, ruled_out: ruled_out)
     else return @begin(:waiting, 3)
   seen.stand(next, @navigator.stream())
-  @is_trusting = @navigator.trusts(seen, next) and not @doubts.has(next)
+  @is_trusting = @navigator.trusts(seen, next, order) and not @doubts.has(next)
   if seen.has_ladder(next) or @is_trusting {
     @begin_step(next)
   } else if @may_probe(next, seen) {

@@ -5,7 +5,7 @@ import ./surface { Ladder }
 import ./watching { Watch }
 
 // One party, bound east along row 55. A crack lies across its way, at `crossing`.
-type Scene { team: Party, glacier: Ice, seen: Surface, way: Chart }
+type Scene { team: Party, glacier: Ice, seen: Surface, way: Chart, order: Order = :usual }
 
 const to_dome = chart.Route { goal: :dome_camp }
 const crossing = cell(160, 55)
@@ -33,7 +33,7 @@ fn Scene.run_until(edit self, is_done: fn(Party) -> Bool) -> ignorable Int? {
   for ticks in 0..600 {
     if is_done(@team) { return ticks }
     @seen.tick()
-    @team.tick(edit @glacier, edit @seen, @way)
+    @team.tick(edit @glacier, edit @seen, @way, @order)
   }
 
   none
@@ -74,7 +74,7 @@ test "weak snow stays flagged after a probe, though an old flag there was all bu
 }
 
 test "a party believes its own probe over another's footprints, until new snow proves sound" {
-  var scene = Scene.closed_in()
+  var scene = Scene { ..Scene.closed_in(), order: each(Order.all) }
   scene.seen.pull_flag(crossing)
   scene.seen.leave_track(crossing)
   expect scene.run_until(team => team.at == crossing) is none
@@ -101,6 +101,60 @@ test "a party that trusts a track over a worn bridge falls, is hauled out, and p
   expect scene.run_until(team => not team.is_hauling()) == hauling_ticks
   expect scene.team.at == crossing - 1
   expect scene.seen.flags.get(crossing)?.kind == :warning
+}
+
+// ## Orders
+
+// Whether a party's first choice is to probe, where the track ahead is this many ticks old.
+fn probes_first(temperament: Temperament, order: Order, track_age: Int) -> Bool {
+  var scene = Scene { ..Scene.new(temperament, 9000, true), order }
+  scene.seen.bury(crossing - 2, track_age - 1)
+  scene.run_until(team => team.touched_cell() == crossing - 2)
+  scene.team.task == :probing(crossing - 2)
+}
+
+test "under Careful every party probes as a wary one does, and under Hurry as a bold one" {
+  temperament = each(Temperament.all)
+  for (order, like, oldest) in [(Order.careful, Temperament.wary, 50), (:hurry, :bold, 495)] {
+    for age in [1, 50, 51, 100, 200, 201, 250, 251, 495, 496, 900] {
+      expect probes_first(temperament, order, age) == (age > oldest)
+      expect probes_first(like, :usual, age) == (age > oldest)
+    }
+  }
+}
+
+test "under every order, untracked and flagged snow is probed, at the usual speed" {
+  (temperament, order) = (each(Temperament.all), each(Order.all))
+  var fresh = Scene { ..Scene.new(temperament, 9000, false), order }
+  var tracked = Scene { ..Scene.new(temperament, 9000, true), order }
+  var flagged = copy tracked
+  flagged.seen.plant(each(surface.FlagKind.all), crossing, crossing - 1)
+  expect tracked.run_until(is_across) == 1 + 4 * 4
+  expect fresh.run_until(is_across) == 1 + 4 * (4 + probing_ticks)
+  expect flagged.run_until(is_across) == 1 + 4 * 4 + probing_ticks
+}
+
+test "under every order, ladders and the snow in camp need no probe" {
+  (temperament, order) = (each(Temperament.all), each(Order.all))
+  var scene = Scene { ..Scene.new(temperament, 9000, false), order }
+  scene.seen.lay(Ladder { west: crossing - 2, east: crossing + 1 })
+  expect scene.run_until(is_across) == 1 + 4 * 4
+
+  scene.team.at = to_dome.goal.cell() - 3
+  scene.team.task = :waiting
+  scene.run_until(team => team.has_arrived() or team.task is :probing(_))
+  expect scene.team.has_arrived()
+}
+
+test "an order counts from the next choice of step, so a probe or a step is finished as usual" {
+  var scene = Scene { ..Scene.new(:steady, 9000, true), order: :careful }
+  for column in 150..170 { scene.seen.bury(cell(column, 55), 100) }
+  expect scene.run_until(team => team.task == :probing(crossing - 2)) == 1
+  scene.order = :hurry
+  expect scene.run_until(team => team.task == :stepping(crossing - 2)) == probing_ticks
+  expect scene.run_until(team => team.task == :stepping(crossing - 1)) == 4
+  scene.order = :careful
+  expect scene.run_until(team => team.task == :probing(crossing)) == 4
 }
 
 // ## Turning back
@@ -148,7 +202,7 @@ fn Scene.travel(edit self, redraws_chart: Bool) -> Bool {
   for ticks in 1..3000 {
     @seen.tick()
     if redraws_chart and ticks % 60 == 0 { @way = Chart.new(@seen, to_ridge) }
-    @team.tick(edit @glacier, edit @seen, @way)
+    @team.tick(edit @glacier, edit @seen, @way, @order)
     watch.follow(@team, @seen)
     expect watch.repeats == 0 and watch.ticks_here < 600
     expect @glacier.is_firm(@team.at) and not @seen.is_blocked(@team.at)
@@ -207,6 +261,7 @@ test "whatever lies round a party, it reaches its camp just if firm ice leads th
   layout: u32,
   temperament: Temperament,
   redraws_chart: Bool,
+  order: Order,
 ) {
   set_time_limit(5m)
 
@@ -219,7 +274,7 @@ test "whatever lies round a party, it reaches its camp just if firm ice leads th
     if patch[k] == :open { holes.push(near) }
   }
 
-  var scene = Scene.among(weak, holes, temperament, layout)
+  var scene = Scene { ..Scene.among(weak, holes, temperament, layout), order }
   expect scene.travel(redraws_chart) == has_firm_way_out(patch)
 }
 
@@ -234,9 +289,10 @@ test "wherever a party stands on a crack, it's on firm ice within two minutes" (
   has_tracks: Bool,
   temperament: Temperament,
   seed: u32,
+  order: Order,
 ) {
   cells = List.filled_by(7 * width, k => cell(161 + k % width, 59 + k / width))
-  var scene = Scene.among(cells, [], temperament, seed)
+  var scene = Scene { ..Scene.among(cells, [], temperament, seed), order }
   for k, near in cells {
     if has_tracks { scene.seen.leave_track(near) }
     if rows[k / width] == :sound { scene.glacier.add_snow(k, 5000) }

@@ -36,6 +36,7 @@ pub spec fn Expedition.looks_like(self, other: Expedition) -> Bool {
     and identical(@books, other.books)
     and identical(@helicopter, other.helicopter)
     and identical(@sky, other.sky)
+    and @order == other.order
     and (@falls, @rescues) == (other.falls, other.rescues)
 }
 
