@@ -3,6 +3,7 @@ import ./looking { twin }
 import ./picture/crevasses { Blue }
 import ./picture/ladders as planks { Plank }
 import ./rules/fixtures { cell }
+import ./rules/navigator { Order }
 import ./rules/surface { Ladder }
 import ./tally { Tally }
 import ./world { World }
@@ -262,6 +263,18 @@ test "in ten minutes of warming slopes and moving ladders, nobody is on air for 
   set_time_limit(10m)
 
   watch_meddling(1, 600)
+}
+
+test "in five minutes of meddling under changing orders, nobody is on air for half a second" {
+  set_time_limit(10m)
+
+  seed = each(1, 2, 3)
+  var watch = Watch { shown: World.new(seed) }, rng = random.new(seed)
+  for second in 0..300 {
+    if second % 20 == 0 { watch.shown.give_order(Order.all[(second / 20 + seed) % 3]) }
+    meddle(edit watch.shown, edit rng)
+    watch.run(10)
+  }
 }
 
 // That happens to party 211 in the 24th second.

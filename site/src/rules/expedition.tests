@@ -33,10 +33,10 @@ test "parties keep crossing, falling and being rescued, and none gets stuck" {
   }
 }
 
-test "in twenty minutes no party is held up for one, or away from the camps for ten" {
-  set_time_limit(10m)
-
-  var trip = Expedition.new(each(0..8))
+// Returns the packs that were delivered.
+fn watch_twenty_minutes(seed: Int, order: Order) -> Int {
+  var trip = Expedition.new(seed)
+  trip.order = order
   var watches = trip.parties.map(Watch.new)
   for _ in 0..20 * 60 * ticks_per_second {
     trip.tick()
@@ -49,7 +49,20 @@ test "in twenty minutes no party is held up for one, or away from the camps for 
   }
 
   expect watches.all(watch => watch.repeats == 0)
-  expect trip.books.delivered.sum() >= 9000
+  trip.books.delivered.sum()
+}
+
+test "in twenty minutes no party is held up for one, or away from the camps for ten" {
+  set_time_limit(10m)
+
+  expect watch_twenty_minutes(each(0..8), :usual) >= 9000
+}
+
+test "nor is any held up under Careful or Hurry, and the packs still get through" {
+  set_time_limit(10m)
+
+  (order, fewest_packs) = each((Order.careful, 7000), (Order.hurry, 9000))
+  expect watch_twenty_minutes(each(1, 2, 6), order) >= fewest_packs
 }
 
 test "the tracks form several strands, and most parties are following one" {
