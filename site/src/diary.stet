@@ -1,7 +1,8 @@
 // The record of one try, with an entry for each tick. The world has no other input than the
-// viewer's tools, so their uses are all that it takes to play a try again.
+// viewer's tools and orders, so their uses are all that it takes to play a try again.
 import shading { Vec2 }
 import ./rules/expedition { Conditions }
+import ./rules/navigator { Order }
 import ./rules/surface { ticks_per_second }
 import ./world { World }
 
@@ -19,6 +20,7 @@ pub type Deed =
   | warm(place: Vec2, amount: F32)
   | snow(place: Vec2, amount: F32)
   | ladder(place: Vec2)
+  | order(Order)
   | several(kinds: List<Kind>, outcome: Frozen<Conditions>)
 
 pub fn Deed.done_to(self, take shown: World) -> World {
@@ -28,6 +30,7 @@ pub fn Deed.done_to(self, take shown: World) -> World {
     :warm(place, amount) => shown.warm(place, amount)
     :snow(place, amount) => shown.snow(place, amount)
     :ladder(place) => shown.move_ladder(place)
+    :order(given) => shown.give_order(given)
     :several(_, outcome) => shown.restore(outcome.value)
   }
 
@@ -43,6 +46,7 @@ pub fn Deed.has(self, kind: Kind) -> Bool {
     :warm(_, _) => kind == :warm
     :snow(_, _) => kind == :snow
     :ladder(_) => kind == :ladder
+    :order(_) => false
     :several(kinds, _) => kinds.has(kind)
   }
 }

@@ -157,17 +157,23 @@ fn Logbook.seek(edit self, tick: Size) {
 
 // ## A new try
 
+// An order counts as a use of a tool.
 pub fn Logbook.use_tool(edit self, deed: Deed) {
-  spec does_nothing = deed is :ladder(at)
-    and ladders.effect_at(at, (old @shown).trip.glacier, (old @shown).trip.seen) == :nothing
+  spec does_nothing = (deed is :order(standing) and standing == (old @shown).trip.order)
+    or (deed is :ladder(at)
+      and ladders.effect_at(at, (old @shown).trip.glacier, (old @shown).trip.seen) == :nothing)
   claim if does_nothing { identical(self, old self) }
   claim if not does_nothing {
     identical(@shown.on_the_tick(), deed.done_to((old @shown).on_the_tick()))
       and @has_branched_from(old self)
   }
 
-  is_idle = deed is :ladder(place)
-    and ladders.effect_at(place, @shown.trip.glacier, @shown.trip.seen) == :nothing
+  is_idle = match deed {
+    :ladder(place) => ladders.effect_at(place, @shown.trip.glacier, @shown.trip.seen) == :nothing
+    :order(given) => given == @shown.trip.order
+    else => false
+  }
+
   if is_idle { return }
   @try_again()
   moment = @shown.unspent

@@ -3,6 +3,7 @@ import shading { Vec2, vec2 }
 import ./looking { twin }
 import ./rules/expedition
 import ./rules/grid
+import ./rules/navigator { Order }
 import ./tally { Tally }
 
 pub fn opened_at(second: Int) -> Logbook {
@@ -141,6 +142,75 @@ test "a viewer who has paused can use tools for ever, and the diary stays short"
   expect plain.trip.seen.ladders.size > 4 and are_same(book.shown, plain)
 }
 
+// ## Orders
+
+test "orders that end at Usual before Play leave the glacier as if it had been left alone" {
+  set_time_limit(5m)
+
+  var book = opened_at(100)
+  expect book.shown.trip.order == :usual and book.counts() == [1868, 1312, 900, 7, 25]
+  for order in [Order.careful, :hurry, :usual] { book.use_tool(:order(order)) }
+  book.advance(60.0)
+  expect book.counts() == [1264, 1360, 1456, 15, 49] and are_same(book.shown, twin(160))
+}
+
+test "going back brings back the order that stood, and the later ones are given again" {
+  set_time_limit(5m)
+
+  var book = opened_at(100)
+  for order in [Order.careful, :usual, :hurry] {
+    book.use_tool(:order(order))
+    book.advance(30.0)
+  }
+
+  left = copy book.shown
+  expect book.counts() == [1488, 1456, 1616, 17, 62]
+  for (second, order) in [(161, Order.hurry), (160, :usual), (130, :careful), (100, :usual)] {
+    book.go_to(second)
+    expect book.shown.trip.order == order
+  }
+
+  book.advance(30.0)
+  expect book.counts() == [1652, 1364, 1064, 0, 36]
+  book.advance(60.0)
+  expect are_same(book.shown, left) and not book.is_past() and book.comparison() is none
+}
+
+test "a new order in the past begins a new try, and the one that stands there does nothing" {
+  set_time_limit(5m)
+
+  var book = opened_at(100)
+  book.use_tool(:order(:hurry))
+  book.advance(60.0)
+  book.go_to(100)
+  book.use_tool(:order(:usual))
+  expect book.is_past() and book.comparison() is none
+  book.use_tool(:order(:careful))
+  expect not book.is_past()
+  book.advance(60.0)
+  expect book.counts() == [1460, 1336, 1284, 0, 36]
+  expect book.comparison() == Comparison { second: 160, delivered: -200, falls: -40 }
+
+  book.go_to(100)
+  book.try_again()
+  book.advance(60.0)
+  expect are_same(book.shown, twin(160))
+}
+
+test "an order comes again, though it's among more uses than one tick keeps" {
+  var book = opened_at(2)
+  for k in 0..100 {
+    book.use_tool(:order(if k % 2 == 0 { :hurry } else { :careful }))
+  }
+
+  book.use_tool(:warm(good_site, 0.1))
+  book.advance(3.0)
+  left = copy book.shown
+  book.go_to(1)
+  book.advance(4.0)
+  expect book.shown.trip.order == :careful and are_same(book.shown, left)
+}
+
 // ## A busy viewer
 
 // Plays frames of uneven length, and drags Warm through the first five seconds of them. Then it
@@ -235,6 +305,7 @@ fn Script.run(self, beat: Int, uses: Int) -> World {
       :warm(place, amount) => shown.warm(place, amount)
       :snow(place, amount) => shown.snow(place, amount)
       :ladder(place) => shown.move_ladder(place)
+      :order(given) => shown.give_order(given)
       :several(_, _) => panic("no viewer does that")
     }
   }
@@ -259,7 +330,17 @@ fn Model.try_again(edit self) {
   @script.end = @now
 }
 
-type Step = play(u8) | back(u8) | now | try_again | warm(u8) | snow(u8) | ladder(u8) | idle_tap
+type Step =
+  | play(u8)
+  | back(u8)
+  | now
+  | try_again
+  | warm(u8)
+  | snow(u8)
+  | ladder(u8)
+  | idle_tap
+  | order(Order)
+
 type Steps = List<Step> where it.size <= 14
 
 fn Model.take_step(edit self, step: Step, edit book: Logbook) {
@@ -294,7 +375,17 @@ fn Model.take_step(edit self, step: Step, edit book: Logbook) {
     :snow(k) => @use_tool(:snow(places[k % places.size], 0.8), edit book)
     :ladder(k) => @use_tool(:ladder(places[k % places.size]), edit book)
     :idle_tap => book.use_tool(:ladder(bare_snow))
+    :order(given) if given == @standing_order() => book.use_tool(:order(given))
+    :order(given) => @use_tool(:order(given), edit book)
   }
+}
+
+fn Model.standing_order(self) -> Order {
+  for (_, deed) in reverse @script.uses[..@uses] {
+    if deed is :order(given) { return given }
+  }
+
+  :usual
 }
 
 fn Model.use_tool(edit self, deed: Deed, edit book: Logbook) {

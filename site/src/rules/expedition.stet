@@ -403,20 +403,20 @@ pub fn Expedition.move_ladder(edit self, place: Vec2) {
   }
 }
 
-// All that the viewer's tools can change.
-pub type Conditions { sky: Weather, ladders: Layout }
+// All that the viewer's tools and orders can change.
+pub type Conditions { sky: Weather, ladders: Layout, order: Order }
 
 pub fn Expedition.conditions(self) -> Conditions {
-  Conditions { sky: @sky, ladders: @seen.layout() }
+  Conditions { sky: @sky, ladders: @seen.layout(), order: @order }
 }
 
 pub fn Expedition.restore(edit self, conditions: Conditions) {
-  @sky = conditions.sky
+  (@sky, @order) = (conditions.sky, conditions.order)
   @seen.lay_out(conditions.ladders)
 }
 
 pub spec fn Expedition.differs_only_in_conditions(self, other: Expedition) -> Bool {
-  identical(self, Expedition { ..other, sky: @sky, seen: @seen })
+  identical(self, Expedition { ..other, sky: @sky, seen: @seen, order: @order })
     and @seen.differs_only_in_ladders(other.seen)
 }
 
