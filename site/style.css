@@ -62,6 +62,15 @@ canvas.tool-look { cursor: grab; }
 .falls { display: flex; gap: 4px; align-items: center; }
 .falls button { margin-right: -7px; pointer-events: auto; }
 
+.orders { pointer-events: auto; }
+.orders > button { display: grid; gap: 0; width: 88px; padding: 5px 5px 7px 10px; border-radius: 11px; text-align: left; cursor: pointer; }
+.orders > button small { font-size: 11px; line-height: 1.3; color: #a9bcd6; }
+.orders > button b { display: flex; align-items: center; justify-content: space-between; font-size: 15px; font-weight: 600; line-height: 19px; }
+.order-careful b { color: #5fe0bd; }
+.order-hurry b { color: #ff9a8c; }
+.order-list button { padding-block: 4px; }
+.order-list small { display: block; color: #a9bcd6; }
+
 .bold { --dot: #d0303a; }
 .steady { --dot: #3c5490; }
 .wary { --dot: #109478; }
@@ -73,10 +82,13 @@ canvas.tool-look { cursor: grab; }
 .help li b { margin: 0; font-weight: 600; }
 .help .shortcuts { display: block; columns: 9rem; column-gap: 1.5rem; }
 
-/* On a phone the title takes a line of its own. */
+@media (width < 760px) { .ledger h1 { padding-inline: 6px; font-size: 14px; } }
+
+/* On a phone the title and the orders take a line of their own. */
 @media (max-width: 680px) {
   .ledger { justify-content: space-between; gap: 4px; }
-  .ledger h1 { flex-basis: 100%; padding: 3px; font-size: 16px; text-align: center; }
+  .ledger h1 { flex: 1 0 calc(100% - 134px); padding: 5px 0; font-size: min(16px, 4.5vw); line-height: 21px; text-align: center; }
+  .orders > button { grid-template-columns: auto 1fr; gap: 6px; align-items: baseline; width: 126px; min-height: 0; padding-block: 6px; }
   .ledger section { padding-inline: 8px; }
   .ledger dl { gap: 9px; }
   .ledger dt { font-size: 10px; }

@@ -6,6 +6,7 @@ import ./logbook { Logbook }
 import ./picture/air { Ring }
 import ./picture/scene { Preview, Sight }
 import ./rules/ladders
+import ./rules/navigator { Order }
 import ./rules/weather
 import ./viewpoint
 import ./world { World }
@@ -43,7 +44,12 @@ var is_using_tool = false
 const pinch_time: F32 = 0.25
 var pinch_time_left: F32 = 0.0
 
-type Request = tap(tool: Tool, place: Vec2) | go_to(second: Int) | go_to_present | try_again
+type Request =
+  | tap(tool: Tool, place: Vec2)
+  | order(Order)
+  | go_to(second: Int)
+  | go_to_present
+  | try_again
 
 // What's been asked since the last frame. That may be a while ago, if the page is waiting for a
 // GPU.
@@ -57,6 +63,7 @@ pub fn set_tool(chosen: Tool) { @tool = chosen }
 pub fn toggle_bridges() { @shows_bridges = not @shows_bridges }
 pub fn set_pace(chosen: Pace) { @pace = chosen }
 
+pub fn give_order(order: Order) { @requests.push(:order(order)) }
 pub fn go_to(second: Int) { travel(:go_to(second)) }
 pub fn go_to_present() { travel(:go_to_present) }
 pub fn try_again() { @requests.push(:try_again) }
@@ -86,6 +93,7 @@ pub fn apply(edit book: Logbook, seconds: F32) -> Bool {
       :tap(:look, place) => viewpoint.follow(book.shown.party_near(place))
       :tap(:ladder, place) => book.use_tool(:ladder(place))
       :tap(used, place) => brush(edit book, used, place, 0.8)
+      :order(given) => book.use_tool(:order(given))
       :go_to(second) => book.go_to(second)
       :go_to_present => book.go_to_present()
       :try_again => book.try_again()

@@ -3,21 +3,26 @@ import widgets/dialog
 import widgets/shortcuts { Command }
 import ./controls { Pace, Tool }
 import ./rewind
+import ./rules/navigator { Order }
 import ./viewpoint
 
-type Order =
+type Shortcut =
   | use_tool(Tool)
+  | give_order(Order)
   | toggle_pace(Pace)
   | toggle_bridges
   | watch_rescue
   | toggle_logbook
   | explain
 
-const commands: List<Command<Order>> = [
+const commands: List<Command<Shortcut>> = [
   Command { id: :use_tool(:look), label: "Look", keys: "l" },
   Command { id: :use_tool(:warm), label: "Warm", keys: "w" },
   Command { id: :use_tool(:snow), label: "Snow", keys: "s" },
   Command { id: :use_tool(:ladder), label: "Ladder", keys: "d" },
+  Command { id: :give_order(:usual), label: "Usual", keys: "u" },
+  Command { id: :give_order(:careful), label: "Careful", keys: "c" },
+  Command { id: :give_order(:hurry), label: "Hurry", keys: "h" },
   Command { id: :toggle_bridges, label: "Hidden bridges", keys: "b" },
   Command { id: :watch_rescue, label: "Watch a rescue", keys: "r" },
   Command { id: :toggle_pace(:paused), label: "Pause", keys: "p" },
@@ -32,9 +37,10 @@ var is_open = false
 pub fn open() { @is_open = true }
 
 pub fn press(key: KeyEvent) {
-  order = @listener.press(key, commands) else return
-  match order {
+  shortcut = @listener.press(key, commands) else return
+  match shortcut {
     :use_tool(tool) => controls.set_tool(tool)
+    :give_order(order) => controls.give_order(order)
     :toggle_pace(pace) => controls.set_pace(if controls.pace == pace { :walking } else { pace })
     :toggle_bridges => controls.toggle_bridges()
     :watch_rescue => viewpoint.watch_rescue()
@@ -59,6 +65,7 @@ pub view Help(next_glacier: Int) {
         "Tab to the glacier, and the arrows move the view, + and - zoom, and Enter uses the tool in "
         "the middle."
       </p>
+      <OrdersGuide/>
       <LogbookGuide/>
       <footer>
         <a class="button" href="?glacier={next_glacier}">"Another glacier"</a>
@@ -77,6 +84,15 @@ view Legend() {
     <li><b class="worn">"A yellow wand"</b>" marks snow that a probe found too weak."</li>
     <li><b class="weak">"A red flag"</b>" marks a fall."</li>
   </ul>
+}
+
+view OrdersGuide() {
+  <h3>"Orders"</h3>
+  <p>
+    "Under Usual, each party goes by its own temper. Careful makes every party as slow to trust a "
+    "track as a wary one, and Hurry as quick as a bold one. Untracked or flagged snow is always "
+    "probed. An order counts from each party's next step, and stands until you change it."
+  </p>
 }
 
 view LogbookGuide() {

@@ -62,6 +62,16 @@ test "the help explains the logbook, and gives its key" {
   expect tab.texts(css(".shortcuts dd"))[row] == "O"
 }
 
+test "the help explains the orders, and gives their keys" {
+  tab = open_tab("/")
+  tab.click("Help")
+  expect tab.has_text(css("dialog"), "Careful makes every party as slow to trust a track as a wary")
+  for (order, key) in [("Usual", "U"), ("Careful", "C"), ("Hurry", "H")] {
+    row = tab.texts(css(".shortcuts dt")).find(order) else panic("it isn't listed")
+    expect tab.texts(css(".shortcuts dd"))[row] == key
+  }
+}
+
 test "in a low window, the help opens at its beginning" {
   tab = open_tab("/")
   tab.resize(844, 390)

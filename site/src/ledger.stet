@@ -1,7 +1,8 @@
-// The title and the counts along the top of the window, with the logbook below them, and a label on
-// each camp.
+// The title, the orders and the counts along the top of the window, with the logbook below them,
+// and a label on each camp.
 import icons { Icon }
 import shading { vec2 }
+import ./orders { Orders }
 import ./rules/grid
 import ./rules/valley { Camp }
 import ./tally { Tally }
@@ -13,6 +14,7 @@ const half_label_width: F32 = 56.0
 pub view Ledger(counts: Tally, children: view()) {
   <header class="ledger">
     <h1 class="panel">"Footprints Over Blue Ice"</h1>
+    <Orders standing={counts.order}/>
     <section class="panel" aria-label="Packs">
       <dl>
         <Figure label="Packs waiting" count={counts.waiting}/>

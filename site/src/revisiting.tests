@@ -152,7 +152,7 @@ test "a tool that's still held down as the viewer goes back begins no new try" {
 }
 
 // Plays at Fast, and pauses within the given second.
-fn play_until(page: Viewer, second: Int) {
+pub fn play_until(page: Viewer, second: Int) {
   page.tab.set_frame_rate(5)
   page.tab.click("Fast")
   while shown_second(page) < second { wait(200ms) }
@@ -218,7 +218,7 @@ test "a red mark goes to three seconds before its fall, and follows the party" {
     and not page.tab.has_text(css(".hint"), "hauling")
 }
 
-fn tab_to(page: Viewer, target: Str) {
+pub fn tab_to(page: Viewer, target: Str) {
   for _ in 0..30 {
     if page.tab.is_focused(target) { return }
     page.tab.press("tab")
@@ -227,7 +227,7 @@ fn tab_to(page: Viewer, target: Str) {
   panic("Tab never reaches {target}")
 }
 
-fn press_keys(page: Viewer, keys: [Str]) {
+pub fn press_keys(page: Viewer, keys: [Str]) {
   for key in keys { page.tab.press(key) }
   wait(40ms)
 }

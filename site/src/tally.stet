@@ -1,5 +1,6 @@
-// The figures that the page shows.
+// The figures that the page shows, and the order that stands.
 import ./rules/expedition { Expedition }
+import ./rules/navigator { Order }
 import ./rules/valley { Camp }
 
 // `stocks` has the packs in each camp.
@@ -11,6 +12,7 @@ pub data Tally {
   on_the_rope: Int,
   rescued: Int,
   stocks: List<Int>,
+  order: Order,
 }
 
 pub fn Tally.of(trip: Expedition) -> Tally {
@@ -26,5 +28,6 @@ pub fn Tally.of(trip: Expedition) -> Tally {
     on_the_rope: trip.falls - trip.rescues,
     rescued: trip.rescues,
     stocks: Camp.all.map(camp => Int(trip.books.stock(camp))),
+    order: trip.order,
   }
 }

@@ -1,0 +1,210 @@
+// Giving orders, as a viewer does it on the page.
+import shading { vec2 }
+import test_tabs { css, wait }
+import ./looking { Viewer, open, twin }
+import ./revisiting { click_on, counts, in_the_past, notice, play_until, press, press_keys, tab_to }
+import ./rules/navigator { Temperament }
+import ./world { World }
+
+with test_tabs
+
+const control = ".orders > button"
+
+fn standing(page: Viewer) -> Text { page.tab.texts(css("{control} b")).join(" and ") }
+
+fn option(order: Str) -> Text { css("[role=menuitemradio] b", text: order) }
+
+fn choose(page: Viewer, order: Str) {
+  page.tab.click(css(control))
+  page.tab.click(option(order))
+  wait(40ms)
+}
+
+// The five counts as a second begins. This leaves the page paused there, with the strip open.
+fn counts_at(page: Viewer, second: Int) -> List<Text> {
+  if page.tab.count(css(".logbook")) == 0 { press(page, "Logbook") }
+  play_until(page, second + 1)
+  click_on(page, second)
+  counts(page)
+}
+
+test "the page opens at Usual, and orders that end there before Play change nothing" {
+  set_time_limit(10m)
+
+  page = open("/")
+  expect standing(page) == "Usual" and counts(page) == ["1,868", "1,312", "900", "7", "25"]
+  for order in ["Careful", "Hurry", "Usual"] {
+    choose(page, order)
+    expect standing(page) == order
+  }
+
+  expect counts_at(page, 160) == ["1,264", "1,360", "1,456", "15", "49"]
+}
+
+test "Careful comes to the same at Play as at Fast" {
+  set_time_limit(20m)
+
+  page = open("/")
+  choose(page, "Careful")
+  if each(true, false) {
+    page.tab.set_frame_rate(5)
+    page.tab.click("Play")
+    wait(179s)
+  }
+
+  expect counts_at(page, 280) == ["1,680", "1,356", "2,004", "0", "54"]
+  click_on(page, 160)
+  expect counts(page) == ["1,460", "1,336", "1,284", "0", "36"] and standing(page) == "Careful"
+}
+
+test "the control shows the order that stood at a second, and follows a replay" {
+  set_time_limit(10m)
+
+  page = open("/")
+  choose(page, "Careful")
+  expect counts_at(page, 130) == ["1,652", "1,364", "1,064", "0", "36"]
+  choose(page, "Usual")
+  expect counts_at(page, 160) == ["1,368", "1,352", "1,360", "6", "38"]
+  choose(page, "Hurry")
+  expect counts_at(page, 190) == ["1,488", "1,456", "1,616", "17", "62"]
+
+  click_on(page, 100)
+  expect standing(page) == "Usual"
+  for (second, order) in [(101, "Careful"), (131, "Usual")] {
+    play_until(page, second)
+    expect standing(page) == order and notice(page) == [in_the_past]
+  }
+
+  press(page, "Now")
+  expect standing(page) == "Hurry"
+}
+
+test "in the past, the order that stands begins no new try, and another does" {
+  set_time_limit(10m)
+
+  page = open("/?second=12")
+  choose(page, "Hurry")
+  press(page, "Logbook")
+  press(page, "Back 10 seconds")
+  choose(page, "Usual")
+  expect notice(page) == [in_the_past]
+  choose(page, "Hurry")
+  expect notice(page) == [] and standing(page) == "Hurry"
+}
+
+test "a press on the glacier that only closes the list uses no tool" {
+  set_time_limit(10m)
+
+  page = open("/?second=12")
+  press(page, "Logbook")
+  press(page, "Back 10 seconds")
+  press(page, css(control))
+  page.tab.point_at(css(".floating-backdrop"), 200.0, 300.0)
+  page.touch_here(100ms)
+  expect page.tab.count(option("Usual")) == 0 and notice(page) == [in_the_past]
+  page.tab.point_at(css("canvas"), 200.0, 300.0)
+  page.touch_here(100ms)
+  expect notice(page) == []
+}
+
+test "a keyboard or a finger can give each order, and the tool and the pace stay as they were" {
+  set_time_limit(10m)
+
+  var page = open("/?second=0")
+  pace = each("Pause", "Fast")
+  for button in ["Ladder", pace] { press(page, button) }
+  tab_to(page, "Orders: Usual")
+  for (key, order) in [("down", "Careful"), ("end", "Hurry"), ("home", "Usual")] {
+    press_keys(page, ["enter", key, "enter"])
+    expect standing(page) == order
+  }
+
+  for (key, order) in [("h", "Hurry"), ("c", "Careful"), ("u", "Usual")] {
+    press_keys(page, [key])
+    expect standing(page) == order
+  }
+
+  page.resize(390, 844)
+  for order in ["Careful", "Hurry", "Usual"] {
+    page.tab.tap(css(control))
+    page.tab.tap(option(order))
+    wait(40ms)
+    expect standing(page) == order
+  }
+
+  for kept in ["Ladder", pace] { expect page.tab.attribute(kept, "aria-pressed") == "true" }
+}
+
+test "the other shortcuts still work after an order has been chosen" {
+  set_time_limit(10m)
+
+  page = open("/?second=0")
+  choose(page, "Hurry")
+  press_keys(page, ["d"])
+  expect page.tab.attribute("Ladder", "aria-pressed") == "true"
+}
+
+test "the order can be read, and the control covers no counts or buttons" {
+  set_time_limit(10m)
+
+  var page = open("/")
+  if each(false, true) {
+    press(page, "Logbook")
+    choose(page, "Careful")
+    play_until(page, 112)
+    press(page, "Back 10 seconds")
+  } else {
+    choose(page, "Careful")
+  }
+
+  for (width, height) in [(960, 540), (390, 844), (844, 390), (360, 640), (681, 500)] {
+    page.resize(width, height)
+    (box, word) =
+      (page.tab.bounding_box("Orders: Careful"), page.tab.bounding_box(css(".orders b")))
+    expect box.x >= 0.0 and box.y >= 0.0 and box.x + box.width <= F64(width)
+    expect standing(page) == "Careful" and word.height >= 15.0
+    expect not page.tab.overflows_horizontally(css(".orders > button, .ledger h1"))
+    others = css(".ledger section, .logbook, .past, .camp, .dock > *, .zoom button")
+    expect (width, page.tab.bounding_boxes(others).filter(it => it.overlaps(box))) == (width, [])
+    expect page.tab.bounding_box(css(".falls")).y
+      == page.tab.bounding_box(css("[aria-label=Packs]")).y
+  }
+}
+
+// A party of this temperament that has just come up to a track that's about ten seconds old.
+fn at_ten_second_track(shown: World, temperament: Temperament) -> Int? {
+  seen = shown.trip.seen
+  shown.trip.parties.find_where(team => {
+    ahead = team.touched_cell()
+    team.navigator.temperament == temperament
+      and team.ticks_left == team.duration - 1
+      and seen.track_age(team.at) == 0
+      and team.task is :probing(_) | :stepping(_)
+      and 90 <= seen.track_age(ahead) <= 110
+      and seen.ground[ahead] == :snow
+      and not seen.flags.has(ahead)
+  })
+}
+
+test "a followed party's caption says what the order has it do, and keeps its name" {
+  set_time_limit(10m)
+
+  (order, temperament, name, doing) = each(
+    (Order.careful, Temperament.bold, "A bold party", "is probing a track that it doesn't trust."),
+    (Order.hurry, Temperament.wary, "A wary party", "is trusting the footprints ahead."),
+  )
+  var shown = twin(100)
+  shown.give_order(order)
+  shown.advance(1.0)
+  while at_ten_second_track(shown, temperament) is none { shown.advance(1.0) }
+  k = at_ten_second_track(shown, temperament) else panic("the loop waits for one")
+
+  var page = open("/")
+  choose(page, order.label)
+  _ = counts_at(page, shown.seconds().to_int_clamped())
+  press(page, "Logbook")
+  page.zoom_in(shown.ropes[k].place(1, 1.0))
+  page.touch("Look", shown.ropes[k].place(1, 1.0))
+  caption = page.tab.texts(css(".hint")).join("")
+  expect caption.starts_with(name) and caption.ends_with(doing)
+}
