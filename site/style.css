@@ -117,7 +117,8 @@ canvas.tool-look { cursor: grab; }
 .playhead { inset-block: -3px 0; width: 2px; translate: -50%; background: #fff; box-shadow: 0 0 0 1px #0c182c; pointer-events: none; }
 .axis { display: flex; gap: 8px; justify-content: space-between; font-size: 11px; line-height: 16px; color: #a9bcd6; white-space: nowrap; }
 
-/* The bars are on top, the falls below them, and then a line for each tool. */
+/* The bars are on top, the falls below them, and then a line for each tool. An order stands from
+   then on, so its mark divides them all. */
 .slot { inset: 0; overflow: clip; overflow-clip-margin: 4px; pointer-events: none; }
 .slot div { position: absolute; top: 0; width: 100%; height: 100%; }
 .plot.abandoned { opacity: 0.38; }
@@ -132,6 +133,7 @@ canvas.tool-look { cursor: grab; }
 .mark.with-warm { bottom: 11px; }
 .mark.with-snow { bottom: 6px; }
 .mark.with-ladder { bottom: 1px; }
+.mark.with-order { top: 0; width: 2px; height: 100%; }
 .slot .fall-buttons { top: var(--bars); height: var(--falls); }
 .fall-buttons button { position: absolute; inset-block: 0; min-width: 0; min-height: 0; padding: 0; border-radius: 2px; cursor: pointer; pointer-events: auto; }
 .fall-buttons button:hover { background: rgb(255 255 255 / 0.25); }
@@ -140,7 +142,8 @@ canvas.tool-look { cursor: grab; }
 .with-warm { --ink: #ffb02f; }
 .with-snow { --ink: #fff; }
 .with-ladder { --ink: #4fe0a0; }
-.legend { display: flex; gap: 8px; font-size: inherit; color: inherit; }
+.with-order { --ink: #d39bff; }
+.legend { display: flex; flex-wrap: wrap; justify-content: center; gap: 0 8px; font-size: inherit; color: inherit; }
 .legend b { font-weight: 400; }
 .legend b::before { content: ""; display: inline-block; width: 7px; height: 7px; margin-right: 3px; border-radius: 1px; background: var(--ink); }
 
@@ -151,7 +154,8 @@ canvas.tool-look { cursor: grab; }
 /* Where there's room, the notice takes the title's place, which leaves more of a low window clear. */
 @media (width >= 820px) {
   .ledger:has(.past) h1 { position: absolute; opacity: 0; }
-  .past { order: -1; flex: 1 1 0; align-self: stretch; max-width: 440px; margin-right: auto; }
+  .past { order: -1; flex: 1 1 0; align-self: stretch; max-width: 440px; margin-right: auto; padding-block: 2px; }
+  .past p { line-height: 1.25; }
 }
 
 @media (height < 480px) { .chart { --bars: 24px; --falls: 14px; } }
@@ -160,5 +164,5 @@ canvas.tool-look { cursor: grab; }
   .logbook { grid-template-columns: 1fr; padding-inline: 10px; }
   .logbook :is(.advice, .comparison) { min-height: 2.5em; }
   .chart { --bars: 38px; --falls: 26px; }
-  .legend { gap: 6px; }
+  .legend { gap: 0 5px; font-size: 10px; }
 }

@@ -14,6 +14,7 @@ pub table Kind | label: Str {
   warm         | "Warm"
   snow         | "Snow"
   ladder       | "Ladder"
+  order        | "Order"
 }
 
 pub type Deed =
@@ -46,7 +47,7 @@ pub fn Deed.has(self, kind: Kind) -> Bool {
     :warm(_, _) => kind == :warm
     :snow(_, _) => kind == :snow
     :ladder(_) => kind == :ladder
-    :order(_) => false
+    :order(_) => kind == :order
     :several(kinds, _) => kinds.has(kind)
   }
 }

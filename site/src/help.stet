@@ -99,13 +99,14 @@ view LogbookGuide() {
   <h3>"The logbook"</h3>
   <p>
     "It has the last three minutes: a bar for the packs delivered in each ten seconds, a red mark "
-    "for each second with a fall, and a mark wherever you used Warm, Snow or Ladder. Pick a second "
-    "to go back to it, or a red mark to watch that fall. Play repeats what happened, and Now "
-    "returns to the present."
+    "for each second with a fall, and a mark wherever you used Warm, Snow or Ladder, or changed "
+    "the order. Pick a second to go back to it, or a red mark to watch that fall. Play repeats what "
+    "happened, and Now returns to the present."
   </p>
   <p>
-    "Using a tool in the past, or pressing Try again, begins a new try from that moment. The try "
-    "that you left stays as faint bars and marks, and the strip says what has changed."
+    "Using a tool in the past, or pressing Try again, begins a new try from that moment, and so "
+    "does changing the order. The try that you left stays as faint bars and marks, and the strip "
+    "says what has changed."
   </p>
   <p>
     "In the strip, the arrows move by a second, Page Up and Page Down by ten, and Home and End go "

@@ -2,6 +2,7 @@
 import shading { vec2 }
 import test_tabs { css, wait }
 import ./looking { Viewer, open, twin }
+import ./picture/climbers
 import ./revisiting { click_on, counts, in_the_past, notice, play_until, press, press_keys, tab_to }
 import ./rules/navigator { Temperament }
 import ./world { World }
@@ -90,6 +91,10 @@ test "in the past, the order that stands begins no new try, and another does" {
   expect notice(page) == [in_the_past]
   choose(page, "Hurry")
   expect notice(page) == [] and standing(page) == "Hurry"
+  for (try_shown, second) in [("current", 2), ("abandoned", 12)] {
+    marks = ".{try_shown} .mark.with-order"
+    expect page.tab.attribute(css(marks), "aria-label") == "Order used at second {second}"
+  }
 }
 
 test "a press on the glacier that only closes the list uses no tool" {
@@ -186,7 +191,7 @@ fn at_ten_second_track(shown: World, temperament: Temperament) -> Int? {
   })
 }
 
-test "a followed party's caption says what the order has it do, and keeps its name" {
+test "a followed party's caption says what the order has it do, and it keeps its name and jacket" {
   set_time_limit(10m)
 
   (order, temperament, name, doing) = each(
@@ -194,10 +199,12 @@ test "a followed party's caption says what the order has it do, and keeps its na
     (Order.hurry, Temperament.wary, "A wary party", "is trusting the footprints ahead."),
   )
   var shown = twin(100)
+  jackets = climbers.gather(shown).map(climber => climber.jacket)
   shown.give_order(order)
   shown.advance(1.0)
   while at_ten_second_track(shown, temperament) is none { shown.advance(1.0) }
   k = at_ten_second_track(shown, temperament) else panic("the loop waits for one")
+  expect climbers.gather(shown).map(climber => climber.jacket) == jackets
 
   var page = open("/")
   choose(page, order.label)

@@ -50,6 +50,17 @@ test "each tool marks the second that it's used in, and a new try keeps only the
   expect Plot.of(book.abandoned else panic("one was abandoned"), 0).marks == marks
 }
 
+test "a change of order marks its second, and the order that stands marks none" {
+  var book = opened_at(2)
+  book.use_tool(:order(:usual))
+  for _ in 0..2 {
+    book.advance(1.5)
+    book.use_tool(:order(:careful))
+  }
+
+  expect Plot.of(book.current, 0).marks == [Mark { second: 3, kind: :order }]
+}
+
 test "a comparison says more, fewer or as many" {
   expect describe(Comparison { second: 160, delivered: 0, falls: -9 })
     == "At second 160: as many packs delivered and 9 fewer falls, compared with the last try."

@@ -7,7 +7,7 @@ import ./plot
 
 with test_tabs
 
-pub const in_the_past = "You're in the past. Using a tool will begin a new try."
+pub const in_the_past = "You're in the past. A tool or order will begin a new try."
 
 pub fn counts(page: Viewer) -> List<Text> { page.tab.texts(css(".ledger dd")) }
 pub fn ends(page: Viewer) -> List<Text> { page.tab.texts(css(".axis > span")) }
@@ -321,6 +321,9 @@ test "the open strip covers no counts or buttons, and leaves the middle of the w
     expect not page.tab.overflows_horizontally(css(".logbook, .past, .axis"))
     expect page.tab.texts(css(".current .bar b")).size == 17
   }
+
+  page.resize(320, 568)
+  expect page.tab.bounding_box(css(".logbook")).width <= 320.0 - 16.0
 }
 
 test "the page's memory doesn't grow, however long it plays and however many tries there are" {

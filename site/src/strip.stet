@@ -188,7 +188,7 @@ pub view PastNotice() {
   if rewind.is_past {
     <div class="past panel">
       <p role="status">
-        <strong>"You're in the past."</strong>" Using a tool will begin a new try."
+        <strong>"You're in the past."</strong>" A tool or order will begin a new try."
       </p>
       <button class="small" on.click={controls.try_again()}>"Try again"</button>
       <button class="small primary" on.click={rewind.go_to_present()}>"Now"</button>
