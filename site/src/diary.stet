@@ -27,6 +27,14 @@ pub type Deed =
 pub fn Deed.done_to(self, take shown: World) -> World {
   claim result.differs_only_in_conditions(old shown)
 
+  // Giving an order does nothing else, and no tool changes the one that stands.
+  claim match self {
+    :order(given) =>
+      result.trip.order == given and result.trip.differs_only_in_order((old shown).trip)
+    :several(_, _) => true
+    else => result.trip.order == (old shown).trip.order
+  }
+
   match self {
     :warm(place, amount) => shown.warm(place, amount)
     :snow(place, amount) => shown.snow(place, amount)

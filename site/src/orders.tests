@@ -1,5 +1,4 @@
 // Giving orders, as a viewer does it on the page.
-import shading { vec2 }
 import test_tabs { css, wait }
 import ./looking { Viewer, open, twin }
 import ./picture/climbers

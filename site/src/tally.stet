@@ -19,6 +19,7 @@ pub fn Tally.of(trip: Expedition) -> Tally {
   // The three counts that the viewer reads add up to all the packs that there are.
   claim result.waiting + result.carried + result.delivered == result.supplied
   claim result.on_the_rope + result.rescued == trip.falls
+  claim result.order == trip.order
 
   Tally {
     waiting: trip.books.waiting.sum(),

@@ -2,6 +2,7 @@
 // whole tick. `found` is the ice as its turn begins, and `glacier` is the ice afterward.
 import ./grid { Cell, are_adjacent }
 import ./ice { Ice }
+import ./navigator { Order, Temperament }
 import ./party { Party }
 import ./surface { Surface, ticks_per_second }
 
@@ -25,6 +26,7 @@ pub spec fn keeps_the_rules(
     and gets_hauled_out(before, after, glacier)
     and is_never_left_stranded(after, found, seen)
     and carries_its_packs_to_camp(before, after)
+    and after.navigator.temperament == before.navigator.temperament
 }
 
 // It moves only by finishing a step to a cell beside its own, or by being hauled to its anchor.
@@ -45,6 +47,37 @@ pub spec fn probes_or_follows(before: Party, after: Party, found: Ice, signs: Su
     signs.has_ladder(cell)
       or (is_trodden and not signs.flags.has(cell))
       or (before.finishes(:probing(cell)) and found.is_sound(cell))
+  }
+}
+
+// When it chooses a cell, it steps there with no probe just if there's a ladder or it trusts the
+// snow. It never trusts snow that's flagged, or that its own probe has found too weak.
+pub spec fn obeys(order: Order, before: Party, after: Party, signs: Surface) -> Bool {
+  opaque
+
+  is_carrying_on = before.task == after.task and before.ticks_left > 0
+  if after.task is :probing(cell) | :stepping(cell) {
+    if is_carrying_on or before.finishes(:probing(cell)) {
+      after.is_trusting == before.is_trusting
+    } else {
+      age = signs.now - signs.trodden_at[cell]
+      is_recent = age <= oldest_trusted(before.navigator.temperament, order)
+      is_trusted = (is_recent or signs.ground[cell] == :camp)
+        and not signs.flags.has(cell)
+        and not before.doubts.has(cell)
+      after.is_trusting == is_trusted
+        and (after.task == :stepping(cell)) == (is_trusted or signs.has_ladder(cell))
+    }
+  }
+}
+
+// In ticks. A track is all but gone at 495.
+spec fn oldest_trusted(temperament: Temperament, order: Order) -> Int {
+  match (order, temperament) {
+    (:careful, _) | (:usual, :wary) => 50
+    (:usual, :scout) => 200
+    (:usual, :steady) => 250
+    (:hurry, _) | (:usual, :bold) => 495
   }
 }
 

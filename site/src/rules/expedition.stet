@@ -71,6 +71,8 @@ pub fn Expedition.new(seed: Int) -> Expedition {
     identical(result.charts[k], Chart.new(result.seen, Route.numbered(k)))
   }
 
+  claim result.order == :usual
+
   glacier = Ice.new(cracks.scatter(seed))
   var seen = Surface.new(), books = Stores.new(), rng = random.new(seed)
   show_holes(glacier, edit seen)
@@ -138,6 +140,7 @@ pub fn Expedition.tick(edit self) {
   claim every k in 0..party_count { has_kept_the_rules(old self, self, k) }
   claim every k in 0..party_count { has_probed_or_followed(old self, self, k) }
   claim every k in 0..party_count { has_left_a_warning(old self, self, k) }
+  claim @order == old @order and every k in 0..party_count { has_obeyed(old self, self, k) }
   claim every team in @parties { conduct.is_never_left_hanging(team, @glacier, @seen) }
   claim opens_only_by_falls(old self, self, party_count)
   claim is_tracked_only_by_boots(old self, self, party_count)
@@ -155,6 +158,7 @@ pub fn Expedition.tick(edit self) {
     invariant every moved in 0..k { has_kept_the_rules(old self, self, moved) }
     invariant every moved in 0..k { has_probed_or_followed(old self, self, moved) }
     invariant every moved in 0..k { has_left_a_warning(old self, self, moved) }
+    invariant @order == old @order and every moved in 0..k { has_obeyed(old self, self, moved) }
     invariant opens_only_by_falls(old self, self, k)
     invariant every camp: Camp { has_counted_its_packs(old self, self, camp, k) }
 
@@ -203,6 +207,12 @@ spec fn has_probed_or_followed(start: Expedition, now: Expedition, k: Size) -> B
 
   found = start.at_turn(k)
   conduct.probes_or_follows(start.parties[k], now.parties[k], found.glacier, found.seen)
+}
+
+spec fn has_obeyed(start: Expedition, now: Expedition, k: Size) -> Bool {
+  require k < party_count
+
+  conduct.obeys(start.order, start.parties[k], now.parties[k], start.at_turn(k).seen)
 }
 
 // A new warning still stands, unless snow has already mended the bridge and a probe has found that.
@@ -294,6 +304,7 @@ fn Expedition.move_party(edit self, k: Size) {
   claim conduct.opens_only_by_falling((old @parties)[k], @parties[k], old @glacier, @glacier)
   claim conduct.keeps_the_rules((old @parties)[k], @parties[k], old @glacier, @glacier, @seen)
   claim conduct.probes_or_follows((old @parties)[k], @parties[k], old @glacier, old @seen)
+  claim conduct.obeys(@order, (old @parties)[k], @parties[k], old @seen) and @order == old @order
   claim conduct.leaves_flags_standing((old @parties)[k], old @glacier, old @seen, @seen)
   claim conduct.tracks_what_it_treads(
     (old @parties)[k],

@@ -26,11 +26,22 @@ spec fn are_alike(one: Ice, other: Ice, cell: Cell) -> Bool {
   one.is_firm(cell) == other.is_firm(cell) and one.thickness(cell) == other.thickness(cell)
 }
 
-fn after_tick(take trial: Trial, take glacier: Ice, way: Chart) -> Trial {
+pub fn after_tick(take trial: Trial, take glacier: Ice, way: Chart) -> Trial {
   proved require trial.team.fits(glacier)
 
   trial.team.tick(edit glacier, edit trial.seen, way, trial.order)
   trial
+}
+
+pub fn ice_after(take trial: Trial, take glacier: Ice, way: Chart) -> Ice {
+  proved require trial.team.fits(glacier)
+
+  trial.team.tick(edit glacier, edit trial.seen, way, trial.order)
+  glacier
+}
+
+pub fn trial_of(trip: Expedition, k: Size) -> Trial {
+  Trial { team: trip.parties[k], seen: trip.seen, order: trip.order }
 }
 
 // ## The whole expedition
@@ -66,14 +77,18 @@ spec fn reveal_the_same(one: Expedition, other: Expedition, turns: Size) -> Bool
     and every k in 0..=turns { have_the_same_holes(one.at_turn(k), other.at_turn(k)) }
 }
 
-// A finished probe tells whether the snow is sound. A finished step tells whether the party is on
-// firm ice, and not how thin a bridge is. Until then, neither tells anything.
 spec fn feel_the_same(one: Expedition, other: Expedition, k: Size) -> Bool {
   require k < party_count
 
-  one.parties[k].ticks_left > 0 or match one.parties[k].task {
-    :probing(cell) => one.glacier.is_sound(cell) == other.glacier.is_sound(cell)
-    :stepping(cell) => one.glacier.is_firm(cell) == other.glacier.is_firm(cell)
+  feels_the_same(one.parties[k], one.glacier, other.glacier)
+}
+
+// A finished probe tells whether the snow is sound. A finished step tells whether the party is on
+// firm ice, and not how thin a bridge is. Until then, neither tells anything.
+spec fn feels_the_same(team: Party, one: Ice, other: Ice) -> Bool {
+  team.ticks_left > 0 or match team.task {
+    :probing(cell) => one.is_sound(cell) == other.is_sound(cell)
+    :stepping(cell) => one.is_firm(cell) == other.is_firm(cell)
     else => true
   }
 }
@@ -114,10 +129,22 @@ proof fn a_turn_tells_nothing(one: Expedition, other: Expedition, k: Size) {
   require have_the_same_holes(one.after_turn(k), other.after_turn(k))
   claim one.after_turn(k).looks_like(other.after_turn(k))
 
+  // The party's own part of the turn comes first, and the rest follows from that.
+  a_party_learns_nothing(trial_of(one, k), one.glacier, other.glacier, one.chart_of(k))
   same_holes_are_seen(one.after_turn(k), other.after_turn(k))
   prove identical(one.after_turn(k).parties[k], other.after_turn(k).parties[k])
   prove identical(one.after_turn(k).parties, other.after_turn(k).parties)
   prove identical(one.after_turn(k).seen, other.after_turn(k).seen)
+}
+
+proof fn a_party_learns_nothing(start: Trial, one: Ice, other: Ice, way: Chart) {
+  require start.team.fits(one) and start.team.fits(other) and feels_the_same(start.team, one, other)
+  require after_tick(start, one, way) returns _, after_tick(start, other, way) returns _
+  require every cell: Cell {
+    ice_after(start, one, way).is_open(cell) == ice_after(start, other, way).is_open(cell)
+  }
+
+  claim identical(after_tick(start, one, way), after_tick(start, other, way))
 }
 
 proof fn falls_tell_nothing(one: Expedition, other: Expedition) {

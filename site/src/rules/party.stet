@@ -36,6 +36,14 @@ pub type Party {
   claim if @task == :hauling { @ticks_left < 9 * surface.ticks_per_second }
   // It probes or steps only on a cell beside its own.
   claim if @task is :probing(cell) | :stepping(cell) { are_adjacent(cell, @at) }
+  // Whatever the order, a probe takes as long as ever, and a step goes only by its load and length.
+  claim if @task is :probing(_) { @duration == 9 }
+  claim if @task is :stepping(cell) { @duration == ticks_to_step(@at, cell, @load) }
+
+spec fn ticks_to_step(from: Cell, to: Cell, load: Load) -> Int {
+  is_straight = grid.row_of(from) == grid.row_of(to) or grid.column_of(from) == grid.column_of(to)
+  (if is_straight { 4 } else { 6 }) + min(load, 1)
+}
 
 pub fn Party.new(at: Cell, load: Load, navigator: Navigator) -> Party {
   Party { at, anchor: at, load, navigator }
@@ -73,6 +81,7 @@ pub fn Party.tick(edit self, edit glacier: Ice, edit seen: Surface, way: Chart, 
   claim @load == old @load
   claim conduct.goes_step_by_step(old self, self, glacier)
   claim conduct.probes_or_follows(old self, self, old glacier, old seen)
+  claim conduct.obeys(order, old self, self, old seen)
   claim conduct.heeds_its_probe(old self, self, seen)
   claim conduct.remembers_its_probes(old self, self, old glacier)
   claim conduct.flags_weak_snow(old self, old glacier, seen)
@@ -139,6 +148,8 @@ fn Party.act(edit self, footing: Footing, edit seen: Surface, way: Chart, order:
 fn Party.begin(edit self, task: Task, ticks: Size) {
   proved require ticks > 0 and (task != :hauling or ticks <= hauling_ticks)
   proved require if task is :probing(cell) | :stepping(cell) { are_adjacent(cell, @at) }
+  proved require if task is :probing(_) { ticks == probing_ticks }
+  proved require if task is :stepping(cell) { ticks == ticks_to_step(@at, cell, @load) }
 
   (@task, @duration, @ticks_left) = (task, ticks, ticks - 1)
 }
@@ -219,6 +230,6 @@ pub fn Party.has_arrived(self) -> Bool {
 pub fn Party.prepare(edit self, load: Load, navigator: Navigator, rest: Size) {
   proved require not @is_hauling()
 
-  (@load, @navigator) = (load, navigator)
   @begin(:resting, max(rest, 1))
+  (@load, @navigator) = (load, navigator)
 }

@@ -6,6 +6,10 @@ pub spec fn Expedition.at_turn(self, k: Size) -> Expedition {
   if k == 0 { @after_weather() } else { @at_turn(k - 1).after_turn(k - 1) }
 }
 
+pub fn Expedition.chart_of(self, k: Size) -> read Chart {
+  @charts[@parties[k].navigator.route.number()]
+}
+
 pub fn Expedition.after_weather(take self) -> Expedition {
   @pass_time()
   self
@@ -38,6 +42,10 @@ pub spec fn Expedition.looks_like(self, other: Expedition) -> Bool {
     and identical(@sky, other.sky)
     and @order == other.order
     and (@falls, @rescues) == (other.falls, other.rescues)
+}
+
+pub spec fn Expedition.differs_only_in_order(self, other: Expedition) -> Bool {
+  identical(self, Expedition { ..other, order: @order })
 }
 
 // ## Lemmas for Expedition.tick
