@@ -1,7 +1,7 @@
 // Helpers for the tests that look at the picture. The world is the same on every run, so a test
 // works out where things should be from a twin of it, and then looks for them on the page.
 import shading { Vec2, vec2 }
-import test_tabs { BrowserTab, css, open_blank_tab, wait }
+import test_tabs { BoundingBox, BrowserTab, css, open_blank_tab, wait }
 import ./camera { Camera }
 import ./world { World }
 
@@ -28,9 +28,10 @@ pub type Viewer { pub readonly tab: BrowserTab, pub readonly lens: Camera }
 pub fn open_at(shown: World) -> Viewer { open("/?second={shown.seconds().to_int_clamped()}") }
 
 // For someone who prefers reduced motion the world begins paused, which keeps it like its twin.
-pub fn open(address: Str) -> Viewer {
+pub fn open(address: Str, has_touch_screen: Bool = false) -> Viewer {
   tab = open_blank_tab()
   tab.add_gpu()
+  if has_touch_screen { tab.add_touch_screen() }
   tab.resize(960, 540)
   tab.set_reduced_motion(true)
   tab.set_gpu_drawing(false)
@@ -90,6 +91,20 @@ pub fn Viewer.touch_here(self, time: Duration) {
   wait(time)
   @tab.pointer_up()
   wait(40ms)
+}
+
+// Presses whatever is uppermost in the middle of a box.
+pub fn Viewer.press_middle(self, box: BoundingBox, has_finger: Bool, time: Duration = 20ms) {
+  (x, y) = (box.x + box.width / 2.0, box.y + box.height / 2.0)
+  if has_finger {
+    @tab.finger_down(css("main"), x, y)
+    wait(time)
+    @tab.finger_up()
+    wait(40ms)
+  } else {
+    @tab.point_at(css("main"), x, y)
+    @touch_here(time)
+  }
 }
 
 fn Viewer.point_at(self, point: Vec2) { @tab.point_at(css("canvas"), F64(point.x), F64(point.y)) }
