@@ -1,5 +1,5 @@
 // Which presses reach the glacier.
-import test_tabs { css }
+import test_tabs { BoundingBox, css, wait }
 import ./looking { Viewer, open }
 import ./revisiting { counts, in_the_past, notice, press }
 
@@ -27,4 +27,95 @@ test "a press on the title, the counts or the hint uses no tool, and so keeps th
 
   press(page, "Now")
   expect counts(page) == ["1,188", "1,340", "2,512", "1", "119"]
+}
+
+// Spots of the size of a fingertip, at both ends and the middle of every panel and of each button
+// that's disabled. Those on a control are left out, since it has a job of its own.
+fn idle_spots(page: Viewer) -> List<BoundingBox> {
+  controls = page.tab.bounding_boxes(css("button:enabled, [role=slider]"))
+  page.tab.bounding_boxes(css(".panel, button:disabled"))
+    .flat_map(box => [0.0, 0.5, 1.0].map(across => BoundingBox {
+      x: box.x + (box.width - 12.0) * across,
+      y: box.y + (box.height - 12.0) * across,
+      width: 12.0,
+      height: 12.0,
+    }))
+    .filter(spot => not controls.any(control => control.overlaps(spot)))
+}
+
+// Taps a spot, and then drags from it onto the glacier.
+fn tap_and_drag(page: Viewer, spot: BoundingBox, has_finger: Bool) {
+  page.press_middle(spot, has_finger)
+  (x, y) = (spot.x + spot.width / 2.0, spot.y + spot.height / 2.0)
+  (to_x, to_y) = (F64(page.lens.window.x) * 0.5, F64(page.lens.window.y) * 0.55)
+  if has_finger {
+    page.tab.finger_down(css("main"), x, y)
+    page.tab.finger_move(css("main"), to_x, to_y)
+    wait(300ms)
+    page.tab.finger_up()
+  } else {
+    page.tab.pointer_down()
+    page.tab.point_at(css("main"), to_x, to_y)
+    wait(40ms)
+    page.tab.pointer_up()
+  }
+
+  wait(40ms)
+}
+
+test "no press that begins on a panel uses a tool, or starts or stops following a party" {
+  set_time_limit(20m)
+
+  (width, height, has_finger) = each((960, 540, false), (390, 844, true))
+  var page = open("/?second=40", has_touch_screen: has_finger)
+  page.resize(width, height)
+  for button in ["Logbook", "Hidden bridges"] { press(page, button) }
+  for is_following in [false, true] {
+    if is_following { page.tab.click(css(".fall-buttons button:last-child")) }
+    for tool in ["Look", "Warm"] {
+      press(page, tool)
+      before = (page.tab.texts(css(".hint")), notice(page))
+      expect page.tab.has_text(css(".hint"), " party, ") == is_following
+      for spot in idle_spots(page) {
+        tap_and_drag(page, spot, has_finger)
+        expect (spot, tool_marks(page)) == (spot, 0)
+        expect (spot, (page.tab.texts(css(".hint")), notice(page))) == (spot, before)
+      }
+    }
+  }
+}
+
+test "a camp's label counts as glacier" {
+  set_time_limit(10m)
+
+  page = open("/?second=12")
+  press(page, "Logbook")
+  page.press_middle(page.tab.bounding_box(css(".camp", showing: "Dome Camp")), each(false, true))
+  expect tool_marks(page) == 1
+}
+
+test "a tool that's held down goes on over a panel" {
+  set_time_limit(10m)
+
+  (page, glacier) = (open("/?second=12"), css("canvas"))
+  press(page, "Logbook")
+  hint = page.tab.bounding_box(css(".hint"))
+  page.tab.point_at(glacier, 480.0, 300.0)
+  page.tab.pointer_down()
+  wait(40ms)
+  page.tab.point_at(glacier, hint.x + 20.0, hint.y + 10.0)
+  page.tab.press("p")
+  wait(2500ms)
+  page.tab.pointer_up()
+  wait(40ms)
+  expect tool_marks(page) == 3
+}
+
+test "the keys still work after a click on the counts" {
+  set_time_limit(10m)
+
+  page = open("/?second=0")
+  page.press_middle(page.tab.bounding_box(css("[aria-label=Packs]")), has_finger: false)
+  page.tab.press("d")
+  expect page.tab.attribute("Ladder", "aria-pressed") == "true"
 }
