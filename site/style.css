@@ -11,7 +11,9 @@ canvas.tool-look { cursor: grab; }
 
 .notice { position: absolute; inset: 45% 1rem auto; text-align: center; color: #17304f; }
 
+/* What's between the panels lets a press through to the glacier, and no panel does. */
 .panel {
+  pointer-events: auto;
   color: var(--foreground);
   background: rgb(12 24 44 / 0.86);
   border: 1px solid rgb(255 255 255 / 0.12);
@@ -19,9 +21,11 @@ canvas.tool-look { cursor: grab; }
   box-shadow: 0 4px 18px rgb(10 30 70 / 0.25);
 }
 
+.ledger h1, .ledger section, .hint { touch-action: none; }
+
 .dock { position: absolute; inset: auto 8px 8px; display: grid; justify-items: center; gap: 6px; pointer-events: none; }
 .hint { margin: 0; padding: 3px 12px; font-size: 13px; text-align: center; }
-.toolbar { display: flex; gap: 8px; padding: 5px; pointer-events: auto; }
+.toolbar { display: flex; gap: 8px; padding: 5px; }
 .toolbar .segmented { background: none; }
 .toolbar [aria-pressed=true] { color: #0c182c; background: #e4eefb; }
 
@@ -60,9 +64,8 @@ canvas.tool-look { cursor: grab; }
 .weak { --dot: #ee2a4e; }
 
 .falls { display: flex; gap: 4px; align-items: center; }
-.falls button { margin-right: -7px; pointer-events: auto; }
+.falls button { margin-right: -7px; }
 
-.orders { pointer-events: auto; }
 .orders > button { display: grid; gap: 0; width: 88px; padding: 5px 5px 7px 10px; border-radius: 11px; text-align: left; cursor: pointer; }
 .orders > button small { font-size: 11px; line-height: 1.3; color: #a9bcd6; }
 .orders > button b { display: flex; align-items: center; justify-content: space-between; font-size: 15px; font-weight: 600; line-height: 19px; }
@@ -105,7 +108,7 @@ canvas.tool-look { cursor: grab; }
 @media (width < 480px) and (height < 580px) { .zoom { right: calc(50% - 60px); } }
 
 /* The logbook hangs below the counts. */
-.logbook { order: 1; flex-basis: 100%; display: grid; grid-template-columns: 236px 1fr; gap: 4px 16px; padding: 6px 14px 4px 10px; font-size: 12px; background: rgb(12 24 44 / 0.96); pointer-events: auto; }
+.logbook { order: 1; flex-basis: 100%; display: grid; grid-template-columns: 236px 1fr; gap: 4px 16px; padding: 6px 14px 4px 10px; font-size: 12px; background: rgb(12 24 44 / 0.96); }
 .logbook p { margin: 0; }
 .logbook .where { display: flex; gap: 8px; align-items: center; justify-content: space-between; font-size: 13px; font-variant-numeric: tabular-nums; }
 .advice { color: #a9bcd6; }
@@ -147,13 +150,13 @@ canvas.tool-look { cursor: grab; }
 .legend b { font-weight: 400; }
 .legend b::before { content: ""; display: inline-block; width: 7px; height: 7px; margin-right: 3px; border-radius: 1px; background: var(--ink); }
 
-.past { order: 2; flex-basis: 100%; display: flex; gap: 6px; align-items: center; padding: 5px 8px 5px 12px; border-color: #f9c400; pointer-events: auto; }
+.past { order: 2; flex-basis: 100%; display: flex; gap: 6px; align-items: center; padding: 5px 8px 5px 12px; border-color: #f9c400; }
 .past p { flex: 1; margin: 0; font-size: 12px; line-height: 1.35; }
 .past strong { display: block; font-size: 13px; color: #ffd84d; font-variant-numeric: tabular-nums; }
 
 /* Where there's room, the notice takes the title's place, which leaves more of a low window clear. */
 @media (width >= 820px) {
-  .ledger:has(.past) h1 { position: absolute; opacity: 0; }
+  .ledger:has(.past) h1 { display: none; }
   .past { order: -1; flex: 1 1 0; align-self: stretch; max-width: 440px; margin-right: auto; padding-block: 2px; }
   .past p { line-height: 1.25; }
 }

@@ -13,9 +13,9 @@ const half_label_width: F32 = 56.0
 
 pub view Ledger(counts: Tally, children: view()) {
   <header class="ledger">
-    <h1 class="panel">"Footprints Over Blue Ice"</h1>
+    <h1 class="panel" on.wheel={viewpoint.turn_wheel(event)}>"Footprints Over Blue Ice"</h1>
     <Orders standing={counts.order}/>
-    <section class="panel" aria-label="Packs">
+    <section class="panel" aria-label="Packs" on.wheel={viewpoint.turn_wheel(event)}>
       <dl>
         <Figure label="Packs waiting" count={counts.waiting}/>
         <Figure label="Carried" count={counts.carried}/>
@@ -27,7 +27,7 @@ pub view Ledger(counts: Tally, children: view()) {
         <span style.flex-grow={counts.delivered}></span>
       </div>
     </section>
-    <section class="panel falls" class.alarm={counts.on_the_rope > 0} aria-label="Falls">
+    <section class="panel falls" class.alarm={counts.on_the_rope > 0} aria-label="Falls" on.wheel={viewpoint.turn_wheel(event)}>
       <dl>
         <Figure label="Hauling out" count={counts.on_the_rope}/>
         <Figure label="Rescued" count={counts.rescued}/>

@@ -69,6 +69,7 @@ test "no press that begins on a panel uses a tool, or starts or stops following 
   (width, height, has_finger) = each((960, 540, false), (390, 844, true))
   var page = open("/?second=40", has_touch_screen: has_finger)
   page.resize(width, height)
+  page.tab.set_frame_rate(25)
   for button in ["Logbook", "Hidden bridges"] { press(page, button) }
   for is_following in [false, true] {
     if is_following { page.tab.click(css(".fall-buttons button:last-child")) }
@@ -118,4 +119,21 @@ test "the keys still work after a click on the counts" {
   page.press_middle(page.tab.bounding_box(css("[aria-label=Packs]")), has_finger: false)
   page.tab.press("d")
   expect page.tab.attribute("Ladder", "aria-pressed") == "true"
+}
+
+test "the wheel zooms over the title, the counts and the hints, about the place that's under it" {
+  set_time_limit(10m)
+
+  page = open("/?second=0")
+  press(page, "Hidden bridges")
+  for panel in ["h1", "[aria-label=Packs]", ".falls", ".hint.key", ".hint:not(.key)"] {
+    (box, before) = (page.tab.bounding_box(css(panel)), page.tab.bounding_boxes(css(".camp")))
+    page.tab.scroll_by(css(panel), 0.0, -100.0)
+    wait(40ms)
+    after = page.tab.bounding_boxes(css(".camp"))
+    scale = (after[1].y - after[0].y) / (before[1].y - before[0].y)
+    still = box.y + box.height / 2.0
+    expect scale > 1.1 and (still + (before[0].y - still) * scale - after[0].y).abs() < 1.0
+    press(page, "Show all")
+  }
 }

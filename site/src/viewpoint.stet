@@ -64,9 +64,10 @@ pub fn move(motion: Motion) {
   @lens.drag(to - vec2(F32(motion.dx), F32(motion.dy)), to, F32(motion.scale))
 }
 
+// The wheel may be over a panel, so this goes by its place in the window.
 pub fn turn_wheel(event: PointerEvent) {
   event.prevent_default()
-  move(gestures.wheel(event, always_zooms: true))
+  move(Motion { ..gestures.wheel(event, always_zooms: true), x: event.client_x, y: event.client_y })
 }
 
 // Returns whether it's a key that moves the view.
