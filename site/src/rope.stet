@@ -56,7 +56,12 @@ pub fn Rope.place(self, climber: Int, blend: F32) -> Vec2 {
   @earlier[climber].mix(@places[climber], blend)
 }
 
-pub fn Rope.distance_to(self, place: Vec2) -> F32 { (@places[1] - place).length() }
+// How far a place is from the nearest of the four.
+pub fn Rope.distance_to(self, place: Vec2, blend: F32) -> F32 {
+  var nearest = F32.infinity()
+  for k in 0..rope_size { nearest = min(nearest, (@place(k, blend) - place).length()) }
+  nearest
+}
 
 pub fn Rope.speed(self, climber: Int) -> F32 { (@places[climber] - @earlier[climber]).length() }
 

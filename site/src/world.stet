@@ -67,10 +67,10 @@ pub spec fn World.differs_only_in_conditions(self, other: World) -> Bool {
 
 pub fn World.seconds(self) -> F32 { (F32(@trip.seen.now) + @unspent) / F32(ticks_per_second) }
 
-// The party that's nearest to a place, if any is within a few cells.
+// The party of the climber who is drawn nearest to a place, if anyone is within five cells.
 pub fn World.party_near(self, place: Vec2) -> Int? {
-  nearest = try @ropes.min_by(line => line.distance_to(place).ordered_bits())
-  if nearest.distance_to(place) < 5.0 { nearest.number } else { none }
+  nearest = try @ropes.min_by(line => line.distance_to(place, @unspent).ordered_bits())
+  if nearest.distance_to(place, @unspent) <= 5.0 { nearest.number } else { none }
 }
 
 // A party whose leader has only just gone in, so that there's time to go and watch the rescue.
