@@ -1,8 +1,9 @@
 // Which party a tap follows, and what the page says of it.
 import shading { Vec2, vec2 }
-import test_tabs { css }
+import test_tabs { css, wait }
 import ./controls { Tool }
 import ./looking { Viewer, open }
+import ./revisiting { click_on, play_until, press, press_keys }
 
 with test_tabs
 
@@ -31,4 +32,44 @@ test "a tap on a party's last climber follows that party, as a tap on its leader
   page.press_middle(page.tab.bounding_box(css(".hint")), has_finger: false)
   expect hint(page) == bold
   expect hint_after_tap(edit page, vec2(96.0, 100.0)) == Tool.look.hint
+}
+
+// ## Captions
+
+fn play_and_pick(page: Viewer, second: Int) {
+  press(page, "Logbook")
+  play_until(page, second + 1)
+  click_on(page, second)
+  press(page, "Logbook")
+}
+
+test "a probe of untracked snow is told so, though another party has since stepped there" {
+  set_time_limit(10m)
+
+  var page = open("/")
+  press_keys(page, ["h"])
+  play_and_pick(page, 105)
+  expect hint_after_tap(edit page, vec2(86.35, 48.64))
+    == "A wary party, taking 4 packs to Dome Camp, is probing its way, a step at a time."
+  page = open("/?second=106")
+  expect hint_after_tap(edit page, vec2(89.58, 77.34))
+    == "A bold party, bound for North Depot, is probing its way, a step at a time."
+}
+
+test "a step whose ladder is lifted isn't told as a probe" {
+  set_time_limit(10m)
+
+  var page = open("/")
+  page.touch("Ladder", vec2(33.5, 47.5))
+  play_and_pick(page, 104)
+  party = "A wary party, taking 4 packs to Dome Camp"
+  expect hint_after_tap(edit page, vec2(32.04, 47.57)) == "{party}, is crossing a ladder."
+
+  // The camera brings the party, and so its ladder, to the middle.
+  wait(1s)
+  press(page, "Ladder")
+  page.press_middle(page.tab.bounding_box(css("canvas")), has_finger: false)
+  expect hint(page) == "{party}, is finishing a step without its ladder."
+  play_and_pick(page, 105)
+  expect hint(page) == "{party}, is probing its way, a step at a time."
 }
