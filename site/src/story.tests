@@ -1,7 +1,10 @@
+import random { Rng }
 import ./rules/chart { Chart, Route }
 import ./rules/fixtures { cell, ice_with_crack }
+import ./rules/grid
 import ./rules/ice { Ice }
 import ./rules/navigator { Navigator, Order }
+import ./rules/surface { Ladder }
 
 type Scene { team: Party, glacier: Ice, seen: Surface, way: Chart }
 
@@ -65,4 +68,57 @@ test "a new order changes nothing that's said of the step that's under way" {
   while kept.team.task is not :stepping(_) or kept.team.ticks_left > 0 {
     expect changed.next_words(order: then) == kept.next_words(order: first)
   }
+}
+
+// Other parties, the snow and the viewer's ladders change a cell that's near the party.
+fn Scene.meddle(edit self, edit rng: Rng) {
+  near = grid.around(@team.at, 1)
+  spot = if rng.below(2) == 0 { @team.touched_cell() } else { near[rng.below(near.size)] }
+  match rng.below(6) {
+    0 => @seen.leave_track(spot)
+    1 | 2 => @seen.bury(spot, rng.below(600))
+    3 => {
+      if not @seen.has_ladder(spot) { @seen.lay(Ladder { west: spot, east: spot }) }
+    }
+    else => @seen.lift(Ladder { west: spot, east: spot })
+  }
+}
+
+// How a viewer would tell a task that has just begun, if there were no ladder under it.
+fn Scene.as_it_began(self, order: Order, has_probed: Bool) -> Text {
+  match @team.task {
+    :probing(ahead) if @seen.track_age(ahead) <= 495 => "is probing a track that it doesn't trust."
+    :probing(_) => "is probing its way, a step at a time."
+    :stepping(_) if has_probed => "is probing its way, a step at a time."
+    :stepping(ahead) if @team.navigator.trusts(@seen, ahead, order) =>
+      "is trusting the footprints ahead."
+    :stepping(_) => "is finishing a step without its ladder."
+    else => "is waiting for a way ahead."
+  }
+}
+
+test "a probe or a step is told by how it began, whatever then happens to the snow" {
+  set_time_limit(2m)
+
+  var rng = random.new(1), heard = Set<Text>()
+  for _ in 0..100 {
+    var scene = Scene.new(Temperament.all[rng.below(4)], 0, rng.below(900)), begun = ""
+    for _ in 0..100 {
+      (order, has_probed) = (Order.all[rng.below(3)], scene.team.task is :probing(_))
+      scene.seen.tick()
+      scene.next_words(order: order)
+      if scene.team.ticks_left == scene.team.duration - 1 {
+        begun = scene.as_it_began(order, has_probed)
+      }
+
+      scene.meddle(edit rng)
+      is_on_ladder = scene.team.task is :stepping(ahead) and scene.seen.has_ladder(ahead)
+      doing = if is_on_ladder { "is crossing a ladder." } else { begun }
+      expect tell(scene.team, scene.seen).cut_text("Dome Camp, ").1 == doing
+      heard.add(doing)
+    }
+  }
+
+  // That's every caption but those of a rest and a haul.
+  expect heard.size == 6
 }
