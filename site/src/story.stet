@@ -26,9 +26,10 @@ fn activity(team: Party, seen: Surface) -> Str {
     :resting => "is resting in camp"
     :hauling => "is hauling its leader out"
     :waiting => "is waiting for a way ahead"
-    :probing(cell) if seen.freshness(cell) > 0 => "is probing a track that it doesn't trust"
+    :probing(_) if team.reading == :doubtful_track => "is probing a track that it doesn't trust"
     :stepping(cell) if seen.has_ladder(cell) => "is crossing a ladder"
-    :stepping(_) if team.is_trusting => "is trusting the footprints ahead"
+    :stepping(_) if team.reading == :ladder => "is finishing a step without its ladder"
+    :stepping(_) if team.reading == :trusted => "is trusting the footprints ahead"
     :probing(_) | :stepping(_) => "is probing its way, a step at a time"
   }
 }

@@ -70,9 +70,9 @@ test "a new order changes nothing that's said of the step that's under way" {
   }
 }
 
-// Other parties, the snow and the viewer's ladders change a cell that's near the party.
+// Other parties, the snow and the viewer's ladders change the cell ahead, or one beside that.
 fn Scene.meddle(edit self, edit rng: Rng) {
-  near = grid.around(@team.at, 1)
+  near = grid.around(@team.touched_cell(), 1)
   spot = if rng.below(2) == 0 { @team.touched_cell() } else { near[rng.below(near.size)] }
   match rng.below(6) {
     0 => @seen.leave_track(spot)
@@ -93,7 +93,7 @@ fn Scene.as_it_began(self, order: Order, has_probed: Bool) -> Text {
     :stepping(ahead) if @team.navigator.trusts(@seen, ahead, order) =>
       "is trusting the footprints ahead."
     :stepping(_) => "is finishing a step without its ladder."
-    else => "is waiting for a way ahead."
+    else => panic("a lone party on sound snow never stops")
   }
 }
 
@@ -119,6 +119,6 @@ test "a probe or a step is told by how it began, whatever then happens to the sn
     }
   }
 
-  // That's every caption but those of a rest and a haul.
-  expect heard.size == 6
+  // That's every caption but those of a wait, a rest and a haul.
+  expect heard.size == 5
 }

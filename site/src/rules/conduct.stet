@@ -58,14 +58,14 @@ pub spec fn obeys(order: Order, before: Party, after: Party, signs: Surface) -> 
   is_carrying_on = before.task == after.task and before.ticks_left > 0
   if after.task is :probing(cell) | :stepping(cell) {
     if is_carrying_on or before.finishes(:probing(cell)) {
-      after.is_trusting == before.is_trusting
+      after.reading == before.reading
     } else {
       age = signs.now - signs.trodden_at[cell]
       is_recent = age <= oldest_trusted(before.navigator.temperament, order)
       is_trusted = (is_recent or signs.ground[cell] == :camp)
         and not signs.flags.has(cell)
         and not before.doubts.has(cell)
-      after.is_trusting == is_trusted
+      after.is_trusting() == is_trusted
         and (after.task == :stepping(cell)) == (is_trusted or signs.has_ladder(cell))
     }
   }

@@ -251,6 +251,14 @@ fn ordered_at_100(seed: Int, order: Order) -> Expedition {
   trip
 }
 
+test "left alone, glacier 1 has the counts that it has always had" {
+  set_time_limit(3m)
+
+  var trip = Expedition.new(1)
+  expect trip.counts_at(160) == [1264, 1360, 1456, 15, 49]
+  expect trip.counts_at(400)[2] == 3552 and trip.falls == 196
+}
+
 test "Careful brings fewer falls and fewer packs" {
   set_time_limit(3m)
 

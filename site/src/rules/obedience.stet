@@ -20,7 +20,7 @@ pub proof fn an_order_moves_nothing(start: Trial, order: Order, glacier: Ice, wa
   claim identical(ice_after(start, glacier, way), ice_after(other, glacier, way))
   claim identical(this.seen, that.seen) and identical(this.team.navigator, that.team.navigator)
   claim (this.team.at, this.team.load) == (that.team.at, that.team.load)
-  claim if is_busy(start.team, start.seen) { this.team.is_trusting == that.team.is_trusting }
+  claim if is_busy(start.team, start.seen) { this.team.is_trusting() == that.team.is_trusting() }
 }
 
 // Its turn has no choice of step in it. A probe that it had already tried may be given up for one.
@@ -40,16 +40,16 @@ pub proof fn an_order_changes_only_trust(trip: Expedition, order: Order, k: Size
 
   spec (this, that) = (trip.after_turn(k), under(order, trip).after_turn(k))
 
-  require this.parties[k].is_trusting == that.parties[k].is_trusting
+  require this.parties[k].is_trusting() == that.parties[k].is_trusting()
 
   claim this.differs_only_in_order(that)
 
   // The party's own part of the turn comes first, and the rest follows from that.
   (own, glacier, way) = (trial_of(trip, k), trip.glacier, trip.chart_of(k))
   an_order_moves_nothing(own, order, glacier, way)
-  prove this.parties[k].is_trusting == after_tick(own, glacier, way).team.is_trusting
-  prove that.parties[k].is_trusting
-    == after_tick(Trial { ..own, order }, glacier, way).team.is_trusting
+  prove this.parties[k].is_trusting() == after_tick(own, glacier, way).team.is_trusting()
+  prove that.parties[k].is_trusting()
+    == after_tick(Trial { ..own, order }, glacier, way).team.is_trusting()
   same_trust_same_party(own, order, glacier, way)
   prove identical(this.glacier, that.glacier)
   prove identical(this.seen.is_hole, that.seen.is_hole)
@@ -68,7 +68,7 @@ proof fn same_trust_same_party(start: Trial, order: Order, glacier: Ice, way: Ch
 
   spec (this, that) = (after_tick(start, glacier, way), after_tick(other, glacier, way))
 
-  require this.team.is_trusting == that.team.is_trusting
+  require this.team.is_trusting() == that.team.is_trusting()
 
   claim identical(this.team, that.team)
 }

@@ -17,10 +17,13 @@ pub type Load = Int where 0 <= it <= rope_size
 
 pub type Task = resting | waiting | probing(Cell) | stepping(Cell) | hauling
 
+// What a party made of the cell that it chose. It steps onto the first two, and probes the others.
+pub type Reading = trusted | ladder | doubtful_track | no_track
+
 // `anchor` is the last firm ice that the party stood on, which is where the rope holds in a fall.
 // `doubts` are the cells that its own probe has found too weak, and `tried` are those of them that
 // it has probed since it last moved. The task takes `duration` ticks in all, and `ticks_left` more.
-// `is_trusting` is whether it trusted the snow ahead when it last chose a step.
+// `reading` is of the cell ahead, as that was when it last chose a step.
 pub type Party {
   pub readonly at: Cell,
   pub readonly anchor: Cell,
@@ -31,7 +34,7 @@ pub type Party {
   pub readonly task: Task = :waiting,
   pub readonly duration: Size = 1,
   pub readonly ticks_left: Size = 0,
-  pub readonly is_trusting: Bool = false,
+  pub readonly reading: Reading = :no_track,
 }
   claim if @task == :hauling { @ticks_left < 9 * surface.ticks_per_second }
   // It probes or steps only on a cell beside its own.
@@ -55,6 +58,7 @@ pub spec fn Party.fits(self, glacier: Ice) -> Bool {
 }
 
 pub fn Party.is_hauling(self) -> Bool { @task == :hauling }
+pub spec fn Party.is_trusting(self) -> Bool { @reading == :trusted }
 
 // Its next turn is the last of this task.
 pub spec fn Party.finishes(self, task: Task) -> Bool { @task == task and @ticks_left == 0 }
@@ -160,14 +164,20 @@ fn Party.decide(edit self, edit seen: Surface, way: Chart, order: Order) {
   next = @navigator.choose(@at, seen, way, doubts: @doubts, ruled_out: ruled_out)
     else return @begin(:waiting, 3)
   seen.stand(next, @navigator.stream())
-  @is_trusting = @navigator.trusts(seen, next, order) and not @doubts.has(next)
-  if seen.has_ladder(next) or @is_trusting {
+  @reading = @read_signs(next, seen, order)
+  if @reading is :trusted | :ladder {
     @begin_step(next)
   } else if @may_probe(next, seen) {
     @begin(:probing(next), probing_ticks)
   } else {
     @begin(:waiting, 3)
   }
+}
+
+fn Party.read_signs(self, cell: Cell, seen: Surface, order: Order) -> Reading {
+  if @navigator.trusts(seen, cell, order) and not @doubts.has(cell) { return :trusted }
+  if seen.has_ladder(cell) { return :ladder }
+  if seen.freshness(cell) > 0 { :doubtful_track } else { :no_track }
 }
 
 fn Party.may_probe(self, cell: Cell, seen: Surface) -> Bool {
