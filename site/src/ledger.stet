@@ -27,7 +27,12 @@ pub view Ledger(counts: Tally, children: view()) {
         <span style.flex-grow={counts.delivered}></span>
       </div>
     </section>
-    <section class="panel falls" class.alarm={counts.on_the_rope > 0} aria-label="Falls" on.wheel={viewpoint.turn_wheel(event)}>
+    <section
+      class="panel falls"
+      class.alarm={counts.on_the_rope > 0}
+      aria-label="Falls"
+      on.wheel={viewpoint.turn_wheel(event)}
+    >
       <dl>
         <Figure label="Hauling out" count={counts.on_the_rope}/>
         <Figure label="Rescued" count={counts.rescued}/>

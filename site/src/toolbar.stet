@@ -13,7 +13,9 @@ pub view Toolbar() {
         <b class="strong">"strong"</b>" "<b class="worn">"worn"</b>" "<b class="weak">"too weak"</b>
       </p>
     }
-    <p class="hint panel" on.wheel={viewpoint.turn_wheel(event)}>{viewpoint.caption else controls.tool.hint}</p>
+    <p class="hint panel" on.wheel={viewpoint.turn_wheel(event)}>
+      {viewpoint.caption else controls.tool.hint}
+    </p>
     <div class="toolbar panel">
       <div class="segmented" role="group" aria-label="Tool">
         for tool in Tool.all { <ToolButton tool={tool}/> }
