@@ -51,7 +51,8 @@ pub spec fn probes_or_follows(before: Party, after: Party, found: Ice, signs: Su
 }
 
 // When it chooses a cell, it steps there with no probe just if there's a ladder or it trusts the
-// snow. It never trusts snow that's flagged, or that its own probe has found too weak.
+// snow. It never trusts snow that's flagged, or that its own probe has found too weak. It keeps its
+// reading of the cell until it has finished with it.
 pub spec fn obeys(order: Order, before: Party, after: Party, signs: Surface) -> Bool {
   opaque
 
@@ -65,7 +66,10 @@ pub spec fn obeys(order: Order, before: Party, after: Party, signs: Surface) -> 
       is_trusted = (is_recent or signs.ground[cell] == :camp)
         and not signs.flags.has(cell)
         and not before.doubts.has(cell)
+      is_tracked = age <= 495 or signs.ground[cell] == :camp
       after.is_trusting() == is_trusted
+        and (after.reading == :ladder) == (signs.has_ladder(cell) and not is_trusted)
+        and (after.task == :stepping(cell) or (after.reading == :doubtful_track) == is_tracked)
         and (after.task == :stepping(cell)) == (is_trusted or signs.has_ladder(cell))
     }
   }
