@@ -3,11 +3,14 @@
 @palette { color: #1673c7; gray: cool }
 
 html, body { margin: 0; height: 100%; overflow: hidden; background: #dfe7f5; }
-main { position: fixed; inset: 0; overflow: clip; user-select: none; -webkit-user-select: none; }
+main { position: fixed; inset: 0; display: flex; flex-direction: column; padding: 8px; overflow: clip; user-select: none; -webkit-user-select: none; }
 canvas { position: absolute; inset: 0; width: 100%; height: 100%; touch-action: none; outline-offset: -2px; }
 
 canvas { cursor: crosshair; }
 canvas.tool-look { cursor: grab; }
+
+/* The clearing is what the panels above and below it leave of the window. */
+.clearing { flex: 1; pointer-events: none; }
 
 .notice { position: absolute; inset: 45% 1rem auto; text-align: center; color: #17304f; }
 
@@ -23,13 +26,13 @@ canvas.tool-look { cursor: grab; }
 
 .ledger h1, .ledger section, .hint { touch-action: none; }
 
-.dock { position: absolute; inset: auto 8px 8px; display: grid; justify-items: center; gap: 6px; pointer-events: none; }
+.dock { position: relative; order: 1; flex: none; display: grid; place-items: center; align-content: end; row-gap: 6px; pointer-events: none; }
 .hint { margin: 0; padding: 3px 12px; font-size: 13px; text-align: center; }
 .toolbar { display: flex; gap: 8px; padding: 5px; }
 .toolbar .segmented { background: none; }
 .toolbar [aria-pressed=true] { color: #0c182c; background: #e4eefb; }
 
-.ledger { position: absolute; inset: 8px 8px auto; display: flex; flex-wrap: wrap; gap: 6px; align-items: start; pointer-events: none; }
+.ledger { position: relative; min-height: 0; display: flex; flex-wrap: wrap; gap: 6px; align-items: start; align-content: start; pointer-events: none; }
 .ledger h1 { margin: 0 auto 0 0; padding: 8px 14px; font: italic 500 19px/1.3 Georgia, "Times New Roman", serif; letter-spacing: 0.01em; }
 .ledger section { padding: 5px 12px 7px; }
 .ledger dl { display: flex; gap: 14px; margin: 0; }
@@ -102,10 +105,28 @@ canvas.tool-look { cursor: grab; }
 
 /* The zoom buttons keep to the corner, which camera.stet leaves clear of the camps, and the toolbar
    makes room for them. On a phone they go above it, and between the camps if they can't go below. */
-.zoom { position: absolute; right: 0; bottom: 0; }
-@media (480px <= width < 900px) { .toolbar { margin-right: 112px; gap: 0; } }
-@media (width < 480px) { .zoom { bottom: 130px; } .camp { padding: 0 5px; font-size: 10px; } }
-@media (width < 480px) and (height < 580px) { .zoom { right: calc(50% - 60px); } }
+@media (width >= 480px) {
+  .zoom { position: absolute; right: 0; bottom: 0; }
+  .dock { grid-template-columns: minmax(0, 1fr) auto minmax(112px, 1fr); }
+  .hint { grid-column: 1 / -1; }
+  .toolbar { grid-column: 2; flex-wrap: wrap; justify-content: center; }
+}
+
+@media (width < 480px) {
+  .zoom { position: relative; margin: 40px -8px 0 auto; }
+  .dock { min-height: 122px; }
+  .camp { padding: 0 5px; font-size: 10px; }
+}
+
+@media (width < 480px) and (height < 580px) { .zoom { margin-right: calc(50% - 60px); } }
+@media (width < 900px) { .toolbar { gap: 0; } }
+
+/* The buttons are larger for a finger, so there's less room for their names. */
+@media (pointer: coarse) and (680px < width < 940px) {
+  .toolbar { gap: 0; }
+  .toolbar button { padding-inline: 8px; }
+  .toolbar > button .wide-only { display: none; }
+}
 
 /* The logbook hangs below the counts. */
 .logbook { order: 1; flex-basis: 100%; display: grid; grid-template-columns: 236px 1fr; gap: 4px 16px; padding: 6px 14px 4px 10px; font-size: 12px; background: rgb(12 24 44 / 0.96); }

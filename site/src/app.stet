@@ -105,6 +105,7 @@ view Page() {
     } else if @has_gpu != false {
       <p class="notice">"Roping up…"</p>
     }
+    <div class="clearing"></div>
     <toolbar.Toolbar/>
     <div class="zoom">
       <buttons.Buttons

@@ -1,6 +1,6 @@
 // Whether the panels, the buttons and a followed party are clear of each other.
 import random
-import test_tabs { BoundingBox, css }
+import test_tabs { BoundingBox, css, wait }
 import ./looking { Viewer, open }
 import ./revisiting { press }
 
@@ -24,6 +24,9 @@ test "on a touch screen, a tap on Help or Logbook doesn't land on a zoom button"
     camps = page.tab.bounding_boxes(css(".camp"))
     tap(page, "Help")
     page.tab.click("Close")
+
+    // Close may be just where Logbook is, and a press there too soon would count as a double one.
+    wait(1s)
     tap(page, "Logbook")
     expect page.tab.count(css(".logbook")) == 1 and page.tab.bounding_boxes(css(".camp")) == camps
     tap(page, "Logbook")
