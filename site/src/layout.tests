@@ -1,8 +1,13 @@
 // Whether the panels, the buttons and a followed party are clear of each other.
 import random
 import test_tabs { BoundingBox, css, wait }
-import ./looking { Viewer, open }
-import ./revisiting { press }
+import ./logbook
+import ./looking { Viewer, open, twin }
+import ./plot { Plot }
+import ./revisiting { in_the_past, notice, press, shown_second }
+import ./rules/party { rope_size }
+import ./rules/valley { Camp }
+import ./world { World }
 
 with test_tabs
 
@@ -74,5 +79,62 @@ test "in any window, with a mouse or a touch screen, no panel or button covers a
   for size in windows() {
     page.resize(size.0, size.1)
     expect (size, out_of_place(page)) == (size, [])
+  }
+}
+
+// ## With the strip open
+
+// The top and bottom of the tallest band across the window that has no panel or button in it.
+fn clear_band(page: Viewer) -> (F64, F64) {
+  boxes = page.tab.bounding_boxes(css(".panel, button"))
+  bands = boxes.filter_map(upper => {
+    top = upper.y + upper.height
+    (top, try boxes.filter(box => box.y + box.height > top).map(box => box.y).min())
+  })
+
+  bands.max_by(((top, bottom)) => (bottom - top).ordered_bits()) else panic("there's only one row")
+}
+
+// The camps' labels tell where the camera is.
+fn is_in_clear_band(page: Viewer, shown: World, party: Int) -> Bool {
+  (labels, (top, bottom)) = (page.tab.bounding_boxes(css(".camp")), clear_band(page))
+  (north, south) = (Camp.north_depot.place().y + 9.0, Camp.south_depot.place().y + 9.0)
+  scale = (labels[1].y - labels[0].y) / F64(south - north)
+  List
+    .filled_by(rope_size, k => shown.ropes[party].place(k, shown.unspent))
+    .all(place => top < labels[0].y + F64(place.y - north) * scale < bottom)
+}
+
+fn faller_at(second: Int) -> Int {
+  Plot.of(logbook.opened_at(second + 1).current, second).falls[0].party
+}
+
+test "on a small phone, a red mark's fall can be watched, and Now can be pressed" {
+  set_time_limit(20m)
+
+  has_finger = each(false, true)
+  var page = open("/?second=280", has_touch_screen: has_finger)
+  (party, start) = (faller_at(166), twin(163))
+  press(page, "Logbook")
+  for size in [(568, 320), (640, 360), (667, 375), (320, 568)] {
+    page.resize(size.0, size.1)
+    page.press_middle(page.tab.bounding_box("Fall at second 166"), has_finger)
+    expect shown_second(page) == 163 and notice(page) == [in_the_past]
+
+    var shown = copy start
+    page.tab.set_frame_rate(20)
+    page.tab.click("Play")
+    for _ in 0..6 {
+      wait(1s)
+      shown.advance(1.0)
+      expect (size, out_of_place(page)) == (size, [])
+      expect (size, is_in_clear_band(page, shown, party)) == (size, true)
+    }
+
+    expect page.tab.has_text(css(".hint"), "is hauling its leader out.")
+    page.tab.set_frame_rate(60)
+    wait(50ms)
+    page.press_middle(page.tab.bounding_box("Now"), has_finger)
+    expect shown_second(page) == 280 and notice(page) == []
   }
 }
