@@ -4,7 +4,7 @@ import test_tabs { BoundingBox, css, wait }
 import ./logbook
 import ./looking { Viewer, open, twin }
 import ./plot { Plot }
-import ./revisiting { in_the_past, notice, press, shown_second }
+import ./revisiting { click_on, in_the_past, notice, press, press_keys, shown_second }
 import ./rules/party { rope_size }
 import ./rules/valley { Camp }
 import ./world { World }
@@ -78,7 +78,10 @@ test "in any window, with a mouse or a touch screen, no panel or button covers a
   press(page, "Hidden bridges")
   for size in windows() {
     page.resize(size.0, size.1)
-    expect (size, out_of_place(page)) == (size, [])
+    for _ in 0..2 {
+      expect (size, out_of_place(page)) == (size, [])
+      page.tab.press("o")
+    }
   }
 }
 
@@ -136,5 +139,51 @@ test "on a small phone, a red mark's fall can be watched, and Now can be pressed
     wait(50ms)
     page.press_middle(page.tab.bounding_box("Now"), has_finger)
     expect shown_second(page) == 280 and notice(page) == []
+  }
+}
+
+// A party with the longest kind of caption, as far as can be from the glacier's middle row.
+fn awkward_party(shown: World) -> Int {
+  shown.ropes
+      .filter(line => {
+        team = shown.trip.parties[line.number]
+        team.load > 0 and team.task is :probing(_) and team.reading == :doubtful_track
+      })
+      .min_by(line => line.place(0, 0.0).y.ordered_bits())?.number
+    else panic("nobody distrusts a track")
+}
+
+test "in any window in the past, all is clear, with a band of glacier for the followed party" {
+  set_time_limit(20m)
+
+  var page = open("/?second=280", has_touch_screen: each(false, true))
+  shown = twin(100)
+  party = awkward_party(shown)
+  press(page, "Logbook")
+  click_on(page, 110)
+  for button in ["Try again", "Back 10 seconds", "Hidden bridges"] { press(page, button) }
+  page.zoom_in(shown.ropes[party].place(0, 0.0))
+  page.touch("Look", shown.ropes[party].place(0, 0.0))
+  needed = ".ledger dd, .orders b, .chart, .axis > span, .comparison, .past p, .hint, button"
+  said = page.tab.texts(css(needed))
+  expect page.tab.has_text(css(".hint"), "doesn't trust") and notice(page) == [in_the_past]
+  for k, size in windows() {
+    page.resize(size.0, size.1)
+    (top, bottom) = clear_band(page)
+    expect (size, out_of_place(page)) == (size, []) and (size, bottom - top >= 50.0) == (size, true)
+    expect (size, page.tab.texts(css(needed)).size) == (size, said.size)
+
+    // The wheel takes the view as far out as it goes, or as far in, and the party stays followed.
+    page.tab.point_at(css("canvas"), 100.0, (top + bottom) / 2.0)
+    for _ in 0..3 {
+      page.tab.scroll_by(css("canvas"), 0.0, if k % 2 == 0 { 900.0 } else { -900.0 })
+    }
+
+    wait(20ms)
+    expect (size, is_in_clear_band(page, shown, party)) == (size, true)
+
+    page.tab.press("o")
+    expect (size, out_of_place(page)) == (size, [])
+    page.tab.press("o")
   }
 }
