@@ -10,9 +10,8 @@ canvas { cursor: crosshair; }
 canvas.tool-look { cursor: grab; }
 
 /* The clearing is what the panels above and below it leave of the window. */
-.clearing { flex: 1; pointer-events: none; }
-
-.notice { position: absolute; inset: 45% 1rem auto; text-align: center; color: #17304f; }
+.clearing { flex: 1; display: grid; align-content: center; pointer-events: none; }
+.notice { position: relative; margin: 0; text-align: center; color: #17304f; }
 
 /* What's between the panels lets a press through to the glacier, and no panel does. */
 .panel {
@@ -28,6 +27,7 @@ canvas.tool-look { cursor: grab; }
 
 .dock { position: relative; order: 1; flex: none; display: grid; place-items: center; align-content: end; row-gap: 6px; pointer-events: none; }
 .hint { margin: 0; padding: 3px 12px; font-size: 13px; text-align: center; }
+.hint b { white-space: nowrap; }
 .toolbar { display: flex; gap: 8px; padding: 5px; }
 .toolbar .segmented { background: none; }
 .toolbar [aria-pressed=true] { color: #0c182c; background: #e4eefb; }
@@ -120,6 +120,8 @@ canvas.tool-look { cursor: grab; }
 
 @media (width < 480px) and (height < 580px) { .zoom { margin-right: calc(50% - 60px); } }
 @media (width < 900px) { .toolbar { gap: 0; } }
+@media (680px < width < 820px) { .toolbar button { padding-inline: 8px; } }
+@media (height < 380px) { .toolbar { padding: 2px; } }
 
 /* The buttons are larger for a finger, so there's less room for their names. */
 @media (pointer: coarse) and (680px < width < 940px) {
@@ -189,4 +191,40 @@ canvas.tool-look { cursor: grab; }
   .logbook :is(.advice, .comparison) { min-height: 2.5em; }
   .chart { --bars: 38px; --falls: 26px; }
   .legend { gap: 0 5px; font-size: 10px; }
+}
+
+/* In a small window, the panels close up to leave a band of glacier between the logbook and the
+   caption. If it's low and wide, the title goes too, and the strip and the notice spread sideways. */
+@media (width <= 680px) and (height < 740px), (width < 820px) and (height < 480px), (height < 380px) {
+  .crowded {
+    padding-top: 4px;
+
+    .ledger { gap: 3px; }
+    .dock { row-gap: 3px; }
+    .ledger section { padding: 2px 5px 4px; border-radius: 9px; }
+    .ledger dl { column-gap: clamp(5px, 4vw - 8px, 14px); }
+    .ledger dd { font-size: 14px; }
+    .shares { margin-top: 1px; }
+    .falls { align-self: stretch; }
+    .falls button { width: 28px; min-width: 0; height: 30px; min-height: 0; margin-inline: -2px -3px; }
+    .small { height: 30px; min-height: 0; font-size: 13px; }
+    .logbook { gap: 3px 10px; padding: 4px 10px 1px 8px; }
+    .advice, .legend { display: none; }
+    .logbook .comparison { min-height: 0; margin-top: 1px; font-size: 11px; line-height: 1.2; }
+    .chart { --bars: 24px; --falls: 18px; }
+    .bar b { font-size: 9px; }
+    .axis { line-height: 14px; }
+    .past { padding: 2px 3px 2px 8px; border-radius: 9px; }
+    .past p { line-height: 1.2; }
+    .hint { padding: 1px 8px; font-size: 12px; line-height: 15px; }
+
+    @media (width >= 568px) {
+      h1 { display: none; }
+      .ledger { justify-content: end; }
+      .orders > button { min-height: 37px; padding-block: 1px; align-content: center; }
+      .logbook { grid-template-columns: 236px 1fr; }
+      .chart { --bars: 22px; --falls: 14px; }
+      .past strong { display: inline; }
+    }
+  }
 }

@@ -2,6 +2,7 @@
 import browser
 import gpu
 import graphics
+import page
 import shading { vec2 }
 import extra/zoomable/buttons
 import widgets/tooltips
@@ -67,6 +68,10 @@ fn show_while_gpu_lasts(edit book: Logbook, canvas: HTMLCanvasElement) {
     @counts = Tally.of(book.shown.trip)
     rewind.keep_up(book)
     viewpoint.keep_up(book.shown, seconds)
+    if rewind.is_open and page.rect(".clearing") is some(clearing) {
+      viewpoint.keep_party_in(clearing, book.shown)
+    }
+
     picture.follow(book.shown, seconds)
     picture.draw(canvas, book.shown, controls.sight(book.shown))
 
@@ -81,7 +86,11 @@ fn show_while_gpu_lasts(edit book: Logbook, canvas: HTMLCanvasElement) {
 }
 
 view Page() {
-  <main class="dark" on.keydown={help.press(event)}>
+  <main
+    class="dark"
+    class.crowded={rewind.is_open or rewind.is_past}
+    on.keydown={help.press(event)}
+  >
     <canvas
       role="img"
       aria-label="A glacier seen from above, where roped parties ferry supplies between blue crevasses. The arrow keys move the view, and Enter uses the tool in the middle of it."
@@ -102,10 +111,14 @@ view Page() {
     if @counts is some(counts) {
       <ledger.CampLabels counts={counts}/>
       <ledger.Ledger counts={counts}><strip.Strip/><strip.PastNotice/></ledger.Ledger>
-    } else if @has_gpu != false {
-      <p class="notice">"Roping up…"</p>
     }
-    <div class="clearing"></div>
+    <div class="clearing">
+      if @has_gpu == false {
+        <p class="notice">"This page needs WebGPU."</p>
+      } else if @counts is none {
+        <p class="notice">"Roping up…"</p>
+      }
+    </div>
     <toolbar.Toolbar/>
     <div class="zoom">
       <buttons.Buttons
@@ -114,7 +127,6 @@ view Page() {
         on.zoom={viewpoint.zoom_by(value)}
       />
     </div>
-    if @has_gpu == false { <p class="notice">"This page needs WebGPU."</p> }
     <help.Help next_glacier={@seed % last_glacier + 1}/>
     <tooltips.Tooltips/>
   </main>

@@ -85,6 +85,20 @@ pub fn Camera.look_at(edit self, place: Vec2) {
   @center = place.max(scenery.top_left + half).min(scenery.top_left + scenery.size - half)
 }
 
+// A part of the valley in cells, or of the window in pixels. It `reach`es this far to each side.
+pub data Area { middle: Vec2, reach: Vec2 }
+
+// Moves the view as little as it can to bring a subject into a clearing in the window, with a
+// `border` of this many cells if there's room. It backs away if the subject wouldn't fit, and may
+// look past the scenery's edge.
+pub fn Camera.keep_in(edit self, clearing: Area, subject: Area, border: F32) {
+  fit = clearing.reach / subject.reach / @covering_scale()
+  @zoom = min(@zoom, max(min(fit.x, fit.y), @widest_zoom()))
+  slack = (clearing.reach / @pixels_per_cell() - subject.reach - border).max(Vec2.zero())
+  astray = subject.middle - @place_under(clearing.middle)
+  @center += astray - astray.min(slack).max(-slack)
+}
+
 test "zooming keeps the same place under the pointer" {
   var lens = Camera.new()
   point = vec2(900.0, 200.0)
@@ -138,4 +152,35 @@ test "a phone that's showing all of the camps still does when it's turned" {
     lens.resize(window)
     expect lens.is_showing_all()
   }
+}
+
+test "wherever the view was, a subject is brought wholly into a clearing, and then left there" (
+  drags: [(i16, i16, u8)],
+  place: (u8, u8),
+  cells: (u8, u8),
+  top: u8,
+  height: u8,
+) {
+  var lens = Camera.new()
+  lens.resize(vec2(568.0, 568.0))
+  for (x, y, tenths) in drags {
+    lens.drag(Vec2.zero(), vec2(F32(x), F32(y)), F32(tenths) / 10.0)
+  }
+
+  reach = vec2(276.0, 25.0 + F32(height) / 2.0)
+  clearing = Area { middle: vec2(8.0, F32(top)) + reach, reach }
+  subject = Area {
+    middle: vec2(F32(place.0), F32(place.1)),
+    reach: vec2(F32(cells.0), F32(cells.1)) / 40.0 + 0.4,
+  }
+
+  lens.keep_in(clearing, subject, 1.5)
+  for corner in [subject.middle - subject.reach, subject.middle + subject.reach] {
+    beyond = (lens.point_over(corner) - clearing.middle).abs() - clearing.reach
+    expect max(beyond.x, beyond.y) < 0.1
+  }
+
+  var again = copy lens
+  again.keep_in(clearing, subject, 1.5)
+  expect again.zoom == lens.zoom and (again.center - lens.center).length() < 0.001
 }

@@ -4,7 +4,7 @@ import test_tabs { BoundingBox, css, wait }
 import ./logbook
 import ./looking { Viewer, open, twin }
 import ./plot { Plot }
-import ./revisiting { click_on, in_the_past, notice, press, press_keys, shown_second }
+import ./revisiting { click_on, in_the_past, notice, press, shown_second }
 import ./rules/party { rope_size }
 import ./rules/valley { Camp }
 import ./world { World }
@@ -165,6 +165,7 @@ test "in any window in the past, all is clear, with a band of glacier for the fo
   page.zoom_in(shown.ropes[party].place(0, 0.0))
   page.touch("Look", shown.ropes[party].place(0, 0.0))
   needed = ".ledger dd, .orders b, .chart, .axis > span, .comparison, .past p, .hint, button"
+  red_marks = css(".chart button")
   said = page.tab.texts(css(needed))
   expect page.tab.has_text(css(".hint"), "doesn't trust") and notice(page) == [in_the_past]
   for k, size in windows() {
@@ -172,6 +173,8 @@ test "in any window in the past, all is clear, with a band of glacier for the fo
     (top, bottom) = clear_band(page)
     expect (size, out_of_place(page)) == (size, []) and (size, bottom - top >= 50.0) == (size, true)
     expect (size, page.tab.texts(css(needed)).size) == (size, said.size)
+    (chart, mark) = (page.tab.bounding_box(css(".chart")), page.tab.bounding_boxes(red_marks)[1])
+    expect holds(chart, mark)
 
     // The wheel takes the view as far out as it goes, or as far in, and the party stays followed.
     page.tab.point_at(css("canvas"), 100.0, (top + bottom) / 2.0)

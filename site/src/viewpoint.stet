@@ -1,11 +1,16 @@
 // The page's camera, and the party that it's following, if any.
+import page { Rect }
 import shading { Vec2, exp, vec2 }
 import extra/gestures { Motion }
-import ./camera { Camera }
+import ./camera { Area, Camera }
+import ./rules/party { rope_size }
 import ./story
 import ./world { World }
 
 const following_zoom: F32 = 6.0
+
+// In cells. A climber is drawn no further than this from its place.
+const climber_reach: F32 = 0.4
 
 pub var lens = Camera.new()
 pub var followed: Int? = none
@@ -40,6 +45,22 @@ pub fn keep_up(shown: World, seconds: F32) {
   }
 
   @lens.look_at(@lens.center.mix(shown.ropes[k].place(1, shown.unspent), ease))
+}
+
+// The open strip may cover the middle of the window, where a followed party would otherwise be.
+pub fn keep_party_in(clearing: Rect, shown: World) {
+  line = shown.ropes[@followed else return]
+  var low = line.place(0, shown.unspent), high = low
+  for k in 1..rope_size {
+    (low, high) = (low.min(line.place(k, shown.unspent)), high.max(line.place(k, shown.unspent)))
+  }
+
+  reach = vec2(F32(clearing.width), F32(clearing.height)) / 2.0
+  @lens.keep_in(
+    Area { middle: vec2(F32(clearing.x), F32(clearing.y)) + reach, reach },
+    Area { middle: low.mix(high, 0.5), reach: (high - low) / 2.0 + climber_reach },
+    border: 1.5,
+  )
 }
 
 pub fn resize(size: Vec2) {

@@ -69,9 +69,10 @@ fn flake(at: Vec2, snowfall: F32) -> F32 {
     * saturate((snowfall * 1.3 - random(seed + 2)) * 6.0)
 }
 
-// Only a view that has backed away beyond the scenery has any of this in it.
+// Only a view that goes beyond the scenery has any of this in it.
 pub fn draw_cloud(edit pass: RenderPass, light: Light) {
-  spare = pass.camera.size - scenery.size
+  corner = pass.camera.top_left - scenery.top_left
+  spare = (corner + pass.camera.size - scenery.size).max(-corner)
   if max(spare.x, spare.y) < 0.01 { return }
   pass.fill_with_alpha(:premultiplied, pixel => {
     place = pixel.position_2d()
