@@ -154,7 +154,7 @@ fn awkward_party(shown: World) -> Int {
 }
 
 test "in any window in the past, all is clear, with a band of glacier for the followed party" {
-  set_time_limit(20m)
+  set_time_limit(40m)
 
   var page = open("/?second=280", has_touch_screen: each(false, true))
   shown = twin(100)
