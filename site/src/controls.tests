@@ -1,6 +1,7 @@
 import random
 import test_tabs { css, wait }
 import ./looking { Color, Viewer, open }
+import ./revisiting { click_on, counts, play_until }
 
 with test_tabs
 
@@ -119,4 +120,18 @@ test "each tool shows and does the same from the keyboard as it does from a mous
   with_mouse = aim_and_hold(key, has_mouse: true)
   expect with_mouse[0] != with_mouse[1]
   expect aim_and_hold(key, has_mouse: false) == with_mouse
+}
+
+test "one press of Enter warms the middle of the view, or brings snow there" {
+  set_time_limit(10m)
+
+  (label, a_minute_later) =
+    each(("Warm", "1,252 1,388 1,440 18 50"), ("Snow", "1,252 1,380 1,448 5 54"))
+  page = open("/")
+  page.tab.click(label)
+  page.tab.press_in(css("canvas"), "enter")
+  page.tab.click("Logbook")
+  play_until(page, 161)
+  click_on(page, 160)
+  expect counts(page).join(" ") == a_minute_later
 }

@@ -34,7 +34,35 @@ test "a tap on a party's last climber follows that party, as a tap on its leader
   expect hint_after_tap(edit page, vec2(96.0, 100.0)) == Tool.look.hint
 }
 
+test "Watch a rescue waits for the next fall and follows it, until Show all is pressed" {
+  set_time_limit(10m)
+
+  page = open("/?second=30")
+  waiting = "Waiting for the next fall. A warm slope will bring one sooner."
+  press_keys(page, ["r"])
+  expect hint(page) == waiting
+  page.tab.click("Play")
+  wait(1050ms)
+  expect hint(page) == waiting
+  wait(3s)
+  expect hint(page) == "A scouting party, taking 4 packs to Ridge Camp, is hauling its leader out."
+  press(page, "Show all")
+  expect hint(page) == Tool.warm.hint
+}
+
 // ## Captions
+
+test "a caption tells of a party that's resting, waiting or probing" {
+  set_time_limit(10m)
+
+  var page = open("/")
+  expect hint_after_tap(edit page, vec2(177.57, 82.69))
+    == "A steady party, bound for South Depot, is resting in camp."
+  expect hint_after_tap(edit page, vec2(114.5, 49.96))
+    == "A bold party, taking 4 packs to Dome Camp, is waiting for a way ahead."
+  expect hint_after_tap(edit page, vec2(86.96, 12.52))
+    == "A scouting party, taking 4 packs to Col Camp, is probing its way, a step at a time."
+}
 
 fn play_and_pick(page: Viewer, second: Int) {
   press(page, "Logbook")

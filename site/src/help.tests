@@ -16,6 +16,14 @@ test "keys choose the tool and the pace" {
   expect pressed(tab) == ["Ladder", "Play"]
 }
 
+test "the key for Pause or Fast goes to that pace, or from it back to Play" {
+  tab = open_tab("/")
+  for (key, pace) in [("p", "Pause"), ("f", "Fast"), ("f", "Play"), ("p", "Pause"), ("p", "Play")] {
+    tab.press(key)
+    expect pressed(tab) == ["Warm", pace]
+  }
+}
+
 test "the help explains the picture, and links to the next glacier" {
   tab = open_tab("/?glacier=7")
   tab.click("Help")

@@ -259,6 +259,17 @@ test "with only a keyboard, a viewer can reach any second or red mark, Try again
   expect shown_second(page) == 79 and notice(page) == [] and comparison(page).size == 1
 }
 
+test "going back to before the helicopter's drop takes its packs away again" {
+  set_time_limit(10m)
+
+  (page, depot) = (open("/?second=172"), css(".camp", showing: "South Depot"))
+  expect counts(page) == ["1,588", "1,396", "1,576", "3", "65"]
+  expect page.tab.texts(depot) == ["South Depot 964"]
+  press_keys(page, ["o", "left"])
+  expect counts(page) == ["1,116", "1,400", "1,564", "3", "65"]
+  expect page.tab.texts(depot) == ["South Depot 488"]
+}
+
 test "a finger can drag along the strip, and tap a red mark" {
   set_time_limit(10m)
 
