@@ -4,7 +4,7 @@ import ./grid { Cell, are_adjacent }
 import ./ice { Ice }
 import ./navigator { Order, Temperament }
 import ./party { Party }
-import ./surface { Surface, ticks_per_second }
+import ./surface { Surface }
 
 // These stay true through the turns of other parties.
 pub spec fn keeps_the_rules(
@@ -39,34 +39,28 @@ pub spec fn goes_step_by_step(before: Party, after: Party, glacier: Ice) -> Bool
       == if has_stepped and glacier.is_firm(after.at) { after.at } else { before.anchor }
 }
 
-// It begins a step only onto a ladder, trodden snow with no flag, or snow that its probe has just
-// found sound. `signs` is the surface as its turn begins.
-pub spec fn probes_or_follows(before: Party, after: Party, found: Ice, signs: Surface) -> Bool {
-  if after.task is :stepping(cell) and not (before.task == after.task and before.ticks_left > 0) {
-    is_trodden = signs.ground[cell] == :camp or signs.track_age(cell) < 50 * ticks_per_second
-    signs.has_ladder(cell)
-      or (is_trodden and not signs.flags.has(cell))
-      or (before.finishes(:probing(cell)) and found.is_sound(cell))
-  }
-}
+// In ticks. No track that's older than this can be seen.
+const oldest_track = 495
 
 // When it chooses a cell, it steps there with no probe just if there's a ladder or it trusts the
-// snow. It never trusts snow that's flagged, or that its own probe has found too weak. It keeps its
-// reading of the cell until it has finished with it.
-pub spec fn obeys(order: Order, before: Party, after: Party, signs: Surface) -> Bool {
+// snow. It never trusts snow that's flagged, or that its own probe has found too weak. After a
+// probe, it steps there only if the snow is sound. It keeps its reading of the cell until it has
+// finished with it. `signs` is the surface as its turn begins.
+pub spec fn obeys(order: Order, before: Party, after: Party, found: Ice, signs: Surface) -> Bool {
   opaque
 
-  is_carrying_on = before.task == after.task and before.ticks_left > 0
   if after.task is :probing(cell) | :stepping(cell) {
-    if is_carrying_on or before.finishes(:probing(cell)) {
+    if before.task == after.task and before.ticks_left > 0 {
       after.reading == before.reading
+    } else if before.finishes(:probing(cell)) {
+      after.reading == before.reading and found.is_sound(cell)
     } else {
       age = signs.now - signs.trodden_at[cell]
       is_recent = age <= oldest_trusted(before.navigator.temperament, order)
       is_trusted = (is_recent or signs.ground[cell] == :camp)
         and not signs.flags.has(cell)
         and not before.doubts.has(cell)
-      is_tracked = age <= 495 or signs.ground[cell] == :camp
+      is_tracked = age <= oldest_track or signs.ground[cell] == :camp
       after.is_trusting() == is_trusted
         and (after.reading == :ladder) == (signs.has_ladder(cell) and not is_trusted)
         and (after.task == :stepping(cell) or (after.reading == :doubtful_track) == is_tracked)
@@ -75,13 +69,13 @@ pub spec fn obeys(order: Order, before: Party, after: Party, signs: Surface) -> 
   }
 }
 
-// In ticks. A track is all but gone at 495.
+// In ticks.
 spec fn oldest_trusted(temperament: Temperament, order: Order) -> Int {
   match (order, temperament) {
     (:careful, _) | (:usual, :wary) => 50
     (:usual, :scout) => 200
     (:usual, :steady) => 250
-    (:hurry, _) | (:usual, :bold) => 495
+    (:hurry, _) | (:usual, :bold) => oldest_track
   }
 }
 

@@ -138,7 +138,6 @@ fn pick_camp(edit rng: Rng, is_depot: Bool) -> Camp {
 pub fn Expedition.tick(edit self) {
   claim identical(self, (old self).at_turn(party_count).after_falls())
   claim every k in 0..party_count { has_kept_the_rules(old self, self, k) }
-  claim every k in 0..party_count { has_probed_or_followed(old self, self, k) }
   claim every k in 0..party_count { has_left_a_warning(old self, self, k) }
   claim @order == old @order and every k in 0..party_count { has_obeyed(old self, self, k) }
   claim every team in @parties { conduct.is_never_left_hanging(team, @glacier, @seen) }
@@ -156,7 +155,6 @@ pub fn Expedition.tick(edit self) {
     }
 
     invariant every moved in 0..k { has_kept_the_rules(old self, self, moved) }
-    invariant every moved in 0..k { has_probed_or_followed(old self, self, moved) }
     invariant every moved in 0..k { has_left_a_warning(old self, self, moved) }
     invariant @order == old @order and every moved in 0..k { has_obeyed(old self, self, moved) }
     invariant opens_only_by_falls(old self, self, k)
@@ -169,10 +167,6 @@ pub fn Expedition.tick(edit self) {
     @move_party(k)
     prove every moved in 0..k { has_kept_the_rules(old self, self, moved) } by {
       outlasts_a_turn(old self, earlier, self, moved, k)
-    }
-
-    prove every moved in 0..k { has_probed_or_followed(old self, self, moved) } by {
-      same_party_same_step(old self, earlier, self, moved)
     }
 
     proof same_loads_same_count(old @parties, earlier.parties, @parties, k)
@@ -202,17 +196,11 @@ spec fn has_kept_the_rules(start: Expedition, now: Expedition, k: Size) -> Bool 
 }
 
 // Party k is judged by the tracks and flags that its own turn found, since later turns add to them.
-spec fn has_probed_or_followed(start: Expedition, now: Expedition, k: Size) -> Bool {
-  require k < party_count
-
-  found = start.at_turn(k)
-  conduct.probes_or_follows(start.parties[k], now.parties[k], found.glacier, found.seen)
-}
-
 spec fn has_obeyed(start: Expedition, now: Expedition, k: Size) -> Bool {
   require k < party_count
 
-  conduct.obeys(start.order, start.parties[k], now.parties[k], start.at_turn(k).seen)
+  found = start.at_turn(k)
+  conduct.obeys(start.order, start.parties[k], now.parties[k], found.glacier, found.seen)
 }
 
 // A new warning still stands, unless snow has already mended the bridge and a probe has found that.
@@ -303,8 +291,8 @@ fn Expedition.move_party(edit self, k: Size) {
   claim conduct.warns_of_its_fall((old @parties)[k], @seen)
   claim conduct.opens_only_by_falling((old @parties)[k], @parties[k], old @glacier, @glacier)
   claim conduct.keeps_the_rules((old @parties)[k], @parties[k], old @glacier, @glacier, @seen)
-  claim conduct.probes_or_follows((old @parties)[k], @parties[k], old @glacier, old @seen)
-  claim conduct.obeys(@order, (old @parties)[k], @parties[k], old @seen) and @order == old @order
+  claim conduct.obeys(@order, (old @parties)[k], @parties[k], old @glacier, old @seen)
+  claim @order == old @order
   claim conduct.leaves_flags_standing((old @parties)[k], old @glacier, old @seen, @seen)
   claim conduct.tracks_what_it_treads(
     (old @parties)[k],

@@ -84,8 +84,7 @@ pub fn Party.tick(edit self, edit glacier: Ice, edit seen: Surface, way: Chart, 
   claim identical(seen.ladders, old seen.ladders) and identical(seen.is_hole, old seen.is_hole)
   claim @load == old @load
   claim conduct.goes_step_by_step(old self, self, glacier)
-  claim conduct.probes_or_follows(old self, self, old glacier, old seen)
-  claim conduct.obeys(order, old self, self, old seen)
+  claim conduct.obeys(order, old self, self, old glacier, old seen)
   claim conduct.heeds_its_probe(old self, self, seen)
   claim conduct.remembers_its_probes(old self, self, old glacier)
   claim conduct.flags_weak_snow(old self, old glacier, seen)

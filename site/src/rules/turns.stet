@@ -87,13 +87,6 @@ proof fn outlasts_a_fall(start: Expedition, earlier: Expedition, now: Expedition
   claim has_kept_the_rules(start, now, k)
 }
 
-proof fn same_party_same_step(start: Expedition, earlier: Expedition, now: Expedition, k: Size) {
-  require k < party_count
-  require has_probed_or_followed(start, earlier, k)
-    and identical(now.parties[k], earlier.parties[k])
-  claim has_probed_or_followed(start, now, k)
-}
-
 proof fn tracks_outlast_a_turn(start: Expedition, earlier: Expedition, now: Expedition, k: Size) {
   require k < party_count
   require is_tracked_only_by_boots(start, earlier, k) and has_the_same_terrain(start, earlier)
