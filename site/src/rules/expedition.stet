@@ -15,7 +15,7 @@ import ./surface { Layout, Surface, ticks_per_second }
 import ./valley { Camp }
 import ./weather { Weather }
 
-part turns
+part promises, turns
 
 pub const party_count = 600
 pub const opening_stock = 1560
@@ -63,6 +63,7 @@ spec fn shows_the_holes(seen: Surface, glacier: Ice) -> Bool {
 }
 
 pub fn load_of(team: Party) -> Int { team.load }
+pub fn Expedition.carried(self) -> Int { @parties.sum(load_of) }
 
 pub fn Expedition.new(seed: Int) -> Expedition {
   // The first surface shows nothing of the ice but its holes, and the first charts are of that.
@@ -134,7 +135,9 @@ fn pick_camp(edit rng: Rng, is_depot: Bool) -> Camp {
   rng.choice(Camp.all.filter(camp => camp.is_depot == is_depot)) else panic("each side has a camp")
 }
 
-// Moves everything on by a tenth of a second.
+// ## A tick
+
+// Moves everything on by a tenth of a second. Its claims are explained and proved in promises.stet.
 pub fn Expedition.tick(edit self) {
   claim identical(self, (old self).at_turn(party_count).after_falls())
   claim every k in 0..party_count { has_kept_the_rules(old self, self, k) }
@@ -147,119 +150,16 @@ pub fn Expedition.tick(edit self) {
 
   @pass_time()
   for k in 0..party_count {
-    // This is what lets the other claims speak of the moment at which each turn began.
-    invariant identical(self, (old self).at_turn(k))
-    invariant every later in k..party_count { identical(@parties[later], (old @parties)[later]) }
-    invariant every moved in 0..k {
-      @glacier.is_no_thicker_than((old self).at_turn(moved).glacier)
-    }
+    invariant (old self).survives_turns(k) and identical(self, (old self).at_turn(k))
 
-    invariant every moved in 0..k { has_kept_the_rules(old self, self, moved) }
-    invariant every moved in 0..k { has_left_a_warning(old self, self, moved) }
-    invariant @order == old @order and every moved in 0..k { has_obeyed(old self, self, moved) }
-    invariant opens_only_by_falls(old self, self, k)
-    invariant every camp: Camp { has_counted_its_packs(old self, self, camp, k) }
-
-    // The weather only ages tracks, and each turn adds at most the one that its party treads.
-    invariant is_tracked_only_by_boots(old self, self, k)
-
-    spec earlier = self
     @move_party(k)
-    prove every moved in 0..k { has_kept_the_rules(old self, self, moved) } by {
-      outlasts_a_turn(old self, earlier, self, moved, k)
-    }
-
-    proof same_loads_same_count(old @parties, earlier.parties, @parties, k)
-    proof tracks_outlast_a_turn(old self, earlier, self, k)
   }
 
-  spec moved_on = self
   @catch_falls()
-  prove every k in 0..party_count { has_kept_the_rules(old self, self, k) } by {
-    outlasts_a_fall(old self, moved_on, self, k)
-  }
-
-  proof same_loads_same_count(old @parties, moved_on.parties, @parties, party_count)
+  proof a_tick_keeps_its_promises(old self)
 }
 
-// Party k has kept the rules since a tick began, and the turns after its own have undone nothing.
-spec fn has_kept_the_rules(start: Expedition, now: Expedition, k: Size) -> Bool {
-  require k < party_count
-
-  conduct.keeps_the_rules(
-    start.parties[k],
-    now.parties[k],
-    start.at_turn(k).glacier,
-    now.glacier,
-    now.seen,
-  )
-}
-
-// Party k is judged by the tracks and flags that its own turn found, since later turns add to them.
-spec fn has_obeyed(start: Expedition, now: Expedition, k: Size) -> Bool {
-  require k < party_count
-
-  found = start.at_turn(k)
-  conduct.obeys(start.order, start.parties[k], now.parties[k], found.glacier, found.seen)
-}
-
-// A new warning still stands, unless snow has already mended the bridge and a probe has found that.
-spec fn has_left_a_warning(start: Expedition, now: Expedition, k: Size) -> Bool {
-  require k < party_count
-
-  hole = start.parties[k].at
-  conduct.warns_of_its_fall(start.parties[k], now.seen)
-    or (start.at_turn(k).glacier.is_sound(hole)
-      and any other in start.parties { other.finishes(:probing(hole)) })
-}
-
-// Each hole that's new since a tick began was dropped by one of the parties that have had their
-// turns.
-spec fn opens_only_by_falls(start: Expedition, now: Expedition, turns: Size) -> Bool {
-  require turns <= party_count
-
-  every cell: Cell {
-    if now.glacier.is_open(cell) and not start.glacier.is_open(cell) {
-      any k in 0..turns {
-        conduct.has_dropped(start.parties[k], now.parties[k], start.at_turn(k).glacier, cell)
-      }
-    }
-  }
-}
-
-// No track has been made or freshened since a tick began, except where one of the parties that have
-// had their turns has stepped on the snow.
-spec fn is_tracked_only_by_boots(start: Expedition, now: Expedition, turns: Size) -> Bool {
-  require turns <= party_count
-
-  every cell: Cell {
-    now.seen.trodden_at[cell] <= start.seen.trodden_at[cell] or any k in 0..turns {
-      conduct.has_trodden(start.parties[k], now.parties[k], start.glacier, start.seen, cell)
-    }
-  }
-}
-
-// A camp's stock has changed only by what the helicopter has brought, and by what the parties that
-// were bound there have handed in or taken.
-spec fn has_counted_its_packs(start: Expedition, now: Expedition, camp: Camp, turns: Size) -> Bool {
-  require turns <= party_count
-
-  handed_in = all_handed_in(start.parties, now.parties, camp, turns)
-  now.books.stock(camp) == start.books.stock(camp) + start.helicopter.packs_due(camp) + handed_in
-}
-
-spec fn all_handed_in(before: [Party], after: [Party], camp: Camp, turns: Size) -> Int {
-  require turns <= before.size and turns <= after.size
-
-  if turns == 0 { return 0 }
-  last = turns - 1
-  all_handed_in(before, after, camp, last) + packs_handed_in(before[last], after[last], camp)
-}
-
-spec fn packs_handed_in(before: Party, after: Party, camp: Camp) -> Int {
-  if before.navigator.route.goal == camp { before.load - after.load } else { 0 }
-}
-
+// The wind, the weather and the helicopter do their work, and a chart may be redrawn.
 fn Expedition.pass_time(edit self) {
   claim every camp: Camp {
     @books.stock(camp) == (old @books).stock(camp) + (old @helicopter).packs_due(camp)
@@ -280,12 +180,7 @@ fn Expedition.pass_time(edit self) {
   }
 }
 
-spec fn has_the_same_terrain(one: Expedition, other: Expedition) -> Bool {
-  identical(one.seen.ladders, other.seen.ladders)
-    and identical(one.seen.ground, other.seen.ground)
-    and identical(one.glacier.span_at, other.glacier.span_at)
-}
-
+// Party k has its turn, and does its business in camp if it has arrived.
 fn Expedition.move_party(edit self, k: Size) {
   claim @glacier.is_no_thicker_than(old @glacier)
   claim conduct.warns_of_its_fall((old @parties)[k], @seen)
@@ -376,6 +271,8 @@ fn show_holes(glacier: Ice, edit seen: Surface) {
   }
 }
 
+// ## The viewer's tools
+
 // Lays a ladder across the crack that's nearest to a place, or lifts one that's already there.
 pub fn Expedition.move_ladder(edit self, place: Vec2) {
   // A tap lifts one ladder at most.
@@ -418,5 +315,3 @@ pub spec fn Expedition.differs_only_in_conditions(self, other: Expedition) -> Bo
   identical(self, Expedition { ..other, sky: @sky, seen: @seen, order: @order })
     and @seen.differs_only_in_ladders(other.seen)
 }
-
-pub fn Expedition.carried(self) -> Int { @parties.sum(load_of) }

@@ -60,14 +60,9 @@ pub proof fn a_tick_tells_nothing(one: Expedition, other: Expedition) {
 
 // No part of its next tick panics.
 spec fn survives_its_tick(trip: Expedition) -> Bool {
-  survives_turns(trip, party_count)
+  trip.survives_turns(party_count)
     and (trip.at_turn(party_count).after_falls() returns _)
     and (trip.after_tick() returns _)
-}
-
-spec fn survives_turns(trip: Expedition, turns: Size) -> Bool {
-  (trip.after_weather() returns _)
-    and every k in 0..turns { trip.at_turn(k).after_turn(k) returns _ }
 }
 
 spec fn reveal_the_same(one: Expedition, other: Expedition, turns: Size) -> Bool {
@@ -99,7 +94,7 @@ spec fn have_the_same_holes(one: Expedition, other: Expedition) -> Bool {
 
 proof fn turns_tell_nothing(one: Expedition, other: Expedition, turns: Size) {
   require turns <= party_count
-  require survives_turns(one, turns) and survives_turns(other, turns)
+  require one.survives_turns(turns) and other.survives_turns(turns)
   require one.looks_like(other) and reveal_the_same(one, other, turns)
   claim one.at_turn(turns).looks_like(other.at_turn(turns))
 
