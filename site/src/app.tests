@@ -3,7 +3,7 @@ import shading { Vec2, fract }
 import test_tabs { css, open_tab, wait }
 import ./looking { Color, open, open_at, twin, twin_when }
 import ./picture/camps
-import ./picture/falls { Fall }
+import ./picture/falls { Puff }
 import ./picture/flags { Pennant }
 import ./picture/ladders as planks { Plank }
 import ./rules/grid
@@ -154,13 +154,13 @@ test "footprints darken the snow where parties have walked" {
   expect tracked.sum() / tracked.size < beside.sum() / beside.size - 12
 }
 
-fn Fall.is_deep(self) -> Bool { 0.25 < @done < 0.45 }
+fn Puff.is_deep(self) -> Bool { 0.25 < @done < 0.45 }
 
 test "a fallen climber hangs in the crevasse, inside a red ring" {
   set_time_limit(10m)
 
-  shown = twin_when(0, it => falls.gather(it).any(Fall.is_deep))
-  fall = falls.gather(shown).first_where(Fall.is_deep) else panic("nobody is down")
+  shown = twin_when(0, it => falls.gather(it).any(Puff.is_deep))
+  fall = falls.gather(shown).first_where(Puff.is_deep) else panic("nobody is down")
   var page = open_at(shown)
   page.zoom_in(fall.at)
   page.draw()

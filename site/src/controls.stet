@@ -20,12 +20,12 @@ pub table Tool | label: Str | hint: Str {
 
 pub table Pace | label: Str | speed: F32 {
   paused       | "Pause"    | 0.0
-  walking      | "Play"     | 1.0
-  hurried      | "Fast"     | 4.0
+  playing      | "Play"     | 1.0
+  fast         | "Fast"     | 4.0
 }
 
 pub var tool = Tool.warm
-pub var pace = if prefers_stillness() { Pace.paused } else { :walking }
+pub var pace = if prefers_stillness() { Pace.paused } else { :playing }
 pub var shows_bridges = false
 
 // Where the pointer is in the window, unless it has left or was a finger that has lifted.

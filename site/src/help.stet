@@ -26,7 +26,7 @@ const commands: List<Command<Shortcut>> = [
   Command { id: :toggle_bridges, label: "Hidden bridges", keys: "b" },
   Command { id: :watch_rescue, label: "Watch a rescue", keys: "r" },
   Command { id: :toggle_pace(:paused), label: "Pause", keys: "p" },
-  Command { id: :toggle_pace(:hurried), label: "Fast", keys: "f" },
+  Command { id: :toggle_pace(:fast), label: "Fast", keys: "f" },
   Command { id: :toggle_logbook, label: "Logbook", keys: "o" },
   Command { id: :explain, label: "Help", keys: "?" },
 ]
@@ -41,7 +41,7 @@ pub fn press(key: KeyEvent) {
   match shortcut {
     :use_tool(tool) => controls.set_tool(tool)
     :give_order(order) => controls.give_order(order)
-    :toggle_pace(pace) => controls.set_pace(if controls.pace == pace { :walking } else { pace })
+    :toggle_pace(pace) => controls.set_pace(if controls.pace == pace { :playing } else { pace })
     :toggle_bridges => controls.toggle_bridges()
     :watch_rescue => viewpoint.watch_rescue()
     :toggle_logbook => rewind.toggle()

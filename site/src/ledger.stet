@@ -29,12 +29,12 @@ pub view Ledger(counts: Tally, children: view()) {
     </section>
     <section
       class="panel falls"
-      class.alarm={counts.on_the_rope > 0}
+      class.alarm={counts.hauling_out > 0}
       aria-label="Falls"
       on.wheel={viewpoint.turn_wheel(event)}
     >
       <dl>
-        <Figure label="Hauling out" count={counts.on_the_rope}/>
+        <Figure label="Hauling out" count={counts.hauling_out}/>
         <Figure label="Rescued" count={counts.rescued}/>
       </dl>
       <button

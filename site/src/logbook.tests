@@ -14,7 +14,7 @@ pub fn opened_at(second: Int) -> Logbook {
 
 fn Logbook.counts(self) -> [Int; 5] {
   tally = Tally.of(@shown.trip)
-  [tally.waiting, tally.carried, tally.delivered, tally.on_the_rope, tally.rescued]
+  [tally.waiting, tally.carried, tally.delivered, tally.hauling_out, tally.rescued]
 }
 
 fn are_same(one: World, other: World) -> Bool {
@@ -412,7 +412,7 @@ test "whatever the viewer does, the world is that of a fresh run with this try's
   expect book.comparison() == model.abandoned.map(earlier => {
     second = min(model.now, earlier.end) / beats_per_second
     (this, that) = (model.script.tally_at(second), earlier.tally_at(second))
-    falls = this.on_the_rope + this.rescued - that.on_the_rope - that.rescued
+    falls = this.hauling_out + this.rescued - that.hauling_out - that.rescued
     Comparison { second, delivered: this.delivered - that.delivered, falls }
   })
 }

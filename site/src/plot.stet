@@ -8,12 +8,12 @@ pub const seconds_per_bar = 10
 // The packs that were delivered between the beginnings of two seconds.
 pub data Bar { key from: Int, to: Int, packs: Int }
 
-// `party` is the first that fell in this second.
-pub data Fall { key second: Int, party: Int }
+// The red mark of a second that had a fall. `party` is the first that fell in it.
+pub data FallMark { key second: Int, party: Int }
 
 pub data Mark { second: Int, kind: Kind }
 
-pub data Plot { bars: List<Bar> = [], falls: List<Fall> = [], marks: List<Mark> = [] }
+pub data Plot { bars: List<Bar> = [], falls: List<FallMark> = [], marks: List<Mark> = [] }
 
 // Bars keep to the clock's tens, so the strip's edge may cut the first. The marks include the
 // second that's under way.
@@ -26,7 +26,7 @@ pub fn Plot.of(record: Diary, oldest: Size) -> Plot {
   }
 
   for second in oldest..=last {
-    if faller_in(record, second) is some(party) { drawn.falls.push(Fall { second, party }) }
+    if faller_in(record, second) is some(party) { drawn.falls.push(FallMark { second, party }) }
     for kind in Kind.all {
       if was_used_in(record, second, kind) { drawn.marks.push(Mark { second, kind }) }
     }

@@ -1,7 +1,7 @@
 // Where in time the page is, and the ways in which the viewer can change that.
 import ./controls
 import ./logbook { Comparison, Logbook }
-import ./plot { Fall, Plot }
+import ./plot { FallMark, Plot }
 import ./viewpoint
 
 pub const seconds_back = 10
@@ -21,7 +21,12 @@ pub var furthest = 0
 pub var current = Plot {}
 pub var abandoned = Plot {}
 pub var comparison: Comparison? = none
-var plotted: (Int, Int, Int)? = none
+
+// The plots change only when one of these does: the present's whole second, the number of falls up
+// to the present, and the number of changes that the viewer has made to the diary.
+data Edition { second: Int, falls: Int, edits: Int }
+
+var plotted: Edition? = none
 
 pub fn toggle() { @is_open = not @is_open }
 
@@ -32,9 +37,10 @@ pub fn keep_up(book: Logbook) {
   if book.comparison() != @comparison { @comparison = book.comparison() }
 
   // Drawing the plots at every frame would slow the page.
-  news = (@present, book.current.entry(book.current.last()).falls, book.edits)
-  if @plotted == news { return }
-  @plotted = news
+  falls = book.current.entry(book.current.last()).falls
+  latest = Edition { second: @present, falls, edits: book.edits }
+  if @plotted == latest { return }
+  @plotted = latest
   @current = Plot.of(book.current, @oldest)
   @abandoned = if book.abandoned is some(record) { Plot.of(record, @oldest) } else { Plot {} }
 }
@@ -46,7 +52,7 @@ pub fn pick(wanted: Int) {
 
 pub fn go_back() { pick(@second - seconds_back) }
 
-pub fn watch(fall: Fall) {
+pub fn watch(fall: FallMark) {
   pick(fall.second - seconds_before_fall)
   viewpoint.follow(fall.party)
 }

@@ -72,7 +72,7 @@ fn World.is_east_of_crack(self, party: Int, climber: Int, hole: Vec2) -> Bool {
 
 fn World.counts(self) -> [Int; 5] {
   counts = Tally.of(@trip)
-  [counts.waiting, counts.carried, counts.delivered, counts.on_the_rope, counts.rescued]
+  [counts.waiting, counts.carried, counts.delivered, counts.hauling_out, counts.rescued]
 }
 
 // Each climber is within a rope's length and a half of the one ahead, and none is on top of

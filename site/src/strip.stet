@@ -3,7 +3,7 @@ import icons { Icon }
 import widgets/list_keys
 import ./controls
 import ./diary { Kind }
-import ./plot { Fall, Plot }
+import ./plot { FallMark, Plot }
 import ./rewind
 
 // A red mark is too thin to aim at, so it can be pressed from this many seconds away.
@@ -179,7 +179,7 @@ view FallButtons() {
 }
 
 // A mark's button goes no more than halfway to the next mark on that side, which is -1 or 1.
-fn button_edge(falls: [Fall], k: Int, side: Int) -> F64 {
+fn button_edge(falls: [FallMark], k: Int, side: Int) -> F64 {
   halfway = falls.get(k + side).map(next => F64((next.second - falls[k].second).abs()) / 2.0)
   F64(falls[k].second) + F64(side) * min(halfway else mark_reach, mark_reach)
 }

@@ -9,7 +9,7 @@ pub data Tally {
   carried: Int,
   delivered: Int,
   supplied: Int,
-  on_the_rope: Int,
+  hauling_out: Int,
   rescued: Int,
   stocks: List<Int>,
   order: Order,
@@ -18,7 +18,7 @@ pub data Tally {
 pub fn Tally.of(trip: Expedition) -> Tally {
   // The three counts that the viewer reads add up to all the packs that there are.
   claim result.waiting + result.carried + result.delivered == result.supplied
-  claim result.on_the_rope + result.rescued == trip.falls
+  claim result.hauling_out + result.rescued == trip.falls
   claim result.order == trip.order
 
   Tally {
@@ -26,7 +26,7 @@ pub fn Tally.of(trip: Expedition) -> Tally {
     carried: trip.carried(),
     delivered: trip.books.delivered.sum(),
     supplied: trip.books.supplied,
-    on_the_rope: trip.falls - trip.rescues,
+    hauling_out: trip.falls - trip.rescues,
     rescued: trip.rescues,
     stocks: Camp.all.map(camp => Int(trip.books.stock(camp))),
     order: trip.order,

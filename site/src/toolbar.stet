@@ -70,8 +70,8 @@ view ToolButton(tool: Tool) {
 view PaceButton(pace: Pace) {
   icon = match pace {
     :paused => icons.pause
-    :walking => icons.play
-    :hurried => icons.fast_forward
+    :playing => icons.play
+    :fast => icons.fast_forward
   }
 
   <button

@@ -11,32 +11,32 @@ import ./shapes { over }
 const reach: F32 = 4.5
 const ring_color = rgb(1.0, 0.06, 0.08)
 
-// `done` is how far the haul has got, from 0 to 1.
-pub data Fall { at: Vec2, done: F32 }
+// The puff of one fall, with its rings. `done` is how far the haul has got, from 0 to 1.
+pub data Puff { at: Vec2, done: F32 }
 
-pub fn gather(shown: World) -> List<Fall> {
-  var falls = List<Fall>()
+pub fn gather(shown: World) -> List<Puff> {
+  var puffs = List<Puff>()
   for k, team in shown.trip.parties {
     if not team.is_hauling() { continue }
-    falls.push(Fall {
+    puffs.push(Puff {
       at: shown.ropes[k].place(0, shown.unspent),
       done: rope.progress(team, shown.unspent),
     })
   }
 
-  falls
+  puffs
 }
 
-pub fn draw(edit pass: RenderPass, falls: gpu.Buffer<Fall>, light: Light) {
+pub fn draw(edit pass: RenderPass, puffs: gpu.Buffer<Puff>, light: Light) {
   pass.draw_quads(
-    falls,
+    puffs,
     :premultiplied,
-    fall => Quad.square(fall.at, reach),
-    (pixel, fall) => fall.color_at(pixel.position_2d(), light),
+    puff => Quad.square(puff.at, reach),
+    (pixel, puff) => puff.color_at(pixel.position_2d(), light),
   )
 }
 
-fn Fall.color_at(self, place: Vec2, light: Light) -> Rgba {
+fn Puff.color_at(self, place: Vec2, light: Light) -> Rgba {
   offset = place - @at
   spread = fract(@done * 4.0)
   ring = light.coverage(
@@ -44,7 +44,7 @@ fn Fall.color_at(self, place: Vec2, light: Light) -> Rgba {
   )
   size = 0.6 + @done.sqrt() * 6.0
   billows = noise(offset * 2.5 / size + @at) * 0.7 + noise(offset * 7.0 / size) * 0.3
-  puff = smoothstep(size, size * 0.3, offset.length() + billows * size * 0.4)
+  snow = smoothstep(size, size * 0.3, offset.length() + billows * size * 0.4)
     * smoothstep(0.25, 0.02, @done)
-  over(ring_color.opaque() * (ring * (1.0 - spread) * 0.8), light.on_level() * 1.12, puff * 0.9)
+  over(ring_color.opaque() * (ring * (1.0 - spread) * 0.8), light.on_level() * 1.12, snow * 0.9)
 }

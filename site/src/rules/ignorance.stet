@@ -19,14 +19,14 @@ pub fn try_both(start: Trial, one: Ice, other: Ice, way: Chart) -> (Trial, Trial
     identical(result.0, result.1)
   }
 
-  (after_tick(start, one, way), after_tick(start, other, way))
+  (after_own_turn(start, one, way), after_own_turn(start, other, way))
 }
 
 spec fn are_alike(one: Ice, other: Ice, cell: Cell) -> Bool {
   one.is_firm(cell) == other.is_firm(cell) and one.thickness(cell) == other.thickness(cell)
 }
 
-pub fn after_tick(take trial: Trial, take glacier: Ice, way: Chart) -> Trial {
+pub fn after_own_turn(take trial: Trial, take glacier: Ice, way: Chart) -> Trial {
   proved require trial.team.fits(glacier)
 
   trial.team.tick(edit glacier, edit trial.seen, way, trial.order)
@@ -134,12 +134,12 @@ proof fn a_turn_tells_nothing(one: Expedition, other: Expedition, k: Size) {
 
 proof fn a_party_learns_nothing(start: Trial, one: Ice, other: Ice, way: Chart) {
   require start.team.fits(one) and start.team.fits(other) and feels_the_same(start.team, one, other)
-  require after_tick(start, one, way) returns _, after_tick(start, other, way) returns _
+  require after_own_turn(start, one, way) returns _, after_own_turn(start, other, way) returns _
   require every cell: Cell {
     ice_after(start, one, way).is_open(cell) == ice_after(start, other, way).is_open(cell)
   }
 
-  claim identical(after_tick(start, one, way), after_tick(start, other, way))
+  claim identical(after_own_turn(start, one, way), after_own_turn(start, other, way))
 }
 
 proof fn falls_tell_nothing(one: Expedition, other: Expedition) {

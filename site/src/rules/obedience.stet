@@ -2,7 +2,7 @@
 import ./chart { Chart }
 import ./expedition { Expedition, party_count }
 import ./ice { Ice }
-import ./ignorance { Trial, after_tick, ice_after, trial_of }
+import ./ignorance { Trial, after_own_turn, ice_after, trial_of }
 import ./navigator { Order }
 import ./party { Party }
 import ./surface { Surface }
@@ -13,10 +13,11 @@ pub proof fn an_order_moves_nothing(start: Trial, order: Order, glacier: Ice, wa
   spec other = Trial { ..start, order }
 
   require start.team.fits(glacier)
-  require after_tick(start, glacier, way) returns _, after_tick(other, glacier, way) returns _
+  require after_own_turn(start, glacier, way) returns _,
+    after_own_turn(other, glacier, way) returns _
   require ice_after(start, glacier, way) returns _, ice_after(other, glacier, way) returns _
 
-  spec (this, that) = (after_tick(start, glacier, way), after_tick(other, glacier, way))
+  spec (this, that) = (after_own_turn(start, glacier, way), after_own_turn(other, glacier, way))
   claim identical(ice_after(start, glacier, way), ice_after(other, glacier, way))
   claim identical(this.seen, that.seen) and identical(this.team.navigator, that.team.navigator)
   claim (this.team.at, this.team.load) == (that.team.at, that.team.load)
@@ -47,9 +48,9 @@ pub proof fn an_order_changes_only_trust(trip: Expedition, order: Order, k: Size
   // The party's own part of the turn comes first, and the rest follows from that.
   (own, glacier, way) = (trial_of(trip, k), trip.glacier, trip.chart_of(k))
   an_order_moves_nothing(own, order, glacier, way)
-  prove this.parties[k].is_trusting() == after_tick(own, glacier, way).team.is_trusting()
+  prove this.parties[k].is_trusting() == after_own_turn(own, glacier, way).team.is_trusting()
   prove that.parties[k].is_trusting()
-    == after_tick(Trial { ..own, order }, glacier, way).team.is_trusting()
+    == after_own_turn(Trial { ..own, order }, glacier, way).team.is_trusting()
   same_trust_same_party(own, order, glacier, way)
   prove identical(this.glacier, that.glacier)
   prove identical(this.seen.is_hole, that.seen.is_hole)
@@ -64,9 +65,10 @@ proof fn same_trust_same_party(start: Trial, order: Order, glacier: Ice, way: Ch
   spec other = Trial { ..start, order }
 
   require start.team.fits(glacier)
-  require after_tick(start, glacier, way) returns _, after_tick(other, glacier, way) returns _
+  require after_own_turn(start, glacier, way) returns _,
+    after_own_turn(other, glacier, way) returns _
 
-  spec (this, that) = (after_tick(start, glacier, way), after_tick(other, glacier, way))
+  spec (this, that) = (after_own_turn(start, glacier, way), after_own_turn(other, glacier, way))
 
   require this.team.is_trusting() == that.team.is_trusting()
 
