@@ -33,6 +33,9 @@ const compass: List<Vec2> = List.filled_by(36, k => direction(F32(k) * tau / 36.
 // A dash over a hole.
 data Scramble { footing: Vec2, ticks_left: Int = scramble_ticks }
 
+// Whether the leader has just dropped a crumb, and how far `along` it is to the next, from 0 to 1.
+data Headway { has_strode: Bool, along: F32 }
+
 // The leader drops a crumb after each `spacing` that it walks, and the others follow those.
 // `places` has the leader first, and `earlier` is where they all were a tick before. `ladder` is
 // the one that the leader is using, or has just left.
@@ -75,46 +78,42 @@ pub fn has_fallen(team: Party, glacier: Ice) -> Bool {
   team.is_hauling() and glacier.is_open(team.at)
 }
 
-// Returns both ends of a stride, if the leader has just finished one on the snow.
+// Moves all four climbers on by a tick, to keep up with their party. Returns both ends of a stride,
+// if the leader has just finished one on the snow.
 pub fn Rope.follow(edit self, team: Party, trip: Expedition) -> (Vec2, Vec2)? {
   @earlier = @places
-  nearby = Holes.near(@earlier, top_speed, trip)
-  var goal = @leaders_goal(team, trip)
-  if nearby is some(open) and not has_fallen(team, trip.glacier) {
-    goal = @pick_way(0, @clear_of(open, goal, team, trip), leaders_eagerness, team, open)
+  headway = if Holes.near(@earlier, top_speed, trip) is some(open) {
+    @move_beside(open, team, trip)
   } else {
-    @walk(0, goal, leaders_eagerness)
+    @move_freely(team, trip)
   }
 
+  if headway.has_strode { @last_stride(trip.seen) } else { none }
+}
+
+// With no hole near, the leader walks toward its goal, and the others follow its crumbs.
+fn Rope.move_freely(edit self, team: Party, trip: Expedition) -> Headway {
+  @walk(0, @leaders_goal(team, trip), leaders_eagerness)
+  headway = @track_leader(team, trip.seen)
+  for k in 1..rope_size { @walk(k, @on_trail(k, headway.along), followers_eagerness) }
+  headway
+}
+
+// Brings the facing, the ladder and the crumbs up to date, once the leader has moved.
+fn Rope.track_leader(edit self, team: Party, seen: Surface) -> Headway {
   @turn(team)
-  @mind_ladder(team, trip.seen)
-  if team.is_hauling() { @dig_in(team) }
-  has_strode = not team.is_hauling() and (@places[0] - @crumbs[0]).length() >= spacing
+  @mind_ladder(team, seen)
+  if team.is_hauling() {
+    @dig_in(team)
+    return Headway { has_strode: false, along: 0.0 }
+  }
+
+  has_strode = @past_last_crumb() >= spacing
   if has_strode { @drop_crumb() }
-
-  along = if team.is_hauling() { 0.0 } else { (@places[0] - @crumbs[0]).length() / spacing }
-  if nearby is some(open) {
-    @follow_past(open, goal, along, team)
-  } else {
-    for k in 1..rope_size { @walk(k, @on_trail(k, along), followers_eagerness) }
-  }
-
-  if not has_strode { return none }
-  used = @ladder else return (@crumbs[1], @crumbs[0])
-  trail.on_snow(@crumbs[1], @crumbs[0], trip.seen.ladders + [used])
+  Headway { has_strode, along: @past_last_crumb() / spacing }
 }
 
-// A stride is finished well after the rules have moved on, and by then its ladder may have gone.
-fn Rope.mind_ladder(edit self, team: Party, seen: Surface) {
-  foot = team.touched_cell()
-  if (seen.ladder_on(foot, foot) else seen.ladder_on(team.at, team.at)) is some(laid) {
-    @ladder = laid
-  } else if @ladder is some(last) {
-    is_on_bare_bridge = last.west < foot < last.east
-    is_past = not trail.is_spanned(@crumbs[0], last) and not trail.is_spanned(@places[0], last)
-    if is_on_bare_bridge or is_past { @ladder = none }
-  }
-}
+fn Rope.past_last_crumb(self) -> F32 { (@places[0] - @crumbs[0]).length() }
 
 fn Rope.on_trail(self, climber: Int, along: F32) -> Vec2 {
   @crumbs[climber].mix(@crumbs[climber - 1], min(along, 1.0))
@@ -182,7 +181,46 @@ fn Rope.dig_in(edit self, team: Party) {
   }
 }
 
+// ## Footprints
+
+// The stride between the last two crumbs, without any part of it that a ladder bore.
+fn Rope.last_stride(self, seen: Surface) -> (Vec2, Vec2)? {
+  used = @ladder else return (@crumbs[1], @crumbs[0])
+  trail.on_snow(@crumbs[1], @crumbs[0], seen.ladders + [used])
+}
+
+// A stride is finished well after the rules have moved on, and by then its ladder may have gone.
+fn Rope.mind_ladder(edit self, team: Party, seen: Surface) {
+  foot = team.touched_cell()
+  if (seen.ladder_on(foot, foot) else seen.ladder_on(team.at, team.at)) is some(laid) {
+    @ladder = laid
+  } else if @ladder is some(last) {
+    is_on_bare_bridge = last.west < foot < last.east
+    is_past = not trail.is_spanned(@crumbs[0], last) and not trail.is_spanned(@places[0], last)
+    if is_on_bare_bridge or is_past { @ladder = none }
+  }
+}
+
 // ## Beside a hole
+
+// As `move_freely`, but everyone keeps off the blue.
+fn Rope.move_beside(edit self, open: Holes, team: Party, trip: Expedition) -> Headway {
+  footing = @lead_past(open, team, trip)
+  headway = @track_leader(team, trip.seen)
+  @follow_past(open, footing, headway.along, team)
+  headway
+}
+
+// Moves the leader, and returns its footing. One who has fallen is meant to be over the blue.
+fn Rope.lead_past(edit self, open: Holes, team: Party, trip: Expedition) -> Vec2 {
+  goal = @leaders_goal(team, trip)
+  if has_fallen(team, trip.glacier) {
+    @walk(0, goal, leaders_eagerness)
+    return goal
+  }
+
+  @pick_way(0, @clear_of(open, goal, team, trip), leaders_eagerness, team, open)
+}
 
 // A leader whose goal is over the blue keeps to the edge. So it goes round the corner between firm
 // ice and a ladder or a bridge.
