@@ -3,21 +3,24 @@ import browser
 import gpu
 import graphics
 import page
-import shading { vec2 }
+import shading { Vec2, vec2 }
 import extra/zoomable/buttons
 import widgets/tooltips
 import ./camera
 import ./controls
 import ./help
+import ./keyboard
 import ./ledger
 import ./logbook { Logbook }
-import ./picture/scene { Scene }
+import ./picture/scene { Scene, Sight }
+import ./pointer
+import ./requests
 import ./rewind
 import ./strip
 import ./tally { Tally }
 import ./toolbar
 import ./viewpoint
-import ./world
+import ./world { World }
 
 const last_glacier = 1_000_000
 
@@ -73,15 +76,26 @@ fn show_while_gpu_lasts(edit book: Logbook, canvas: HTMLCanvasElement) {
     }
 
     picture.follow(book.shown, seconds)
-    picture.draw(canvas, book.shown, controls.sight(book.shown))
+    picture.draw(canvas, book.shown, sight(book.shown))
 
     // A hidden tab gets no frames, so the gap is limited.
     now = await Window.next_frame()
     seconds = F32(min(now - last_frame, 250.0) / 1000.0)
     last_frame = now
-    has_jumped = controls.apply(edit book, seconds)
+    pointer.keep_brushing(edit book, seconds)
+    has_jumped = requests.carry_out(edit book)
     if has_jumped { picture.jump(book.shown) }
     book.advance(seconds * controls.pace.speed)
+  }
+}
+
+fn sight(shown: World) -> Sight {
+  aim: Vec2? = if keyboard.is_aiming { viewpoint.lens.center } else { pointer.place() }
+  Sight {
+    view: viewpoint.lens.view(),
+    preview: if aim is some(place) { controls.tool.preview(place, shown) } else { :nothing },
+    followed: viewpoint.followed,
+    shows_bridges: controls.shows_bridges,
   }
 }
 
@@ -97,15 +111,15 @@ view Page() {
       on.mount={@screen = element}
       class="tool-{controls.tool.name}"
       tabindex="0"
-      on.keydown={controls.press_key(event)}
-      on.keyup={controls.lift_key(event)}
-      on.blur={controls.lose_focus()}
+      on.keydown={keyboard.press(event)}
+      on.keyup={keyboard.lift(event)}
+      on.blur={keyboard.stop_aiming()}
       on.contextmenu={event.prevent_default()}
-      on.pointerdown={controls.press(event)}
-      on.pointermove={controls.move(event)}
-      on.pointerup={controls.lift(event)}
-      on.pointercancel={controls.cancel(event)}
-      on.pointerleave={controls.leave()}
+      on.pointerdown={pointer.press(event)}
+      on.pointermove={pointer.move(event)}
+      on.pointerup={pointer.lift(event)}
+      on.pointercancel={pointer.cancel(event)}
+      on.pointerleave={pointer.leave()}
       on.wheel={viewpoint.turn_wheel(event)}
     ></canvas>
     if @counts is some(counts) {

@@ -1,5 +1,5 @@
 // These open the page on a GPU, and look in the picture for each thing that the viewer watches.
-import shading { Vec2, fract }
+import shading { fract }
 import test_tabs { css, open_tab, wait }
 import ./looking { Color, open, open_at, twin, twin_when }
 import ./picture/camps
@@ -12,7 +12,7 @@ import ./rules/party { Party }
 import ./rules/surface { FlagKind }
 import ./rules/valley { Camp }
 import ./story
-import ./world { World }
+import ./tools { Tool }
 
 with test_tabs
 
@@ -381,7 +381,7 @@ test "the camera follows a party that's tapped, or a rescue, and says what it's 
   expect page.tab.has_text(css(".hint"), "is hauling its leader out.")
   page.tab.click("Show all")
   wait(100ms)
-  expect page.tab.texts(css(".hint")) == [controls.Tool.look.hint]
+  expect page.tab.texts(css(".hint")) == [Tool.look.hint]
 }
 
 test "the world runs at its pace, and carries on after the GPU has been lost" {

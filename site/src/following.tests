@@ -1,9 +1,9 @@
 // Which party a tap follows, and what the page says of it.
 import shading { Vec2, vec2 }
 import test_tabs { css, wait }
-import ./controls { Tool }
 import ./looking { Viewer, open }
 import ./revisiting { click_on, play_until, press, press_keys }
+import ./tools { Tool }
 
 with test_tabs
 

@@ -1,9 +1,11 @@
 // The key to the picture, and the keyboard's shortcuts.
 import widgets/dialog
 import widgets/shortcuts { Command }
-import ./controls { Pace, Tool }
+import ./controls { Pace }
+import ./requests
 import ./rewind
 import ./rules/navigator { Order }
+import ./tools { Tool }
 import ./viewpoint
 
 type Shortcut =
@@ -40,7 +42,7 @@ pub fn press(key: KeyEvent) {
   shortcut = @listener.press(key, commands) else return
   match shortcut {
     :use_tool(tool) => controls.set_tool(tool)
-    :give_order(order) => controls.give_order(order)
+    :give_order(order) => requests.add(:order(order))
     :toggle_pace(pace) => controls.set_pace(if controls.pace == pace { :playing } else { pace })
     :toggle_bridges => controls.toggle_bridges()
     :watch_rescue => viewpoint.watch_rescue()

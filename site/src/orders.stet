@@ -1,7 +1,7 @@
 // The control that gives the parties their orders, and shows which one stands.
 import icons { Icon }
 import widgets/menus
-import ./controls
+import ./requests
 import ./rules/navigator { Order }
 
 table effect_of(order: Order) -> Str {
@@ -24,7 +24,7 @@ pub view Orders(standing: Order) {
         <b>{standing.label}<Icon name={icons.chevron_down}/></b>
       }
       for order in Order.all {
-        <menus.RadioItem checked={order == standing} on.click={controls.give_order(order)}>
+        <menus.RadioItem checked={order == standing} on.click={requests.add(:order(order))}>
           <span><b>{order.label}</b><small>{effect_of(order)}</small></span>
         </menus.RadioItem>
       }

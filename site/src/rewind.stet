@@ -2,6 +2,8 @@
 import ./controls
 import ./logbook { Comparison, Logbook }
 import ./plot { FallMark, Plot }
+import ./pointer
+import ./requests { Request }
 import ./viewpoint
 
 pub const seconds_back = 10
@@ -47,7 +49,7 @@ pub fn keep_up(book: Logbook) {
 
 pub fn pick(wanted: Int) {
   @second = wanted.clamp(@oldest, @present)
-  controls.go_to(@second)
+  travel(:go_to(@second))
 }
 
 pub fn go_back() { pick(@second - seconds_back) }
@@ -59,5 +61,15 @@ pub fn watch(fall: FallMark) {
 
 pub fn go_to_present() {
   @second = @present
-  controls.go_to_present()
+  travel(:go_to_present)
+}
+
+pub fn try_again() { requests.add(:try_again) }
+
+fn travel(journey: Request) {
+  requests.add(journey)
+  controls.set_pace(:paused)
+
+  // A tool that was still held down would begin a new try at once.
+  pointer.let_go()
 }

@@ -1,7 +1,6 @@
 // The logbook's strip, and the notice that shows in the past.
 import icons { Icon }
 import widgets/list_keys
-import ./controls
 import ./diary { Kind }
 import ./plot { FallMark, Plot }
 import ./rewind
@@ -190,7 +189,7 @@ pub view PastNotice() {
       <p role="status">
         <strong>"You're in the past."</strong>" A tool or order will begin a new try."
       </p>
-      <button class="small" on.click={controls.try_again()}>"Try again"</button>
+      <button class="small" on.click={rewind.try_again()}>"Try again"</button>
       <button class="small primary" on.click={rewind.go_to_present()}>"Now"</button>
     </div>
   }

@@ -1,8 +1,9 @@
 // The buttons along the bottom of the window.
 import icons { Icon }
-import ./controls { Pace, Tool }
+import ./controls { Pace }
 import ./help
 import ./rewind
+import ./tools { Tool }
 import ./viewpoint
 
 pub view Toolbar() {
