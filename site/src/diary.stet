@@ -10,12 +10,7 @@ import ./world { World }
 // diary keeps only what they came to.
 const most_uses = 64
 
-pub table Kind | label: Str {
-  warm         | "Warm"
-  snow         | "Snow"
-  ladder       | "Ladder"
-  order        | "Order"
-}
+pub type Kind = warm | snow | ladder | order
 
 pub type Deed =
   | warm(place: Vec2, amount: F32)

@@ -17,20 +17,36 @@ type Shortcut =
   | toggle_logbook
   | explain
 
+fn Shortcut.label(self) -> Str {
+  match self {
+    :use_tool(tool) => tool.label
+    :give_order(order) => order.label
+    :toggle_pace(pace) => pace.label
+    :toggle_bridges => "Hidden bridges"
+    :watch_rescue => "Watch a rescue"
+    :toggle_logbook => "Logbook"
+    :explain => "Help"
+  }
+}
+
+fn command(keys: shortcuts.Keys, id: Shortcut) -> Command<Shortcut> {
+  Command { id, label: id.label(), keys }
+}
+
 const commands: List<Command<Shortcut>> = [
-  Command { id: :use_tool(:look), label: "Look", keys: "l" },
-  Command { id: :use_tool(:warm), label: "Warm", keys: "w" },
-  Command { id: :use_tool(:snow), label: "Snow", keys: "s" },
-  Command { id: :use_tool(:ladder), label: "Ladder", keys: "d" },
-  Command { id: :give_order(:usual), label: "Usual", keys: "u" },
-  Command { id: :give_order(:careful), label: "Careful", keys: "c" },
-  Command { id: :give_order(:hurry), label: "Hurry", keys: "h" },
-  Command { id: :toggle_bridges, label: "Hidden bridges", keys: "b" },
-  Command { id: :watch_rescue, label: "Watch a rescue", keys: "r" },
-  Command { id: :toggle_pace(:paused), label: "Pause", keys: "p" },
-  Command { id: :toggle_pace(:fast), label: "Fast", keys: "f" },
-  Command { id: :toggle_logbook, label: "Logbook", keys: "o" },
-  Command { id: :explain, label: "Help", keys: "?" },
+  command("l", :use_tool(:look)),
+  command("w", :use_tool(:warm)),
+  command("s", :use_tool(:snow)),
+  command("d", :use_tool(:ladder)),
+  command("u", :give_order(:usual)),
+  command("c", :give_order(:careful)),
+  command("h", :give_order(:hurry)),
+  command("b", :toggle_bridges),
+  command("r", :watch_rescue),
+  command("p", :toggle_pace(:paused)),
+  command("f", :toggle_pace(:fast)),
+  command("o", :toggle_logbook),
+  command("?", :explain),
 ]
 
 var listener = shortcuts.Listener()

@@ -4,6 +4,7 @@ import widgets/list_keys
 import ./diary { Kind }
 import ./plot { FallMark, Plot }
 import ./rewind
+import ./tools { Tool }
 
 // A red mark is too thin to aim at, so it can be pressed from this many seconds away.
 const mark_reach = 3.0
@@ -21,6 +22,13 @@ live most_packs =
 // In percent of the strip's width.
 fn length(seconds: F64) -> F64 { seconds * 100.0 / F64(@span) }
 fn across(second: Int) -> F64 { length(F64(second - rewind.oldest)) }
+
+table label_of(kind: Kind) -> Str {
+  :warm   => Tool.warm.label
+  :snow   => Tool.snow.label
+  :ladder => Tool.ladder.label
+  :order  => "Order"
+}
 
 pub view Strip() {
   if rewind.is_open {
@@ -57,7 +65,7 @@ pub view Strip() {
           <small class="legend">
             <b class="packs">"Delivered"</b>
             <b class="fall">"Fall"</b>
-            for kind in Kind.all { <b class="with-{kind.name}">{kind.label}</b> }
+            for kind in Kind.all { <b class="with-{kind.name}">{label_of(kind)}</b> }
           </small>
           <span>"{rewind.furthest.with_commas()} s"</span>
         </p>
@@ -88,7 +96,7 @@ view Try(drawn: Plot, has_figures: Bool = false) {
     <span
       class="mark with-{mark.kind.name}"
       role="img"
-      aria-label="{mark.kind.label} used at second {mark.second}"
+      aria-label="{label_of(mark.kind)} used at second {mark.second}"
       style.left="{length(F64(mark.second))}%"
     ></span>
   }
