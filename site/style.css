@@ -23,7 +23,8 @@ canvas.tool-look { cursor: grab; }
   box-shadow: 0 4px 18px rgb(10 30 70 / 0.25);
 }
 
-.ledger h1, .ledger section, .hint { touch-action: none; }
+.readouts { display: contents; }
+.readouts > * { touch-action: none; }
 
 .dock { position: relative; order: 1; flex: none; display: grid; place-items: center; align-content: end; row-gap: 6px; pointer-events: none; }
 .hint { margin: 0; padding: 3px 12px; font-size: 13px; text-align: center; }

@@ -2,7 +2,6 @@
 import browser
 import gpu
 import graphics
-import page
 import shading { Vec2, vec2 }
 import extra/zoomable/buttons
 import widgets/tooltips
@@ -70,11 +69,7 @@ fn show_while_gpu_lasts(edit book: Logbook, canvas: HTMLCanvasElement) {
     viewpoint.resize(vec2(F32(canvas.client_width), F32(canvas.client_height)))
     @counts = Tally.of(book.shown.trip)
     rewind.keep_up(book)
-    viewpoint.keep_up(book.shown, seconds)
-    if rewind.is_open and page.rect(".clearing") is some(clearing) {
-      viewpoint.keep_party_in(clearing, book.shown)
-    }
-
+    viewpoint.keep_up(book.shown, seconds, is_strip_open: rewind.is_open)
     picture.follow(book.shown, seconds)
     picture.draw(canvas, book.shown, sight(book.shown))
 
@@ -126,13 +121,13 @@ view Page() {
       <ledger.CampLabels counts={counts}/>
       <ledger.Ledger counts={counts}><strip.Strip/><strip.PastNotice/></ledger.Ledger>
     }
-    <div class="clearing">
+    <viewpoint.Clearing>
       if @has_gpu == false {
         <p class="notice">"This page needs WebGPU."</p>
       } else if @counts is none {
         <p class="notice">"Roping up…"</p>
       }
-    </div>
+    </viewpoint.Clearing>
     <toolbar.Toolbar/>
     <div class="zoom">
       <buttons.Buttons

@@ -71,7 +71,7 @@ test "in a window of any shape, the zoom buttons are clear of the camps and the 
     for height in [280, 390, 480, 579, 580, 650, 780, 1080] {
       page.resize(width, height)
       page.show_all()
-      dock = page.tab.bounding_boxes(css(".dock > *"))
+      dock = page.tab.bounding_boxes(css(".dock .panel"))
       covered = under_zoom_buttons(page, parts_of_camps(page) + dock)
       expect (width, height, covered.size) == (width, height, 0)
       for label in page.tab.bounding_boxes(css(".camp")) {

@@ -13,41 +13,43 @@ const half_label_width: F32 = 56.0
 
 pub view Ledger(counts: Tally, children: view()) {
   <header class="ledger">
-    <h1 class="panel" on.wheel={viewpoint.turn_wheel(event)}>"Footprints Over Blue Ice"</h1>
+    <viewpoint.Readouts><h1 class="panel">"Footprints Over Blue Ice"</h1></viewpoint.Readouts>
     <Orders standing={counts.order}/>
-    <section class="panel" aria-label="Packs" on.wheel={viewpoint.turn_wheel(event)}>
-      <dl>
-        <Figure label="Packs waiting" count={counts.waiting}/>
-        <Figure label="Carried" count={counts.carried}/>
-        <Figure label="Delivered" count={counts.delivered}/>
-      </dl>
-      <div class="shares" aria-hidden="true">
-        <span style.flex-grow={counts.waiting}></span>
-        <span style.flex-grow={counts.carried}></span>
-        <span style.flex-grow={counts.delivered}></span>
-      </div>
-    </section>
-    <section
-      class="panel falls"
-      class.alarm={counts.hauling_out > 0}
-      aria-label="Falls"
-      on.wheel={viewpoint.turn_wheel(event)}
-    >
-      <dl>
-        <Figure label="Hauling out" count={counts.hauling_out}/>
-        <Figure label="Rescued" count={counts.rescued}/>
-      </dl>
-      <button
-        class="icon ghost"
-        aria-label="Watch a rescue"
-        data-tip="Watch a rescue"
-        on.click={viewpoint.watch_rescue()}
-      >
-        <Icon name={icons.binoculars}/>
-      </button>
-    </section>
+    <viewpoint.Readouts><Packs counts={counts}/><Falls counts={counts}/></viewpoint.Readouts>
     children()
   </header>
+}
+
+view Packs(counts: Tally) {
+  <section class="panel" aria-label="Packs">
+    <dl>
+      <Figure label="Packs waiting" count={counts.waiting}/>
+      <Figure label="Carried" count={counts.carried}/>
+      <Figure label="Delivered" count={counts.delivered}/>
+    </dl>
+    <div class="shares" aria-hidden="true">
+      <span style.flex-grow={counts.waiting}></span>
+      <span style.flex-grow={counts.carried}></span>
+      <span style.flex-grow={counts.delivered}></span>
+    </div>
+  </section>
+}
+
+view Falls(counts: Tally) {
+  <section class="panel falls" class.alarm={counts.hauling_out > 0} aria-label="Falls">
+    <dl>
+      <Figure label="Hauling out" count={counts.hauling_out}/>
+      <Figure label="Rescued" count={counts.rescued}/>
+    </dl>
+    <button
+      class="icon ghost"
+      aria-label="Watch a rescue"
+      data-tip="Watch a rescue"
+      on.click={viewpoint.watch_rescue()}
+    >
+      <Icon name={icons.binoculars}/>
+    </button>
+  </section>
 }
 
 view Figure(label: Str, count: Int) {

@@ -168,7 +168,7 @@ test "the order can be read, and the control covers no counts or buttons" {
     expect box.x >= 0.0 and box.y >= 0.0 and box.x + box.width <= F64(width)
     expect standing(page) == "Careful" and word.height >= 15.0
     expect not page.tab.overflows_horizontally(css(".orders > button, .ledger h1"))
-    others = css(".ledger section, .logbook, .past, .camp, .dock > *, .zoom button")
+    others = css(".ledger section, .logbook, .past, .camp, .dock .panel, .zoom button")
     expect (width, page.tab.bounding_boxes(others).filter(it => it.overlaps(box))) == (width, [])
     expect page.tab.bounding_box(css(".falls")).y
       == page.tab.bounding_box(css("[aria-label=Packs]")).y

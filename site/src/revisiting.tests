@@ -323,7 +323,7 @@ test "the open strip covers no counts or buttons, and leaves the middle of the w
     page.resize(width, height)
     (w, h) = (F64(width), F64(height))
     middle = BoundingBox { x: w * 0.4, y: h * 0.4, width: w * 0.2, height: h * 0.2 }
-    others = page.tab.bounding_boxes(css(".ledger section, .dock > *, .zoom button")) + [middle]
+    others = page.tab.bounding_boxes(css(".ledger section, .dock .panel, .zoom button")) + [middle]
     for box in page.tab.bounding_boxes(css(".logbook, .past")) {
       expect box.x >= 0.0 and box.y >= 0.0 and box.x + box.width <= w
       expect (width, others.filter(other => other.overlaps(box))) == (width, [])

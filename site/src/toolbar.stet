@@ -8,15 +8,10 @@ import ./viewpoint
 
 pub view Toolbar() {
   <div class="dock">
-    if controls.shows_bridges {
-      <p class="hint panel key" on.wheel={viewpoint.turn_wheel(event)}>
-        "Only you can see these: "
-        <b class="strong">"strong"</b>" "<b class="worn">"worn"</b>" "<b class="weak">"too weak"</b>
-      </p>
-    }
-    <p class="hint panel" on.wheel={viewpoint.turn_wheel(event)}>
-      {viewpoint.caption else controls.tool.hint}
-    </p>
+    <viewpoint.Readouts>
+      if controls.shows_bridges { <BridgeKey/> }
+      <p class="hint panel">{viewpoint.caption else controls.tool.hint}</p>
+    </viewpoint.Readouts>
     <div class="toolbar panel">
       <div class="segmented" role="group" aria-label="Tool">
         for tool in Tool.all { <ToolButton tool={tool}/> }
@@ -48,6 +43,13 @@ pub view Toolbar() {
       </button>
     </div>
   </div>
+}
+
+view BridgeKey() {
+  <p class="hint panel key">
+    "Only you can see these: "
+    <b class="strong">"strong"</b>" "<b class="worn">"worn"</b>" "<b class="weak">"too weak"</b>
+  </p>
 }
 
 view ToolButton(tool: Tool) {

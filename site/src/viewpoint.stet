@@ -1,8 +1,9 @@
 // The page's camera, and the party that it's following, if any.
-import page { Rect }
+import page
 import shading { Vec2, exp, vec2 }
 import extra/gestures { Motion }
 import ./camera { Area, Camera }
+import ./rope { Rope }
 import ./rules/party { rope_size }
 import ./story
 import ./world { World }
@@ -30,7 +31,7 @@ pub fn follow(party: Int?) {
 pub fn watch_rescue() { @wants_rescue = true }
 
 // Moves the camera on by one frame of this many seconds.
-pub fn keep_up(shown: World, seconds: F32) {
+pub fn keep_up(shown: World, seconds: F32, is_strip_open: Bool) {
   if @wants_rescue and shown.recent_fall() is some(fallen) { follow(fallen) }
   @caption = if @wants_rescue {
     "Waiting for the next fall. A warm slope will bring one sooner."
@@ -38,21 +39,30 @@ pub fn keep_up(shown: World, seconds: F32) {
     @followed.map(k => story.tell(shown.trip.parties[k], shown.trip.seen))
   }
 
-  k = @followed else return
+  line = shown.ropes[@followed else return]
+  ease_toward(line.place(1, shown.unspent), seconds)
+
+  // The open strip may cover the middle of the window, where the party would otherwise be.
+  if is_strip_open { keep_in_clearing(line, shown.unspent) }
+}
+
+fn ease_toward(place: Vec2, seconds: F32) {
   ease = 1.0 - exp(-4.0 * seconds)
   if @is_closing_in and @lens.zoom < following_zoom {
     @lens.zoom_by((following_zoom / @lens.zoom).pow(ease * 0.6))
   }
 
-  @lens.look_at(@lens.center.mix(shown.ropes[k].place(1, shown.unspent), ease))
+  @lens.look_at(@lens.center.mix(place, ease))
 }
 
-// The open strip may cover the middle of the window, where a followed party would otherwise be.
-pub fn keep_party_in(clearing: Rect, shown: World) {
-  line = shown.ropes[@followed else return]
-  var low = line.place(0, shown.unspent), high = low
+// What the panels above and below it leave of the window.
+pub view Clearing(children: view()) { <div class="clearing">children()</div> }
+
+fn keep_in_clearing(line: Rope, blend: F32) {
+  clearing = page.rect(".clearing") else return
+  var low = line.place(0, blend), high = low
   for k in 1..rope_size {
-    (low, high) = (low.min(line.place(k, shown.unspent)), high.max(line.place(k, shown.unspent)))
+    (low, high) = (low.min(line.place(k, blend)), high.max(line.place(k, blend)))
   }
 
   reach = vec2(F32(clearing.width), F32(clearing.height)) / 2.0
@@ -89,6 +99,12 @@ pub fn move(motion: Motion) {
 pub fn turn_wheel(event: PointerEvent) {
   event.prevent_default()
   move(Motion { ..gestures.wheel(event, always_zooms: true), x: event.client_x, y: event.client_y })
+}
+
+// Panels that are mostly for reading. They stop a press, as any panel does, but the wheel zooms
+// over them as it does over the glacier.
+pub view Readouts(children: view()) {
+  <div class="readouts" on.wheel={turn_wheel(event)}>children()</div>
 }
 
 // Returns whether it's a key that moves the view.
