@@ -1,7 +1,7 @@
 // These open the page on a GPU, and look in the picture for each thing that the viewer watches.
 import shading { fract }
 import test_tabs { css, open_tab, wait }
-import ./looking { Color, open, open_at, twin, twin_when }
+import ./looking { Color, open, open_at }
 import ./picture/camps
 import ./picture/falls { Puff }
 import ./picture/flags { Pennant }
@@ -13,6 +13,7 @@ import ./rules/surface { FlagKind }
 import ./rules/valley { Camp }
 import ./story
 import ./tools { Tool }
+import ./twins { twin, twin_when }
 
 with test_tabs
 

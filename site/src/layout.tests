@@ -1,12 +1,12 @@
 // Whether the panels, the buttons and a followed party are clear of each other.
 import random
 import test_tabs { BoundingBox, css, wait }
-import ./logbook
-import ./looking { Viewer, open, twin }
+import ./looking { Viewer, open }
 import ./plot { Plot }
 import ./revisiting { click_on, in_the_past, notice, press, shown_second }
 import ./rules/party { rope_size }
 import ./rules/valley { Camp }
+import ./twins { opened_at, twin }
 import ./world { World }
 
 with test_tabs
@@ -109,7 +109,7 @@ fn is_in_clear_band(page: Viewer, shown: World, party: Int) -> Bool {
 }
 
 fn faller_at(second: Int) -> Int {
-  Plot.of(logbook.opened_at(second + 1).current, second).falls[0].party
+  Plot.of(opened_at(second + 1).current, second).falls[0].party
 }
 
 test "on a small phone, a red mark's fall can be watched, and Now can be pressed" {

@@ -1,29 +1,17 @@
 import random
 import shading { Vec2, vec2 }
-import ./looking { twin }
 import ./rules/expedition
 import ./rules/grid
 import ./rules/navigator { Order }
 import ./tally { Tally }
-
-pub fn opened_at(second: Int) -> Logbook {
-  var book = Logbook.new(1)
-  book.advance(F32(second))
-  book
-}
-
-fn Logbook.counts(self) -> [Int; 5] {
-  tally = Tally.of(@shown.trip)
-  [tally.waiting, tally.carried, tally.delivered, tally.hauling_out, tally.rescued]
-}
+import ./twins { counts_of, good_site, opened_at, twin }
 
 fn are_same(one: World, other: World) -> Bool {
   expedition.are_equal(one.trip, other.trip)
     and (one.ropes, one.strides, one.unspent) == (other.ropes, other.strides, other.unspent)
 }
 
-// A ladder here saves twenty falls, and there's no crack in reach of `bare_snow`.
-pub const good_site = vec2(146.5, 73.5)
+// There's no crack in reach of this.
 const bare_snow = vec2(11.5, 36.5)
 
 test "going back shows the world as a page that's opened at that second does" {
@@ -33,14 +21,14 @@ test "going back shows the world as a page that's opened at that second does" {
   expect (book.oldest(), book.furthest) == (100, 280) and not book.is_past()
   expect book.comparison() is none
   book.go_to(160)
-  expect book.is_past() and book.counts() == [1264, 1360, 1456, 15, 49]
+  expect book.is_past() and counts_of(book.shown) == [1264, 1360, 1456, 15, 49]
   expect are_same(book.shown, twin(160))
   book.go_to(95)
   expect book.second() == 100 and are_same(book.shown, twin(100))
   book.use_tool(:ladder(bare_snow))
   expect book.is_past() and book.comparison() is none
   book.go_to_present()
-  expect book.counts() == [1188, 1340, 2512, 1, 119] and not book.is_past()
+  expect counts_of(book.shown) == [1188, 1340, 2512, 1, 119] and not book.is_past()
 }
 
 test "a second begins before its tools, and Now comes back to just where it was left" {
@@ -79,7 +67,7 @@ test "an earlier ladder is laid again by itself, unless the viewer tries again f
   book.use_tool(:ladder(good_site))
   expect book.oldest() == 40 and not book.is_past()
   book.advance(100.0)
-  expect book.counts() == [1668, 1488, 1884, 3, 80]
+  expect counts_of(book.shown) == [1668, 1488, 1884, 3, 80]
 
   book.go_to(110)
   book.advance(10.0)
@@ -87,13 +75,13 @@ test "an earlier ladder is laid again by itself, unless the viewer tries again f
   book.advance(0.0625)
   expect book.shown.trip.seen.ladders.size == 1
   book.advance(99.9375)
-  expect book.counts() == [1668, 1488, 1884, 3, 80] and not book.is_past()
+  expect counts_of(book.shown) == [1668, 1488, 1884, 3, 80] and not book.is_past()
   expect book.comparison() == Comparison { second: 220, delivered: -12, falls: -20 }
 
   book.go_to(120)
   book.try_again()
   book.advance(100.0)
-  expect book.counts() == [1668, 1476, 1896, 5, 98] and are_same(book.shown, twin(220))
+  expect counts_of(book.shown) == [1668, 1476, 1896, 5, 98] and are_same(book.shown, twin(220))
   expect book.comparison() == Comparison { second: 220, delivered: 12, falls: 20 }
 }
 
@@ -148,10 +136,10 @@ test "orders that end at Usual before Play leave the glacier as if it had been l
   set_time_limit(5m)
 
   var book = opened_at(100)
-  expect book.shown.trip.order == :usual and book.counts() == [1868, 1312, 900, 7, 25]
+  expect book.shown.trip.order == :usual and counts_of(book.shown) == [1868, 1312, 900, 7, 25]
   for order in [Order.careful, :hurry, :usual] { book.use_tool(:order(order)) }
   book.advance(60.0)
-  expect book.counts() == [1264, 1360, 1456, 15, 49] and are_same(book.shown, twin(160))
+  expect counts_of(book.shown) == [1264, 1360, 1456, 15, 49] and are_same(book.shown, twin(160))
 }
 
 test "going back brings back the order that stood, and the later ones are given again" {
@@ -164,14 +152,14 @@ test "going back brings back the order that stood, and the later ones are given 
   }
 
   left = copy book.shown
-  expect book.counts() == [1488, 1456, 1616, 17, 62]
+  expect counts_of(book.shown) == [1488, 1456, 1616, 17, 62]
   for (second, order) in [(161, Order.hurry), (160, :usual), (130, :careful), (100, :usual)] {
     book.go_to(second)
     expect book.shown.trip.order == order
   }
 
   book.advance(30.0)
-  expect book.counts() == [1652, 1364, 1064, 0, 36]
+  expect counts_of(book.shown) == [1652, 1364, 1064, 0, 36]
   book.advance(60.0)
   expect are_same(book.shown, left) and not book.is_past() and book.comparison() is none
 }
@@ -188,7 +176,7 @@ test "a new order in the past begins a new try, and the one that stands there do
   book.use_tool(:order(:careful))
   expect not book.is_past()
   book.advance(60.0)
-  expect book.counts() == [1460, 1336, 1284, 0, 36]
+  expect counts_of(book.shown) == [1460, 1336, 1284, 0, 36]
   expect book.comparison() == Comparison { second: 160, delivered: -200, falls: -40 }
 
   book.go_to(100)

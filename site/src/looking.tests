@@ -1,26 +1,8 @@
-// Helpers for the tests that look at the picture. The world is the same on every run, so a test
-// works out where things should be from a twin of it, and then looks for them on the page.
+// Helpers for the tests that look at the picture.
 import shading { Vec2, vec2 }
 import test_tabs { BoundingBox, BrowserTab, css, open_blank_tab, wait }
 import ./camera { Camera }
 import ./world { World }
-
-pub fn twin(second: Int) -> World {
-  var shown = World.new(1)
-  shown.advance(F32(second))
-  shown
-}
-
-// The twin at the first whole second, from `earliest` on, at which it has what a test needs.
-pub fn twin_when(earliest: Int, is_ready: fn(World) -> Bool) -> World {
-  var shown = twin(earliest)
-  for _ in 0..200 {
-    if is_ready(shown) { return shown }
-    shown.advance(1.0)
-  }
-
-  panic("it never happened")
-}
 
 // An open page, and a twin of its camera.
 pub type Viewer { pub readonly tab: BrowserTab, pub readonly lens: Camera }

@@ -1,9 +1,10 @@
 // Giving orders, as a viewer does it on the page.
 import test_tabs { css, wait }
-import ./looking { Viewer, open, twin }
+import ./looking { Viewer, open }
 import ./picture/climbers
 import ./revisiting { click_on, counts, in_the_past, notice, play_until, press, press_keys, tab_to }
 import ./rules/navigator { Temperament }
+import ./twins { twin }
 import ./world { World }
 
 with test_tabs

@@ -1,6 +1,5 @@
-import ./logbook { good_site, opened_at }
-import ./looking { twin }
 import ./rules/fixtures { cell }
+import ./twins { good_site, opened_at, twin }
 
 test "the bars and red marks are those of a plain world that's watched second by second" {
   set_time_limit(5m)

@@ -1,9 +1,9 @@
 // Going back, as a viewer does it on the page.
 import shading { Vec2, vec2 }
 import test_tabs { BoundingBox, css, wait }
-import ./logbook
 import ./looking { Color, Viewer, open }
 import ./plot
+import ./twins { good_site, opened_at, twin }
 
 with test_tabs
 
@@ -90,7 +90,7 @@ test "looking about begins no new try, and nor does a ladder tap that does nothi
   page.show_all()
   page.touch(
     "Look",
-    looking.twin(160).ropes.map(line => line.place(1, 0.0)).first_where(is_mid)
+    twin(160).ropes.map(line => line.place(1, 0.0)).first_where(is_mid)
       else panic("nobody is there"),
   )
   press(page, "Hidden bridges")
@@ -169,7 +169,7 @@ test "a ladder in the past is compared with the try that had none, and can be un
   (bars, falls) =
     (page.tab.bounding_boxes(css(".current .bar")), page.tab.bounding_boxes(css(".current .fall")))
   click_on(page, 120)
-  page.touch("Ladder", logbook.good_site)
+  page.touch("Ladder", good_site)
   expect ends(page) == ["40 s", "220 s"] and not page.tab.is_visible("Now")
   expect page.tab.bounding_boxes(css(".abandoned .bar")) == bars
     and page.tab.count(css(".current .bar")) == 8
@@ -242,7 +242,7 @@ test "with only a keyboard, a viewer can reach any second or red mark, Try again
   press_keys(page, ["home", "left", "pageup"])
   expect shown_second(page) == 10
 
-  falls = plot.Plot.of(logbook.opened_at(80).current, 0).falls
+  falls = plot.Plot.of(opened_at(80).current, 0).falls
   expect falls.size > 3
   press_keys(page, ["tab", "home"])
   for fall in falls {
@@ -282,7 +282,7 @@ test "a finger can drag along the strip, and tap a red mark" {
   page.tab.finger_up()
   wait(40ms)
   expect shown_second(page) == 17 and notice(page) == [in_the_past]
-  fall = plot.Plot.of(logbook.opened_at(40).current, 0).falls.last() else panic("nobody fell")
+  fall = plot.Plot.of(opened_at(40).current, 0).falls.last() else panic("nobody fell")
   page.tab.tap("Fall at second {fall.second}")
   wait(40ms)
   expect shown_second(page) == fall.second - 3

@@ -1,11 +1,10 @@
 import random
-import ./looking { twin }
 import ./picture/crevasses { Blue }
 import ./picture/ladders as planks { Plank }
 import ./rules/fixtures { cell }
 import ./rules/navigator { Order }
 import ./rules/surface { Ladder }
-import ./tally { Tally }
+import ./twins { counts_of, twin }
 import ./world { World }
 
 test "climbers keep up with their party, and follow each other a rope's length apart" {
@@ -70,11 +69,6 @@ fn World.is_east_of_crack(self, party: Int, climber: Int, hole: Vec2) -> Bool {
   place.x > (span else panic("there are no cracks")).middle().x
 }
 
-fn World.counts(self) -> [Int; 5] {
-  counts = Tally.of(@trip)
-  [counts.waiting, counts.carried, counts.delivered, counts.hauling_out, counts.rescued]
-}
-
 // Each climber is within a rope's length and a half of the one ahead, and none is on top of
 // another.
 fn World.is_in_file(self, party: Int) -> Bool {
@@ -92,7 +86,7 @@ test "followers whose bridge has dropped stand on their leader's edge, and stay 
   set_time_limit(3m)
 
   var shown = twin(263)
-  expect shown.counts() == [1336, 1360, 2344, 4, 112]
+  expect counts_of(shown) == [1336, 1360, 2344, 4, 112]
   (hole, k) = (vec2(97.5, 64.5), 318)
   expect shown.trip.parties[k].at == cell(98, 64) and shown.trip.glacier.is_open(cell(97, 64))
   for _ in 0..20 {
@@ -107,7 +101,7 @@ test "nobody is over a bridge that dropped a second and a half ago" {
   set_time_limit(3m)
 
   shown = twin(412)
-  expect shown.counts() == [1592, 1188, 3700, 4, 199]
+  expect counts_of(shown) == [1592, 1188, 3700, 4, 199]
   expect shown.on_air_near(vec2(96.5, 33.5)) == []
 }
 

@@ -1,34 +1,31 @@
 import random { Rng }
-import ./rules/chart { Chart, Route }
-import ./rules/fixtures { cell, ice_with_crack }
+import ./rules/chart { Route }
+import ./rules/fixtures { Scene, cell, ice_with_crack }
 import ./rules/grid
-import ./rules/ice { Ice }
 import ./rules/navigator { Navigator, Order }
 import ./rules/surface { Ladder }
 
-type Scene { team: Party, glacier: Ice, seen: Surface, way: Chart }
-
 // A party that's about to choose its first step, along a track of this many ticks' age.
-fn Scene.new(temperament: Temperament, load: party.Load, track_age: Int) -> Scene {
+fn Scene.on_track(temperament: Temperament, load: party.Load, track_age: Int) -> Scene {
   var seen = Surface.new()
   for column in 140..180 {
     seen.leave_track(cell(column, 55))
     seen.bury(cell(column, 55), track_age)
   }
 
-  route = Route { goal: :dome_camp }
-  team = Party.new(cell(150, 55), load, Navigator.new(temperament, route, 1))
-  Scene { team, glacier: ice_with_crack(160, 50, 60, 9000), way: Chart.new(seen, route), seen }
+  team = Party.new(cell(150, 55), load, Navigator.new(temperament, Route { goal: :dome_camp }, 1))
+  Scene.new(team, ice_with_crack(160, 50, 60, 9000), seen)
 }
 
 // What's said of the party after its next turn.
 fn Scene.next_words(edit self, order: Order = :usual) -> ignorable Text {
-  @team.tick(edit @glacier, edit @seen, @way, order)
+  @order = order
+  @take_turn()
   tell(@team, @seen)
 }
 
 fn first_words(load: party.Load, track_age: Int) -> Text {
-  var scene = Scene.new(:wary, load, track_age)
+  var scene = Scene.on_track(:wary, load, track_age)
   scene.next_words()
 }
 
@@ -39,21 +36,21 @@ test first_words {
 }
 
 test "a step that was begun on trust is told so, though its track grows too old on the way" {
-  var scene = Scene.new(:wary, 0, 50)
+  var scene = Scene.on_track(:wary, 0, 50)
   scene.next_words()
   scene.seen.tick()
   expect scene.next_words().ends_with("is trusting the footprints ahead.")
 }
 
 test "a step that follows a probe is told so, though another party has freshened the track" {
-  var scene = Scene.new(:wary, 0, 100)
+  var scene = Scene.on_track(:wary, 0, 100)
   while scene.team.task is not :stepping(_) { scene.next_words() }
   scene.seen.leave_track(scene.team.touched_cell())
   expect scene.next_words().ends_with("is probing its way, a step at a time.")
 }
 
 test "a party keeps its name under an order, and is told as probing or trusting by that order" {
-  var bold = Scene.new(:bold, 0, 100), wary = Scene.new(:wary, 0, 100)
+  var bold = Scene.on_track(:bold, 0, 100), wary = Scene.on_track(:wary, 0, 100)
   expect bold.next_words(order: :careful)
     == "A bold party, bound for Dome Camp, is probing a track that it doesn't trust."
   expect wary.next_words(order: :hurry)
@@ -62,7 +59,7 @@ test "a party keeps its name under an order, and is told as probing or trusting 
 
 test "a new order changes nothing that's said of the step that's under way" {
   (first, then) = (each(Order.all), each(Order.all))
-  var kept = Scene.new(each(Temperament.all), 0, 100)
+  var kept = Scene.on_track(each(Temperament.all), 0, 100)
   kept.next_words(order: first)
   var changed = copy kept
   while kept.team.task is not :stepping(_) or kept.team.ticks_left > 0 {
@@ -102,7 +99,7 @@ test "a probe or a step is told by how it began, whatever then happens to the sn
 
   var rng = random.new(1), heard = Set<Text>()
   for _ in 0..100 {
-    var scene = Scene.new(Temperament.all[rng.below(4)], 0, rng.below(900)), begun = ""
+    var scene = Scene.on_track(Temperament.all[rng.below(4)], 0, rng.below(900)), begun = ""
     for _ in 0..100 {
       (order, has_probed) = (Order.all[rng.below(3)], scene.team.task is :probing(_))
       scene.seen.tick()

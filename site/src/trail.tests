@@ -1,9 +1,9 @@
 import random
 import shading { vec2 }
-import ./looking { twin }
 import ./rules/fixtures { cell }
 import ./rules/grid { Cell }
 import ./rules/surface { Ladder }
+import ./twins { twin }
 import ./world { World }
 
 // Whether a stride, which is drawn a quarter longer at each end, runs over a cell. One along the

@@ -1,8 +1,12 @@
-// Small glaciers for the other tests.
+// Small glaciers, and a party that's alone on one, for the other tests.
 import shading { vec2 }
+import ./chart { Chart }
 import ./cracks { Section, Span }
 import ./grid { Cell }
 import ./ice { Ice }
+import ./navigator { Order }
+import ./party { Party }
+import ./surface { Surface }
 
 pub fn cell(column: Int, row: Int) -> Cell { grid.cell_at(column, row) else panic("off the grid") }
 
@@ -33,3 +37,14 @@ fn span(column: Int, row: Int) -> Span {
 fn section(column: Int, row: Int) -> Section {
   Section { middle: vec2(F32(column) + 0.5, F32(row)), half_width: 0.5 }
 }
+
+// One party, and all that its turns depend on.
+pub data Scene { team: Party, glacier: Ice, seen: Surface, way: Chart, order: Order = :usual }
+
+pub fn Scene.new(take team: Party, take glacier: Ice, take seen: Surface) -> Scene {
+  way = Chart.new(seen, team.navigator.route)
+  Scene { team, glacier, seen, way }
+}
+
+// This leaves the clock as it is.
+pub fn Scene.take_turn(edit self) { @team.tick(edit @glacier, edit @seen, @way, @order) }

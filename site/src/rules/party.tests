@@ -1,16 +1,14 @@
 import random
-import ./fixtures { cell, ice_with_bridges, ice_with_crack }
+import ./fixtures { Scene, cell, ice_with_bridges, ice_with_crack }
 import ./navigator { Temperament }
 import ./surface { Ladder }
 import ./watching { Watch }
 
-// One party, bound east along row 55. A crack lies across its way, at `crossing`.
-type Scene { team: Party, glacier: Ice, seen: Surface, way: Chart, order: Order = :usual }
-
 const to_dome = chart.Route { goal: :dome_camp }
 const crossing = cell(160, 55)
 
-fn Scene.new(temperament: Temperament, thickness: u16, has_track: Bool) -> Scene {
+// The party is bound east along row 55. A crack lies across its way, at `crossing`.
+fn Scene.at_crack(temperament: Temperament, thickness: u16, has_track: Bool) -> Scene {
   var seen = Surface.new()
 
   // Holes on both sides keep the party to the one row.
@@ -20,12 +18,8 @@ fn Scene.new(temperament: Temperament, thickness: u16, has_track: Bool) -> Scene
     if has_track { seen.leave_track(cell(column, 55)) }
   }
 
-  Scene {
-    team: Party.new(cell(157, 55), 0, Navigator.new(temperament, to_dome, 1)),
-    glacier: ice_with_crack(160, 50, 60, thickness),
-    way: Chart.new(seen, to_dome),
-    seen,
-  }
+  team = Party.new(cell(157, 55), 0, Navigator.new(temperament, to_dome, 1))
+  Scene.new(team, ice_with_crack(160, 50, 60, thickness), seen)
 }
 
 // Returns the number of ticks that it took, or none if a minute went by.
@@ -33,7 +27,7 @@ fn Scene.run_until(edit self, is_done: fn(Party) -> Bool) -> ignorable Int? {
   for ticks in 0..600 {
     if is_done(@team) { return ticks }
     @seen.tick()
-    @team.tick(edit @glacier, edit @seen, @way, @order)
+    @take_turn()
   }
 
   none
@@ -41,7 +35,7 @@ fn Scene.run_until(edit self, is_done: fn(Party) -> Bool) -> ignorable Int? {
 
 // The party finds the crossing too weak, and then a hole opens behind it.
 fn Scene.closed_in() -> Scene {
-  var scene = Scene.new(:bold, 500, false)
+  var scene = Scene.at_crack(:bold, 500, false)
   scene.run_until(team => team.doubts.has(crossing))
   scene.seen.show_hole(crossing - 2, true)
   scene
@@ -50,21 +44,21 @@ fn Scene.closed_in() -> Scene {
 fn is_across(team: Party) -> Bool { team.at == crossing + 1 }
 
 test "fresh snow is probed at every step, and a recent track isn't" {
-  var fresh = Scene.new(:steady, 9000, false), tracked = Scene.new(:steady, 9000, true)
+  var fresh = Scene.at_crack(:steady, 9000, false), tracked = Scene.at_crack(:steady, 9000, true)
   expect tracked.run_until(is_across) == 1 + 4 * 4
   expect fresh.run_until(is_across) == 1 + 4 * (4 + probing_ticks)
   expect tracked.glacier.thickness(crossing) == 9000 - 70
 }
 
 test "a party that probes a weak bridge flags it, and stays off it" {
-  var scene = Scene.new(:bold, ice.sound - 1, false)
+  var scene = Scene.at_crack(:bold, ice.sound - 1, false)
   expect scene.run_until(team => team.at == crossing) is none
   expect scene.team.doubts.has(crossing)
   expect scene.seen.flags.get(crossing)?.kind == :wand
 }
 
 test "weak snow stays flagged after a probe, though an old flag there was all but buried" {
-  var scene = Scene.new(:bold, 500, false)
+  var scene = Scene.at_crack(:bold, 500, false)
   kind = each(surface.FlagKind.all)
   scene.seen.plant(kind, crossing, crossing - 1)
   scene.seen.bury(crossing, 800)
@@ -95,7 +89,7 @@ test "a ladder takes a party over a weak bridge, unless it's lifted in mid strid
 }
 
 test "a party that trusts a track over a worn bridge falls, is hauled out, and plants a warning" {
-  var scene = Scene.new(:bold, 50, true)
+  var scene = Scene.at_crack(:bold, 50, true)
   expect scene.run_until(team => team.is_hauling()) is not none
   expect scene.team.at == crossing and scene.glacier.is_open(crossing)
   expect scene.run_until(team => not team.is_hauling()) == hauling_ticks
@@ -107,7 +101,7 @@ test "a party that trusts a track over a worn bridge falls, is hauled out, and p
 
 // Whether a party's first choice is to probe, where the track ahead is this many ticks old.
 fn probes_first(temperament: Temperament, order: Order, track_age: Int) -> Bool {
-  var scene = Scene { ..Scene.new(temperament, 9000, true), order }
+  var scene = Scene { ..Scene.at_crack(temperament, 9000, true), order }
   scene.seen.bury(crossing - 2, track_age - 1)
   scene.run_until(team => team.touched_cell() == crossing - 2)
   scene.team.task == :probing(crossing - 2)
@@ -125,8 +119,8 @@ test "under Careful every party probes as a wary one does, and under Hurry as a 
 
 test "under every order, untracked and flagged snow is probed, at the usual speed" {
   (temperament, order) = (each(Temperament.all), each(Order.all))
-  var fresh = Scene { ..Scene.new(temperament, 9000, false), order }
-  var tracked = Scene { ..Scene.new(temperament, 9000, true), order }
+  var fresh = Scene { ..Scene.at_crack(temperament, 9000, false), order }
+  var tracked = Scene { ..Scene.at_crack(temperament, 9000, true), order }
   var flagged = copy tracked
   flagged.seen.plant(each(surface.FlagKind.all), crossing, crossing - 1)
   expect tracked.run_until(is_across) == 1 + 4 * 4
@@ -136,7 +130,7 @@ test "under every order, untracked and flagged snow is probed, at the usual spee
 
 test "under every order, ladders and the snow in camp need no probe" {
   (temperament, order) = (each(Temperament.all), each(Order.all))
-  var scene = Scene { ..Scene.new(temperament, 9000, false), order }
+  var scene = Scene { ..Scene.at_crack(temperament, 9000, false), order }
   scene.seen.lay(Ladder { west: crossing - 2, east: crossing + 1 })
   expect scene.run_until(is_across) == 1 + 4 * 4
 
@@ -147,7 +141,7 @@ test "under every order, ladders and the snow in camp need no probe" {
 }
 
 test "an order counts from the next choice of step, so a probe or a step is finished as usual" {
-  var scene = Scene { ..Scene.new(:steady, 9000, true), order: :careful }
+  var scene = Scene { ..Scene.at_crack(:steady, 9000, true), order: :careful }
   for column in 150..170 { scene.seen.bury(cell(column, 55), 100) }
   expect scene.run_until(team => team.task == :probing(crossing - 2)) == 1
   scene.order = :hurry
@@ -172,7 +166,7 @@ test "a party that's closed in waits and probes again, but only until a way open
 }
 
 test "a party with room to move but no way out keeps trying, and crosses once the snow is sound" {
-  var scene = Scene.new(Temperament.all[each(0..4)], 500, false)
+  var scene = Scene.at_crack(Temperament.all[each(0..4)], 500, false)
   scene.seen.show_hole(crossing - 4, true)
   expect scene.run_until(team => team.at == crossing) is none
   expect scene.team.doubts.has(crossing)
@@ -187,12 +181,8 @@ const to_ridge = chart.Route { goal: :ridge_camp }
 fn Scene.among(weak: [Cell], holes: [Cell], temperament: Temperament, seed: u32) -> Scene {
   var seen = Surface.new()
   for hole in holes { seen.show_hole(hole, true) }
-  Scene {
-    team: Party.new(stand, 0, Navigator.new(temperament, to_ridge, seed)),
-    glacier: ice_with_bridges(weak, 500),
-    way: Chart.new(seen, to_ridge),
-    seen,
-  }
+  team = Party.new(stand, 0, Navigator.new(temperament, to_ridge, seed))
+  Scene.new(team, ice_with_bridges(weak, 500), seen)
 }
 
 // Returns whether the party reached its camp within five minutes. Only a party that's closed in may
@@ -202,7 +192,7 @@ fn Scene.travel(edit self, redraws_chart: Bool) -> Bool {
   for ticks in 1..3000 {
     @seen.tick()
     if redraws_chart and ticks % 60 == 0 { @way = Chart.new(@seen, to_ridge) }
-    @team.tick(edit @glacier, edit @seen, @way, @order)
+    @take_turn()
     watch.follow(@team, @seen)
     expect watch.repeats == 0 and watch.ticks_here < 600
     expect @glacier.is_firm(@team.at) and not @seen.is_blocked(@team.at)
