@@ -97,7 +97,7 @@ fn sight(shown: World) -> Sight {
 view Page() {
   <main
     class="dark"
-    class.crowded={rewind.is_open or rewind.is_past}
+    class.using-logbook={rewind.is_open or rewind.is_past}
     on.keydown={help.press(event)}
   >
     <canvas

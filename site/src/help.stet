@@ -99,8 +99,8 @@ view Legend() {
     <li><b class="steady">"Steady parties"</b>" probe a track once it's half faded."</li>
     <li><b class="wary">"Wary parties"</b>" probe all but the very freshest."</li>
     <li><b class="scout">"Scouts"</b>" break new trails of their own."</li>
-    <li><b class="worn">"A yellow wand"</b>" marks snow that a probe found too weak."</li>
-    <li><b class="weak">"A red flag"</b>" marks a fall."</li>
+    <li><b class="wand">"A yellow wand"</b>" marks snow that a probe found too weak."</li>
+    <li><b class="flag">"A red flag"</b>" marks a fall."</li>
   </ul>
 }
 
