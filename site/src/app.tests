@@ -1,7 +1,6 @@
 // These open the page on a GPU, and look in the picture for each thing that the viewer watches.
 import shading { fract }
 import test_tabs { css, open_tab, wait }
-import ./looking { Color, open, open_at }
 import ./picture/camps
 import ./picture/falls { Puff }
 import ./picture/flags { Pennant }
@@ -14,6 +13,7 @@ import ./rules/valley { Camp }
 import ./story
 import ./tools { Tool }
 import ./twins { twin, twin_when }
+import ./viewer { Color, open, open_at }
 
 with test_tabs
 
@@ -188,7 +188,7 @@ test "followers whose bridge has dropped are drawn on its edge, and not over the
     expect climber.x > 97.5 and pack.r > pack.b + 20
   }
 
-  expect page.tab.texts(css(".ledger dd")) == ["1,336", "1,360", "2,344", "4", "112"]
+  expect page.counts() == ["1,336", "1,360", "2,344", "4", "112"]
 }
 
 // The flag that's furthest east of its kind has no other's cloth over it.
@@ -298,7 +298,7 @@ test "the ledger and the camps' labels give the expedition's own counts" {
   figures = [waiting, carried, trip.books.supplied - waiting - carried, down, trip.rescues]
   expect page.tab.texts(css(".ledger dt"))
     == ["Packs waiting", "Carried", "Delivered", "Hauling out", "Rescued"]
-  expect page.tab.texts(css(".ledger dd")) == figures.map(figure => figure.with_commas())
+  expect page.counts() == figures.map(figure => figure.with_commas())
   expect page.tab.texts(css(".camp"))
     == Camp.all.map(camp => "{camp.title} {trip.books.stock(camp).with_commas()}")
 }
@@ -394,7 +394,7 @@ test "the world runs at its pace, and carries on after the GPU has been lost" {
   wait(5s)
   page.tab.click("Pause")
   wait(200ms)
-  figures = page.tab.texts(css(".ledger dd"))
+  figures = page.counts()
   delivered = figures[2].to_int() else panic("it isn't a number")
   expect twin(19).trip.books.delivered.sum() <= delivered <= twin(21).trip.books.delivered.sum()
 
@@ -406,6 +406,6 @@ test "the world runs at its pace, and carries on after the GPU has been lost" {
   wait(5s)
   page.draw()
   after = page.colors_round(vec2(96.0, 54.0), 100.0)
-  expect page.tab.texts(css(".ledger dd")) == figures
+  expect page.counts() == figures
   expect List.filled_by(100, k => before[k] == after[k]).count(is_same => is_same) > 95
 }

@@ -1,18 +1,15 @@
 // Which party a tap follows, and what the page says of it.
 import shading { Vec2, vec2 }
 import test_tabs { css, wait }
-import ./looking { Viewer, open }
-import ./revisiting { click_on, play_until, press, press_keys }
 import ./tools { Tool }
+import ./viewer { Viewer, open }
 
 with test_tabs
-
-fn hint(page: Viewer) -> Text { page.tab.texts(css(".hint")).join(" ") }
 
 fn hint_after_tap(edit page: Viewer, place: Vec2) -> Text {
   page.zoom_in(place)
   page.touch("Look", place)
-  hint(page)
+  page.hint()
 }
 
 test "a tap on a party's last climber follows that party, as a tap on its leader does" {
@@ -30,7 +27,7 @@ test "a tap on a party's last climber follows that party, as a tap on its leader
   }
 
   page.press_middle(page.tab.bounding_box(css(".hint")), has_finger: false)
-  expect hint(page) == bold
+  expect page.hint() == bold
   expect hint_after_tap(edit page, vec2(96.0, 100.0)) == Tool.look.hint
 }
 
@@ -39,15 +36,15 @@ test "Watch a rescue waits for the next fall and follows it, until Show all is p
 
   page = open("/?second=30")
   waiting = "Waiting for the next fall. A warm slope will bring one sooner."
-  press_keys(page, ["r"])
-  expect hint(page) == waiting
+  page.press_keys(["r"])
+  expect page.hint() == waiting
   page.tab.click("Play")
   wait(1050ms)
-  expect hint(page) == waiting
+  expect page.hint() == waiting
   wait(3s)
-  expect hint(page) == "A scouting party, taking 4 packs to Ridge Camp, is hauling its leader out."
-  press(page, "Show all")
-  expect hint(page) == Tool.warm.hint
+  expect page.hint() == "A scouting party, taking 4 packs to Ridge Camp, is hauling its leader out."
+  page.press("Show all")
+  expect page.hint() == Tool.warm.hint
 }
 
 // ## Captions
@@ -64,19 +61,13 @@ test "a caption tells of a party that's resting, waiting or probing" {
     == "A scouting party, taking 4 packs to Col Camp, is probing its way, a step at a time."
 }
 
-fn play_and_pick(page: Viewer, second: Int) {
-  press(page, "Logbook")
-  play_until(page, second + 1)
-  click_on(page, second)
-  press(page, "Logbook")
-}
-
 test "a probe of untracked snow is told so, though another party has since stepped there" {
   set_time_limit(10m)
 
   var page = open("/")
-  press_keys(page, ["h"])
-  play_and_pick(page, 105)
+  page.press_keys(["h"])
+  page.play_and_pick(105)
+  page.press("Logbook")
   expect hint_after_tap(edit page, vec2(86.35, 48.64))
     == "A wary party, taking 4 packs to Dome Camp, is probing its way, a step at a time."
   page = open("/?second=106")
@@ -89,15 +80,17 @@ test "a step whose ladder is lifted isn't told as a probe" {
 
   var page = open("/")
   page.touch("Ladder", vec2(33.5, 47.5))
-  play_and_pick(page, 104)
+  page.play_and_pick(104)
+  page.press("Logbook")
   party = "A wary party, taking 4 packs to Dome Camp"
   expect hint_after_tap(edit page, vec2(32.04, 47.57)) == "{party}, is crossing a ladder."
 
   // The camera brings the party, and so its ladder, to the middle.
   wait(1s)
-  press(page, "Ladder")
+  page.press("Ladder")
   page.press_middle(page.tab.bounding_box(css("canvas")), has_finger: false)
-  expect hint(page) == "{party}, is finishing a step without its ladder."
-  play_and_pick(page, 105)
-  expect hint(page) == "{party}, is probing its way, a step at a time."
+  expect page.hint() == "{party}, is finishing a step without its ladder."
+  page.play_and_pick(105)
+  page.press("Logbook")
+  expect page.hint() == "{party}, is probing its way, a step at a time."
 }

@@ -1,9 +1,9 @@
 // Whether the camps can be seen, in windows of different shapes.
 import shading { vec2 }
 import test_tabs { BoundingBox, css }
-import ./looking { Viewer, open }
 import ./picture/camps { Prop }
 import ./rules/valley { Camp }
+import ./viewer { Viewer, open }
 
 with test_tabs
 

@@ -1,7 +1,6 @@
 import shading { vec2 }
 import test_tabs { css, wait }
-import ./looking { Color, Viewer, open }
-import ./revisiting { click_on, counts, play_until }
+import ./viewer { Color, Viewer, open }
 
 with test_tabs
 
@@ -87,10 +86,8 @@ test "one press of Enter warms the middle of the view, or brings snow there" {
   (label, a_minute_later) =
     each(("Warm", "1,252 1,388 1,440 18 50"), ("Snow", "1,252 1,380 1,448 5 54"))
   page = open("/")
-  page.tab.click(label)
+  page.press(label)
   page.tab.press_in(css("canvas"), "enter")
-  page.tab.click("Logbook")
-  play_until(page, 161)
-  click_on(page, 160)
-  expect counts(page).join(" ") == a_minute_later
+  page.play_and_pick(160)
+  expect page.counts().join(" ") == a_minute_later
 }

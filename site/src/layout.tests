@@ -1,12 +1,11 @@
 // Whether the panels, the buttons and a followed party are clear of each other.
 import random
 import test_tabs { BoundingBox, css, wait }
-import ./looking { Viewer, open }
 import ./plot { Plot }
-import ./revisiting { click_on, in_the_past, notice, press, shown_second }
 import ./rules/party { rope_size }
 import ./rules/valley { Camp }
 import ./twins { opened_at, twin }
+import ./viewer { Viewer, in_the_past, open }
 import ./world { World }
 
 with test_tabs
@@ -75,7 +74,7 @@ test "in any window, with a mouse or a touch screen, no panel or button covers a
   set_time_limit(20m)
 
   var page = open("/?second=280", has_touch_screen: each(false, true))
-  press(page, "Hidden bridges")
+  page.press("Hidden bridges")
   for size in windows() {
     page.resize(size.0, size.1)
     for _ in 0..2 {
@@ -118,11 +117,11 @@ test "on a small phone, a red mark's fall can be watched, and Now can be pressed
   has_finger = each(false, true)
   var page = open("/?second=280", has_touch_screen: has_finger)
   (party, start) = (faller_at(166), twin(163))
-  press(page, "Logbook")
+  page.press("Logbook")
   for size in [(568, 320), (640, 360), (667, 375), (320, 568)] {
     page.resize(size.0, size.1)
     page.press_middle(page.tab.bounding_box("Fall at second 166"), has_finger)
-    expect shown_second(page) == 163 and notice(page) == [in_the_past]
+    expect page.shown_second() == 163 and page.notice() == [in_the_past]
 
     var shown = copy start
     page.tab.set_frame_rate(20)
@@ -138,7 +137,7 @@ test "on a small phone, a red mark's fall can be watched, and Now can be pressed
     page.tab.set_frame_rate(60)
     wait(50ms)
     page.press_middle(page.tab.bounding_box("Now"), has_finger)
-    expect shown_second(page) == 280 and notice(page) == []
+    expect page.shown_second() == 280 and page.notice() == []
   }
 }
 
@@ -159,15 +158,15 @@ test "in any window in the past, all is clear, with a band of glacier for the fo
   var page = open("/?second=280", has_touch_screen: each(false, true))
   shown = twin(100)
   party = awkward_party(shown)
-  press(page, "Logbook")
-  click_on(page, 110)
-  for button in ["Try again", "Back 10 seconds", "Hidden bridges"] { press(page, button) }
+  page.press("Logbook")
+  page.pick(110)
+  for button in ["Try again", "Back 10 seconds", "Hidden bridges"] { page.press(button) }
   page.zoom_in(shown.ropes[party].place(0, 0.0))
   page.touch("Look", shown.ropes[party].place(0, 0.0))
   needed = ".ledger dd, .orders b, .chart, .axis > span, .comparison, .past p, .hint, button"
   red_marks = css(".chart button")
   said = page.tab.texts(css(needed))
-  expect page.tab.has_text(css(".hint"), "doesn't trust") and notice(page) == [in_the_past]
+  expect page.tab.has_text(css(".hint"), "doesn't trust") and page.notice() == [in_the_past]
   for k, size in windows() {
     page.resize(size.0, size.1)
     (top, bottom) = clear_band(page)

@@ -1,10 +1,9 @@
 // Giving orders, as a viewer does it on the page.
 import test_tabs { css, wait }
-import ./looking { Viewer, open }
 import ./picture/climbers
-import ./revisiting { click_on, counts, in_the_past, notice, play_until, press, press_keys, tab_to }
 import ./rules/navigator { Temperament }
 import ./twins { twin }
+import ./viewer { Viewer, in_the_past, open }
 import ./world { World }
 
 with test_tabs
@@ -21,25 +20,18 @@ fn choose(page: Viewer, order: Str) {
   wait(40ms)
 }
 
-// The five counts as a second begins. This leaves the page paused there, with the strip open.
-fn counts_at(page: Viewer, second: Int) -> List<Text> {
-  if page.tab.count(css(".logbook")) == 0 { press(page, "Logbook") }
-  play_until(page, second + 1)
-  click_on(page, second)
-  counts(page)
-}
-
 test "the page opens at Usual, and orders that end there before Play change nothing" {
   set_time_limit(10m)
 
   page = open("/")
-  expect standing(page) == "Usual" and counts(page) == ["1,868", "1,312", "900", "7", "25"]
+  expect standing(page) == "Usual" and page.counts() == ["1,868", "1,312", "900", "7", "25"]
   for order in ["Careful", "Hurry", "Usual"] {
     choose(page, order)
     expect standing(page) == order
   }
 
-  expect counts_at(page, 160) == ["1,264", "1,360", "1,456", "15", "49"]
+  page.play_and_pick(160)
+  expect page.counts() == ["1,264", "1,360", "1,456", "15", "49"]
 }
 
 test "Careful comes to the same at Play as at Fast" {
@@ -53,9 +45,10 @@ test "Careful comes to the same at Play as at Fast" {
     wait(179s)
   }
 
-  expect counts_at(page, 280) == ["1,680", "1,356", "2,004", "0", "54"]
-  click_on(page, 160)
-  expect counts(page) == ["1,460", "1,336", "1,284", "0", "36"] and standing(page) == "Careful"
+  page.play_and_pick(280)
+  expect page.counts() == ["1,680", "1,356", "2,004", "0", "54"]
+  page.pick(160)
+  expect page.counts() == ["1,460", "1,336", "1,284", "0", "36"] and standing(page) == "Careful"
 }
 
 test "the control shows the order that stood at a second, and follows a replay" {
@@ -63,20 +56,23 @@ test "the control shows the order that stood at a second, and follows a replay" 
 
   page = open("/")
   choose(page, "Careful")
-  expect counts_at(page, 130) == ["1,652", "1,364", "1,064", "0", "36"]
+  page.play_and_pick(130)
+  expect page.counts() == ["1,652", "1,364", "1,064", "0", "36"]
   choose(page, "Usual")
-  expect counts_at(page, 160) == ["1,368", "1,352", "1,360", "6", "38"]
+  page.play_and_pick(160)
+  expect page.counts() == ["1,368", "1,352", "1,360", "6", "38"]
   choose(page, "Hurry")
-  expect counts_at(page, 190) == ["1,488", "1,456", "1,616", "17", "62"]
+  page.play_and_pick(190)
+  expect page.counts() == ["1,488", "1,456", "1,616", "17", "62"]
 
-  click_on(page, 100)
+  page.pick(100)
   expect standing(page) == "Usual"
   for (second, order) in [(101, "Careful"), (131, "Usual")] {
-    play_until(page, second)
-    expect standing(page) == order and notice(page) == [in_the_past]
+    page.play_until(second)
+    expect standing(page) == order and page.notice() == [in_the_past]
   }
 
-  press(page, "Now")
+  page.press("Now")
   expect standing(page) == "Hurry"
 }
 
@@ -85,12 +81,12 @@ test "in the past, the order that stands begins no new try, and another does" {
 
   page = open("/?second=12")
   choose(page, "Hurry")
-  press(page, "Logbook")
-  press(page, "Back 10 seconds")
+  page.press("Logbook")
+  page.press("Back 10 seconds")
   choose(page, "Usual")
-  expect notice(page) == [in_the_past]
+  expect page.notice() == [in_the_past]
   choose(page, "Hurry")
-  expect notice(page) == [] and standing(page) == "Hurry"
+  expect page.notice() == [] and standing(page) == "Hurry"
   for (try_shown, second) in [("current", 2), ("abandoned", 12)] {
     marks = ".{try_shown} .mark.with-order"
     expect page.tab.attribute(css(marks), "aria-label") == "Order used at second {second}"
@@ -101,15 +97,15 @@ test "a press on the glacier that only closes the list uses no tool" {
   set_time_limit(10m)
 
   page = open("/?second=12")
-  press(page, "Logbook")
-  press(page, "Back 10 seconds")
-  press(page, css(control))
+  page.press("Logbook")
+  page.press("Back 10 seconds")
+  page.press(css(control))
   page.tab.point_at(css(".floating-backdrop"), 200.0, 300.0)
   page.touch_here(100ms)
-  expect page.tab.count(option("Usual")) == 0 and notice(page) == [in_the_past]
+  expect page.tab.count(option("Usual")) == 0 and page.notice() == [in_the_past]
   page.tab.point_at(css("canvas"), 200.0, 300.0)
   page.touch_here(100ms)
-  expect notice(page) == []
+  expect page.notice() == []
 }
 
 test "a keyboard or a finger can give each order, and the tool and the pace stay as they were" {
@@ -117,15 +113,15 @@ test "a keyboard or a finger can give each order, and the tool and the pace stay
 
   var page = open("/?second=0")
   pace = each("Pause", "Fast")
-  for button in ["Ladder", pace] { press(page, button) }
-  tab_to(page, "Orders: Usual")
+  for button in ["Ladder", pace] { page.press(button) }
+  page.tab_to("Orders: Usual")
   for (key, order) in [("down", "Careful"), ("end", "Hurry"), ("home", "Usual")] {
-    press_keys(page, ["enter", key, "enter"])
+    page.press_keys(["enter", key, "enter"])
     expect standing(page) == order
   }
 
   for (key, order) in [("h", "Hurry"), ("c", "Careful"), ("u", "Usual")] {
-    press_keys(page, [key])
+    page.press_keys([key])
     expect standing(page) == order
   }
 
@@ -145,7 +141,7 @@ test "the other shortcuts still work after an order has been chosen" {
 
   page = open("/?second=0")
   choose(page, "Hurry")
-  press_keys(page, ["d"])
+  page.press_keys(["d"])
   expect page.tab.attribute("Ladder", "aria-pressed") == "true"
 }
 
@@ -154,10 +150,10 @@ test "the order can be read, and the control covers no counts or buttons" {
 
   var page = open("/")
   if each(false, true) {
-    press(page, "Logbook")
+    page.press("Logbook")
     choose(page, "Careful")
-    play_until(page, 112)
-    press(page, "Back 10 seconds")
+    page.play_until(112)
+    page.press("Back 10 seconds")
   } else {
     choose(page, "Careful")
   }
@@ -208,10 +204,10 @@ test "a followed party's caption says what the order has it do, and it keeps its
 
   var page = open("/")
   choose(page, order.label)
-  _ = counts_at(page, shown.seconds().to_int_clamped())
-  press(page, "Logbook")
+  page.play_and_pick(shown.seconds().to_int_clamped())
+  page.press("Logbook")
   page.zoom_in(shown.ropes[k].place(1, 1.0))
   page.touch("Look", shown.ropes[k].place(1, 1.0))
-  caption = page.tab.texts(css(".hint")).join("")
+  caption = page.hint()
   expect caption.starts_with(name) and caption.ends_with(doing)
 }

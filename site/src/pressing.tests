@@ -1,7 +1,6 @@
 // Which presses reach the glacier.
 import test_tabs { BoundingBox, css, wait }
-import ./looking { Viewer, open }
-import ./revisiting { counts, in_the_past, notice, press }
+import ./viewer { Viewer, in_the_past, open }
 
 with test_tabs
 
@@ -11,22 +10,22 @@ test "a press on the title, the counts or the hint uses no tool, and so keeps th
   set_time_limit(10m)
 
   page = open("/?second=280")
-  press(page, "Logbook")
+  page.press("Logbook")
   page.press_middle(page.tab.bounding_box(css("h1")), has_finger: false)
   expect tool_marks(page) == 0
-  press(page, "Back 10 seconds")
-  expect counts(page) == ["1,280", "1,360", "2,400", "6", "113"]
+  page.press("Back 10 seconds")
+  expect page.counts() == ["1,280", "1,360", "2,400", "6", "113"]
   for tool in ["Warm", "Snow", "Ladder"] {
-    press(page, tool)
+    page.press(tool)
     for target in [css("[aria-label=Packs]"), css("dd", text: "113"), css(".hint")] {
       page.press_middle(page.tab.bounding_box(target), has_finger: false)
       page.press_middle(page.tab.bounding_box(target), has_finger: true, time: 1s)
-      expect notice(page) == [in_the_past] and tool_marks(page) == 0
+      expect page.notice() == [in_the_past] and tool_marks(page) == 0
     }
   }
 
-  press(page, "Now")
-  expect counts(page) == ["1,188", "1,340", "2,512", "1", "119"]
+  page.press("Now")
+  expect page.counts() == ["1,188", "1,340", "2,512", "1", "119"]
 }
 
 // Spots of the size of a fingertip, at both ends and the middle of every panel and of each button
@@ -70,17 +69,17 @@ test "no press that begins on a panel uses a tool, or starts or stops following 
   var page = open("/?second=40", has_touch_screen: has_finger)
   page.resize(width, height)
   page.tab.set_frame_rate(25)
-  for button in ["Logbook", "Hidden bridges"] { press(page, button) }
+  for button in ["Logbook", "Hidden bridges"] { page.press(button) }
   for is_following in [false, true] {
     if is_following { page.tab.click(css(".fall-buttons button:last-child")) }
     for tool in ["Look", "Warm"] {
-      press(page, tool)
-      before = (page.tab.texts(css(".hint")), notice(page))
+      page.press(tool)
+      before = (page.tab.texts(css(".hint")), page.notice())
       expect page.tab.has_text(css(".hint"), " party, ") == is_following
       for spot in idle_spots(page) {
         tap_and_drag(page, spot, has_finger)
         expect (spot, tool_marks(page)) == (spot, 0)
-        expect (spot, (page.tab.texts(css(".hint")), notice(page))) == (spot, before)
+        expect (spot, (page.tab.texts(css(".hint")), page.notice())) == (spot, before)
       }
     }
   }
@@ -90,7 +89,7 @@ test "a camp's label counts as glacier" {
   set_time_limit(10m)
 
   page = open("/?second=12")
-  press(page, "Logbook")
+  page.press("Logbook")
   page.press_middle(page.tab.bounding_box(css(".camp", showing: "Dome Camp")), each(false, true))
   expect tool_marks(page) == 1
 }
@@ -99,7 +98,7 @@ test "a tool that's held down goes on over a panel" {
   set_time_limit(10m)
 
   (page, glacier) = (open("/?second=12"), css("canvas"))
-  press(page, "Logbook")
+  page.press("Logbook")
   hint = page.tab.bounding_box(css(".hint"))
   page.tab.point_at(glacier, 480.0, 300.0)
   page.tab.pointer_down()
@@ -125,7 +124,7 @@ test "the wheel zooms over the title, the counts and the hints, about the place 
   set_time_limit(10m)
 
   page = open("/?second=0")
-  press(page, "Hidden bridges")
+  page.press("Hidden bridges")
   for panel in ["h1", "[aria-label=Packs]", ".falls", ".hint.key", ".hint:not(.key)"] {
     (box, before) = (page.tab.bounding_box(css(panel)), page.tab.bounding_boxes(css(".camp")))
     page.tab.scroll_by(css(panel), 0.0, -100.0)
@@ -134,6 +133,6 @@ test "the wheel zooms over the title, the counts and the hints, about the place 
     scale = (after[1].y - after[0].y) / (before[1].y - before[0].y)
     still = box.y + box.height / 2.0
     expect scale > 1.1 and (still + (before[0].y - still) * scale - after[0].y).abs() < 1.0
-    press(page, "Show all")
+    page.press("Show all")
   }
 }

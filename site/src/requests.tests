@@ -1,7 +1,7 @@
 import random
 import shading { vec2 }
 import test_tabs { wait }
-import ./looking { Color, open }
+import ./viewer { Color, open }
 
 with test_tabs
 

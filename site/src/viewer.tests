@@ -1,8 +1,10 @@
-// Helpers for the tests that look at the picture.
+// Helpers for the tests that open the page: a viewer who works it, reads it and looks at it.
 import shading { Vec2, vec2 }
 import test_tabs { BoundingBox, BrowserTab, css, open_blank_tab, wait }
 import ./camera { Camera }
 import ./world { World }
+
+pub const in_the_past = "You're in the past. A tool or order will begin a new try."
 
 // An open page, and a twin of its camera.
 pub type Viewer { pub readonly tab: BrowserTab, pub readonly lens: Camera }
@@ -24,12 +26,35 @@ pub fn open(address: Str, has_touch_screen: Bool = false) -> Viewer {
   Viewer { tab, lens }
 }
 
-// Drawing in software is slow, so it's only turned on for the frames that are looked at.
-pub fn Viewer.draw(self) {
-  @tab.set_gpu_drawing(true)
-  wait(17ms)
-  @tab.set_gpu_drawing(false)
+// ## Reading the panels
+
+// Waiting, carried, delivered, hauling out and rescued.
+pub fn Viewer.counts(self) -> List<Text> { @tab.texts(css(".ledger dd")) }
+pub fn Viewer.hint(self) -> Text { @tab.texts(css(".hint")).join(" ") }
+pub fn Viewer.notice(self) -> List<Text> { @tab.texts(css(".past p")) }
+
+// ## Buttons and keys
+
+pub fn Viewer.press(self, button: Str) {
+  @tab.click(button)
+  wait(40ms)
 }
+
+pub fn Viewer.press_keys(self, keys: [Str]) {
+  for key in keys { @tab.press(key) }
+  wait(40ms)
+}
+
+pub fn Viewer.tab_to(self, target: Str) {
+  for _ in 0..30 {
+    if @tab.is_focused(target) { return }
+    @tab.press("tab")
+  }
+
+  panic("Tab never reaches {target}")
+}
+
+// ## The view and the pointer
 
 pub fn Viewer.resize(edit self, width: Int, height: Int) {
   @tab.resize(width, height)
@@ -90,6 +115,52 @@ pub fn Viewer.press_middle(self, box: BoundingBox, has_finger: Bool, time: Durat
 }
 
 fn Viewer.point_at(self, point: Vec2) { @tab.point_at(css("canvas"), F64(point.x), F64(point.y)) }
+
+// ## The strip, which has to be open
+
+pub fn Viewer.ends(self) -> List<Text> { @tab.texts(css(".axis > span")) }
+pub fn Viewer.comparison(self) -> List<Text> { @tab.texts(css(".comparison")) }
+
+pub fn Viewer.shown_second(self) -> Int {
+  @tab.attribute("Second", "aria-valuenow")?.to_int() else panic("it has no second")
+}
+
+// How far a second is from the left of the strip, in pixels.
+pub fn Viewer.x_of(self, second: Int) -> F64 {
+  seconds = @ends().map(end => end.replace(" s", "").to_int() else panic("it isn't a second"))
+  @tab.bounding_box("Second").width * F64(second - seconds[0]) / F64(seconds[1] - seconds[0])
+}
+
+pub fn Viewer.pick(self, second: Int) {
+  @tab.point_at("Second", @x_of(second), 10.0)
+  @touch_here(0ms)
+}
+
+// Plays at Fast, and pauses within the given second.
+pub fn Viewer.play_until(self, second: Int) {
+  @tab.set_frame_rate(5)
+  @tab.click("Fast")
+  while @shown_second() < second { wait(200ms) }
+  @tab.click("Pause")
+  @tab.set_frame_rate(60)
+  wait(250ms)
+}
+
+// Opens the strip if need be, plays past a second, and goes back to just where that began.
+pub fn Viewer.play_and_pick(self, second: Int) {
+  if @tab.count(css(".logbook")) == 0 { @press("Logbook") }
+  @play_until(second + 1)
+  @pick(second)
+}
+
+// ## The picture
+
+// Drawing in software is slow, so it's only turned on for the frames that are looked at.
+pub fn Viewer.draw(self) {
+  @tab.set_gpu_drawing(true)
+  wait(17ms)
+  @tab.set_gpu_drawing(false)
+}
 
 pub data Color { r: Int, g: Int, b: Int }
 
