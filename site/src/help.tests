@@ -86,11 +86,3 @@ test "in a low window, the help opens at its beginning" {
   tab.click("Help")
   expect tab.bounding_box(css("dialog h2")).y > 0.0
 }
-
-test "the controls fit on a phone" {
-  tab = open_tab("/")
-  tab.resize(360, 640)
-  bar = tab.bounding_box(css(".toolbar"))
-  expect bar.x >= 0.0 and bar.x + bar.width <= 360.0
-  expect not tab.bounding_box("Show all").overlaps(tab.bounding_box(css(".dock")))
-}

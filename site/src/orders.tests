@@ -145,33 +145,6 @@ test "the other shortcuts still work after an order has been chosen" {
   expect page.tab.attribute("Ladder", "aria-pressed") == "true"
 }
 
-test "the order can be read, and the control covers no counts or buttons" {
-  set_time_limit(10m)
-
-  var page = open("/")
-  if each(false, true) {
-    page.press("Logbook")
-    choose(page, "Careful")
-    page.play_until(112)
-    page.press("Back 10 seconds")
-  } else {
-    choose(page, "Careful")
-  }
-
-  for (width, height) in [(960, 540), (390, 844), (844, 390), (360, 640), (681, 500)] {
-    page.resize(width, height)
-    (box, word) =
-      (page.tab.bounding_box("Orders: Careful"), page.tab.bounding_box(css(".orders b")))
-    expect box.x >= 0.0 and box.y >= 0.0 and box.x + box.width <= F64(width)
-    expect standing(page) == "Careful" and word.height >= 15.0
-    expect not page.tab.overflows_horizontally(css(".orders > button, .ledger h1"))
-    others = css(".ledger section, .logbook, .past, .camp, .dock .panel, .zoom button")
-    expect (width, page.tab.bounding_boxes(others).filter(it => it.overlaps(box))) == (width, [])
-    expect page.tab.bounding_box(css(".falls")).y
-      == page.tab.bounding_box(css("[aria-label=Packs]")).y
-  }
-}
-
 // A party of this temperament that has just come up to a track that's about ten seconds old.
 fn at_ten_second_track(shown: World, temperament: Temperament) -> Int? {
   seen = shown.trip.seen

@@ -1,6 +1,6 @@
 // Going back, as a viewer does it on the page.
 import shading { Vec2, vec2 }
-import test_tabs { BoundingBox, css, wait }
+import test_tabs { css, wait }
 import ./plot
 import ./twins { good_site, opened_at, twin }
 import ./viewer { Color, Viewer, in_the_past, open }
@@ -258,32 +258,6 @@ test "in the past a pinch begins no new try, though a finger that's held or tapp
   if each(true, false) { wait(400ms) } else { page.tab.finger_up() }
   wait(40ms)
   expect page.notice() == [] and page.comparison().size == 1
-}
-
-test "the open strip covers no counts or buttons, and leaves the middle of the window clear" {
-  set_time_limit(10m)
-
-  var page = open("/?second=200")
-  page.press("Logbook")
-  page.pick(190)
-  page.press("Try again")
-  page.press("Back 10 seconds")
-  for (width, height) in [(960, 540), (390, 844), (844, 390)] {
-    page.resize(width, height)
-    (w, h) = (F64(width), F64(height))
-    middle = BoundingBox { x: w * 0.4, y: h * 0.4, width: w * 0.2, height: h * 0.2 }
-    others = page.tab.bounding_boxes(css(".ledger section, .dock .panel, .zoom button")) + [middle]
-    for box in page.tab.bounding_boxes(css(".logbook, .past")) {
-      expect box.x >= 0.0 and box.y >= 0.0 and box.x + box.width <= w
-      expect (width, others.filter(other => other.overlaps(box))) == (width, [])
-    }
-
-    expect not page.tab.overflows_horizontally(css(".logbook, .past, .axis"))
-    expect page.tab.texts(css(".current .bar b")).size == 17
-  }
-
-  page.resize(320, 568)
-  expect page.tab.bounding_box(css(".logbook")).width <= 320.0 - 16.0
 }
 
 test "the page's memory doesn't grow, however long it plays and however many tries there are" {

@@ -12,9 +12,9 @@ pub type Viewer { pub readonly tab: BrowserTab, pub readonly lens: Camera }
 pub fn open_at(shown: World) -> Viewer { open("/?second={shown.seconds().to_int_clamped()}") }
 
 // For someone who prefers reduced motion the world begins paused, which keeps it like its twin.
-pub fn open(address: Str, has_touch_screen: Bool = false) -> Viewer {
+pub fn open(address: Str, has_touch_screen: Bool = false, has_gpu: Bool = true) -> Viewer {
   tab = open_blank_tab()
-  tab.add_gpu()
+  if has_gpu { tab.add_gpu() }
   if has_touch_screen { tab.add_touch_screen() }
   tab.resize(960, 540)
   tab.set_reduced_motion(true)
