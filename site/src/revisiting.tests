@@ -162,6 +162,22 @@ test "a ladder in the past is compared with the try that had none, and can be un
   expect page.tab.count(css(".current .mark.with-ladder")) == 0
 }
 
+test "the example in README.md goes as it says" {
+  set_time_limit(10m)
+
+  page = open("/?second=160")
+  for button in ["Pause", "Logbook"] { page.press(button) }
+  page.pick(101)
+  page.press_keys(["left"])
+  expect page.tab.is_visible("Second 100") and page.notice() == [in_the_past]
+  page.press_keys(["d"])
+  while not page.tab.is_focused(css("canvas")) { page.tab.press("shift+tab") }
+  page.press_keys(["enter"])
+  page.play_and_pick(160)
+  expect page.comparison()
+    == ["At second 160: 8 fewer packs delivered and 13 fewer falls, compared with the last try."]
+}
+
 test "a red mark goes to three seconds before its fall, and follows the party" {
   set_time_limit(10m)
 
