@@ -89,7 +89,7 @@ spec fn has_the_same_terrain(one: Expedition, other: Expedition) -> Bool {
 
 // ## The proof
 
-// All that a tick claims, once this many parties have had their turns.
+// What a tick claims of the turns in it, once this many parties have had theirs.
 spec fn has_kept_its_promises(start: Expedition, now: Expedition, turns: Size) -> Bool {
   require turns <= party_count
 
